@@ -1,0 +1,151 @@
+// The outline of a project, kept as it's written: a list of rows, each indented to some depth.
+// Since a row's ancestors follow from the indents, no edit can tie the outline in a loop.
+import json { Json }
+
+pub const max_minutes = 9999
+
+pub type Minutes = Int where 0 <= it <= max_minutes
+pub type ItemId = distinct Int
+pub type Kind = branch | task
+
+// A task's minutes are its work. A branch's are the reading that comes before anything inside it.
+pub data Item {
+  kind: Kind,
+  title: Text,
+  minutes: Minutes,
+  skills: List<Text> = [],
+  notes: Text = "",
+}
+
+pub data Row { key id: ItemId, depth: Size, item: Item }
+
+// A place is inside `parent`, or at the top, and just before its child `before`, or last.
+pub data Place { parent: ItemId? = none, before: ItemId? = none }
+
+pub type Outline { pub readonly rows: List<Row> = [], pub readonly next_id: Int = 1 }
+  claim every row in @rows { Int(row.id) < @next_id }
+  // Only a branch holds other rows, and they're one level deeper than it is.
+  claim every at in 0..@rows.size { @rows[at].depth <= deepest_at(@rows, at) }
+  // allow(slow-guard): An outline is written by hand, so it has hundreds of rows at most.
+  claim every later in 0..@rows.size {
+    every earlier in 0..later { @rows[earlier].id != @rows[later].id }
+  }
+
+pub Outline is Json
+
+pub fn Outline.new() -> Outline { Outline {} }
+
+pub fn Row.is_task(self) -> Bool { @item.kind == :task }
+
+fn deepest_at(rows: [Row], at: Size) -> Int {
+  if at == 0 {
+    0
+  } else if rows[at - 1].is_task() {
+    rows[at - 1].depth
+  } else {
+    rows[at - 1].depth + 1
+  }
+}
+
+// One row is an ancestor of another if every row after it, down to that one, is indented further.
+pub spec fn is_ancestor(rows: [Row], above: Int, below: Int) -> Bool {
+  0 <= above < below < rows.size
+    and every between in above + 1..below + 1 { rows[between].depth > rows[above].depth }
+}
+
+pub fn Outline.position(self, id: ItemId) -> Size? { @rows.find_where(row => row.id == id) }
+
+pub fn Outline.item(self, id: ItemId) -> Item? { @rows[try @position(id)].item }
+
+// Returns the position that follows the row at `at` and everything inside it.
+pub fn Outline.end_of(self, at: Size) -> Size {
+  require at < @rows.size
+  claim at < result <= @rows.size
+  claim every other in 0..@rows.size { is_ancestor(@rows, at, other) == (at < other < result) }
+
+  var end = at + 1
+  while end < @rows.size and @rows[end].depth > @rows[at].depth { end += 1 }
+  end
+}
+
+// Returns the positions of the branches around a row, outermost first.
+pub fn Outline.ancestors(self, at: Size) -> List<Size> {
+  var found = List<Size>(), depth = @rows[at].depth
+  for above in reverse 0..at {
+    if @rows[above].depth < depth {
+      found.push(above)
+      depth = @rows[above].depth
+    }
+  }
+
+  found.reversed()
+}
+
+pub fn Outline.parent(self, at: Size) -> ItemId? { @rows[try @ancestors(at).last()].id }
+
+// Returns the position and the depth that a row would have at a place, or none if there's no such
+// branch.
+fn Outline.locate(self, place: Place) -> (Size, Size)? {
+  claim if result is some((at, depth)) {
+    at <= @rows.size
+      and depth <= deepest_at(@rows, at)
+      and (at == @rows.size or @rows[at].depth <= depth)
+  }
+
+  var start: Size = 0, end = @rows.size, depth: Size = 0
+  if place.parent is some(id) {
+    parent = try @position(id)
+    if @rows[parent].is_task() { return none }
+    (start, end, depth) = (parent + 1, @end_of(parent), @rows[parent].depth + 1)
+  }
+
+  before = @rows[start..end].find_where(row => place.before == row.id and row.depth == depth)
+  (start + (before else end - start), depth)
+}
+
+// Returns the new item's id, or none if its parent isn't a branch of this outline.
+pub fn Outline.add(edit self, item: Item, place: Place) -> ItemId? {
+  (at, depth) = try @locate(place)
+  id = ItemId(@next_id)
+  @next_id += 1
+  @rows.insert(at, Row { id, depth, item })
+  id
+}
+
+// Returns false if the item has gone. A task can't become a branch, or the reverse.
+pub fn Outline.update(edit self, id: ItemId, item: Item) -> Bool {
+  at = @position(id) else return false
+  if @rows[at].item.kind != item.kind { return false }
+  @rows[at].item = item
+  true
+}
+
+// Removes an item and everything inside it.
+pub fn Outline.remove(edit self, id: ItemId) {
+  at = @position(id) else return
+  @rows.remove_range(at, @end_of(at))
+}
+
+// Moves an item and everything inside it. Returns false, and changes nothing, if the item or the
+// place has gone, or if the place is inside the item.
+pub fn Outline.move(edit self, id: ItemId, place: Place) -> Bool {
+  claim result or identical(self, old self)
+
+  start = @position(id) else return false
+  end = @end_of(start)
+  rest = Outline { rows: @rows[..start] + @rows[end..], next_id: @next_id }
+  (to, depth) = rest.locate(place) else return false
+  @rows = rest.rows[..to] + indented(@rows[start..end], depth) + rest.rows[to..]
+  true
+}
+
+fn indented(rows: [Row], depth: Size) -> List<Row> {
+  claim result.size == rows.size
+  claim every at in 0..rows.size {
+    result[at].id == rows[at].id
+      and result[at].item.kind == rows[at].item.kind
+      and result[at].depth == rows[at].depth - rows[0].depth + depth
+  }
+
+  rows.map(row => Row { ..row, depth: Size(row.depth - rows[0].depth + depth) })
+}
