@@ -57,6 +57,16 @@ pub fn Outline.position(self, id: ItemId) -> Size? { @rows.find_where(row => row
 
 pub fn Outline.item(self, id: ItemId) -> Item? { @rows[try @position(id)].item }
 
+// Returns the positions of the tasks.
+pub fn Outline.tasks(self) -> List<Size> {
+  var found = List<Size>()
+  for at, row in @rows {
+    if row.is_task() { found.push(at) }
+  }
+
+  found
+}
+
 // Returns the position that follows the row at `at` and everything inside it.
 pub fn Outline.end_of(self, at: Size) -> Size {
   require at < @rows.size

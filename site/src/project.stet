@@ -1,0 +1,97 @@
+// All that an organizer has written down: the outline, the volunteers, and who has claimed what.
+// Proposed bundles aren't kept here, since they're worked out afresh from this.
+import json { Json }
+import ./outline { ItemId, Outline }
+import ./volunteer { Color, Volunteer, VolunteerId, color_count }
+
+pub type Progress = open | claimed(VolunteerId) | done
+
+pub type Project {
+  pub title: Text,
+  pub outline: Outline = Outline(),
+  pub readonly volunteers: Map<VolunteerId, Volunteer> = Map(),
+  pub readonly owners: Map<ItemId, VolunteerId> = Map(),
+  pub readonly finished: Set<ItemId> = Set(),
+  next_id: Int = 1,
+}
+  claim every id, _ in @volunteers { Int(id) < @next_id }
+  // Claimed work belongs to someone on the list, and isn't finished yet.
+  claim every task, owner in @owners { @volunteers.has(owner) and not @finished.has(task) }
+  // A claim only ends in one of these three ways, and each of them says whose claims it ends.
+  claim every method except [release, finish, remove_volunteer] {
+    every task, owner in old @owners { @owners.get(task) == owner }
+  }
+
+pub Project is Json
+
+pub fn Project.new(title: Str) -> Project { Project { title } }
+
+pub fn Project.progress(self, task: ItemId) -> Progress {
+  if @owners.get(task) is some(owner) { return :claimed(owner) }
+  if @finished.has(task) { :done } else { :open }
+}
+
+// Returns the positions of the tasks that someone has claimed.
+pub fn Project.claimed_by(self, owner: VolunteerId) -> List<Size> {
+  @outline.tasks().filter(at => @owners.get(@outline.rows[at].id) == owner)
+}
+
+// The newcomer gets the color that the fewest people have.
+pub fn Project.add_volunteer(edit self, volunteer: Volunteer) -> VolunteerId {
+  var color: Color = 0
+  for other in 1..color_count {
+    if @wearing(other) < @wearing(color) { color = other }
+  }
+
+  id = VolunteerId(@next_id)
+  @next_id += 1
+  @volunteers[id] = Volunteer { ..volunteer, color }
+  id
+}
+
+fn Project.wearing(self, color: Int) -> Int {
+  @volunteers.count((_, volunteer) => volunteer.color == color)
+}
+
+// Returns false if they're no longer on the list.
+pub fn Project.update_volunteer(edit self, id: VolunteerId, volunteer: Volunteer) -> Bool {
+  if not @volunteers.has(id) { return false }
+  @volunteers[id] = volunteer
+  true
+}
+
+pub fn Project.remove_volunteer(edit self, id: VolunteerId) {
+  claim every task, owner in old @owners { owner == id or @owners.get(task) == owner }
+
+  @owners.retain((_, owner) => owner != id)
+  @volunteers.retain((other, _) => other != id)
+}
+
+// Returns false if the task isn't open, or if it or the volunteer has gone. A claim may go beyond
+// someone's time or skills, since that's their own choice.
+pub fn Project.take_on(edit self, task: ItemId, owner: VolunteerId) -> Bool {
+  claim if result { @owners.get(task) == owner } else { identical(self, old self) }
+
+  if @outline.item(task)?.kind != :task or not @volunteers.has(owner) { return false }
+  if @progress(task) != :open { return false }
+  @owners[task] = owner
+  true
+}
+
+// Gives a task back, if it's still this owner's.
+pub fn Project.release(edit self, task: ItemId, owner: VolunteerId) {
+  claim every other, holder in old @owners {
+    @owners.get(other) == if other == task and holder == owner { none } else { some(holder) }
+  }
+
+  @owners.retain((other, holder) => other != task or holder != owner)
+}
+
+pub fn Project.finish(edit self, task: ItemId) {
+  claim every other, owner in old @owners { other == task or @owners.get(other) == owner }
+
+  @owners.retain((other, _) => other != task)
+  @finished.add(task)
+}
+
+pub fn Project.reopen(edit self, task: ItemId) { _ = @finished.swap_remove(task) }

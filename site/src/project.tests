@@ -1,0 +1,59 @@
+import json
+import ./outline { Item, Place }
+
+// Has two volunteers, and one task in one branch.
+data Small { project: Project, branch: ItemId, task: ItemId, ada: VolunteerId, bo: VolunteerId }
+
+fn small() -> Small {
+  var project = Project("Tuesday")
+  branch = project.outline.add(Item { kind: :branch, title: "Map", minutes: 20 }, Place {})
+    else panic("the top is always there")
+  task = project.outline.add(
+    Item { kind: :task, title: "Zoom", minutes: 30 },
+    Place { parent: branch },
+  ) else panic("the branch was just added")
+  ada = project.add_volunteer(Volunteer { name: "Ada" })
+  bo = project.add_volunteer(Volunteer { name: "Bo" })
+  Small { project, branch, task, ada, bo }
+}
+
+test "nobody else can take or release a claimed task" {
+  var it = small()
+  expect it.project.take_on(it.task, it.ada)
+  expect not it.project.take_on(it.task, it.bo)
+  it.project.release(it.task, it.bo)
+  expect it.project.progress(it.task) == :claimed(it.ada)
+  expect it.project.claimed_by(it.ada) == [1] and it.project.claimed_by(it.bo).is_empty()
+
+  it.project.release(it.task, it.ada)
+  expect it.project.take_on(it.task, it.bo)
+}
+
+test "a branch or a finished task can't be claimed" {
+  var it = small()
+  expect not it.project.take_on(it.branch, it.ada)
+  it.project.finish(it.task)
+  expect it.project.progress(it.task) == :done and not it.project.take_on(it.task, it.ada)
+  it.project.reopen(it.task)
+  expect it.project.take_on(it.task, it.ada)
+}
+
+test "someone who is removed gives up their claims and their color" {
+  var it = small()
+  expect it.project.take_on(it.task, it.ada)
+  it.project.remove_volunteer(it.ada)
+  expect it.project.progress(it.task) == :open and not it.project.take_on(it.task, it.ada)
+  expect not it.project.update_volunteer(it.ada, Volunteer { name: "Ada" })
+
+  _ = it.project.add_volunteer(Volunteer { name: "Cy" })
+  expect it.project.volunteers.values().map(person => "{person.name} {person.color}")
+    == ["Bo 1", "Cy 0"]
+}
+
+test "a project reads back, unless its work is claimed by a stranger" {
+  var it = small()
+  expect it.project.take_on(it.task, it.bo)
+  saved = json.encode(it.project)
+  expect json.try_decode<Project>(saved) == it.project
+  expect json.try_decode<Project>(saved.replace(`"owners":[[2,2]]`, `"owners":[[2,7]]`)) is none
+}
