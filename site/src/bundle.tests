@@ -1,0 +1,32 @@
+import ./helpers { atlas, id_of }
+
+fn bundle(tasks: [Size], knows: [Str] = []) -> Bundle {
+  Bundle.of(
+    atlas(),
+    Volunteer { name: "Ada", knows: knows.map(title => id_of(atlas(), title)) },
+    tasks,
+  )
+}
+
+expect bundle([]).minutes() == 0
+
+test "two tasks in a branch share its reading" {
+  expect bundle([2]).minutes() == 10 + 20 + 30
+  expect bundle([2, 3])
+    == Bundle { tasks: [2, 3], readings: [0, 1], work_minutes: 70, reading_minutes: 30 }
+}
+
+test "tasks in different branches share only what's above both" {
+  expect bundle([5, 2]).minutes() == 10 + 20 + 30 + 15 + 25
+  expect bundle([5, 2]).steps() == [0, 1, 2, 4, 5]
+}
+
+test "a task at the top needs no reading, though it follows a branch" {
+  expect bundle([7]).minutes() == 35
+}
+
+test "knowing a branch skips its reading, but not that above it or below it" {
+  expect bundle([2], knows: ["Map"]).minutes() == 10 + 30
+  expect bundle([2], knows: ["Atlas"]).minutes() == 20 + 30
+  expect bundle([2], knows: ["Atlas", "Map", "Data"]).readings.is_empty()
+}
