@@ -31,9 +31,30 @@ pub fn Project.progress(self, task: ItemId) -> Progress {
   if @finished.has(task) { :done } else { :open }
 }
 
+pub spec fn is_owner(project: Project, id: VolunteerId, task: Int) -> Bool {
+  project.outline.rows.get(task) is some(row) and row.is_task() and project.owners.get(row.id) == id
+}
+
 // Returns the positions of the tasks that someone has claimed.
 pub fn Project.claimed_by(self, owner: VolunteerId) -> List<Size> {
-  @outline.tasks().filter(at => @owners.get(@outline.rows[at].id) == owner)
+  claim every task in result {
+    is_owner(self, owner, task) and result.count(it => it == task) == 1
+  }
+
+  claim every at in 0..@outline.rows.size { result.has(at) == is_owner(self, owner, at) }
+
+  var found = List<Size>()
+  for at, row in @outline.rows {
+    invariant every task in found {
+      task < at and is_owner(self, owner, task) and found.count(it => it == task) == 1
+    }
+
+    invariant every earlier in 0..at { found.has(earlier) == is_owner(self, owner, earlier) }
+
+    if row.is_task() and @owners.get(row.id) == owner { found.push(at) }
+  }
+
+  found
 }
 
 // The newcomer gets the color that the fewest people have.

@@ -1,0 +1,148 @@
+// Who does what tonight. A search may suggest anything, but only this module can make a Plan, and
+// it turns down whatever would break a rule.
+import ./bundle { Bundle, is_timed, time_needed }
+import ./outline { ItemId }
+import ./project { Project, is_owner }
+import ./volunteer { VolunteerId }
+
+// A suggestion that a task should go to someone.
+pub data Offer { task: ItemId, to: VolunteerId }
+
+pub type Plan { pub readonly project: Project, pub readonly bundles: Map<VolunteerId, Bundle> }
+  // Everyone has a bundle, whose time has each ancestor's reading once, unless they know it.
+  claim every id, _ in @project.volunteers { @bundles.has(id) }
+  claim every id, bundle in @bundles {
+    @project.volunteers.get(id) is some(volunteer)
+      and is_timed(bundle, @project.outline.rows, volunteer)
+  }
+  // No task is in two bundles, or twice in one.
+  claim every id, bundle in @bundles {
+    every other_id, other in @bundles {
+      id == other_id or every task in bundle.tasks { not other.tasks.has(task) }
+    }
+  }
+  claim every _, bundle in @bundles {
+    every task in bundle.tasks { bundle.tasks.count(other => other == task) == 1 }
+  }
+  // Claimed work is in its owner's bundle.
+  claim every at, row in @project.outline.rows {
+    if row.is_task() and @project.owners.get(row.id) is some(owner) {
+      @bundles.get(owner) is some(bundle) and bundle.tasks.has(at)
+    }
+  }
+  // Any other task in a bundle is a proposal, and leaves its volunteer within their time and
+  // skills.
+  claim every id, bundle in @bundles {
+    every task in bundle.tasks {
+      is_owner(@project, id, task) or can_propose(@project, id, task, bundle.tasks)
+    }
+  }
+
+// Whether a task may be proposed to someone, if their whole bundle would then be `tasks`.
+spec fn can_propose(project: Project, id: VolunteerId, task: Size, tasks: [Size]) -> Bool {
+  rows = project.outline.rows
+  row = rows.get(task) else return false
+  volunteer = project.volunteers.get(id) else return false
+
+  row.is_task()
+    and not project.owners.has(row.id)
+    and not project.finished.has(row.id)
+    and volunteer.is_here
+    and (every skill in row.item.skills { volunteer.skills.has(skill) })
+    and (every other in tasks { other < rows.size })
+    and time_needed(rows, volunteer, tasks) <= volunteer.minutes
+}
+
+// Whether a task is in nobody's bundle, though it could be added to this person's.
+spec fn has_room(plan: Plan, id: VolunteerId, task: Size) -> Bool {
+  (every _, other in plan.bundles { not other.tasks.has(task) })
+    and plan.bundles.get(id) is some(bundle)
+    and can_propose(plan.project, id, task, bundle.tasks + [task])
+}
+
+// Begins with the claimed work, accepts each offer that fits, and then hands out whatever else
+// does.
+pub fn Plan.new(project: Project, offers: [Offer]) -> Plan {
+  claim identical(result.project, project)
+
+  // No task is left over while somebody has the time and the skills for it.
+  claim every task in 0..project.outline.rows.size {
+    every id, _ in project.volunteers { not has_room(result, id, task) }
+  }
+
+  var plan = Plan.of_claims(project)
+  for offer in offers {
+    if project.outline.position(offer.task) is some(task) { _ = plan.accept(task, offer.to) }
+  }
+
+  while plan.accept_any() {}
+  plan
+}
+
+fn Plan.of_claims(project: Project) -> Plan {
+  claim identical(result.project, project)
+
+  var bundles = Map<VolunteerId, Bundle>()
+  for id, volunteer in project.volunteers {
+    invariant every owner, bundle in bundles {
+      every task in bundle.tasks { is_owner(project, owner, task) }
+    }
+
+    invariant every owner, bundle in bundles {
+      every at in 0..project.outline.rows.size {
+        bundle.tasks.has(at) == is_owner(project, owner, at)
+      }
+    }
+
+    bundles[id] = Bundle.of(project.outline, volunteer, project.claimed_by(id))
+  }
+
+  Plan { project, bundles }
+}
+
+// Returns false if no task that's left fits anyone.
+fn Plan.accept_any(edit self) -> Bool {
+  claim identical(@project, old @project)
+  claim result or every task in 0..@project.outline.rows.size {
+    every id, _ in @project.volunteers { not has_room(self, id, task) }
+  }
+
+  var has_grown = false
+  people = @project.volunteers.keys()
+  for task in 0..@project.outline.rows.size {
+    for to in people {
+      if @accept(task, to) { has_grown = true }
+    }
+  }
+
+  has_grown
+}
+
+fn Plan.accept(edit self, task: Size, to: VolunteerId) -> Bool {
+  claim identical(@project, old @project)
+  claim result == has_room(old self, to, task)
+  claim result or identical(self, old self)
+
+  row = @project.outline.rows.get(task) else return false
+  volunteer = @project.volunteers.get(to) else return false
+  if not row.is_task() or @project.progress(row.id) != :open { return false }
+  if not volunteer.is_here or not volunteer.has_skills(row.item.skills) { return false }
+  if @holder(task) is not none { return false }
+
+  larger = Bundle.of(@project.outline, volunteer, copy @bundles[to].tasks + [task])
+  if larger.minutes() > volunteer.minutes { return false }
+  @bundles[to] = larger
+  true
+}
+
+// Returns whoever has this task in their bundle.
+pub fn Plan.holder(self, task: Size) -> VolunteerId? {
+  claim every id, bundle in @bundles { bundle.tasks.has(task) == (result == id) }
+  claim if result is some(id) { @bundles.has(id) }
+
+  for id, bundle in @bundles {
+    if bundle.tasks.has(task) { return id }
+  }
+
+  none
+}

@@ -1,0 +1,51 @@
+import ./helpers { atlas, id_of }
+import ./volunteer { Volunteer }
+
+const ada = VolunteerId(1)
+const bo = VolunteerId(2)
+
+fn night(people: [Volunteer]) -> Project {
+  var project = Project("Tuesday")
+  project.outline = atlas()
+  for person in people { _ = project.add_volunteer(person) }
+  project
+}
+
+fn offer(title: Str, to: VolunteerId) -> Offer { Offer { task: id_of(atlas(), title), to } }
+
+fn titles(plan: Plan, id: VolunteerId) -> List<Text> {
+  plan.bundles[id].tasks.map(at => plan.project.outline.rows[at].item.title)
+}
+
+test "a bundle may fill someone's time exactly, and no more" {
+  expect titles(Plan(night([Volunteer { name: "Ada", minutes: 60 }]), []), ada) == ["Zoom"]
+  expect titles(Plan(night([Volunteer { name: "Ada", minutes: 59 }]), []), ada) == ["Clean"]
+}
+
+test "an offer is turned down if it's taken, needs a skill, is too long or isn't a task" {
+  project = night([Volunteer { name: "Ada", minutes: 60 }, Volunteer { name: "Bo", minutes: 70 }])
+  offers = ["Zoom", "Pins", "Import", "Map", "Poster"].map(title => offer(title, bo))
+  plan = Plan(project, [offer("Zoom", ada), Offer { task: ItemId(99), to: bo }] + offers)
+  expect titles(plan, ada) == ["Zoom"] and titles(plan, bo) == ["Poster"]
+}
+
+test "claimed work stays with its owner, even beyond their time, and nothing is added to it" {
+  var project =
+    night([Volunteer { name: "Ada", minutes: 60 }, Volunteer { name: "Bo", minutes: 300 }])
+  expect project.take_on(id_of(project.outline, "Import"), ada)
+  plan = Plan(project, [offer("Import", bo)])
+  expect titles(plan, ada) == ["Import"] and plan.bundles[ada].minutes() == 225
+  expect titles(plan, bo) == ["Zoom", "Clean", "Poster"]
+}
+
+test "someone who is away keeps their claims, and is offered nothing" {
+  var project = night([Volunteer { name: "Ada", minutes: 600, is_here: false }])
+  expect project.take_on(id_of(project.outline, "Zoom"), ada)
+  expect titles(Plan(project, []), ada) == ["Zoom"]
+}
+
+test "a finished task is in no bundle" {
+  var project = night([Volunteer { name: "Ada", minutes: 60 }])
+  project.finish(id_of(project.outline, "Zoom"))
+  expect titles(Plan(project, [offer("Zoom", ada)]), ada) == ["Clean"]
+}
