@@ -1,5 +1,9 @@
 // Projects for the rules' tests.
+import random
 import ./outline { Item, ItemId, Kind, Outline, Place }
+import ./plan { Plan }
+import ./project { Project }
+import ./volunteer { Volunteer, VolunteerId }
 
 fn add(
   edit outline: Outline,
@@ -36,4 +40,102 @@ pub fn atlas() -> Outline {
 
 pub fn id_of(outline: Outline, title: Str) -> ItemId {
   outline.rows.first_where(row => row.item.title == title)?.id else panic("there's no {title}")
+}
+
+pub const ada = VolunteerId(1)
+pub const bo = VolunteerId(2)
+
+pub fn night(people: [Volunteer]) -> Project {
+  var project = Project("Tuesday")
+  project.outline = atlas()
+  for person in people { _ = project.add_volunteer(person) }
+  project
+}
+
+pub fn titles(plan: Plan, id: VolunteerId) -> List<Text> {
+  plan.bundles[id].tasks.map(at => plan.project.outline.rows[at].item.title)
+}
+
+// The makings of a generated project. Its few skills and round times make for clashes and ties.
+pub type Small = Int where 0 <= it <= 6
+pub type Skill = css | sql
+
+pub data RowSketch {
+  kind: Kind,
+  parent: Small,
+  tens: Small,
+  skill: Skill?,
+  owner: Small?,
+  is_done: Bool,
+}
+
+pub data PersonSketch { half_hours: Small, skills: List<Skill>, knows: List<Small>, is_away: Bool }
+
+pub fn sketched(rows: [RowSketch], people: [PersonSketch]) -> Project {
+  var project = Project("Sketch")
+  for person in people {
+    _ = project.add_volunteer(Volunteer {
+      name: "Someone",
+      minutes: 30 * (person.half_hours + 1),
+      skills: person.skills.map(skill => Text(skill.name)),
+      knows: person.knows.map(number => ItemId(number)),
+      is_here: not person.is_away,
+    })
+  }
+
+  var parents: List<ItemId?> = [none]
+  for row in rows {
+    skills: List<Text> = if row.skill is some(skill) { [skill.name] } else { [] }
+    parent = parents[parents.size - 1 - row.parent % parents.size]
+    id = add(
+      edit project.outline,
+      parent,
+      row.kind,
+      "Something",
+      10 * (row.tens + 1),
+      skills: skills,
+    )
+    if row.kind == :branch { parents.push(id) }
+    if row.owner is some(owner) { _ = project.take_on(id, VolunteerId(owner)) }
+    if row.is_done and row.tens == 0 { project.finish(id) }
+  }
+
+  project
+}
+
+// Generated sketches lean toward the simplest values, so this makes a busier one from a seed.
+pub fn random_project(seed: Int, rows: Size = 10, people: Size = 3) -> Project {
+  var rng = random.new(seed)
+  row_sketches = List.filled_by(rows, _ => RowSketch {
+    kind: if rng.chance(0.3) { :branch } else { :task },
+    parent: rng.below(7),
+    tens: rng.below(7),
+    skill: if rng.chance(0.4) { rng.choice(Skill.all) } else { none },
+    owner: if rng.chance(0.1) { rng.below(7) } else { none },
+    is_done: rng.chance(0.3),
+  })
+
+  person_sketches = List.filled_by(people, _ => PersonSketch {
+    half_hours: 1 + rng.below(5),
+    skills: Skill.all.filter(_ => rng.chance(0.6)),
+    knows: List.filled_by(2, _ => Small(rng.below(7))),
+    is_away: rng.chance(0.05),
+  })
+
+  sketched(row_sketches, person_sketches)
+}
+
+// Times some tasks by walking up from each one, which is not how the page does it.
+pub fn plain_minutes(outline: Outline, volunteer: Volunteer, tasks: [Size]) -> Int {
+  var visited = Set<Size>()
+  for task in tasks {
+    visited.add(task)
+    for branch in outline.ancestors(task) {
+      if not volunteer.knows.has(outline.rows[branch].id) { visited.add(branch) }
+    }
+  }
+
+  var minutes = 0
+  for at in visited { minutes += outline.rows[at].item.minutes }
+  minutes
 }

@@ -1,21 +1,7 @@
-import ./helpers { atlas, id_of }
+import ./helpers { ada, atlas, bo, id_of, night, titles }
 import ./volunteer { Volunteer }
 
-const ada = VolunteerId(1)
-const bo = VolunteerId(2)
-
-fn night(people: [Volunteer]) -> Project {
-  var project = Project("Tuesday")
-  project.outline = atlas()
-  for person in people { _ = project.add_volunteer(person) }
-  project
-}
-
 fn offer(title: Str, to: VolunteerId) -> Offer { Offer { task: id_of(atlas(), title), to } }
-
-fn titles(plan: Plan, id: VolunteerId) -> List<Text> {
-  plan.bundles[id].tasks.map(at => plan.project.outline.rows[at].item.title)
-}
 
 test "a bundle may fill someone's time exactly, and no more" {
   expect titles(Plan(night([Volunteer { name: "Ada", minutes: 60 }]), []), ada) == ["Zoom"]

@@ -1,0 +1,66 @@
+// A project boiled down to the numbers that the search needs.
+import ./bundle { Bundle }
+import ./outline { ItemId }
+import ./project { Project }
+import ./volunteer { Volunteer, VolunteerId }
+
+// An open task, with the positions of the branches around it.
+pub data Job { id: ItemId, minutes: Int, branches: List<Size> }
+
+// Someone who is here tonight.
+pub data Seat {
+  id: VolunteerId,
+  // This is the time that their claimed work leaves, which may be less than none.
+  spare_minutes: Int,
+  has_claims: Bool,
+  // Their claimed work takes them into these branches, so the reading there is paid for.
+  claimed_branches: List<Size>,
+  // This has the minutes of reading that each row of the outline would cost them.
+  reading: List<Int>,
+  // These are the jobs that they have the skills for, and that aren't plainly too long.
+  jobs: List<Size>,
+}
+
+pub data Puzzle { jobs: List<Job>, seats: List<Seat> }
+
+pub fn Puzzle.of(project: Project) -> Puzzle {
+  outline = project.outline
+  open = outline.tasks().filter(at => project.progress(outline.rows[at].id) == :open)
+  jobs = open.map(at => Job {
+    id: outline.rows[at].id,
+    minutes: outline.rows[at].item.minutes,
+    branches: outline.ancestors(at),
+  })
+
+  var seats = List<Seat>()
+  for id, volunteer in project.volunteers {
+    if volunteer.is_here { seats.push(seat_for(project, id, volunteer, open)) }
+  }
+
+  Puzzle { jobs, seats }
+}
+
+fn seat_for(project: Project, id: VolunteerId, volunteer: Volunteer, open: [Size]) -> Seat {
+  outline = project.outline
+  claimed = Bundle.of(outline, volunteer, project.claimed_by(id))
+  spare_minutes = volunteer.minutes - claimed.minutes()
+
+  var jobs = List<Size>()
+  for job, at in open {
+    item = outline.rows[at].item
+    if item.minutes <= spare_minutes and volunteer.has_skills(item.skills) { jobs.push(job) }
+  }
+
+  Seat {
+    id,
+    spare_minutes,
+    has_claims: not claimed.tasks.is_empty(),
+    claimed_branches: claimed.tasks.flat_map(task => outline.ancestors(task)),
+    reading: outline.rows.map(row => if volunteer.knows.has(row.id) {
+      0
+    } else {
+      Int(row.item.minutes)
+    }),
+    jobs,
+  }
+}

@@ -1,0 +1,108 @@
+import ./helpers {
+  PersonSketch, RowSketch, ada, bo, id_of, night, plain_minutes, random_project, sketched, titles,
+}
+import ./plan { Plan }
+import ./project { Project }
+import ./volunteer { Volunteer }
+
+fn cut(project: Project, earlier: [Offer] = []) -> Plan {
+  Plan(project, search(Puzzle.of(project), earlier, 1))
+}
+
+test "tasks that share their reading go to the same person" {
+  plan = cut(night([
+    Volunteer { name: "Ada", minutes: 100, skills: ["css"] },
+    Volunteer { name: "Bo", minutes: 120, skills: ["css"] },
+  ]))
+  expect [titles(plan, ada), titles(plan, bo)].sorted() == [["Clean", "Poster"], ["Zoom", "Pins"]]
+}
+
+test "a branch goes to the person who already knows it" {
+  var project = night([Volunteer { name: "Ada", minutes: 60 }])
+  _ = project.add_volunteer(Volunteer {
+    name: "Bo",
+    minutes: 60,
+    knows: [id_of(project.outline, "Data")],
+  })
+
+  project.finish(id_of(project.outline, "Poster"))
+  expect titles(cut(project), ada) == ["Zoom"] and titles(cut(project), bo) == ["Clean"]
+}
+
+test "nobody sits idle while someone else has all the work" {
+  plan = cut(night(List.filled(3, Volunteer { name: "Ada", minutes: 200 })))
+  expect plan.bundles.values().map(bundle => bundle.tasks.size) == [1, 1, 1]
+}
+
+test "earlier offers are kept when others would be no better" {
+  project = night(List.filled(2, Volunteer { name: "Twin", minutes: 100, skills: ["css"] }))
+  first = search(Puzzle.of(project), [], 1)
+  swapped = first.map(offer => Offer { ..offer, to: if offer.to == ada { bo } else { ada } })
+  expect search(Puzzle.of(project), swapped, 1) == swapped
+}
+
+test "a plan accepts every offer of the search" (
+  rows: List<RowSketch>,
+  people: List<PersonSketch>,
+) {
+  project = sketched(rows[..min(rows.size, 14)], people[..min(people.size, 4)])
+  offers = search(Puzzle.of(project), [], 1)
+  plan = Plan(project, offers)
+
+  expect plan.bundles.values().sum(bundle => bundle.tasks.size)
+    == offers.size + project.owners.count((id, _) => project.outline.item(id) is not none)
+  for offer in offers {
+    expect plan.holder(project.outline.position(offer.task) else panic("no such task")) == offer.to
+  }
+
+  for id, bundle in plan.bundles {
+    expect bundle.minutes() == plain_minutes(project.outline, project.volunteers[id], bundle.tasks)
+  }
+}
+
+// Returns the people here who have work, the minutes of that work, and less their reading.
+fn gain_of(project: Project, hands: [List<Size>]) -> (Int, Int, Int) {
+  var busy = 0, work = 0, minutes = 0
+  for at, person in project.volunteers.values() {
+    if not hands[at].is_empty() { busy += 1 }
+    work += hands[at].sum(task => project.outline.rows[task].item.minutes)
+    minutes += plain_minutes(project.outline, person, hands[at])
+  }
+
+  (busy, work, work - minutes)
+}
+
+// Tries every way to hand out the tasks that are left.
+fn best_gain(project: Project, hands: [List<Size>], left: [Size]) -> (Int, Int, Int) {
+  task = left.first() else return gain_of(project, hands)
+  var best = best_gain(project, hands, left[1..])
+  for at, person in project.volunteers.values() {
+    var more: List<List<Size>> = copy hands
+    more[at].push(task)
+    if not person.is_here or not person.has_skills(project.outline.rows[task].item.skills) {
+      continue
+    }
+
+    if plain_minutes(project.outline, person, more[at]) > person.minutes { continue }
+    gain = best_gain(project, more, left[1..])
+    if gain > best { best = gain }
+  }
+
+  best
+}
+
+test "each of these small projects gets the best cut that there is" {
+  // A greedier search got stuck on the first few of these.
+  var misses = List<Int>()
+  for seed in [224, 1021, 1296, 1475, 1634, 1782, 2075, 2183, 2342]
+      + List.filled_by(150, n => Int(n)) {
+    project = random_project(seed, rows: 10, people: 3)
+    open =
+      project.outline.tasks().filter(at => project.progress(project.outline.rows[at].id) == :open)
+    claimed = project.volunteers.keys().map(id => project.claimed_by(id))
+    found = cut(project).bundles.values().map(bundle => bundle.tasks)
+    if gain_of(project, found) != best_gain(project, claimed, open) { misses.push(seed) }
+  }
+
+  expect misses == []
+}
