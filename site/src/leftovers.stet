@@ -1,0 +1,123 @@
+// Says why each open task that's in no bundle was left out.
+import ./bundle { Bundle, time_needed }
+import ./plan { Plan }
+import ./project { Project }
+import ./volunteer { Volunteer, VolunteerId }
+
+// What a task would take someone if it were all that they did, and the time that they have.
+pub data Attempt { by: VolunteerId, needed: Int, available: Int }
+
+pub type Reason =
+  // Someone could do it, but their bundle has no room for it.
+  | no_room
+  // It's too long for everyone who has the skills. The attempt is the one that comes closest.
+  | too_large(Attempt)
+  // Someone would have the time, but nobody has all the skills.
+  | no_skills
+  | nobody_here
+
+pub data Leftover { key task: Size, reason: Reason }
+
+spec fn is_skilled(project: Project, person: Volunteer, task: Size) -> Bool {
+  person.is_here
+    and every skill in project.outline.rows[task].item.skills { person.skills.has(skill) }
+}
+
+spec fn has_time(project: Project, person: Volunteer, task: Size) -> Bool {
+  person.is_here and time_needed(project.outline.rows, person, [task]) <= person.minutes
+}
+
+spec fn is_right(reason: Reason, project: Project, task: Size) -> Bool {
+  people = project.volunteers
+  anyone_here = any _, person in people { person.is_here }
+  anyone_skilled = any _, person in people { is_skilled(project, person, task) }
+  anyone_with_time = any _, person in people { has_time(project, person, task) }
+  anyone_able = any _, person in people {
+    is_skilled(project, person, task) and has_time(project, person, task)
+  }
+
+  match reason {
+    :no_room => anyone_able
+    :too_large(_) => anyone_here and not anyone_able and (anyone_skilled or not anyone_with_time)
+    :no_skills => anyone_with_time and not anyone_skilled
+    :nobody_here => not anyone_here
+  }
+}
+
+pub fn leftovers(plan: Plan) -> List<Leftover> {
+  // Every open task is in a bundle or on this list, so none is forgotten.
+  claim every at in 0..plan.project.outline.rows.size {
+    (any leftover in result { leftover.task == at }) == is_left_out(plan, at)
+  }
+
+  claim every leftover in result { is_right(leftover.reason, plan.project, leftover.task) }
+
+  var found = List<Leftover>()
+  for task, row in plan.project.outline.rows {
+    invariant every leftover in found {
+      leftover.task < task and is_right(leftover.reason, plan.project, leftover.task)
+    }
+
+    invariant every at in 0..task {
+      (any leftover in found { leftover.task == at }) == is_left_out(plan, at)
+    }
+
+    if row.is_task() and plan.project.progress(row.id) == :open and plan.holder(task) is none {
+      found.push(Leftover { task, reason: reason_for(plan.project, task) })
+    }
+  }
+
+  found
+}
+
+spec fn is_left_out(plan: Plan, task: Size) -> Bool {
+  row = plan.project.outline.rows[task]
+  row.is_task()
+    and not plan.project.finished.has(row.id)
+    and every _, bundle in plan.bundles { not bundle.tasks.has(task) }
+}
+
+fn reason_for(project: Project, task: Size) -> Reason {
+  require task < project.outline.rows.size
+  claim is_right(result, project, task)
+
+  if closest_attempt(project, task, needs_skills: true) is some(skilled) {
+    return if skilled.needed <= skilled.available { :no_room } else { :too_large(skilled) }
+  }
+
+  anyone = closest_attempt(project, task, needs_skills: false) else return :nobody_here
+  if anyone.needed <= anyone.available { :no_skills } else { :too_large(anyone) }
+}
+
+spec fn is_candidate(project: Project, person: Volunteer, task: Size, needs_skills: Bool) -> Bool {
+  if needs_skills { is_skilled(project, person, task) } else { person.is_here }
+}
+
+// Returns the attempt of whoever is here and would have the most time to spare.
+fn closest_attempt(project: Project, task: Size, needs_skills: Bool = true) -> Attempt? {
+  require task < project.outline.rows.size
+  claim (result is not none)
+    == any _, person in project.volunteers { is_candidate(project, person, task, needs_skills) }
+  claim (result is some(attempt) and attempt.needed <= attempt.available)
+    == any _, person in project.volunteers {
+      is_candidate(project, person, task, needs_skills) and has_time(project, person, task)
+    }
+
+  var closest: Attempt? = none
+  for by, person in project.volunteers {
+    if not person.is_here { continue }
+    if needs_skills and not person.has_skills(project.outline.rows[task].item.skills) { continue }
+    attempt = Attempt {
+      by,
+      needed: Bundle.of(project.outline, person, [task]).minutes(),
+      available: person.minutes,
+    }
+
+    if closest is some(other) and other.excess() <= attempt.excess() { continue }
+    closest = attempt
+  }
+
+  closest
+}
+
+pub fn Attempt.excess(self) -> Int { @needed - @available }

@@ -1,0 +1,36 @@
+import ./helpers { ada, bo, id_of, night }
+
+fn reasons(project: Project) -> List<(Text, Reason)> {
+  leftovers(Plan(project, [])).map(it => (project.outline.rows[it.task].item.title, it.reason))
+}
+
+test "each task that's left out has its reason" {
+  project = night([Volunteer { name: "Ada", minutes: 70 }, Volunteer { name: "Bo", minutes: 40 }])
+  expect reasons(project) == [
+    ("Pins", :no_skills),
+    ("Clean", :no_room),
+    ("Import", :too_large(Attempt { by: ada, needed: 225, available: 70 })),
+  ]
+}
+
+test "a task that would fit is too large once its reading is counted" {
+  project = night([Volunteer { name: "Ada", minutes: 224 }])
+  expect reasons(project)
+    .has(("Import", :too_large(Attempt { by: ada, needed: 225, available: 224 })))
+  expect reasons(night([Volunteer { name: "Ada", minutes: 225 }])).has(("Import", :no_room))
+}
+
+test "a task is too large if only those without the skills have the time" {
+  project = night([
+    Volunteer { name: "Ada", minutes: 600 },
+    Volunteer { name: "Bo", minutes: 60, skills: ["css"] },
+  ])
+  expect reasons(project) == [("Pins", :too_large(Attempt { by: bo, needed: 70, available: 60 }))]
+}
+
+test "people who are away don't count, and claimed or finished tasks aren't left over" {
+  var project = night([Volunteer { name: "Ada", minutes: 600, is_here: false }])
+  expect project.take_on(id_of(project.outline, "Import"), ada)
+  for title in ["Zoom", "Pins", "Clean"] { project.finish(id_of(project.outline, title)) }
+  expect reasons(project) == [("Poster", :nobody_here)]
+}
