@@ -1,0 +1,41 @@
+fn only(line: Str) -> (Text, Int, List<Text>) {
+  item = read_entries(line)[0].item
+  (item.title, item.minutes, item.skills)
+}
+
+expect only("Fix the labels 45m #CSS #maps") == ("Fix the labels", 45, ["css", "maps"])
+expect only("- Fix it #css (1 h 30 min)") == ("Fix it", 90, ["css"])
+expect only("* Close issue #12 1.5h") == ("Close issue #12", 90, [])
+expect only("Check route 9 20 minutes") == ("Check route 9", 20, [])
+expect only("Find stops within 400m 30m") == ("Find stops within 400m", 30, [])
+expect only("Señales 2H") == ("Señales", 120, [])
+
+expect read_entries("Map\n\n  Zoom") fails Mistake { line_number: 3, .. }
+expect read_entries("30m #css") fails Mistake { line_number: 1, message: "has no title" }
+expect read_entries("> A note") fails Mistake { line_number: 1, .. }
+expect read_entries("Boil the sea 99999999999999999999h") fails Mistake { line_number: 1, .. }
+expect read_entries(" \n").is_empty()
+
+test "indents make branches, however uneven they are" {
+  text = "Map 20m #js\n> Read this.\n> And this.\n\tPins\n\t\tColor 10m #css\n  Zoom 30m\nPoster 5m"
+  var outline = Outline()
+  expect add_entries(edit outline, read_entries(text), none)
+  expect outline.rows.map(row => (Int(row.depth), row.item)) == [
+    (0, Item { kind: :branch, title: "Map", minutes: 20, notes: "Read this.\nAnd this." }),
+    (1, Item { kind: :branch, title: "Pins", minutes: 0 }),
+    (2, Item { kind: :task, title: "Color", minutes: 10, skills: ["js", "css"] }),
+    (1, Item { kind: :task, title: "Zoom", minutes: 30, skills: ["js"] }),
+    (0, Item { kind: :task, title: "Poster", minutes: 5 }),
+  ]
+}
+
+test "nothing is added to a branch that has gone" {
+  var outline = Outline()
+  expect not add_entries(edit outline, read_entries("Map\n  Zoom 30m"), ItemId(7))
+  expect outline.rows.is_empty()
+}
+
+test "any text is either read or refused" (text: Text) {
+  entries = read_entries(text) catch _ { return }
+  expect entries.all(entry => not entry.item.title.is_empty())
+}

@@ -1,0 +1,24 @@
+// How times and skills are written.
+import unicode
+
+// Writes a long time in hours, as in "2 h 5 min".
+pub fn hours(minutes: Int) -> Text {
+  if minutes < 60 { return "{minutes} min" }
+  if minutes % 60 == 0 { return "{minutes / 60} h" }
+  "{minutes / 60} h {minutes % 60} min"
+}
+
+expect [0, 59, 60, 125].map(hours) == ["0 min", "59 min", "1 h", "2 h 5 min"]
+
+// Skills are compared by their spelling, so "CSS", "#css" and " css " have to come out alike.
+pub fn tidy_skills(typed: [Text]) -> List<Text> {
+  var skills = List<Text>()
+  for word in typed {
+    skill = unicode.lower(unicode.trim(word.trim().strip_prefix("#") else word))
+    if not skill.is_empty() and not skills.has(skill) { skills.push(skill) }
+  }
+
+  skills
+}
+
+expect tidy_skills(["CSS", " #css ", "", "Español"]) == ["css", "español"]
