@@ -146,3 +146,10 @@ pub fn Plan.holder(self, task: Size) -> VolunteerId? {
 
   none
 }
+
+// Returns the tasks in someone's bundle that they haven't claimed.
+pub fn Plan.proposals(self, to: VolunteerId) -> List<Offer> {
+  bundle = @bundles.get(to) else return []
+  offers = bundle.tasks.map(at => Offer { task: @project.outline.rows[at].id, to })
+  offers.filter(offer => not @project.owners.has(offer.task))
+}
