@@ -23,7 +23,7 @@ pub fn sample() -> Project {
     Volunteer { name: "Rosa", skills: ["writing", "spanish"], knows: [atlas] },
     Volunteer { name: "Theo", minutes: 90, skills: ["javascript", "accessibility"] },
     Volunteer { name: "June", skills: ["design"] },
-    Volunteer { name: "Walt", minutes: 100 },
+    Volunteer { name: "Walt", minutes: 105 },
   ] {
     _ = project.add_volunteer(person)
   }

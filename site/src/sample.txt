@@ -4,26 +4,26 @@ Bus Stop Atlas 10m
     > Run the site on your laptop, and skim docs/map.md.
     Stop popups 10m
       > Look at popup.js and its three examples.
-      Show shelter and bench icons 35m #javascript
+      Show shelter and bench icons 30m #javascript
         > The icons are ready in assets/amenities.
-      Add the next three departures 45m #javascript
-      Make popups work by keyboard 40m #javascript #accessibility
+      Add the next three departures 40m #javascript
+      Make popups work by keyboard 45m #javascript #accessibility
     Fix the legend on phones 30m #css
     Choose colorblind-safe route colors 25m #design
     Rebuild the map to work offline 170m #javascript
-  Stop data 25m
+  Stop data 20m
     > Watch the short GTFS primer, and open stops.csv.
-    Merge duplicate stops 45m #python
-    Check the feed every night 50m #python
+    Merge duplicate stops 40m #python
+    Check the feed every night 45m #python
     Curb ramp audit 15m
       > Read the audit guide, with its photos of good and bad ramps.
-      Audit Route 9 from street photos 40m
-      Audit Route 14 from street photos 45m
+      Audit Route 9 from street photos 25m
+      Audit Route 14 from street photos 30m
       Chart ramp gaps by ward 35m #python
   Outreach 15m
     > Read the style guide and last month's rider interviews.
-    Draft the rider survey 40m #writing
-    Design a flyer for shelters 50m #design
-    Translate the flyer into Spanish 30m #spanish
+    Draft the rider survey 35m #writing
+    Design a flyer for shelters 45m #design
+    Translate the flyer into Spanish 25m #spanish
     Translate the flyer into Somali 30m #somali
-    Write the note to city council 45m #writing
+    Write the note to city council 40m #writing

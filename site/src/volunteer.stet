@@ -1,3 +1,4 @@
+import unicode
 import ./outline { ItemId }
 
 pub const minutes_in_a_day = 24 * 60
@@ -24,5 +25,11 @@ pub fn Volunteer.has_skills(self, needed: [Text]) -> Bool {
   needed.all(skill => @skills.has(skill))
 }
 
+pub fn Volunteer.initial(self) -> Text {
+  for letter in @name.chars { return unicode.upper("{letter}") }
+  "?"
+}
+
+expect Volunteer { name: "élise" }.initial() == "É"
 expect Volunteer { name: "Ada", skills: ["css", "sql"] }.has_skills(["sql"])
 expect not Volunteer { name: "Ada", skills: ["css"] }.has_skills(["css", "sql"])

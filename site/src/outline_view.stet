@@ -1,0 +1,96 @@
+// The outline, with each task in the color of the bundle that it's in.
+import icons { Icon }
+import extra/tree_view
+import extra/viewers/trees
+import ./desk
+import ./outline { ItemId, Outline, Row }
+import ./people { Initial, Skills, color_class }
+
+fn tree_of(outline: Outline) -> trees.Tree {
+  records = List.filled_by(outline.rows.size, at => (copy outline.rows[at], outline.parent(at)))
+  trees.from_records(
+    records,
+    ((row, _)) => trees.Item {
+      id: "{Int(row.id)}",
+      label: row.item.title,
+      is_branch: not row.is_task(),
+      starts_open: true,
+    },
+    ((_, parent)) => parent.map(id => "{Int(id)}"),
+  )
+}
+
+fn id_from(text: Str) -> ItemId { ItemId(text.to_int() else panic("a row's id is a number")) }
+
+pub view OutlinePanel() {
+  live content = tree_of(desk.project.outline)
+  live tree = tree_view.tree(@content)
+
+  <section class="panel outline" aria-labelledby="outline-title">
+    <header>
+      <h2 id="outline-title">"Outline"</h2>
+    </header>
+    <tree_view.Rows tree={@tree} label="Outline">
+      view row(it) {
+        <tree_view.TreeRow tree={@tree} row={it}><Line id={id_from(it.id)}/></tree_view.TreeRow>
+      }
+    </tree_view.Rows>
+  </section>
+}
+
+view Line(id: ItemId) {
+  at = desk.project.outline.position(id) else return
+  row = desk.project.outline.rows[at]
+
+  if row.is_task() { <TaskLine at={at} row={row}/> } else { <BranchLine at={at} row={row}/> }
+}
+
+view TaskLine(at: Size, row: Row) {
+  progress = desk.project.progress(row.id)
+  holder = desk.plan.holder(at).map(id => copy desk.project.volunteers[id])
+  color: HtmlName = if holder is some(person) { color_class(person) } else { "" }
+
+  <span class="line task {color}" class.held={holder is not none} class.done={progress == :done}>
+    <span class="title">{row.item.title}</span>
+    <span class="skills"><Skills skills={row.item.skills}/></span>
+    <span class="minutes">"{row.item.minutes} min"</span>
+    <span class="who">
+      if holder is some(person) {
+        <span class="holder" class.claimed={progress != :open}>
+          if progress != :open {
+            <Icon name={icons.lock}/> <span class="sr-only">"claimed by "</span>
+          }
+          <span class="name">{person.name}</span>
+        </span>
+      } else if progress == :done {
+        <span class="state"><Icon name={icons.check}/>"done"</span>
+      }
+    </span>
+  </span>
+}
+
+view BranchLine(at: Size, row: Row) {
+  <span class="line branch">
+    <span class="title">{row.item.title}</span>
+    <span class="minutes">
+      if row.item.minutes > 0 {
+        <Icon name={icons.book_open}/>
+        "{row.item.minutes} min"
+        <span class="sr-only">" of reading"</span>
+      }
+    </span>
+    <span class="who">
+      for id, bundle in desk.plan.bundles {
+        if row.item.minutes > 0 and bundle.readings.has(at) {
+          person = desk.project.volunteers[id]
+          <Initial
+            volunteer={person}
+            role="img"
+            aria-label="{person.name} reads this"
+            data-tip="{person.name} reads this"
+          />
+        }
+      }
+    </span>
+  </span>
+}

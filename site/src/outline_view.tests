@@ -1,0 +1,36 @@
+import test_tabs { css, open_tab, role }
+import ./helpers { ada, id_of }
+import ./pages { open_with, task_lines, two_people }
+
+with test_tabs
+
+test "the page opens on the sample, already cut" {
+  tab = open_tab("/")
+  expect tab.texts(css("h1")) == ["Tuesday civic tech night"]
+  expect task_lines(tab).has("Show shelter and bench icons: claimed by Maya")
+  expect task_lines(tab).has("Merge duplicate stops: Dev")
+}
+
+test "each task has its time, and the name and color of its bundle" {
+  tab = open_with(two_people())
+  expect task_lines(tab) == ["Zoom: Ada", "Pins: Ada", "Clean: Bo", "Import:", "Poster: Bo"]
+  expect tab.texts(css(".task .minutes")) == ["30 min", "40 min", "25 min", "200 min", "35 min"]
+  expect tab.texts(css(".line.color-0 .title")) == ["Zoom", "Pins"]
+  expect tab.texts(css(".line.color-1 .title")) == ["Clean", "Poster"]
+}
+
+test "each branch shows its reading, and who does it" {
+  tab = open_with(two_people())
+  expect tab.texts(css(".branch .minutes"))
+    == ["10 min of reading", "20 min of reading", "15 min of reading"]
+  expect tab.texts(css(".branch .initial.color-0")) == ["A", "A"]
+  expect tab.count(role(:img, "Bo reads this")) == 2
+}
+
+test "claimed and finished tasks are marked" {
+  var project = two_people()
+  expect project.take_on(id_of(project.outline, "Import"), ada)
+  project.finish(id_of(project.outline, "Zoom"))
+  expect task_lines(open_with(project))
+    == ["Zoom: done", "Pins:", "Clean: Bo", "Import: claimed by Ada", "Poster: Bo"]
+}

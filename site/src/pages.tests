@@ -1,0 +1,30 @@
+// What the page tests share.
+import json
+import test_tabs { BrowserTab, css, open_tab }
+import ./evening { Evening }
+import ./helpers { night }
+import ./project { Project }
+import ./volunteer { Volunteer }
+
+// In the best cut of this, Ada has Zoom and Pins, which take her 100 minutes with Atlas and Map.
+// Bo has Clean and Poster, which take him 85 with Atlas and Data. Import is too large for both.
+pub fn two_people() -> Project {
+  night([
+    Volunteer { name: "Ada", minutes: 100, skills: ["css"] },
+    Volunteer { name: "Bo", minutes: 88 },
+  ])
+}
+
+pub fn open_with(project: Project) -> BrowserTab {
+  tab = open_tab("/")
+  tab.store(:local, "evening", json.encode(Evening(project)))
+  tab.reload()
+  tab
+}
+
+// Returns each task of the outline, and what's written beside it.
+pub fn task_lines(tab: BrowserTab) -> List<Text> {
+  beside = tab.texts(css(".line.task .who"))
+  titles = tab.texts(css(".line.task .title"))
+  List.filled_by(titles.size, at => Text("{titles[at]}: {beside[at]}".trim()))
+}
