@@ -1,4 +1,5 @@
 import widgets/tooltips
+import ./crew { CrewPanel }
 import ./desk
 import ./outline_view { OutlinePanel }
 
@@ -8,7 +9,7 @@ view Page() {
       <p class="brand">"Work in Evening Pieces"</p>
       <h1>{desk.project.title}</h1>
     </header>
-    <main class="board"><OutlinePanel/></main>
+    <main><div class="board"><OutlinePanel/><CrewPanel/></div></main>
     <tooltips.Tooltips/>
   </div>
 }

@@ -46,3 +46,6 @@
 
 /* A long title wraps, so the tree's rows can't have a fixed height. */
 .outline :global([role=treeitem]) { height: auto; padding-block: 1px }
+
+.line { transition: opacity 150ms }
+.dimmed { opacity: 0.35 }

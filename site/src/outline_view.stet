@@ -22,6 +22,11 @@ fn tree_of(outline: Outline) -> trees.Tree {
 
 fn id_from(text: Str) -> ItemId { ItemId(text.to_int() else panic("a row's id is a number")) }
 
+fn is_dimmed(at: Size) -> Bool {
+  bundle = desk.plan.bundles.get(desk.spotlight else return false) else return false
+  not bundle.tasks.is_empty() and not bundle.steps().has(at)
+}
+
 pub view OutlinePanel() {
   live content = tree_of(desk.project.outline)
   live tree = tree_view.tree(@content)
@@ -50,7 +55,12 @@ view TaskLine(at: Size, row: Row) {
   holder = desk.plan.holder(at).map(id => copy desk.project.volunteers[id])
   color: HtmlName = if holder is some(person) { color_class(person) } else { "" }
 
-  <span class="line task {color}" class.held={holder is not none} class.done={progress == :done}>
+  <span
+    class="line task {color}"
+    class.dimmed={is_dimmed(at)}
+    class.held={holder is not none}
+    class.done={progress == :done}
+  >
     <span class="title">{row.item.title}</span>
     <span class="skills"><Skills skills={row.item.skills}/></span>
     <span class="minutes">"{row.item.minutes} min"</span>
@@ -70,7 +80,7 @@ view TaskLine(at: Size, row: Row) {
 }
 
 view BranchLine(at: Size, row: Row) {
-  <span class="line branch">
+  <span class="line branch" class.dimmed={is_dimmed(at)}>
     <span class="title">{row.item.title}</span>
     <span class="minutes">
       if row.item.minutes > 0 {

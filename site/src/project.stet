@@ -81,6 +81,10 @@ pub fn Project.update_volunteer(edit self, id: VolunteerId, volunteer: Volunteer
   true
 }
 
+pub fn Project.set_here(edit self, id: VolunteerId, is_here: Bool) {
+  if edit @volunteers.get(id) is some(volunteer) { volunteer.is_here = is_here }
+}
+
 pub fn Project.remove_volunteer(edit self, id: VolunteerId) {
   claim every task, owner in old @owners { owner == id or @owners.get(task) == owner }
 

@@ -1,0 +1,96 @@
+// The volunteers, each with how their bundle fills their time.
+import icons { Icon }
+import ./bundle { Bundle }
+import ./desk
+import ./people { Initial, Skills, color_class }
+import ./time_bar { TimeBar }
+import ./volunteer { Volunteer, VolunteerId }
+
+pub view CrewPanel() {
+  <section class="panel" aria-labelledby="crew-title">
+    <header>
+      <h2 id="crew-title">"Volunteers"</h2>
+    </header>
+    <ul class="crew">
+      for id, volunteer in desk.project.volunteers {
+        <Member id={id} volunteer={volunteer} bundle={desk.plan.bundles[id]}/>
+      }
+    </ul>
+  </section>
+}
+
+view Member(id: VolunteerId, volunteer: Volunteer, bundle: Bundle) {
+  <li
+    class="member {color_class(volunteer)}"
+    class.away={not volunteer.is_here}
+    on.pointerenter={desk.set_spotlight(id)}
+    on.pointerleave={desk.set_spotlight(none)}
+  >
+    <div class="top">
+      <Initial volunteer={volunteer} aria-hidden="true"/>
+      <div class="about"><h3>{volunteer.name}</h3><Skills skills={volunteer.skills}/></div>
+      <label class="here">
+        <input
+          type="checkbox"
+          role="switch"
+          aria-label="{volunteer.name} is here"
+          checked={volunteer.is_here}
+          on.change={desk.revise(project => project.set_here(id, checked))}
+        />
+        "Here"
+      </label>
+    </div>
+    if volunteer.is_here {
+      <TimeBar outline={desk.project.outline} bundle={bundle} available={volunteer.minutes}/>
+    }
+    <div class="bottom">
+      <p class="figures"><Figures volunteer={volunteer} bundle={bundle}/></p>
+      <ClaimButton id={id} name={volunteer.name}/>
+    </div>
+  </li>
+}
+
+view Figures(volunteer: Volunteer, bundle: Bundle) {
+  excess = bundle.minutes() - volunteer.minutes
+
+  if not volunteer.is_here {
+    if bundle.tasks.is_empty() {
+      "Away tonight"
+    } else {
+      "Away, and keeps {bundle.tasks.size.with_noun("claimed task", "claimed tasks")}"
+    }
+  } else if bundle.tasks.is_empty() {
+    "Nothing that's left fits their skills and {volunteer.minutes} min"
+  } else {
+    <strong>"{bundle.minutes()} of {volunteer.minutes} min"</strong>
+    " · {bundle.reading_minutes} reading, {bundle.work_minutes} work"
+    if excess > 0 {
+      <strong class="danger over">" Claimed work runs {excess} min over"</strong>
+    }
+  }
+}
+
+view ClaimButton(id: VolunteerId, name: Str) {
+  proposals = desk.plan.proposals(id)
+  claimed = desk.project.claimed_by(id).map(at => desk.project.outline.rows[at].id)
+
+  if proposals.is_empty() and claimed.is_empty() { return }
+
+  // One button does both jobs, so that it keeps the focus.
+  is_claimed = proposals.is_empty()
+
+  <button
+    class="small"
+    class.claimed={is_claimed}
+    aria-label={if is_claimed { "Release {name}'s bundle" } else { "Claim {name}'s bundle" }}
+    on.click={
+      if is_claimed {
+        desk.revise(project => for task in claimed { project.release(task, id) })
+      } else {
+        desk.take_up(proposals)
+      }
+    }
+  >
+    if is_claimed { <Icon name={icons.lock}/> "Release" } else { <Icon name={icons.hand}/> "Claim" }
+  </button>
+}

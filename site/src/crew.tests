@@ -1,0 +1,54 @@
+import test_tabs { css }
+import ./helpers { ada, id_of, night }
+import ./pages { open_with, task_lines, two_people }
+
+with test_tabs
+
+test "each volunteer's figures count their reading once" {
+  tab = open_with(two_people())
+  expect tab.texts(css(".figures"))
+    == ["100 of 100 min · 30 reading, 70 work", "85 of 88 min · 25 reading, 60 work"]
+}
+
+test "the bar's pieces are as long as their minutes" {
+  tab = open_with(two_people())
+  bar = tab.bounding_box(css(".color-1 .bar"))
+  pieces = tab.bounding_boxes(css(".color-1 .piece"))
+  expect pieces.map(piece => (88.0 * piece.width / bar.width).round()) == [10.0, 15.0, 25.0, 35.0]
+  expect tab.count(css(".color-1 .piece.reading")) == 2
+}
+
+test "a claimed bundle stays with someone who goes away, until it's released" {
+  tab = open_with(two_people())
+  tab.click("Claim Bo's bundle")
+  tab.click("Bo is here")
+  tab.reload()
+  expect tab.texts(css(".figures"))[1] == "Away, and keeps 2 claimed tasks"
+  expect task_lines(tab)
+    == ["Zoom: Ada", "Pins: Ada", "Clean: claimed by Bo", "Import:", "Poster: claimed by Bo"]
+
+  tab.click("Release Bo's bundle")
+  expect tab.texts(css(".figures"))[1] == "Away tonight"
+  expect not task_lines(tab).any(line => line.ends_with("Bo"))
+}
+
+test "claimed work that runs over is pointed out" {
+  var project = two_people()
+  expect project.take_on(id_of(project.outline, "Import"), ada)
+  tab = open_with(project)
+  expect tab.texts(css(".over")) == ["Claimed work runs 125 min over"]
+}
+
+test "someone with nothing to do has nothing to claim" {
+  tab = open_with(night([Volunteer { name: "Ada", minutes: 20 }]))
+  expect tab.texts(css(".figures")) == ["Nothing that's left fits their skills and 20 min"]
+  expect not tab.is_visible("Claim Ada's bundle")
+}
+
+test "pointing at a volunteer picks out their bundle" {
+  tab = open_with(two_people())
+  tab.hover(css("h3", text: "Bo"))
+  expect tab.texts(css(".line:not(.dimmed) .title")) == ["Atlas", "Data", "Clean", "Poster"]
+  tab.hover(css("h1"))
+  expect tab.count(css(".dimmed")) == 0
+}
