@@ -1,6 +1,7 @@
 import widgets/tooltips
 import ./crew { CrewPanel }
 import ./desk
+import ./flags { LeftoversPanel }
 import ./outline_view { OutlinePanel }
 
 view Page() {
@@ -9,7 +10,9 @@ view Page() {
       <p class="brand">"Work in Evening Pieces"</p>
       <h1>{desk.project.title}</h1>
     </header>
-    <main><div class="board"><OutlinePanel/><CrewPanel/></div></main>
+    <main>
+      <div class="board"><div class="stack"><OutlinePanel/><LeftoversPanel/></div><CrewPanel/></div>
+    </main>
     <tooltips.Tooltips/>
   </div>
 }

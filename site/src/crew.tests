@@ -24,8 +24,13 @@ test "a claimed bundle stays with someone who goes away, until it's released" {
   tab.click("Bo is here")
   tab.reload()
   expect tab.texts(css(".figures"))[1] == "Away, and keeps 2 claimed tasks"
-  expect task_lines(tab)
-    == ["Zoom: Ada", "Pins: Ada", "Clean: claimed by Bo", "Import:", "Poster: claimed by Bo"]
+  expect task_lines(tab) == [
+    "Zoom: Ada",
+    "Pins: Ada",
+    "Clean: claimed by Bo",
+    "Import: too large",
+    "Poster: claimed by Bo",
+  ]
 
   tab.click("Release Bo's bundle")
   expect tab.texts(css(".figures"))[1] == "Away tonight"

@@ -1,6 +1,7 @@
 // The page's state: the saved evening, and what follows from it.
 import storage
 import ./evening { Evening }
+import ./leftovers { find_leftovers }
 import ./plan { Offer }
 import ./project { Project }
 import ./sample { sample }
@@ -12,6 +13,7 @@ live saved = storage.slot("evening", first_evening)
 
 pub live project = @saved.value.project
 pub live plan = @saved.value.plan()
+pub live left_over = find_leftovers(@plan)
 
 // While the pointer is on a volunteer, the outline shows just their bundle.
 pub var spotlight: VolunteerId? = none

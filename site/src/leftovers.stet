@@ -44,7 +44,7 @@ spec fn is_right(reason: Reason, project: Project, task: Size) -> Bool {
   }
 }
 
-pub fn leftovers(plan: Plan) -> List<Leftover> {
+pub fn find_leftovers(plan: Plan) -> List<Leftover> {
   // Every open task is in a bundle or on this list, so none is forgotten.
   claim every at in 0..plan.project.outline.rows.size {
     (any leftover in result { leftover.task == at }) == is_left_out(plan, at)
@@ -121,3 +121,13 @@ fn closest_attempt(project: Project, task: Size, needs_skills: Bool = true) -> A
 }
 
 pub fn Attempt.excess(self) -> Int { @needed - @available }
+
+const shortest_useful_part = 10
+const most_useful_parts = 12
+
+// Returns the fewest equal parts that would each fit, or none if they'd be crumbs.
+pub fn Attempt.parts_to_fit(self, task_minutes: Int) -> Int? {
+  room = task_minutes - @excess()
+  if room < shortest_useful_part or task_minutes > room * most_useful_parts { return none }
+  task_minutes.ceil_div(room)
+}

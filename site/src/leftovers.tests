@@ -1,7 +1,7 @@
 import ./helpers { ada, bo, id_of, night }
 
 fn reasons(project: Project) -> List<(Text, Reason)> {
-  leftovers(Plan(project, [])).map(it => (project.outline.rows[it.task].item.title, it.reason))
+  find_leftovers(Plan(project, [])).map(it => (project.outline.rows[it.task].item.title, it.reason))
 }
 
 test "each task that's left out has its reason" {
@@ -34,3 +34,8 @@ test "people who are away don't count, and claimed or finished tasks aren't left
   for title in ["Zoom", "Pins", "Clean"] { project.finish(id_of(project.outline, title)) }
   expect reasons(project) == [("Poster", :nobody_here)]
 }
+
+expect Attempt { by: ada, needed: 225, available: 125 }.parts_to_fit(200) == 2
+expect Attempt { by: ada, needed: 225, available: 124 }.parts_to_fit(200) == 3
+expect Attempt { by: ada, needed: 225, available: 25 }.parts_to_fit(200) is none
+expect Attempt { by: ada, needed: 9000, available: 120 }.parts_to_fit(9000) is none

@@ -3,6 +3,7 @@ import icons { Icon }
 import extra/tree_view
 import extra/viewers/trees
 import ./desk
+import ./flags { Flag }
 import ./outline { ItemId, Outline, Row }
 import ./people { Initial, Skills, color_class }
 
@@ -74,6 +75,8 @@ view TaskLine(at: Size, row: Row) {
         </span>
       } else if progress == :done {
         <span class="state"><Icon name={icons.check}/>"done"</span>
+      } else if desk.left_over.first_where(it => it.task == at) is some(leftover) {
+        <Flag reason={leftover.reason}/>
       }
     </span>
   </span>

@@ -13,7 +13,8 @@ test "the page opens on the sample, already cut" {
 
 test "each task has its time, and the name and color of its bundle" {
   tab = open_with(two_people())
-  expect task_lines(tab) == ["Zoom: Ada", "Pins: Ada", "Clean: Bo", "Import:", "Poster: Bo"]
+  expect task_lines(tab)
+    == ["Zoom: Ada", "Pins: Ada", "Clean: Bo", "Import: too large", "Poster: Bo"]
   expect tab.texts(css(".task .minutes")) == ["30 min", "40 min", "25 min", "200 min", "35 min"]
   expect tab.texts(css(".line.color-0 .title")) == ["Zoom", "Pins"]
   expect tab.texts(css(".line.color-1 .title")) == ["Clean", "Poster"]
@@ -32,5 +33,5 @@ test "claimed and finished tasks are marked" {
   expect project.take_on(id_of(project.outline, "Import"), ada)
   project.finish(id_of(project.outline, "Zoom"))
   expect task_lines(open_with(project))
-    == ["Zoom: done", "Pins:", "Clean: Bo", "Import: claimed by Ada", "Poster: Bo"]
+    == ["Zoom: done", "Pins: no room", "Clean: Bo", "Import: claimed by Ada", "Poster: Bo"]
 }

@@ -1,7 +1,7 @@
 // All that an organizer has written down: the outline, the volunteers, and who has claimed what.
 // Proposed bundles aren't kept here, since they're worked out afresh from this.
 import json { Json }
-import ./outline { ItemId, Outline }
+import ./outline { Item, ItemId, Outline, Place }
 import ./volunteer { Color, Volunteer, VolunteerId, color_count }
 
 pub type Progress = open | claimed(VolunteerId) | done
@@ -120,3 +120,19 @@ pub fn Project.finish(edit self, task: ItemId) {
 }
 
 pub fn Project.reopen(edit self, task: ItemId) { _ = @finished.swap_remove(task) }
+
+// Cuts an open task into parts of about the same length, which take its place in the outline.
+pub fn Project.split(edit self, task: ItemId, parts: Int) {
+  at = @outline.position(task) else return
+  whole = copy @outline.rows[at].item
+  if whole.kind != :task or @progress(task) != :open or not 2 <= parts <= whole.minutes { return }
+
+  place = Place { parent: @outline.parent(at), before: task }
+  for part in 0..parts {
+    minutes = whole.minutes / parts + (if part < whole.minutes % parts { 1 } else { 0 })
+    title = "{whole.title}, part {part + 1} of {parts}"
+    _ = @outline.add(Item { ..whole, title, minutes }, place)
+  }
+
+  @outline.remove(task)
+}

@@ -1,5 +1,4 @@
 import json
-import ./outline { Item, Place }
 
 // Has two volunteers, and one task in one branch.
 data Small { project: Project, branch: ItemId, task: ItemId, ada: VolunteerId, bo: VolunteerId }
@@ -56,4 +55,23 @@ test "a project reads back, unless its work is claimed by a stranger" {
   saved = json.encode(it.project)
   expect json.try_decode<Project>(saved) == it.project
   expect json.try_decode<Project>(saved.replace(`"owners":[[2,2]]`, `"owners":[[2,7]]`)) is none
+}
+
+test "a task's parts add up to it, and stay in its branch" {
+  var it = small()
+  it.project.split(it.task, 4)
+  expect it.project.outline.rows[1..].map(row => "{row.depth} {row.item.title} {row.item.minutes}")
+    == [
+      "1 Zoom, part 1 of 4 8",
+      "1 Zoom, part 2 of 4 8",
+      "1 Zoom, part 3 of 4 7",
+      "1 Zoom, part 4 of 4 7",
+    ]
+}
+
+test "a claimed task isn't split from under its owner" {
+  var it = small()
+  expect it.project.take_on(it.task, it.ada)
+  it.project.split(it.task, 2)
+  expect it.project.outline.rows.size == 2 and it.project.claimed_by(it.ada) == [1]
 }
