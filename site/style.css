@@ -8,7 +8,7 @@
   --paper: light-dark(#f7f3ec, #15131d);
   --sheet: light-dark(#fffefb, #1e1b28);
   --lamp: #ffcf70;
-  --gutter: clamp(0.75rem, 3vw, 2rem);
+  --margin: max(clamp(0.75rem, 3vw, 2rem), 50vw - 41rem);
 }
 
 html, body { background: var(--paper) }

@@ -1,14 +1,4 @@
-.sky {
-  padding: 1rem max(var(--gutter), 50% - 41rem);
-  background: linear-gradient(105deg, #191642, #35286e 55%, #7c3f73 85%, #b85c5c);
-  color: #fff;
-}
-
-.brand { margin: 0; color: var(--lamp); font-size: 0.85rem; font-weight: 600 }
-
-h1 { margin: 0; font-size: clamp(1.5rem, 3vw, 2rem); overflow-wrap: anywhere }
-
-main { padding: 1rem max(var(--gutter), 50% - 41rem) 3rem }
+main { padding: 1rem var(--margin) 3rem }
 
 .board {
   display: grid;

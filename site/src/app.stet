@@ -1,17 +1,37 @@
+import widgets/shortcuts { Command }
 import widgets/tooltips
 import ./crew { CrewPanel }
 import ./desk
 import ./flags { LeftoversPanel }
+import ./masthead { Masthead }
 import ./outline_view { OutlinePanel }
 
+type Shortcut = undo | redo
+
+const commands = [
+  Command { id: Shortcut.undo, label: "Undo", keys: "mod+z" },
+  Command { id: Shortcut.redo, label: "Redo", keys: "mod+shift+z" },
+]
+
 view Page() {
-  <div class="page">
-    <header class="sky">
-      <p class="brand">"Work in Evening Pieces"</p>
-      <h1>{desk.project.title}</h1>
-    </header>
+  var listener = shortcuts.Listener()
+
+  <div
+    class="page"
+    on.keydown={
+      shortcut = @listener.press(event, commands) else return
+      match shortcut {
+        :undo => desk.undo()
+        :redo => desk.redo()
+      }
+    }
+  >
+    <Masthead/>
     <main>
-      <div class="board"><div class="stack"><OutlinePanel/><LeftoversPanel/></div><CrewPanel/></div>
+      <div class="board">
+        <div class="stack"><OutlinePanel/><LeftoversPanel/></div>
+        <CrewPanel/>
+      </div>
     </main>
     <tooltips.Tooltips/>
   </div>

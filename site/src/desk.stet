@@ -1,5 +1,6 @@
-// The page's state: the saved evening, and what follows from it.
+// The page's state: the saved evening, its history, and what follows from it.
 import storage
+import extra/undo { History }
 import ./evening { Evening }
 import ./leftovers { find_leftovers }
 import ./plan { Offer }
@@ -9,17 +10,45 @@ import ./volunteer { VolunteerId }
 
 const first_evening = Evening(sample())
 
-live saved = storage.slot("evening", first_evening)
+var history = History<Evening>.new(max_steps: 200)
+
+// An Undo after another tab's change would erase that change, so the history is dropped then.
+live saved = storage.slot("evening", first_evening, on.outside_change: @history.clear())
 
 pub live project = @saved.value.project
 pub live plan = @saved.value.plan()
 pub live left_over = find_leftovers(@plan)
+pub live can_undo = @history.can_undo()
+pub live can_redo = @history.can_redo()
 
 // While the pointer is on a volunteer, the outline shows just their bundle.
 pub var spotlight: VolunteerId? = none
 
 pub fn set_spotlight(id: VolunteerId?) { @spotlight = id }
 
-pub fn revise(change: pure fn(edit Project)) { @saved.change(it => it.revise(change)) }
+// Makes a change as one step of the history, and returns whether it changed anything.
+fn step(change: pure fn(edit Evening)) -> ignorable Bool {
+  before = @saved.change(it => {
+    earlier = copy it
+    change(edit it)
+    earlier
+  })
 
-pub fn take_up(offers: [Offer]) { @saved.change(it => it.take_up(offers)) }
+  if before == @saved.value { return false }
+  @history.record(before)
+  true
+}
+
+pub fn revise(change: pure fn(edit Project)) -> ignorable Bool { step(it => it.revise(change)) }
+
+pub fn take_up(offers: [Offer]) { step(it => it.take_up(offers)) }
+
+pub fn undo() {
+  var evening = copy @saved.value
+  if @history.undo(edit evening) { @saved.set(evening) }
+}
+
+pub fn redo() {
+  var evening = copy @saved.value
+  if @history.redo(edit evening) { @saved.set(evening) }
+}

@@ -1,0 +1,45 @@
+import test_tabs { css, open_tab }
+import ./helpers { ada, id_of }
+import ./pages { open_with, task_lines, two_people }
+
+with test_tabs
+
+test "the totals add up the bundles" {
+  // Apart, Zoom and Pins would need 30 minutes of reading each, and Clean 25.
+  expect open_with(two_people()).texts(css(".totals dd"))
+    == ["4 of 5", "2 h 10 min", "55 min", "30 min"]
+}
+
+test "the totals leave out finished tasks, and the claims of someone who is away" {
+  var project = two_people()
+  project.finish(id_of(project.outline, "Zoom"))
+  expect project.take_on(id_of(project.outline, "Pins"), ada)
+  project.set_here(ada, false)
+  expect open_with(project).texts(css(".totals dd")) == ["2 of 4", "1 h", "25 min", "0 min"]
+}
+
+test "a change is undone and redone, by the buttons or the keys" {
+  tab = open_with(two_people())
+  before = task_lines(tab)
+  expect tab.is_disabled("Undo") and tab.is_disabled("Redo")
+  tab.click("Claim Ada's bundle")
+  after = task_lines(tab)
+  expect after != before
+
+  tab.click("Undo")
+  expect task_lines(tab) == before and tab.is_disabled("Undo")
+  tab.press("control+shift+z")
+  expect task_lines(tab) == after
+  tab.press("control+z")
+  tab.reload()
+  expect task_lines(tab) == before
+}
+
+test "two tabs see each other's claims, and neither can undo the other's" {
+  first = open_with(two_people())
+  second = open_tab("/")
+  first.click("Claim Ada's bundle")
+  second.click("Claim Bo's bundle")
+  expect task_lines(first).count(line => line.contains("claimed by")) == 4
+  expect task_lines(second) == task_lines(first) and first.is_disabled("Undo")
+}
