@@ -74,3 +74,10 @@ html, body { background: var(--paper) }
 }
 
 .panel > header h2 { margin: 0 auto 0 0; font-family: var(--font-heading); font-size: 1.35rem }
+
+.field-pair {
+  display: grid;
+  grid-template-columns: repeat(auto-fit, minmax(11rem, 1fr));
+  align-items: start;
+  gap: 1rem;
+}

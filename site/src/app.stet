@@ -1,8 +1,11 @@
+import widgets/dialog
 import widgets/shortcuts { Command }
+import widgets/toasts
 import widgets/tooltips
 import ./crew { CrewPanel }
 import ./desk
 import ./flags { LeftoversPanel }
+import ./item_editor { ItemEditor }
 import ./masthead { Masthead }
 import ./outline_view { OutlinePanel }
 
@@ -33,6 +36,9 @@ view Page() {
         <CrewPanel/>
       </div>
     </main>
+    <ItemEditor/>
+    <dialog.ConfirmDialog/>
+    <toasts.ToastList/>
     <tooltips.Tooltips/>
   </div>
 }

@@ -1,6 +1,7 @@
 // The page's state: the saved evening, its history, and what follows from it.
 import storage
 import extra/undo { History }
+import widgets/toasts
 import ./evening { Evening }
 import ./leftovers { find_leftovers }
 import ./plan { Offer }
@@ -27,7 +28,7 @@ pub var spotlight: VolunteerId? = none
 pub fn set_spotlight(id: VolunteerId?) { @spotlight = id }
 
 // Makes a change as one step of the history, and returns whether it changed anything.
-fn step(change: pure fn(edit Evening)) -> ignorable Bool {
+fn step<E>(change: pure fn(edit Evening) fails E) -> ignorable Bool fails E {
   before = @saved.change(it => {
     earlier = copy it
     change(edit it)
@@ -39,7 +40,9 @@ fn step(change: pure fn(edit Evening)) -> ignorable Bool {
   true
 }
 
-pub fn revise(change: pure fn(edit Project)) -> ignorable Bool { step(it => it.revise(change)) }
+pub fn revise<E>(change: pure fn(edit Project) fails E) -> ignorable Bool fails E {
+  step(it => it.revise(change))
+}
 
 pub fn take_up(offers: [Offer]) { step(it => it.take_up(offers)) }
 
@@ -51,4 +54,17 @@ pub fn undo() {
 pub fn redo() {
   var evening = copy @saved.value
   if @history.redo(edit evening) { @saved.set(evening) }
+}
+
+// Tells of the change that was just made, with a button that takes back that one and no other.
+pub action offer_undo(message: Text) {
+  overlap if running
+
+  after = copy @saved.value
+  if not await toasts.show_with_button(message, "Take back") { return }
+  if @saved.value == after and @can_undo {
+    undo()
+  } else {
+    toasts.show("More has changed since then. Use Undo, at the top, to go back a step at a time.")
+  }
 }

@@ -18,7 +18,7 @@ pub fn Evening.new(project: Project) -> Evening {
 pub fn Evening.plan(self) -> Plan { Plan(@project, @offers) }
 
 // Changes the project, and searches again if that made a difference to what fits.
-pub fn Evening.revise(edit self, change: fn(edit Project)) {
+pub fn Evening.revise<E>(edit self, change: fn(edit Project) fails E) fails E {
   before = Puzzle.of(@project)
   change(edit @project)
   after = Puzzle.of(@project)

@@ -1,10 +1,12 @@
 // The outline, with each task in the color of the bundle that it's in.
 import icons { Icon }
 import extra/tree_view
+import extra/tree_view/movable
 import extra/viewers/trees
 import ./desk
 import ./flags { Flag }
-import ./outline { ItemId, Outline, Row }
+import ./item_editor
+import ./outline { ItemId, Outline, Place, Row }
 import ./people { Initial, Skills, color_class }
 
 fn tree_of(outline: Outline) -> trees.Tree {
@@ -28,19 +30,52 @@ fn is_dimmed(at: Size) -> Bool {
   not bundle.tasks.is_empty() and not bundle.steps().has(at)
 }
 
+fn move_row(move: movable.Move) {
+  place = Place {
+    parent: move.parent.map(id => id_from(id)),
+    before: move.before.map(id => id_from(id)),
+  }
+
+  desk.revise(project => _ = project.outline.move(id_from(move.id), place))
+}
+
 pub view OutlinePanel() {
   live content = tree_of(desk.project.outline)
-  live tree = tree_view.tree(@content)
+  live tree =
+    tree_view.tree(@content, selects_branches: true, on.select: item_editor.open(id_from(value)))
 
   <section class="panel outline" aria-labelledby="outline-title">
     <header>
       <h2 id="outline-title">"Outline"</h2>
+      <button class="small" aria-label="Add a task" on.click={item_editor.open_new(:task, none)}>
+        <Icon name={icons.plus}/>"Task"
+      </button>
+      <button
+        class="small"
+        aria-label="Add a branch"
+        on.click={item_editor.open_new(:branch, none)}
+      >
+        <Icon name={icons.plus}/>"Branch"
+      </button>
     </header>
-    <tree_view.Rows tree={@tree} label="Outline">
-      view row(it) {
-        <tree_view.TreeRow tree={@tree} row={it}><Line id={id_from(it.id)}/></tree_view.TreeRow>
+    <movable.Movable tree={@tree} label="Outline" on.move={move_row(value)}>
+      view text(row) { <Line id={id_from(row.id)}/> }
+      view buttons(row) {
+        if row.is_open is not none {
+          <button
+            class="small icon add"
+            aria-label="Add a task to {row.label}"
+            data-tip="Add a task here"
+            on.click={item_editor.open_new(:task, id_from(row.id))}
+          >
+            <Icon name={icons.plus}/>
+          </button>
+        }
       }
-    </tree_view.Rows>
+    </movable.Movable>
+    <p class="hint">
+      "Click a row to edit it, or drag it to another branch. A dashed name is a proposal, and a solid one is a claim."
+    </p>
   </section>
 }
 

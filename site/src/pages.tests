@@ -28,3 +28,17 @@ pub fn task_lines(tab: BrowserTab) -> List<Text> {
   titles = tab.texts(css(".line.task .title"))
   List.filled_by(titles.size, at => Text("{titles[at]}: {beside[at]}".trim()))
 }
+
+pub fn click_row(tab: BrowserTab, title: Str) { tab.click(css(".line .title", text: title)) }
+
+// Returns the outline's rows, each after a dot for every branch that it's inside.
+pub fn outline_shape(tab: BrowserTab) -> Text {
+  titles = tab.texts(css(".line .title"))
+  rows = titles.map(title => {
+    level = tab.attribute(css("[role=treeitem]", showing: title), "aria-level")?.to_int()
+      else panic("a row has a level")
+    ".".repeat(level - 1) + title
+  })
+
+  rows.join(" ")
+}

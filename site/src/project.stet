@@ -17,8 +17,8 @@ pub type Project {
   claim every id, _ in @volunteers { Int(id) < @next_id }
   // Claimed work belongs to someone on the list, and isn't finished yet.
   claim every task, owner in @owners { @volunteers.has(owner) and not @finished.has(task) }
-  // A claim only ends in one of these three ways, and each of them says whose claims it ends.
-  claim every method except [release, finish, remove_volunteer] {
+  // Only these methods can end a claim, and each of them says which claims it leaves alone.
+  claim every method except [release, finish, set_progress, remove_item, remove_volunteer] {
     every task, owner in old @owners { @owners.get(task) == owner }
   }
 
@@ -120,6 +120,55 @@ pub fn Project.finish(edit self, task: ItemId) {
 }
 
 pub fn Project.reopen(edit self, task: ItemId) { _ = @finished.swap_remove(task) }
+
+// Changes a task from how someone saw it. Returns false, and leaves it, if it has changed since.
+pub fn Project.set_progress(edit self, task: ItemId, seen: Progress, wanted: Progress) -> Bool {
+  claim every other, owner in old @owners {
+    (other == task and seen == :claimed(owner)) or @owners.get(other) == owner
+  }
+
+  if @progress(task) != seen { return false }
+  if wanted is :claimed(owner) and not @volunteers.has(owner) { return false }
+  if seen is :claimed(owner) { @release(task, owner) }
+  @reopen(task)
+  match wanted {
+    :open => {}
+    :claimed(owner) => return @take_on(task, owner)
+    :done => @finish(task)
+  }
+
+  true
+}
+
+// Removes an item, all that's inside it, and the claims on those.
+pub fn Project.remove_item(edit self, id: ItemId) {
+  claim every task, owner in old @owners {
+    @outline.position(task) is none or @owners.get(task) == owner
+  }
+
+  @outline.remove(id)
+  @owners.retain((task, _) => @outline.position(task) is not none)
+}
+
+// Returns how many claims would end if this item were removed.
+pub fn Project.claims_within(self, id: ItemId) -> Int {
+  at = @outline.position(id) else return 0
+  @outline.rows[at..@outline.end_of(at)].count(row => @owners.has(row.id))
+}
+
+// Returns every skill that a task or a volunteer mentions.
+pub fn Project.skills(self) -> List<Text> {
+  var skills = Set<Text>()
+  for row in @outline.rows {
+    for skill in row.item.skills { skills.add(skill) }
+  }
+
+  for _, volunteer in @volunteers {
+    for skill in volunteer.skills { skills.add(skill) }
+  }
+
+  skills.into_list().sorted()
+}
 
 // Cuts an open task into parts of about the same length, which take its place in the outline.
 pub fn Project.split(edit self, task: ItemId, parts: Int) {

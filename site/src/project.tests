@@ -75,3 +75,15 @@ test "a claimed task isn't split from under its owner" {
   it.project.split(it.task, 2)
   expect it.project.outline.rows.size == 2 and it.project.claimed_by(it.ada) == [1]
 }
+
+test "a task only changes hands if it's still as it was seen" {
+  var it = small()
+  expect it.project.set_progress(it.task, :open, :claimed(it.ada))
+  expect not it.project.set_progress(it.task, :open, :claimed(it.bo))
+  expect not it.project.set_progress(it.task, :claimed(it.ada), :claimed(VolunteerId(99)))
+  expect it.project.progress(it.task) == :claimed(it.ada)
+  expect it.project.set_progress(it.task, :claimed(it.ada), :claimed(it.bo))
+  expect it.project.claims_within(it.branch) == 1
+  it.project.remove_item(it.branch)
+  expect it.project.owners.is_empty()
+}

@@ -1,0 +1,21 @@
+import ./desk
+import ./outline { ItemId, Outline, Row }
+
+// Returns the branches that an item could go inside, which leaves out itself and all that it holds.
+fn homes_for(outline: Outline, moved: ItemId?) -> List<Row> {
+  var rest = copy outline
+  if moved is some(id) { rest.remove(id) }
+  rest.rows.filter(row => not row.is_task())
+}
+
+pub view BranchSelect(edit parent: ItemId?, moved: ItemId? = none) {
+  <label>
+    "Inside"
+    <select value={edit @parent}>
+      <option value="">"No branch"</option>
+      for row in homes_for(desk.project.outline, moved) {
+        <option value="{Int(row.id)}">"{"\u{2003}".repeat(row.depth)}{row.item.title}"</option>
+      }
+    </select>
+  </label>
+}

@@ -1,0 +1,69 @@
+// The parts that the page's dialogs share.
+import widgets/combobox { Option }
+import widgets/dialog
+import ./desk
+import ./wording { tidy_skills }
+
+// A stray click or Escape asks before it throws away what was entered. `extra` is for a button
+// such as Delete.
+pub view FormDialog(
+  title: Str,
+  accept: Str,
+  is_changed: Bool,
+  problem: Str = "",
+  on.accept,
+  on.close,
+  extra: view(),
+  children: view(),
+) {
+  action dismiss() {
+    skip if running
+
+    if is_changed
+        and not await dialog.confirm(
+          "Discard what you've entered?",
+          accept: "Discard",
+          decline: "Keep editing",
+        ) {
+      return
+    }
+
+    await on.close()
+  }
+
+  <dialog.Dialog class="form-dialog" aria-label={title} on.close={dismiss()}>
+    <form on.submit={on.accept()}>
+      <h2>{title}</h2>
+      children()
+      if not problem.is_empty() { <p class="alert danger" role="alert">{problem}</p> }
+      <footer>
+        <span class="extra">extra()</span>
+        <button type="button" on.click={on.close()}>"Cancel"</button>
+        <button class="primary">{accept}</button>
+      </footer>
+    </form>
+  </dialog.Dialog>
+}
+
+pub view SkillsField(label: Str, edit skills: List<Text>) {
+  var typed = ""
+  live wanted = tidy_skills([@typed]).first() else ""
+  live options = options_of(desk.project.skills().filter(skill => skill.contains(@wanted)))
+
+  <div class="field">
+    <label for="skills">{label}</label>
+    <combobox.MultiSelect
+      id="skills"
+      placeholder="Type a skill, then Enter"
+      allows_custom={true}
+      options={@options}
+      chosen={options_of(@skills)}
+      on.search={@typed = value}
+      on.change={@skills = tidy_skills(value.map(option => copy option.value))}
+    />
+  </div>
+}
+
+fn options_of(skills: [Text]) -> List<Option> {
+  skills.map(skill => Option { value: skill, label: skill })
+}

@@ -1,0 +1,138 @@
+// The dialog that adds or edits a task or a branch.
+import unicode
+import widgets/dialog
+import ./branch_select { BranchSelect }
+import ./desk
+import ./forms { FormDialog, SkillsField }
+import ./item_entry { Conflict, ItemEntry }
+import ./outline { Item, ItemId, Kind, max_minutes }
+import ./project { Progress }
+import ./volunteer { VolunteerId }
+
+var editing: ItemEntry? = none
+
+pub fn open(id: ItemId) { @editing = ItemEntry.of(desk.project, id) }
+
+pub fn open_new(kind: Kind, parent: ItemId?) { @editing = ItemEntry.blank(kind, parent) }
+
+table explain(conflict: Conflict) -> Str {
+  :item_gone        => "This has been deleted in another tab."
+  :branch_gone      => "That branch has been moved or deleted in another tab. Choose another."
+  :progress_changed => "Its status has been changed in another tab. Cancel, and open it again."
+}
+
+action delete(id: ItemId, title: Text) {
+  skip if running
+
+  claims = desk.project.claims_within(id)
+  detail = "This also ends {claims.with_noun("claim", "claims")} that volunteers have made."
+  if claims > 0
+      and not await dialog.confirm(
+        "Delete {title}?",
+        detail: detail,
+        accept: "Delete anyway",
+        is_destructive: true,
+      ) {
+    return
+  }
+
+  @editing = none
+  if desk.revise(project => project.remove_item(id)) { desk.offer_undo("Deleted {title}") }
+}
+
+pub view ItemEditor() {
+  if @editing is some(seen) { <ItemForm seen={seen}/> }
+}
+
+view ItemForm(seen: ItemEntry) {
+  var entry = seen
+  var minutes: Int? = Int(seen.item.minutes)
+  var problem = ""
+  live is_task = seen.item.kind == :task
+  live least_minutes = if @is_task { 1 } else { 0 }
+
+  fn save() {
+    title = unicode.trim(@entry.item.title)
+    if title.is_empty() {
+      @problem = "Give it a title."
+      return
+    }
+
+    if not (@minutes is some(entered) and @least_minutes <= entered <= max_minutes) {
+      @problem = "The minutes have to be from {@least_minutes} to {max_minutes}."
+      return
+    }
+
+    filled = ItemEntry { ..@entry, item: Item { ..@entry.item, title, minutes: @minutes else 0 } }
+    before = copy seen
+    desk.revise(project => filled.save(before, edit project)) catch conflict {
+      @problem = explain(conflict)
+      return
+    }
+
+    @editing = none
+  }
+
+  <FormDialog
+    title="{if seen.id is none { "New" } else { "Edit" }} {seen.item.kind.name}"
+    accept={if seen.id is none { "Add" } else { "Save" }}
+    is_changed={@entry != seen or @minutes != Int(seen.item.minutes)}
+    problem={@problem}
+    on.accept={save()}
+    on.close={@editing = none}
+  >
+    view extra() {
+      if seen.id is some(id) {
+        <button type="button" class="ghost danger" on.click={delete(id, seen.item.title)}>
+          "Delete"
+        </button>
+      }
+    }
+    <label>"Title" <input autofocus value={edit @entry.item.title}/></label>
+    <div class="field-pair">
+      <label>
+        if @is_task { "Minutes of work" } else { "Minutes of reading" }
+        <input inputmode="numeric" value={edit @minutes}/>
+      </label>
+      <BranchSelect parent={edit @entry.parent} moved={seen.id}/>
+    </div>
+    if @is_task {
+      <SkillsField label="Skills it needs" skills={edit @entry.item.skills}/>
+      <ProgressSelect progress={edit @entry.progress}/>
+    }
+    <label>
+      if @is_task {
+        "Notes for the handout"
+      } else {
+        "What to read before touching anything inside"
+      }
+      <textarea value={edit @entry.item.notes}></textarea>
+    </label>
+  </FormDialog>
+}
+
+fn option_of(progress: Progress) -> Text {
+  match progress {
+    :open => "open"
+    :claimed(owner) => "{Int(owner)}"
+    :done => "done"
+  }
+}
+
+fn progress_of(option: Str) -> Progress {
+  if option.to_int() is some(owner) { return :claimed(VolunteerId(owner)) }
+  if option == "done" { :done } else { :open }
+}
+
+view ProgressSelect(edit progress: Progress) {
+  <label>
+    "Status"
+    <select value={option_of(@progress)} on.change={@progress = progress_of(value)}>
+      <option value="open">"Open"</option>
+      for id, volunteer in desk.project.volunteers {
+        <option value={option_of(:claimed(id))}>"Claimed by {volunteer.name}"</option>
+      }
+      <option value="done">"Done"</option>
+    </select>
+  </label>
+}

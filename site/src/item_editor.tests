@@ -1,0 +1,120 @@
+import test_tabs { css, open_tab, role }
+import ./pages { click_row, open_with, outline_shape, task_lines, two_people }
+
+with test_tabs
+
+test "a new task goes in its branch, and to someone who has its skill" {
+  tab = open_with(two_people())
+  tab.hover(css(".title", text: "Map"))
+  tab.click("Add a task to Map")
+  tab.type("Title", " Legend ")
+  tab.type("Minutes of work", "500")
+  tab.type("Skills it needs", "CSS")
+  tab.click("Add")
+  expect outline_shape(tab) == "Atlas .Map ..Zoom ..Pins ..Legend .Data ..Clean ..Import Poster"
+  expect tab.texts(css(".line .skill")) == ["css", "css"]
+  expect tab.is_visible("Ada comes closest, but would need 530 min with its reading, and has 100.")
+}
+
+test "less reading in a branch shortens every bundle inside it" {
+  tab = open_with(two_people())
+  click_row(tab, "Atlas")
+  tab.type("Minutes of reading", "0")
+  tab.press("enter")
+  expect tab.texts(css(".figures strong")) == ["90 of 100 min", "75 of 88 min"]
+}
+
+test "a blank title or a wrong time is refused, and nothing is added" {
+  tab = open_with(two_people())
+  tab.click("Add a task")
+  tab.click("Add")
+  expect tab.texts(role(:alert)) == ["Give it a title."]
+  tab.type("Title", "Legend")
+  for minutes in ["0", "-5", "10000", ""] {
+    tab.type("Minutes of work", minutes)
+    tab.click("Add")
+    expect tab.texts(role(:alert)) == ["The minutes have to be from 1 to 9999."]
+  }
+
+  tab.click("Cancel")
+  expect tab.is_disabled("Undo")
+}
+
+test "Escape asks before it throws away a half-filled form" {
+  tab = open_with(two_people())
+  tab.click("Add a branch")
+  tab.type("Title", "Outreach")
+  tab.press("escape")
+  tab.click("Keep editing")
+  expect tab.value("Title") == "Outreach"
+  tab.press("escape")
+  tab.click("Discard")
+  tab.click("Add a branch")
+  expect tab.value("Title") == ""
+  tab.press("escape")
+  expect tab.count(role(:dialog)) == 0
+}
+
+test "a claimed task keeps its owner when it's edited and moved" {
+  tab = open_with(two_people())
+  click_row(tab, "Zoom")
+  tab.type("Status", "Claimed by Bo")
+  tab.click("Save")
+  click_row(tab, "Zoom")
+  tab.type("Minutes of work", "300")
+  tab.type("Inside", "No branch")
+  tab.click("Save")
+  expect outline_shape(tab) == "Atlas .Map ..Pins .Data ..Clean ..Import Poster Zoom"
+  expect task_lines(tab).last() == "Zoom: claimed by Bo"
+}
+
+test "a branch can't be put inside itself" {
+  tab = open_with(two_people())
+  click_row(tab, "Map")
+  expect tab.texts(css("option")).map(text => unicode.trim(text)) == ["No branch", "Atlas", "Data"]
+}
+
+test "a row that's dragged to another branch takes that branch's reading" {
+  tab = open_with(two_people())
+  tab.click("Claim Bo's bundle")
+  tab.drag(css(".title", text: "Clean"), css(".title", text: "Map"))
+  expect outline_shape(tab) == "Atlas .Map ..Zoom ..Pins ..Clean .Data ..Import Poster"
+  expect tab.texts(css(".figures strong"))[1] == "90 of 88 min"
+  expect tab.count(role(:dialog)) == 0
+}
+
+test "deleting claimed work asks first, and can be taken back" {
+  tab = open_with(two_people())
+  tab.click("Claim Ada's bundle")
+  click_row(tab, "Map")
+  tab.click("Delete")
+  expect tab.is_visible("This also ends 2 claims that volunteers have made.")
+  tab.click("Delete anyway")
+  expect outline_shape(tab) == "Atlas .Data ..Clean ..Import Poster"
+  tab.click("Take back")
+  expect task_lines(tab)[..2] == ["Zoom: claimed by Ada", "Pins: claimed by Ada"]
+}
+
+test "Take back doesn't undo a later change" {
+  tab = open_with(two_people())
+  click_row(tab, "Import")
+  tab.click("Delete")
+  tab.click("Claim Bo's bundle")
+  tab.click("Take back")
+  expect task_lines(tab)
+    == ["Zoom: Ada", "Pins: Ada", "Clean: claimed by Bo", "Poster: claimed by Bo"]
+}
+
+test "a form that was left open can't undo a claim made in another tab" {
+  first = open_with(two_people())
+  click_row(first, "Zoom")
+  open_tab("/").click("Claim Ada's bundle")
+  first.type("Title", "Pan")
+  first.type("Status", "Claimed by Bo")
+  first.click("Save")
+  expect first.texts(role(:alert)) == [explain(:progress_changed)]
+
+  first.type("Status", "Open")
+  first.click("Save")
+  expect task_lines(first)[0] == "Pan: claimed by Ada"
+}
