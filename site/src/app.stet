@@ -8,6 +8,7 @@ import ./flags { LeftoversPanel }
 import ./item_editor { ItemEditor }
 import ./masthead { Masthead }
 import ./outline_view { OutlinePanel }
+import ./volunteer_editor { VolunteerEditor }
 
 type Shortcut = undo | redo
 
@@ -37,6 +38,7 @@ view Page() {
       </div>
     </main>
     <ItemEditor/>
+    <VolunteerEditor/>
     <dialog.ConfirmDialog/>
     <toasts.ToastList/>
     <tooltips.Tooltips/>

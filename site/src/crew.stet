@@ -5,12 +5,30 @@ import ./desk
 import ./people { Initial, Skills, color_class }
 import ./time_bar { TimeBar }
 import ./volunteer { Volunteer, VolunteerId }
+import ./volunteer_editor
 
 pub view CrewPanel() {
   <section class="panel" aria-labelledby="crew-title">
     <header>
       <h2 id="crew-title">"Volunteers"</h2>
+      if desk.project.volunteers.size > 1 {
+        <button
+          class="small ghost"
+          data-tip="Look for other bundles. Claimed work stays put."
+          on.click={desk.cut_again()}
+        >
+          <Icon name={icons.shuffle}/>"Cut again"
+        </button>
+      }
+      <button class="small" aria-label="Add a volunteer" on.click={volunteer_editor.open_new()}>
+        <Icon name={icons.plus}/>"Volunteer"
+      </button>
     </header>
+    if desk.project.volunteers.is_empty() {
+      <p class="empty">
+        "Add each person who turns up, with their time and skills, and the outline cuts itself to fit."
+      </p>
+    }
     <ul class="crew">
       for id, volunteer in desk.project.volunteers {
         <Member id={id} volunteer={volunteer} bundle={desk.plan.bundles[id]}/>
@@ -29,6 +47,13 @@ view Member(id: VolunteerId, volunteer: Volunteer, bundle: Bundle) {
     <div class="top">
       <Initial volunteer={volunteer} aria-hidden="true"/>
       <div class="about"><h3>{volunteer.name}</h3><Skills skills={volunteer.skills}/></div>
+      <button
+        class="small icon ghost"
+        aria-label="Edit {volunteer.name}"
+        on.click={volunteer_editor.open(id)}
+      >
+        <Icon name={icons.pencil}/>
+      </button>
       <label class="here">
         <input
           type="checkbox"

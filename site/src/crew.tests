@@ -57,3 +57,23 @@ test "pointing at a volunteer picks out their bundle" {
   tab.hover(css("h1"))
   expect tab.count(css(".dimmed")) == 0
 }
+
+test "cutting again leaves claims alone, and says when nothing changed" {
+  tab = open_with(two_people())
+  tab.click("Claim Ada's bundle")
+  before = task_lines(tab)
+  tab.click("Cut again")
+  expect task_lines(tab) == before
+  expect tab.is_visible("That came out the same. It may be the best cut there is.")
+}
+
+test "cutting again finds another way, where there is one" {
+  tab = open_with(night(["Ada", "Bo", "Cy"].map(name => Volunteer { name, minutes: 60 })))
+  var cuts = Set<List<Text>>()
+  for _ in 0..4 {
+    tab.click("Cut again")
+    cuts.add(task_lines(tab))
+  }
+
+  expect cuts.size > 1
+}

@@ -46,6 +46,13 @@ pub fn revise<E>(change: pure fn(edit Project) fails E) -> ignorable Bool fails 
 
 pub fn take_up(offers: [Offer]) { step(it => it.take_up(offers)) }
 
+pub fn cut_again() {
+  seed = Random.below(1_000_000)
+  if not step(it => it.cut_again(seed)) {
+    toasts.show("That came out the same. It may be the best cut there is.")
+  }
+}
+
 pub fn undo() {
   var evening = copy @saved.value
   if @history.undo(edit evening) { @saved.set(evening) }

@@ -30,5 +30,9 @@ pub fn Evening.take_up(edit self, offers: [Offer]) {
   for offer in offers { _ = @project.take_on(offer.task, offer.to) }
 }
 
-// Forgets the proposals, and searches from a new start.
-pub fn Evening.cut_again(edit self, seed: Int) { @offers = search(Puzzle.of(@project), [], seed) }
+// Searches from a new start, and changes nothing if that gives the same proposals.
+pub fn Evening.cut_again(edit self, seed: Int) {
+  offers = search(Puzzle.of(@project), [], seed)
+  standing = @offers.filter(offer => @project.progress(offer.task) == :open)
+  if offers != standing { @offers = offers }
+}

@@ -48,7 +48,10 @@ pub view FormDialog(
 pub view SkillsField(label: Str, edit skills: List<Text>) {
   var typed = ""
   live wanted = tidy_skills([@typed]).first() else ""
-  live options = options_of(desk.project.skills().filter(skill => skill.contains(@wanted)))
+  live similar = desk.project.skills().filter(skill => skill.contains(@wanted))
+
+  // Enter picks the first option, so that has to be what was typed, or "java" would be "javascript".
+  live options = options_of(tidy_skills([@typed] + @similar))
 
   <div class="field">
     <label for="skills">{label}</label>

@@ -1,6 +1,7 @@
 // All that an organizer has written down: the outline, the volunteers, and who has claimed what.
 // Proposed bundles aren't kept here, since they're worked out afresh from this.
 import json { Json }
+import unicode
 import ./outline { Item, ItemId, Outline, Place }
 import ./volunteer { Color, Volunteer, VolunteerId, color_count }
 
@@ -74,11 +75,17 @@ fn Project.wearing(self, color: Int) -> Int {
   @volunteers.count((_, volunteer) => volunteer.color == color)
 }
 
-// Returns false if they're no longer on the list.
+// Keeps their color, and whether they're here. Returns false if they're no longer on the list.
 pub fn Project.update_volunteer(edit self, id: VolunteerId, volunteer: Volunteer) -> Bool {
-  if not @volunteers.has(id) { return false }
-  @volunteers[id] = volunteer
+  edit kept = @volunteers.get(id) else return false
+  kept = Volunteer { ..volunteer, color: kept.color, is_here: kept.is_here }
   true
+}
+
+// Cards are handed out by name, so two people can't share one.
+pub fn Project.has_namesake(self, name: Str, apart_from: VolunteerId?) -> Bool {
+  wanted = unicode.lower(name)
+  @volunteers.any((id, other) => apart_from != id and unicode.lower(other.name) == wanted)
 }
 
 pub fn Project.set_here(edit self, id: VolunteerId, is_here: Bool) {

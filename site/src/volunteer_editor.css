@@ -1,0 +1,1 @@
+.branches { display: grid; gap: 0.35rem }

@@ -1,0 +1,130 @@
+// The dialog that adds or edits a volunteer.
+import unicode
+import widgets/dialog
+import ./desk
+import ./forms { FormDialog, SkillsField }
+import ./outline { ItemId }
+import ./volunteer { Availability, Volunteer, VolunteerId, minutes_in_a_day }
+
+// `id` is none for someone who is being added.
+data Editing { id: VolunteerId?, volunteer: Volunteer }
+
+var editing: Editing? = none
+
+pub fn open(id: VolunteerId) {
+  @editing = Editing { id, volunteer: desk.project.volunteers[id] }
+}
+
+pub fn open_new() {
+  @editing = Editing { id: none, volunteer: Volunteer { name: "" } }
+}
+
+action remove(id: VolunteerId, name: Text) {
+  skip if running
+
+  claims = desk.project.claimed_by(id).size
+  if claims > 0 {
+    detail = "That releases {claims.with_noun("claimed task", "claimed tasks")}. If they're only away tonight, switch off Here instead."
+    is_sure = await dialog.confirm(
+      "Remove {name}?",
+      detail: detail,
+      accept: "Remove anyway",
+      is_destructive: true,
+    )
+    if not is_sure { return }
+  }
+
+  @editing = none
+  if desk.revise(project => project.remove_volunteer(id)) { desk.offer_undo("Removed {name}") }
+}
+
+pub view VolunteerEditor() {
+  if @editing is some(seen) { <VolunteerForm id={seen.id} seen={seen.volunteer}/> }
+}
+
+view VolunteerForm(id: VolunteerId?, seen: Volunteer) {
+  var entry = seen
+  var minutes: Int? = Int(seen.minutes)
+  var problem = ""
+
+  fn find_problem(name: Str) -> Text? {
+    if name.is_empty() { return "Give them a name." }
+    if desk.project.has_namesake(name, id) {
+      return "That name is taken. Add an initial to tell them apart."
+    }
+
+    if id is some(known) and not desk.project.volunteers.has(known) {
+      return "They've been removed in another tab."
+    }
+
+    if Availability.of(@minutes else 0) is none {
+      return "The minutes have to be from 1 to {minutes_in_a_day}."
+    }
+
+    none
+  }
+
+  fn save() {
+    name = unicode.trim(@entry.name)
+    @problem = find_problem(name) else ""
+    if not @problem.is_empty() { return }
+
+    (target, filled) = (id, Volunteer { ..@entry, name, minutes: @minutes else return })
+    desk.revise(project => match target {
+      some(known) => _ = project.update_volunteer(known, filled)
+      none => _ = project.add_volunteer(filled)
+    })
+
+    @editing = none
+  }
+
+  <FormDialog
+    title={if id is none { "New volunteer" } else { "Edit volunteer" }}
+    accept={if id is none { "Add" } else { "Save" }}
+    is_changed={@entry != seen or @minutes != Int(seen.minutes)}
+    problem={@problem}
+    on.accept={save()}
+    on.close={@editing = none}
+  >
+    view extra() {
+      if id is some(known) {
+        <button type="button" class="ghost danger" on.click={remove(known, seen.name)}>
+          "Remove"
+        </button>
+      }
+    }
+    <div class="field-pair">
+      <label>"Name" <input autofocus autocomplete="off" value={edit @entry.name}/></label>
+      <label>"Minutes they have" <input inputmode="numeric" value={edit @minutes}/></label>
+    </div>
+    <SkillsField label="Skills they have" skills={edit @entry.skills}/>
+    <KnownBranches knows={edit @entry.knows}/>
+  </FormDialog>
+}
+
+view KnownBranches(edit knows: List<ItemId>) {
+  live branches = desk.project.outline.rows.filter(row => not row.is_task())
+
+  fn set_known(id: ItemId, is_known: Bool) {
+    @knows.retain(other => other != id)
+    if is_known { @knows.push(id) }
+  }
+
+  if @branches.is_empty() { return }
+  <fieldset>
+    <legend>"Background they already know"</legend>
+    <div class="branches">
+      for row in @branches {
+        <label style.padding-inline-start="{1.25 * F64(row.depth)}rem">
+          <input
+            type="checkbox"
+            aria-label="Knows {row.item.title}"
+            checked={@knows.has(row.id)}
+            on.change={set_known(row.id, checked)}
+          />
+          <span>{row.item.title} <span class="muted">" · {row.item.minutes} min"</span></span>
+        </label>
+      }
+    </div>
+  </fieldset>
+}

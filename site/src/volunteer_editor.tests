@@ -1,0 +1,77 @@
+import test_tabs { css, open_tab, role }
+import ./pages { open_with, task_lines, two_people }
+
+with test_tabs
+
+test "a late arrival takes what nobody else could, and leaves claimed work alone" {
+  tab = open_with(two_people())
+  tab.click("Claim Ada's bundle")
+  tab.click("Claim Bo's bundle")
+  tab.click("Add a volunteer")
+  tab.type("Name", "Cy")
+  tab.type("Minutes they have", "210")
+  tab.click("Knows Data")
+  tab.click("Add")
+  expect task_lines(tab)[2..4] == ["Clean: claimed by Bo", "Import: Cy"]
+  expect tab.texts(css(".figures"))[2] == "210 of 210 min · 10 reading, 200 work"
+}
+
+test "without the skill, a task is no longer proposed" {
+  tab = open_with(two_people())
+  tab.click("Edit Ada")
+  tab.click(css(".chip-remove"))
+  tab.click("Save")
+  expect task_lines(tab)[1] == "Pins: needs a skill"
+
+  tab.click("Edit Ada")
+  tab.type("Skills they have", "cs")
+  tab.click(role(:option, "css"))
+  tab.click("Save")
+  expect task_lines(tab)[1] == "Pins: Ada"
+}
+
+test "a missing name, a name that's taken and a wrong time are each refused" {
+  tab = open_with(two_people())
+  tab.click("Add a volunteer")
+  tab.click("Add")
+  expect tab.texts(role(:alert)) == ["Give them a name."]
+  tab.type("Name", " ada ")
+  tab.click("Add")
+  expect tab.texts(role(:alert)) == ["That name is taken. Add an initial to tell them apart."]
+  tab.type("Name", "Ada L")
+  tab.type("Minutes they have", "0")
+  tab.click("Add")
+  expect tab.texts(role(:alert)) == ["The minutes have to be from 1 to 1440."]
+  expect tab.count(css(".member")) == 2
+}
+
+test "removing someone who has claims asks first" {
+  tab = open_with(two_people())
+  tab.click("Claim Ada's bundle")
+  tab.click("Edit Ada")
+  tab.click("Remove")
+  tab.press("escape")
+  expect tab.count(css(".member")) == 2
+  tab.click("Remove")
+  tab.click("Remove anyway")
+  expect tab.texts(css(".member h3")) == ["Bo"]
+  expect not task_lines(tab).any(line => line.contains("claimed"))
+}
+
+test "saving a form doesn't bring back someone who has left meanwhile" {
+  tab = open_with(two_people())
+  tab.click("Edit Bo")
+  open_tab("/").click("Bo is here")
+  tab.type("Name", "Bob")
+  tab.click("Save")
+  expect not tab.is_checked("Bob is here")
+}
+
+test "Enter keeps a new skill as it's typed, though it's part of another" {
+  tab = open_with(two_people())
+  tab.click("Edit Bo")
+  tab.type("Skills they have", "C")
+  tab.press("enter")
+  tab.click("Save")
+  expect tab.texts(css(".member.color-1 .skill")) == ["c"]
+}
