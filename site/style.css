@@ -81,3 +81,10 @@ html, body { background: var(--paper) }
   align-items: start;
   gap: 1rem;
 }
+
+@page { margin: 12mm }
+
+@media print {
+  :root { --paper: #fff; --sheet: #fff; print-color-adjust: exact }
+  .toasts { display: none }
+}

@@ -1,4 +1,8 @@
-main { padding: 1rem var(--margin) 3rem }
+main { padding: 0.75rem var(--margin) 3rem }
+main :global([role=tabpanel]) { padding: 0 }
+
+.toolbar { display: flex; flex-wrap: wrap; align-items: center; gap: 0.5rem; margin-bottom: 0.75rem }
+.toolbar :global([role=tablist]) { margin-inline-end: auto }
 
 .board {
   display: grid;
@@ -9,4 +13,9 @@ main { padding: 1rem var(--margin) 3rem }
 
 @media (max-width: 60rem) {
   .board { grid-template-columns: minmax(0, 1fr) }
+}
+
+@media print {
+  main { padding: 0 }
+  .toolbar { display: none }
 }

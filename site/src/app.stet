@@ -1,14 +1,22 @@
+import icons { Icon }
 import widgets/dialog
 import widgets/shortcuts { Command }
+import widgets/tabs
 import widgets/toasts
 import widgets/tooltips
 import ./crew { CrewPanel }
 import ./desk
 import ./flags { LeftoversPanel }
+import ./handouts { Handouts }
 import ./item_editor { ItemEditor }
 import ./masthead { Masthead }
 import ./outline_view { OutlinePanel }
 import ./volunteer_editor { VolunteerEditor }
+
+table Screen | label: Str {
+  plan       | "Plan"
+  cards      | "Handout cards"
+}
 
 type Shortcut = undo | redo
 
@@ -31,16 +39,49 @@ view Page() {
     }
   >
     <Masthead/>
-    <main>
-      <div class="board">
-        <div class="stack"><OutlinePanel/><LeftoversPanel/></div>
-        <CrewPanel/>
-      </div>
-    </main>
+    <Workspace/>
     <ItemEditor/>
     <VolunteerEditor/>
     <dialog.ConfirmDialog/>
     <toasts.ToastList/>
     <tooltips.Tooltips/>
   </div>
+}
+
+view Workspace() {
+  var screen = Screen.plan
+
+  action print_cards() {
+    skip if running
+
+    @screen = :cards
+    await next_draw()
+    Window.print()
+  }
+
+  <main>
+    <div class="toolbar">
+      <tabs.Tabs
+        id="screens"
+        aria-label="Screens"
+        items={Screen.all}
+        selected={@screen}
+        on.select={@screen = value}
+      >
+        view label(each) { {each.label} }
+      </tabs.Tabs>
+      <button class="primary" disabled={handouts.recipients.is_empty()} on.click={print_cards()}>
+        <Icon name={icons.printer}/>"Print cards"
+      </button>
+    </div>
+    <tabs.Panel id="screens">
+      match @screen {
+        :plan => <div class="board">
+          <div class="stack"><OutlinePanel/><LeftoversPanel/></div>
+          <CrewPanel/>
+        </div>
+        :cards => <Handouts/>
+      }
+    </tabs.Panel>
+  </main>
 }

@@ -10,7 +10,7 @@ fn explain_skills(item: Item) -> Text {
   "Nobody here has {which}: {item.skills.join(", ")}."
 }
 
-fn explain_size(project: Project, item: Item, attempt: Attempt) -> Text {
+pub fn explain_size(project: Project, item: Item, attempt: Attempt) -> Text {
   closest = project.volunteers[attempt.by]
   reading = attempt.needed - item.minutes
   cost = if reading > 0 { "{attempt.needed} min with its reading" } else { "{attempt.needed} min" }

@@ -50,7 +50,8 @@ pub view SkillsField(label: Str, edit skills: List<Text>) {
   live wanted = tidy_skills([@typed]).first() else ""
   live similar = desk.project.skills().filter(skill => skill.contains(@wanted))
 
-  // Enter picks the first option, so that has to be what was typed, or "java" would be "javascript".
+  // Enter picks the first option, so that has to be what was typed, or "java" would be
+  // "javascript".
   live options = options_of(tidy_skills([@typed] + @similar))
 
   <div class="field">

@@ -23,3 +23,7 @@ dt { margin: 0; color: #e0d9f5; font-size: 0.85rem; font-weight: 400 }
   .totals { display: grid; grid-template-columns: 1fr 1fr; column-gap: 1rem }
   .totals div { flex-direction: column-reverse; gap: 0 }
 }
+
+@media print {
+  .sky { display: none }
+}

@@ -10,6 +10,10 @@ pub fn hours(minutes: Int) -> Text {
 
 expect [0, 59, 60, 125].map(hours) == ["0 min", "59 min", "1 h", "2 h 5 min"]
 
+pub fn stopwatch(minutes: Int) -> Text { "{minutes / 60}:{(minutes % 60).zero_pad(2)}" }
+
+expect [0, 5, 125].map(stopwatch) == ["0:00", "0:05", "2:05"]
+
 // Skills are compared by their spelling, so "CSS", "#css" and " css " have to come out alike.
 pub fn tidy_skills(typed: [Text]) -> List<Text> {
   var skills = List<Text>()

@@ -1,0 +1,15 @@
+import ./helpers { random_project }
+import ./plan { Plan }
+
+test "an agenda runs without a gap to the end of its bundle's time" {
+  project = random_project(each(0..30), rows: 20)
+  for _, bundle in Plan(project, []).bundles {
+    var clock = 0
+    for step in agenda(project, bundle) {
+      expect step.start == clock
+      clock += step.item.minutes
+    }
+
+    expect clock == bundle.minutes()
+  }
+}

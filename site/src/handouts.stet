@@ -1,0 +1,112 @@
+// A card for each volunteer, which has all that they need to get started.
+import icons { Icon }
+import ./agenda { Step, agenda, skipped }
+import ./desk
+import ./flags { explain_size }
+import ./people { color_class }
+import ./time_bar { TimeBar }
+import ./volunteer { VolunteerId }
+import ./wording { hours, stopwatch }
+
+pub live recipients = desk.project.volunteers.keys().filter(id => {
+  desk.project.volunteers[id].is_here and not desk.plan.bundles[id].tasks.is_empty()
+})
+
+pub view Handouts() {
+  live proposals = @recipients.flat_map(id => desk.plan.proposals(id))
+
+  if @recipients.is_empty() {
+    <p class="empty">
+      "There are no cards yet. Each volunteer who is here gets one, once a task fits them."
+    </p>
+  }
+  if not @proposals.is_empty() {
+    <div class="notice">
+      <p>
+        "Proposals can move when someone arrives or leaves. Claim them, and they stay with the people on these cards."
+      </p>
+      <button class="small" on.click={desk.take_up(@proposals)}>
+        <Icon name={icons.hand}/>"Claim all {@proposals.size}"
+      </button>
+    </div>
+  }
+  <div class="cards">
+    for id in @recipients { <Card id={id}/> }
+    <OrganizerCard/>
+  </div>
+}
+
+view Card(id: VolunteerId) {
+  volunteer = desk.project.volunteers.get(id) else return
+  bundle = desk.plan.bundles[id]
+  known = skipped(desk.project.outline, volunteer, bundle)
+  spare = volunteer.minutes - bundle.minutes()
+
+  <article class="handout {color_class(volunteer)}" aria-label="{volunteer.name}'s card">
+    <header>
+      <div><p class="occasion">{desk.project.title}</p><h2>{volunteer.name}</h2></div>
+      <p class="total">"{bundle.minutes()} of {volunteer.minutes} min"</p>
+    </header>
+    <TimeBar outline={desk.project.outline} bundle={bundle} available={volunteer.minutes}/>
+    <ol>
+      for step in agenda(desk.project, bundle) { <AgendaStep step={step}/> }
+    </ol>
+    <footer>
+      <p class="finish" class.danger={spare < 0}>
+        "That's {hours(bundle.minutes())} in all"
+        if spare > 0 {
+          ", with {spare} min to spare"
+        } else if spare < 0 {
+          ", which is {-spare} min over your time"
+        }
+        "."
+      </p>
+      if not known.is_empty() {
+        <p class="known">"You can skip the reading for {known.join(" and ")}."</p>
+      }
+    </footer>
+  </article>
+}
+
+view AgendaStep(step: Step) {
+  is_task = step.item.kind == :task
+
+  <li class.reading={not is_task}>
+    <span class="start">{stopwatch(step.start)}</span>
+    <Icon name={if is_task { icons.square } else { icons.book_open }}/>
+    <div>
+      <p class="what">
+        if not is_task { "Read up on " } {step.item.title}
+      </p>
+      if is_task and not step.path.is_empty() { <p class="where">{step.path.join(" › ")}</p> }
+      if not step.item.notes.is_blank() { <p class="notes">{step.item.notes}</p> }
+    </div>
+    <span class="beside">
+      <span class="length">"{step.item.minutes} min"</span>
+      if step.is_claimed { <span class="claimed">"claimed"</span> }
+    </span>
+  </li>
+}
+
+view OrganizerCard() {
+  if not desk.left_over.any(it => it.reason is :too_large(_)) { return }
+
+  <article class="handout organizer" aria-label="The organizer's card">
+    <header>
+      <div><p class="occasion">"For the organizer"</p><h2>"Too large for anyone"</h2></div>
+    </header>
+    <ul>
+      for leftover in desk.left_over {
+        :too_large(attempt) = leftover.reason else continue
+        item = desk.project.outline.rows[leftover.task].item
+        <li>
+          <Icon name={icons.flag}/>
+          <div>
+            <p class="what">{item.title}</p>
+            <p class="notes">{explain_size(desk.project, item, attempt)}</p>
+          </div>
+        </li>
+      }
+    </ul>
+  </article>
+}
