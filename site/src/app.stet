@@ -11,6 +11,7 @@ import ./handouts { Handouts }
 import ./item_editor { ItemEditor }
 import ./masthead { Masthead }
 import ./outline_view { OutlinePanel }
+import ./paste_dialog { PasteDialog }
 import ./volunteer_editor { VolunteerEditor }
 
 table Screen | label: Str {
@@ -41,6 +42,7 @@ view Page() {
     <Masthead/>
     <Workspace/>
     <ItemEditor/>
+    <PasteDialog/>
     <VolunteerEditor/>
     <dialog.ConfirmDialog/>
     <toasts.ToastList/>

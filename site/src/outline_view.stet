@@ -6,7 +6,8 @@ import extra/viewers/trees
 import ./desk
 import ./flags { Flag }
 import ./item_editor
-import ./outline { ItemId, Outline, Place, Row }
+import ./outline { ItemId, Kind, Outline, Place, Row }
+import ./paste_dialog
 import ./people { Initial, Skills, color_class }
 
 fn tree_of(outline: Outline) -> trees.Tree {
@@ -40,43 +41,58 @@ fn move_row(move: movable.Move) {
 }
 
 pub view OutlinePanel() {
+  <section class="panel outline" aria-labelledby="outline-title">
+    <header>
+      <h2 id="outline-title">"Outline"</h2>
+      <button class="small ghost" aria-label="Paste an outline" on.click={paste_dialog.open()}>
+        <Icon name={icons.clipboard_paste}/>
+        "Paste"
+      </button>
+      for kind in [Kind.task, Kind.branch] {
+        <button
+          class="small"
+          aria-label="Add a {kind.name}"
+          on.click={item_editor.open_new(kind, none)}
+        >
+          <Icon name={icons.plus}/>
+          if kind == :task { "Task" } else { "Branch" }
+        </button>
+      }
+    </header>
+    if desk.project.outline.rows.is_empty() {
+      <p class="empty">
+        "Add a branch for each area of the work, with the reading that it takes, and put tasks "
+        "inside. Or paste an outline from your notes."
+      </p>
+    } else {
+      <Rows/>
+    }
+  </section>
+}
+
+view Rows() {
   live content = tree_of(desk.project.outline)
   live tree =
     tree_view.tree(@content, selects_branches: true, on.select: item_editor.open(id_from(value)))
 
-  <section class="panel outline" aria-labelledby="outline-title">
-    <header>
-      <h2 id="outline-title">"Outline"</h2>
-      <button class="small" aria-label="Add a task" on.click={item_editor.open_new(:task, none)}>
-        <Icon name={icons.plus}/>"Task"
-      </button>
-      <button
-        class="small"
-        aria-label="Add a branch"
-        on.click={item_editor.open_new(:branch, none)}
-      >
-        <Icon name={icons.plus}/>"Branch"
-      </button>
-    </header>
-    <movable.Movable tree={@tree} label="Outline" on.move={move_row(value)}>
-      view text(row) { <Line id={id_from(row.id)}/> }
-      view buttons(row) {
-        if row.is_open is not none {
-          <button
-            class="small icon add"
-            aria-label="Add a task to {row.label}"
-            data-tip="Add a task here"
-            on.click={item_editor.open_new(:task, id_from(row.id))}
-          >
-            <Icon name={icons.plus}/>
-          </button>
-        }
+  <movable.Movable tree={@tree} label="Outline" on.move={move_row(value)}>
+    view text(row) { <Line id={id_from(row.id)}/> }
+    view buttons(row) {
+      if row.is_open is not none {
+        <button
+          class="small icon add"
+          aria-label="Add a task to {row.label}"
+          data-tip="Add a task here"
+          on.click={item_editor.open_new(:task, id_from(row.id))}
+        >
+          <Icon name={icons.plus}/>
+        </button>
       }
-    </movable.Movable>
-    <p class="hint">
-      "Click a row to edit it, or drag it to another branch. A dashed name is a proposal, and a solid one is a claim."
-    </p>
-  </section>
+    }
+  </movable.Movable>
+  <p class="hint">
+    "Click a row to edit it, or drag it to another branch. A dashed name is a proposal, and a solid one is a claim."
+  </p>
 }
 
 view Line(id: ItemId) {

@@ -1,0 +1,84 @@
+// The dialog that adds a whole outline from text.
+import extra/code_view
+import ./branch_select { BranchSelect }
+import ./desk
+import ./forms { FormDialog }
+import ./outline { ItemId }
+import ./outline_text { add_entries, read_entries }
+import ./wording { hours }
+
+const example = """
+  Food pantry finder 15m
+    > Read the README.
+    Fix the search box 40m #javascript
+    Check opening hours by phone 1h
+  """
+
+var is_open = false
+
+pub fn open() { @is_open = true }
+
+// Says what the text would add, or where it goes wrong.
+fn preview(text: Str) -> Text {
+  entries = read_entries(text) catch mistake {
+    return "Line {mistake.line_number} {mistake.message}."
+  }
+
+  tasks = entries.filter(entry => entry.item.kind == :task)
+  if tasks.is_empty() { return "There's nothing to add yet." }
+
+  branches = (entries.size - tasks.size).with_noun("branch", "branches")
+  work = hours(tasks.sum(entry => entry.item.minutes))
+  "That's {branches} and {tasks.size.with_noun("task", "tasks")}, with {work} of work."
+}
+
+pub view PasteDialog() {
+  if @is_open { <PasteForm/> }
+}
+
+view PasteForm() {
+  var text = ""
+  var parent: ItemId? = none
+  var problem = ""
+
+  fn add() {
+    entries = read_entries(@text) catch _ { [] }
+    into = copy @parent
+    if entries.is_empty() {
+      @problem = "Nothing was added. {preview(@text)}"
+    } else if desk.revise(project => _ = add_entries(edit project.outline, entries, into)) {
+      @is_open = false
+    } else {
+      @problem = "That branch has been deleted in another tab. Choose another."
+    }
+  }
+
+  <FormDialog
+    title="Paste an outline"
+    accept="Add"
+    is_changed={not @text.is_blank()}
+    problem={@problem}
+    on.accept={add()}
+    on.close={@is_open = false}
+  >
+    <p class="muted">
+      "End each line with a time, and any #skills. A line with others indented under it is a branch, "
+      "and its time is its reading. A line that begins with > is a note. "
+      "Tab indents, unless you press Escape first."
+    </p>
+    // Tab indents here, and Escape is how the keys get out, so it mustn't also close the dialog.
+    <div class="source" on.keydown.escape={if not @text.is_blank() { event.prevent_default() }}>
+      <code_view.CodeField
+        aria-label="Outline as text"
+        autofocus
+        placeholder={example}
+        value={edit @text}
+        on.input={@problem = ""}
+      />
+      if @problem.is_empty() {
+        <p class="muted preview" role="status">{preview(@text)}</p>
+      }
+    </div>
+    <BranchSelect parent={edit @parent}/>
+  </FormDialog>
+}

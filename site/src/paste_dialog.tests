@@ -1,0 +1,43 @@
+import test_tabs { css, role }
+import ./pages { open_with, outline_shape, two_people }
+import ./project { Project }
+
+with test_tabs
+
+test "the example fills an empty outline, as one step to undo" {
+  tab = open_with(Project("Blank"))
+  tab.click("Paste an outline")
+  tab.type("Outline as text", example)
+  expect tab.texts(css(".preview")) == ["That's 1 branch and 2 tasks, with 1 h 40 min of work."]
+  tab.click("Add")
+  expect outline_shape(tab)
+    == "Food pantry finder .Fix the search box .Check opening hours by phone"
+  tab.click("Undo")
+  expect tab.count(css(".line")) == 0 and tab.count(css(".outline .empty")) == 1
+}
+
+test "a mistake names its line, and nothing is added until it's mended" {
+  tab = open_with(two_people())
+  tab.click("Paste an outline")
+  tab.click("Add")
+  expect tab.texts(role(:alert)) == ["Nothing was added. There's nothing to add yet."]
+  tab.type("Outline as text", "Legend 20m\nScale")
+  tab.click("Add")
+  expect tab.texts(role(:alert))
+    == ["Nothing was added. Line 2 is a task, so end it with a time, such as 30m."]
+
+  tab.type("Outline as text", "Legend 20m\nScale 5m")
+  tab.type("Inside", "Atlas")
+  tab.click("Add")
+  expect outline_shape(tab)
+    == "Atlas .Map ..Zoom ..Pins .Data ..Clean ..Import .Legend .Scale Poster"
+}
+
+test "Tab indents, so Escape and then Tab leave the text, and keep it" {
+  tab = open_with(two_people())
+  tab.click("Paste an outline")
+  tab.type("Outline as text", "Legend 20m")
+  tab.press("escape")
+  tab.press("tab")
+  expect tab.is_focused("Inside") and tab.value("Outline as text") == "Legend 20m"
+}
