@@ -73,7 +73,7 @@ html, body { background: var(--paper) }
   margin-bottom: 0.75rem;
 }
 
-.panel > header h2 { margin: 0 auto 0 0; font-family: var(--font-heading); font-size: 1.35rem }
+.panel > header h2, dialog h2 { margin: 0 auto 0 0; font-family: var(--font-heading); font-size: 1.35rem }
 
 .field-pair {
   display: grid;

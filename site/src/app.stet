@@ -12,7 +12,9 @@ import ./item_editor { ItemEditor }
 import ./masthead { Masthead }
 import ./outline_view { OutlinePanel }
 import ./paste_dialog { PasteDialog }
+import ./project_menu { ProjectDialogs }
 import ./volunteer_editor { VolunteerEditor }
+import ./welcome { Welcome }
 
 table Screen | label: Str {
   plan       | "Plan"
@@ -40,7 +42,14 @@ view Page() {
     }
   >
     <Masthead/>
+    if desk.is_unreadable {
+      <p class="alert warning" role="alert">
+        "The project that was saved in this browser can't be read, so this is the example."
+      </p>
+    }
+    <Welcome on.start={project_menu.start_own()}/>
     <Workspace/>
+    <ProjectDialogs/>
     <ItemEditor/>
     <PasteDialog/>
     <VolunteerEditor/>

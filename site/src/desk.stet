@@ -9,15 +9,17 @@ import ./project { Project }
 import ./sample { sample }
 import ./volunteer { VolunteerId }
 
-const first_evening = Evening(sample())
+pub const example = Evening(sample())
 
 var history = History<Evening>.new(max_steps: 200)
 
 // An Undo after another tab's change would erase that change, so the history is dropped then.
-live saved = storage.slot("evening", first_evening, on.outside_change: @history.clear())
+live saved = storage.slot("evening", example, on.outside_change: @history.clear())
 
-pub live project = @saved.value.project
-pub live plan = @saved.value.plan()
+pub live evening = @saved.value
+pub live is_unreadable = @saved.is_unreadable
+pub live project = @evening.project
+pub live plan = @evening.plan()
 pub live left_over = find_leftovers(@plan)
 pub live can_undo = @history.can_undo()
 pub live can_redo = @history.can_redo()
@@ -35,7 +37,7 @@ fn step<E>(change: pure fn(edit Evening) fails E) -> ignorable Bool fails E {
     earlier
   })
 
-  if before == @saved.value { return false }
+  if before == @evening { return false }
   @history.record(before)
   true
 }
@@ -46,6 +48,10 @@ pub fn revise<E>(change: pure fn(edit Project) fails E) -> ignorable Bool fails 
 
 pub fn take_up(offers: [Offer]) { step(it => it.take_up(offers)) }
 
+pub fn replace_with(other: Evening, message: Str) {
+  if step(it => it = copy other) { offer_undo(message) }
+}
+
 pub fn cut_again() {
   seed = Random.below(1_000_000)
   if not step(it => it.cut_again(seed)) {
@@ -54,22 +60,22 @@ pub fn cut_again() {
 }
 
 pub fn undo() {
-  var evening = copy @saved.value
-  if @history.undo(edit evening) { @saved.set(evening) }
+  var restored = copy @evening
+  if @history.undo(edit restored) { @saved.set(restored) }
 }
 
 pub fn redo() {
-  var evening = copy @saved.value
-  if @history.redo(edit evening) { @saved.set(evening) }
+  var restored = copy @evening
+  if @history.redo(edit restored) { @saved.set(restored) }
 }
 
 // Tells of the change that was just made, with a button that takes back that one and no other.
 pub action offer_undo(message: Text) {
   overlap if running
 
-  after = copy @saved.value
+  after = copy @evening
   if not await toasts.show_with_button(message, "Take back") { return }
-  if @saved.value == after and @can_undo {
+  if @evening == after and @can_undo {
     undo()
   } else {
     toasts.show("More has changed since then. Use Undo, at the top, to go back a step at a time.")

@@ -1,6 +1,7 @@
 // The top of the page: the evening's name, its figures, and the buttons that affect all of it.
 import icons { Icon }
 import ./desk
+import ./project_menu { ProjectMenu }
 import ./totals { Totals }
 import ./wording { hours }
 
@@ -30,6 +31,7 @@ pub view Masthead() {
         >
           <Icon name={icons.redo_2}/>
         </button>
+        <ProjectMenu/>
       </div>
     </div>
     <Summary/>

@@ -1,0 +1,73 @@
+import test_tabs { BrowserTab, css, open_tab, role }
+import ./pages { open_with, task_lines, two_people }
+
+with test_tabs
+
+fn pick(tab: BrowserTab, item: Str) {
+  tab.click("Project")
+  tab.click(item)
+}
+
+test "a first visitor starts a project of their own, and isn't welcomed again" {
+  tab = open_tab("/")
+  tab.click("Start your own")
+  tab.click("Start")
+  expect tab.texts(role(:alert)) == ["Give it a name."]
+  tab.type("Name, as it's printed on the cards", "Pantry night")
+  tab.click("Start")
+  tab.reload()
+  expect tab.texts(css("h1")) == ["Pantry night"] and not tab.is_visible("Start your own")
+  expect tab.count(css(".empty")) == 2
+  expect tab.texts(css(".totals dd")) == ["0 of 0", "0 min", "0 min", "0 min"]
+}
+
+test "renaming keeps everything else" {
+  tab = open_with(two_people())
+  before = task_lines(tab)
+  pick(tab, "Rename…")
+  tab.type("Name, as it's printed on the cards", "Friday")
+  tab.press("enter")
+  expect tab.texts(css("h1")) == ["Friday"] and task_lines(tab) == before
+}
+
+test "a saved file brings the project, its claims and its proposals to another browser" {
+  tab = open_with(two_people())
+  tab.click("Claim Bo's bundle")
+  pick(tab, "Save to a file")
+  file = tab.downloads()[0]
+  expect file.name == "Tuesday.json"
+
+  other = open_tab("/", browser: "laptop")
+  other.add_file(file.name, "application/json", file.body)
+  pick(other, "Open a file…")
+  other.drop_files(css(".drop-zone"), [file.name])
+  expect other.texts(css("h1")) == ["Tuesday"] and task_lines(other) == task_lines(tab)
+}
+
+test "a file that isn't a project changes nothing" {
+  tab = open_with(two_people())
+  tab.add_file("notes.json", "application/json", `{"title": "Hello"}`.bytes)
+  pick(tab, "Open a file…")
+  tab.drop_files(css(".drop-zone"), ["notes.json"])
+  expect tab.has_text(role(:alert), "notes.json isn't a project")
+  tab.click("Cancel")
+  expect tab.texts(css("h1")) == ["Tuesday"] and tab.is_disabled("Undo")
+}
+
+test "loading the example can be taken back" {
+  tab = open_with(two_people())
+  pick(tab, "Load the example")
+  tab.click("Load it")
+  expect tab.texts(css("h1")) == ["Tuesday civic tech night"]
+  tab.click("Take back")
+  expect tab.texts(css("h1")) == ["Tuesday"]
+}
+
+test "a damaged save is reported, and its text is kept" {
+  tab = open_tab("/")
+  tab.store(:local, "evening", "half a proj")
+  tab.reload()
+  expect tab.has_text(role(:alert), "can't be read")
+  tab.click("Claim Dev's bundle")
+  expect tab.stored(:local, "evening.unread") == "half a proj"
+}
