@@ -15,6 +15,7 @@ import ./paste_dialog { PasteDialog }
 import ./project_menu { ProjectDialogs }
 import ./volunteer_editor { VolunteerEditor }
 import ./welcome { Welcome }
+import ./wrap_up { WrapUpDialog }
 
 table Screen | label: Str {
   plan       | "Plan"
@@ -50,6 +51,7 @@ view Page() {
     <Welcome on.start={project_menu.start_own()}/>
     <Workspace/>
     <ProjectDialogs/>
+    <WrapUpDialog/>
     <ItemEditor/>
     <PasteDialog/>
     <VolunteerEditor/>
@@ -81,7 +83,10 @@ view Workspace() {
       >
         view label(each) { {each.label} }
       </tabs.Tabs>
-      <button class="primary" disabled={handouts.recipients.is_empty()} on.click={print_cards()}>
+      <button disabled={desk.recipients.is_empty()} on.click={wrap_up.open()}>
+        <Icon name={icons.moon}/>"Wrap up"
+      </button>
+      <button class="primary" disabled={desk.recipients.is_empty()} on.click={print_cards()}>
         <Icon name={icons.printer}/>"Print cards"
       </button>
     </div>

@@ -24,6 +24,11 @@ pub live left_over = find_leftovers(@plan)
 pub live can_undo = @history.can_undo()
 pub live can_redo = @history.can_redo()
 
+// These are the people who are here and have something to do.
+pub live recipients = @project.volunteers.keys().filter(id => {
+  @project.volunteers[id].is_here and not @plan.bundles[id].tasks.is_empty()
+})
+
 // While the pointer is on a volunteer, the outline shows just their bundle.
 pub var spotlight: VolunteerId? = none
 

@@ -8,14 +8,10 @@ import ./time_bar { TimeBar }
 import ./volunteer { VolunteerId }
 import ./wording { hours, stopwatch }
 
-pub live recipients = desk.project.volunteers.keys().filter(id => {
-  desk.project.volunteers[id].is_here and not desk.plan.bundles[id].tasks.is_empty()
-})
-
 pub view Handouts() {
-  live proposals = @recipients.flat_map(id => desk.plan.proposals(id))
+  live proposals = desk.recipients.flat_map(id => desk.plan.proposals(id))
 
-  if @recipients.is_empty() {
+  if desk.recipients.is_empty() {
     <p class="empty">
       "There are no cards yet. Each volunteer who is here gets one, once a task fits them."
     </p>
@@ -31,7 +27,7 @@ pub view Handouts() {
     </div>
   }
   <div class="cards">
-    for id in @recipients { <Card id={id}/> }
+    for id in desk.recipients { <Card id={id}/> }
     <OrganizerCard/>
   </div>
 }

@@ -19,7 +19,14 @@ pub type Project {
   // Claimed work belongs to someone on the list, and isn't finished yet.
   claim every task, owner in @owners { @volunteers.has(owner) and not @finished.has(task) }
   // Only these methods can end a claim, and each of them says which claims it leaves alone.
-  claim every method except [release, finish, set_progress, remove_item, remove_volunteer] {
+  claim every method except [
+    release,
+    finish,
+    finish_by,
+    set_progress,
+    remove_item,
+    remove_volunteer,
+  ] {
     every task, owner in old @owners { @owners.get(task) == owner }
   }
 
@@ -124,6 +131,24 @@ pub fn Project.finish(edit self, task: ItemId) {
 
   @owners.retain((other, _) => other != task)
   @finished.add(task)
+}
+
+// Records that someone did a task, and so now knows the branches around it. It does nothing if the
+// task is somebody else's.
+pub fn Project.finish_by(edit self, task: ItemId, by: VolunteerId) {
+  claim every other, owner in old @owners {
+    (other == task and owner == by) or @owners.get(other) == owner
+  }
+
+  at = @outline.position(task) else return
+  if @owners.get(task) is some(owner) and owner != by { return }
+  @finish(task)
+
+  edit volunteer = @volunteers.get(by) else return
+  for branch in @outline.ancestors(at) {
+    id = @outline.rows[branch].id
+    if not volunteer.knows.has(id) { volunteer.knows.push(id) }
+  }
 }
 
 pub fn Project.reopen(edit self, task: ItemId) { _ = @finished.swap_remove(task) }

@@ -87,3 +87,14 @@ test "a task only changes hands if it's still as it was seen" {
   it.project.remove_item(it.branch)
   expect it.project.owners.is_empty()
 }
+
+test "finishing a task teaches its branches, but only its owner can finish it" {
+  var it = small()
+  expect it.project.take_on(it.task, it.ada)
+  it.project.finish_by(it.task, it.bo)
+  expect it.project.progress(it.task) == :claimed(it.ada)
+  it.project.finish_by(it.task, it.ada)
+  it.project.finish_by(it.task, it.ada)
+  expect it.project.progress(it.task) == :done
+  expect it.project.volunteers.values().map(person => person.knows) == [[it.branch], []]
+}

@@ -1,0 +1,68 @@
+// The dialog that ends an evening, and carries what people did and learned into the next.
+import ./desk
+import ./forms { FormDialog }
+import ./outline { ItemId }
+import ./people { Initial }
+import ./volunteer { Volunteer, VolunteerId }
+
+data Tick { key task: ItemId, title: Text, is_finished: Bool = false }
+data Checklist { key id: VolunteerId, volunteer: Volunteer, ticks: List<Tick> }
+
+// The lists are copied as the dialog opens, so that they don't shift while they're being ticked.
+var checklists = List<Checklist>()
+
+live finished_count = @checklists.sum(list => list.ticks.count(tick => tick.is_finished))
+
+pub fn open() {
+  rows = desk.project.outline.rows
+  @checklists = desk.recipients.map(id => Checklist {
+    id,
+    volunteer: desk.project.volunteers[id],
+    ticks: desk.plan.bundles[id].tasks.sorted()
+      .map(at => Tick { task: rows[at].id, title: rows[at].item.title }),
+  })
+}
+
+fn wrap_up() {
+  lists = replace(edit @checklists, [])
+  has_changed = desk.revise(project => {
+    for list in lists {
+      for tick in list.ticks {
+        if tick.is_finished { project.finish_by(tick.task, list.id) }
+      }
+    }
+  })
+
+  if has_changed {
+    desk.offer_undo("Wrapped up. Here's how the next evening could go.")
+  }
+}
+
+pub view WrapUpDialog() {
+  if @checklists.is_empty() { return }
+  <FormDialog
+    title="Wrap up the evening"
+    accept="Mark {@finished_count} done"
+    is_changed={@finished_count > 0}
+    on.accept={wrap_up()}
+    on.close={@checklists.clear()}
+  >
+    <p class="muted">
+      "Tick what was finished. Whoever did a task won't have to read its background again, and "
+      "unfinished claims stay with their owners."
+    </p>
+    for person, list in @checklists {
+      <fieldset>
+        <legend>
+          <Initial volunteer={list.volunteer} aria-hidden="true"/>{list.volunteer.name}
+        </legend>
+        for at, tick in list.ticks {
+          <label>
+            <input type="checkbox" checked={edit @checklists[person].ticks[at].is_finished}/>
+            {tick.title}
+          </label>
+        }
+      </fieldset>
+    }
+  </FormDialog>
+}

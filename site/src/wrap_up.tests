@@ -1,0 +1,29 @@
+import test_tabs { css, role }
+import ./pages { open_with, task_lines, two_people }
+
+with test_tabs
+
+test "what was finished is done, its reading is known, and an unfinished claim stays" {
+  tab = open_with(two_people())
+  tab.click("Claim Ada's bundle")
+  tab.click("Wrap up")
+  for title in ["Zoom", "Poster"] { tab.click(role(:checkbox, title)) }
+  tab.click("Mark 2 done")
+
+  expect task_lines(tab)
+    == ["Zoom: done", "Pins: claimed by Ada", "Clean: Bo", "Import: too large", "Poster: done"]
+
+  // Poster is in no branch, so it taught Bo nothing.
+  expect tab.texts(css(".figures"))
+    == ["40 of 100 min · 0 reading, 40 work", "50 of 88 min · 25 reading, 25 work"]
+}
+
+test "ticks that are canceled aren't kept" {
+  tab = open_with(two_people())
+  tab.click("Wrap up")
+  tab.click(role(:checkbox, "Zoom"))
+  tab.click("Cancel")
+  tab.click("Wrap up")
+  tab.click("Mark 0 done")
+  expect tab.count(role(:dialog)) == 0 and tab.is_disabled("Undo")
+}
