@@ -1,6 +1,6 @@
 @import "stet/look";
 
-@palette { color: #4b3fb0; gray: warm }
+@palette { color: #4b3fb0 }
 
 :root {
   --font-heading: "Iowan Old Style", "Palatino Linotype", Charter, Georgia, serif;

@@ -2,6 +2,7 @@ main { padding: 0.75rem var(--margin) 3rem }
 main :global([role=tabpanel]) { padding: 0 }
 
 .toolbar { display: flex; flex-wrap: wrap; align-items: center; gap: 0.5rem; margin-bottom: 0.75rem }
+.toolbar > button:not(.primary) { border: 1px solid var(--border); background: var(--sheet) }
 .toolbar :global([role=tablist]) { margin-inline-end: auto }
 
 .board {

@@ -19,3 +19,8 @@ h3 { margin: 0 0.25rem 0 0; font-size: 1rem; overflow-wrap: anywhere }
 .figures strong:not(.over) { color: var(--foreground) }
 .over { display: block }
 button.claimed { border-color: var(--ink); background: var(--ink); color: var(--sheet) }
+
+/* Beside a long outline, the volunteers stay in sight. */
+@media screen and (width > 60rem) {
+  .panel { position: sticky; top: 0.75rem; max-height: calc(100dvh - 1.5rem); overflow-y: auto }
+}

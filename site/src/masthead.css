@@ -5,7 +5,7 @@
 }
 
 .bar { display: flex; flex-wrap: wrap; align-items: start; gap: 0.5rem 1rem }
-.names { flex: 1 1 16rem; min-width: 0 }
+.names { flex: 1 1 10rem; min-width: 0 }
 .product { margin: 0; color: var(--lamp); font-size: 0.85rem; font-weight: 600 }
 h1 { margin: 0; font-size: clamp(1.5rem, 3vw, 2rem); overflow-wrap: anywhere }
 

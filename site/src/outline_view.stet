@@ -4,11 +4,10 @@ import extra/tree_view
 import extra/tree_view/movable
 import extra/viewers/trees
 import ./desk
-import ./flags { Flag }
 import ./item_editor
-import ./outline { ItemId, Kind, Outline, Place, Row }
+import ./outline { ItemId, Kind, Outline, Place }
+import ./outline_line { Line }
 import ./paste_dialog
-import ./people { Initial, Skills, color_class }
 
 fn tree_of(outline: Outline) -> trees.Tree {
   records = List.filled_by(outline.rows.size, at => (copy outline.rows[at], outline.parent(at)))
@@ -25,11 +24,6 @@ fn tree_of(outline: Outline) -> trees.Tree {
 }
 
 fn id_from(text: Str) -> ItemId { ItemId(text.to_int() else panic("a row's id is a number")) }
-
-fn is_dimmed(at: Size) -> Bool {
-  bundle = desk.plan.bundles.get(desk.spotlight else return false) else return false
-  not bundle.tasks.is_empty() and not bundle.steps().has(at)
-}
 
 fn move_row(move: movable.Move) {
   place = Place {
@@ -91,70 +85,7 @@ view Rows() {
     }
   </movable.Movable>
   <p class="hint">
-    "Click a row to edit it, or drag it to another branch. A dashed name is a proposal, and a solid one is a claim."
+    "Click a row to edit it, or drag it to another branch. "
+    "A dashed name is a proposal, and a solid one is a claim."
   </p>
-}
-
-view Line(id: ItemId) {
-  at = desk.project.outline.position(id) else return
-  row = desk.project.outline.rows[at]
-
-  if row.is_task() { <TaskLine at={at} row={row}/> } else { <BranchLine at={at} row={row}/> }
-}
-
-view TaskLine(at: Size, row: Row) {
-  progress = desk.project.progress(row.id)
-  holder = desk.plan.holder(at).map(id => copy desk.project.volunteers[id])
-  color: HtmlName = if holder is some(person) { color_class(person) } else { "" }
-
-  <span
-    class="line task {color}"
-    class.dimmed={is_dimmed(at)}
-    class.held={holder is not none}
-    class.done={progress == :done}
-  >
-    <span class="title">{row.item.title}</span>
-    <span class="skills"><Skills skills={row.item.skills}/></span>
-    <span class="minutes">"{row.item.minutes} min"</span>
-    <span class="who">
-      if holder is some(person) {
-        <span class="holder" class.claimed={progress != :open}>
-          if progress != :open {
-            <Icon name={icons.lock}/> <span class="sr-only">"claimed by "</span>
-          }
-          <span class="name">{person.name}</span>
-        </span>
-      } else if progress == :done {
-        <span class="state"><Icon name={icons.check}/>"done"</span>
-      } else if desk.left_over.first_where(it => it.task == at) is some(leftover) {
-        <Flag reason={leftover.reason}/>
-      }
-    </span>
-  </span>
-}
-
-view BranchLine(at: Size, row: Row) {
-  <span class="line branch" class.dimmed={is_dimmed(at)}>
-    <span class="title">{row.item.title}</span>
-    <span class="minutes">
-      if row.item.minutes > 0 {
-        <Icon name={icons.book_open}/>
-        "{row.item.minutes} min"
-        <span class="sr-only">" of reading"</span>
-      }
-    </span>
-    <span class="who">
-      for id, bundle in desk.plan.bundles {
-        if row.item.minutes > 0 and bundle.readings.has(at) {
-          person = desk.project.volunteers[id]
-          <Initial
-            volunteer={person}
-            role="img"
-            aria-label="{person.name} reads this"
-            data-tip="{person.name} reads this"
-          />
-        }
-      }
-    </span>
-  </span>
 }

@@ -1,6 +1,8 @@
 import test_tabs { css, open_tab, role }
-import ./helpers { ada, id_of }
+import ./helpers { ada, id_of, night }
 import ./pages { open_with, task_lines, two_people }
+import ./outline_text { add_entries, read_entries }
+import ./volunteer { Volunteer }
 
 with test_tabs
 
@@ -34,4 +36,16 @@ test "claimed and finished tasks are marked" {
   project.finish(id_of(project.outline, "Zoom"))
   expect task_lines(open_with(project))
     == ["Zoom: done", "Pins: no room", "Clean: Bo", "Import: claimed by Ada", "Poster: Bo"]
+}
+
+test "a branch that many people read shows how many more there are" {
+  var project = night(["A", "B", "C", "D", "E"].map(name => Volunteer { name, minutes: 20 }))
+  expect add_entries(
+    edit project.outline,
+    read_entries("Calls 5m" + "\n  Call 15m".repeat(5)),
+    none,
+  )
+  tab = open_with(project)
+  expect tab.texts(css(".branch .initial")) == ["A", "B", "C"]
+  expect tab.texts(css(".branch .state")) == ["+2"]
 }

@@ -8,5 +8,5 @@ pub view Initial(volunteer: Volunteer, ...span) {
 }
 
 pub view Skills(skills: [Text]) {
-  for skill in skills key skill { <span class="skill">{skill}</span> }
+  for at, skill in skills key at { <span class="skill">{skill}</span> }
 }

@@ -1,5 +1,4 @@
 // All that an organizer has written down: the outline, the volunteers, and who has claimed what.
-// Proposed bundles aren't kept here, since they're worked out afresh from this.
 import json { Json }
 import unicode
 import ./outline { Item, ItemId, Outline, Place }
@@ -212,7 +211,7 @@ pub fn Project.split(edit self, task: ItemId, parts: Int) {
   for part in 0..parts {
     minutes = whole.minutes / parts + (if part < whole.minutes % parts { 1 } else { 0 })
     title = "{whole.title}, part {part + 1} of {parts}"
-    _ = @outline.add(Item { ..whole, title, minutes }, place)
+    _ = @outline.add(Item { ..copy whole, title, minutes }, place)
   }
 
   @outline.remove(task)

@@ -1,0 +1,42 @@
+import test_tabs { css, open_tab }
+import ./helpers { random_project }
+import ./pages { click_row, open_with, two_people }
+
+with test_tabs
+
+test "every screen fits a phone, and no title is squeezed" {
+  tab = open_tab("/")
+  tab.resize(360, 740)
+  expect not tab.overflows_horizontally(css("html"))
+  expect tab.bounding_boxes(css(".task .title")).all(box => box.width > 150.0)
+
+  click_row(tab, "Rider map")
+  form = tab.bounding_box(css("dialog"))
+  expect form.x >= 0.0 and form.x + form.width <= 360.0
+  tab.click("Cancel")
+
+  tab.click("Handout cards")
+  expect not tab.overflows_horizontally(css("html"))
+}
+
+test "a crowded night with a long outline is cut and gets its cards" {
+  set_time_limit(120s)
+  tab = open_with(random_project(1, rows: 300, people: 30))
+  tab.click("Cut again")
+  tab.click("Handout cards")
+  expect tab.count(css(".handout:not(.organizer)")) >= 25
+  expect tab.count(css(".handout:has(.finish.danger):not(:has(.claimed))")) == 0
+}
+
+test "clicking and typing at random never breaks the page" {
+  set_time_limit(120s)
+  open_with(two_people()).run_random_steps(120)
+}
+
+test "with the browser's storage full, a change still shows, and is reported as unsaved" {
+  tab = open_with(two_people())
+  tab.set_storage_full(true)
+  tab.click("Claim Ada's bundle")
+  expect tab.is_visible("Release Ada's bundle")
+  expect tab.has_text(css("body"), "Your changes couldn't be saved on this device.")
+}
