@@ -53,6 +53,11 @@ pub spec fn is_ancestor(rows: [Row], above: Int, below: Int) -> Bool {
     and every between in above + 1..below + 1 { rows[between].depth > rows[above].depth }
 }
 
+// Whether some row has the same id and item as this one, wherever it now is.
+spec fn has_kept(rows: [Row], row: Row) -> Bool {
+  any other in rows { other.id == row.id and other.item == row.item }
+}
+
 pub fn Outline.position(self, id: ItemId) -> Size? { @rows.find_where(row => row.id == id) }
 
 pub fn Outline.item(self, id: ItemId) -> Item? { @rows[try @position(id)].item }
@@ -115,6 +120,8 @@ fn Outline.locate(self, place: Place) -> (Size, Size)? {
 
 // Returns the new item's id, or none if its parent isn't a branch of this outline.
 pub fn Outline.add(edit self, item: Item, place: Place) -> ItemId? {
+  claim every row in old @rows { has_kept(@rows, row) }
+
   (at, depth) = try @locate(place)
   id = ItemId(@next_id)
   @next_id += 1
@@ -124,6 +131,8 @@ pub fn Outline.add(edit self, item: Item, place: Place) -> ItemId? {
 
 // Returns false if the item has gone. A task can't become a branch, or the reverse.
 pub fn Outline.update(edit self, id: ItemId, item: Item) -> Bool {
+  claim every row in old @rows { row.id == id or has_kept(@rows, row) }
+
   at = @position(id) else return false
   if @rows[at].item.kind != item.kind { return false }
   @rows[at].item = item
@@ -132,6 +141,12 @@ pub fn Outline.update(edit self, id: ItemId, item: Item) -> Bool {
 
 // Removes an item and everything inside it.
 pub fn Outline.remove(edit self, id: ItemId) {
+  claim every at, row in old @rows {
+    has_kept(@rows, row)
+      == not ((old self).position(id) is some(top)
+        and (at == top or is_ancestor(old @rows, top, at)))
+  }
+
   at = @position(id) else return
   @rows.remove_range(at, @end_of(at))
 }
@@ -140,20 +155,33 @@ pub fn Outline.remove(edit self, id: ItemId) {
 // place has gone, or if the place is inside the item.
 pub fn Outline.move(edit self, id: ItemId, place: Place) -> Bool {
   claim result or identical(self, old self)
+  claim @rows.size == old @rows.size and every row in old @rows { has_kept(@rows, row) }
 
   start = @position(id) else return false
   end = @end_of(start)
   rest = Outline { rows: @rows[..start] + @rows[end..], next_id: @next_id }
   (to, depth) = rest.locate(place) else return false
-  @rows = rest.rows[..to] + indented(@rows[start..end], depth) + rest.rows[to..]
+  @rows = grafted(rest.rows, to, indented(@rows[start..end], depth))
   true
+}
+
+fn grafted(rows: [Row], to: Size, limb: [Row]) -> List<Row> {
+  proved require to <= rows.size and limb.size > 0
+  proved require every at in 0..rows.size { rows[at].depth <= deepest_at(rows, at) }
+  proved require every at in 1..limb.size { limb[0].depth < limb[at].depth <= deepest_at(limb, at) }
+  proved require limb[0].depth <= deepest_at(rows, to)
+    and (to == rows.size or rows[to].depth <= limb[0].depth)
+  claim result == rows[..to] + limb + rows[to..]
+  claim every at in 0..result.size { result[at].depth <= deepest_at(result, at) }
+
+  rows[..to] + limb + rows[to..]
 }
 
 fn indented(rows: [Row], depth: Size) -> List<Row> {
   claim result.size == rows.size
   claim every at in 0..rows.size {
     result[at].id == rows[at].id
-      and result[at].item.kind == rows[at].item.kind
+      and result[at].item == rows[at].item
       and result[at].depth == rows[at].depth - rows[0].depth + depth
   }
 

@@ -153,3 +153,19 @@ pub fn Plan.proposals(self, to: VolunteerId) -> List<Offer> {
   offers = bundle.tasks.map(at => Offer { task: @project.outline.rows[at].id, to })
   offers.filter(offer => not @project.owners.has(offer.task))
 }
+
+// The harms that a volunteer would notice, which follow from the rules above.
+pub proof fn nobody_is_wronged(plan: Plan, id: VolunteerId) {
+  require plan.project.volunteers.has(id)
+
+  // Nobody is kept past their time, unless every task that they have is one that they claimed.
+  claim plan.bundles[id].work_minutes + plan.bundles[id].reading_minutes
+      <= plan.project.volunteers[id].minutes
+    or every task in plan.bundles[id].tasks { is_owner(plan.project, id, task) }
+
+  // Nobody is handed work that's finished, or that someone else has claimed.
+  claim every task in plan.bundles[id].tasks {
+    task_id = plan.project.outline.rows[task].id
+    not plan.project.finished.has(task_id) and (plan.project.owners.get(task_id) else id) == id
+  }
+}
