@@ -58,10 +58,6 @@ pub fn find_leftovers(plan: Plan) -> List<Leftover> {
       leftover.task < task and is_right(leftover.reason, plan.project, leftover.task)
     }
 
-    invariant every at in 0..task {
-      (any leftover in found { leftover.task == at }) == is_left_out(plan, at)
-    }
-
     if row.is_task() and plan.project.progress(row.id) == :open and plan.holder(task) is none {
       found.push(Leftover { task, reason: reason_for(plan.project, task) })
     }

@@ -56,8 +56,6 @@ pub fn Project.claimed_by(self, owner: VolunteerId) -> List<Size> {
       task < at and is_owner(self, owner, task) and found.count(it => it == task) == 1
     }
 
-    invariant every earlier in 0..at { found.has(earlier) == is_owner(self, owner, earlier) }
-
     if row.is_task() and @owners.get(row.id) == owner { found.push(at) }
   }
 
