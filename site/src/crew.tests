@@ -42,6 +42,8 @@ test "claimed work that runs over is pointed out" {
   expect project.take_on(id_of(project.outline, "Import"), ada)
   tab = open_with(project)
   expect tab.texts(css(".over")) == ["Claimed work runs 125 min over"]
+  bar = tab.bounding_box(css(".color-0 .bar"))
+  expect (225.0 * tab.bounding_box(css(".overrun")).width / bar.width).round() == 125.0
 }
 
 test "someone with nothing to do has nothing to claim" {

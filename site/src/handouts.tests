@@ -1,6 +1,6 @@
 import test_tabs { css }
 import ./helpers { ada, bo, id_of, night }
-import ./pages { open_with, two_people }
+import ./pages { click_row, open_with, two_people }
 import ./volunteer { Volunteer }
 
 with test_tabs
@@ -56,4 +56,18 @@ test "a printout has the cards, and none of the controls" {
   tab.set_printing(true)
   expect tab.texts(css("h2")) == ["Ada", "Bo", "Too large for anyone"]
   expect tab.texts(css("button")).is_empty()
+}
+
+test "a card has the notes, even of a branch that takes no time, but not a bare heading" {
+  tab = open_with(two_people())
+  for (title, notes) in [("Atlas", ""), ("Map", "Ask for the key.")] {
+    click_row(tab, title)
+    tab.type("Minutes of reading", "0")
+    tab.type("What to read before touching anything inside", notes)
+    tab.click("Save")
+  }
+
+  tab.click("Handout cards")
+  expect tab.texts(css(".color-0 .what")) == ["Read up on Map", "Zoom", "Pins"]
+  expect tab.texts(css(".color-0 .notes")) == ["Ask for the key."]
 }

@@ -118,3 +118,21 @@ test "a form that was left open can't undo a claim made in another tab" {
   first.click("Save")
   expect task_lines(first)[0] == "Pan: claimed by Ada"
 }
+
+test "a task that's done leaves its bundle, and comes back when it's reopened" {
+  tab = open_with(two_people())
+  for (status, line) in [("Done", "Pins: done"), ("Open", "Pins: Ada")] {
+    click_row(tab, "Pins")
+    tab.type("Status", status)
+    tab.click("Save")
+    expect task_lines(tab)[1] == line
+  }
+}
+
+test "the keys move a row above its sibling" {
+  tab = open_with(two_people())
+  click_row(tab, "Pins")
+  tab.click("Cancel")
+  tab.press("alt+shift+up")
+  expect outline_shape(tab) == "Atlas .Map ..Pins ..Zoom .Data ..Clean ..Import Poster"
+}

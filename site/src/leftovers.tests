@@ -39,3 +39,10 @@ expect Attempt { by: ada, needed: 225, available: 125 }.parts_to_fit(200) == 2
 expect Attempt { by: ada, needed: 225, available: 124 }.parts_to_fit(200) == 3
 expect Attempt { by: ada, needed: 225, available: 25 }.parts_to_fit(200) is none
 expect Attempt { by: ada, needed: 9000, available: 120 }.parts_to_fit(9000) is none
+
+test "whoever knows the background may come closer than someone with more time" {
+  var project = night([Volunteer { name: "Ada", minutes: 130 }])
+  _ = project.add_volunteer(Volunteer { name: "Bo", knows: [id_of(project.outline, "Data")] })
+  expect reasons(project)
+    .has(("Import", :too_large(Attempt { by: bo, needed: 210, available: 120 })))
+}
