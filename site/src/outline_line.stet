@@ -68,7 +68,7 @@ view BranchLine(at: Size, row: Row) {
 }
 
 view Readers(branch: Size) {
-  ids = desk.project.volunteers.keys().filter(id => desk.plan.bundles[id].readings.has(branch))
+  ids = desk.recipients.filter(id => desk.plan.bundles[id].readings.has(branch))
   shown = if ids.size > most_initials { most_initials - 1 } else { ids.size }
 
   for id in ids[..shown] {

@@ -49,3 +49,10 @@ test "a branch that many people read shows how many more there are" {
   expect tab.texts(css(".branch .initial")) == ["A", "B", "C"]
   expect tab.texts(css(".branch .state")) == ["+2"]
 }
+
+test "someone who is away isn't shown as reading, though they keep their claims" {
+  tab = open_with(two_people())
+  tab.click("Claim Ada's bundle")
+  tab.click("Ada is here")
+  expect tab.texts(css(".branch .initial")) == ["B", "B"]
+}
