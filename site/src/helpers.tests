@@ -6,14 +6,14 @@ import ./project { Project }
 import ./volunteer { Volunteer, VolunteerId }
 
 fn add(
-  edit outline: Outline,
+  edit project: Project,
   parent: ItemId?,
   kind: Kind,
   title: Str,
   minutes: Int,
   skills: List<Text> = [],
 ) -> ItemId {
-  outline.add(Item { kind, title, minutes, skills }, Place { parent })
+  project.add_item(Item { kind, title, minutes, skills }, Place { parent })
     else panic("there's no such branch")
 }
 
@@ -25,18 +25,20 @@ fn add(
 // 5      Clean, 25 minutes
 // 6      Import, 200 minutes
 // 7  Poster, 35 minutes
-pub fn atlas() -> Outline {
-  var outline = Outline()
-  top = add(edit outline, none, :branch, "Atlas", 10)
-  map = add(edit outline, top, :branch, "Map", 20)
-  _ = add(edit outline, map, :task, "Zoom", 30)
-  _ = add(edit outline, map, :task, "Pins", 40, skills: ["css"])
-  data = add(edit outline, top, :branch, "Data", 15)
-  _ = add(edit outline, data, :task, "Clean", 25)
-  _ = add(edit outline, data, :task, "Import", 200)
-  _ = add(edit outline, none, :task, "Poster", 35)
-  outline
+fn atlas_project() -> Project {
+  var project = Project("Tuesday")
+  top = add(edit project, none, :branch, "Atlas", 10)
+  map = add(edit project, top, :branch, "Map", 20)
+  _ = add(edit project, map, :task, "Zoom", 30)
+  _ = add(edit project, map, :task, "Pins", 40, skills: ["css"])
+  data = add(edit project, top, :branch, "Data", 15)
+  _ = add(edit project, data, :task, "Clean", 25)
+  _ = add(edit project, data, :task, "Import", 200)
+  _ = add(edit project, none, :task, "Poster", 35)
+  project
 }
+
+pub fn atlas() -> Outline { atlas_project().outline }
 
 pub fn id_of(outline: Outline, title: Str) -> ItemId {
   outline.rows.first_where(row => row.item.title == title)?.id else panic("there's no {title}")
@@ -46,8 +48,7 @@ pub const ada = VolunteerId(1)
 pub const bo = VolunteerId(2)
 
 pub fn night(people: [Volunteer]) -> Project {
-  var project = Project("Tuesday")
-  project.outline = atlas()
+  var project = atlas_project()
   for person in people { _ = project.add_volunteer(person) }
   project
 }
@@ -87,14 +88,7 @@ pub fn sketched(rows: [RowSketch], people: [PersonSketch]) -> Project {
   for row in rows {
     skills: List<Text> = if row.skill is some(skill) { [skill.name] } else { [] }
     parent = parents[parents.size - 1 - row.parent % parents.size]
-    id = add(
-      edit project.outline,
-      parent,
-      row.kind,
-      "Something",
-      10 * (row.tens + 1),
-      skills: skills,
-    )
+    id = add(edit project, parent, row.kind, "Something", 10 * (row.tens + 1), skills: skills)
     if row.kind == :branch { parents.push(id) }
     if row.owner is some(owner) { _ = project.take_on(id, VolunteerId(owner)) }
     if row.is_done and row.tens == 0 { project.finish(id) }

@@ -26,11 +26,11 @@ pub fn ItemEntry.of(project: Project, id: ItemId) -> ItemEntry? {
 pub fn ItemEntry.save(self, seen: ItemEntry, edit project: Project) fails Conflict {
   var changed = copy project
   place = Place { parent: @parent }
-  id = @id else (changed.outline.add(@item, place) else fail Conflict.branch_gone)
+  id = @id else (changed.add_item(@item, place) else fail Conflict.branch_gone)
 
   if changed.outline.position(id) is none { fail Conflict.item_gone }
-  if @item != seen.item { _ = changed.outline.update(id, @item) }
-  if @parent != seen.parent and not changed.outline.move(id, place) { fail Conflict.branch_gone }
+  if @item != seen.item { _ = changed.update_item(id, @item) }
+  if @parent != seen.parent and not changed.move_item(id, place) { fail Conflict.branch_gone }
   if @progress != seen.progress and not changed.set_progress(id, seen.progress, @progress) {
     fail Conflict.progress_changed
   }

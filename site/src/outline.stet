@@ -53,12 +53,30 @@ pub spec fn is_ancestor(rows: [Row], above: Int, below: Int) -> Bool {
     and every between in above + 1..below + 1 { rows[between].depth > rows[above].depth }
 }
 
-// Whether some row has the same id and item as this one, wherever it now is.
-spec fn has_kept(rows: [Row], row: Row) -> Bool {
-  any other in rows { other.id == row.id and other.item == row.item }
+// Whether the row at `at` is the item with this id, or is somewhere inside it.
+pub spec fn is_within(rows: [Row], at: Int, id: ItemId) -> Bool {
+  any top in 0..rows.size {
+    rows[top].id == id and (at == top or is_ancestor(rows, top, at))
+  }
 }
 
-pub fn Outline.position(self, id: ItemId) -> Size? { @rows.find_where(row => row.id == id) }
+pub spec fn has_item(rows: [Row], id: ItemId, item: Item) -> Bool {
+  any row in rows { row.id == id and row.item == item }
+}
+
+pub spec fn has_task(rows: [Row], id: ItemId) -> Bool {
+  any row in rows { row.id == id and row.item.kind == :task }
+}
+
+// Whether some row has the same id and item as this one, wherever it now is.
+pub spec fn has_kept(rows: [Row], row: Row) -> Bool { has_item(rows, row.id, row.item) }
+
+pub fn Outline.position(self, id: ItemId) -> Size? {
+  claim if result is some(at) { at < @rows.size }
+  claim every at, row in @rows { (row.id == id) == (result == at) }
+
+  @rows.find_where(row => row.id == id)
+}
 
 pub fn Outline.item(self, id: ItemId) -> Item? { @rows[try @position(id)].item }
 
@@ -121,6 +139,11 @@ fn Outline.locate(self, place: Place) -> (Size, Size)? {
 // Returns the new item's id, or none if its parent isn't a branch of this outline.
 pub fn Outline.add(edit self, item: Item, place: Place) -> ItemId? {
   claim every row in old @rows { has_kept(@rows, row) }
+  claim if result is some(added) {
+    Int(added) == old @next_id and has_item(@rows, added, item) and @rows.size == old @rows.size + 1
+  } else {
+    identical(self, old self)
+  }
 
   (at, depth) = try @locate(place)
   id = ItemId(@next_id)
@@ -132,6 +155,9 @@ pub fn Outline.add(edit self, item: Item, place: Place) -> ItemId? {
 // Returns false if the item has gone. A task can't become a branch, or the reverse.
 pub fn Outline.update(edit self, id: ItemId, item: Item) -> Bool {
   claim every row in old @rows { row.id == id or has_kept(@rows, row) }
+  claim result == any row in old @rows { row.id == id and row.item.kind == item.kind }
+  claim if result { has_item(@rows, id, item) } else { identical(self, old self) }
+  claim @rows.size == old @rows.size
 
   at = @position(id) else return false
   if @rows[at].item.kind != item.kind { return false }
@@ -141,11 +167,8 @@ pub fn Outline.update(edit self, id: ItemId, item: Item) -> Bool {
 
 // Removes an item and everything inside it.
 pub fn Outline.remove(edit self, id: ItemId) {
-  claim every at, row in old @rows {
-    has_kept(@rows, row)
-      == not ((old self).position(id) is some(top)
-        and (at == top or is_ancestor(old @rows, top, at)))
-  }
+  claim every at, row in old @rows { has_kept(@rows, row) == not is_within(old @rows, at, id) }
+  claim every row in @rows { has_kept(old @rows, row) }
 
   at = @position(id) else return
   @rows.remove_range(at, @end_of(at))

@@ -5,7 +5,8 @@
 //       - Fix the labels 45m #css
 //
 // A line with others indented under it is a branch, and its time is its reading.
-import ./outline { Item, ItemId, Minutes, Outline, Place, max_minutes }
+import ./outline { Item, ItemId, Minutes, Place, max_minutes }
+import ./project { Project }
 import ./wording { tidy_skills }
 
 pub data Mistake { line_number: Int, message: Text }
@@ -47,11 +48,11 @@ pub fn read_entries(text: Str) -> List<Entry> {
 
 // Adds the entries at the end of a branch, or of the outline. Returns false, and adds nothing, if
 // that branch has gone.
-pub fn add_entries(edit outline: Outline, entries: [Entry], into: ItemId?) -> Bool {
+pub fn add_entries(edit project: Project, entries: [Entry], into: ItemId?) -> Bool {
   var ids = List<ItemId>()
   for entry in entries {
     parent = if entry.parent is some(at) { some(ids[at]) } else { into }
-    ids.push(outline.add(entry.item, Place { parent }) else return false)
+    ids.push(project.add_item(entry.item, Place { parent }) else return false)
   }
 
   true

@@ -18,9 +18,9 @@ expect read_entries(" \n").is_empty()
 
 test "indents make branches, however uneven they are" {
   text = "Map 20m #js\n> Read this.\n> And this.\n\tPins\n\t\tColor 10m #css\n  Zoom 30m\nPoster 5m"
-  var outline = Outline()
-  expect add_entries(edit outline, read_entries(text), none)
-  expect outline.rows.map(row => (Int(row.depth), row.item)) == [
+  var project = Project("Tuesday")
+  expect add_entries(edit project, read_entries(text), none)
+  expect project.outline.rows.map(row => (Int(row.depth), row.item)) == [
     (0, Item { kind: :branch, title: "Map", minutes: 20, notes: "Read this.\nAnd this." }),
     (1, Item { kind: :branch, title: "Pins", minutes: 0 }),
     (2, Item { kind: :task, title: "Color", minutes: 10, skills: ["js", "css"] }),
@@ -30,9 +30,9 @@ test "indents make branches, however uneven they are" {
 }
 
 test "nothing is added to a branch that has gone" {
-  var outline = Outline()
-  expect not add_entries(edit outline, read_entries("Map\n  Zoom 30m"), ItemId(7))
-  expect outline.rows.is_empty()
+  var project = Project("Tuesday")
+  expect not add_entries(edit project, read_entries("Map\n  Zoom 30m"), ItemId(7))
+  expect project.outline.rows.is_empty()
 }
 
 test "any text is either read or refused" (text: Text) {

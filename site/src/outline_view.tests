@@ -40,11 +40,7 @@ test "claimed and finished tasks are marked" {
 
 test "a branch that many people read shows how many more there are" {
   var project = night(["A", "B", "C", "D", "E"].map(name => Volunteer { name, minutes: 20 }))
-  expect add_entries(
-    edit project.outline,
-    read_entries("Calls 5m" + "\n  Call 15m".repeat(5)),
-    none,
-  )
+  expect add_entries(edit project, read_entries("Calls 5m" + "\n  Call 15m".repeat(5)), none)
   tab = open_with(project)
   expect tab.texts(css(".branch .initial")) == ["A", "B", "C"]
   expect tab.texts(css(".branch .state")) == ["+2"]

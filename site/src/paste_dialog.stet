@@ -46,7 +46,7 @@ view PasteForm() {
     into = copy @parent
     if entries.is_empty() {
       @problem = "Nothing was added. {preview(@text)}"
-    } else if desk.revise(project => _ = add_entries(edit project.outline, entries, into)) {
+    } else if desk.revise(project => _ = add_entries(edit project, entries, into)) {
       @is_open = false
     } else {
       @problem = "That branch has been deleted in another tab. Choose another."

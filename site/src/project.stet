@@ -1,14 +1,14 @@
 // All that an organizer has written down: the outline, the volunteers, and who has claimed what.
 import json { Json }
 import unicode
-import ./outline { Item, ItemId, Outline, Place }
+import ./outline { Item, ItemId, Outline, Place, has_item, has_kept, is_within }
 import ./volunteer { Color, Volunteer, VolunteerId, color_count }
 
 pub type Progress = open | claimed(VolunteerId) | done
 
 pub type Project {
   pub title: Text,
-  pub outline: Outline = Outline(),
+  pub readonly outline: Outline = Outline(),
   pub readonly volunteers: Map<VolunteerId, Volunteer> = Map(),
   pub readonly owners: Map<ItemId, VolunteerId> = Map(),
   pub readonly finished: Set<ItemId> = Set(),
@@ -27,6 +27,10 @@ pub type Project {
     remove_volunteer,
   ] {
     every task, owner in old @owners { @owners.get(task) == owner }
+  }
+  // Only these can alter an item or take one away, and each says which items it leaves alone.
+  claim every method except [update_item, remove_item, split] {
+    every row in old @outline.rows { has_kept(@outline.rows, row) }
   }
 
 pub Project is Json
@@ -169,10 +173,36 @@ pub fn Project.set_progress(edit self, task: ItemId, seen: Progress, wanted: Pro
   true
 }
 
+// Returns the new item's id, or none if its parent isn't a branch of the outline.
+pub fn Project.add_item(edit self, item: Item, place: Place) -> ItemId? {
+  claim if result is some(id) {
+    has_item(@outline.rows, id, item) and @outline.rows.size == old @outline.rows.size + 1
+  } else {
+    identical(self, old self)
+  }
+
+  @outline.add(item, place)
+}
+
+// Returns false if the item has gone. A task can't become a branch, or the reverse.
+pub fn Project.update_item(edit self, id: ItemId, item: Item) -> Bool {
+  claim every row in old @outline.rows { row.id == id or has_kept(@outline.rows, row) }
+  claim if result { has_item(@outline.rows, id, item) } else { identical(self, old self) }
+
+  @outline.update(id, item)
+}
+
+// Returns false if the item or the place has gone, or if the place is inside the item.
+pub fn Project.move_item(edit self, id: ItemId, place: Place) -> Bool { @outline.move(id, place) }
+
 // Removes an item, all that's inside it, and the claims on those.
 pub fn Project.remove_item(edit self, id: ItemId) {
-  claim every task, owner in old @owners {
-    @outline.position(task) is none or @owners.get(task) == owner
+  claim every at, row in old @outline.rows {
+    if is_within(old @outline.rows, at, id) {
+      @outline.position(row.id) is none and not @owners.has(row.id)
+    } else {
+      has_kept(@outline.rows, row) and @owners.get(row.id) == (old @owners).get(row.id)
+    }
   }
 
   @outline.remove(id)

@@ -5,9 +5,9 @@ data Small { project: Project, branch: ItemId, task: ItemId, ada: VolunteerId, b
 
 fn small() -> Small {
   var project = Project("Tuesday")
-  branch = project.outline.add(Item { kind: :branch, title: "Map", minutes: 20 }, Place {})
+  branch = project.add_item(Item { kind: :branch, title: "Map", minutes: 20 }, Place {})
     else panic("the top is always there")
-  task = project.outline.add(
+  task = project.add_item(
     Item { kind: :task, title: "Zoom", minutes: 30 },
     Place { parent: branch },
   ) else panic("the branch was just added")
