@@ -74,6 +74,16 @@ pub data PersonSketch { half_hours: Small, skills: List<Skill>, knows: List<Smal
 
 pub fn sketched(rows: [RowSketch], people: [PersonSketch]) -> Project {
   var project = Project("Sketch")
+  var parents: List<ItemId?> = [none], ids = List<ItemId>()
+  for row in rows {
+    skills: List<Text> = if row.skill is some(skill) { [skill.name] } else { [] }
+    parent = parents[parents.size - 1 - row.parent % parents.size]
+    id = add(edit project, parent, row.kind, "Something", 10 * (row.tens + 1), skills: skills)
+    if row.kind == :branch { parents.push(id) }
+    ids.push(id)
+  }
+
+  // The people come after the rows, since nobody knows a branch that's just been added.
   for person in people {
     _ = project.add_volunteer(Volunteer {
       name: "Someone",
@@ -84,14 +94,9 @@ pub fn sketched(rows: [RowSketch], people: [PersonSketch]) -> Project {
     })
   }
 
-  var parents: List<ItemId?> = [none]
-  for row in rows {
-    skills: List<Text> = if row.skill is some(skill) { [skill.name] } else { [] }
-    parent = parents[parents.size - 1 - row.parent % parents.size]
-    id = add(edit project, parent, row.kind, "Something", 10 * (row.tens + 1), skills: skills)
-    if row.kind == :branch { parents.push(id) }
-    if row.owner is some(owner) { _ = project.take_on(id, VolunteerId(owner)) }
-    if row.is_done and row.tens == 0 { project.finish(id) }
+  for at, row in rows {
+    if row.owner is some(owner) { _ = project.take_on(ids[at], VolunteerId(owner)) }
+    if row.is_done and row.tens == 0 { project.finish(ids[at]) }
   }
 
   project

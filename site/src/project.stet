@@ -1,7 +1,7 @@
 // All that an organizer has written down: the outline, the volunteers, and who has claimed what.
 import json { Json }
 import unicode
-import ./outline { Item, ItemId, Outline, Place, has_item, has_kept, is_within }
+import ./outline { Item, ItemId, Outline, Place, has_item, has_kept, has_task, is_within }
 import ./volunteer { Color, Volunteer, VolunteerId, color_count }
 
 pub type Progress = open | claimed(VolunteerId) | done
@@ -17,6 +17,10 @@ pub type Project {
   claim every id, _ in @volunteers { Int(id) < @next_id }
   // Claimed work belongs to someone on the list, and isn't finished yet.
   claim every task, owner in @owners { @volunteers.has(owner) and not @finished.has(task) }
+  // A claim is on a task that exists, and no item is finished before it's been added.
+  // allow(slow-guard): A project is written by hand, so it has hundreds of tasks at most.
+  claim every task, _ in @owners { has_task(@outline.rows, task) }
+  claim every task in @finished { Int(task) < @outline.next_id }
   // Only these methods can end a claim, and each of them says which claims it leaves alone.
   claim every method except [
     release,
@@ -127,9 +131,12 @@ pub fn Project.release(edit self, task: ItemId, owner: VolunteerId) {
   @owners.retain((other, holder) => other != task or holder != owner)
 }
 
+// Does nothing if there's no such task.
 pub fn Project.finish(edit self, task: ItemId) {
   claim every other, owner in old @owners { other == task or @owners.get(other) == owner }
+  claim if has_task(@outline.rows, task) { @finished.has(task) } else { identical(self, old self) }
 
+  if @outline.item(task)?.kind != :task { return }
   @owners.retain((other, _) => other != task)
   @finished.add(task)
 }
@@ -181,7 +188,18 @@ pub fn Project.add_item(edit self, item: Item, place: Place) -> ItemId? {
     identical(self, old self)
   }
 
-  @outline.add(item, place)
+  // Nobody has claimed a new item, finished it or read it.
+  claim if result is some(id) {
+    not @owners.has(id)
+      and not @finished.has(id)
+      and every _, volunteer in @volunteers { not volunteer.knows.has(id) }
+  }
+
+  id = try @outline.add(item, place)
+
+  // Undo frees an id, and a form that was open in another tab may have saved it as known since.
+  for _, edit volunteer in @volunteers { volunteer.knows.retain(known => known != id) }
+  id
 }
 
 // Returns false if the item has gone. A task can't become a branch, or the reverse.

@@ -57,6 +57,32 @@ test "a project reads back, unless its work is claimed by a stranger" {
   expect json.try_decode<Project>(saved.replace(`"owners":[[2,2]]`, `"owners":[[2,7]]`)) is none
 }
 
+test "a project is refused if it claims a branch, or claims or finishes a task that's yet to come" {
+  saved = json.encode(small().project)
+  expect json.try_decode<Project>(saved.replace(`"owners":[]`, `"owners":[[2,2]]`)) is not none
+  expect json.try_decode<Project>(saved.replace(`"owners":[]`, `"owners":[[1,2]]`)) is none
+  expect json.try_decode<Project>(saved.replace(`"owners":[]`, `"owners":[[3,2]]`)) is none
+  expect json.try_decode<Project>(saved.replace(`"finished":[]`, `"finished":[3]`)) is none
+}
+
+test "a project reads back after a finished task and a known branch have been deleted" {
+  var it = small()
+  it.project.finish_by(it.task, it.ada)
+  it.project.remove_item(it.branch)
+  saved = json.encode(it.project)
+  expect saved.contains(`"knows":[1]`) and saved.contains(`"finished":[2]`)
+  expect json.try_decode<Project>(saved) == it.project
+}
+
+test "nobody knows a new branch, though its id was saved as known" {
+  var it = small()
+  knows = [it.branch, ItemId(3)]
+  expect it.project.update_volunteer(it.ada, Volunteer { name: "Ada", knows })
+  expect it.project.add_item(Item { kind: :branch, title: "Data", minutes: 5 }, Place {})
+    == ItemId(3)
+  expect it.project.volunteers[it.ada].knows == [it.branch]
+}
+
 test "a task's parts add up to it, and stay in its branch" {
   var it = small()
   it.project.split(it.task, 4)

@@ -54,6 +54,19 @@ test "a file that isn't a project changes nothing" {
   expect tab.texts(css("h1")) == ["Tuesday"] and tab.is_disabled("Undo")
 }
 
+test "a file that has a claim on a task that doesn't exist isn't opened" {
+  tab = open_with(two_people())
+  damaged = json.encode(desk.example).replace(`"owners":[`, `"owners":[[23,2],`)
+  tab.add_file("stray.json", "application/json", damaged.bytes)
+  pick(tab, "Open a file…")
+  tab.drop_files(css(".drop-zone"), ["stray.json"])
+  expect tab.has_text(
+    role(:alert),
+    "stray.json isn't a project that this page saved, or it's damaged",
+  )
+  expect tab.texts(css("h1")) == ["Tuesday"]
+}
+
 test "loading the example can be taken back" {
   tab = open_with(two_people())
   pick(tab, "Load the example")

@@ -67,6 +67,24 @@ test "saving a form doesn't bring back someone who has left meanwhile" {
   expect not tab.is_checked("Bob is here")
 }
 
+test "a branch that was ticked and then undone doesn't excuse anyone from the next one" {
+  first = open_with(two_people())
+  first.click("Add a branch")
+  first.type("Title", "Slip")
+  first.click("Add")
+  second = open_tab("/")
+  second.click("Edit Bo")
+  second.click("Knows Slip")
+  first.click("Undo")
+  second.click("Save")
+
+  first.click("Add a branch")
+  first.type("Title", "Safety")
+  first.click("Add")
+  first.click("Edit Bo")
+  expect not first.is_checked("Knows Safety")
+}
+
 test "Enter keeps a new skill as it's typed, though it's part of another" {
   tab = open_with(two_people())
   tab.click("Edit Bo")
