@@ -1,5 +1,5 @@
 // What a set of tasks costs one person, once the reading is counted.
-import ./outline { Outline, Row, is_ancestor }
+import ./outline { Item, Outline, Row, is_ancestor, is_divided }
 import ./volunteer { Volunteer }
 
 // `tasks` and `readings` are positions in the outline.
@@ -63,4 +63,47 @@ pub fn Bundle.of(outline: Outline, volunteer: Volunteer, tasks: [Size]) -> Bundl
 
   work_minutes = tasks.sum(task => outline.rows[task].item.minutes)
   Bundle { tasks, readings, work_minutes, reading_minutes }
+}
+
+// A part of a task needs the same reading as the whole did.
+pub proof fn part_reads_the_same(
+  before: [Row],
+  after: [Row],
+  whole: Size,
+  parts: [Item],
+  part: Size,
+  volunteer: Volunteer,
+) {
+  require is_divided(before, after, whole, parts) and whole <= part < whole + parts.size
+  claim time_needed(after, volunteer, [part]) - after[part].item.minutes
+    == time_needed(before, volunteer, [whole]) - before[whole].item.minutes
+
+  prove every branch in 0..whole {
+    is_ancestor(after, branch, part) == is_ancestor(before, branch, whole)
+  }
+
+  prove every branch in whole..after.size { not is_ancestor(after, branch, part) }
+
+  only_earlier_rows_count(before, volunteer, whole, whole, before.size)
+  only_earlier_rows_count(after, volunteer, part, whole, after.size)
+  sum_same(
+    range_list(0, whole),
+    branch => reading_due(after, volunteer, [part], branch),
+    branch => reading_due(before, volunteer, [whole], branch),
+  )
+}
+
+proof fn only_earlier_rows_count(
+  rows: [Row],
+  volunteer: Volunteer,
+  task: Size,
+  from: Size,
+  to: Int,
+) {
+  require from <= to <= rows.size
+  require every branch in from..to { not is_ancestor(rows, branch, task) }
+  claim range_list(0, to).sum(branch => reading_due(rows, volunteer, [task], branch))
+    == range_list(0, from).sum(branch => reading_due(rows, volunteer, [task], branch))
+
+  if to > from { only_earlier_rows_count(rows, volunteer, task, from, to - 1) }
 }

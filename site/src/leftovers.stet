@@ -1,7 +1,8 @@
 // Says why each open task that's in no bundle was left out.
-import ./bundle { Bundle, time_needed }
+import ./bundle { Bundle, part_reads_the_same, time_needed }
+import ./outline { Row }
 import ./plan { Plan }
-import ./project { Project }
+import ./project { Project, is_split }
 import ./volunteer { Volunteer, VolunteerId }
 
 // What a task would take someone if it were all that they did, and the time that they have.
@@ -38,7 +39,10 @@ spec fn is_right(reason: Reason, project: Project, task: Size) -> Bool {
 
   match reason {
     :no_room => anyone_able
-    :too_large(_) => anyone_here and not anyone_able and (anyone_skilled or not anyone_with_time)
+    :too_large(attempt) => anyone_here
+      and not anyone_able
+      and (anyone_skilled or not anyone_with_time)
+      and is_closest(attempt, project, task, anyone_skilled)
     :no_skills => anyone_with_time and not anyone_skilled
     :nobody_here => not anyone_here
   }
@@ -89,6 +93,30 @@ spec fn is_candidate(project: Project, person: Volunteer, task: Size, needs_skil
   if needs_skills { is_skilled(project, person, task) } else { person.is_here }
 }
 
+spec fn has_right_figures(
+  attempt: Attempt,
+  project: Project,
+  task: Size,
+  needs_skills: Bool,
+) -> Bool {
+  project.volunteers.get(attempt.by) is some(person)
+    and is_candidate(project, person, task, needs_skills)
+    and attempt.needed == time_needed(project.outline.rows, person, [task])
+    and attempt.available == person.minutes
+}
+
+spec fn overrun(project: Project, person: Volunteer, task: Size) -> Int {
+  time_needed(project.outline.rows, person, [task]) - person.minutes
+}
+
+spec fn is_closest(attempt: Attempt, project: Project, task: Size, needs_skills: Bool) -> Bool {
+  has_right_figures(attempt, project, task, needs_skills) and every _, other in project.volunteers {
+    if is_candidate(project, other, task, needs_skills) {
+      attempt.needed - attempt.available <= overrun(project, other, task)
+    }
+  }
+}
+
 // Returns the attempt of whoever is here and would have the most time to spare.
 fn closest_attempt(project: Project, task: Size, needs_skills: Bool = true) -> Attempt? {
   require task < project.outline.rows.size
@@ -99,8 +127,17 @@ fn closest_attempt(project: Project, task: Size, needs_skills: Bool = true) -> A
       is_candidate(project, person, task, needs_skills) and has_time(project, person, task)
     }
 
+  claim if result is some(attempt) { is_closest(attempt, project, task, needs_skills) }
+
   var closest: Attempt? = none
   for by, person in project.volunteers {
+    invariant if closest is some(best) { has_right_figures(best, project, task, needs_skills) }
+    invariant every id, other in project.volunteers {
+      if not _rest.has(id) and is_candidate(project, other, task, needs_skills) {
+        closest is some(best) and best.needed - best.available <= overrun(project, other, task)
+      }
+    }
+
     if not person.is_here { continue }
     if needs_skills and not person.has_skills(project.outline.rows[task].item.skills) { continue }
     attempt = Attempt {
@@ -123,7 +160,43 @@ const most_useful_parts = 12
 
 // Returns the fewest equal parts that would each fit, or none if they'd be crumbs.
 pub fn Attempt.parts_to_fit(self, task_minutes: Int) -> Int? {
+  spec left = @available - (@needed - task_minutes)
+  claim (result is none) == (left < 10 or task_minutes > 12 * left)
+  claim if result is some(count) { (count - 1) * left < task_minutes <= count * left }
+
   room = task_minutes - @excess()
   if room < shortest_useful_part or task_minutes > room * most_useful_parts { return none }
   task_minutes.ceil_div(room)
+}
+
+// The split that's offered for a task is one that `Project.split` makes, and afterward each part,
+// with its reading, fits the time of the person who came closest.
+pub proof fn offered_split_fits(
+  project: Project,
+  task: Size,
+  attempt: Attempt,
+  count: Int,
+  after: [Row],
+) {
+  require task < project.outline.rows.size and is_right(:too_large(attempt), project, task)
+  require attempt.parts_to_fit(project.outline.rows[task].item.minutes) == count
+
+  claim 2 <= count <= project.outline.rows[task].item.minutes
+  claim if is_split(project.outline.rows, after, task, count) {
+    every part in task..task + count {
+      time_needed(after, project.volunteers[attempt.by], [part])
+        <= project.volunteers[attempt.by].minutes
+    }
+  }
+
+  rows = project.outline.rows
+  if is_split(rows, after, task, count) {
+    person = project.volunteers[attempt.by]
+    parts = after[task..task + count].map(row => row.item)
+    prove every part in task..task + count {
+      time_needed(after, person, [part]) <= person.minutes
+    } by {
+      part_reads_the_same(rows, after, task, parts, part, person)
+    }
+  }
 }

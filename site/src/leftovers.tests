@@ -1,4 +1,4 @@
-import ./helpers { ada, bo, id_of, night }
+import ./helpers { ada, bo, id_of, night, plain_minutes, random_project }
 
 fn reasons(project: Project) -> List<(Text, Reason)> {
   find_leftovers(Plan(project, [])).map(it => (project.outline.rows[it.task].item.title, it.reason))
@@ -39,6 +39,30 @@ expect Attempt { by: ada, needed: 225, available: 125 }.parts_to_fit(200) == 2
 expect Attempt { by: ada, needed: 225, available: 124 }.parts_to_fit(200) == 3
 expect Attempt { by: ada, needed: 225, available: 25 }.parts_to_fit(200) is none
 expect Attempt { by: ada, needed: 9000, available: 120 }.parts_to_fit(9000) is none
+
+test "each part of an offered split fits the person who came closest, and one fewer wouldn't" {
+  var offered = 0
+  for seed in 0..60 {
+    project = random_project(seed, rows: 14, people: 2)
+    for leftover in find_leftovers(Plan(project, [])) {
+      :too_large(attempt) = leftover.reason else continue
+      row = project.outline.rows[leftover.task]
+      count = attempt.parts_to_fit(row.item.minutes) else continue
+      person = project.volunteers[attempt.by]
+      offered += 1
+
+      // The first part is the longest.
+      for tried in [count, count - 1] {
+        var after = copy project
+        after.split(row.id, tried)
+        needed = plain_minutes(after.outline, person, [leftover.task])
+        expect (needed <= person.minutes) == (tried == count)
+      }
+    }
+  }
+
+  expect offered >= 20
+}
 
 test "whoever knows the background may come closer than someone with more time" {
   var project = night([Volunteer { name: "Ada", minutes: 130 }])

@@ -174,6 +174,37 @@ pub fn Outline.remove(edit self, id: ItemId) {
   @rows.remove_range(at, @end_of(at))
 }
 
+// Whether `after` is `before` with some tasks in place of the one at `at`, in the same branch.
+pub spec fn is_divided(before: [Row], after: [Row], at: Size, parts: [Item]) -> Bool {
+  at < before.size
+    and after.size == before.size - 1 + parts.size
+    and (every above in 0..at { after[above] == before[above] })
+    and (every part in at..at + parts.size {
+      after[part].item == parts[part - at] and after[part].depth == before[at].depth
+    })
+    and every below in at + 1..before.size { after[below - 1 + parts.size] == before[below] }
+}
+
+// Puts new tasks in place of the one at `at`.
+pub fn Outline.divide(edit self, at: Size, parts: [Item]) {
+  proved require at < @rows.size and @rows[at].is_task()
+  proved require parts.size > 0 and every part in parts { part.kind == :task }
+  claim is_divided(old @rows, @rows, at, parts)
+  claim every other, row in old @rows { other == at or has_kept(@rows, row) }
+  claim every part in at..at + parts.size { Int(@rows[part].id) >= old @next_id }
+  claim @next_id >= old @next_id
+
+  (first_id, depth) = (@next_id, @rows[at].depth)
+  added = List.filled_by(parts.size, part => Row {
+    id: ItemId(first_id + part),
+    depth,
+    item: parts[part],
+  })
+
+  @rows = @rows[..at] + added + @rows[at + 1..]
+  @next_id += parts.size
+}
+
 // Moves an item and everything inside it. Returns false, and changes nothing, if the item or the
 // place has gone, or if the place is inside the item.
 pub fn Outline.move(edit self, id: ItemId, place: Place) -> Bool {

@@ -1,7 +1,9 @@
 // All that an organizer has written down: the outline, the volunteers, and who has claimed what.
 import json { Json }
 import unicode
-import ./outline { Item, ItemId, Outline, Place, has_item, has_kept, has_task, is_within }
+import ./outline {
+  Item, ItemId, Outline, Place, Row, has_item, has_kept, has_task, is_divided, is_within,
+}
 import ./volunteer { Color, Volunteer, VolunteerId, color_count }
 
 pub type Progress = open | claimed(VolunteerId) | done
@@ -248,17 +250,53 @@ pub fn Project.skills(self) -> List<Text> {
 }
 
 // Cuts an open task into parts of about the same length, which take its place in the outline.
-pub fn Project.split(edit self, task: ItemId, parts: Int) {
-  at = @outline.position(task) else return
-  whole = copy @outline.rows[at].item
-  if whole.kind != :task or @progress(task) != :open or not 2 <= parts <= whole.minutes { return }
-
-  place = Place { parent: @outline.parent(at), before: task }
-  for part in 0..parts {
-    minutes = whole.minutes / parts + (if part < whole.minutes % parts { 1 } else { 0 })
-    title = "{whole.title}, part {part + 1} of {parts}"
-    _ = @outline.add(Item { ..copy whole, title, minutes }, place)
+pub fn Project.split(edit self, task: ItemId, count: Int) {
+  claim every row in old @outline.rows { row.id == task or has_kept(@outline.rows, row) }
+  claim every at, row in old @outline.rows {
+    if row.id == task {
+      if row.is_task() and old @progress(task) == :open and 2 <= count <= row.item.minutes {
+        is_split(old @outline.rows, @outline.rows, at, count)
+      } else {
+        identical(self, old self)
+      }
+    }
   }
 
-  @outline.remove(task)
+  at = @outline.position(task) else return
+  whole = @outline.rows[at].item
+  if whole.kind != :task or @progress(task) != :open or not 2 <= count <= whole.minutes { return }
+  @outline.divide(at, parts_of(whole, count))
+}
+
+// Whether the task at `at` has given way to `count` tasks in the same branch, which add up to it.
+pub spec fn is_split(before: [Row], after: [Row], at: Size, count: Int) -> Bool {
+  0 <= count <= after.size - at
+    and is_divided(before, after, at, after[at..at + count].map(row => row.item))
+    and are_parts(after[at..at + count].map(row => row.item), before[at].item)
+}
+
+// No part is longer than an equal share, rounded up, and each needs the skills that the whole did.
+pub spec fn are_parts(parts: [Item], whole: Item) -> Bool {
+  parts.sum(part => part.minutes) == whole.minutes and every part in parts {
+    part.kind == :task
+      and part.skills == whole.skills
+      and part.notes == whole.notes
+      and 1 <= part.minutes <= whole.minutes.ceil_div(parts.size)
+  }
+}
+
+fn parts_of(whole: Item, count: Int) -> List<Item> {
+  proved require whole.kind == :task and 2 <= count <= whole.minutes
+  claim result.size == count and are_parts(result, whole)
+
+  (share, extra) = (whole.minutes / count, whole.minutes % count)
+  var parts = List<Item>()
+  for part in 0..count {
+    invariant parts.sum(it => it.minutes) == share * part + min(part, extra)
+
+    title = "{whole.title}, part {part + 1} of {count}"
+    parts.push(Item { ..whole, title, minutes: if part < extra { share + 1 } else { share } })
+  }
+
+  parts
 }
