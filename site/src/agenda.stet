@@ -1,19 +1,103 @@
 // A bundle as its volunteer will go through it, from the top of the outline down.
-import ./bundle { Bundle }
-import ./outline { Item, Outline }
-import ./project { Project }
-import ./volunteer { Volunteer }
+import ./bundle { Bundle, is_rising, is_timed, must_read, steps_are_in_order }
+import ./outline { Item, Outline, Row, is_ancestor }
+import ./plan { Plan }
+import ./project { Project, is_owner }
+import ./volunteer { Volunteer, VolunteerId }
 
 // `start` counts minutes from when the volunteer sits down. `path` has the branches around the
 // item.
 pub data Step { key at: Size, start: Int, item: Item, path: List<Text>, is_claimed: Bool }
 
-pub fn agenda(project: Project, bundle: Bundle) -> List<Step> {
+// A card has the bundle's tasks and the reading that they need, apart from bare headings.
+spec fn is_on_card(rows: [Row], volunteer: Volunteer, tasks: [Size], at: Size) -> Bool {
+  tasks.has(at)
+    or (must_read(rows, volunteer, tasks, at)
+      and (rows[at].item.minutes > 0 or not rows[at].item.notes.is_blank()))
+}
+
+pub fn agenda(plan: Plan, id: VolunteerId) -> List<Step> {
+  require plan.bundles.has(id)
+  spec rows = plan.project.outline.rows
+
+  claim every at in 0..rows.size {
+    (any step in result { step.at == at })
+      == is_on_card(rows, plan.project.volunteers[id], plan.bundles[id].tasks, at)
+  }
+
+  claim every step in result {
+    step.at < rows.size
+      and step.item == rows[step.at].item
+      and step.is_claimed == is_owner(plan.project, id, step.at)
+  }
+
+  // Nothing is listed twice, and nothing comes before the reading that it needs.
+  claim every later in 0..result.size {
+    every earlier in 0..later {
+      result[earlier].at != result[later].at
+        and not is_ancestor(rows, result[later].at, result[earlier].at)
+    }
+  }
+
+  // The clock starts at zero, runs without a gap, and ends at the bundle's time.
+  claim every place in 0..result.size { result[place].start == clock_after(result, place) }
+  claim clock_after(result, result.size)
+    == plan.bundles[id].work_minutes + plan.bundles[id].reading_minutes
+
+  project = plan.project
+  steps_at(project, rows_on_card(project.outline, project.volunteers[id], plan.bundles[id]))
+}
+
+// This is when the first `count` steps are over.
+spec fn clock_after(steps: [Step], count: Int) -> Int {
+  if count == 0 { 0 } else { steps[count - 1].start + steps[count - 1].item.minutes }
+}
+
+fn rows_on_card(outline: Outline, volunteer: Volunteer, bundle: Bundle) -> List<Size> {
+  spec rows = outline.rows
+  proved require is_timed(bundle, outline.rows, volunteer)
+  proved require every task in bundle.tasks {
+    outline.rows[task].is_task() and bundle.tasks.count(other => other == task) == 1
+  }
+
+  claim every at in result { at < rows.size }
+  claim every at in 0..rows.size {
+    result.has(at) == is_on_card(rows, volunteer, bundle.tasks, at)
+  }
+
+  claim is_rising(result)
+  claim result.sum(at => rows[at].item.minutes) == bundle.work_minutes + bundle.reading_minutes
+
+  proof steps_are_in_order(outline, volunteer, bundle)
+  steps = bundle.steps()
+  shown = steps.filter(at => outline.rows[at].is_task() or has_reading(outline.rows[at].item))
+  prove every at in 0..rows.size {
+    shown.has(at) == (steps.has(at) and (rows[at].is_task() or has_reading(rows[at].item)))
+  }
+
+  shown
+}
+
+fn steps_at(project: Project, positions: [Size]) -> List<Step> {
+  spec rows = project.outline.rows
+  proved require every at in positions { at < project.outline.rows.size }
+  claim result.size == positions.size
+  claim every place in 0..result.size {
+    result[place].at == positions[place]
+      and result[place].item == rows[positions[place]].item
+      and result[place].is_claimed == project.owners.has(rows[positions[place]].id)
+      and result[place].start == clock_after(result, place)
+  }
+
+  claim clock_after(result, result.size) == positions.sum(at => rows[at].item.minutes)
+
   outline = project.outline
   var steps = List<Step>(), start = 0
-  for at in bundle.steps() {
+  for place, at in positions {
+    invariant steps.size == place and start == clock_after(steps, place)
+    invariant start == positions[..place].sum(it => rows[it].item.minutes)
+
     row = outline.rows[at]
-    if not row.is_task() and not has_reading(row.item) { continue }
     path = outline.ancestors(at).map(branch => copy outline.rows[branch].item.title)
     steps.push(Step { at, start, item: row.item, path, is_claimed: project.owners.has(row.id) })
     start += row.item.minutes
@@ -23,10 +107,23 @@ pub fn agenda(project: Project, bundle: Bundle) -> List<Step> {
 }
 
 // Returns the titles of the branches whose reading this bundle skips, because it's known.
-pub fn skipped(outline: Outline, volunteer: Volunteer, bundle: Bundle) -> List<Text> {
-  everything = Bundle.of(outline, Volunteer { ..volunteer, knows: [] }, bundle.tasks).readings
-  known =
-    everything.filter(at => not bundle.readings.has(at) and has_reading(outline.rows[at].item))
+pub fn skipped(plan: Plan, id: VolunteerId) -> List<Text> {
+  require plan.bundles.has(id)
+
+  // Nobody is told to skip what they don't know.
+  claim every title in result {
+    any row in plan.project.outline.rows {
+      row.item.title == title and plan.project.volunteers[id].knows.has(row.id)
+    }
+  }
+
+  outline = plan.project.outline
+  volunteer = plan.project.volunteers[id]
+  everything =
+    Bundle.of(outline, Volunteer { ..volunteer, knows: [] }, plan.bundles[id].tasks).readings
+  known = everything.filter(
+    at => volunteer.knows.has(outline.rows[at].id) and has_reading(outline.rows[at].item)
+  )
   known.map(at => copy outline.rows[at].item.title)
 }
 

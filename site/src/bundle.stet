@@ -10,6 +10,12 @@ pub fn Bundle.minutes(self) -> Int { @work_minutes + @reading_minutes }
 // Returns the reading and the tasks in the outline's order, so a branch comes before its tasks.
 pub fn Bundle.steps(self) -> List<Size> { (@readings + @tasks).sorted() }
 
+pub spec fn is_rising(positions: [Size]) -> Bool {
+  every later in 0..positions.size {
+    every earlier in 0..later { positions[earlier] < positions[later] }
+  }
+}
+
 // A branch has to be read if it's above any of the tasks, unless the volunteer knows it.
 pub spec fn must_read(rows: [Row], volunteer: Volunteer, tasks: [Size], branch: Int) -> Bool {
   (any task in tasks { is_ancestor(rows, branch, task) })
@@ -31,11 +37,13 @@ pub spec fn time_needed(rows: [Row], volunteer: Volunteer, tasks: [Size]) -> Int
 // Says that a bundle lists the right reading for its tasks, and has the right times.
 pub spec fn is_timed(bundle: Bundle, rows: [Row], volunteer: Volunteer) -> Bool {
   (every task in bundle.tasks { task < rows.size })
+    and (every branch in bundle.readings { branch < rows.size })
     and (every branch in 0..rows.size {
       bundle.readings.count(listed => listed == branch)
         == if must_read(rows, volunteer, bundle.tasks, branch) { 1 } else { 0 }
     })
     and bundle.work_minutes == bundle.tasks.sum(task => rows[task].item.minutes)
+    and bundle.reading_minutes == bundle.readings.sum(branch => rows[branch].item.minutes)
     and bundle.work_minutes + bundle.reading_minutes == time_needed(rows, volunteer, bundle.tasks)
 }
 
@@ -106,4 +114,40 @@ proof fn only_earlier_rows_count(
     == range_list(0, from).sum(branch => reading_due(rows, volunteer, [task], branch))
 
   if to > from { only_earlier_rows_count(rows, volunteer, task, from, to - 1) }
+}
+
+// A bundle's steps are its tasks and the branches that it has to read, once each, and take its
+// time.
+pub proof fn steps_are_in_order(outline: Outline, volunteer: Volunteer, bundle: Bundle) {
+  require is_timed(bundle, outline.rows, volunteer)
+  require every task in bundle.tasks {
+    outline.rows[task].is_task() and bundle.tasks.count(other => other == task) == 1
+  }
+
+  claim if bundle.steps() returns steps {
+    is_rising(steps)
+      and (every at in steps { at < outline.rows.size })
+      and (every at in 0..outline.rows.size {
+        steps.has(at)
+          == (bundle.tasks.has(at) or must_read(outline.rows, volunteer, bundle.tasks, at))
+      })
+      and steps.sum(at => outline.rows[at].item.minutes)
+        == bundle.work_minutes + bundle.reading_minutes
+  }
+
+  prove every at in 0..outline.rows.size {
+    bundle.readings.has(at) == must_read(outline.rows, volunteer, bundle.tasks, at)
+  }
+
+  prove every branch in bundle.readings { not outline.rows[branch].is_task() }
+  prove every branch in bundle.readings { bundle.readings.count(other => other == branch) == 1 }
+  prove bundle.tasks.all_distinct(at => at)
+  prove bundle.readings.all_distinct(at => at)
+  prove (bundle.readings + bundle.tasks).all_distinct(at => at)
+
+  listed = bundle.readings + bundle.tasks
+  sum_join(bundle.readings, bundle.tasks, at => outline.rows[at].item.minutes)
+  if bundle.steps() returns steps {
+    permutation_sum(steps, listed, at => outline.rows[at].item.minutes)
+  }
 }

@@ -35,7 +35,7 @@ pub view Handouts() {
 view Card(id: VolunteerId) {
   volunteer = desk.project.volunteers.get(id) else return
   bundle = desk.plan.bundles[id]
-  known = skipped(desk.project.outline, volunteer, bundle)
+  known = skipped(desk.plan, id)
   spare = volunteer.minutes - bundle.minutes()
 
   <article class="handout {color_class(volunteer)}" aria-label="{volunteer.name}'s card">
@@ -45,7 +45,7 @@ view Card(id: VolunteerId) {
     </header>
     <TimeBar outline={desk.project.outline} bundle={bundle} available={volunteer.minutes}/>
     <ol>
-      for step in agenda(desk.project, bundle) { <AgendaStep step={step}/> }
+      for step in agenda(desk.plan, id) { <AgendaStep step={step}/> }
     </ol>
     <footer>
       <p class="finish" class.danger={spare < 0}>

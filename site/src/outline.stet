@@ -103,8 +103,17 @@ pub fn Outline.end_of(self, at: Size) -> Size {
 
 // Returns the positions of the branches around a row, outermost first.
 pub fn Outline.ancestors(self, at: Size) -> List<Size> {
+  require at < @rows.size
+  claim every above in result { is_ancestor(@rows, above, at) }
+  claim every above in 0..at { result.has(above) == is_ancestor(@rows, above, at) }
+
   var found = List<Size>(), depth = @rows[at].depth
   for above in reverse 0..at {
+    invariant every between in above..at + 1 { depth <= @rows[between].depth }
+    invariant any between in above..at + 1 { depth == @rows[between].depth }
+    invariant every branch in found { above <= branch and is_ancestor(@rows, branch, at) }
+    invariant every branch in above..at { found.has(branch) == is_ancestor(@rows, branch, at) }
+
     if @rows[above].depth < depth {
       found.push(above)
       depth = @rows[above].depth
