@@ -17,6 +17,7 @@ pub fn open_new(kind: Kind, parent: ItemId?) { @editing = ItemEntry.blank(kind, 
 
 table explain(conflict: Conflict) -> Str {
   :item_gone        => "This has been deleted in another tab."
+  :item_changed     => "This has been edited in another tab. Cancel, and open it again."
   :branch_gone      => "That branch has been moved or deleted in another tab. Choose another."
   :progress_changed => "Its status has been changed in another tab. Cancel, and open it again."
 }

@@ -119,6 +119,19 @@ test "a form that was left open can't undo a claim made in another tab" {
   expect task_lines(first)[0] == "Pan: claimed by Ada"
 }
 
+test "a form that was left open can't undo an edit made in another tab" {
+  first = open_with(two_people())
+  click_row(first, "Zoom")
+  second = open_tab("/")
+  click_row(second, "Zoom")
+  second.type("Minutes of work", "20")
+  second.click("Save")
+  first.type("Title", "Pan")
+  first.click("Save")
+  expect first.texts(role(:alert)) == [explain(:item_changed)]
+  expect second.texts(css(".task .minutes"))[0] == "20 min" and task_lines(second)[0] == "Zoom: Ada"
+}
+
 test "a task that's done leaves its bundle, and comes back when it's reopened" {
   tab = open_with(two_people())
   for (status, line) in [("Done", "Pins: done"), ("Open", "Pins: Ada")] {

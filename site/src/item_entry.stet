@@ -1,11 +1,11 @@
 // What the form for a task or a branch holds, and how that's saved.
-import ./outline { Item, ItemId, Kind, Place }
+import ./outline { Item, ItemId, Kind, Place, has_item, has_kept }
 import ./project { Progress, Project }
 
 // `id` is none for an item that's being added.
 pub data ItemEntry { id: ItemId? = none, item: Item, parent: ItemId?, progress: Progress = :open }
 
-pub type Conflict = item_gone | branch_gone | progress_changed
+pub type Conflict = item_gone | item_changed | branch_gone | progress_changed
 
 pub fn ItemEntry.blank(kind: Kind, parent: ItemId?) -> ItemEntry {
   ItemEntry { item: Item { kind, title: "", minutes: if kind == :task { 30 } else { 10 } }, parent }
@@ -24,12 +24,41 @@ pub fn ItemEntry.of(project: Project, id: ItemId) -> ItemEntry? {
 // Saves whatever differs from the entry as it was `seen`. Another tab may have changed the project
 // since then, and if that gets in the way, nothing is saved.
 pub fn ItemEntry.save(self, seen: ItemEntry, edit project: Project) fails Conflict {
+  claim if fails { identical(project, old project) }
+
+  // No other item is altered, and this one only if the form showed it as it is, and altered it.
+  claim every row in old project.outline.rows {
+    has_kept(project.outline.rows, row)
+      or (@id == row.id and row.item == seen.item and @item != seen.item)
+  }
+
+  // No other claim ends, and this one only if the form showed it and its status was changed.
+  claim every task, owner in old project.owners {
+    project.owners.get(task) == owner
+      or (@id == task and seen.progress == :claimed(owner) and @progress != seen.progress)
+  }
+
+  // A form that's still up to date, and that keeps its place and its status, is never refused.
+  claim if @id is some(id) and has_item(old project.outline.rows, id, seen.item) {
+    succeeds or @item.kind != seen.item.kind or @parent != seen.parent or @progress != seen.progress
+  }
+
+  // What was entered is what's saved.
+  claim if succeeds {
+    id = @id else ItemId(old project.outline.next_id)
+    (has_item(project.outline.rows, id, @item) or (@id is not none and @item == seen.item))
+      and (project.progress(id) == @progress or @progress == seen.progress)
+  }
+
   var changed = copy project
   place = Place { parent: @parent }
   id = @id else (changed.add_item(@item, place) else fail Conflict.branch_gone)
 
-  if changed.outline.position(id) is none { fail Conflict.item_gone }
-  if @item != seen.item { _ = changed.update_item(id, @item) }
+  current = changed.outline.item(id) else fail Conflict.item_gone
+  if current != @item and @item != seen.item {
+    if current != seen.item or not changed.update_item(id, @item) { fail Conflict.item_changed }
+  }
+
   if @parent != seen.parent and not changed.move_item(id, place) { fail Conflict.branch_gone }
   if @progress != seen.progress and not changed.set_progress(id, seen.progress, @progress) {
     fail Conflict.progress_changed

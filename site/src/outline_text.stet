@@ -5,8 +5,8 @@
 //       - Fix the labels 45m #css
 //
 // A line with others indented under it is a branch, and its time is its reading.
-import ./outline { Item, ItemId, Minutes, Place, max_minutes }
-import ./project { Project }
+import ./outline { Item, ItemId, Minutes, Place, has_item, max_minutes }
+import ./project { Project, keeps_items }
 import ./wording { tidy_skills }
 
 pub data Mistake { line_number: Int, message: Text }
@@ -49,6 +49,13 @@ pub fn read_entries(text: Str) -> List<Entry> {
 // Adds the entries at the end of a branch, or of the outline. Returns false, and adds nothing, if
 // that branch has gone.
 pub fn add_entries(edit project: Project, entries: [Entry], into: ItemId?) -> Bool {
+  claim keeps_items(old project, project) and identical(project.owners, old project.owners)
+  claim if result {
+    every entry in entries {
+      any row in project.outline.rows { row.item == entry.item }
+    } and project.outline.rows.size == old project.outline.rows.size + entries.size
+  }
+
   var ids = List<ItemId>()
   for entry in entries {
     parent = if entry.parent is some(at) { some(ids[at]) } else { into }

@@ -2,7 +2,8 @@
 import json { Json }
 import unicode
 import ./outline {
-  Item, ItemId, Outline, Place, Row, has_item, has_kept, has_task, is_divided, is_within,
+  Item, ItemId, Outline, Place, Row, has_item, has_kept, has_task, is_ancestor, is_divided,
+  is_within,
 }
 import ./volunteer { Color, Volunteer, VolunteerId, color_count }
 
@@ -44,12 +45,22 @@ pub Project is Json
 pub fn Project.new(title: Str) -> Project { Project { title } }
 
 pub fn Project.progress(self, task: ItemId) -> Progress {
+  claim match result {
+    :open => not @owners.has(task) and not @finished.has(task)
+    :claimed(owner) => @owners.get(task) == owner
+    :done => @finished.has(task)
+  }
+
   if @owners.get(task) is some(owner) { return :claimed(owner) }
   if @finished.has(task) { :done } else { :open }
 }
 
 pub spec fn is_owner(project: Project, id: VolunteerId, task: Int) -> Bool {
   project.outline.rows.get(task) is some(row) and row.is_task() and project.owners.get(row.id) == id
+}
+
+pub spec fn keeps_items(before: Project, after: Project) -> Bool {
+  every row in before.outline.rows { has_kept(after.outline.rows, row) }
 }
 
 // Returns the positions of the tasks that someone has claimed.
@@ -117,6 +128,8 @@ pub fn Project.remove_volunteer(edit self, id: VolunteerId) {
 // someone's time or skills, since that's their own choice.
 pub fn Project.take_on(edit self, task: ItemId, owner: VolunteerId) -> Bool {
   claim if result { @owners.get(task) == owner } else { identical(self, old self) }
+  claim result
+    == (has_task(@outline.rows, task) and @volunteers.has(owner) and old @progress(task) == :open)
 
   if @outline.item(task)?.kind != :task or not @volunteers.has(owner) { return false }
   if @progress(task) != :open { return false }
@@ -143,11 +156,27 @@ pub fn Project.finish(edit self, task: ItemId) {
   @finished.add(task)
 }
 
+spec fn is_above(rows: [Row], branch: ItemId, task: ItemId) -> Bool {
+  any above in 0..rows.size {
+    any below in 0..rows.size {
+      rows[above].id == branch and rows[below].id == task and is_ancestor(rows, above, below)
+    }
+  }
+}
+
 // Records that someone did a task, and so now knows the branches around it. It does nothing if the
 // task is somebody else's.
 pub fn Project.finish_by(edit self, task: ItemId, by: VolunteerId) {
   claim every other, owner in old @owners {
     (other == task and owner == by) or @owners.get(other) == owner
+  }
+
+  // Nobody is let off any reading but the finisher, and they only for the branches above the task.
+  claim every id, volunteer in @volunteers {
+    every branch in volunteer.knows {
+      (old @volunteers)[id].knows.has(branch)
+        or (id == by and is_above(@outline.rows, branch, task))
+    }
   }
 
   at = @outline.position(task) else return
@@ -163,13 +192,19 @@ pub fn Project.finish_by(edit self, task: ItemId, by: VolunteerId) {
 
 pub fn Project.reopen(edit self, task: ItemId) { _ = @finished.swap_remove(task) }
 
-// Changes a task from how someone saw it. Returns false, and leaves it, if it has changed since.
+// Changes a task from how someone saw it. Returns false, and leaves it, if it has changed or gone.
 pub fn Project.set_progress(edit self, task: ItemId, seen: Progress, wanted: Progress) -> Bool {
   claim every other, owner in old @owners {
     (other == task and seen == :claimed(owner)) or @owners.get(other) == owner
   }
 
-  if @progress(task) != seen { return false }
+  claim if result {
+    old @progress(task) == seen and @progress(task) == wanted
+  } else {
+    identical(self, old self)
+  }
+
+  if @outline.item(task)?.kind != :task or @progress(task) != seen { return false }
   if wanted is :claimed(owner) and not @volunteers.has(owner) { return false }
   if seen is :claimed(owner) { @release(task, owner) }
   @reopen(task)
@@ -231,6 +266,9 @@ pub fn Project.remove_item(edit self, id: ItemId) {
 
 // Returns how many claims would end if this item were removed.
 pub fn Project.claims_within(self, id: ItemId) -> Int {
+  claim (result > 0)
+    == any at, row in @outline.rows { is_within(@outline.rows, at, id) and @owners.has(row.id) }
+
   at = @outline.position(id) else return 0
   @outline.rows[at..@outline.end_of(at)].count(row => @owners.has(row.id))
 }

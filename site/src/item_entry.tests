@@ -1,0 +1,49 @@
+import ./helpers { ada, id_of, night }
+import ./sample { sample }
+import ./volunteer { Volunteer }
+
+fn form_for(project: Project, title: Str) -> ItemEntry {
+  ItemEntry.of(project, id_of(project.outline, title)) else panic("the item is there")
+}
+
+test "a form from another project doesn't touch the task or the branch that has its id here" {
+  seen = form_for(night([]), each("Zoom", "Pins"))
+  var project = sample()
+  renamed = ItemEntry { ..seen, item: Item { ..seen.item, title: "Pan" } }
+  expect renamed.save(seen, edit project) fails :item_changed
+  expect project == sample()
+}
+
+test "a branch isn't marked done by the form of a task that had its id" {
+  seen = form_for(night([]), "Zoom")
+  var project = sample()
+  expect ItemEntry { ..seen, progress: :done }.save(seen, edit project) fails :progress_changed
+}
+
+test "a form isn't saved at all if its item or its new branch has been deleted" {
+  var project = night([Volunteer { name: "Ada" }])
+  seen = form_for(project, "Zoom")
+  data = id_of(project.outline, "Data")
+  entry = ItemEntry {
+    ..seen,
+    item: Item { ..seen.item, title: "Pan" },
+    parent: data,
+    progress: :claimed(ada),
+  }
+
+  project.remove_item(data)
+  before = copy project
+  expect entry.save(seen, edit project) fails :branch_gone
+  expect project == before
+
+  project.remove_item(id_of(project.outline, "Zoom"))
+  expect entry.save(seen, edit project) fails :item_gone
+}
+
+test "a new task can be claimed as it's added" {
+  var project = night([Volunteer { name: "Ada" }])
+  blank = ItemEntry.blank(:task, id_of(project.outline, "Map"))
+  entry = ItemEntry { ..blank, item: Item { ..blank.item, title: "Pan" }, progress: :claimed(ada) }
+  entry.save(blank, edit project)
+  expect form_for(project, "Pan") == ItemEntry { ..entry, id: id_of(project.outline, "Pan") }
+}
