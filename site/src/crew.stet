@@ -60,7 +60,7 @@ view Member(id: VolunteerId, volunteer: Volunteer, bundle: Bundle) {
           role="switch"
           aria-label="{volunteer.name} is here"
           checked={volunteer.is_here}
-          on.change={desk.revise(project => project.set_here(id, checked))}
+          on.change={desk.revise(:set_here(id, checked))}
         />
         "Here"
       </label>
@@ -108,13 +108,7 @@ view ClaimButton(id: VolunteerId, name: Str) {
     class="small"
     class.claimed={is_claimed}
     aria-label={if is_claimed { "Release {name}'s bundle" } else { "Claim {name}'s bundle" }}
-    on.click={
-      if is_claimed {
-        desk.revise(project => for task in claimed { project.release(task, id) })
-      } else {
-        desk.take_up(proposals)
-      }
-    }
+    on.click={if is_claimed { desk.revise(:release(claimed, id)) } else { desk.take_up(proposals) }}
   >
     if is_claimed { <Icon name={icons.lock}/> "Release" } else { <Icon name={icons.hand}/> "Claim" }
   </button>

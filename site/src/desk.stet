@@ -2,10 +2,11 @@
 import storage
 import extra/undo { History }
 import widgets/toasts
+import ./change { Change }
 import ./evening { Evening }
+import ./item_entry { Conflict }
 import ./leftovers { find_leftovers }
 import ./plan { Offer }
-import ./project { Project }
 import ./sample { sample }
 import ./volunteer { VolunteerId }
 
@@ -47,9 +48,7 @@ fn step<E>(change: pure fn(edit Evening) fails E) -> ignorable Bool fails E {
   true
 }
 
-pub fn revise<E>(change: pure fn(edit Project) fails E) -> ignorable Bool fails E {
-  step(it => it.revise(change))
-}
+pub fn revise(change: Change) -> ignorable Bool fails Conflict { step(it => it.revise(change)) }
 
 pub fn take_up(offers: [Offer]) { step(it => it.take_up(offers)) }
 

@@ -1,6 +1,9 @@
 // A project together with its latest proposals. Those are saved too, so that the bundles don't
 // change under people after a reload, or when somebody claims theirs.
 import json { Json }
+import ./change { Change, spares_the_rest }
+import ./item_entry { Conflict }
+import ./outline { has_task }
 import ./plan { Offer, Plan }
 import ./project { Project }
 import ./puzzle { Puzzle }
@@ -8,25 +11,51 @@ import ./search { search }
 
 const usual_seed = 1
 
-pub data Evening { project: Project, offers: List<Offer> }
+pub type Evening { pub readonly project: Project, pub readonly offers: List<Offer> }
+  // Only these can change the project, and each says how far.
+  claim every method except [revise, take_up] { identical(@project, old @project) }
+
 pub Evening is Json { is_saved = true }
 
 pub fn Evening.new(project: Project) -> Evening {
   Evening { project, offers: search(Puzzle.of(project), [], usual_seed) }
 }
 
-pub fn Evening.plan(self) -> Plan { Plan(@project, @offers) }
+pub fn Evening.plan(self) -> Plan {
+  claim identical(result.project, @project)
+
+  Plan(@project, @offers)
+}
 
 // Changes the project, and searches again if that made a difference to what fits.
-pub fn Evening.revise<E>(edit self, change: fn(edit Project) fails E) fails E {
+pub fn Evening.revise(edit self, change: Change) fails Conflict {
+  claim spares_the_rest(change, old @project, @project)
+  claim if fails { identical(self, old self) }
+
   before = Puzzle.of(@project)
-  change(edit @project)
+  change.apply(edit @project)
   after = Puzzle.of(@project)
   if after != before { @offers = search(after, @offers, usual_seed) }
 }
 
 // Turns proposals into claims. There's no new search, so everyone else's bundle stays as it is.
 pub fn Evening.take_up(edit self, offers: [Offer]) {
+  claim identical(@project.outline, old @project.outline)
+  claim identical(@project.finished, old @project.finished)
+  claim every task, owner in old @project.owners { @project.owners.get(task) == owner }
+
+  // Nobody is given a claim that they weren't offered, and no offer that still stands is dropped.
+  claim every task, owner in @project.owners {
+    (old @project.owners).has(task)
+      or any offer in offers { offer.task == task and offer.to == owner }
+  }
+
+  claim every offer in offers {
+    if has_task(@project.outline.rows, offer.task) and @project.volunteers.has(offer.to) {
+      @project.progress(offer.task) != :open
+    }
+  }
+
   for offer in offers { _ = @project.take_on(offer.task, offer.to) }
 }
 

@@ -19,7 +19,7 @@ test "a new title changes no bundle" {
   var evening = Evening(sample())
   evening.cut_again(7)
   before = hands(evening)
-  evening.revise(project => project.title = "Wednesday")
+  evening.revise(:rename("Wednesday"))
   expect hands(evening) == before
 }
 
@@ -27,14 +27,8 @@ test "a late arrival gets work, but none that's claimed" {
   var evening = Evening(sample())
   evening.take_up(evening.plan().proposals(ada))
   before = hands(evening)
-  evening.revise(project => {
-    _ = project.add_volunteer(Volunteer {
-      name: "Sam",
-      minutes: 600,
-      skills: ["javascript", "css"],
-    })
-  })
-
+  sam = Volunteer { name: "Sam", minutes: 600, skills: ["javascript", "css"] }
+  evening.revise(:add_volunteer(sam))
   expect hands(evening)[0] == before[0]
   offline = id_of(evening.project.outline, "Rebuild the map to work offline")
   expect evening.offers.any(offer => offer.task == offline)

@@ -78,7 +78,7 @@ view SplitButton(task: Size, attempt: Attempt) {
   <button
     class="small"
     aria-label="Split in {parts}: {row.item.title}"
-    on.click={desk.revise(project => project.split(row.id, parts))}
+    on.click={desk.revise(:split(row.id, parts))}
   >
     <Icon name={icons.scissors}/> "Split in {parts}"
   </button>

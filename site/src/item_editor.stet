@@ -38,7 +38,7 @@ action delete(id: ItemId, title: Text) {
   }
 
   @editing = none
-  if desk.revise(project => project.remove_item(id)) { desk.offer_undo("Deleted {title}") }
+  if desk.revise(:remove_item(id)) { desk.offer_undo("Deleted {title}") }
 }
 
 pub view ItemEditor() {
@@ -65,8 +65,7 @@ view ItemForm(seen: ItemEntry) {
     }
 
     filled = ItemEntry { ..@entry, item: Item { ..@entry.item, title, minutes: @minutes else 0 } }
-    before = copy seen
-    desk.revise(project => filled.save(before, edit project)) catch conflict {
+    desk.revise(:save(filled, seen)) catch conflict {
       @problem = explain(conflict)
       return
     }

@@ -32,10 +32,11 @@ pub fn ItemEntry.save(self, seen: ItemEntry, edit project: Project) fails Confli
       or (@id == row.id and row.item == seen.item and @item != seen.item)
   }
 
-  // No other claim ends, and this one only if the form showed it and its status was changed.
-  claim every task, owner in old project.owners {
-    project.owners.get(task) == owner
-      or (@id == task and seen.progress == :claimed(owner) and @progress != seen.progress)
+  // No other task's status changes, and this one's only from the one that the form showed.
+  claim every row in old project.outline.rows {
+    was = (old project).progress(row.id)
+    now = project.progress(row.id)
+    now == was or (@id == row.id and was == seen.progress and now == @progress)
   }
 
   // A form that's still up to date, and that keeps its place and its status, is never refused.

@@ -31,7 +31,7 @@ fn move_row(move: movable.Move) {
     before: move.before.map(id => id_from(id)),
   }
 
-  desk.revise(project => _ = project.move_item(id_from(move.id), place))
+  desk.revise(:move(id_from(move.id), place))
 }
 
 pub view OutlinePanel() {

@@ -4,7 +4,7 @@ import ./branch_select { BranchSelect }
 import ./desk
 import ./forms { FormDialog }
 import ./outline { ItemId }
-import ./outline_text { add_entries, read_entries }
+import ./outline_text { read_entries }
 import ./wording { hours }
 
 const example = """
@@ -43,10 +43,9 @@ view PasteForm() {
 
   fn add() {
     entries = read_entries(@text) catch _ { [] }
-    into = copy @parent
     if entries.is_empty() {
       @problem = "Nothing was added. {preview(@text)}"
-    } else if desk.revise(project => _ = add_entries(edit project, entries, into)) {
+    } else if desk.revise(:paste(entries, @parent)) {
       @is_open = false
     } else {
       @problem = "That branch has been deleted in another tab. Choose another."

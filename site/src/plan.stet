@@ -149,6 +149,12 @@ pub fn Plan.holder(self, task: Size) -> VolunteerId? {
 
 // Returns the tasks in someone's bundle that they haven't claimed.
 pub fn Plan.proposals(self, to: VolunteerId) -> List<Offer> {
+  claim every offer in result { offer.to == to }
+  claim every at, row in @project.outline.rows {
+    (any offer in result { offer.task == row.id })
+      == (@bundles.get(to) is some(held) and held.tasks.has(at) and not @project.owners.has(row.id))
+  }
+
   bundle = @bundles.get(to) else return []
   offers = bundle.tasks.map(at => Offer { task: @project.outline.rows[at].id, to })
   offers.filter(offer => not @project.owners.has(offer.task))

@@ -167,8 +167,12 @@ spec fn is_above(rows: [Row], branch: ItemId, task: ItemId) -> Bool {
 // Records that someone did a task, and so now knows the branches around it. It does nothing if the
 // task is somebody else's.
 pub fn Project.finish_by(edit self, task: ItemId, by: VolunteerId) {
-  claim every other, owner in old @owners {
-    (other == task and owner == by) or @owners.get(other) == owner
+  claim identical(@outline, old @outline)
+  claim every other: ItemId {
+    was = old @progress(other)
+    is_theirs =
+      other == task and has_task(@outline.rows, task) and (was == :open or was == :claimed(by))
+    @progress(other) == if is_theirs { :done } else { was }
   }
 
   // Nobody is let off any reading but the finisher, and they only for the branches above the task.
@@ -198,6 +202,7 @@ pub fn Project.set_progress(edit self, task: ItemId, seen: Progress, wanted: Pro
     (other == task and seen == :claimed(owner)) or @owners.get(other) == owner
   }
 
+  claim every other: ItemId { other == task or @progress(other) == old @progress(other) }
   claim if result {
     old @progress(task) == seen and @progress(task) == wanted
   } else {

@@ -52,7 +52,7 @@ pub view ProjectDialogs() {
       title="Rename the project"
       accept="Rename"
       first={desk.project.title}
-      on.name={desk.revise(project => project.title = copy value)}
+      on.name={desk.revise(:rename(value))}
     />
     :start => <NameForm
       title="Start a blank project"

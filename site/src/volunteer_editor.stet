@@ -35,7 +35,7 @@ action remove(id: VolunteerId, name: Text) {
   }
 
   @editing = none
-  if desk.revise(project => project.remove_volunteer(id)) { desk.offer_undo("Removed {name}") }
+  if desk.revise(:remove_volunteer(id)) { desk.offer_undo("Removed {name}") }
 }
 
 pub view VolunteerEditor() {
@@ -69,12 +69,10 @@ view VolunteerForm(id: VolunteerId?, seen: Volunteer) {
     @problem = find_problem(name) else ""
     if not @problem.is_empty() { return }
 
-    (target, filled) = (id, Volunteer { ..@entry, name, minutes: @minutes else return })
-    desk.revise(project => match target {
-      some(known) => _ = project.update_volunteer(known, filled)
-      none => _ = project.add_volunteer(filled)
-    })
-
+    filled = Volunteer { ..@entry, name, minutes: @minutes else return }
+    desk.revise(
+      if id is some(known) { :update_volunteer(known, filled) } else { :add_volunteer(filled) }
+    )
     @editing = none
   }
 

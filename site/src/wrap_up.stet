@@ -1,4 +1,5 @@
 // The dialog that ends an evening, and carries what people did and learned into the next.
+import ./change { Finish }
 import ./desk
 import ./forms { FormDialog }
 import ./outline { ItemId }
@@ -24,16 +25,14 @@ pub fn open() {
 }
 
 fn wrap_up() {
-  lists = replace(edit @checklists, [])
-  has_changed = desk.revise(project => {
-    for list in lists {
-      for tick in list.ticks {
-        if tick.is_finished { project.finish_by(tick.task, list.id) }
-      }
+  var finishes = List<Finish>()
+  for list in replace(edit @checklists, []) {
+    for tick in list.ticks {
+      if tick.is_finished { finishes.push(Finish { task: tick.task, by: list.id }) }
     }
-  })
+  }
 
-  if has_changed {
+  if desk.revise(:wrap_up(finishes)) {
     desk.offer_undo("Wrapped up. Here's how the next evening could go.")
   }
 }

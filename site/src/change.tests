@@ -1,0 +1,78 @@
+import json
+import random { Rng }
+import ./agenda { agenda }
+import ./evening { Evening }
+import ./helpers { ada, bo, id_of, night, plain_minutes, random_project }
+import ./leftovers { find_leftovers }
+import ./outline { Item, Kind }
+import ./outline_text { read_entries }
+import ./totals { Totals }
+
+test "a wrap-up finishes what's open or the finisher's own, and nobody else's" {
+  var project = night([Volunteer { name: "Ada" }, Volunteer { name: "Bo" }])
+  tasks = ["Zoom", "Pins", "Clean", "Poster"].map(title => id_of(project.outline, title))
+  expect project.take_on(tasks[0], ada) and project.take_on(tasks[2], bo)
+  Change.wrap_up(tasks[..3].map(task => Finish { task, by: ada })).apply(edit project)
+  expect tasks.map(task => project.progress(task)) == [:done, :done, :claimed(bo), :open]
+  expect project.volunteers[ada].knows
+    == ["Atlas", "Map"].map(title => id_of(project.outline, title))
+}
+
+// Its ids may have gone, or be yet to come, as they can in a tab that's out of date.
+fn random_change(project: Project, edit rng: Rng) -> Change {
+  item = ItemId(rng.below(project.outline.next_id + 2))
+  other = ItemId(rng.below(project.outline.next_id + 2))
+  parent = if rng.chance(0.3) { none } else { some(other) }
+  person = VolunteerId(1 + rng.below(4))
+  volunteer = Volunteer { name: "Someone", minutes: 30 + rng.below(120), knows: [item, other] }
+
+  match rng.below(14) {
+    0 => :paste(
+      read_entries("Calls 5m\n  Call 15m\nMail 20m") catch _ { panic("it reads") },
+      parent,
+    )
+    1 => :move(item, Place { parent })
+    2 => :split(item, rng.below(5))
+    3 => :remove_item(item)
+    4 => :add_volunteer(volunteer)
+    5 => :update_volunteer(person, volunteer)
+    6 => :set_here(person, rng.chance(0.7))
+    7 => :remove_volunteer(person)
+    8 => :release([item, other], person)
+    9 => :wrap_up([item, other].map(task => Finish { task, by: person }))
+    else => {
+      kind: Kind = if rng.chance(0.5) { :task } else { :branch }
+      seen = ItemEntry.of(project, item) else ItemEntry.blank(kind, parent)
+      progress = rng.choice([Progress.open, :claimed(person), :done]) else :open
+      entered = Item { ..seen.item, minutes: rng.below(90) }
+      :save(ItemEntry { ..seen, item: entered, progress }, seen)
+    }
+  }
+}
+
+// The proofs don't rule out a panic, or cover the saved text, and this tries both.
+test "after any changes, an evening reads back, and its cards take their time" (seed: Int) {
+  var rng = random.new(seed)
+  var evening = Evening(random_project(seed, rows: 8))
+  for _ in 0..12 {
+    if rng.chance(0.2) {
+      evening.take_up(evening.plan().proposals(VolunteerId(1 + rng.below(4))))
+    }
+
+    evening.revise(random_change(evening.project, edit rng)) catch _ { continue }
+    expect json.try_decode<Evening>(json.encode(evening)) == evening
+
+    plan = evening.plan()
+    var here_minutes = 0
+    for id, volunteer in plan.project.volunteers {
+      minutes = plain_minutes(plan.project.outline, volunteer, plan.bundles[id].tasks)
+      expect agenda(plan, id).sum(step => step.item.minutes) == minutes
+      if volunteer.is_here { here_minutes += minutes }
+    }
+
+    totals = Totals.of(plan)
+    expect totals.work_minutes + totals.reading_minutes == here_minutes
+    expect plan.bundles.values().sum(bundle => bundle.tasks.size) + find_leftovers(plan).size
+      == totals.tasks_unfinished
+  }
+}
