@@ -37,6 +37,21 @@ test "a claimed bundle stays with someone who goes away, until it's released" {
   expect not task_lines(tab).any(line => line.ends_with("Bo"))
 }
 
+test "releasing a bundle leaves everyone else's claims" {
+  tab = open_with(two_people())
+  for button in ["Claim Ada's bundle", "Claim Bo's bundle", "Release Bo's bundle"] {
+    tab.click(button)
+  }
+
+  expect task_lines(tab) == [
+    "Zoom: claimed by Ada",
+    "Pins: claimed by Ada",
+    "Clean: Bo",
+    "Import: too large",
+    "Poster: Bo",
+  ]
+}
+
 test "claimed work that runs over is pointed out" {
   var project = two_people()
   expect project.take_on(id_of(project.outline, "Import"), ada)

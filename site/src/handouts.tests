@@ -30,6 +30,17 @@ test "a card says what's known already, and when claimed work runs over" {
   expect tab.texts(css(".finish")) == ["That's 3 h 35 min in all, which is 95 min over your time."]
 }
 
+test "each card has just its own volunteer's tasks, and marks only those that are claimed" {
+  var project = two_people()
+  expect project.take_on(id_of(project.outline, "Poster"), bo)
+  tab = open_with(project)
+  tab.click("Handout cards")
+  expect tab.texts(css(".handout.color-1 h2")) == ["Bo"]
+  expect tab.texts(css(".color-1 .what"))
+    == ["Read up on Atlas", "Read up on Data", "Clean", "Poster"]
+  expect tab.texts(css(".handout li:has(.claimed) .what")) == ["Poster"]
+}
+
 test "all the cards are claimed at once" {
   tab = open_with(two_people())
   tab.click("Handout cards")

@@ -95,6 +95,18 @@ test "deleting claimed work asks first, and can be taken back" {
   expect task_lines(tab)[..2] == ["Zoom: claimed by Ada", "Pins: claimed by Ada"]
 }
 
+test "declining to delete claimed work leaves it with its owner" {
+  tab = open_with(two_people())
+  tab.click("Claim Ada's bundle")
+  before = task_lines(tab)
+  click_row(tab, "Zoom")
+  tab.click("Delete")
+  expect tab.is_visible("This also ends 1 claim that volunteers have made.")
+  tab.press("escape")
+  tab.click("Cancel")
+  expect task_lines(tab) == before
+}
+
 test "Take back doesn't undo a later change" {
   tab = open_with(two_people())
   click_row(tab, "Import")

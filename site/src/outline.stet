@@ -38,6 +38,9 @@ pub fn Outline.new() -> Outline { Outline {} }
 pub fn Row.is_task(self) -> Bool { @item.kind == :task }
 
 fn deepest_at(rows: [Row], at: Size) -> Int {
+  require at <= rows.size
+  claim never panics
+
   if at == 0 {
     0
   } else if rows[at - 1].is_task() {

@@ -1,5 +1,5 @@
-import test_tabs { css, role }
-import ./pages { open_with, outline_shape, two_people }
+import test_tabs { css, open_tab, role }
+import ./pages { click_row, open_with, outline_shape, two_people }
 import ./project { Project }
 
 with test_tabs
@@ -40,4 +40,18 @@ test "Tab indents, so Escape and then Tab leave the text, and keep it" {
   tab.press("escape")
   tab.press("tab")
   expect tab.is_focused("Inside") and tab.value("Outline as text") == "Legend 20m"
+}
+
+test "text for a branch that another tab has deleted is kept, and nothing is added" {
+  first = open_with(two_people())
+  first.click("Paste an outline")
+  first.type("Outline as text", "Legend 20m")
+  first.type("Inside", "Atlas")
+  second = open_tab("/")
+  click_row(second, "Atlas")
+  second.click("Delete")
+  first.click("Add")
+  expect first.texts(role(:alert))
+    == ["That branch has been deleted in another tab. Choose another."]
+  expect first.value("Outline as text") == "Legend 20m" and outline_shape(second) == "Poster"
 }

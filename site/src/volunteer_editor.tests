@@ -67,6 +67,29 @@ test "saving a form doesn't bring back someone who has left meanwhile" {
   expect not tab.is_checked("Bob is here")
 }
 
+test "saving a form doesn't bring back someone who was removed meanwhile" {
+  first = open_with(two_people())
+  first.click("Edit Bo")
+  second = open_tab("/")
+  second.click("Edit Bo")
+  second.click("Remove")
+  first.click("Save")
+  expect first.texts(role(:alert)) == ["They've been removed in another tab."]
+  expect second.texts(css(".member h3")) == ["Ada"]
+}
+
+test "a branch's reading is skipped while it's ticked, and comes back when it isn't" {
+  tab = open_with(two_people())
+  tab.click("Claim Ada's bundle")
+  tab.click("Claim Bo's bundle")
+  for figures in ["70 of 88 min · 10 reading, 60 work", "85 of 88 min · 25 reading, 60 work"] {
+    tab.click("Edit Bo")
+    tab.click("Knows Data")
+    tab.click("Save")
+    expect tab.texts(css(".figures"))[1] == figures
+  }
+}
+
 test "a branch that was ticked and then undone doesn't excuse anyone from the next one" {
   first = open_with(two_people())
   first.click("Add a branch")

@@ -1,5 +1,5 @@
-import test_tabs { css, role }
-import ./pages { open_with, task_lines, two_people }
+import test_tabs { css, open_tab, role }
+import ./pages { click_row, open_with, task_lines, two_people }
 
 with test_tabs
 
@@ -26,4 +26,16 @@ test "ticks that are canceled aren't kept" {
   tab.click("Wrap up")
   tab.click("Mark 0 done")
   expect tab.count(role(:dialog)) == 0 and tab.is_disabled("Undo")
+}
+
+test "a list that was left open can't finish a task that someone else has claimed since" {
+  first = open_with(two_people())
+  first.click("Wrap up")
+  first.click(role(:checkbox, "Zoom"))
+  second = open_tab("/")
+  click_row(second, "Zoom")
+  second.type("Status", "Claimed by Bo")
+  second.click("Save")
+  first.click("Mark 1 done")
+  expect task_lines(first)[0] == "Zoom: claimed by Bo"
 }
