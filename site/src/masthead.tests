@@ -1,6 +1,8 @@
 import test_tabs { css, open_tab }
 import ./helpers { ada, id_of }
 import ./pages { open_with, task_lines, two_people }
+import ./project { Project }
+import ./volunteer { Volunteer }
 
 with test_tabs
 
@@ -33,6 +35,17 @@ test "a change is undone and redone, by the buttons or the keys" {
   tab.press("control+z")
   tab.reload()
   expect task_lines(tab) == before
+}
+
+test "Undo goes back 200 changes, and no further" {
+  set_time_limit(120s)
+  var project = Project("Blank")
+  _ = project.add_volunteer(Volunteer { name: "Ada" })
+  tab = open_with(project)
+  for _ in 0..201 { tab.click("Ada is here") }
+  for _ in 0..199 { tab.press("control+z") }
+  tab.click("Undo")
+  expect tab.is_disabled("Undo") and not tab.is_checked("Ada is here")
 }
 
 test "two tabs see each other's claims, and neither can undo the other's" {

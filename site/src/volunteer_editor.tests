@@ -1,4 +1,5 @@
 import test_tabs { css, open_tab, role }
+import ./helpers { bo, id_of }
 import ./pages { open_with, task_lines, two_people }
 
 with test_tabs
@@ -56,6 +57,16 @@ test "removing someone who has claims asks first" {
   tab.click("Remove anyway")
   expect tab.texts(css(".member h3")) == ["Bo"]
   expect not task_lines(tab).any(line => line.contains("claimed"))
+}
+
+test "a single claim is enough for Remove to ask first" {
+  var project = two_people()
+  expect project.take_on(id_of(project.outline, "Poster"), bo)
+  tab = open_with(project)
+  tab.click("Edit Bo")
+  tab.click("Remove")
+  expect tab.has_text(css("body"), "That releases 1 claimed task.")
+  expect tab.count(css(".member")) == 2
 }
 
 test "saving a form doesn't bring back someone who has left meanwhile" {
