@@ -95,7 +95,6 @@ fn steps_at(project: Project, positions: [Size]) -> List<Step> {
   var steps = List<Step>(), start = 0
   for place, at in positions {
     invariant steps.size == place and start == clock_after(steps, place)
-    invariant start == positions[..place].sum(it => rows[it].item.minutes)
 
     row = outline.rows[at]
     path = outline.ancestors(at).map(branch => copy outline.rows[branch].item.title)

@@ -86,10 +86,6 @@ pub proof fn part_reads_the_same(
   claim time_needed(after, volunteer, [part]) - after[part].item.minutes
     == time_needed(before, volunteer, [whole]) - before[whole].item.minutes
 
-  prove every branch in 0..whole {
-    is_ancestor(after, branch, part) == is_ancestor(before, branch, whole)
-  }
-
   prove every branch in whole..after.size { not is_ancestor(after, branch, part) }
 
   only_earlier_rows_count(before, volunteer, whole, whole, before.size)

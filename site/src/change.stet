@@ -88,27 +88,10 @@ pub fn Change.apply(self, edit project: Project) fails Conflict {
 fn finish_all(edit project: Project, finishes: [Finish]) {
   claim identical(project.outline, old project.outline)
   claim every task: ItemId {
-    project.progress(task)
-      == if has_task(project.outline.rows, task)
-          and is_finished_in(finishes, task, (old project).progress(task)) {
-            :done
-          } else {
-            (old project).progress(task)
-          }
+    was = (old project).progress(task)
+    is_finished = has_task(project.outline.rows, task) and is_finished_in(finishes, task, was)
+    project.progress(task) == if is_finished { :done } else { was }
   }
 
-  for place, finish in finishes {
-    invariant identical(project.outline, old project.outline)
-    invariant every task: ItemId {
-      project.progress(task)
-        == if has_task(project.outline.rows, task)
-            and is_finished_in(finishes[..place], task, (old project).progress(task)) {
-              :done
-            } else {
-              (old project).progress(task)
-            }
-    }
-
-    project.finish_by(finish.task, finish.by)
-  }
+  for finish in finishes { project.finish_by(finish.task, finish.by) }
 }

@@ -199,8 +199,8 @@ pub spec fn is_divided(before: [Row], after: [Row], at: Size, parts: [Item]) -> 
 
 // Puts new tasks in place of the one at `at`.
 pub fn Outline.divide(edit self, at: Size, parts: [Item]) {
-  proved require at < @rows.size and @rows[at].is_task()
-  proved require parts.size > 0 and every part in parts { part.kind == :task }
+  require at < @rows.size and @rows[at].is_task()
+  require parts.size > 0 and every part in parts { part.kind == :task }
   claim is_divided(old @rows, @rows, at, parts)
   claim every other, row in old @rows { other == at or has_kept(@rows, row) }
   claim every part in at..at + parts.size { Int(@rows[part].id) >= old @next_id }
