@@ -43,16 +43,45 @@ These are proved of every plan, whatever the search suggests or a saved file hol
 - A claimed task is in its owner's bundle.
 - No open task is left out while it could be added to somebody's bundle.
 - Every open task that's left out has a reason, and that's the right one of: too large, needs a
-  skill, no room, or nobody here. The figures that explain "too large" are only tested.
+  skill, no room, or nobody here. "Too large" has whoever comes closest, and their true times.
 
-These are proved of each change to a project:
+These are proved of the agenda that each card is drawn from:
 
-- A claim only ends if it's released or handed to someone else, if its task is finished or deleted,
-  or if its owner is removed. Undo and opening another project replace the whole project, claims
-  and all, and are only tested.
-- Adding, editing or moving an item loses no other. Deleting one takes just what's inside it.
+- It lists each of the bundle's tasks and readings once, and nothing else. It leaves out a branch
+  that has neither minutes nor notes.
+- Each reading comes before the tasks that need it, and just the claimed tasks are marked so.
+- Its clock starts at 0:00, runs without a gap, and ends at the bundle's time.
+- It only tells someone to skip reading that they know. That it names all of that is only tested.
 
-The proofs are about calls that return, and don't rule out a panic.
+These are proved of every change that the page makes to a project, apart from Undo, Redo and
+opening or starting another. Those replace the whole project, and are only tested.
+
+- An item only changes or goes if its own form is saved, if it's an open task that's split, or if it
+  or a branch around it is deleted. So adding, pasting and moving lose nothing.
+- A claim only ends if it's released, if its task is deleted or its owner finishes it, if its owner
+  is removed, or if a form that showed that claim sets another status.
+- A claim only begins by a task's form or by **Claim**, which takes just what it was offered.
+- Every claim is on a task that exists, by someone who is on the list.
+
+These are proved of the function that does each job:
+
+- A form that's refused changes nothing. One that's saved stores the details and the status that
+  were changed in it, and can't overwrite details or a status that it didn't show.
+- Nobody has claimed, finished or read an item that's just been added.
+- A delete takes the item, all that's inside it and the claims on those, and nothing else.
+- A split's parts take the task's place in its branch, keep its skills and add up to its minutes.
+- Each part of the split that's offered, with its reading, fits the time of whoever came closest.
+  That's if it were all that they did, and they may still lack its skills.
+- Finishing a task lets only the finisher skip more reading, and only that of the branches above it.
+  That they do then skip it is only tested.
+
+The proofs are about calls that return, and don't rule out a panic. They stop at the views: that a
+button asks for the right change, that the change is passed to the right function, and that the
+screen shows the answer are only tested.
+
+**A saved project is checked as it's read,** from the browser or a file. It's refused if its outline
+is malformed, if a claim has no task or no volunteer, or if it marks as done a task that's claimed
+or is yet to be added.
 
 The rest is only tested:
 
@@ -60,8 +89,10 @@ The rest is only tested:
   most work, then to need the least reading. It matches a search of every possibility on 159 small
   projects, but it can miss the best cut, above all of a large one. **Cut again** tries afresh.
 - **That proposals hold still** after a reload, a new title, or somebody else's **Claim**.
-- **All that the page shows and does:** the colors, totals, bars and cards, the forms, pasted text,
-  splitting, wrapping up, files, and two tabs at once.
+- **Where an item lands** when it's added, pasted or moved, and that the others stay in their
+  branches.
+- **All that the page shows:** the colors, totals, bars and cards, and the questions before a
+  delete. So are reading pasted text, saving, files, and two tabs at once.
 
 ## Where the brief was silent
 
@@ -73,7 +104,10 @@ The rest is only tested:
   has the skills. If nobody has those, it means too long for everyone here.
 - A finished task takes up nobody's time. So if you mark one done partway through an evening, lower
   that person's minutes to what they have left.
-- Skills are compared in lower case. Two volunteers can't share a name. Colors repeat after twelve.
+- Skills are compared in lower case, and two volunteers can't share a name. The page sees to those
+  as they're entered, and doesn't check a file for them. Colors repeat after twelve.
+- If another tab edits an item while its form is open, the form can't overwrite that, and asks to be
+  opened again. For a volunteer's form, the last save wins.
 - A task or a reading has at most 9,999 minutes, and a volunteer at most a day.
 
 ## The code
@@ -83,9 +117,10 @@ It's all in site/src, and each file's tests are beside it.
 | Files | What they do |
 |-|-|
 | outline, volunteer, project | What the organizer writes down, and the rules for changing it |
-| bundle, plan, leftovers | The rules for a cut, with their claims |
+| change, item_entry | The changes that the page can ask for, and what each may touch |
+| bundle, plan, leftovers, agenda | The rules for a cut and its cards, with their claims |
 | puzzle, search, evening | The search, which only makes offers to a plan, and what's saved |
-| agenda, totals, outline_text, item_entry, wording, sample | Other plain functions |
+| totals, outline_text, wording, sample | Other plain functions |
 | desk | The page's state, its storage and Undo |
 | app, and the rest | The views |
 
