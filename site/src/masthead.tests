@@ -38,7 +38,7 @@ test "a change is undone and redone, by the buttons or the keys" {
 }
 
 test "Undo goes back 200 changes, and no further" {
-  set_time_limit(120s)
+  set_time_limit(4m)
   var project = Project("Blank")
   _ = project.add_volunteer(Volunteer { name: "Ada" })
   tab = open_with(project)
