@@ -1,5 +1,7 @@
 import test_tabs { css, open_tab, role }
-import ./pages { click_row, open_with, outline_shape, task_lines, two_people }
+import ./pages {
+  click_row, open_example_over_two_people, open_with, outline_shape, task_lines, two_people,
+}
 
 with test_tabs
 
@@ -160,4 +162,25 @@ test "the keys move a row above its sibling" {
   tab.click("Cancel")
   tab.press("alt+shift+up")
   expect outline_shape(tab) == "Atlas .Map ..Pins ..Zoom .Data ..Clean ..Import Poster"
+}
+
+test "Delete in a form from another project doesn't delete the item that has its id here" {
+  tab = open_example_over_two_people()
+  click_row(tab, "Rider map")
+  tab.click("Take back")
+  tab.click("Delete")
+  expect outline_shape(tab) == "Atlas .Map ..Zoom ..Pins .Data ..Clean ..Import Poster"
+  expect tab.texts(role(:alert)) == [explain(:item_changed)]
+}
+
+test "a form from another project doesn't move or finish the task that has its id here" {
+  (field, choice) = each(("Inside", "Atlas"), ("Status", "Done"))
+  tab = open_example_over_two_people()
+  click_row(tab, "Make popups work by keyboard")
+  tab.click("Take back")
+  tab.type(field, choice)
+  tab.click("Save")
+  expect outline_shape(tab) == "Atlas .Map ..Zoom ..Pins .Data ..Clean ..Import Poster"
+  expect task_lines(tab)[2] == "Clean: Bo"
+  expect tab.texts(role(:alert)) == [explain(:item_changed)]
 }

@@ -42,3 +42,17 @@ pub fn outline_shape(tab: BrowserTab) -> Text {
 
   rows.join(" ")
 }
+
+pub fn pick(tab: BrowserTab, item: Str) {
+  tab.click("Project")
+  tab.click(item)
+}
+
+// A toast's button can be pressed while a dialog is open. So after this, "Take back" puts
+// `two_people` in the example's place, under whatever dialog has been opened meanwhile.
+pub fn open_example_over_two_people() -> BrowserTab {
+  tab = open_with(two_people())
+  pick(tab, "Load the example")
+  tab.click("Load it")
+  tab
+}

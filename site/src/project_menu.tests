@@ -1,12 +1,7 @@
-import test_tabs { BrowserTab, css, open_tab, role }
-import ./pages { open_with, task_lines, two_people }
+import test_tabs { css, open_tab, role }
+import ./pages { open_with, pick, task_lines, two_people }
 
 with test_tabs
-
-fn pick(tab: BrowserTab, item: Str) {
-  tab.click("Project")
-  tab.click(item)
-}
 
 test "a first visitor starts a project of their own, and isn't welcomed again" {
   tab = open_tab("/")

@@ -1,5 +1,5 @@
 import test_tabs { css, open_tab, role }
-import ./pages { click_row, open_with, task_lines, two_people }
+import ./pages { click_row, open_example_over_two_people, open_with, task_lines, two_people }
 
 with test_tabs
 
@@ -38,4 +38,15 @@ test "a list that was left open can't finish a task that someone else has claime
   second.click("Save")
   first.click("Mark 1 done")
   expect task_lines(first)[0] == "Zoom: claimed by Bo"
+  expect first.has_text(css(".toasts"), "Not marked done: Zoom.")
+}
+
+test "a list from another project doesn't finish the task that has its id here, and says so" {
+  tab = open_example_over_two_people()
+  tab.click("Wrap up")
+  tab.click(role(:checkbox, "Show shelter and bench icons"))
+  tab.click("Take back")
+  tab.click("Mark 1 done")
+  expect task_lines(tab)[1] == "Pins: Ada"
+  expect tab.has_text(css(".toasts"), "Not marked done: Show shelter and bench icons.")
 }
