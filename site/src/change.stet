@@ -1,19 +1,22 @@
 // The changes that the page can ask for, and what each one may do to the work that's there already.
 import ./item_entry { Conflict, ItemEntry }
-import ./outline { ItemId, Place, has_kept, has_task, is_within }
+import ./outline { Item, ItemId, Place, has_item, has_kept, has_task, is_within }
 import ./outline_text { Entry, add_entries }
 import ./project { Progress, Project }
 import ./volunteer { Volunteer, VolunteerId }
 
-pub data Finish { task: ItemId, by: VolunteerId }
+// `title` and `name` are those of the task and the volunteer, as the wrap-up's list showed them.
+pub data Finish { task: ItemId, title: Text, by: VolunteerId, name: Text }
 
+// Ids repeat between projects and after Undo, and either can happen while a dialog is open. So a
+// dialog's change also says what it showed, and may only touch what's still like that.
 pub type Change =
   | rename(Text)
   | paste(entries: List<Entry>, into: ItemId?)
   | move(ItemId, Place)
   | save(entry: ItemEntry, seen: ItemEntry)
   | split(task: ItemId, count: Int)
-  | remove_item(ItemId)
+  | remove_item(id: ItemId, seen: Item)
   | add_volunteer(Volunteer)
   | update_volunteer(VolunteerId, Volunteer)
   | set_here(VolunteerId, Bool)
@@ -27,7 +30,8 @@ spec fn may_alter(change: Change, before: Project, at: Size) -> Bool {
   match change {
     :save(entry, seen) => entry.id == row.id and row.item == seen.item
     :split(task, _) => task == row.id and before.progress(task) == :open
-    :remove_item(id) => is_within(before.outline.rows, at, id)
+    :remove_item(id, seen) =>
+      has_item(before.outline.rows, id, seen) and is_within(before.outline.rows, at, id)
     else => false
   }
 }
@@ -37,20 +41,30 @@ spec fn may_become(change: Change, before: Project, at: Size, to: Progress) -> B
   task = before.outline.rows[at].id
   from = before.progress(task)
   match change {
-    :save(entry, seen) => entry.id == task and from == seen.progress and to == entry.progress
-    :remove_item(id) => is_within(before.outline.rows, at, id)
+    :save(entry, seen) =>
+      may_alter(change, before, at) and from == seen.progress and to == entry.progress
+    :remove_item(_, _) => may_alter(change, before, at)
     :remove_volunteer(owner) => from == :claimed(owner) and to == :open
     :release(tasks, owner) => tasks.has(task) and from == :claimed(owner) and to == :open
-    :wrap_up(finishes) => is_finished_in(finishes, task, from) and to == :done
+    :wrap_up(finishes) => is_finished_in(finishes, before, task) and to == :done
     else => false
   }
 }
 
 // Nobody can finish a task that somebody else has claimed.
-spec fn is_finished_in(finishes: [Finish], task: ItemId, from: Progress) -> Bool {
+spec fn is_finished_in(finishes: [Finish], before: Project, task: ItemId) -> Bool {
+  from = before.progress(task)
   any finish in finishes {
-    finish.task == task and (from == :open or from == :claimed(finish.by))
+    finish.task == task
+      and is_as_listed(finish, before)
+      and (from == :open or from == :claimed(finish.by))
   }
+}
+
+spec fn is_as_listed(finish: Finish, project: Project) -> Bool {
+  (any row in project.outline.rows { row.id == finish.task and row.item.title == finish.title })
+    and project.volunteers.get(finish.by) is some(volunteer)
+    and volunteer.name == finish.name
 }
 
 // Says that every item, and every task's status, is as it was, unless the change is about it.
@@ -75,7 +89,7 @@ pub fn Change.apply(self, edit project: Project) fails Conflict {
     :move(id, place) => _ = project.move_item(id, place)
     :save(entry, seen) => entry.save(seen, edit project)
     :split(task, count) => project.split(task, count)
-    :remove_item(id) => project.remove_item(id)
+    :remove_item(id, _) => project.remove_item(id)
     :add_volunteer(volunteer) => _ = project.add_volunteer(volunteer)
     :update_volunteer(id, volunteer) => _ = project.update_volunteer(id, volunteer)
     :set_here(id, is_here) => project.set_here(id, is_here)
@@ -89,7 +103,8 @@ fn finish_all(edit project: Project, finishes: [Finish]) {
   claim identical(project.outline, old project.outline)
   claim every task: ItemId {
     was = (old project).progress(task)
-    is_finished = has_task(project.outline.rows, task) and is_finished_in(finishes, task, was)
+    is_finished =
+      has_task(project.outline.rows, task) and is_finished_in(finishes, old project, task)
     project.progress(task) == if is_finished { :done } else { was }
   }
 

@@ -8,11 +8,20 @@ import ./outline { Item, Kind }
 import ./outline_text { read_entries }
 import ./totals { Totals }
 
+fn tick(project: Project, task: ItemId, by: VolunteerId) -> Finish {
+  Finish {
+    task,
+    title: project.outline.item(task)?.title else "Gone",
+    by,
+    name: project.volunteers.get(by)?.name else "Gone",
+  }
+}
+
 test "a wrap-up finishes what's open or the finisher's own, and nobody else's" {
   var project = night([Volunteer { name: "Ada" }, Volunteer { name: "Bo" }])
   tasks = ["Zoom", "Pins", "Clean", "Poster"].map(title => id_of(project.outline, title))
   expect project.take_on(tasks[0], ada) and project.take_on(tasks[2], bo)
-  Change.wrap_up(tasks[..3].map(task => Finish { task, by: ada })).apply(edit project)
+  Change.wrap_up(tasks[..3].map(task => tick(project, task, ada))).apply(edit project)
   expect tasks.map(task => project.progress(task)) == [:done, :done, :claimed(bo), :open]
   expect project.volunteers[ada].knows
     == ["Atlas", "Map"].map(title => id_of(project.outline, title))
@@ -33,13 +42,13 @@ fn random_change(project: Project, edit rng: Rng) -> Change {
     )
     1 => :move(item, Place { parent })
     2 => :split(item, rng.below(5))
-    3 => :remove_item(item)
+    3 => :remove_item(item, project.outline.item(item) else ItemEntry.blank(:task, none).item)
     4 => :add_volunteer(volunteer)
     5 => :update_volunteer(person, volunteer)
     6 => :set_here(person, rng.chance(0.7))
     7 => :remove_volunteer(person)
     8 => :release([item, other], person)
-    9 => :wrap_up([item, other].map(task => Finish { task, by: person }))
+    9 => :wrap_up([item, other].map(task => tick(project, task, person)))
     else => {
       kind: Kind = if rng.chance(0.5) { :task } else { :branch }
       seen = ItemEntry.of(project, item) else ItemEntry.blank(kind, parent)

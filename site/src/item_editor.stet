@@ -22,14 +22,14 @@ table explain(conflict: Conflict) -> Str {
   :progress_changed => "Its status has been changed in another tab. Cancel, and open it again."
 }
 
-action delete(id: ItemId, title: Text) {
+action delete(id: ItemId, seen: Item) {
   skip if running
 
   claims = desk.project.claims_within(id)
   detail = "This also ends {claims.with_noun("claim", "claims")} that volunteers have made."
   if claims > 0
       and not await dialog.confirm(
-        "Delete {title}?",
+        "Delete {seen.title}?",
         detail: detail,
         accept: "Delete anyway",
         is_destructive: true,
@@ -38,7 +38,7 @@ action delete(id: ItemId, title: Text) {
   }
 
   @editing = none
-  if desk.revise(:remove_item(id)) { desk.offer_undo("Deleted {title}") }
+  if desk.revise(:remove_item(id, seen)) { desk.offer_undo("Deleted {seen.title}") }
 }
 
 pub view ItemEditor() {
@@ -83,7 +83,7 @@ view ItemForm(seen: ItemEntry) {
   >
     view extra() {
       if seen.id is some(id) {
-        <button type="button" class="ghost danger" on.click={delete(id, seen.item.title)}>
+        <button type="button" class="ghost danger" on.click={delete(id, seen.item)}>
           "Delete"
         </button>
       }

@@ -26,6 +26,11 @@ pub fn ItemEntry.of(project: Project, id: ItemId) -> ItemEntry? {
 pub fn ItemEntry.save(self, seen: ItemEntry, edit project: Project) fails Conflict {
   claim if fails { identical(project, old project) }
 
+  // A form changes nothing at all unless its item is still as the form showed it.
+  claim if @id is some(id) and not has_item(old project.outline.rows, id, seen.item) {
+    identical(project, old project)
+  }
+
   // No other item is altered, and this one only if the form showed it as it is, and altered it.
   claim every row in old project.outline.rows {
     has_kept(project.outline.rows, row)

@@ -28,7 +28,13 @@ fn wrap_up() {
   var finishes = List<Finish>()
   for list in replace(edit @checklists, []) {
     for tick in list.ticks {
-      if tick.is_finished { finishes.push(Finish { task: tick.task, by: list.id }) }
+      if not tick.is_finished { continue }
+      finishes.push(Finish {
+        task: tick.task,
+        title: tick.title,
+        by: list.id,
+        name: list.volunteer.name,
+      })
     }
   }
 
