@@ -1,5 +1,6 @@
 // The changes that the page can ask for, and what each one may do to the work that's there already.
-import ./item_entry { Conflict, ItemEntry }
+import ./conflict { Conflict }
+import ./item_entry { ItemEntry, check_unchanged }
 import ./outline { Item, ItemId, Place, has_item, has_kept, has_task, is_within }
 import ./outline_text { Entry, add_entries }
 import ./project { Progress, Project }
@@ -78,10 +79,12 @@ pub spec fn spares_the_rest(change: Change, before: Project, after: Project) -> 
     }
 }
 
-// Only saving a form can fail.
+// Only what a form asks for can fail.
 pub fn Change.apply(self, edit project: Project) fails Conflict {
   claim spares_the_rest(self, old project, project)
-  claim if fails { self is :save(_, _) and identical(project, old project) }
+  claim if fails {
+    self is :save(_, _) | :remove_item(_, _) and identical(project, old project)
+  }
 
   match self {
     :rename(title) => project.title = title
@@ -89,7 +92,10 @@ pub fn Change.apply(self, edit project: Project) fails Conflict {
     :move(id, place) => _ = project.move_item(id, place)
     :save(entry, seen) => entry.save(seen, edit project)
     :split(task, count) => project.split(task, count)
-    :remove_item(id, _) => project.remove_item(id)
+    :remove_item(id, seen) => {
+      check_unchanged(project, id, seen)
+      project.remove_item(id)
+    }
     :add_volunteer(volunteer) => _ = project.add_volunteer(volunteer)
     :update_volunteer(id, volunteer) => _ = project.update_volunteer(id, volunteer)
     :set_here(id, is_here) => project.set_here(id, is_here)
@@ -108,5 +114,28 @@ fn finish_all(edit project: Project, finishes: [Finish]) {
     project.progress(task) == if is_finished { :done } else { was }
   }
 
-  for finish in finishes { project.finish_by(finish.task, finish.by) }
+  current = finishes.filter(finish => finish.is_current(project))
+  for at, finish in current {
+    invariant every task: ItemId {
+      was = (old project).progress(task)
+      is_ticked = any earlier in current[..at] {
+        earlier.task == task and (was == :open or was == :claimed(earlier.by))
+      }
+
+      project.progress(task)
+        == if has_task(project.outline.rows, task) and is_ticked { :done } else { was }
+    }
+
+    project.finish_by(finish.task, finish.by)
+  }
+}
+
+fn Finish.is_current(self, project: Project) -> Bool {
+  claim result == is_as_listed(self, project)
+
+  project.outline.item(@task)?.title == @title and project.volunteers.get(@by)?.name == @name
+}
+
+pub fn Finish.is_recorded(self, project: Project) -> Bool {
+  @is_current(project) and project.progress(@task) == :done
 }

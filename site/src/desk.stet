@@ -3,8 +3,8 @@ import storage
 import extra/undo { History }
 import widgets/toasts
 import ./change { Change }
+import ./conflict { Conflict }
 import ./evening { Evening }
-import ./item_entry { Conflict }
 import ./leftovers { find_leftovers }
 import ./plan { Offer }
 import ./sample { sample }

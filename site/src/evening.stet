@@ -2,7 +2,7 @@
 // change under people after a reload, or when somebody claims theirs.
 import json { Json }
 import ./change { Change, spares_the_rest }
-import ./item_entry { Conflict }
+import ./conflict { Conflict }
 import ./outline { has_task }
 import ./plan { Offer, Plan }
 import ./project { Project }

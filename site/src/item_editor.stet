@@ -4,7 +4,7 @@ import widgets/dialog
 import ./branch_select { BranchSelect }
 import ./desk
 import ./forms { FormDialog, SkillsField }
-import ./item_entry { Conflict, ItemEntry }
+import ./item_entry { ItemEntry }
 import ./outline { Item, ItemId, Kind, max_minutes }
 import ./project { Progress }
 import ./volunteer { VolunteerId }
@@ -14,32 +14,6 @@ var editing: ItemEntry? = none
 pub fn open(id: ItemId) { @editing = ItemEntry.of(desk.project, id) }
 
 pub fn open_new(kind: Kind, parent: ItemId?) { @editing = ItemEntry.blank(kind, parent) }
-
-table explain(conflict: Conflict) -> Str {
-  :item_gone        => "This has been deleted in another tab."
-  :item_changed     => "This has been edited in another tab. Cancel, and open it again."
-  :branch_gone      => "That branch has been moved or deleted in another tab. Choose another."
-  :progress_changed => "Its status has been changed in another tab. Cancel, and open it again."
-}
-
-action delete(id: ItemId, seen: Item) {
-  skip if running
-
-  claims = desk.project.claims_within(id)
-  detail = "This also ends {claims.with_noun("claim", "claims")} that volunteers have made."
-  if claims > 0
-      and not await dialog.confirm(
-        "Delete {seen.title}?",
-        detail: detail,
-        accept: "Delete anyway",
-        is_destructive: true,
-      ) {
-    return
-  }
-
-  @editing = none
-  if desk.revise(:remove_item(id, seen)) { desk.offer_undo("Deleted {seen.title}") }
-}
 
 pub view ItemEditor() {
   if @editing is some(seen) { <ItemForm seen={seen}/> }
@@ -66,10 +40,34 @@ view ItemForm(seen: ItemEntry) {
 
     filled = ItemEntry { ..@entry, item: Item { ..@entry.item, title, minutes: @minutes else 0 } }
     desk.revise(:save(filled, seen)) catch conflict {
-      @problem = explain(conflict)
+      @problem = conflict.message
       return
     }
 
+    @editing = none
+  }
+
+  action delete(id: ItemId) {
+    skip if running
+
+    claims = desk.project.claims_within(id)
+    detail = "This also ends {claims.with_noun("claim", "claims")} that volunteers have made."
+    if claims > 0
+        and not await dialog.confirm(
+          "Delete {seen.item.title}?",
+          detail: detail,
+          accept: "Delete anyway",
+          is_destructive: true,
+        ) {
+      return
+    }
+
+    desk.revise(:remove_item(id, seen.item)) catch conflict {
+      @problem = conflict.message
+      return
+    }
+
+    desk.offer_undo("Deleted {seen.item.title}")
     @editing = none
   }
 
@@ -83,9 +81,7 @@ view ItemForm(seen: ItemEntry) {
   >
     view extra() {
       if seen.id is some(id) {
-        <button type="button" class="ghost danger" on.click={delete(id, seen.item)}>
-          "Delete"
-        </button>
+        <button type="button" class="ghost danger" on.click={delete(id)}>"Delete"</button>
       }
     }
     <label>"Title" <input autofocus value={edit @entry.item.title}/></label>

@@ -1,4 +1,5 @@
 import test_tabs { css, open_tab, role }
+import ./conflict { Conflict }
 import ./pages {
   click_row, open_example_over_two_people, open_with, outline_shape, task_lines, two_people,
 }
@@ -126,7 +127,7 @@ test "a form that was left open can't undo a claim made in another tab" {
   first.type("Title", "Pan")
   first.type("Status", "Claimed by Bo")
   first.click("Save")
-  expect first.texts(role(:alert)) == [explain(:progress_changed)]
+  expect first.texts(role(:alert)) == [Conflict.progress_changed.message]
 
   first.type("Status", "Open")
   first.click("Save")
@@ -142,7 +143,7 @@ test "a form that was left open can't undo an edit made in another tab" {
   second.click("Save")
   first.type("Title", "Pan")
   first.click("Save")
-  expect first.texts(role(:alert)) == [explain(:item_changed)]
+  expect first.texts(role(:alert)) == [Conflict.item_changed.message]
   expect second.texts(css(".task .minutes"))[0] == "20 min" and task_lines(second)[0] == "Zoom: Ada"
 }
 
@@ -170,7 +171,7 @@ test "Delete in a form from another project doesn't delete the item that has its
   tab.click("Take back")
   tab.click("Delete")
   expect outline_shape(tab) == "Atlas .Map ..Zoom ..Pins .Data ..Clean ..Import Poster"
-  expect tab.texts(role(:alert)) == [explain(:item_changed)]
+  expect tab.texts(role(:alert)) == [Conflict.item_changed.message]
 }
 
 test "a form from another project doesn't move or finish the task that has its id here" {
@@ -182,5 +183,5 @@ test "a form from another project doesn't move or finish the task that has its i
   tab.click("Save")
   expect outline_shape(tab) == "Atlas .Map ..Zoom ..Pins .Data ..Clean ..Import Poster"
   expect task_lines(tab)[2] == "Clean: Bo"
-  expect tab.texts(role(:alert)) == [explain(:item_changed)]
+  expect tab.texts(role(:alert)) == [Conflict.item_changed.message]
 }

@@ -1,11 +1,10 @@
 // What the form for a task or a branch holds, and how that's saved.
+import ./conflict { Conflict }
 import ./outline { Item, ItemId, Kind, Place, has_item, has_kept }
 import ./project { Progress, Project }
 
 // `id` is none for an item that's being added.
 pub data ItemEntry { id: ItemId? = none, item: Item, parent: ItemId?, progress: Progress = :open }
-
-pub type Conflict = item_gone | item_changed | branch_gone | progress_changed
 
 pub fn ItemEntry.blank(kind: Kind, parent: ItemId?) -> ItemEntry {
   ItemEntry { item: Item { kind, title: "", minutes: if kind == :task { 30 } else { 10 } }, parent }
@@ -21,8 +20,16 @@ pub fn ItemEntry.of(project: Project, id: ItemId) -> ItemEntry? {
   }
 }
 
-// Saves whatever differs from the entry as it was `seen`. Another tab may have changed the project
-// since then, and if that gets in the way, nothing is saved.
+// Fails unless the item with this id is still the one that a form showed.
+pub fn check_unchanged(project: Project, id: ItemId, seen: Item) fails Conflict {
+  claim succeeds == has_item(project.outline.rows, id, seen)
+
+  current = project.outline.item(id) else fail Conflict.item_gone
+  if current != seen { fail Conflict.item_changed }
+}
+
+// Saves whatever differs from the entry as it was `seen`. The project may have changed since then,
+// and if that gets in the way, nothing is saved.
 pub fn ItemEntry.save(self, seen: ItemEntry, edit project: Project) fails Conflict {
   claim if fails { identical(project, old project) }
 
@@ -52,19 +59,16 @@ pub fn ItemEntry.save(self, seen: ItemEntry, edit project: Project) fails Confli
   // What was entered is what's saved.
   claim if succeeds {
     id = @id else ItemId(old project.outline.next_id)
-    (has_item(project.outline.rows, id, @item) or (@id is not none and @item == seen.item))
+    has_item(project.outline.rows, id, @item)
       and (project.progress(id) == @progress or @progress == seen.progress)
   }
+
+  if @id is some(known) { check_unchanged(project, known, seen.item) }
 
   var changed = copy project
   place = Place { parent: @parent }
   id = @id else (changed.add_item(@item, place) else fail Conflict.branch_gone)
-
-  current = changed.outline.item(id) else fail Conflict.item_gone
-  if current != @item and @item != seen.item {
-    if current != seen.item or not changed.update_item(id, @item) { fail Conflict.item_changed }
-  }
-
+  if not changed.update_item(id, @item) { fail Conflict.item_changed }
   if @parent != seen.parent and not changed.move_item(id, place) { fail Conflict.branch_gone }
   if @progress != seen.progress and not changed.set_progress(id, seen.progress, @progress) {
     fail Conflict.progress_changed

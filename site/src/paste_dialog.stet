@@ -1,6 +1,7 @@
 // The dialog that adds a whole outline from text.
 import extra/code_view
 import ./branch_select { BranchSelect }
+import ./conflict { Conflict }
 import ./desk
 import ./forms { FormDialog }
 import ./outline { ItemId }
@@ -48,7 +49,7 @@ view PasteForm() {
     } else if desk.revise(:paste(entries, @parent)) {
       @is_open = false
     } else {
-      @problem = "That branch has been deleted in another tab. Choose another."
+      @problem = Conflict.branch_gone.message
     }
   }
 

@@ -51,7 +51,6 @@ test "text for a branch that another tab has deleted is kept, and nothing is add
   click_row(second, "Atlas")
   second.click("Delete")
   first.click("Add")
-  expect first.texts(role(:alert))
-    == ["That branch has been deleted in another tab. Choose another."]
+  expect first.texts(role(:alert)) == ["That branch has been moved or deleted. Choose another."]
   expect first.value("Outline as text") == "Legend 20m" and outline_shape(second) == "Poster"
 }

@@ -1,4 +1,5 @@
 // The dialog that ends an evening, and carries what people did and learned into the next.
+import widgets/toasts
 import ./change { Finish }
 import ./desk
 import ./forms { FormDialog }
@@ -41,6 +42,15 @@ fn wrap_up() {
   if desk.revise(:wrap_up(finishes)) {
     desk.offer_undo("Wrapped up. Here's how the next evening could go.")
   }
+
+  missed = finishes.filter(finish => not finish.is_recorded(desk.project))
+  if missed.is_empty() { return }
+  titles = missed.map(finish => copy finish.title).join(", ")
+  toasts.show(
+    "Not marked done: {titles}. The project changed while the list was open.",
+    kind: :warning,
+    duration: 0s,
+  )
 }
 
 pub view WrapUpDialog() {

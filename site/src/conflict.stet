@@ -1,0 +1,8 @@
+// Why a form was refused. The project can change under one that's open, by another tab or by a
+// toast's Take back.
+pub table Conflict | message: Str {
+  item_gone        | "This has been deleted since the form was opened."
+  item_changed     | "This has changed since the form was opened. Cancel, and open it again."
+  branch_gone      | "That branch has been moved or deleted. Choose another."
+  progress_changed | "Its status has changed since the form was opened. Cancel, and open it again."
+}
