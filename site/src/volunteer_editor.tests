@@ -1,6 +1,6 @@
 import test_tabs { css, open_tab, role }
 import ./helpers { bo, id_of }
-import ./pages { open_with, task_lines, two_people }
+import ./pages { open_example_over_two_people, open_with, task_lines, two_people }
 
 with test_tabs
 
@@ -126,4 +126,30 @@ test "Enter keeps a new skill as it's typed, though it's part of another" {
   tab.press("enter")
   tab.click("Save")
   expect tab.texts(css(".member.color-1 .skill")) == ["c"]
+}
+
+const stale_message = "They've changed since the form was opened. Cancel, and open it again."
+
+test "a form that was left open can't erase what a wrap-up has taught someone" {
+  first = open_with(two_people())
+  first.click("Edit Ada")
+  second = open_tab("/")
+  second.click("Wrap up")
+  second.click(role(:checkbox, "Zoom"))
+  second.click("Mark 1 done")
+  first.type("Minutes they have", "90")
+  first.click("Save")
+
+  second.click("Edit Ada")
+  expect second.is_checked("Knows Map")
+  expect first.texts(role(:alert)) == [stale_message]
+}
+
+test "a form from another project doesn't overwrite or remove whoever has its id here" {
+  tab = open_example_over_two_people()
+  tab.click("Edit Dev")
+  tab.click("Take back")
+  tab.click(each("Save", "Remove"))
+  expect tab.texts(css(".member h3")) == ["Ada", "Bo"]
+  expect tab.texts(role(:alert)) == [stale_message]
 }
