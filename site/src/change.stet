@@ -3,7 +3,7 @@ import ./conflict { Conflict }
 import ./item_entry { ItemEntry, check_unchanged }
 import ./outline { Item, ItemId, Place, has_item, has_kept, has_task, is_within }
 import ./outline_text { Entry, add_entries }
-import ./project { Progress, Project }
+import ./project { Progress, Project, keeps_volunteer }
 import ./volunteer { Volunteer, VolunteerId }
 
 // `title` and `name` are those of the task and the volunteer, as the wrap-up's list showed them.
@@ -19,9 +19,9 @@ pub type Change =
   | split(task: ItemId, count: Int)
   | remove_item(id: ItemId, seen: Item)
   | add_volunteer(Volunteer)
-  | update_volunteer(VolunteerId, Volunteer)
+  | update_volunteer(id: VolunteerId, entry: Volunteer, seen: Volunteer)
   | set_here(VolunteerId, Bool)
-  | remove_volunteer(VolunteerId)
+  | remove_volunteer(id: VolunteerId, seen: Volunteer)
   | release(tasks: List<ItemId>, owner: VolunteerId)
   | wrap_up(List<Finish>)
 
@@ -45,7 +45,8 @@ spec fn may_become(change: Change, before: Project, at: Size, to: Progress) -> B
     :save(entry, seen) =>
       may_alter(change, before, at) and from == seen.progress and to == entry.progress
     :remove_item(_, _) => may_alter(change, before, at)
-    :remove_volunteer(owner) => from == :claimed(owner) and to == :open
+    :remove_volunteer(owner, _) =>
+      may_revise(change, before, owner) and from == :claimed(owner) and to == :open
     :release(tasks, owner) => tasks.has(task) and from == :claimed(owner) and to == :open
     :wrap_up(finishes) => is_finished_in(finishes, before, task) and to == :done
     else => false
@@ -68,7 +69,21 @@ spec fn is_as_listed(finish: Finish, project: Project) -> Bool {
     and volunteer.name == finish.name
 }
 
-// Says that every item, and every task's status, is as it was, unless the change is about it.
+// Whether a change may alter someone's details, or take them off the list.
+spec fn may_revise(change: Change, before: Project, id: VolunteerId) -> Bool {
+  match change {
+    :update_volunteer(edited, _, seen) | :remove_volunteer(edited, seen) => edited == id
+      and before.volunteers.get(id) is some(was)
+      and was.name == seen.name
+      and was.minutes == seen.minutes
+      and was.skills == seen.skills
+      and was.knows == seen.knows
+    else => false
+  }
+}
+
+// Says that every item, every task's status and every volunteer is spared, unless the change is
+// about it.
 pub spec fn spares_the_rest(change: Change, before: Project, after: Project) -> Bool {
   (every at, row in before.outline.rows {
     has_kept(after.outline.rows, row) or may_alter(change, before, at)
@@ -76,6 +91,9 @@ pub spec fn spares_the_rest(change: Change, before: Project, after: Project) -> 
     and every at, row in before.outline.rows {
       after.progress(row.id) == before.progress(row.id)
         or may_become(change, before, at, after.progress(row.id))
+    }
+    and every id, _ in before.volunteers {
+      keeps_volunteer(before, after, id) or may_revise(change, before, id)
     }
 }
 
@@ -97,9 +115,9 @@ pub fn Change.apply(self, edit project: Project) fails Conflict {
       project.remove_item(id)
     }
     :add_volunteer(volunteer) => _ = project.add_volunteer(volunteer)
-    :update_volunteer(id, volunteer) => _ = project.update_volunteer(id, volunteer)
+    :update_volunteer(id, volunteer, _) => _ = project.update_volunteer(id, volunteer)
     :set_here(id, is_here) => project.set_here(id, is_here)
-    :remove_volunteer(id) => project.remove_volunteer(id)
+    :remove_volunteer(id, _) => project.remove_volunteer(id)
     :release(tasks, owner) => for task in tasks { project.release(task, owner) }
     :wrap_up(finishes) => finish_all(edit project, finishes)
   }

@@ -44,9 +44,9 @@ fn random_change(project: Project, edit rng: Rng) -> Change {
     2 => :split(item, rng.below(5))
     3 => :remove_item(item, project.outline.item(item) else ItemEntry.blank(:task, none).item)
     4 => :add_volunteer(volunteer)
-    5 => :update_volunteer(person, volunteer)
+    5 => :update_volunteer(person, volunteer, project.volunteers.get(person) else volunteer)
     6 => :set_here(person, rng.chance(0.7))
-    7 => :remove_volunteer(person)
+    7 => :remove_volunteer(person, project.volunteers.get(person) else volunteer)
     8 => :release([item, other], person)
     9 => :wrap_up([item, other].map(task => tick(project, task, person)))
     else => {

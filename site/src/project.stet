@@ -63,6 +63,19 @@ pub spec fn keeps_items(before: Project, after: Project) -> Bool {
   every row in before.outline.rows { has_kept(after.outline.rows, row) }
 }
 
+// Whether someone is still on the list with their name, time and skills, and has forgotten no
+// branch.
+pub spec fn keeps_volunteer(before: Project, after: Project, id: VolunteerId) -> Bool {
+  before.volunteers.get(id) is some(was)
+    and after.volunteers.get(id) is some(now)
+    and now.name == was.name
+    and now.minutes == was.minutes
+    and now.skills == was.skills
+    and every branch in was.knows {
+      now.knows.has(branch) or Int(branch) >= before.outline.next_id
+    }
+}
+
 // Returns the positions of the tasks that someone has claimed.
 pub fn Project.claimed_by(self, owner: VolunteerId) -> List<Size> {
   claim every task in result {

@@ -19,14 +19,14 @@ pub fn open_new() {
   @editing = Editing { id: none, volunteer: Volunteer { name: "" } }
 }
 
-action remove(id: VolunteerId, name: Text) {
+action remove(id: VolunteerId, seen: Volunteer) {
   skip if running
 
   claims = desk.project.claimed_by(id).size
   if claims > 0 {
     detail = "That releases {claims.with_noun("claimed task", "claimed tasks")}. If they're only away tonight, switch off Here instead."
     is_sure = await dialog.confirm(
-      "Remove {name}?",
+      "Remove {seen.name}?",
       detail: detail,
       accept: "Remove anyway",
       is_destructive: true,
@@ -35,7 +35,7 @@ action remove(id: VolunteerId, name: Text) {
   }
 
   @editing = none
-  if desk.revise(:remove_volunteer(id)) { desk.offer_undo("Removed {name}") }
+  if desk.revise(:remove_volunteer(id, seen)) { desk.offer_undo("Removed {seen.name}") }
 }
 
 pub view VolunteerEditor() {
@@ -71,7 +71,11 @@ view VolunteerForm(id: VolunteerId?, seen: Volunteer) {
 
     filled = Volunteer { ..@entry, name, minutes: @minutes else return }
     desk.revise(
-      if id is some(known) { :update_volunteer(known, filled) } else { :add_volunteer(filled) }
+      if id is some(known) {
+        :update_volunteer(known, filled, seen)
+      } else {
+        :add_volunteer(filled)
+      }
     )
     @editing = none
   }
@@ -86,9 +90,7 @@ view VolunteerForm(id: VolunteerId?, seen: Volunteer) {
   >
     view extra() {
       if id is some(known) {
-        <button type="button" class="ghost danger" on.click={remove(known, seen.name)}>
-          "Remove"
-        </button>
+        <button type="button" class="ghost danger" on.click={remove(known, seen)}>"Remove"</button>
       }
     }
     <div class="field-pair">
