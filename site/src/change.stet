@@ -101,7 +101,8 @@ pub spec fn spares_the_rest(change: Change, before: Project, after: Project) -> 
 pub fn Change.apply(self, edit project: Project) fails Conflict {
   claim spares_the_rest(self, old project, project)
   claim if fails {
-    self is :save(_, _) | :remove_item(_, _) and identical(project, old project)
+    self is :save(_, _) | :remove_item(_, _) | :update_volunteer(_, _, _) | :remove_volunteer(_, _)
+      and identical(project, old project)
   }
 
   match self {
@@ -115,16 +116,31 @@ pub fn Change.apply(self, edit project: Project) fails Conflict {
       project.remove_item(id)
     }
     :add_volunteer(volunteer) => _ = project.add_volunteer(volunteer)
-    :update_volunteer(id, volunteer, _) => _ = project.update_volunteer(id, volunteer)
+    :update_volunteer(id, entry, seen) => {
+      check_volunteer(project, id, seen)
+      _ = project.update_volunteer(id, entry)
+    }
     :set_here(id, is_here) => project.set_here(id, is_here)
-    :remove_volunteer(id, _) => project.remove_volunteer(id)
+    :remove_volunteer(id, seen) => {
+      check_volunteer(project, id, seen)
+      project.remove_volunteer(id)
+    }
     :release(tasks, owner) => for task in tasks { project.release(task, owner) }
     :wrap_up(finishes) => finish_all(edit project, finishes)
   }
 }
 
+// Fails unless someone is still as a form showed them. It doesn't show whether they're here.
+fn check_volunteer(project: Project, id: VolunteerId, seen: Volunteer) fails Conflict {
+  current = project.volunteers.get(id) else fail Conflict.volunteer_gone
+  if current != (Volunteer { ..seen, is_here: current.is_here, color: current.color }) {
+    fail Conflict.volunteer_changed
+  }
+}
+
 fn finish_all(edit project: Project, finishes: [Finish]) {
   claim identical(project.outline, old project.outline)
+  claim every id, _ in old project.volunteers { keeps_volunteer(old project, project, id) }
   claim every task: ItemId {
     was = (old project).progress(task)
     is_finished =

@@ -1,7 +1,7 @@
 // What the form for a task or a branch holds, and how that's saved.
 import ./conflict { Conflict }
 import ./outline { Item, ItemId, Kind, Place, has_item, has_kept }
-import ./project { Progress, Project }
+import ./project { Progress, Project, keeps_volunteer }
 
 // `id` is none for an item that's being added.
 pub data ItemEntry { id: ItemId? = none, item: Item, parent: ItemId?, progress: Progress = :open }
@@ -50,6 +50,8 @@ pub fn ItemEntry.save(self, seen: ItemEntry, edit project: Project) fails Confli
     now = project.progress(row.id)
     now == was or (@id == row.id and was == seen.progress and now == @progress)
   }
+
+  claim every id, _ in old project.volunteers { keeps_volunteer(old project, project, id) }
 
   // A form that's still up to date, and that keeps its place and its status, is never refused.
   claim if @id is some(id) and has_item(old project.outline.rows, id, seen.item) {

@@ -6,7 +6,7 @@
 //
 // A line with others indented under it is a branch, and its time is its reading.
 import ./outline { Item, ItemId, Minutes, Place, has_item, max_minutes }
-import ./project { Project, keeps_items }
+import ./project { Project, keeps_items, keeps_volunteer }
 import ./wording { tidy_skills }
 
 pub data Mistake { line_number: Int, message: Text }
@@ -50,6 +50,7 @@ pub fn read_entries(text: Str) -> List<Entry> {
 // that branch has gone.
 pub fn add_entries(edit project: Project, entries: [Entry], into: ItemId?) -> Bool {
   claim keeps_items(old project, project) and identical(project.owners, old project.owners)
+  claim every id, _ in old project.volunteers { keeps_volunteer(old project, project, id) }
   claim if result {
     every entry in entries {
       any row in project.outline.rows { row.item == entry.item }
@@ -58,6 +59,9 @@ pub fn add_entries(edit project: Project, entries: [Entry], into: ItemId?) -> Bo
 
   var ids = List<ItemId>()
   for entry in entries {
+    invariant project.outline.next_id >= old project.outline.next_id
+    invariant every id, _ in old project.volunteers { keeps_volunteer(old project, project, id) }
+
     parent = if entry.parent is some(at) { some(ids[at]) } else { into }
     ids.push(project.add_item(entry.item, Place { parent }) else return false)
   }

@@ -181,6 +181,7 @@ spec fn is_above(rows: [Row], branch: ItemId, task: ItemId) -> Bool {
 // task is somebody else's.
 pub fn Project.finish_by(edit self, task: ItemId, by: VolunteerId) {
   claim identical(@outline, old @outline)
+  claim every id, _ in old @volunteers { keeps_volunteer(old self, self, id) }
   claim every other: ItemId {
     was = old @progress(other)
     is_theirs =
@@ -249,6 +250,8 @@ pub fn Project.add_item(edit self, item: Item, place: Place) -> ItemId? {
       and not @finished.has(id)
       and every _, volunteer in @volunteers { not volunteer.knows.has(id) }
   }
+
+  claim every id, _ in old @volunteers { keeps_volunteer(old self, self, id) }
 
   id = try @outline.add(item, place)
 

@@ -1,6 +1,7 @@
 // The dialog that adds or edits a volunteer.
 import unicode
 import widgets/dialog
+import ./change { Change }
 import ./desk
 import ./forms { FormDialog, SkillsField }
 import ./outline { ItemId }
@@ -19,25 +20,6 @@ pub fn open_new() {
   @editing = Editing { id: none, volunteer: Volunteer { name: "" } }
 }
 
-action remove(id: VolunteerId, seen: Volunteer) {
-  skip if running
-
-  claims = desk.project.claimed_by(id).size
-  if claims > 0 {
-    detail = "That releases {claims.with_noun("claimed task", "claimed tasks")}. If they're only away tonight, switch off Here instead."
-    is_sure = await dialog.confirm(
-      "Remove {seen.name}?",
-      detail: detail,
-      accept: "Remove anyway",
-      is_destructive: true,
-    )
-    if not is_sure { return }
-  }
-
-  @editing = none
-  if desk.revise(:remove_volunteer(id, seen)) { desk.offer_undo("Removed {seen.name}") }
-}
-
 pub view VolunteerEditor() {
   if @editing is some(seen) { <VolunteerForm id={seen.id} seen={seen.volunteer}/> }
 }
@@ -53,10 +35,6 @@ view VolunteerForm(id: VolunteerId?, seen: Volunteer) {
       return "That name is taken. Add an initial to tell them apart."
     }
 
-    if id is some(known) and not desk.project.volunteers.has(known) {
-      return "They've been removed in another tab."
-    }
-
     if Availability.of(@minutes else 0) is none {
       return "The minutes have to be from 1 to {minutes_in_a_day}."
     }
@@ -70,13 +48,41 @@ view VolunteerForm(id: VolunteerId?, seen: Volunteer) {
     if not @problem.is_empty() { return }
 
     filled = Volunteer { ..@entry, name, minutes: @minutes else return }
-    desk.revise(
-      if id is some(known) {
-        :update_volunteer(known, filled, seen)
-      } else {
-        :add_volunteer(filled)
-      }
-    )
+    change: Change = if id is some(known) {
+      :update_volunteer(known, filled, seen)
+    } else {
+      :add_volunteer(filled)
+    }
+
+    desk.revise(change) catch conflict {
+      @problem = conflict.message
+      return
+    }
+
+    @editing = none
+  }
+
+  action remove(known: VolunteerId) {
+    skip if running
+
+    claims = desk.project.claimed_by(known).size
+    if claims > 0 {
+      detail = "That releases {claims.with_noun("claimed task", "claimed tasks")}. If they're only away tonight, switch off Here instead."
+      is_sure = await dialog.confirm(
+        "Remove {seen.name}?",
+        detail: detail,
+        accept: "Remove anyway",
+        is_destructive: true,
+      )
+      if not is_sure { return }
+    }
+
+    desk.revise(:remove_volunteer(known, seen)) catch conflict {
+      @problem = conflict.message
+      return
+    }
+
+    desk.offer_undo("Removed {seen.name}")
     @editing = none
   }
 
@@ -90,7 +96,7 @@ view VolunteerForm(id: VolunteerId?, seen: Volunteer) {
   >
     view extra() {
       if id is some(known) {
-        <button type="button" class="ghost danger" on.click={remove(known, seen)}>"Remove"</button>
+        <button type="button" class="ghost danger" on.click={remove(known)}>"Remove"</button>
       }
     }
     <div class="field-pair">

@@ -85,7 +85,7 @@ test "saving a form doesn't bring back someone who was removed meanwhile" {
   second.click("Edit Bo")
   second.click("Remove")
   first.click("Save")
-  expect first.texts(role(:alert)) == ["They've been removed in another tab."]
+  expect first.texts(role(:alert)) == ["They've been removed since the form was opened."]
   expect second.texts(css(".member h3")) == ["Ada"]
 }
 
