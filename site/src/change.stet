@@ -97,9 +97,20 @@ pub spec fn spares_the_rest(change: Change, before: Project, after: Project) -> 
     }
 }
 
+// Says that a claim is only new if it's on a form's own task, by the owner that was chosen there.
+pub spec fn begins_no_other_claim(change: Change, before: Project, after: Project) -> Bool {
+  every task, owner in after.owners {
+    before.owners.get(task) == owner
+      or (change is :save(entry, _)
+        and task == (entry.id else ItemId(before.outline.next_id))
+        and entry.progress == :claimed(owner))
+  }
+}
+
 // Only what a form asks for can fail.
 pub fn Change.apply(self, edit project: Project) fails Conflict {
   claim spares_the_rest(self, old project, project)
+  claim begins_no_other_claim(self, old project, project)
   claim if fails {
     self is :save(_, _) | :remove_item(_, _) | :update_volunteer(_, _, _) | :remove_volunteer(_, _)
       and identical(project, old project)

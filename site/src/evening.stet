@@ -1,7 +1,7 @@
 // A project together with its latest proposals. Those are saved too, so that the bundles don't
 // change under people after a reload, or when somebody claims theirs.
 import json { Json }
-import ./change { Change, spares_the_rest }
+import ./change { Change, begins_no_other_claim, spares_the_rest }
 import ./conflict { Conflict }
 import ./outline { has_task }
 import ./plan { Offer, Plan }
@@ -30,6 +30,7 @@ pub fn Evening.plan(self) -> Plan {
 // Changes the project, and searches again if that made a difference to what fits.
 pub fn Evening.revise(edit self, change: Change) fails Conflict {
   claim spares_the_rest(change, old @project, @project)
+  claim begins_no_other_claim(change, old @project, @project)
   claim if fails { identical(self, old self) }
 
   before = Puzzle.of(@project)
