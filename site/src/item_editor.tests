@@ -120,6 +120,17 @@ test "Take back doesn't undo a later change" {
     == ["Zoom: Ada", "Pins: Ada", "Clean: claimed by Bo", "Poster: claimed by Bo"]
 }
 
+test "Take back brings back what was deleted, after later changes that cancel out" {
+  tab = open_with(two_people())
+  before = task_lines(tab)
+  click_row(tab, "Import")
+  tab.click("Delete")
+  tab.click("Claim Bo's bundle")
+  tab.click("Release Bo's bundle")
+  tab.click("Take back")
+  expect task_lines(tab) == before
+}
+
 test "a form that was left open can't undo a claim made in another tab" {
   first = open_with(two_people())
   click_row(first, "Zoom")
