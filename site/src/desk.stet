@@ -35,8 +35,9 @@ pub var spotlight: VolunteerId? = none
 
 pub fn set_spotlight(id: VolunteerId?) { @spotlight = id }
 
-// Makes a change as one step of the history, and returns whether it changed anything.
-fn step<E>(change: pure fn(edit Evening) fails E) -> ignorable Bool fails E {
+// Makes a change as one step of the history, and returns whether it changed anything. A `notice`
+// tells of it, with a button that takes it back.
+fn step<E>(change: pure fn(edit Evening) fails E, notice: Str? = none) -> ignorable Bool fails E {
   before = @saved.change(it => {
     earlier = copy it
     change(edit it)
@@ -44,17 +45,28 @@ fn step<E>(change: pure fn(edit Evening) fails E) -> ignorable Bool fails E {
   })
 
   if before == @evening { return false }
+  if notice is some(message) { offer_to_take_back(message, before, @evening) }
   @history.record(before)
   true
 }
 
-pub fn revise(change: Change) -> ignorable Bool fails Conflict { step(it => it.revise(change)) }
+// Taking back is a step of its own, since the history may have moved on even if the evening hasn't.
+action offer_to_take_back(message: Text, before: Evening, after: Evening) {
+  overlap if running
+
+  if not await toasts.show_with_button(message, "Take back") { return }
+  if not step(it => if it == after { it = copy before }) {
+    toasts.show("More has changed since then. Use Undo, at the top, to go back a step at a time.")
+  }
+}
+
+pub fn revise(change: Change, notice: Str? = none) -> ignorable Bool fails Conflict {
+  step(it => it.revise(change), notice: notice)
+}
 
 pub fn take_up(offers: [Offer]) { step(it => it.take_up(offers)) }
 
-pub fn replace_with(other: Evening, message: Str) {
-  if step(it => it = copy other) { offer_undo(message) }
-}
+pub fn replace_with(other: Evening, notice: Str) { step(it => it = copy other, notice: notice) }
 
 pub fn cut_again() {
   seed = Random.below(1_000_000)
@@ -71,17 +83,4 @@ pub fn undo() {
 pub fn redo() {
   var restored = copy @evening
   if @history.redo(edit restored) { @saved.set(restored) }
-}
-
-// Tells of the change that was just made, with a button that takes back that one and no other.
-pub action offer_undo(message: Text) {
-  overlap if running
-
-  after = copy @evening
-  if not await toasts.show_with_button(message, "Take back") { return }
-  if @evening == after and @can_undo {
-    undo()
-  } else {
-    toasts.show("More has changed since then. Use Undo, at the top, to go back a step at a time.")
-  }
 }

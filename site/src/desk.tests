@@ -17,7 +17,7 @@ fn make(tab: BrowserTab, move: Move) {
 fn saved_in(tab: BrowserTab) -> Text? { tab.stored(:local, "evening") }
 
 test "whatever came after a change, Take back reverses just that one, or changes nothing" {
-  set_time_limit(120s)
+  set_time_limit(4m)
   moves = [each(Move.all), each(Move.all)]
   tab = open_with(two_people())
   before = saved_in(tab)

@@ -62,12 +62,11 @@ view ItemForm(seen: ItemEntry) {
       return
     }
 
-    desk.revise(:remove_item(id, seen.item)) catch conflict {
+    desk.revise(:remove_item(id, seen.item), notice: "Deleted {seen.item.title}") catch conflict {
       @problem = conflict.message
       return
     }
 
-    desk.offer_undo("Deleted {seen.item.title}")
     @editing = none
   }
 

@@ -77,12 +77,11 @@ view VolunteerForm(id: VolunteerId?, seen: Volunteer) {
       if not is_sure { return }
     }
 
-    desk.revise(:remove_volunteer(known, seen)) catch conflict {
+    desk.revise(:remove_volunteer(known, seen), notice: "Removed {seen.name}") catch conflict {
       @problem = conflict.message
       return
     }
 
-    desk.offer_undo("Removed {seen.name}")
     @editing = none
   }
 

@@ -39,9 +39,7 @@ fn wrap_up() {
     }
   }
 
-  if desk.revise(:wrap_up(finishes)) {
-    desk.offer_undo("Wrapped up. Here's how the next evening could go.")
-  }
+  desk.revise(:wrap_up(finishes), notice: "Wrapped up. Here's how the next evening could go.")
 
   missed = finishes.filter(finish => not finish.is_recorded(desk.project))
   if missed.is_empty() { return }
