@@ -1,5 +1,7 @@
+import json
 import test_tabs { BrowserTab, css }
 import ./pages { click_row, open_with, two_people }
+import ./project { Project }
 
 with test_tabs
 
@@ -29,4 +31,14 @@ test "whatever came after a change, Take back reverses just that one, or changes
   latest = saved_in(tab)
   tab.click("Take back")
   expect saved_in(tab) == if latest == after { before } else { latest }
+}
+
+test "Undo and Redo don't erase a save that this tab hasn't heard of" {
+  tab = open_with(two_people())
+  for move in [Move.claim_or_release, :come_or_go, :undo] { make(tab, move) }
+  newer = json.encode(Evening(Project("Friday")))
+  tab.store(:local, "evening", newer, is_heard: false)
+  make(tab, each(Move.undo, Move.redo))
+  expect saved_in(tab) == newer and tab.texts(css("h1")) == ["Friday"]
+  expect tab.is_disabled("Undo") and tab.is_disabled("Redo")
 }
