@@ -77,10 +77,16 @@ pub fn cut_again() {
 
 pub fn undo() {
   var restored = copy @evening
-  if @history.undo(edit restored) { @saved.set(restored) }
+  if @history.undo(edit restored) { restore(restored) }
 }
 
 pub fn redo() {
   var restored = copy @evening
-  if @history.redo(edit restored) { @saved.set(restored) }
+  if @history.redo(edit restored) { restore(restored) }
+}
+
+// A save that this tab hasn't heard of yet is kept, and the history is then dropped.
+fn restore(restored: Evening) {
+  shown = copy @evening
+  @saved.change(it => if it == shown { it = copy restored })
 }
