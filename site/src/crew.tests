@@ -1,4 +1,4 @@
-import test_tabs { css }
+import test_tabs { css, open_tab }
 import ./helpers { ada, id_of, night }
 import ./pages { open_with, task_lines, two_people }
 
@@ -49,6 +49,15 @@ test "releasing a bundle leaves everyone else's claims" {
     "Clean: Bo",
     "Import: too large",
     "Poster: Bo",
+  ]
+}
+
+test "a double click on Claim doesn't release what was claimed before" {
+  tab = open_tab("/")
+  tab.double_click("Claim Maya's bundle")
+  expect task_lines(tab)[..2] == [
+    "Show shelter and bench icons: claimed by Maya",
+    "Add the next three departures: claimed by Maya",
   ]
 }
 
