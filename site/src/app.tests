@@ -1,6 +1,7 @@
 import test_tabs { css, open_tab }
-import ./helpers { random_project }
+import ./helpers { bo, id_of, night, random_project }
 import ./pages { click_row, open_with, two_people }
+import ./volunteer { Volunteer }
 
 with test_tabs
 
@@ -39,4 +40,24 @@ test "with the browser's storage full, a change still shows, and is reported as 
   tab.click("Claim Ada's bundle")
   expect tab.is_visible("Release Ada's bundle")
   expect tab.has_text(css("body"), "Your changes couldn't be saved on this device.")
+}
+
+test "a double click on a button that claims, releases or splits does what one click does" {
+  set_time_limit(4m)
+  var project =
+    night([Volunteer { name: "Ada", minutes: 50 }, Volunteer { name: "Bo", minutes: 35 }])
+  expect project.take_on(id_of(project.outline, "Poster"), bo)
+  button = each("Claim Ada's bundle", "Release Bo's bundle", "Split in 2: Zoom", "Split in 2: Pins")
+  (width, height) = each((1280, 800), (390, 300))
+
+  var results = List<Text?>()
+  for is_double in [false, true] {
+    tab = open_with(project)
+    tab.resize(width, height)
+    if is_double { tab.double_click(button) } else { tab.click(button) }
+    results.push(tab.stored(:local, "evening"))
+    tab.close()
+  }
+
+  expect results[0] == results[1]
 }
