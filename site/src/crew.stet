@@ -108,7 +108,11 @@ view ClaimButton(id: VolunteerId, name: Str) {
     class="small"
     class.claimed={is_claimed}
     aria-label={if is_claimed { "Release {name}'s bundle" } else { "Claim {name}'s bundle" }}
-    on.click={if is_claimed { desk.revise(:release(claimed, id)) } else { desk.take_up(proposals) }}
+    on.click={
+      // By a double click's second half, the button has its other job.
+      if event.click_count > 1 { return }
+      if is_claimed { desk.revise(:release(claimed, id)) } else { desk.take_up(proposals) }
+    }
   >
     if is_claimed { <Icon name={icons.lock}/> "Release" } else { <Icon name={icons.hand}/> "Claim" }
   </button>
