@@ -50,3 +50,21 @@ test "a list from another project doesn't finish the task that has its id here, 
   expect task_lines(tab)[1] == "Pins: Ada"
   expect tab.has_text(css(".toasts"), "Not marked done: Show shelter and bench icons.")
 }
+
+test "a wrap-up doesn't excuse anyone from reading that a bare heading is given later" {
+  tab = open_with(two_people())
+  tab.click("Claim Ada's bundle")
+  click_row(tab, "Map")
+  tab.type("Minutes of reading", "0")
+  tab.click("Save")
+  tab.click("Wrap up")
+  tab.click(role(:checkbox, "Zoom"))
+  tab.click("Mark 1 done")
+
+  click_row(tab, "Map")
+  tab.type("Minutes of reading", "20")
+  tab.click("Save")
+  tab.click("Handout cards")
+  expect tab.texts(css(".color-0 .what"))[..2] == ["Read up on Map", "Pins"]
+  expect tab.texts(css(".color-0 .known")) == ["You can skip the reading for Atlas."]
+}
