@@ -1,10 +1,10 @@
 // Why a form was refused. The project can change under one that's open, by another tab or by a
 // toast's Take back.
-pub table Conflict | message: Str {
-  item_gone        | "This has been deleted since the form was opened."
-  item_changed     | "This has changed since the form was opened. Cancel, and open it again."
-  branch_gone      | "That branch has been moved or deleted. Choose another."
-  volunteer_gone | "They've been removed since the form was opened."
+pub table Conflict  | message: Str {
+  item_gone         | "This has been deleted since the form was opened."
+  item_changed      | "This has changed since the form was opened. Cancel, and open it again."
+  branch_gone       | "That branch has been moved or deleted. Choose another."
+  volunteer_gone    | "They've been removed since the form was opened."
   volunteer_changed | "They've changed since the form was opened. Cancel, and open it again."
-  progress_changed | "Its status has changed since the form was opened. Cancel, and open it again."
+  progress_changed  | "Its status has changed since the form was opened. Cancel, and open it again."
 }

@@ -39,6 +39,13 @@ pub type Project {
   claim every method except [update_item, remove_item, split] {
     every row in old @outline.rows { has_kept(@outline.rows, row) }
   }
+  // Only these can let someone off any reading.
+  claim every method except [add_volunteer, update_volunteer, finish_by] {
+    every id, volunteer in @volunteers {
+      (old @volunteers).get(id) is some(was)
+        and every branch in volunteer.knows { was.knows.has(branch) }
+    }
+  }
 
 pub Project is Json
 
@@ -169,10 +176,14 @@ pub fn Project.finish(edit self, task: ItemId) {
   @finished.add(task)
 }
 
-spec fn is_above(rows: [Row], branch: ItemId, task: ItemId) -> Bool {
+// Whether a branch is above a task, and has something to read.
+spec fn is_reading_for(rows: [Row], branch: ItemId, task: ItemId) -> Bool {
   any above in 0..rows.size {
     any below in 0..rows.size {
-      rows[above].id == branch and rows[below].id == task and is_ancestor(rows, above, below)
+      rows[above].id == branch
+        and rows[below].id == task
+        and is_ancestor(rows, above, below)
+        and (rows[above].item.minutes > 0 or not rows[above].item.notes.is_blank())
     }
   }
 }
@@ -189,11 +200,11 @@ pub fn Project.finish_by(edit self, task: ItemId, by: VolunteerId) {
     @progress(other) == if is_theirs { :done } else { was }
   }
 
-  // Nobody is let off any reading but the finisher, and they only for the branches above the task.
+  // Nobody is let off any reading but the finisher, and they only what the task called for.
   claim every id, volunteer in @volunteers {
     every branch in volunteer.knows {
       (old @volunteers)[id].knows.has(branch)
-        or (id == by and is_above(@outline.rows, branch, task))
+        or (id == by and is_reading_for(@outline.rows, branch, task))
     }
   }
 
