@@ -70,9 +70,9 @@ fn rows_on_card(outline: Outline, volunteer: Volunteer, bundle: Bundle) -> List<
 
   proof steps_are_in_order(outline, volunteer, bundle)
   steps = bundle.steps()
-  shown = steps.filter(at => outline.rows[at].is_task() or has_reading(outline.rows[at].item))
+  shown = steps.filter(at => outline.rows[at].is_task() or outline.rows[at].item.has_reading())
   prove every at in 0..rows.size {
-    shown.has(at) == (steps.has(at) and (rows[at].is_task() or has_reading(rows[at].item)))
+    shown.has(at) == (steps.has(at) and (rows[at].is_task() or rows[at].item.has_reading()))
   }
 
   shown
@@ -121,10 +121,7 @@ pub fn skipped(plan: Plan, id: VolunteerId) -> List<Text> {
   everything =
     Bundle.of(outline, Volunteer { ..volunteer, knows: [] }, plan.bundles[id].tasks).readings
   known = everything.filter(
-    at => volunteer.knows.has(outline.rows[at].id) and has_reading(outline.rows[at].item)
+    at => volunteer.knows.has(outline.rows[at].id) and outline.rows[at].item.has_reading()
   )
   known.map(at => copy outline.rows[at].item.title)
 }
-
-// Some branches are only headings.
-fn has_reading(branch: Item) -> Bool { branch.minutes > 0 or not branch.notes.is_blank() }

@@ -37,6 +37,9 @@ pub fn Outline.new() -> Outline { Outline {} }
 
 pub fn Row.is_task(self) -> Bool { @item.kind == :task }
 
+// Some branches are only headings.
+pub fn Item.has_reading(self) -> Bool { @minutes > 0 or not @notes.is_blank() }
+
 fn deepest_at(rows: [Row], at: Size) -> Int {
   require at <= rows.size
   claim never panics

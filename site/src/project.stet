@@ -188,7 +188,7 @@ spec fn is_reading_for(rows: [Row], branch: ItemId, task: ItemId) -> Bool {
   }
 }
 
-// Records that someone did a task, and so now knows the branches around it. It does nothing if the
+// Records that someone did a task, and so now knows the reading around it. It does nothing if the
 // task is somebody else's.
 pub fn Project.finish_by(edit self, task: ItemId, by: VolunteerId) {
   claim identical(@outline, old @outline)
@@ -208,14 +208,25 @@ pub fn Project.finish_by(edit self, task: ItemId, by: VolunteerId) {
     }
   }
 
+  claim if @volunteers.get(by) is some(finisher) and (old @owners.get(task) else by) == by {
+    every branch: ItemId {
+      if is_reading_for(@outline.rows, branch, task) { finisher.knows.has(branch) }
+    }
+  }
+
   at = @outline.position(task) else return
   if @owners.get(task) is some(owner) and owner != by { return }
   @finish(task)
 
   edit volunteer = @volunteers.get(by) else return
-  for branch in @outline.ancestors(at) {
-    id = @outline.rows[branch].id
-    if not volunteer.knows.has(id) { volunteer.knows.push(id) }
+  branches = @outline.ancestors(at)
+  for place, branch in branches {
+    invariant every above in branches[..place] {
+      not @outline.rows[above].item.has_reading() or volunteer.knows.has(@outline.rows[above].id)
+    }
+
+    row = @outline.rows[branch]
+    if row.item.has_reading() and not volunteer.knows.has(row.id) { volunteer.knows.push(row.id) }
   }
 }
 
