@@ -1,6 +1,6 @@
 import test_tabs { css }
 import ./helpers { ada, bo, id_of, night }
-import ./pages { click_row, open_with, two_people }
+import ./pages { click_row, open_with, repeated_titles, two_people }
 import ./volunteer { Volunteer }
 
 with test_tabs
@@ -81,4 +81,11 @@ test "a card has the notes, even of a branch that takes no time, but not a bare 
   tab.click("Handout cards")
   expect tab.texts(css(".color-0 .what")) == ["Read up on Map", "Zoom", "Pins"]
   expect tab.texts(css(".color-0 .notes")) == ["Ask for the key."]
+}
+
+test "a card doesn't say both to read and to skip, where two branches have one title" {
+  tab = open_with(repeated_titles())
+  tab.click("Handout cards")
+  expect tab.texts(css(".known")) == ["You can skip the reading for Map › Setup."]
+  expect tab.texts(css(".reading .what")) == ["Read up on Data › Setup"]
 }

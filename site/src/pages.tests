@@ -3,6 +3,8 @@ import json
 import test_tabs { BrowserTab, css, open_tab }
 import ./evening { Evening }
 import ./helpers { night }
+import ./outline { ItemId }
+import ./outline_text { add_entries, read_entries }
 import ./project { Project }
 import ./volunteer { Volunteer }
 
@@ -13,6 +15,15 @@ pub fn two_people() -> Project {
     Volunteer { name: "Ada", minutes: 100, skills: ["css"] },
     Volunteer { name: "Bo", minutes: 88 },
   ])
+}
+
+// Ada has both tasks, and knows the first Setup but not the second.
+pub fn repeated_titles() -> Project {
+  var project = Project("Tuesday")
+  text = "Map\n  Setup 10m\n    Test it 20m\nData\n  Setup 15m\n    Test it 25m"
+  _ = add_entries(edit project, read_entries(text), none)
+  _ = project.add_volunteer(Volunteer { name: "Ada", knows: [ItemId(2)] })
+  project
 }
 
 pub fn open_with(project: Project) -> BrowserTab {

@@ -1,5 +1,7 @@
 import test_tabs { css, open_tab, role }
-import ./pages { click_row, open_example_over_two_people, open_with, task_lines, two_people }
+import ./pages {
+  click_row, open_example_over_two_people, open_with, repeated_titles, task_lines, two_people,
+}
 
 with test_tabs
 
@@ -67,4 +69,13 @@ test "a wrap-up doesn't excuse anyone from reading that a bare heading is given 
   tab.click("Handout cards")
   expect tab.texts(css(".color-0 .what"))[..2] == ["Read up on Map", "Pins"]
   expect tab.texts(css(".color-0 .known")) == ["You can skip the reading for Atlas."]
+}
+
+test "tasks that have one title can be told apart" {
+  tab = open_with(repeated_titles())
+  tab.click("Wrap up")
+  expect tab.texts(css("dialog label")) == ["Map › Setup › Test it", "Data › Setup › Test it"]
+  tab.click(role(:checkbox, "Data › Setup › Test it"))
+  tab.click("Mark 1 done")
+  expect task_lines(tab) == ["Test it: Ada", "Test it: done"]
 }
