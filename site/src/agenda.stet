@@ -105,23 +105,23 @@ fn steps_at(project: Project, positions: [Size]) -> List<Step> {
   steps
 }
 
-// Returns the titles of the branches whose reading this bundle skips, because it's known.
-pub fn skipped(plan: Plan, id: VolunteerId) -> List<Text> {
+// Returns the positions of the branches whose reading this bundle skips, because it's known.
+pub fn skipped(plan: Plan, id: VolunteerId) -> List<Size> {
   require plan.bundles.has(id)
+  spec rows = plan.project.outline.rows
 
-  // Nobody is told to skip what they don't know.
-  claim every title in result {
-    any row in plan.project.outline.rows {
-      row.item.title == title and plan.project.volunteers[id].knows.has(row.id)
-    }
+  claim every at in result { at < rows.size }
+  claim every at, row in rows {
+    result.has(at) == (plan.project.volunteers[id].knows.has(row.id)
+      and (row.item.minutes > 0 or not row.item.notes.is_blank())
+      and any task in plan.bundles[id].tasks { is_ancestor(rows, at, task) })
   }
 
   outline = plan.project.outline
   volunteer = plan.project.volunteers[id]
   everything =
     Bundle.of(outline, Volunteer { ..volunteer, knows: [] }, plan.bundles[id].tasks).readings
-  known = everything.filter(
+  everything.filter(
     at => volunteer.knows.has(outline.rows[at].id) and outline.rows[at].item.has_reading()
   )
-  known.map(at => copy outline.rows[at].item.title)
 }

@@ -30,7 +30,7 @@ pub view Flag(reason: Reason) {
 pub view LeftoversPanel() {
   if desk.left_over.all(it => it.reason == :nobody_here) { return }
 
-  rows = desk.project.outline.rows
+  outline = desk.project.outline
   crowded_out = desk.left_over.count(it => it.reason == :no_room)
 
   <section class="panel" aria-labelledby="leftovers-title" tabindex="-1">
@@ -38,10 +38,10 @@ pub view LeftoversPanel() {
     <ul class="leftovers">
       for leftover in desk.left_over {
         :too_large(attempt) = leftover.reason else continue
-        item = rows[leftover.task].item
+        item = outline.rows[leftover.task].item
         <Entry
           reason={leftover.reason}
-          title={item.title}
+          title={outline.name_of(leftover.task)}
           detail={explain_size(desk.project, item, attempt)}
         >
           <SplitButton task={leftover.task} attempt={attempt}/>
@@ -49,8 +49,8 @@ pub view LeftoversPanel() {
       }
       for leftover in desk.left_over {
         if leftover.reason != :no_skills { continue }
-        item = rows[leftover.task].item
-        <Entry reason={:no_skills} title={item.title} detail={explain_skills(item)}/>
+        item = outline.rows[leftover.task].item
+        <Entry reason={:no_skills} title={outline.name_of(leftover.task)} detail={explain_skills(item)}/>
       }
       if crowded_out > 0 {
         <Entry
@@ -77,7 +77,7 @@ view SplitButton(task: Size, attempt: Attempt) {
 
   <button
     class="small"
-    aria-label="Split in {parts}: {row.item.title}"
+    aria-label="Split in {parts}: {desk.project.outline.name_of(task)}"
     on.click={desk.revise(:split(row.id, parts))}
   >
     <Icon name={icons.scissors}/> "Split in {parts}"

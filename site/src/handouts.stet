@@ -35,7 +35,7 @@ pub view Handouts() {
 view Card(id: VolunteerId) {
   volunteer = desk.project.volunteers.get(id) else return
   bundle = desk.plan.bundles[id]
-  known = skipped(desk.plan, id)
+  known = skipped(desk.plan, id).map(at => desk.project.outline.name_of(at))
   spare = volunteer.minutes - bundle.minutes()
 
   <article class="handout {color_class(volunteer)}" aria-label="{volunteer.name}'s card">
@@ -72,7 +72,7 @@ view AgendaStep(step: Step) {
     <Icon name={if is_task { icons.square } else { icons.book_open }}/>
     <div>
       <p class="what">
-        if not is_task { "Read up on " } {step.item.title}
+        if is_task { {step.item.title} } else { "Read up on {desk.project.outline.name_of(step.at)}" }
       </p>
       if is_task and not step.path.is_empty() { <p class="where">{step.path.join(" › ")}</p> }
       if not step.item.notes.is_blank() { <p class="notes">{step.item.notes}</p> }
@@ -98,7 +98,7 @@ view OrganizerCard() {
         <li>
           <Icon name={icons.flag}/>
           <div>
-            <p class="what">{item.title}</p>
+            <p class="what">{desk.project.outline.name_of(leftover.task)}</p>
             <p class="notes">{explain_size(desk.project, item, attempt)}</p>
           </div>
         </li>

@@ -131,6 +131,9 @@ pub fn Outline.ancestors(self, at: Size) -> List<Size> {
 
 pub fn Outline.parent(self, at: Size) -> ItemId? { @rows[try @ancestors(at).last()].id }
 
+// Returns what to call a row away from the outline, as on a card.
+pub fn Outline.name_of(self, at: Size) -> Text { @rows[at].item.title }
+
 // Returns the position and the depth that a row would have at a place, or none if there's no such
 // branch.
 fn Outline.locate(self, place: Place) -> (Size, Size)? {

@@ -98,3 +98,21 @@ test "after any edits, the indents agree with a plain table of parents" (edits: 
     }
   }
 }
+
+test "rows only share a name if all the titles down to them are the same" (picks: List<(u8, u8)>) {
+  var outline = Outline(), paths = Map<ItemId, List<Text>>()
+  for (parent_pick, title_pick) in picks[..min(picks.size, 12)] {
+    parent = paths.keys().get(Int(parent_pick) % (paths.size + 1))
+    title = ["Map", "Data", "Setup"][title_pick % 3]
+    added = outline.add(item(:branch, title), Place { parent }) else panic("the parent is there")
+    paths[added] = (if parent is some(above) { copy paths[above] } else { [] }) + [Text(title)]
+  }
+
+  for at, row in outline.rows {
+    expect outline.name_of(at).ends_with(row.item.title)
+    for other_at, other in outline.rows {
+      expect (outline.name_of(at) == outline.name_of(other_at))
+        == (paths[row.id] == paths[other.id])
+    }
+  }
+}

@@ -7,7 +7,7 @@ import ./outline { ItemId }
 import ./people { Initial }
 import ./volunteer { Volunteer, VolunteerId }
 
-data Tick { key task: ItemId, title: Text, is_finished: Bool = false }
+data Tick { key task: ItemId, title: Text, label: Text, is_finished: Bool = false }
 data Checklist { key id: VolunteerId, volunteer: Volunteer, ticks: List<Tick> }
 
 // The lists are copied as the dialog opens, so that they don't shift while they're being ticked.
@@ -16,12 +16,12 @@ var checklists = List<Checklist>()
 live finished_count = @checklists.sum(list => list.ticks.count(tick => tick.is_finished))
 
 pub fn open() {
-  rows = desk.project.outline.rows
+  outline = desk.project.outline
   @checklists = desk.recipients.map(id => Checklist {
     id,
     volunteer: desk.project.volunteers[id],
     ticks: desk.plan.bundles[id].tasks.sorted()
-      .map(at => Tick { task: rows[at].id, title: rows[at].item.title }),
+      .map(at => Tick { task: outline.rows[at].id, title: outline.rows[at].item.title, label: outline.name_of(at) }),
   })
 }
 
@@ -72,7 +72,7 @@ pub view WrapUpDialog() {
         for at, tick in list.ticks {
           <label>
             <input type="checkbox" checked={edit @checklists[person].ticks[at].is_finished}/>
-            {tick.title}
+            {tick.label}
           </label>
         }
       </fieldset>
