@@ -50,7 +50,11 @@ pub view LeftoversPanel() {
       for leftover in desk.left_over {
         if leftover.reason != :no_skills { continue }
         item = outline.rows[leftover.task].item
-        <Entry reason={:no_skills} title={outline.name_of(leftover.task)} detail={explain_skills(item)}/>
+        <Entry
+          reason={:no_skills}
+          title={outline.name_of(leftover.task)}
+          detail={explain_skills(item)}
+        />
       }
       if crowded_out > 0 {
         <Entry

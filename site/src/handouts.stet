@@ -72,7 +72,11 @@ view AgendaStep(step: Step) {
     <Icon name={if is_task { icons.square } else { icons.book_open }}/>
     <div>
       <p class="what">
-        if is_task { {step.item.title} } else { "Read up on {desk.project.outline.name_of(step.at)}" }
+        if is_task {
+          {step.item.title}
+        } else {
+          "Read up on {desk.project.outline.name_of(step.at)}"
+        }
       </p>
       if is_task and not step.path.is_empty() { <p class="where">{step.path.join(" › ")}</p> }
       if not step.item.notes.is_blank() { <p class="notes">{step.item.notes}</p> }

@@ -131,8 +131,13 @@ pub fn Outline.ancestors(self, at: Size) -> List<Size> {
 
 pub fn Outline.parent(self, at: Size) -> ItemId? { @rows[try @ancestors(at).last()].id }
 
-// Returns what to call a row away from the outline, as on a card.
-pub fn Outline.name_of(self, at: Size) -> Text { @rows[at].item.title }
+// Returns what to call a row away from the outline, as on a card. That's its title, after the
+// branches around it if another row has the same one.
+pub fn Outline.name_of(self, at: Size) -> Text {
+  title = @rows[at].item.title
+  if @rows.count(row => row.item.title == title) == 1 { return title }
+  (@ancestors(at) + [at]).map(each => copy @rows[each].item.title).join(" › ")
+}
 
 // Returns the position and the depth that a row would have at a place, or none if there's no such
 // branch.

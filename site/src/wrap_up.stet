@@ -20,8 +20,11 @@ pub fn open() {
   @checklists = desk.recipients.map(id => Checklist {
     id,
     volunteer: desk.project.volunteers[id],
-    ticks: desk.plan.bundles[id].tasks.sorted()
-      .map(at => Tick { task: outline.rows[at].id, title: outline.rows[at].item.title, label: outline.name_of(at) }),
+    ticks: desk.plan.bundles[id].tasks.sorted().map(at => Tick {
+      task: outline.rows[at].id,
+      title: outline.rows[at].item.title,
+      label: outline.name_of(at),
+    }),
   })
 }
 
