@@ -1,6 +1,6 @@
 import test_tabs { css, open_tab, role }
 import ./helpers { bo, id_of }
-import ./pages { open_example_over_two_people, open_with, task_lines, two_people }
+import ./pages { click_row, open_example_over_two_people, open_with, task_lines, two_people }
 
 with test_tabs
 
@@ -152,4 +152,21 @@ test "a form from another project doesn't overwrite or remove whoever has its id
   tab.click(each("Save", "Remove"))
   expect tab.texts(css(".member h3")) == ["Ada", "Bo"]
   expect tab.texts(role(:alert)) == [stale_message]
+}
+
+test "an accent is the same in a name or a skill, as one character or as two" {
+  tab = open_with(two_people())
+  click_row(tab, "Poster")
+  tab.type("Skills it needs", "espan\u{303}ol")
+  tab.click("Save")
+  tab.click("Edit Bo")
+  tab.type("Name", "Jos\u{e9}")
+  tab.type("Skills they have", "espa\u{f1}ol")
+  tab.click("Save")
+  expect task_lines(tab)[4] == "Poster: Jos\u{e9}"
+
+  tab.click("Add a volunteer")
+  tab.type("Name", "Jose\u{301}")
+  tab.click("Add")
+  expect tab.texts(role(:alert)) == ["That name is taken. Add an initial to tell them apart."]
 }
