@@ -129,8 +129,8 @@ pub fn Project.update_volunteer(edit self, id: VolunteerId, volunteer: Volunteer
 
 // Cards are handed out by name, so two people can't share one.
 pub fn Project.has_namesake(self, name: Str, apart_from: VolunteerId?) -> Bool {
-  wanted = unicode.lower(name)
-  @volunteers.any((id, other) => apart_from != id and unicode.lower(other.name) == wanted)
+  wanted = unicode.name_key(name)
+  @volunteers.any((id, other) => apart_from != id and unicode.name_key(other.name) == wanted)
 }
 
 pub fn Project.set_here(edit self, id: VolunteerId, is_here: Bool) {

@@ -18,7 +18,7 @@ expect [0, 5, 125].map(stopwatch) == ["0:00", "0:05", "2:05"]
 pub fn tidy_skills(typed: [Text]) -> List<Text> {
   var skills = List<Text>()
   for word in typed {
-    skill = unicode.lower(unicode.trim(word.trim().strip_prefix("#") else word))
+    skill = unicode.nfc(unicode.lower(unicode.trim(word.trim().strip_prefix("#") else word)))
     if not skill.is_empty() and not skills.has(skill) { skills.push(skill) }
   }
 
