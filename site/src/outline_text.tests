@@ -9,6 +9,10 @@ expect only("* Close issue #12 1.5h") == ("Close issue #12", 90, [])
 expect only("Check route 9 20 minutes") == ("Check route 9", 20, [])
 expect only("Find stops within 400m 30m") == ("Find stops within 400m", 30, [])
 expect only("Señales 2H") == ("Señales", 120, [])
+expect only("Fix it 30m #css, #maps") == ("Fix it", 30, ["css", "maps"])
+expect only("Fix it 2 hours and 30 minutes") == ("Fix it", 150, [])
+expect only("Models 20m #3d\n  Print one 30m") == ("Models", 20, [])
+expect only("Map (20 min):\n  Zoom 30m") == ("Map", 20, [])
 
 expect read_entries("Map\n\n  Zoom") fails Mistake { line_number: 3, .. }
 expect read_entries("30m #css") fails Mistake { line_number: 1, message: "has no title" }
