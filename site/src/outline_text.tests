@@ -20,6 +20,28 @@ expect read_entries("> A note") fails Mistake { line_number: 1, .. }
 expect read_entries("Boil the sea 99999999999999999999h") fails Mistake { line_number: 1, .. }
 expect read_entries(" \n").is_empty()
 
+test "a time and skills are read however they're joined, on a task or a branch" {
+  title = each("Check route 9", "Close issue #12", "Close #12, #13", "Search and rescue")
+  (time, minutes) = each(
+    ("45m", 45),
+    ("(1.5h)", 90),
+    ("1 h 30 min", 90),
+    ("2h, 5m", 125),
+    ("(1 hour and 10 minutes)", 70),
+  )
+  skills = each(List<Text>(), ["c#"], ["3d", "node.js"])
+  gap = each(" ", ", ", "; ")
+  tags = skills.map(skill => "#{skill}")
+  parts = each([Text(time)] + tags, tags + [Text(time)])
+  line = "{title} {parts.join(gap)}"
+
+  expect only(line) == (title, minutes, skills)
+
+  heading = read_entries("{line}{each("", ":")}\n  Zoom 30m")
+  expect heading.map(entry => (entry.item.title, Int(entry.item.minutes), entry.item.skills))
+    == [(title, minutes, []), ("Zoom", 30, skills)]
+}
+
 test "indents make branches, however uneven they are" {
   text = "Map 20m #js\n> Read this.\n> And this.\n\tPins\n\t\tColor 10m #css\n  Zoom 30m\nPoster 5m"
   var project = Project("Tuesday")
