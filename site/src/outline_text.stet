@@ -5,6 +5,7 @@
 //       - Fix the labels 45m #css
 //
 // A line with others indented under it is a branch, and its time is its reading.
+import unicode
 import ./outline { Item, ItemId, Minutes, Place, has_item, max_minutes }
 import ./project { Project, keeps_items, keeps_volunteer }
 import ./wording { tidy_skills }
@@ -121,17 +122,21 @@ fn read_line(content: Str, number: Int, indent: Int) -> Line {
 
 fn take_skills(edit words: List<Text>, edit skills: List<Text>) {
   while words.last()?.strip_prefix("#") is some(skill)
-      and not skill.is_empty()
-      and not skill[0].is_digit() {
-    skills.insert(0, skill)
+      and skill.chars.any(c => unicode.is_letter(c)) {
+    skills.insert(0, unpunctuated(skill))
     _ = words.pop()
   }
 }
 
-// A time has up to four words, as in "1 h 30 min", and the longest that reads is taken.
+// A time or a skill may be part of a list, or end a heading.
+fn unpunctuated(text: Str) -> Str {
+  unicode.split_suffix_where(text, c => c is ',' | ';' | ':').0
+}
+
+// A time has up to five words, as in "1 h and 30 min", and the longest that reads is taken.
 fn take_time(edit words: List<Text>) -> Int? {
-  for start in max(words.size - 4, 0)..words.size {
-    minutes = read_time(words[start..].join(" ")) else continue
+  for start in max(words.size - 5, 0)..words.size {
+    minutes = read_time(unpunctuated(words[start..].join(" "))) else continue
     words.truncate(start)
     return minutes
   }
@@ -145,7 +150,8 @@ fn read_time(text: Str) -> Int? {
   (amount, unit, rest) = try read_amount(bare)
   var total = amount * F64(unit)
   if not rest.is_empty() {
-    (more, 1, "") = try read_amount(rest) else return none
+    joined = rest.strip_prefix(", ") else rest.strip_prefix("and ") else rest
+    (more, 1, "") = try read_amount(joined) else return none
     if unit != 60 { return none }
     total += more
   }
