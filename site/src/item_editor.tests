@@ -196,3 +196,25 @@ test "a form from another project doesn't move or finish the task that has its i
   expect task_lines(tab)[2] == "Clean: Bo"
   expect tab.texts(role(:alert)) == [Conflict.item_changed.message]
 }
+
+test "a form shows that its branch and its owner have gone, and is saved with others" {
+  first = open_with(two_people())
+  first.click("Add a task")
+  first.type("Title", "Legend")
+  first.type("Inside", "Atlas")
+  first.type("Status", "Claimed by Bo")
+  second = open_tab("/")
+  click_row(second, "Atlas")
+  second.click("Delete")
+  second.click("Edit Bo")
+  second.click("Remove")
+  expect first.texts(css("option:checked"))
+    == ["A branch that has gone", "Claimed by someone who has gone"]
+
+  first.type("Inside", "No branch")
+  first.click("Add")
+  expect first.texts(role(:alert)) == ["That volunteer has been removed. Choose another status."]
+  first.type("Status", "Claimed by Ada")
+  first.click("Add")
+  expect task_lines(first).last() == "Legend: claimed by Ada"
+}
