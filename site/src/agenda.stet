@@ -112,9 +112,10 @@ pub fn skipped(plan: Plan, id: VolunteerId) -> List<Size> {
 
   claim every at in result { at < rows.size }
   claim every at, row in rows {
-    result.has(at) == (plan.project.volunteers[id].knows.has(row.id)
-      and (row.item.minutes > 0 or not row.item.notes.is_blank())
-      and any task in plan.bundles[id].tasks { is_ancestor(rows, at, task) })
+    result.has(at)
+      == (plan.project.volunteers[id].knows.has(row.id)
+        and (row.item.minutes > 0 or not row.item.notes.is_blank())
+        and any task in plan.bundles[id].tasks { is_ancestor(rows, at, task) })
   }
 
   outline = plan.project.outline

@@ -9,11 +9,16 @@ fn homes_for(outline: Outline, moved: ItemId?) -> List<Row> {
 }
 
 pub view BranchSelect(edit parent: ItemId?, moved: ItemId? = none) {
+  live homes = homes_for(desk.project.outline, moved)
+
   <label>
     "Inside"
     <select value={edit @parent}>
       <option value="">"No branch"</option>
-      for row in homes_for(desk.project.outline, moved) {
+      if @parent is some(chosen) and not @homes.any(row => row.id == chosen) {
+        <option value="{Int(chosen)}" disabled>"A branch that has gone"</option>
+      }
+      for row in @homes {
         <option value="{Int(row.id)}">"{"\u{2003}".repeat(row.depth)}{row.item.title}"</option>
       }
     </select>

@@ -4,6 +4,7 @@ pub table Conflict  | message: Str {
   item_gone         | "This has been deleted since the form was opened."
   item_changed      | "This has changed since the form was opened. Cancel, and open it again."
   branch_gone       | "That branch has been moved or deleted. Choose another."
+  owner_gone        | "That volunteer has been removed. Choose another status."
   volunteer_gone    | "They've been removed since the form was opened."
   volunteer_changed | "They've changed since the form was opened. Cancel, and open it again."
   progress_changed  | "Its status has changed since the form was opened. Cancel, and open it again."

@@ -127,6 +127,9 @@ view ProgressSelect(edit progress: Progress) {
       for id, volunteer in desk.project.volunteers {
         <option value={option_of(:claimed(id))}>"Claimed by {volunteer.name}"</option>
       }
+      if @progress is :claimed(owner) and not desk.project.volunteers.has(owner) {
+        <option value={option_of(@progress)} disabled>"Claimed by someone who has gone"</option>
+      }
       <option value="done">"Done"</option>
     </select>
   </label>

@@ -72,8 +72,12 @@ pub fn ItemEntry.save(self, seen: ItemEntry, edit project: Project) fails Confli
   id = @id else (changed.add_item(@item, place) else fail Conflict.branch_gone)
   if not changed.update_item(id, @item) { fail Conflict.item_changed }
   if @parent != seen.parent and not changed.move_item(id, place) { fail Conflict.branch_gone }
-  if @progress != seen.progress and not changed.set_progress(id, seen.progress, @progress) {
-    fail Conflict.progress_changed
+  if @progress != seen.progress {
+    if @progress is :claimed(owner) and not changed.volunteers.has(owner) {
+      fail Conflict.owner_gone
+    }
+
+    if not changed.set_progress(id, seen.progress, @progress) { fail Conflict.progress_changed }
   }
 
   project = changed
