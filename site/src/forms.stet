@@ -1,11 +1,14 @@
 // The parts that the page's dialogs share.
+import router
 import widgets/combobox { Option }
 import widgets/dialog
 import ./desk
 import ./wording { tidy_skills }
 
-// A stray click or Escape asks before it throws away what was entered. `extra` is for a button
-// such as Delete.
+const discard_question = "Discard what you've entered?"
+
+// A stray click, Escape or leaving the page asks before it throws away what was entered. `extra` is
+// for a button such as Delete.
 pub view FormDialog(
   title: Str,
   accept: Str,
@@ -16,15 +19,17 @@ pub view FormDialog(
   extra: view(),
   children: view(),
 ) {
+  task guard_leaving {
+    run while is_changed
+
+    await router.ask_before_leaving(discard_question)
+  }
+
   action dismiss() {
     skip if running
 
     if is_changed
-        and not await dialog.confirm(
-          "Discard what you've entered?",
-          accept: "Discard",
-          decline: "Keep editing",
-        ) {
+        and not await dialog.confirm(discard_question, accept: "Discard", decline: "Keep editing") {
       return
     }
 
