@@ -1,4 +1,4 @@
-import test_tabs { css, open_tab }
+import test_tabs { css, open_tab, role, wait }
 import ./helpers { ada, id_of }
 import ./pages { open_with, task_lines, two_people }
 import ./project { Project }
@@ -55,4 +55,12 @@ test "two tabs see each other's claims, and neither can undo the other's" {
   second.click("Claim Bo's bundle")
   expect task_lines(first).count(line => line.contains("claimed by")) == 4
   expect task_lines(second) == task_lines(first) and first.is_disabled("Undo")
+}
+
+test "the keys can find out what the spared reading is compared with" {
+  tab = open_with(two_people())
+  tab.press_in("Project", "tab")
+  wait(1s)
+  expect tab.texts(role(:tooltip))
+    == ["Compared with giving each of these tasks to a different newcomer"]
 }
