@@ -61,3 +61,13 @@ test "a double click on a button that claims, releases or splits does what one c
 
   expect results[0] == results[1]
 }
+
+// The cards repeat what's in the tips on a bar's pieces, and on those who read a branch.
+test "the keys can reach every tooltip that says something new" {
+  tab = open_tab("/")
+  for screen in ["Plan", "Handout cards"] {
+    tab.click(screen)
+    tips = "[data-tip]:not(.piece, .branch .who *)"
+    expect tab.count(css(tips)) == tab.count(css("{tips}:is(button, [tabindex='0'])")) > 0
+  }
+}
