@@ -47,7 +47,7 @@ view Summary() {
     </div>
     <div><dt>"of work tonight"</dt><dd>{hours(@totals.work_minutes)}</dd></div>
     <div><dt>"of reading first"</dt><dd>{hours(@totals.reading_minutes)}</dd></div>
-    <div data-tip="Compared with giving each of these tasks to a different newcomer">
+    <div tabindex="0" data-tip="Compared with giving each of these tasks to a different newcomer">
       <dt>"of reading spared"</dt><dd class="lamp">{hours(@totals.spared_minutes)}</dd>
     </div>
   </dl>
