@@ -40,6 +40,8 @@ test "with the browser's storage full, a change still shows, and is reported as 
   tab.click("Claim Ada's bundle")
   expect tab.is_visible("Release Ada's bundle")
   expect tab.has_text(css("body"), "Your changes couldn't be saved on this device.")
+  tab.click("Undo")
+  expect tab.is_visible("Claim Ada's bundle")
 }
 
 test "a double click on a button that claims, releases or splits does what one click does" {

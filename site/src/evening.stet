@@ -42,6 +42,7 @@ pub fn Evening.revise(edit self, change: Change) fails Conflict {
 // Turns proposals into claims. There's no new search, so everyone else's bundle stays as it is.
 pub fn Evening.take_up(edit self, offers: [Offer]) {
   claim identical(@project.outline, old @project.outline)
+  claim identical(@project.volunteers, old @project.volunteers)
   claim identical(@project.finished, old @project.finished)
   claim every task, owner in old @project.owners { @project.owners.get(task) == owner }
 

@@ -51,6 +51,12 @@ pub fn ItemEntry.save(self, seen: ItemEntry, edit project: Project) fails Confli
     now == was or (@id == row.id and was == seen.progress and now == @progress)
   }
 
+  // The only claim that can begin is the one that was chosen, and no volunteer loses anything.
+  claim every task, owner in project.owners {
+    (old project.owners).get(task) == owner
+      or (task == (@id else ItemId(old project.outline.next_id)) and @progress == :claimed(owner))
+  }
+
   claim every id, _ in old project.volunteers { keeps_volunteer(old project, project, id) }
 
   // A form that's still up to date, and that keeps its place and its status, is never refused.

@@ -71,7 +71,7 @@ pub spec fn keeps_items(before: Project, after: Project) -> Bool {
 }
 
 // Whether someone is still on the list with their name, time and skills, and has forgotten no
-// branch.
+// branch. An id that's yet to be given out isn't one.
 pub spec fn keeps_volunteer(before: Project, after: Project, id: VolunteerId) -> Bool {
   before.volunteers.get(id) is some(was)
     and after.volunteers.get(id) is some(now)
@@ -208,6 +208,7 @@ pub fn Project.finish_by(edit self, task: ItemId, by: VolunteerId) {
     }
   }
 
+  // The finisher then knows all of that.
   claim if @volunteers.get(by) is some(finisher) and (old @owners.get(task) else by) == by {
     every branch: ItemId {
       if is_reading_for(@outline.rows, branch, task) { finisher.knows.has(branch) }
