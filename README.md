@@ -10,6 +10,29 @@ it has only been tried in Chromium.
     stet prove
     stet release        # writes the site to site/dist
 
+## Questions for the owner
+
+The brief doesn't settle these. Each says what the page does today, and then the other choice.
+
+1. **Should work that's finished partway through an evening still use up its volunteer's time?** It
+   takes none, so they may be proposed a whole evening's more, unless you lower their minutes. The
+   page could count it until the wrap-up.
+2. **Should marking a task Done in its form teach its owner the reading?** Only **Wrap up** does, so
+   a task that's marked earlier leaves them to read it again. The form could do the same.
+3. **Should a claim without the skill be marked?** It's allowed, and looks like any other. It could
+   get a warning, as a claim that runs over does.
+4. **Should people read a branch again once its reading is rewritten?** They go on knowing it until
+   it's unticked in their form. The branch's form could offer to reset that.
+5. **Should Wrap up list someone who has gone home?** It only lists those who are here, so switch
+   them back on first, which may move the proposals. It could list everyone who has claims.
+6. **Should a file that was edited by hand be tidied, or refused?** It's opened as it is, so "CSS"
+   there doesn't match "css", and two people can share a name. With a `next_id` at the very top of
+   an Int's range, adding anything ends in an error. The page never saves such a file.
+7. **Is it enough to tell people apart by name once there are over twelve?** The colors then repeat.
+   They could get patterns too.
+8. **Is it all right that a browser that's killed can lose the last minute of changes?** Stet has a
+   safer storage area, but everyone's saved project would have to be moved there.
+
 ## Using it
 
 It opens on an example. Choose **Start your own**, and then:
@@ -29,7 +52,8 @@ It opens on an example. Choose **Start your own**, and then:
 5. **Wrap up.** Tick what was finished, and next time those people skip that reading.
 
 Undo goes back up to 200 changes, until you reload or another tab makes one. The project is kept in
-the browser, and **Project** saves it to a file.
+the browser, and **Project** saves it to a file. The browser asks before you leave a half-filled
+form.
 
 ## The rules
 
@@ -51,29 +75,37 @@ These are proved of the agenda that each card is drawn from:
   that has neither minutes nor notes.
 - Each reading comes before the tasks that need it, and just the claimed tasks are marked so.
 - Its clock starts at 0:00, runs without a gap, and ends at the bundle's time.
-- It only tells someone to skip reading that they know. That it names all of that is only tested.
+- The reading that it says to skip is just what's above their tasks and that they know. That its
+  names tell two branches with one title apart is only tested.
 
 These are proved of every change that the page makes to a project, apart from Undo, Redo and
 opening or starting another. Those replace the whole project, and are only tested.
 
 - An item only changes or goes if its own form is saved, if it's an open task that's split, or if it
   or a branch around it is deleted. So adding, pasting and moving lose nothing.
+- A form only edits or deletes an item, or sets its status, if its details are still as the form
+  showed them. A wrap-up only finishes a task whose title and volunteer are still as it listed them.
+- A volunteer only leaves the list, changes their name, time or skills, or forgets a branch by their
+  own form, and only if that showed all of those as they are.
 - A claim only ends if it's released, if its task is deleted or its owner finishes it, if its owner
   is removed, or if a form that showed that claim sets another status.
-- A claim only begins by a task's form or by **Claim**, which takes just what it was offered.
+- A claim only begins by a task's form, for the owner that's chosen there, or by **Claim**, which
+  takes just what it was offered.
 - Every claim is on a task that exists, by someone who is on the list.
 
 These are proved of the function that does each job:
 
-- A form that's refused changes nothing. One that's saved stores the details and the status that
-  were changed in it, and can't overwrite details or a status that it didn't show.
+- A form that's refused changes nothing. An item's form that's saved stores its details, and its
+  status if that was changed. It can't overwrite a status that it didn't show, or move an item whose
+  details have changed. That a volunteer's form stores what was entered is only tested.
 - Nobody has claimed, finished or read an item that's just been added.
 - A delete takes the item, all that's inside it and the claims on those, and nothing else.
 - A split's parts take the task's place in its branch, keep its skills and add up to its minutes.
 - Each part of the split that's offered, with its reading, fits the time of whoever came closest.
   That's if it were all that they did, and they may still lack its skills.
-- Finishing a task lets only the finisher skip more reading, and only that of the branches above it.
-  That they do then skip it is only tested.
+- Finishing a task in a wrap-up teaches the finisher the branches above it that have minutes or
+  notes, and teaches nobody anything else. That the wrap-up passes on the right person is only
+  tested.
 
 The proofs are about calls that return, and don't rule out a panic. They stop at the views: that a
 button asks for the right change, that the change is passed to the right function, and that the
@@ -92,22 +124,26 @@ The rest is only tested:
 - **Where an item lands** when it's added, pasted or moved, and that the others stay in their
   branches.
 - **All that the page shows:** the colors, totals, bars and cards, and the questions before a
-  delete. So are reading pasted text, saving, files, and two tabs at once.
+  delete. So are reading pasted text, saving, files, **Take back**, and two tabs at once.
 
 ## Where the brief was silent
 
 - Knowing a branch skips that branch's reading alone, and not that of those around it or inside it.
 - A claim wins over time and skills, since it's the volunteer's own choice. If claimed work runs
-  over, the page says by how much and proposes nothing more. A claim without the skill isn't marked.
+  over, the page says by how much and proposes nothing more.
 - Someone who is away keeps their claims, but gets no proposals and no card.
 - "Too large" means that the task and its reading, by themselves, are too long for everyone here who
   has the skills. If nobody has those, it means too long for everyone here.
-- A finished task takes up nobody's time. So if you mark one done partway through an evening, lower
-  that person's minutes to what they have left.
-- Skills are compared in lower case, and two volunteers can't share a name. The page sees to those
-  as they're entered, and doesn't check a file for them. Colors repeat after twelve.
-- If another tab edits an item while its form is open, the form can't overwrite that, and asks to be
-  opened again. For a volunteer's form, the last save wins.
+- Skills are compared in lower case, and two volunteers can't share a name, however its accents were
+  typed. The page sees to those as they're entered.
+- Where two rows have one title, cards and lists name each by its branches too, as in "Map › Setup".
+- In pasted text, a tag at the end of a line is a skill if it has a letter, so `#3d` is and `#12`
+  isn't.
+- If an item or a volunteer changes while its form is open, the form can't save or delete it, and
+  asks to be opened again. A wrap-up keeps the ticks that still apply, and names the others.
+- The branches and people that a form offers follow the project as it is now. So if another project
+  takes its place, what's saved is the choice that the form then shows.
+- **Take back** is a change of its own, which Undo can reverse.
 - A task or a reading has at most 9,999 minutes, and a volunteer at most a day.
 
 ## The code
@@ -117,15 +153,15 @@ It's all in site/src, and each file's tests are beside it.
 | Files | What they do |
 |-|-|
 | outline, volunteer, project | What the organizer writes down, and the rules for changing it |
-| change, item_entry | The changes that the page can ask for, and what each may touch |
+| change, item_entry, conflict | The changes that the page can ask for, what each may touch, and why one is refused |
 | bundle, plan, leftovers, agenda | The rules for a cut and its cards, with their claims |
 | puzzle, search, evening | The search, which only makes offers to a plan, and what's saved |
 | totals, outline_text, wording, sample | Other plain functions |
 | desk | The page's state, its storage and Undo |
 | app, and the rest | The views |
 
-The page uses Stet's look, tree view, dialogs, menus, tabs, toasts, tooltips, shortcuts, MultiSelect,
-CodeField, uploads, icons and undo. It leaves out these parts:
+The page uses Stet's look, tree view, dialogs, menus, tabs, toasts, tooltips, shortcuts,
+MultiSelect, CodeField, uploads, icons and undo. It leaves out these parts:
 
 - **data_table,** since there's no table. The volunteers are a short list of bars, with nothing to
   sort or filter.
