@@ -1,4 +1,6 @@
+import ./agenda { agenda, skipped }
 import ./helpers { ada, id_of, random_project }
+import ./leftovers { find_leftovers }
 import ./sample { sample }
 import ./volunteer { Volunteer }
 
@@ -32,4 +34,25 @@ test "a late arrival gets work, but none that's claimed" {
   expect hands(evening)[0] == before[0]
   offline = id_of(evening.project.outline, "Rebuild the map to work offline")
   expect evening.offers.any(offer => offer.task == offline)
+}
+
+// This has every part of the format, as the page saves it.
+const saved_file = [
+  `{"project":{"title":"Tuesday","outline":{"rows":[`,
+  `{"id":1,"depth":0,"item":{"kind":"branch","title":"Map","minutes":20,"skills":[],"notes":"Read."}},`,
+  `{"id":2,"depth":1,"item":{"kind":"task","title":"Zoom","minutes":30,"skills":[],"notes":""}},`,
+  `{"id":3,"depth":1,"item":{"kind":"task","title":"Pins","minutes":40,"skills":["css"],"notes":""}},`,
+  `{"id":4,"depth":0,"item":{"kind":"task","title":"Poster","minutes":35,"skills":[],"notes":""}}`,
+  `],"next_id":5},"volunteers":[[1,`,
+  `{"name":"Ada","minutes":90,"skills":["css"],"knows":[1],"is_here":true,"color":0}`,
+  `]],"owners":[[2,1]],"finished":[4],"next_id":2},"offers":[{"task":3,"to":1}]}`,
+].join("")
+
+test "a saved file is read, cut and put on cards, and is saved again as it was" {
+  evening = json.try_decode<Evening>(saved_file) else panic("the file can be read")
+  plan = evening.plan()
+  expect agenda(plan, ada).map(step => (step.item.title, step.is_claimed))
+    == [("Zoom", true), ("Pins", false)]
+  expect skipped(plan, ada) == [0] and find_leftovers(plan).is_empty()
+  expect json.encode(evening) == saved_file
 }
