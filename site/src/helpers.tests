@@ -53,6 +53,20 @@ pub fn night(people: [Volunteer]) -> Project {
   project
 }
 
+pub const ana = VolunteerId(1)
+
+// Map has 20 minutes of reading. Ana has 90 minutes, has claimed Pins, and has room for Legend.
+pub fn map_night() -> Project {
+  var project = Project("Tuesday")
+  map = add(edit project, none, :branch, "Map", 20)
+  pins = add(edit project, map, :task, "Pins", 40)
+  _ = add(edit project, map, :task, "Legend", 30)
+  _ = add(edit project, map, :task, "Search", 60)
+  _ = project.add_volunteer(Volunteer { name: "Ana", minutes: 90 })
+  expect project.take_on(pins, ana)
+  project
+}
+
 pub fn titles(plan: Plan, id: VolunteerId) -> List<Text> {
   plan.bundles[id].tasks.map(at => plan.project.outline.rows[at].item.title)
 }

@@ -42,6 +42,12 @@ pub fn task_lines(tab: BrowserTab) -> List<Text> {
 
 pub fn click_row(tab: BrowserTab, title: Str) { tab.click(css(".line .title", text: title)) }
 
+pub fn set_status(tab: BrowserTab, title: Str, status: Str) {
+  click_row(tab, title)
+  tab.type("Status", status)
+  tab.click("Save")
+}
+
 // Returns the outline's rows, each after a dot for every branch that it's inside.
 pub fn outline_shape(tab: BrowserTab) -> Text {
   titles = tab.texts(css(".line .title"))
