@@ -45,21 +45,22 @@ spec fn may_become(change: Change, before: Project, at: Size, to: Progress) -> B
     :save(entry, seen) =>
       may_alter(change, before, at) and from == seen.progress and to == entry.progress
     :remove_item(_, _) => may_alter(change, before, at)
-    :remove_volunteer(owner, _) =>
-      may_revise(change, before, owner) and from == :claimed(owner) and to == :open
+    :remove_volunteer(id, _) => may_revise(change, before, id)
+      and ((from == :claimed(id) and to == :open)
+        or (from == :done_tonight(id) and to == :done_earlier))
     :release(tasks, owner) => tasks.has(task) and from == :claimed(owner) and to == :open
-    :wrap_up(finishes) => is_finished_in(finishes, before, task) and to == :done
+    :wrap_up(finishes) => is_finished_in(finishes, before, task) and to == :done_earlier
     else => false
   }
 }
 
-// Nobody can finish a task that somebody else has claimed.
+// Nobody can finish a task that somebody else has claimed, or has done tonight.
 spec fn is_finished_in(finishes: [Finish], before: Project, task: ItemId) -> Bool {
   from = before.progress(task)
   any finish in finishes {
     finish.task == task
       and is_as_listed(finish, before)
-      and (from == :open or from == :claimed(finish.by))
+      and (from == :open or from == :claimed(finish.by) or from == :done_tonight(finish.by))
   }
 }
 
@@ -156,7 +157,7 @@ fn finish_all(edit project: Project, finishes: [Finish]) {
     was = (old project).progress(task)
     is_finished =
       has_task(project.outline.rows, task) and is_finished_in(finishes, old project, task)
-    project.progress(task) == if is_finished { :done } else { was }
+    project.progress(task) == if is_finished { :done_earlier } else { was }
   }
 
   current = finishes.filter(finish => finish.is_current(project))
@@ -164,11 +165,11 @@ fn finish_all(edit project: Project, finishes: [Finish]) {
     invariant every task: ItemId {
       was = (old project).progress(task)
       is_ticked = any earlier in current[..at] {
-        earlier.task == task and (was == :open or was == :claimed(earlier.by))
+        earlier.task == task and (was.volunteer() else earlier.by) == earlier.by
       }
 
       project.progress(task)
-        == if has_task(project.outline.rows, task) and is_ticked { :done } else { was }
+        == if has_task(project.outline.rows, task) and is_ticked { :done_earlier } else { was }
     }
 
     project.finish_by(finish.task, finish.by)
@@ -182,5 +183,5 @@ fn Finish.is_current(self, project: Project) -> Bool {
 }
 
 pub fn Finish.is_recorded(self, project: Project) -> Bool {
-  @is_current(project) and project.progress(@task) == :done
+  @is_current(project) and project.progress(@task) == :done_earlier
 }

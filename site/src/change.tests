@@ -22,7 +22,8 @@ test "a wrap-up finishes what's open or the finisher's own, and nobody else's" {
   tasks = ["Zoom", "Pins", "Clean", "Poster"].map(title => id_of(project.outline, title))
   expect project.take_on(tasks[0], ada) and project.take_on(tasks[2], bo)
   Change.wrap_up(tasks[..3].map(task => tick(project, task, ada))).apply(edit project)
-  expect tasks.map(task => project.progress(task)) == [:done, :done, :claimed(bo), :open]
+  expect tasks.map(task => project.progress(task))
+    == [:done_earlier, :done_earlier, :claimed(bo), :open]
   expect project.volunteers[ada].knows
     == ["Atlas", "Map"].map(title => id_of(project.outline, title))
 }
@@ -52,7 +53,8 @@ fn random_change(project: Project, edit rng: Rng) -> Change {
     else => {
       kind: Kind = if rng.chance(0.5) { :task } else { :branch }
       seen = ItemEntry.of(project, item) else ItemEntry.blank(kind, parent)
-      progress = rng.choice([Progress.open, :claimed(person), :done]) else :open
+      progress = rng.choice([Progress.open, :claimed(person), :done_tonight(person), :done_earlier])
+        else :open
       entered = Item { ..seen.item, minutes: rng.below(90) }
       :save(ItemEntry { ..seen, item: entered, progress }, seen)
     }

@@ -1,6 +1,7 @@
 import ./agenda { agenda, skipped }
 import ./helpers { ada, id_of, random_project }
 import ./leftovers { find_leftovers }
+import ./outline { ItemId }
 import ./sample { sample }
 import ./volunteer { Volunteer }
 
@@ -42,10 +43,11 @@ const saved_file = [
   `{"id":1,"depth":0,"item":{"kind":"branch","title":"Map","minutes":20,"skills":[],"notes":"Read."}},`,
   `{"id":2,"depth":1,"item":{"kind":"task","title":"Zoom","minutes":30,"skills":[],"notes":""}},`,
   `{"id":3,"depth":1,"item":{"kind":"task","title":"Pins","minutes":40,"skills":["css"],"notes":""}},`,
-  `{"id":4,"depth":0,"item":{"kind":"task","title":"Poster","minutes":35,"skills":[],"notes":""}}`,
-  `],"next_id":5},"volunteers":[[1,`,
+  `{"id":4,"depth":0,"item":{"kind":"task","title":"Poster","minutes":35,"skills":[],"notes":""}},`,
+  `{"id":5,"depth":0,"item":{"kind":"task","title":"Flyer","minutes":10,"skills":[],"notes":""}}`,
+  `],"next_id":6},"volunteers":[[1,`,
   `{"name":"Ada","minutes":90,"skills":["css"],"knows":[1],"is_here":true,"color":0}`,
-  `]],"owners":[[2,1]],"finished":[4],"next_id":2},"offers":[{"task":3,"to":1}]}`,
+  `]],"owners":[[2,1]],"finished":[4,5],"doers":[[5,1]],"next_id":2},"offers":[{"task":3,"to":1}]}`,
 ].join("")
 
 test "a saved file is read, cut and put on cards, and is saved again as it was" {
@@ -55,4 +57,10 @@ test "a saved file is read, cut and put on cards, and is saved again as it was" 
     == [("Zoom", true), ("Pins", false)]
   expect skipped(plan, ada) == [0] and find_leftovers(plan).is_empty()
   expect json.encode(evening) == saved_file
+}
+
+test "what's finished in an older save was done earlier" {
+  older = saved_file.replace(`"doers":[[5,1]],`, "")
+  expect json.try_decode<Evening>(saved_file)?.project.progress(ItemId(5)) == :done_tonight(ada)
+  expect json.try_decode<Evening>(older)?.project.progress(ItemId(5)) == :done_earlier
 }

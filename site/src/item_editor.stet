@@ -109,14 +109,16 @@ view ItemForm(seen: ItemEntry) {
 fn option_of(progress: Progress) -> Text {
   match progress {
     :open => "open"
-    :claimed(owner) => "{Int(owner)}"
-    :done => "done"
+    :claimed(owner) => "claimed {Int(owner)}"
+    :done_tonight(doer) => "tonight {Int(doer)}"
+    :done_earlier => "earlier"
   }
 }
 
 fn progress_of(option: Str) -> Progress {
-  if option.to_int() is some(owner) { return :claimed(VolunteerId(owner)) }
-  if option == "done" { :done } else { :open }
+  (kind, number) = option.cut(' ')
+  id = VolunteerId(number?.to_int() else return if kind == "open" { :open } else { :done_earlier })
+  if kind == "claimed" { :claimed(id) } else { :done_tonight(id) }
 }
 
 view ProgressSelect(edit progress: Progress) {
@@ -127,10 +129,14 @@ view ProgressSelect(edit progress: Progress) {
       for id, volunteer in desk.project.volunteers {
         <option value={option_of(:claimed(id))}>"Claimed by {volunteer.name}"</option>
       }
-      if @progress is :claimed(owner) and not desk.project.volunteers.has(owner) {
-        <option value={option_of(@progress)} disabled>"Claimed by someone who has gone"</option>
+      for id, volunteer in desk.project.volunteers {
+        <option value={option_of(:done_tonight(id))}>"Done tonight by {volunteer.name}"</option>
       }
-      <option value="done">"Done"</option>
+      if @progress.volunteer() is some(chosen) and not desk.project.volunteers.has(chosen) {
+        status = if @progress is :claimed(_) { "Claimed" } else { "Done tonight" }
+        <option value={option_of(@progress)} disabled>"{status} by someone who has gone"</option>
+      }
+      <option value={option_of(:done_earlier)}>"Done earlier"</option>
     </select>
   </label>
 }

@@ -1,7 +1,8 @@
 import test_tabs { css, open_tab, role }
 import ./conflict { Conflict }
 import ./pages {
-  click_row, open_example_over_two_people, open_with, outline_shape, task_lines, two_people,
+  click_row, open_example_over_two_people, open_with, outline_shape, set_status, task_lines,
+  two_people,
 }
 
 with test_tabs
@@ -160,12 +161,28 @@ test "a form that was left open can't undo an edit made in another tab" {
 
 test "a task that's done leaves its bundle, and comes back when it's reopened" {
   tab = open_with(two_people())
-  for (status, line) in [("Done", "Pins: done"), ("Open", "Pins: Ada")] {
-    click_row(tab, "Pins")
-    tab.type("Status", status)
-    tab.click("Save")
+  for (status, line) in [
+    ("Done earlier", "Pins: done"),
+    ("Open", "Pins: Ada"),
+    ("Done tonight by Ada", "Pins: done tonight by Ada"),
+    ("Done tonight by Bo", "Pins: done tonight by Bo"),
+    ("Open", "Pins: Ada"),
+  ] {
+    set_status(tab, "Pins", status)
     expect task_lines(tab)[1] == line
   }
+}
+
+test "a task can't be done tonight by someone who has been removed meanwhile" {
+  first = open_with(two_people())
+  click_row(first, "Zoom")
+  first.type("Status", "Done tonight by Bo")
+  second = open_tab("/")
+  second.click("Edit Bo")
+  second.click("Remove")
+  expect first.texts(css("option:checked"))[1] == "Done tonight by someone who has gone"
+  first.click("Save")
+  expect first.texts(role(:alert)) == [Conflict.owner_gone.message]
 }
 
 test "the keys move a row above its sibling" {
@@ -186,7 +203,7 @@ test "Delete in a form from another project doesn't delete the item that has its
 }
 
 test "a form from another project doesn't move or finish the task that has its id here" {
-  (field, choice) = each(("Inside", "Atlas"), ("Status", "Done"))
+  (field, choice) = each(("Inside", "Atlas"), ("Status", "Done earlier"))
   tab = open_example_over_two_people()
   click_row(tab, "Make popups work by keyboard")
   tab.click("Take back")

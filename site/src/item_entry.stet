@@ -79,7 +79,7 @@ pub fn ItemEntry.save(self, seen: ItemEntry, edit project: Project) fails Confli
   if not changed.update_item(id, @item) { fail Conflict.item_changed }
   if @parent != seen.parent and not changed.move_item(id, place) { fail Conflict.branch_gone }
   if @progress != seen.progress {
-    if @progress is :claimed(owner) and not changed.volunteers.has(owner) {
+    if @progress.volunteer() is some(chosen) and not changed.volunteers.has(chosen) {
       fail Conflict.owner_gone
     }
 

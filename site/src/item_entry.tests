@@ -17,7 +17,7 @@ test "a form from another project doesn't touch the task or the branch that has 
 test "a branch isn't marked done by the form of a task that had its id" {
   seen = form_for(night([]), "Zoom")
   var project = sample()
-  expect ItemEntry { ..seen, progress: :done }.save(seen, edit project) fails :item_changed
+  expect ItemEntry { ..seen, progress: :done_earlier }.save(seen, edit project) fails :item_changed
 }
 
 test "a form isn't saved at all if its item or its new branch has been deleted" {

@@ -45,6 +45,7 @@
 .holder.claimed { border: 1px solid var(--ink); background: var(--ink); color: var(--sheet) }
 .name { overflow: hidden; text-overflow: ellipsis; white-space: nowrap }
 .state { color: var(--muted-foreground) }
+.doer { color: var(--ink) }
 
 /* Where it's narrow, a task's title has a line to itself. */
 @container (width < 40rem) {

@@ -29,7 +29,7 @@ view TaskLine(at: Size, row: Row) {
     class="line task {color}"
     class.dimmed={is_dimmed(at)}
     class.held={holder is not none}
-    class.done={progress == :done}
+    class.done={desk.project.finished.has(row.id)}
   >
     <span class="title">{row.item.title}</span>
     <span class="skills"><Skills skills={row.item.skills}/></span>
@@ -42,7 +42,14 @@ view TaskLine(at: Size, row: Row) {
           }
           <span class="name">{person.name}</span>
         </span>
-      } else if progress == :done {
+      } else if progress is :done_tonight(id) {
+        doer = desk.project.volunteers[id]
+        <span class="state doer {color_class(doer)}">
+          <Icon name={icons.check}/>
+          <span class="sr-only">"done tonight by "</span>
+          <span class="name">{doer.name}</span>
+        </span>
+      } else if progress == :done_earlier {
         <span class="state"><Icon name={icons.check}/>"done"</span>
       } else if desk.left_over.first_where(it => it.task == at) is some(leftover) {
         <Flag reason={leftover.reason}/>

@@ -7,7 +7,16 @@ import ./outline {
 }
 import ./volunteer { Color, Volunteer, VolunteerId, color_count }
 
-pub type Progress = open | claimed(VolunteerId) | done
+// Work that's done tonight takes its volunteer's time until the wrap-up. Earlier work is nobody's.
+pub type Progress = open | claimed(VolunteerId) | done_tonight(VolunteerId) | done_earlier
+
+// Returns whoever has claimed a task, or has done it tonight.
+pub fn Progress.volunteer(self) -> VolunteerId? {
+  match self {
+    :claimed(id) | :done_tonight(id) => id
+    :open | :done_earlier => none
+  }
+}
 
 pub type Project {
   pub title: Text,
@@ -15,6 +24,8 @@ pub type Project {
   pub readonly volunteers: Map<VolunteerId, Volunteer> = Map(),
   pub readonly owners: Map<ItemId, VolunteerId> = Map(),
   pub readonly finished: Set<ItemId> = Set(),
+  // This has who did each of the finished tasks that were done tonight.
+  pub readonly doers: Map<ItemId, VolunteerId> = Map(),
   next_id: Int = 1,
 }
   claim every id, _ in @volunteers { Int(id) < @next_id }
@@ -24,6 +35,11 @@ pub type Project {
   // allow(slow-guard): A project is written by hand, so it has hundreds of tasks at most.
   claim every task, _ in @owners { has_task(@outline.rows, task) }
   claim every task in @finished { Int(task) < @outline.next_id }
+  // Work that's done tonight is a finished task that exists, and counts for one person on the list.
+  // allow(slow-guard): An evening has hundreds of tasks at most.
+  claim every task, doer in @doers {
+    @finished.has(task) and has_task(@outline.rows, task) and @volunteers.has(doer)
+  }
   // Only these methods can end a claim, and each of them says which claims it leaves alone.
   claim every method except [
     release,
@@ -55,15 +71,21 @@ pub fn Project.progress(self, task: ItemId) -> Progress {
   claim match result {
     :open => not @owners.has(task) and not @finished.has(task)
     :claimed(owner) => @owners.get(task) == owner
-    :done => @finished.has(task)
+    :done_tonight(doer) => @doers.get(task) == doer
+    :done_earlier => @finished.has(task) and not @doers.has(task)
   }
 
   if @owners.get(task) is some(owner) { return :claimed(owner) }
-  if @finished.has(task) { :done } else { :open }
+  if @doers.get(task) is some(doer) { return :done_tonight(doer) }
+  if @finished.has(task) { :done_earlier } else { :open }
 }
 
 pub spec fn is_owner(project: Project, id: VolunteerId, task: Int) -> Bool {
   project.outline.rows.get(task) is some(row) and row.is_task() and project.owners.get(row.id) == id
+}
+
+pub spec fn is_doer(project: Project, id: VolunteerId, task: Int) -> Bool {
+  project.outline.rows.get(task) is some(row) and row.is_task() and project.doers.get(row.id) == id
 }
 
 pub spec fn keeps_items(before: Project, after: Project) -> Bool {
@@ -91,13 +113,31 @@ pub fn Project.claimed_by(self, owner: VolunteerId) -> List<Size> {
 
   claim every at in 0..@outline.rows.size { result.has(at) == is_owner(self, owner, at) }
 
-  var found = List<Size>()
-  for at, row in @outline.rows {
-    invariant every task in found {
-      task < at and is_owner(self, owner, task) and found.count(it => it == task) == 1
-    }
+  tasks_of(@outline.rows, @owners, owner)
+}
 
-    if row.is_task() and @owners.get(row.id) == owner { found.push(at) }
+// Returns the positions of the tasks that someone has done tonight.
+pub fn Project.done_by(self, doer: VolunteerId) -> List<Size> {
+  claim every task in result {
+    is_doer(self, doer, task) and result.count(it => it == task) == 1
+  }
+
+  claim every at in 0..@outline.rows.size { result.has(at) == is_doer(self, doer, at) }
+
+  tasks_of(@outline.rows, @doers, doer)
+}
+
+fn tasks_of(rows: [Row], people: Map<ItemId, VolunteerId>, id: VolunteerId) -> List<Size> {
+  claim every task in result { task < rows.size and result.count(it => it == task) == 1 }
+  claim every at, row in rows {
+    result.has(at) == (row.is_task() and people.get(row.id) == id)
+  }
+
+  var found = List<Size>()
+  for at, row in rows {
+    invariant every task in found { task < at and found.count(it => it == task) == 1 }
+
+    if row.is_task() and people.get(row.id) == id { found.push(at) }
   }
 
   found
@@ -137,10 +177,12 @@ pub fn Project.set_here(edit self, id: VolunteerId, is_here: Bool) {
   if edit @volunteers.get(id) is some(volunteer) { volunteer.is_here = is_here }
 }
 
+// Their claims end, and what they did tonight is left as done earlier.
 pub fn Project.remove_volunteer(edit self, id: VolunteerId) {
   claim every task, owner in old @owners { owner == id or @owners.get(task) == owner }
 
   @owners.retain((_, owner) => owner != id)
+  @doers.retain((_, doer) => doer != id)
   @volunteers.retain((other, _) => other != id)
 }
 
@@ -166,13 +208,18 @@ pub fn Project.release(edit self, task: ItemId, owner: VolunteerId) {
   @owners.retain((other, holder) => other != task or holder != owner)
 }
 
-// Does nothing if there's no such task.
+// Marks a task as done earlier. Does nothing if there's no such task.
 pub fn Project.finish(edit self, task: ItemId) {
   claim every other, owner in old @owners { other == task or @owners.get(other) == owner }
-  claim if has_task(@outline.rows, task) { @finished.has(task) } else { identical(self, old self) }
+  claim if has_task(@outline.rows, task) {
+    @progress(task) == :done_earlier
+  } else {
+    identical(self, old self)
+  }
 
   if @outline.item(task)?.kind != :task { return }
   @owners.retain((other, _) => other != task)
+  _ = @doers.swap_remove(task)
   @finished.add(task)
 }
 
@@ -195,9 +242,8 @@ pub fn Project.finish_by(edit self, task: ItemId, by: VolunteerId) {
   claim every id, _ in old @volunteers { keeps_volunteer(old self, self, id) }
   claim every other: ItemId {
     was = old @progress(other)
-    is_theirs =
-      other == task and has_task(@outline.rows, task) and (was == :open or was == :claimed(by))
-    @progress(other) == if is_theirs { :done } else { was }
+    is_theirs = other == task and has_task(@outline.rows, task) and (was.volunteer() else by) == by
+    @progress(other) == if is_theirs { :done_earlier } else { was }
   }
 
   // Nobody is let off any reading but the finisher, and they only what the task called for.
@@ -209,14 +255,15 @@ pub fn Project.finish_by(edit self, task: ItemId, by: VolunteerId) {
   }
 
   // The finisher then knows all of that.
-  claim if @volunteers.get(by) is some(finisher) and (old @owners.get(task) else by) == by {
+  claim if @volunteers.get(by) is some(finisher)
+      and (old @progress(task).volunteer() else by) == by {
     every branch: ItemId {
       if is_reading_for(@outline.rows, branch, task) { finisher.knows.has(branch) }
     }
   }
 
   at = @outline.position(task) else return
-  if @owners.get(task) is some(owner) and owner != by { return }
+  if @progress(task).volunteer() is some(other) and other != by { return }
   @finish(task)
 
   edit volunteer = @volunteers.get(by) else return
@@ -231,7 +278,10 @@ pub fn Project.finish_by(edit self, task: ItemId, by: VolunteerId) {
   }
 }
 
-pub fn Project.reopen(edit self, task: ItemId) { _ = @finished.swap_remove(task) }
+pub fn Project.reopen(edit self, task: ItemId) {
+  _ = @doers.swap_remove(task)
+  _ = @finished.swap_remove(task)
+}
 
 // Changes a task from how someone saw it. Returns false, and leaves it, if it has changed or gone.
 pub fn Project.set_progress(edit self, task: ItemId, seen: Progress, wanted: Progress) -> Bool {
@@ -247,13 +297,17 @@ pub fn Project.set_progress(edit self, task: ItemId, seen: Progress, wanted: Pro
   }
 
   if @outline.item(task)?.kind != :task or @progress(task) != seen { return false }
-  if wanted is :claimed(owner) and not @volunteers.has(owner) { return false }
+  if wanted.volunteer() is some(id) and not @volunteers.has(id) { return false }
   if seen is :claimed(owner) { @release(task, owner) }
   @reopen(task)
   match wanted {
     :open => {}
     :claimed(owner) => return @take_on(task, owner)
-    :done => @finish(task)
+    :done_tonight(doer) => {
+      @finish(task)
+      @doers[task] = doer
+    }
+    :done_earlier => @finish(task)
   }
 
   true
@@ -298,14 +352,15 @@ pub fn Project.move_item(edit self, id: ItemId, place: Place) -> Bool { @outline
 pub fn Project.remove_item(edit self, id: ItemId) {
   claim every at, row in old @outline.rows {
     if is_within(old @outline.rows, at, id) {
-      @outline.position(row.id) is none and not @owners.has(row.id)
+      @outline.position(row.id) is none and not @owners.has(row.id) and not @doers.has(row.id)
     } else {
-      has_kept(@outline.rows, row) and @owners.get(row.id) == (old @owners).get(row.id)
+      has_kept(@outline.rows, row) and @progress(row.id) == (old self).progress(row.id)
     }
   }
 
   @outline.remove(id)
   @owners.retain((task, _) => @outline.position(task) is not none)
+  @doers.retain((task, _) => @outline.position(task) is not none)
 }
 
 // Returns how many claims would end if this item were removed.

@@ -32,7 +32,7 @@ test "a branch or a finished task can't be claimed" {
   var it = small()
   expect not it.project.take_on(it.branch, it.ada)
   it.project.finish(it.task)
-  expect it.project.progress(it.task) == :done and not it.project.take_on(it.task, it.ada)
+  expect it.project.progress(it.task) == :done_earlier and not it.project.take_on(it.task, it.ada)
   it.project.reopen(it.task)
   expect it.project.take_on(it.task, it.ada)
 }
@@ -121,6 +121,33 @@ test "finishing a task teaches its branches, but only its owner can finish it" {
   expect it.project.progress(it.task) == :claimed(it.ada)
   it.project.finish_by(it.task, it.ada)
   it.project.finish_by(it.task, it.ada)
-  expect it.project.progress(it.task) == :done
+  expect it.project.progress(it.task) == :done_earlier
   expect it.project.volunteers.values().map(person => person.knows) == [[it.branch], []]
+}
+
+test "work that's done tonight is one person's, until it's reopened or deleted, or they're removed" {
+  var it = small()
+  expect it.project.set_progress(it.task, :open, :done_tonight(it.ada))
+  expect it.project.set_progress(it.task, :done_tonight(it.ada), :done_tonight(it.bo))
+  it.project.finish_by(it.task, it.ada)
+  expect not it.project.take_on(it.task, it.ada)
+  expect it.project.done_by(it.ada).is_empty() and it.project.done_by(it.bo) == [1]
+
+  var reopened = copy it.project, deleted = copy it.project, removed = copy it.project
+  reopened.reopen(it.task)
+  deleted.remove_item(it.task)
+  removed.remove_volunteer(it.bo)
+  expect reopened.progress(it.task) == :open and removed.progress(it.task) == :done_earlier
+  for project in [reopened, deleted, removed] {
+    expect project.doers.is_empty()
+      and project.volunteers.all((_, person) => person.knows.is_empty())
+  }
+}
+
+test "a project is refused if tonight's work isn't a finished task, or is a stranger's" {
+  saved = json.encode(small().project).replace(`"finished":[]`, `"finished":[1,2]`)
+  done = saved.replace(`"doers":[]`, `"doers":[[2,1]]`)
+  expect json.try_decode<Project>(done)?.progress(ItemId(2)) == :done_tonight(VolunteerId(1))
+  expect json.try_decode<Project>(done.replace("[1,2]", "[]")) is none
+  expect json.try_decode<Project>(done.replace("[[2,1]]", each("[[1,1]]", "[[2,7]]"))) is none
 }

@@ -7,7 +7,7 @@ with test_tabs
 
 fn with_pins_done() -> BrowserTab {
   tab = open_with(map_night())
-  set_status(tab, "Pins", "Done")
+  set_status(tab, "Pins", "Done tonight by Ana")
   tab
 }
 

@@ -17,7 +17,7 @@ pub fn Totals.of(plan: Plan) -> Totals {
   newcomer = Volunteer { name: "" }
   var totals = Totals {
     tasks_unfinished: outline.tasks()
-      .count(at => plan.project.progress(outline.rows[at].id) != :done),
+      .count(at => not plan.project.finished.has(outline.rows[at].id)),
   }
 
   for id, bundle in plan.bundles {
