@@ -82,6 +82,7 @@ pub data RowSketch {
   skill: Skill?,
   owner: Small?,
   is_done: Bool,
+  doer: Small?,
 }
 
 pub data PersonSketch { half_hours: Small, skills: List<Skill>, knows: List<Small>, is_away: Bool }
@@ -111,6 +112,9 @@ pub fn sketched(rows: [RowSketch], people: [PersonSketch]) -> Project {
   for at, row in rows {
     if row.owner is some(owner) { _ = project.take_on(ids[at], VolunteerId(owner)) }
     if row.is_done and row.tens == 0 { project.finish(ids[at]) }
+    if row.doer is some(doer) {
+      _ = project.set_progress(ids[at], :open, :done_tonight(VolunteerId(doer)))
+    }
   }
 
   project
@@ -126,6 +130,7 @@ pub fn random_project(seed: Int, rows: Size = 10, people: Size = 3) -> Project {
     skill: if rng.chance(0.4) { rng.choice(Skill.all) } else { none },
     owner: if rng.chance(0.1) { rng.below(7) } else { none },
     is_done: rng.chance(0.3),
+    doer: none,
   })
 
   person_sketches = List.filled_by(people, _ => PersonSketch {
@@ -136,6 +141,17 @@ pub fn random_project(seed: Int, rows: Size = 10, people: Size = 3) -> Project {
   })
 
   sketched(row_sketches, person_sketches)
+}
+
+// This is a random project partway through its evening, when some tasks have been done tonight.
+pub fn random_evening(seed: Int, rows: Size = 10, people: Size = 3) -> Project {
+  var project = random_project(seed, rows: rows, people: people), rng = random.new(seed)
+  for row in copy project.outline.rows {
+    doer = VolunteerId(1 + rng.below(people))
+    if rng.chance(0.25) { _ = project.set_progress(row.id, :open, :done_tonight(doer)) }
+  }
+
+  project
 }
 
 // Times some tasks by walking up from each one, which is not how the page does it.

@@ -164,10 +164,13 @@ pub fn Plan.proposals(self, to: VolunteerId) -> List<Offer> {
 pub proof fn nobody_is_wronged(plan: Plan, id: VolunteerId) {
   require plan.project.volunteers.has(id)
 
-  // Nobody is kept past their time, unless every task that they have is one that they claimed.
-  claim plan.bundles[id].work_minutes + plan.bundles[id].reading_minutes
-      <= plan.project.volunteers[id].minutes
-    or every task in plan.bundles[id].tasks { is_owner(plan.project, id, task) }
+  // Nobody is kept past their time, counting what they've done tonight, unless every task that they
+  // have left is one that they claimed.
+  claim if plan.project.done_by(id) returns done {
+    person = plan.project.volunteers[id]
+    time_needed(plan.project.outline.rows, person, done + plan.bundles[id].tasks) <= person.minutes
+      or every task in plan.bundles[id].tasks { is_owner(plan.project, id, task) }
+  }
 
   // Nobody is handed work that's finished, or that someone else has claimed.
   claim every task in plan.bundles[id].tasks {

@@ -1,4 +1,4 @@
-import ./helpers { ada, atlas, bo, id_of, night, titles }
+import ./helpers { ada, atlas, bo, id_of, night, plain_minutes, random_evening, titles }
 import ./volunteer { Volunteer }
 
 fn offer(title: Str, to: VolunteerId) -> Offer { Offer { task: id_of(atlas(), title), to } }
@@ -34,4 +34,14 @@ test "a finished task is in no bundle" {
   var project = night([Volunteer { name: "Ada", minutes: 60 }])
   project.finish(id_of(project.outline, "Zoom"))
   expect titles(Plan(project, [offer("Zoom", ada)]), ada) == ["Clean"]
+}
+
+test "nobody is proposed more than fits beside what they've done tonight" (seed: Int) {
+  project = random_evening(seed)
+  plan = Plan(project, [])
+  for id, volunteer in project.volunteers {
+    if plan.proposals(id).is_empty() { continue }
+    tasks = project.done_by(id) + plan.bundles[id].tasks
+    expect plain_minutes(project.outline, volunteer, tasks) <= volunteer.minutes
+  }
 }
