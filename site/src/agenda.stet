@@ -1,5 +1,5 @@
 // A bundle as its volunteer will go through it, from the top of the outline down.
-import ./bundle { Bundle, is_rising, is_timed, must_read, steps_are_in_order }
+import ./bundle { Bundle, has_yet_to_read, is_rising, is_timed, steps_are_in_order, time_needed }
 import ./outline { Item, Outline, Row, is_ancestor }
 import ./plan { Plan }
 import ./project { Project, is_owner }
@@ -9,20 +9,28 @@ import ./volunteer { Volunteer, VolunteerId }
 // item.
 pub data Step { key at: Size, start: Int, item: Item, path: List<Text>, is_claimed: Bool }
 
-// A card has the bundle's tasks and the reading that they need, apart from bare headings.
-spec fn is_on_card(rows: [Row], volunteer: Volunteer, tasks: [Size], at: Size) -> Bool {
+// A card has the bundle's tasks and the reading that they still need, apart from bare headings.
+spec fn is_on_card(
+  rows: [Row],
+  volunteer: Volunteer,
+  done: [Size],
+  tasks: [Size],
+  at: Size,
+) -> Bool {
   tasks.has(at)
-    or (must_read(rows, volunteer, tasks, at)
+    or (has_yet_to_read(rows, volunteer, done, tasks, at)
       and (rows[at].item.minutes > 0 or not rows[at].item.notes.is_blank()))
 }
 
 pub fn agenda(plan: Plan, id: VolunteerId) -> List<Step> {
   require plan.bundles.has(id)
   spec rows = plan.project.outline.rows
+  spec done = plan.spent[id].tasks
+  spec spent = plan.spent[id].work_minutes + plan.spent[id].reading_minutes
 
   claim every at in 0..rows.size {
     (any step in result { step.at == at })
-      == is_on_card(rows, plan.project.volunteers[id], plan.bundles[id].tasks, at)
+      == is_on_card(rows, plan.project.volunteers[id], done, plan.bundles[id].tasks, at)
   }
 
   claim every step in result {
@@ -39,36 +47,43 @@ pub fn agenda(plan: Plan, id: VolunteerId) -> List<Step> {
     }
   }
 
-  // The clock starts at zero, runs without a gap, and ends at the bundle's time.
-  claim every place in 0..result.size { result[place].start == clock_after(result, place) }
-  claim clock_after(result, result.size)
-    == plan.bundles[id].work_minutes + plan.bundles[id].reading_minutes
+  // The clock starts at the time spent, runs without a gap, and ends at the person's whole time.
+  claim every place in 0..result.size { result[place].start == clock_after(spent, result, place) }
+  claim clock_after(spent, result, result.size)
+    == time_needed(rows, plan.project.volunteers[id], done + plan.bundles[id].tasks)
 
   project = plan.project
-  steps_at(project, rows_on_card(project.outline, project.volunteers[id], plan.bundles[id]))
+  positions =
+    rows_on_card(project.outline, project.volunteers[id], plan.spent[id].tasks, plan.bundles[id])
+  steps_at(project, positions, plan.spent[id].minutes())
 }
 
 // This is when the first `count` steps are over.
-spec fn clock_after(steps: [Step], count: Int) -> Int {
-  if count == 0 { 0 } else { steps[count - 1].start + steps[count - 1].item.minutes }
+spec fn clock_after(spent: Int, steps: [Step], count: Int) -> Int {
+  if count == 0 { spent } else { steps[count - 1].start + steps[count - 1].item.minutes }
 }
 
-fn rows_on_card(outline: Outline, volunteer: Volunteer, bundle: Bundle) -> List<Size> {
+fn rows_on_card(
+  outline: Outline,
+  volunteer: Volunteer,
+  done: [Size],
+  bundle: Bundle,
+) -> List<Size> {
   spec rows = outline.rows
-  proved require is_timed(bundle, outline.rows, volunteer)
+  proved require is_timed(bundle, outline.rows, volunteer, done)
   proved require every task in bundle.tasks {
     outline.rows[task].is_task() and bundle.tasks.count(other => other == task) == 1
   }
 
   claim every at in result { at < rows.size }
   claim every at in 0..rows.size {
-    result.has(at) == is_on_card(rows, volunteer, bundle.tasks, at)
+    result.has(at) == is_on_card(rows, volunteer, done, bundle.tasks, at)
   }
 
   claim is_rising(result)
   claim result.sum(at => rows[at].item.minutes) == bundle.work_minutes + bundle.reading_minutes
 
-  proof steps_are_in_order(outline, volunteer, bundle)
+  proof steps_are_in_order(outline, volunteer, done, bundle)
   steps = bundle.steps()
   shown = steps.filter(at => outline.rows[at].is_task() or outline.rows[at].item.has_reading())
   prove every at in 0..rows.size {
@@ -78,7 +93,7 @@ fn rows_on_card(outline: Outline, volunteer: Volunteer, bundle: Bundle) -> List<
   shown
 }
 
-fn steps_at(project: Project, positions: [Size]) -> List<Step> {
+fn steps_at(project: Project, positions: [Size], spent: Int) -> List<Step> {
   spec rows = project.outline.rows
   proved require every at in positions { at < project.outline.rows.size }
   claim result.size == positions.size
@@ -86,15 +101,16 @@ fn steps_at(project: Project, positions: [Size]) -> List<Step> {
     result[place].at == positions[place]
       and result[place].item == rows[positions[place]].item
       and result[place].is_claimed == project.owners.has(rows[positions[place]].id)
-      and result[place].start == clock_after(result, place)
+      and result[place].start == clock_after(spent, result, place)
   }
 
-  claim clock_after(result, result.size) == positions.sum(at => rows[at].item.minutes)
+  claim clock_after(spent, result, result.size)
+    == spent + positions.sum(at => rows[at].item.minutes)
 
   outline = project.outline
-  var steps = List<Step>(), start = 0
+  var steps = List<Step>(), start = spent
   for place, at in positions {
-    invariant steps.size == place and start == clock_after(steps, place)
+    invariant steps.size == place and start == clock_after(spent, steps, place)
 
     row = outline.rows[at]
     path = outline.ancestors(at).map(branch => copy outline.rows[branch].item.title)
@@ -105,7 +121,8 @@ fn steps_at(project: Project, positions: [Size]) -> List<Step> {
   steps
 }
 
-// Returns the positions of the branches whose reading this bundle skips, because it's known.
+// Returns the positions of the branches whose reading this bundle skips, because it's known or has
+// been done tonight.
 pub fn skipped(plan: Plan, id: VolunteerId) -> List<Size> {
   require plan.bundles.has(id)
   spec rows = plan.project.outline.rows
@@ -113,16 +130,23 @@ pub fn skipped(plan: Plan, id: VolunteerId) -> List<Size> {
   claim every at in result { at < rows.size }
   claim every at, row in rows {
     result.has(at)
-      == (plan.project.volunteers[id].knows.has(row.id)
+      == ((plan.project.volunteers[id].knows.has(row.id)
+          or any task in plan.spent[id].tasks { is_ancestor(rows, at, task) })
         and (row.item.minutes > 0 or not row.item.notes.is_blank())
         and any task in plan.bundles[id].tasks { is_ancestor(rows, at, task) })
   }
 
   outline = plan.project.outline
-  volunteer = plan.project.volunteers[id]
-  everything =
-    Bundle.of(outline, Volunteer { ..volunteer, knows: [] }, plan.bundles[id].tasks).readings
-  everything.filter(
-    at => volunteer.knows.has(outline.rows[at].id) and outline.rows[at].item.has_reading()
-  )
+  bundle = plan.bundles[id]
+  everything = Bundle.of(outline, Volunteer { name: "" }, bundle.tasks).readings
+  prove every at in 0..rows.size {
+    everything.has(at) == any task in bundle.tasks { is_ancestor(rows, at, task) }
+  }
+
+  prove every at in 0..rows.size {
+    bundle.readings.has(at)
+      == has_yet_to_read(rows, plan.project.volunteers[id], plan.spent[id].tasks, bundle.tasks, at)
+  }
+
+  everything.filter(at => not bundle.readings.has(at) and outline.rows[at].item.has_reading())
 }

@@ -22,6 +22,17 @@ pub spec fn must_read(rows: [Row], volunteer: Volunteer, tasks: [Size], branch: 
     and not volunteer.knows.has(rows[branch].id)
 }
 
+// Whoever has done some tasks tonight has already read what those needed.
+pub spec fn has_yet_to_read(
+  rows: [Row],
+  volunteer: Volunteer,
+  done: [Size],
+  tasks: [Size],
+  branch: Int,
+) -> Bool {
+  must_read(rows, volunteer, tasks, branch) and not must_read(rows, volunteer, done, branch)
+}
+
 spec fn reading_due(rows: [Row], volunteer: Volunteer, tasks: [Size], branch: Int) -> Int {
   if must_read(rows, volunteer, tasks, branch) { rows[branch].item.minutes } else { 0 }
 }
@@ -34,36 +45,58 @@ pub spec fn time_needed(rows: [Row], volunteer: Volunteer, tasks: [Size]) -> Int
     + range_list(0, rows.size).sum(branch => reading_due(rows, volunteer, tasks, branch))
 }
 
-// Says that a bundle lists the right reading for its tasks, and has the right times.
-pub spec fn is_timed(bundle: Bundle, rows: [Row], volunteer: Volunteer) -> Bool {
+// Says that a bundle lists the right reading for its tasks, and takes just the time that it adds to
+// those that are `done`.
+pub spec fn is_timed(bundle: Bundle, rows: [Row], volunteer: Volunteer, done: [Size]) -> Bool {
   (every task in bundle.tasks { task < rows.size })
+    and (every task in done { task < rows.size })
     and (every branch in bundle.readings { branch < rows.size })
     and (every branch in 0..rows.size {
       bundle.readings.count(listed => listed == branch)
-        == if must_read(rows, volunteer, bundle.tasks, branch) { 1 } else { 0 }
+        == if has_yet_to_read(rows, volunteer, done, bundle.tasks, branch) { 1 } else { 0 }
     })
     and bundle.work_minutes == bundle.tasks.sum(task => rows[task].item.minutes)
     and bundle.reading_minutes == bundle.readings.sum(branch => rows[branch].item.minutes)
-    and bundle.work_minutes + bundle.reading_minutes == time_needed(rows, volunteer, bundle.tasks)
+    and bundle.work_minutes + bundle.reading_minutes
+      == time_needed(rows, volunteer, done + bundle.tasks) - time_needed(rows, volunteer, done)
 }
 
-pub fn Bundle.of(outline: Outline, volunteer: Volunteer, tasks: [Size]) -> Bundle {
+pub fn Bundle.of(
+  outline: Outline,
+  volunteer: Volunteer,
+  tasks: [Size],
+  done: [Size] = [],
+) -> Bundle {
+  spec rows = outline.rows
   require every task in tasks { task < outline.rows.size }
+  require every task in done { task < outline.rows.size }
   claim result.tasks == tasks
-  claim is_timed(result, outline.rows, volunteer)
+  claim is_timed(result, rows, volunteer, done)
+  claim if done.is_empty() {
+    result.work_minutes + result.reading_minutes == time_needed(rows, volunteer, tasks)
+  }
 
   var readings = List<Size>(), reading_minutes = 0
   for at, row in outline.rows {
     invariant every branch in 0..outline.rows.size {
       readings.count(listed => listed == branch)
-        == if branch < at and must_read(outline.rows, volunteer, tasks, branch) { 1 } else { 0 }
+        == if branch < at and has_yet_to_read(rows, volunteer, done, tasks, branch) { 1 } else { 0 }
+    }
+
+    invariant reading_minutes == readings.sum(branch => rows[branch].item.minutes)
+    invariant if done.is_empty() {
+      reading_minutes
+        == range_list(0, at).sum(branch => reading_due(rows, volunteer, tasks, branch))
     }
 
     invariant reading_minutes
-      == range_list(0, at).sum(branch => reading_due(outline.rows, volunteer, tasks, branch))
+      == range_list(0, at).sum(branch => reading_due(rows, volunteer, done + tasks, branch))
+        - range_list(0, at).sum(branch => reading_due(rows, volunteer, done, branch))
 
     end = outline.end_of(at)
-    if tasks.any(task => at < task < end) and not volunteer.knows.has(row.id) {
+    if tasks.any(task => at < task < end)
+        and not volunteer.knows.has(row.id)
+        and not done.any(task => at < task < end) {
       readings.push(at)
       reading_minutes += row.item.minutes
     }
@@ -112,10 +145,15 @@ proof fn only_earlier_rows_count(
   if to > from { only_earlier_rows_count(rows, volunteer, task, from, to - 1) }
 }
 
-// A bundle's steps are its tasks and the branches that it has to read, once each, and take its
+// A bundle's steps are its tasks and the branches that are still to read, once each, and take its
 // time.
-pub proof fn steps_are_in_order(outline: Outline, volunteer: Volunteer, bundle: Bundle) {
-  require is_timed(bundle, outline.rows, volunteer)
+pub proof fn steps_are_in_order(
+  outline: Outline,
+  volunteer: Volunteer,
+  done: [Size],
+  bundle: Bundle,
+) {
+  require is_timed(bundle, outline.rows, volunteer, done)
   require every task in bundle.tasks {
     outline.rows[task].is_task() and bundle.tasks.count(other => other == task) == 1
   }
@@ -125,14 +163,15 @@ pub proof fn steps_are_in_order(outline: Outline, volunteer: Volunteer, bundle: 
       and (every at in steps { at < outline.rows.size })
       and (every at in 0..outline.rows.size {
         steps.has(at)
-          == (bundle.tasks.has(at) or must_read(outline.rows, volunteer, bundle.tasks, at))
+          == (bundle.tasks.has(at)
+            or has_yet_to_read(outline.rows, volunteer, done, bundle.tasks, at))
       })
       and steps.sum(at => outline.rows[at].item.minutes)
         == bundle.work_minutes + bundle.reading_minutes
   }
 
   prove every at in 0..outline.rows.size {
-    bundle.readings.has(at) == must_read(outline.rows, volunteer, bundle.tasks, at)
+    bundle.readings.has(at) == has_yet_to_read(outline.rows, volunteer, done, bundle.tasks, at)
   }
 
   prove every branch in bundle.readings { not outline.rows[branch].is_task() }

@@ -1,10 +1,11 @@
 import ./helpers { atlas, id_of }
 
-fn bundle(tasks: [Size], knows: [Str] = []) -> Bundle {
+fn bundle(tasks: [Size], knows: [Str] = [], done: [Size] = []) -> Bundle {
   Bundle.of(
     atlas(),
     Volunteer { name: "Ada", knows: knows.map(title => id_of(atlas(), title)) },
     tasks,
+    done: done,
   )
 }
 
@@ -29,4 +30,9 @@ test "knowing a branch skips its reading, but not that above it or below it" {
   expect bundle([2], knows: ["Map"]).minutes() == 10 + 30
   expect bundle([2], knows: ["Atlas"]).minutes() == 20 + 30
   expect bundle([2], knows: ["Atlas", "Map", "Data"]).readings.is_empty()
+}
+
+test "a bundle leaves out the reading that was done for earlier tasks tonight" {
+  expect bundle([3, 5], done: [2])
+    == Bundle { tasks: [3, 5], readings: [4], work_minutes: 65, reading_minutes: 15 }
 }

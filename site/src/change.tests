@@ -76,7 +76,10 @@ test "after any changes, an evening reads back, and its cards take their time" (
     plan = evening.plan()
     var here_minutes = 0
     for id, volunteer in plan.project.volunteers {
-      minutes = plain_minutes(plan.project.outline, volunteer, plan.bundles[id].tasks)
+      done = plan.project.done_by(id)
+      spent = plain_minutes(plan.project.outline, volunteer, done)
+      minutes =
+        plain_minutes(plan.project.outline, volunteer, done + plan.bundles[id].tasks) - spent
       expect agenda(plan, id).sum(step => step.item.minutes) == minutes
       if volunteer.is_here { here_minutes += minutes }
     }

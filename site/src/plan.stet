@@ -8,12 +8,18 @@ import ./volunteer { VolunteerId }
 // A suggestion that a task should go to someone.
 pub data Offer { task: ItemId, to: VolunteerId }
 
-pub type Plan { pub readonly project: Project, pub readonly bundles: Map<VolunteerId, Bundle> }
-  // Everyone has a bundle, whose time has each ancestor's reading once, unless they know it.
-  claim every id, _ in @project.volunteers { @bundles.has(id) }
+// A person's time is what they've `spent` on the tasks that they've done tonight, and their bundle.
+pub type Plan {
+  pub readonly project: Project,
+  pub readonly spent: Map<VolunteerId, Bundle>,
+  pub readonly bundles: Map<VolunteerId, Bundle>,
+}
+  // Everyone has both, which together have each ancestor's reading once, unless they know it.
+  claim every id, _ in @project.volunteers { @spent.has(id) and @bundles.has(id) }
+  claim every id, done in @spent { is_spent(@project, id, done) }
   claim every id, bundle in @bundles {
     @project.volunteers.get(id) is some(volunteer)
-      and is_timed(bundle, @project.outline.rows, volunteer)
+      and is_timed(bundle, @project.outline.rows, volunteer, @spent[id].tasks)
   }
   // No task is in two bundles, or twice in one.
   claim every id, bundle in @bundles {
@@ -34,11 +40,21 @@ pub type Plan { pub readonly project: Project, pub readonly bundles: Map<Volunte
   // skills.
   claim every id, bundle in @bundles {
     every task in bundle.tasks {
-      is_owner(@project, id, task) or can_propose(@project, id, task, bundle.tasks)
+      is_owner(@project, id, task)
+        or can_propose(@project, id, task, @spent[id].tasks + bundle.tasks)
     }
   }
 
-// Whether a task may be proposed to someone, if their whole bundle would then be `tasks`.
+// Says that `done` has just the tasks that someone has done tonight, and the time that those took.
+spec fn is_spent(project: Project, id: VolunteerId, done: Bundle) -> Bool {
+  rows = project.outline.rows
+  project.volunteers.get(id) is some(volunteer)
+    and done.tasks == project.done_by(id)
+    and is_timed(done, rows, volunteer, [])
+    and done.work_minutes + done.reading_minutes == time_needed(rows, volunteer, done.tasks)
+}
+
+// Whether a task may be proposed to someone, if all their work tonight would then be `tasks`.
 spec fn can_propose(project: Project, id: VolunteerId, task: Size, tasks: [Size]) -> Bool {
   rows = project.outline.rows
   row = rows.get(task) else return false
@@ -57,7 +73,7 @@ spec fn can_propose(project: Project, id: VolunteerId, task: Size, tasks: [Size]
 spec fn has_room(plan: Plan, id: VolunteerId, task: Size) -> Bool {
   (every _, other in plan.bundles { not other.tasks.has(task) })
     and plan.bundles.get(id) is some(bundle)
-    and can_propose(plan.project, id, task, bundle.tasks + [task])
+    and can_propose(plan.project, id, task, plan.spent[id].tasks + (bundle.tasks + [task]))
 }
 
 // Begins with the claimed work, accepts each offer that fits, and then hands out whatever else
@@ -82,8 +98,14 @@ pub fn Plan.new(project: Project, offers: [Offer]) -> Plan {
 fn Plan.of_claims(project: Project) -> Plan {
   claim identical(result.project, project)
 
-  var bundles = Map<VolunteerId, Bundle>()
+  var spent = Map<VolunteerId, Bundle>(), bundles = Map<VolunteerId, Bundle>()
   for id, volunteer in project.volunteers {
+    invariant every owner, done in spent { is_spent(project, owner, done) }
+    invariant every owner, bundle in bundles {
+      spent.get(owner) is some(done)
+        and is_timed(bundle, project.outline.rows, project.volunteers[owner], done.tasks)
+    }
+
     invariant every owner, bundle in bundles {
       every task in bundle.tasks { is_owner(project, owner, task) }
     }
@@ -94,10 +116,12 @@ fn Plan.of_claims(project: Project) -> Plan {
       }
     }
 
-    bundles[id] = Bundle.of(project.outline, volunteer, project.claimed_by(id))
+    done = project.done_by(id)
+    spent[id] = Bundle.of(project.outline, volunteer, done)
+    bundles[id] = Bundle.of(project.outline, volunteer, project.claimed_by(id), done: done)
   }
 
-  Plan { project, bundles }
+  Plan { project, spent, bundles }
 }
 
 // Returns false if no task that's left fits anyone.
@@ -129,8 +153,9 @@ fn Plan.accept(edit self, task: Size, to: VolunteerId) -> Bool {
   if not volunteer.is_here or not volunteer.has_skills(row.item.skills) { return false }
   if @holder(task) is not none { return false }
 
-  larger = Bundle.of(@project.outline, volunteer, copy @bundles[to].tasks + [task])
-  if larger.minutes() > volunteer.minutes { return false }
+  tasks = copy @bundles[to].tasks + [task]
+  larger = Bundle.of(@project.outline, volunteer, tasks, done: @spent[to].tasks)
+  if @spent[to].minutes() + larger.minutes() > volunteer.minutes { return false }
   @bundles[to] = larger
   true
 }

@@ -10,11 +10,11 @@ pub data Job { id: ItemId, minutes: Int, branches: List<Size> }
 // Someone who is here tonight.
 pub data Seat {
   id: VolunteerId,
-  // This is the time that their claimed work leaves, which may be less than none.
+  // This is the time that their done and claimed work leaves, which may be less than none.
   spare_minutes: Int,
   has_claims: Bool,
-  // Their claimed work takes them into these branches, so the reading there is paid for.
-  claimed_branches: List<Size>,
+  // That work takes them into these branches, so the reading there is paid for.
+  entered_branches: List<Size>,
   // This has the minutes of reading that each row of the outline would cost them.
   reading: List<Int>,
   // These are the jobs that they have the skills for, and that aren't plainly too long.
@@ -42,8 +42,9 @@ pub fn Puzzle.of(project: Project) -> Puzzle {
 
 fn seat_for(project: Project, id: VolunteerId, volunteer: Volunteer, open: [Size]) -> Seat {
   outline = project.outline
-  claimed = Bundle.of(outline, volunteer, project.claimed_by(id))
-  spare_minutes = volunteer.minutes - claimed.minutes()
+  claimed = project.claimed_by(id)
+  settled = Bundle.of(outline, volunteer, project.done_by(id) + claimed)
+  spare_minutes = volunteer.minutes - settled.minutes()
 
   var jobs = List<Size>()
   for job, at in open {
@@ -54,8 +55,8 @@ fn seat_for(project: Project, id: VolunteerId, volunteer: Volunteer, open: [Size
   Seat {
     id,
     spare_minutes,
-    has_claims: not claimed.tasks.is_empty(),
-    claimed_branches: claimed.tasks.flat_map(task => outline.ancestors(task)),
+    has_claims: not claimed.is_empty(),
+    entered_branches: settled.tasks.flat_map(task => outline.ancestors(task)),
     reading: outline.rows.map(row => if volunteer.knows.has(row.id) {
       0
     } else {

@@ -1,5 +1,6 @@
 import ./helpers {
-  PersonSketch, RowSketch, ada, bo, id_of, night, plain_minutes, random_project, sketched, titles,
+  PersonSketch, RowSketch, ada, bo, id_of, night, plain_minutes, random_evening, random_project,
+  sketched, titles,
 }
 import ./plan { Plan }
 import ./project { Project }
@@ -56,8 +57,16 @@ test "a plan accepts every offer of the search" (
   }
 
   for id, bundle in plan.bundles {
-    expect bundle.minutes() == plain_minutes(project.outline, project.volunteers[id], bundle.tasks)
+    expect plan.spent[id].minutes() + bundle.minutes()
+      == plain_minutes(project.outline, project.volunteers[id], project.done_by(id) + bundle.tasks)
   }
+}
+
+test "the search counts the time spent tonight just as a plan does" (seed: Int) {
+  project = random_evening(seed)
+  offers = search(Puzzle.of(project), [], 1)
+  plan = Plan(project, offers)
+  expect Set.of(project.volunteers.keys().flat_map(id => plan.proposals(id))) == Set.of(offers)
 }
 
 // Returns the people here who have work, the minutes of that work, and less their reading.
