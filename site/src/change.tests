@@ -74,18 +74,18 @@ test "after any changes, an evening reads back, and its cards take their time" (
     expect json.try_decode<Evening>(json.encode(evening)) == evening
 
     plan = evening.plan()
-    var here_minutes = 0
+    var tonight = 0
     for id, volunteer in plan.project.volunteers {
       done = plan.project.done_by(id)
       spent = plain_minutes(plan.project.outline, volunteer, done)
       minutes =
         plain_minutes(plan.project.outline, volunteer, done + plan.bundles[id].tasks) - spent
       expect agenda(plan, id).sum(step => step.item.minutes) == minutes
-      if volunteer.is_here { here_minutes += minutes }
+      tonight += spent + if volunteer.is_here { minutes } else { 0 }
     }
 
     totals = Totals.of(plan)
-    expect totals.work_minutes + totals.reading_minutes == here_minutes
+    expect totals.work_minutes + totals.reading_minutes == tonight
     expect plan.bundles.values().sum(bundle => bundle.tasks.size) + find_leftovers(plan).size
       == totals.tasks_unfinished
   }

@@ -31,13 +31,18 @@ pub view CrewPanel() {
     }
     <ul class="crew">
       for id, volunteer in desk.project.volunteers {
-        <Member id={id} volunteer={volunteer} bundle={desk.plan.bundles[id]}/>
+        <Member
+          id={id}
+          volunteer={volunteer}
+          spent={desk.plan.spent[id]}
+          bundle={desk.plan.bundles[id]}
+        />
       }
     </ul>
   </section>
 }
 
-view Member(id: VolunteerId, volunteer: Volunteer, bundle: Bundle) {
+view Member(id: VolunteerId, volunteer: Volunteer, spent: Bundle, bundle: Bundle) {
   <li
     class="member {color_class(volunteer)}"
     class.away={not volunteer.is_here}
@@ -66,32 +71,42 @@ view Member(id: VolunteerId, volunteer: Volunteer, bundle: Bundle) {
       </label>
     </div>
     if volunteer.is_here {
-      <TimeBar outline={desk.project.outline} bundle={bundle} available={volunteer.minutes}/>
+      <TimeBar
+        outline={desk.project.outline}
+        spent={spent.minutes()}
+        bundle={bundle}
+        available={volunteer.minutes}
+      />
     }
     <div class="bottom">
-      <p class="figures"><Figures volunteer={volunteer} bundle={bundle}/></p>
+      <p class="figures"><Figures volunteer={volunteer} spent={spent} bundle={bundle}/></p>
       <ClaimButton id={id} name={volunteer.name}/>
     </div>
   </li>
 }
 
-view Figures(volunteer: Volunteer, bundle: Bundle) {
-  excess = bundle.minutes() - volunteer.minutes
+view Figures(volunteer: Volunteer, spent: Bundle, bundle: Bundle) {
+  has_worked = not spent.tasks.is_empty()
+  minutes = spent.minutes() + bundle.minutes()
+  excess = minutes - volunteer.minutes
 
   if not volunteer.is_here {
     if bundle.tasks.is_empty() {
-      "Away tonight"
+      if has_worked { "Away" } else { "Away tonight" }
     } else {
       "Away, and keeps {bundle.tasks.size.with_noun("claimed task", "claimed tasks")}"
     }
-  } else if bundle.tasks.is_empty() {
+  } else if bundle.tasks.is_empty() and not has_worked {
     "Nothing that's left fits their skills and {volunteer.minutes} min"
   } else {
-    <strong>"{bundle.minutes()} of {volunteer.minutes} min"</strong>
-    " · {bundle.reading_minutes} reading, {bundle.work_minutes} work"
-    if excess > 0 {
-      <strong class="danger over">" Claimed work runs {excess} min over"</strong>
-    }
+    <strong>"{minutes} of {volunteer.minutes} min"</strong>
+    " · {spent.reading_minutes + bundle.reading_minutes} reading, "
+    "{spent.work_minutes + bundle.work_minutes} work"
+  }
+  if has_worked { " · {spent.minutes()} min spent" }
+  if volunteer.is_here and excess > 0 {
+    work = if has_worked { "Tonight's work" } else { "Claimed work" }
+    <strong class="danger over">" {work} runs {excess} min over"</strong>
   }
 }
 

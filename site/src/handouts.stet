@@ -36,20 +36,28 @@ view Card(id: VolunteerId) {
   volunteer = desk.project.volunteers.get(id) else return
   bundle = desk.plan.bundles[id]
   known = skipped(desk.plan, id).map(at => desk.project.outline.name_of(at))
-  spare = volunteer.minutes - bundle.minutes()
+  spent = desk.plan.spent[id].minutes()
+  minutes = spent + bundle.minutes()
+  spare = volunteer.minutes - minutes
 
   <article class="handout {color_class(volunteer)}" aria-label="{volunteer.name}'s card">
     <header>
       <div><p class="occasion">{desk.project.title}</p><h2>{volunteer.name}</h2></div>
-      <p class="total">"{bundle.minutes()} of {volunteer.minutes} min"</p>
+      <p class="total">"{minutes} of {volunteer.minutes} min"</p>
     </header>
-    <TimeBar outline={desk.project.outline} bundle={bundle} available={volunteer.minutes}/>
+    <TimeBar
+      outline={desk.project.outline}
+      spent={spent}
+      bundle={bundle}
+      available={volunteer.minutes}
+    />
     <ol>
       for step in agenda(desk.plan, id) { <AgendaStep step={step}/> }
     </ol>
     <footer>
       <p class="finish" class.danger={spare < 0}>
-        "That's {hours(bundle.minutes())} in all"
+        "That's {hours(minutes)} in all"
+        if spent > 0 { ", counting the {hours(spent)} that you've spent" }
         if spare > 0 {
           ", with {spare} min to spare"
         } else if spare < 0 {

@@ -48,6 +48,19 @@ pub fn set_status(tab: BrowserTab, title: Str, status: Str) {
   tab.click("Save")
 }
 
+pub fn set_minutes(tab: BrowserTab, name: Str, minutes: Int) {
+  tab.click("Edit {name}")
+  tab.type("Minutes they have", "{minutes}")
+  tab.click("Save")
+}
+
+// Opens some text as a saved project's file.
+pub fn open_file(tab: BrowserTab, text: [u8]) {
+  tab.add_file("saved.json", "application/json", text)
+  pick(tab, "Open a file…")
+  tab.drop_files(css(".drop-zone"), ["saved.json"])
+}
+
 // Returns the outline's rows, each after a dot for every branch that it's inside.
 pub fn outline_shape(tab: BrowserTab) -> Text {
   titles = tab.texts(css(".line .title"))

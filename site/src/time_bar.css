@@ -9,6 +9,7 @@
 }
 
 .piece { flex: none; border-inline-end: 2px solid var(--sheet); background: var(--mark) }
+.spent { background: var(--ink) }
 
 .reading {
   background: repeating-linear-gradient(135deg, var(--mark) 0 2px, var(--tint) 2px 5px);

@@ -1,12 +1,21 @@
-// Someone's evening as a bar, with a piece for each thing that they read or do.
+// Someone's evening as a bar: the time that they've spent, and a piece for each thing that's left to
+// read or do.
 import ./bundle { Bundle }
 import ./outline { Outline }
 
-pub view TimeBar(outline: Outline, bundle: Bundle, available: Int) {
-  whole = F64(max(available, bundle.minutes()))
+pub view TimeBar(outline: Outline, spent: Int, bundle: Bundle, available: Int) {
+  minutes = spent + bundle.minutes()
+  whole = F64(max(available, minutes))
 
   // The figures beside the bar say the same, so a screen reader can skip it.
   <div class="bar" aria-hidden="true">
+    if spent > 0 {
+      <span
+        class="piece spent"
+        style.width="{100.0 * F64(spent) / whole}%"
+        data-tip="Spent already, {spent} min"
+      ></span>
+    }
     for at in bundle.steps() key at {
       item = outline.rows[at].item
       if item.minutes == 0 { continue }
@@ -18,10 +27,10 @@ pub view TimeBar(outline: Outline, bundle: Bundle, available: Int) {
         data-tip="{verb}{item.title}, {item.minutes} min"
       ></span>
     }
-    if bundle.minutes() > available {
+    if minutes > available {
       <span
         class="overrun"
-        style.width="{100.0 * F64(bundle.minutes() - available) / whole}%"
+        style.width="{100.0 * F64(minutes - available) / whole}%"
       ></span>
     }
   </div>

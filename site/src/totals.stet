@@ -1,5 +1,7 @@
-// The evening in a few figures. They count the bundles of the people who are here.
+// The evening in a few figures. They count all that's been done tonight, and the bundles of the
+// people who are here.
 import ./bundle { Bundle }
+import ./outline { Outline }
 import ./plan { Plan }
 import ./volunteer { Volunteer }
 
@@ -14,20 +16,25 @@ pub data Totals {
 
 pub fn Totals.of(plan: Plan) -> Totals {
   outline = plan.project.outline
-  newcomer = Volunteer { name: "" }
   var totals = Totals {
     tasks_unfinished: outline.tasks()
       .count(at => not plan.project.finished.has(outline.rows[at].id)),
   }
 
   for id, bundle in plan.bundles {
+    totals.add(outline, plan.spent[id])
     if not plan.project.volunteers[id].is_here { continue }
-    unshared = bundle.tasks.sum(task => Bundle.of(outline, newcomer, [task]).reading_minutes)
     totals.tasks_placed += bundle.tasks.size
-    totals.work_minutes += bundle.work_minutes
-    totals.reading_minutes += bundle.reading_minutes
-    totals.spared_minutes += unshared - bundle.reading_minutes
+    totals.add(outline, bundle)
   }
 
   totals
+}
+
+fn Totals.add(edit self, outline: Outline, bundle: Bundle) {
+  newcomer = Volunteer { name: "" }
+  unshared = bundle.tasks.sum(task => Bundle.of(outline, newcomer, [task]).reading_minutes)
+  @work_minutes += bundle.work_minutes
+  @reading_minutes += bundle.reading_minutes
+  @spared_minutes += unshared - bundle.reading_minutes
 }
