@@ -33,10 +33,25 @@ pub fn Evening.revise(edit self, change: Change) fails Conflict {
   claim begins_no_other_claim(change, old @project, @project)
   claim if fails { identical(self, old self) }
 
-  before = Puzzle.of(@project)
+  before = Puzzle.of(@as_planned(change))
   change.apply(edit @project)
   after = Puzzle.of(@project)
   if after != before { @offers = search(after, @offers, usual_seed) }
+}
+
+// Doing a task from one's own bundle is what the cut expected, so it's no reason to search again.
+// Returns the project with that much of a change made.
+fn Evening.as_planned(self, change: Change) -> Project {
+  var project = copy @project
+  if change is :save(entry, seen)
+      and entry.progress is :done_tonight(doer)
+      and entry.id is some(task)
+      and project.outline.position(task) is some(at)
+      and @plan().holder(at) == doer {
+    _ = project.set_progress(task, seen.progress, entry.progress)
+  }
+
+  project
 }
 
 // Turns proposals into claims. There's no new search, so everyone else's bundle stays as it is.

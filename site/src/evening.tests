@@ -1,7 +1,8 @@
 import ./agenda { agenda, skipped }
-import ./helpers { ada, id_of, random_project }
+import ./helpers { ada, id_of, map_night, random_evening, random_project }
+import ./item_entry { ItemEntry }
 import ./leftovers { find_leftovers }
-import ./outline { ItemId }
+import ./outline { Item, ItemId }
 import ./sample { sample }
 import ./volunteer { Volunteer }
 
@@ -16,6 +17,31 @@ test "claiming bundles one by one never changes anyone's" {
     evening.take_up(evening.plan().proposals(id))
     expect evening.plan().proposals(id).is_empty() and hands(evening) == before
   }
+}
+
+fn form_for(project: Project, at: Size) -> ItemEntry {
+  ItemEntry.of(project, project.outline.rows[at].id) else panic("the item is there")
+}
+
+test "doing the tasks of the bundles one by one moves nobody's others" {
+  var evening = Evening(random_evening(each(0..20), rows: 30, people: 6))
+  var left = hands(evening)
+  for person, id in evening.project.volunteers.keys() {
+    while left[person].pop() is some(at) {
+      seen = form_for(evening.project, at)
+      item = Item { ..seen.item, notes: "It went well." }
+      evening.revise(:save(ItemEntry { ..seen, item, progress: :done_tonight(id) }, seen))
+      expect hands(evening) == left
+    }
+  }
+}
+
+test "a form that finishes a task and corrects its minutes gets a new cut" {
+  var evening = Evening(map_night())
+  seen = form_for(evening.project, 1)
+  item = Item { ..seen.item, minutes: 10 }
+  evening.revise(:save(ItemEntry { ..seen, item, progress: :done_tonight(ada) }, seen))
+  expect hands(evening) == [[3]]
 }
 
 test "a new title changes no bundle" {
