@@ -1,6 +1,8 @@
 import test_tabs { css, open_tab, role }
+import ./helpers { map_night }
 import ./pages {
-  click_row, open_example_over_two_people, open_with, repeated_titles, task_lines, two_people,
+  click_row, open_example_over_two_people, open_with, repeated_titles, set_status, task_lines,
+  two_people,
 }
 
 with test_tabs
@@ -78,4 +80,29 @@ test "tasks that have one title can be told apart" {
   tab.click(role(:checkbox, "Data › Setup › Test it"))
   tab.click("Mark 1 done")
   expect task_lines(tab) == ["Test it: Ada", "Test it: done"]
+}
+
+test "the claims of someone who has gone home can be recorded" {
+  tab = open_with(map_night())
+  tab.click("Ana is here")
+  expect not tab.is_disabled("Wrap up")
+  tab.click("Wrap up")
+  tab.click(role(:checkbox, "Pins"))
+  tab.click("Mark 1 done")
+  expect task_lines(tab)[0] == "Pins: done"
+}
+
+test "work done tonight is listed as done already, and accepting teaches it and frees its time" {
+  tab = open_with(map_night())
+  set_status(tab, "Pins", "Done tonight by Ana")
+  tab.click("Ana is here")
+  expect not tab.is_disabled("Wrap up")
+  tab.click("Wrap up")
+  expect tab.texts(css("dialog label")) == ["Pins · done already"]
+  expect tab.count(css("dialog input:checked:disabled")) == 1
+  tab.click("Mark 0 done")
+
+  tab.click("Ana is here")
+  expect task_lines(tab) == ["Pins: done", "Legend: Ana", "Search: Ana"]
+  expect tab.texts(css(".figures")) == ["90 of 90 min · 0 reading, 90 work"]
 }
