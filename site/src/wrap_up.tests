@@ -1,5 +1,6 @@
 import test_tabs { css, open_tab, role }
-import ./helpers { map_night }
+import ./helpers { ana, id_of, map_night }
+import ./project { Progress }
 import ./pages {
   click_row, open_example_over_two_people, open_with, repeated_titles, set_status, task_lines,
   two_people,
@@ -105,4 +106,34 @@ test "work done tonight is listed as done already, and accepting teaches it and 
   tab.click("Ana is here")
   expect task_lines(tab) == ["Pins: done", "Legend: Ana", "Search: Ana"]
   expect tab.texts(css(".figures")) == ["90 of 90 min · 0 reading, 90 work"]
+}
+
+test "a wrap-up lists whoever has any kind of work, here or not, and leaves no time spent" {
+  set_time_limit(4m)
+  pins = each(Progress.open, :claimed(ana), :done_tonight(ana), :done_earlier)
+  (is_here, has_room) = each((true, true), (true, false), (false, true))
+  var project = map_night()
+  expect project.set_progress(id_of(project.outline, "Pins"), :claimed(ana), pins)
+  expect project.update_volunteer(ana, Volunteer {
+    name: "Ana",
+    minutes: if has_room { 150 } else { 1 },
+  })
+
+  project.set_here(ana, is_here)
+  tab = open_with(project)
+
+  var listed = List<Text>()
+  if pins == :done_tonight(ana) { listed.push("Pins · done already") }
+  if pins == :claimed(ana) or (pins == :open and is_here and has_room) { listed.push("Pins") }
+  if is_here and has_room { listed += ["Legend", "Search"] }
+  expect tab.is_disabled("Wrap up") == listed.is_empty()
+  if listed.is_empty() { return }
+
+  tab.click("Wrap up")
+  expect tab.texts(css("dialog label")) == listed
+  tab.click("Mark 0 done")
+  expect not tab.has_text(css(".figures"), "spent")
+  expect (task_lines(tab)[0] == "Pins: claimed by Ana") == (pins == :claimed(ana))
+  tab.click("Edit Ana")
+  expect tab.is_checked("Knows Map") == (pins == :done_tonight(ana))
 }
