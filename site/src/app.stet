@@ -83,7 +83,7 @@ view Workspace() {
       >
         view label(each) { {each.label} }
       </tabs.Tabs>
-      <button disabled={desk.recipients.is_empty()} on.click={wrap_up.open()}>
+      <button disabled={desk.participants.is_empty()} on.click={wrap_up.open()}>
         <Icon name={icons.moon}/>"Wrap up"
       </button>
       <button class="primary" disabled={desk.recipients.is_empty()} on.click={print_cards()}>

@@ -6,8 +6,9 @@ import ./outline_text { Entry, add_entries }
 import ./project { Progress, Project, keeps_volunteer }
 import ./volunteer { Volunteer, VolunteerId }
 
-// `title` and `name` are those of the task and the volunteer, as the wrap-up's list showed them.
-pub data Finish { task: ItemId, title: Text, by: VolunteerId, name: Text }
+// A line of a wrap-up's list. `title` and `name` are those of the task and the volunteer, as it
+// showed them. Work that they've done tonight needs no tick.
+pub data Finish { task: ItemId, title: Text, by: VolunteerId, name: Text, is_ticked: Bool }
 
 // Ids repeat between projects and after Undo, and either can happen while a dialog is open. So a
 // dialog's change also says what it showed, and may only touch what's still like that.
@@ -60,7 +61,8 @@ spec fn is_finished_in(finishes: [Finish], before: Project, task: ItemId) -> Boo
   any finish in finishes {
     finish.task == task
       and is_as_listed(finish, before)
-      and (from == :open or from == :claimed(finish.by) or from == :done_tonight(finish.by))
+      and (from == :done_tonight(finish.by)
+        or (finish.is_ticked and (from == :open or from == :claimed(finish.by))))
   }
 }
 
@@ -117,6 +119,13 @@ pub fn Change.apply(self, edit project: Project) fails Conflict {
       and identical(project, old project)
   }
 
+  // A wrap-up frees all the time that was spent on the work that it listed.
+  claim if self is :wrap_up(finishes) {
+    every finish in finishes {
+      not is_as_listed(finish, old project) or project.doers.get(finish.task) != finish.by
+    }
+  }
+
   match self {
     :rename(title) => project.title = title
     :paste(entries, into) => _ = add_entries(edit project, entries, into)
@@ -160,16 +169,19 @@ fn finish_all(edit project: Project, finishes: [Finish]) {
     project.progress(task) == if is_finished { :done_earlier } else { was }
   }
 
-  current = finishes.filter(finish => finish.is_current(project))
+  current = finishes.filter(
+    finish => finish.is_current(project)
+      and (finish.is_ticked or project.progress(finish.task) == :done_tonight(finish.by))
+  )
   for at, finish in current {
     invariant every task: ItemId {
       was = (old project).progress(task)
-      is_ticked = any earlier in current[..at] {
+      is_listed = any earlier in current[..at] {
         earlier.task == task and (was.volunteer() else earlier.by) == earlier.by
       }
 
       project.progress(task)
-        == if has_task(project.outline.rows, task) and is_ticked { :done_earlier } else { was }
+        == if has_task(project.outline.rows, task) and is_listed { :done_earlier } else { was }
     }
 
     project.finish_by(finish.task, finish.by)

@@ -8,12 +8,13 @@ import ./outline { Item, Kind }
 import ./outline_text { read_entries }
 import ./totals { Totals }
 
-fn tick(project: Project, task: ItemId, by: VolunteerId) -> Finish {
+fn tick(project: Project, task: ItemId, by: VolunteerId, is_ticked: Bool = true) -> Finish {
   Finish {
     task,
     title: project.outline.item(task)?.title else "Gone",
     by,
     name: project.volunteers.get(by)?.name else "Gone",
+    is_ticked,
   }
 }
 
@@ -49,7 +50,9 @@ fn random_change(project: Project, edit rng: Rng) -> Change {
     6 => :set_here(person, rng.chance(0.7))
     7 => :remove_volunteer(person, project.volunteers.get(person) else volunteer)
     8 => :release([item, other], person)
-    9 => :wrap_up([item, other].map(task => tick(project, task, person)))
+    9 => :wrap_up(
+      [item, other].map(task => tick(project, task, person, is_ticked: rng.chance(0.7)))
+    )
     else => {
       kind: Kind = if rng.chance(0.5) { :task } else { :branch }
       seen = ItemEntry.of(project, item) else ItemEntry.blank(kind, parent)

@@ -30,6 +30,11 @@ pub live recipients = @project.volunteers.keys().filter(id => {
   @project.volunteers[id].is_here and not @plan.bundles[id].tasks.is_empty()
 })
 
+// These are the people who have something to do or have done something tonight, here or not.
+pub live participants = @project.volunteers.keys().filter(id => {
+  not @plan.bundles[id].tasks.is_empty() or not @plan.spent[id].tasks.is_empty()
+})
+
 // While the pointer is on a volunteer, the outline shows just their bundle.
 pub var spotlight: VolunteerId? = none
 

@@ -56,6 +56,7 @@ test "proposals go by the time that's left, and with nothing left there's no car
   expect tab.texts(css(".figures")) == ["60 of 89 min · 20 reading, 40 work · 60 min spent"]
   tab.click("Handout cards")
   expect tab.count(css(".handout")) == 0 and tab.is_disabled("Print cards")
+  expect not tab.is_disabled("Wrap up")
 }
 
 test "too large, and the split on offer, go by the whole evening" {

@@ -7,7 +7,14 @@ import ./outline { ItemId }
 import ./people { Initial }
 import ./volunteer { Volunteer, VolunteerId }
 
-data Tick { key task: ItemId, title: Text, label: Text, is_finished: Bool = false }
+data Tick {
+  key task: ItemId,
+  title: Text,
+  label: Text,
+  is_done_already: Bool,
+  is_finished: Bool = false,
+}
+
 data Checklist { key id: VolunteerId, volunteer: Volunteer, ticks: List<Tick> }
 
 // The lists are copied as the dialog opens, so that they don't shift while they're being ticked.
@@ -17,13 +24,14 @@ live finished_count = @checklists.sum(list => list.ticks.count(tick => tick.is_f
 
 pub fn open() {
   outline = desk.project.outline
-  @checklists = desk.recipients.map(id => Checklist {
+  @checklists = desk.participants.map(id => Checklist {
     id,
     volunteer: desk.project.volunteers[id],
-    ticks: desk.plan.bundles[id].tasks.sorted().map(at => Tick {
+    ticks: (desk.plan.spent[id].tasks + desk.plan.bundles[id].tasks).sorted().map(at => Tick {
       task: outline.rows[at].id,
       title: outline.rows[at].item.title,
       label: outline.name_of(at),
+      is_done_already: desk.plan.spent[id].tasks.has(at),
     }),
   })
 }
@@ -32,23 +40,28 @@ fn wrap_up() {
   var finishes = List<Finish>()
   for list in replace(edit @checklists, []) {
     for tick in list.ticks {
-      if not tick.is_finished { continue }
       finishes.push(Finish {
         task: tick.task,
         title: tick.title,
         by: list.id,
         name: list.volunteer.name,
+        is_ticked: tick.is_finished,
       })
     }
   }
 
   desk.revise(:wrap_up(finishes), notice: "Wrapped up. Here's how the next evening could go.")
 
-  missed = finishes.filter(finish => not finish.is_recorded(desk.project))
-  if missed.is_empty() { return }
-  titles = missed.map(finish => copy finish.title).join(", ")
+  missed = finishes.filter(finish => finish.is_ticked and not finish.is_recorded(desk.project))
+  warn("Not marked done", missed.map(finish => copy finish.title))
+  unlisted = desk.project.outline.rows.filter(row => desk.project.doers.has(row.id))
+  warn("Still to wrap up", unlisted.map(row => copy row.item.title))
+}
+
+fn warn(problem: Str, titles: [Text]) {
+  if titles.is_empty() { return }
   toasts.show(
-    "Not marked done: {titles}. The project changed while the list was open.",
+    "{problem}: {titles.join(", ")}. The project changed while the list was open.",
     kind: :warning,
     duration: 0s,
   )
@@ -65,7 +78,7 @@ pub view WrapUpDialog() {
   >
     <p class="muted">
       "Tick what was finished. Whoever did a task won't have to read its background again, and "
-      "unfinished claims stay with their owners."
+      "unfinished claims stay with their owners. Everyone starts the next evening with all their time."
     </p>
     for person, list in @checklists {
       <fieldset>
@@ -74,8 +87,13 @@ pub view WrapUpDialog() {
         </legend>
         for at, tick in list.ticks {
           <label>
-            <input type="checkbox" checked={edit @checklists[person].ticks[at].is_finished}/>
-            {tick.label}
+            if tick.is_done_already {
+              <input type="checkbox" checked disabled/>
+              <span>{tick.label} <span class="muted">" · done already"</span></span>
+            } else {
+              <input type="checkbox" checked={edit @checklists[person].ticks[at].is_finished}/>
+              {tick.label}
+            }
           </label>
         }
       </fieldset>

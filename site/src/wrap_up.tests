@@ -137,3 +137,40 @@ test "a wrap-up lists whoever has any kind of work, here or not, and leaves no t
   tab.click("Edit Ana")
   expect tab.is_checked("Knows Map") == (pins == :done_tonight(ana))
 }
+
+test "a claim that's left unticked stays with someone who has gone home" {
+  tab = open_with(map_night())
+  set_status(tab, "Search", "Done tonight by Ana")
+  tab.click("Ana is here")
+  tab.click("Wrap up")
+  expect tab.texts(css("dialog label")) == ["Pins", "Search · done already"]
+  expect not tab.is_checked(role(:checkbox, "Pins"))
+  tab.click("Mark 0 done")
+  expect task_lines(tab) == ["Pins: claimed by Ana", "Legend: waiting", "Search: done"]
+}
+
+test "a list that was left open doesn't finish or teach work that's no longer done tonight" {
+  (status, line) = each(("Claimed by Ana", "Pins: claimed by Ana"), ("Done earlier", "Pins: done"))
+  first = open_with(map_night())
+  set_status(first, "Pins", "Done tonight by Ana")
+  first.click("Wrap up")
+  set_status(open_tab("/"), "Pins", status)
+  first.click("Mark 0 done")
+  expect task_lines(first)[0] == line
+  first.click("Edit Ana")
+  expect not first.is_checked("Knows Map")
+}
+
+test "work that's done while the list is open is wrapped up if it was listed, and named if not" {
+  first = open_with(two_people())
+  first.click("Wrap up")
+  first.click(role(:checkbox, "Clean"))
+  second = open_tab("/")
+  for title in ["Zoom", "Clean"] { set_status(second, title, "Done tonight by Ada") }
+  first.click("Mark 1 done")
+  expect task_lines(first)[0] == "Zoom: done"
+    and task_lines(first)[2] == "Clean: done tonight by Ada"
+  expect first.has_text(css(".toasts"), "Still to wrap up: Clean.")
+  first.click("Edit Bo")
+  expect not first.is_checked("Knows Data")
+}
