@@ -1,5 +1,6 @@
 import test_tabs { css, open_tab, role }
 import ./conflict { Conflict }
+import ./helpers { map_night }
 import ./pages {
   click_row, open_example_over_two_people, open_with, outline_shape, set_status, task_lines,
   two_people,
@@ -234,4 +235,20 @@ test "a form shows that its branch and its owner have gone, and is saved with ot
   first.type("Status", "Claimed by Ada")
   first.click("Add")
   expect task_lines(first).last() == "Legend: claimed by Ada"
+}
+
+test "Delete anyway doesn't end a claim that was made while its question was showing" {
+  first = open_with(map_night())
+  click_row(first, "Map")
+  first.click("Delete")
+  expect first.is_visible("This also ends 1 claim that volunteers have made.")
+  second = open_tab("/")
+  second.click("Claim Ana's bundle")
+  first.click("Delete anyway")
+  expect task_lines(second) == ["Pins: claimed by Ana", "Legend: claimed by Ana", "Search: no room"]
+
+  first.click("Delete")
+  expect first.is_visible("This also ends 2 claims that volunteers have made.")
+  first.click("Delete anyway")
+  expect task_lines(second).is_empty()
 }

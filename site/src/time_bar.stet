@@ -1,5 +1,5 @@
-// Someone's evening as a bar: the time that they've spent, and a piece for each thing that's left to
-// read or do.
+// Someone's evening as a bar: the time that they've spent, and a piece for each thing that's left
+// to read or do.
 import ./bundle { Bundle }
 import ./outline { Outline }
 
@@ -28,10 +28,7 @@ pub view TimeBar(outline: Outline, spent: Int, bundle: Bundle, available: Int) {
       ></span>
     }
     if minutes > available {
-      <span
-        class="overrun"
-        style.width="{100.0 * F64(minutes - available) / whole}%"
-      ></span>
+      <span class="overrun" style.width="{100.0 * F64(minutes - available) / whole}%"></span>
     }
   </div>
 }

@@ -1,5 +1,5 @@
 import test_tabs { css, open_tab, role }
-import ./helpers { bo, id_of }
+import ./helpers { bo, id_of, map_night }
 import ./pages { click_row, open_example_over_two_people, open_with, task_lines, two_people }
 
 with test_tabs
@@ -169,4 +169,20 @@ test "an accent is the same in a name or a skill, as one character or as two" {
   tab.type("Name", "Jose\u{301}")
   tab.click("Add")
   expect tab.texts(role(:alert)) == ["That name is taken. Add an initial to tell them apart."]
+}
+
+test "Remove anyway doesn't end a claim that was made while its question was showing" {
+  first = open_with(map_night())
+  first.click("Edit Ana")
+  first.click("Remove")
+  expect first.has_text(css("body"), "That releases 1 claimed task.")
+  second = open_tab("/")
+  second.click("Claim Ana's bundle")
+  first.click("Remove anyway")
+  expect task_lines(second) == ["Pins: claimed by Ana", "Legend: claimed by Ana", "Search: no room"]
+
+  first.click("Remove")
+  expect first.has_text(css("body"), "That releases 2 claimed tasks.")
+  first.click("Remove anyway")
+  expect second.count(css(".member")) == 0
 }
