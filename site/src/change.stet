@@ -3,7 +3,7 @@ import ./conflict { Conflict }
 import ./item_entry { ItemEntry, check_unchanged }
 import ./outline { Item, ItemId, Place, has_item, has_kept, has_task, is_within }
 import ./outline_text { Entry, add_entries }
-import ./project { Progress, Project, keeps_volunteer }
+import ./project { Claims, Progress, Project, keeps_volunteer }
 import ./volunteer { Volunteer, VolunteerId }
 
 // A line of a wrap-up's list. `title` and `name` are those of the task and the volunteer, as it
@@ -12,17 +12,18 @@ pub data Finish { task: ItemId, title: Text, by: VolunteerId, name: Text, is_tic
 
 // Ids repeat between projects and after Undo, and either can happen while a dialog is open. So a
 // dialog's change also says what it showed, and may only touch what's still like that.
+// `counted` has the claims that its question said would end.
 pub type Change =
   | rename(Text)
   | paste(entries: List<Entry>, into: ItemId?)
   | move(ItemId, Place)
   | save(entry: ItemEntry, seen: ItemEntry)
   | split(task: ItemId, count: Int)
-  | remove_item(id: ItemId, seen: Item)
+  | remove_item(id: ItemId, seen: Item, counted: Claims)
   | add_volunteer(Volunteer)
   | update_volunteer(id: VolunteerId, entry: Volunteer, seen: Volunteer)
   | set_here(VolunteerId, Bool)
-  | remove_volunteer(id: VolunteerId, seen: Volunteer)
+  | remove_volunteer(id: VolunteerId, seen: Volunteer, counted: Claims)
   | release(tasks: List<ItemId>, owner: VolunteerId)
   | wrap_up(List<Finish>)
 
@@ -32,7 +33,7 @@ spec fn may_alter(change: Change, before: Project, at: Size) -> Bool {
   match change {
     :save(entry, seen) => entry.id == row.id and row.item == seen.item
     :split(task, _) => task == row.id and before.progress(task) == :open
-    :remove_item(id, seen) =>
+    :remove_item(id, seen, _) =>
       has_item(before.outline.rows, id, seen) and is_within(before.outline.rows, at, id)
     else => false
   }
@@ -45,9 +46,10 @@ spec fn may_become(change: Change, before: Project, at: Size, to: Progress) -> B
   match change {
     :save(entry, seen) =>
       may_alter(change, before, at) and from == seen.progress and to == entry.progress
-    :remove_item(_, _) => may_alter(change, before, at)
-    :remove_volunteer(id, _) => may_revise(change, before, id)
-      and ((from == :claimed(id) and to == :open)
+    :remove_item(_, _, counted) => may_alter(change, before, at)
+      and if from is :claimed(owner) { counted.get(task) == owner }
+    :remove_volunteer(id, _, counted) => may_revise(change, before, id)
+      and ((from == :claimed(id) and counted.get(task) == id and to == :open)
         or (from == :done_tonight(id) and to == :done_earlier))
     :release(tasks, owner) => tasks.has(task) and from == :claimed(owner) and to == :open
     :wrap_up(finishes) => is_finished_in(finishes, before, task) and to == :done_earlier
@@ -75,7 +77,7 @@ spec fn is_as_listed(finish: Finish, project: Project) -> Bool {
 // Whether a change may alter someone's details, or take them off the list.
 spec fn may_revise(change: Change, before: Project, id: VolunteerId) -> Bool {
   match change {
-    :update_volunteer(edited, _, seen) | :remove_volunteer(edited, seen) => edited == id
+    :update_volunteer(edited, _, seen) | :remove_volunteer(edited, seen, _) => edited == id
       and before.volunteers.get(id) is some(was)
       and was.name == seen.name
       and was.minutes == seen.minutes
@@ -115,8 +117,18 @@ pub fn Change.apply(self, edit project: Project) fails Conflict {
   claim spares_the_rest(self, old project, project)
   claim begins_no_other_claim(self, old project, project)
   claim if fails {
-    self is :save(_, _) | :remove_item(_, _) | :update_volunteer(_, _, _) | :remove_volunteer(_, _)
+    self is :save(_, _)
+        | :remove_item(_, _, _)
+        | :update_volunteer(_, _, _)
+        | :remove_volunteer(_, _, _)
       and identical(project, old project)
+  }
+
+  // A delete or a removal spares every claim that its question didn't count.
+  claim if self is :remove_item(_, _, counted) | :remove_volunteer(_, _, counted) {
+    every task, owner in old project.owners {
+      project.owners.get(task) == owner or counted.get(task) == owner
+    }
   }
 
   // A wrap-up frees all the time that was spent on the work that it listed.
@@ -132,7 +144,7 @@ pub fn Change.apply(self, edit project: Project) fails Conflict {
     :move(id, place) => _ = project.move_item(id, place)
     :save(entry, seen) => entry.save(seen, edit project)
     :split(task, count) => project.split(task, count)
-    :remove_item(id, seen) => {
+    :remove_item(id, seen, _) => {
       check_unchanged(project, id, seen)
       project.remove_item(id)
     }
@@ -142,7 +154,7 @@ pub fn Change.apply(self, edit project: Project) fails Conflict {
       _ = project.update_volunteer(id, entry)
     }
     :set_here(id, is_here) => project.set_here(id, is_here)
-    :remove_volunteer(id, seen) => {
+    :remove_volunteer(id, seen, _) => {
       check_volunteer(project, id, seen)
       project.remove_volunteer(id)
     }

@@ -44,11 +44,19 @@ fn random_change(project: Project, edit rng: Rng) -> Change {
     )
     1 => :move(item, Place { parent })
     2 => :split(item, rng.below(5))
-    3 => :remove_item(item, project.outline.item(item) else ItemEntry.blank(:task, none).item)
+    3 => :remove_item(
+      item,
+      project.outline.item(item) else ItemEntry.blank(:task, none).item,
+      project.claims_within(item),
+    )
     4 => :add_volunteer(volunteer)
     5 => :update_volunteer(person, volunteer, project.volunteers.get(person) else volunteer)
     6 => :set_here(person, rng.chance(0.7))
-    7 => :remove_volunteer(person, project.volunteers.get(person) else volunteer)
+    7 => :remove_volunteer(
+      person,
+      project.volunteers.get(person) else volunteer,
+      project.claims_of(person),
+    )
     8 => :release([item, other], person)
     9 => :wrap_up(
       [item, other].map(task => tick(project, task, person, is_ticked: rng.chance(0.7)))
@@ -91,5 +99,33 @@ test "after any changes, an evening reads back, and its cards take their time" (
     expect totals.work_minutes + totals.reading_minutes == tonight
     expect plan.bundles.values().sum(bundle => bundle.tasks.size) + find_leftovers(plan).size
       == totals.tasks_unfinished
+  }
+}
+
+test "a delete or a removal goes ahead just if its question counted each claim that it ends" {
+  var project = night([Volunteer { name: "Ada" }, Volunteer { name: "Bo" }])
+  (map, zoom, pins) =
+    (id_of(project.outline, "Map"), id_of(project.outline, "Zoom"), id_of(project.outline, "Pins"))
+  statuses = [Progress.open, :claimed(ada), :claimed(bo), :done_tonight(ada)]
+  for task in [zoom, pins] { expect project.set_progress(task, :open, each(statuses)) }
+  asked = copy project.owners
+  is_delete = each(true, false)
+  change: Change = if is_delete {
+    :remove_item(map, project.outline.rows[1].item, project.claims_within(map))
+  } else {
+    :remove_volunteer(ada, project.volunteers[ada], project.claims_of(ada))
+  }
+
+  for task in [zoom, pins] {
+    expect project.set_progress(task, project.progress(task), each(statuses))
+  }
+
+  if project.owners.any((task, owner) => (is_delete or owner == ada) and asked.get(task) != owner) {
+    before = copy project
+    expect change.apply(edit project) fails _
+    expect project == before
+  } else {
+    change.apply(edit project)
+    expect project.owners.all((_, owner) => not is_delete and owner == bo)
   }
 }

@@ -51,8 +51,8 @@ view ItemForm(seen: ItemEntry) {
     skip if running
 
     claims = desk.project.claims_within(id)
-    detail = "This also ends {claims.with_noun("claim", "claims")} that volunteers have made."
-    if claims > 0
+    detail = "This also ends {claims.size.with_noun("claim", "claims")} that volunteers have made."
+    if not claims.is_empty()
         and not await dialog.confirm(
           "Delete {seen.item.title}?",
           detail: detail,
@@ -62,7 +62,7 @@ view ItemForm(seen: ItemEntry) {
       return
     }
 
-    desk.revise(:remove_item(id, seen.item), notice: "Deleted {seen.item.title}") catch conflict {
+    desk.revise(:remove_item(id, seen.item, claims), notice: "Deleted {seen.item.title}") catch conflict {
       @problem = conflict.message
       return
     }

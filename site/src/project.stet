@@ -10,6 +10,9 @@ import ./volunteer { Color, Volunteer, VolunteerId, color_count }
 // Work that's done tonight takes its volunteer's time until the wrap-up. Earlier work is nobody's.
 pub type Progress = open | claimed(VolunteerId) | done_tonight(VolunteerId) | done_earlier
 
+// Some claimed tasks, each with its owner.
+pub type Claims = Map<ItemId, VolunteerId>
+
 // Returns whoever has claimed a task, or has done it tonight.
 pub fn Progress.volunteer(self) -> VolunteerId? {
   match self {
@@ -363,13 +366,28 @@ pub fn Project.remove_item(edit self, id: ItemId) {
   @doers.retain((task, _) => @outline.position(task) is not none)
 }
 
-// Returns how many claims would end if this item were removed.
-pub fn Project.claims_within(self, id: ItemId) -> Int {
-  claim (result > 0)
-    == any at, row in @outline.rows { is_within(@outline.rows, at, id) and @owners.has(row.id) }
+// Returns the claims that would end if this item were removed.
+pub fn Project.claims_within(self, id: ItemId) -> Claims {
+  claim every task, owner in result { @owners.get(task) == owner }
+  claim every at, row in @outline.rows {
+    result.has(row.id) == (is_within(@outline.rows, at, id) and @owners.has(row.id))
+  }
 
-  at = @outline.position(id) else return 0
-  @outline.rows[at..@outline.end_of(at)].count(row => @owners.has(row.id))
+  at = @outline.position(id) else return Claims()
+  rows = @outline.rows[at..@outline.end_of(at)]
+  var claims = copy @owners
+  claims.retain((task, _) => rows.any(row => row.id == task))
+  claims
+}
+
+// Returns the claims that would end if this volunteer were removed.
+pub fn Project.claims_of(self, id: VolunteerId) -> Claims {
+  claim every task, owner in result { owner == id and @owners.get(task) == id }
+  claim every task, owner in @owners { result.has(task) == (owner == id) }
+
+  var claims = copy @owners
+  claims.retain((_, owner) => owner == id)
+  claims
 }
 
 // Returns every skill that a task or a volunteer mentions.

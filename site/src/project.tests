@@ -109,7 +109,7 @@ test "a task only changes hands if it's still as it was seen" {
   expect not it.project.set_progress(it.task, :claimed(it.ada), :claimed(VolunteerId(99)))
   expect it.project.progress(it.task) == :claimed(it.ada)
   expect it.project.set_progress(it.task, :claimed(it.ada), :claimed(it.bo))
-  expect it.project.claims_within(it.branch) == 1
+  expect it.project.claims_within(it.branch).keys() == [it.task]
   it.project.remove_item(it.branch)
   expect it.project.owners.is_empty()
 }

@@ -65,9 +65,9 @@ view VolunteerForm(id: VolunteerId?, seen: Volunteer) {
   action remove(known: VolunteerId) {
     skip if running
 
-    claims = desk.project.claimed_by(known).size
-    if claims > 0 {
-      detail = "That releases {claims.with_noun("claimed task", "claimed tasks")}. If they're only away tonight, switch off Here instead."
+    claims = desk.project.claims_of(known)
+    if not claims.is_empty() {
+      detail = "That releases {claims.size.with_noun("claimed task", "claimed tasks")}. If they're only away tonight, switch off Here instead."
       is_sure = await dialog.confirm(
         "Remove {seen.name}?",
         detail: detail,
@@ -77,7 +77,7 @@ view VolunteerForm(id: VolunteerId?, seen: Volunteer) {
       if not is_sure { return }
     }
 
-    desk.revise(:remove_volunteer(known, seen), notice: "Removed {seen.name}") catch conflict {
+    desk.revise(:remove_volunteer(known, seen, claims), notice: "Removed {seen.name}") catch conflict {
       @problem = conflict.message
       return
     }
