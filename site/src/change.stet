@@ -144,8 +144,9 @@ pub fn Change.apply(self, edit project: Project) fails Conflict {
     :move(id, place) => _ = project.move_item(id, place)
     :save(entry, seen) => entry.save(seen, edit project)
     :split(task, count) => project.split(task, count)
-    :remove_item(id, seen, _) => {
+    :remove_item(id, seen, counted) => {
       check_unchanged(project, id, seen)
+      check_counted(project.claims_within(id), counted)
       project.remove_item(id)
     }
     :add_volunteer(volunteer) => _ = project.add_volunteer(volunteer)
@@ -154,8 +155,9 @@ pub fn Change.apply(self, edit project: Project) fails Conflict {
       _ = project.update_volunteer(id, entry)
     }
     :set_here(id, is_here) => project.set_here(id, is_here)
-    :remove_volunteer(id, seen, _) => {
+    :remove_volunteer(id, seen, counted) => {
       check_volunteer(project, id, seen)
+      check_counted(project.claims_of(id), counted)
       project.remove_volunteer(id)
     }
     :release(tasks, owner) => for task in tasks { project.release(task, owner) }
@@ -169,6 +171,11 @@ fn check_volunteer(project: Project, id: VolunteerId, seen: Volunteer) fails Con
   if current != (Volunteer { ..seen, is_here: current.is_here, color: current.color }) {
     fail Conflict.volunteer_changed
   }
+}
+
+// The same number of claims isn't enough, since one may have taken another's place.
+fn check_counted(ending: Claims, counted: Claims) fails Conflict {
+  if ending.any((task, owner) => counted.get(task) != owner) { fail Conflict.claims_changed }
 }
 
 fn finish_all(edit project: Project, finishes: [Finish]) {

@@ -122,7 +122,7 @@ test "a delete or a removal goes ahead just if its question counted each claim t
 
   if project.owners.any((task, owner) => (is_delete or owner == ada) and asked.get(task) != owner) {
     before = copy project
-    expect change.apply(edit project) fails _
+    expect change.apply(edit project) fails :claims_changed
     expect project == before
   } else {
     change.apply(edit project)

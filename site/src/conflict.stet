@@ -7,5 +7,6 @@ pub table Conflict  | message: Str {
   owner_gone        | "That volunteer has been removed. Choose another status."
   volunteer_gone    | "They've been removed since the form was opened."
   volunteer_changed | "They've changed since the form was opened. Cancel, and open it again."
+  claims_changed    | "That would also end a claim that you weren't asked about. Try again to see."
   progress_changed  | "Its status has changed since the form was opened. Cancel, and open it again."
 }

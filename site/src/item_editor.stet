@@ -62,7 +62,10 @@ view ItemForm(seen: ItemEntry) {
       return
     }
 
-    desk.revise(:remove_item(id, seen.item, claims), notice: "Deleted {seen.item.title}") catch conflict {
+    desk.revise(
+      :remove_item(id, seen.item, claims),
+      notice: "Deleted {seen.item.title}",
+    ) catch conflict {
       @problem = conflict.message
       return
     }

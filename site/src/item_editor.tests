@@ -1,6 +1,8 @@
+import json
 import test_tabs { css, open_tab, role }
 import ./conflict { Conflict }
-import ./helpers { map_night }
+import ./evening { Evening }
+import ./helpers { ada, id_of, map_night }
 import ./pages {
   click_row, open_example_over_two_people, open_with, outline_shape, set_status, task_lines,
   two_people,
@@ -246,9 +248,22 @@ test "Delete anyway doesn't end a claim that was made while its question was sho
   second.click("Claim Ana's bundle")
   first.click("Delete anyway")
   expect task_lines(second) == ["Pins: claimed by Ana", "Legend: claimed by Ana", "Search: no room"]
+  expect first.texts(role(:alert)) == [Conflict.claims_changed.message]
 
   first.click("Delete")
   expect first.is_visible("This also ends 2 claims that volunteers have made.")
   first.click("Delete anyway")
   expect task_lines(second).is_empty()
+}
+
+test "a delete that had nothing to ask doesn't end a claim that its tab hasn't heard of" {
+  var project = two_people()
+  tab = open_with(project)
+  click_row(tab, "Map")
+  expect project.take_on(id_of(project.outline, "Zoom"), ada)
+  tab.store(:local, "evening", json.encode(Evening(project)), is_heard: false)
+  tab.click("Delete")
+  expect tab.texts(role(:alert)) == [Conflict.claims_changed.message]
+  tab.click("Delete")
+  expect tab.is_visible("This also ends 1 claim that volunteers have made.")
 }

@@ -77,7 +77,10 @@ view VolunteerForm(id: VolunteerId?, seen: Volunteer) {
       if not is_sure { return }
     }
 
-    desk.revise(:remove_volunteer(known, seen, claims), notice: "Removed {seen.name}") catch conflict {
+    desk.revise(
+      :remove_volunteer(known, seen, claims),
+      notice: "Removed {seen.name}",
+    ) catch conflict {
       @problem = conflict.message
       return
     }
