@@ -1,5 +1,6 @@
 import test_tabs { css, open_tab, role }
-import ./pages { open_with, pick, task_lines, two_people }
+import ./helpers { map_night }
+import ./pages { open_file, open_with, pick, task_lines, two_people }
 
 with test_tabs
 
@@ -78,4 +79,13 @@ test "a damaged save is reported, and its text is kept" {
   expect tab.has_text(role(:alert), "can't be read")
   tab.click("Claim Dev's bundle")
   expect tab.stored(:local, "evening.unread") == "half a proj"
+}
+
+test "a file whose ids leave no room to add items or volunteers isn't opened" {
+  tab = open_with(two_people())
+  saved = json.encode(Evening(map_night()))
+  next_id = each(`"next_id":5`, `"next_id":2`)
+  open_file(tab, saved.replace(next_id, `"next_id":9223372036854775807`).bytes)
+  expect tab.texts(css("h3")) == ["Ada", "Bo"] and tab.is_disabled("Undo")
+  expect tab.has_text(role(:alert), "Nothing has changed.")
 }
