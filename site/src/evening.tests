@@ -3,6 +3,7 @@ import ./helpers { ada, id_of, map_night, random_evening, random_project }
 import ./item_entry { ItemEntry }
 import ./leftovers { find_leftovers }
 import ./outline { Item, ItemId }
+import ./outline_text { read_entries }
 import ./sample { sample }
 import ./volunteer { Volunteer }
 
@@ -89,4 +90,24 @@ test "what's finished in an older save was done earlier" {
   older = saved_file.replace(`"doers":[[5,1]],`, "")
   expect json.try_decode<Evening>(saved_file)?.project.progress(ItemId(5)) == :done_tonight(ada)
   expect json.try_decode<Evening>(older)?.project.progress(ItemId(5)) == :done_earlier
+}
+
+test "however high its ids are, an evening that opens can be added to safely, and opens again" {
+  next_id = each(`"next_id":6`, `"next_id":2`)
+  high = each(1 << 53, 9_000_000_000_000_000_000, Int.max_value()) - each(0..4)
+  var evening = json.try_decode<Evening>(saved_file.replace(next_id, "\"next_id\":{high}")) else {
+    expect high > 9_000_000_000_000_000_000
+    return
+  }
+
+  blank = ItemEntry.blank(:task, none)
+  change = each(
+    Change.save(blank, blank),
+    :paste(read_entries("Calls 5m\n  Call 15m\nMail 20m"), none),
+    :split(ItemId(3), 3),
+    :add_volunteer(Volunteer { name: "Bo" }),
+  )
+
+  evening.revise(change) catch _ { expect high > 1 << 53 }
+  expect json.try_decode<Evening>(json.encode(evening)) == evening
 }
