@@ -11,13 +11,23 @@ import ./search { search }
 
 const usual_seed = 1
 
+// This is far enough below the top of an Int that no change, however much it adds, can overflow.
+const max_next_id = 9_000_000_000_000_000_000
+
+fn has_ids_in_range(project: Project) -> Bool {
+  project.outline.next_id <= max_next_id and project.next_id <= max_next_id
+}
+
 pub type Evening { pub readonly project: Project, pub readonly offers: List<Offer> }
+  claim has_ids_in_range(@project)
   // Only these can change the project, and each says how far.
   claim every method except [revise, take_up] { identical(@project, old @project) }
 
 pub Evening is Json { is_saved = true }
 
 pub fn Evening.new(project: Project) -> Evening {
+  require has_ids_in_range(project)
+
   Evening { project, offers: search(Puzzle.of(project), [], usual_seed) }
 }
 
@@ -33,8 +43,12 @@ pub fn Evening.revise(edit self, change: Change) fails Conflict {
   claim begins_no_other_claim(change, old @project, @project)
   claim if fails { identical(self, old self) }
 
+  var changed = copy @project
+  change.apply(edit changed)
+  if not has_ids_in_range(changed) { fail Conflict.out_of_ids }
+
   before = Puzzle.of(@as_planned(change))
-  change.apply(edit @project)
+  @project = changed
   after = Puzzle.of(@project)
   if after != before { @offers = search(after, @offers, usual_seed) }
 }

@@ -108,6 +108,6 @@ test "however high its ids are, an evening that opens can be added to safely, an
     :add_volunteer(Volunteer { name: "Bo" }),
   )
 
-  evening.revise(change) catch _ { expect high > 1 << 53 }
+  evening.revise(change) catch :out_of_ids { expect high > 1 << 53 }
   expect json.try_decode<Evening>(json.encode(evening)) == evening
 }

@@ -1,5 +1,6 @@
 // The tasks that are in no bundle, and what could be done about each.
 import icons { Icon }
+import widgets/toasts
 import ./desk
 import ./leftovers { Attempt, Reason }
 import ./outline { Item }
@@ -82,7 +83,7 @@ view SplitButton(task: Size, attempt: Attempt) {
   <button
     class="small"
     aria-label="Split in {parts}: {desk.project.outline.name_of(task)}"
-    on.click={desk.revise(:split(row.id, parts))}
+    on.click={_ = desk.revise(:split(row.id, parts)) catch conflict { toasts.show(conflict.message) }}
   >
     <Icon name={icons.scissors}/> "Split in {parts}"
   </button>

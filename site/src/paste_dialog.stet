@@ -46,11 +46,15 @@ view PasteForm() {
     entries = read_entries(@text) catch _ { [] }
     if entries.is_empty() {
       @problem = "Nothing was added. {preview(@text)}"
-    } else if desk.revise(:paste(entries, @parent)) {
-      @is_open = false
-    } else {
-      @problem = Conflict.branch_gone.message
+      return
     }
+
+    is_added = desk.revise(:paste(entries, @parent)) catch conflict {
+      @problem = conflict.message
+      return
+    }
+
+    if is_added { @is_open = false } else { @problem = Conflict.branch_gone.message }
   }
 
   <FormDialog

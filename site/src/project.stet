@@ -29,7 +29,7 @@ pub type Project {
   pub readonly finished: Set<ItemId> = Set(),
   // This has who did each of the finished tasks that were done tonight.
   pub readonly doers: Map<ItemId, VolunteerId> = Map(),
-  next_id: Int = 1,
+  pub readonly next_id: Int = 1,
 }
   claim every id, _ in @volunteers { Int(id) < @next_id }
   // Claimed work belongs to someone on the list, and isn't finished yet.

@@ -1,4 +1,5 @@
 import test_tabs { css, open_tab, role }
+import ./conflict { Conflict }
 import ./helpers { map_night }
 import ./pages { open_file, open_with, pick, task_lines, two_people }
 
@@ -88,4 +89,21 @@ test "a file whose ids leave no room to add items or volunteers isn't opened" {
   open_file(tab, saved.replace(next_id, `"next_id":9223372036854775807`).bytes)
   expect tab.texts(css("h3")) == ["Ada", "Bo"] and tab.is_disabled("Undo")
   expect tab.has_text(role(:alert), "Nothing has changed.")
+}
+
+test "a project that reaches the last id says that it can't grow, and is still there after a reload" {
+  tab = open_tab("/")
+  saved = json.encode(Evening(two_people()))
+  open_file(tab, saved.replace(`"next_id":9`, `"next_id":8999999999999999999`).bytes)
+  tab.click("Split in 3: Import")
+  expect tab.has_text(css(".toasts"), Conflict.out_of_ids.message)
+
+  tab.click("Paste an outline")
+  tab.type("Outline as text", "Legend 20m\nScale 5m")
+  tab.click("Add")
+  expect tab.texts(css("dialog .alert")) == [Conflict.out_of_ids.message]
+  tab.type("Outline as text", "Legend 20m")
+  tab.click("Add")
+  tab.reload()
+  expect tab.texts(css(".task .title")).last() == "Legend"
 }
