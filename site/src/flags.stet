@@ -83,7 +83,9 @@ view SplitButton(task: Size, attempt: Attempt) {
   <button
     class="small"
     aria-label="Split in {parts}: {desk.project.outline.name_of(task)}"
-    on.click={_ = desk.revise(:split(row.id, parts)) catch conflict { toasts.show(conflict.message) }}
+    on.click={_ = desk.revise(:split(row.id, parts)) catch conflict {
+      toasts.show(conflict.message)
+    }}
   >
     <Icon name={icons.scissors}/> "Split in {parts}"
   </button>

@@ -1,6 +1,8 @@
 import test_tabs { css, open_tab, role }
 import ./conflict { Conflict }
-import ./helpers { map_night }
+import ./helpers { ana, id_of, map_night }
+import ./outline { Item }
+import ./volunteer { Volunteer }
 import ./pages { open_file, open_with, pick, task_lines, two_people }
 
 with test_tabs
@@ -106,4 +108,20 @@ test "a project that reaches the last id says that it can't grow, and is still t
   tab.click("Add")
   tab.reload()
   expect tab.texts(css(".task .title")).last() == "Legend"
+}
+
+test "a project that was edited by hand is tidied, from a file or from the browser" {
+  var project = map_night()
+  legend = Item { kind: :task, title: "Legend", minutes: 30, skills: ["CSS"] }
+  expect project.update_item(id_of(project.outline, "Legend"), legend)
+  expect project.update_volunteer(ana, Volunteer { name: "Ana", minutes: 90, skills: ["css"] })
+  for _ in 0..2 {
+    _ = project.add_volunteer(Volunteer { name: "Ana", is_here: false })
+  }
+
+  is_file = each(true, false)
+  tab = open_with(if is_file { two_people() } else { project })
+  if is_file { open_file(tab, json.encode(Evening(project)).bytes) }
+  expect task_lines(tab)[1] == "Legend: Ana"
+  expect tab.texts(css("h3")) == ["Ana", "Ana 2", "Ana 3"]
 }
