@@ -31,6 +31,9 @@ pub fn Evening.new(project: Project) -> Evening {
   Evening { project, offers: search(Puzzle.of(project), [], usual_seed) }
 }
 
+// Reads a save, from the browser or from a file.
+pub fn Evening.read(text: Str) -> Evening? { json.try_decode<Evening>(text) }
+
 pub fn Evening.plan(self) -> Plan {
   claim identical(result.project, @project)
 

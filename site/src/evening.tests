@@ -1,3 +1,5 @@
+import random
+import unicode
 import ./agenda { agenda, skipped }
 import ./helpers { ada, id_of, map_night, random_evening, random_project }
 import ./item_entry { ItemEntry }
@@ -6,6 +8,7 @@ import ./outline { Item, ItemId }
 import ./outline_text { read_entries }
 import ./sample { sample }
 import ./volunteer { Volunteer }
+import ./wording { tidy_skills }
 
 fn hands(evening: Evening) -> List<List<Size>> {
   evening.plan().bundles.values().map(bundle => bundle.tasks.sorted())
@@ -110,4 +113,42 @@ test "however high its ids are, an evening that opens can be added to safely, an
 
   evening.revise(change) catch :out_of_ids { expect high > 1 << 53 }
   expect json.try_decode<Evening>(json.encode(evening)) == evening
+}
+
+// Text that's put together from these often clashes, or nearly does.
+const scraps: List<Text> = ["a", "A", "#", " ", "\u{a0}", " 2", " 3", "\u{f1}", "n\u{303}"]
+
+fn scrawl(edit rng: random.Rng) -> Text {
+  List.filled_by(rng.below(4), _ => copy scraps[rng.below(scraps.size)]).join("")
+}
+
+test "whatever was written by hand, what opens is as the forms would have it" (seed: Int) {
+  var project = random_evening(seed, people: 6), rng = random.new(seed)
+  for row in copy project.outline.rows {
+    skills = [scrawl(edit rng), scrawl(edit rng)]
+    expect project.update_item(row.id, Item { ..row.item, skills })
+  }
+
+  for id, person in copy project.volunteers {
+    (name, skills) = (scrawl(edit rng), [scrawl(edit rng), scrawl(edit rng)])
+    expect project.update_volunteer(id, Volunteer { ..person, name, skills })
+  }
+
+  evening = Evening.read(json.encode(Evening(project))) else panic("it opens")
+  opened = evening.project
+  for row in project.outline.rows {
+    expect opened.outline.item(row.id) == Item { ..row.item, skills: tidy_skills(row.item.skills) }
+    expect opened.progress(row.id) == project.progress(row.id)
+  }
+
+  var names = Set<Text>()
+  for id, person in project.volunteers {
+    name = opened.volunteers[id].name
+    expect opened.volunteers[id] == Volunteer { ..person, name, skills: tidy_skills(person.skills) }
+    expect not opened.has_namesake(name, id)
+    expect (name == person.name) == names.add(unicode.name_key(person.name))
+  }
+
+  // Every tab reads each save, so a second reading must change nothing.
+  expect Evening.read(json.encode(evening)) == evening
 }

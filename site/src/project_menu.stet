@@ -105,7 +105,7 @@ view OpenDialog() {
     file = files.first() else return
     name = Files.name(file)
     text = await Files.read_text(file) else ""
-    evening = json.try_decode<Evening>(text) else {
+    evening = Evening.read(text) else {
       @problem =
         "{name} isn't a project that this page saved, or it's damaged. Nothing has changed."
       return
