@@ -8,6 +8,7 @@ import ./plan { Offer, Plan }
 import ./project { Project }
 import ./puzzle { Puzzle }
 import ./search { search }
+import ./tidy { tidy }
 
 const usual_seed = 1
 
@@ -31,8 +32,18 @@ pub fn Evening.new(project: Project) -> Evening {
   Evening { project, offers: search(Puzzle.of(project), [], usual_seed) }
 }
 
-// Reads a save, from the browser or from a file.
-pub fn Evening.read(text: Str) -> Evening? { json.try_decode<Evening>(text) }
+// Reads a save, from the browser or from a file, and searches again if tidying it changed what
+// fits.
+pub fn Evening.read(text: Str) -> Evening? {
+  saved = try json.try_decode<Evening>(text)
+  var project = copy saved.project
+  tidy(edit project)
+  if project == saved.project { return saved }
+
+  puzzle = Puzzle.of(project)
+  if puzzle == Puzzle.of(saved.project) { return Evening { ..saved, project } }
+  Evening { project, offers: search(puzzle, saved.offers, usual_seed) }
+}
 
 pub fn Evening.plan(self) -> Plan {
   claim identical(result.project, @project)

@@ -15,10 +15,13 @@ pub fn stopwatch(minutes: Int) -> Text { "{minutes / 60}:{(minutes % 60).zero_pa
 expect [0, 5, 125].map(stopwatch) == ["0:00", "0:05", "2:05"]
 
 // Skills are compared by their spelling, so "CSS", "#css" and " css " have to come out alike.
+// They're tidied again whenever a save is read, so a second pass must find nothing to do.
 pub fn tidy_skills(typed: [Text]) -> List<Text> {
   var skills = List<Text>()
   for word in typed {
-    skill = unicode.nfc(unicode.lower(unicode.trim(word.trim().strip_prefix("#") else word)))
+    var bare = unicode.trim(word)
+    while bare.strip_prefix("#") is some(rest) { bare = unicode.trim(rest) }
+    skill = unicode.nfc(unicode.lower(bare))
     if not skill.is_empty() and not skills.has(skill) { skills.push(skill) }
   }
 
@@ -26,3 +29,8 @@ pub fn tidy_skills(typed: [Text]) -> List<Text> {
 }
 
 expect tidy_skills(["CSS", " #css ", "", "Español"]) == ["css", "español"]
+expect tidy_skills(["##c#", "\u{a0}# #css", "#"]) == ["c#", "css"]
+
+test "tidy skills stay as they are" (typed: List<Text>) {
+  expect tidy_skills(tidy_skills(typed)) == tidy_skills(typed)
+}
