@@ -2,6 +2,7 @@
 import icons { Icon }
 import ./bundle { Bundle }
 import ./desk
+import ./flags { SkillWarning }
 import ./people { Initial, Skills, color_class }
 import ./time_bar { TimeBar }
 import ./volunteer { Volunteer, VolunteerId }
@@ -36,13 +37,14 @@ pub view CrewPanel() {
           volunteer={volunteer}
           spent={desk.plan.spent[id]}
           bundle={desk.plan.bundles[id]}
+          lacked={desk.project.skills_lacked_by(id)}
         />
       }
     </ul>
   </section>
 }
 
-view Member(id: VolunteerId, volunteer: Volunteer, spent: Bundle, bundle: Bundle) {
+view Member(id: VolunteerId, volunteer: Volunteer, spent: Bundle, bundle: Bundle, lacked: [Text]) {
   <li
     class="member {color_class(volunteer)}"
     class.away={not volunteer.is_here}
@@ -82,6 +84,9 @@ view Member(id: VolunteerId, volunteer: Volunteer, spent: Bundle, bundle: Bundle
       <p class="figures"><Figures volunteer={volunteer} spent={spent} bundle={bundle}/></p>
       <ClaimButton id={id} name={volunteer.name}/>
     </div>
+    if not lacked.is_empty() {
+      <SkillWarning message="Lacks {lacked.join(", ")} for claimed work"/>
+    }
   </li>
 }
 

@@ -15,7 +15,8 @@ pub const example = Evening(sample())
 var history = History<Evening>.new(max_steps: 200)
 
 // An Undo after another tab's change would erase that change, so the history is dropped then.
-live saved = storage.slot("evening", example, from_text: Evening.read, on.outside_change: @history.clear())
+live saved =
+  storage.slot("evening", example, from_text: Evening.read, on.outside_change: @history.clear())
 
 pub live evening = @saved.value
 pub live is_unreadable = @saved.is_unreadable

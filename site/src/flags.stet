@@ -28,6 +28,11 @@ pub view Flag(reason: Reason) {
   }
 }
 
+// A claim may go beyond its owner's skills, and this says so wherever it shows.
+pub view SkillWarning(message: Str) {
+  <span class="flag warning lacking"><Icon name={icons.triangle_alert}/>{message}</span>
+}
+
 pub view LeftoversPanel() {
   if desk.left_over.all(it => it.reason == :nobody_here) { return }
 

@@ -2,7 +2,7 @@
 import icons { Icon }
 import ./agenda { Step, agenda, skipped }
 import ./desk
-import ./flags { explain_size }
+import ./flags { SkillWarning, explain_size }
 import ./people { color_class }
 import ./time_bar { TimeBar }
 import ./volunteer { VolunteerId }
@@ -36,6 +36,7 @@ view Card(id: VolunteerId) {
   volunteer = desk.project.volunteers.get(id) else return
   bundle = desk.plan.bundles[id]
   known = skipped(desk.plan, id).map(at => desk.project.outline.name_of(at))
+  lacked = desk.project.skills_lacked_by(id)
   spent = desk.plan.spent[id].minutes()
   minutes = spent + bundle.minutes()
   spare = volunteer.minutes - minutes
@@ -51,6 +52,9 @@ view Card(id: VolunteerId) {
       bundle={bundle}
       available={volunteer.minutes}
     />
+    if not lacked.is_empty() {
+      <SkillWarning message="You lack {lacked.join(", ")} for work that you've claimed."/>
+    }
     <ol>
       for step in agenda(desk.plan, id) { <AgendaStep step={step}/> }
     </ol>

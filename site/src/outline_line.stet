@@ -1,7 +1,7 @@
 // What one row of the outline says: its title, its time, and who has it.
 import icons { Icon }
 import ./desk
-import ./flags { Flag }
+import ./flags { Flag, SkillWarning }
 import ./outline { ItemId, Row }
 import ./people { Initial, Skills, color_class }
 
@@ -32,7 +32,12 @@ view TaskLine(at: Size, row: Row) {
     class.done={desk.project.finished.has(row.id)}
   >
     <span class="title">{row.item.title}</span>
-    <span class="skills"><Skills skills={row.item.skills}/></span>
+    <span class="skills">
+      <Skills skills={row.item.skills}/>
+      if holder is some(person) and not person.has_skills(row.item.skills) {
+        <SkillWarning message="owner lacks a skill"/>
+      }
+    </span>
     <span class="minutes">"{row.item.minutes} min"</span>
     <span class="who">
       if holder is some(person) {

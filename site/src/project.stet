@@ -119,6 +119,31 @@ pub fn Project.claimed_by(self, owner: VolunteerId) -> List<Size> {
   tasks_of(@outline.rows, @owners, owner)
 }
 
+// Returns the skills that someone's claimed tasks need, and that they don't have.
+pub fn Project.skills_lacked_by(self, owner: VolunteerId) -> List<Text> {
+  require @volunteers.has(owner)
+  claim every skill in result {
+    not @volunteers[owner].skills.has(skill)
+      and any at, row in @outline.rows { is_owner(self, owner, at) and row.item.skills.has(skill) }
+  }
+
+  claim every at, row in @outline.rows {
+    if is_owner(self, owner, at) {
+      every skill in row.item.skills { @volunteers[owner].skills.has(skill) or result.has(skill) }
+    }
+  }
+
+  var lacked = List<Text>()
+  for row in @outline.rows {
+    if @owners.get(row.id) != owner { continue }
+    for skill in row.item.skills {
+      if not @volunteers[owner].skills.has(skill) and not lacked.has(skill) { lacked.push(skill) }
+    }
+  }
+
+  lacked
+}
+
 // Returns the positions of the tasks that someone has done tonight.
 pub fn Project.done_by(self, doer: VolunteerId) -> List<Size> {
   claim every task in result {
