@@ -87,6 +87,7 @@ pub fn Evening.take_up(edit self, offers: [Offer]) {
   claim identical(@project.outline, old @project.outline)
   claim identical(@project.volunteers, old @project.volunteers)
   claim identical(@project.finished, old @project.finished)
+  claim identical(@project.doers, old @project.doers)
   claim every task, owner in old @project.owners { @project.owners.get(task) == owner }
 
   // Nobody is given a claim that they weren't offered, and no offer that still stands is dropped.
