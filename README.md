@@ -10,29 +10,6 @@ it has only been tried in Chromium.
     stet prove
     stet release        # writes the site to site/dist
 
-## Questions for the owner
-
-The brief doesn't settle these. Each says what the page does today, and then the other choice.
-
-1. **Should work that's finished partway through an evening still use up its volunteer's time?** It
-   takes none, so they may be proposed a whole evening's more, unless you lower their minutes. The
-   page could count it until the wrap-up.
-2. **Should marking a task Done in its form teach its owner the reading?** Only **Wrap up** does, so
-   a task that's marked earlier leaves them to read it again. The form could do the same.
-3. **Should a claim without the skill be marked?** It's allowed, and looks like any other. It could
-   get a warning, as a claim that runs over does.
-4. **Should people read a branch again once its reading is rewritten?** They go on knowing it until
-   it's unticked in their form. The branch's form could offer to reset that.
-5. **Should Wrap up list someone who has gone home?** It only lists those who are here, so switch
-   them back on first, which may move the proposals. It could list everyone who has claims.
-6. **Should a file that was edited by hand be tidied, or refused?** It's opened as it is, so "CSS"
-   there doesn't match "css", and two people can share a name. With a `next_id` at the very top of
-   an Int's range, adding anything ends in an error. The page never saves such a file.
-7. **Is it enough to tell people apart by name once there are over twelve?** The colors then repeat.
-   They could get patterns too.
-8. **Is it all right that a browser that's killed can lose the last minute of changes?** Stet has a
-   safer storage area, but everyone's saved project would have to be moved there.
-
 ## Using it
 
 It opens on an example. Choose **Start your own**, and then:
@@ -49,7 +26,10 @@ It opens on an example. Choose **Start your own**, and then:
    offer to split it.
 3. **Claim** a bundle once its volunteer agrees. Until then it's a proposal, and may move.
 4. **Print cards.** Each is one person's agenda, with the reading before the tasks that need it.
-5. **Wrap up.** Tick what was finished, and next time those people skip that reading.
+5. **Mark work as it's finished,** by setting its Status to "Done tonight by" whoever did it. That
+   time stays spent, and their card carries on from there. "Done earlier" counts for nobody.
+6. **Wrap up.** It lists everyone who has work, here or not. Tick what else was finished. All of it
+   becomes Done earlier, and next time those people skip that reading and have all their time.
 
 Undo goes back up to 200 changes, until you reload or another tab makes one. The project is kept in
 the browser, and **Project** saves it to a file. The browser asks before you leave a half-filled
@@ -60,23 +40,26 @@ form.
 These are proved of every plan, whatever the search suggests or a saved file holds:
 
 - No task is in two bundles, or twice in one.
-- A bundle's time is its tasks plus the reading of every branch above them, once each, apart from
-  the branches that its volunteer knows.
-- A task is only proposed to someone who is here and has all its skills, and only if their whole
-  bundle, claimed work included, then fits their time. Finished work is never handed out.
+- A person's time is the tasks that they've done tonight and those in their bundle, plus the reading
+  of every branch above any of them, once each, apart from the branches that they know.
+- A task is only proposed to someone who is here and has all its skills, and only if all of that,
+  claimed work included, then fits their time.
+- Finished work is never handed out. Work that's done tonight counts for just one person, who is on
+  the list.
 - A claimed task is in its owner's bundle.
 - No open task is left out while it could be added to somebody's bundle.
 - Every open task that's left out has a reason, and that's the right one of: too large, needs a
   skill, no room, or nobody here. "Too large" has whoever comes closest, and their true times.
+  It goes by their whole evening, whatever they've spent.
 
 These are proved of the agenda that each card is drawn from:
 
-- It lists each of the bundle's tasks and readings once, and nothing else. It leaves out a branch
-  that has neither minutes nor notes.
+- It lists each of the bundle's tasks and readings once, and nothing else. It leaves out the reading
+  that was done tonight, and a branch that has neither minutes nor notes.
 - Each reading comes before the tasks that need it, and just the claimed tasks are marked so.
-- Its clock starts at 0:00, runs without a gap, and ends at the bundle's time.
-- The reading that it says to skip is just what's above their tasks and that they know. That its
-  names tell two branches with one title apart is only tested.
+- Its clock starts at the time spent, runs without a gap, and ends at the person's whole time.
+- The reading that it says to skip is just what's above the tasks that are left, and that they know
+  or have read tonight. That its names tell two branches with one title apart is only tested.
 
 These are proved of every change that the page makes to a project, apart from Undo, Redo and
 opening or starting another. Those replace the whole project, and are only tested.
@@ -84,11 +67,16 @@ opening or starting another. Those replace the whole project, and are only teste
 - An item only changes or goes if its own form is saved, if it's an open task that's split, or if it
   or a branch around it is deleted. So adding, pasting and moving lose nothing.
 - A form only edits or deletes an item, or sets its status, if its details are still as the form
-  showed them. A wrap-up only finishes a task whose title and volunteer are still as it listed them.
+  showed them. A wrap-up only finishes a task whose title and volunteer are still as it listed them,
+  and that's ticked or was done tonight by them. None of those then counts as tonight's.
+- Work that's done tonight is only reopened, or given to someone else, by a form that showed it as
+  it is. Removing its volunteer leaves it Done earlier.
 - A volunteer only leaves the list, changes their name, time or skills, or forgets a branch by their
   own form, and only if that showed all of those as they are.
 - A claim only ends if it's released, if its task is deleted or its owner finishes it, if its owner
   is removed, or if a form that showed that claim sets another status.
+- Deleting an item or removing a volunteer only ends claims that were counted for its question. That
+  the question shows their number is only tested.
 - A claim only begins by a task's form, for the owner that's chosen there, or by **Claim**, which
   takes just what it was offered.
 - Every claim is on a task that exists, by someone who is on the list.
@@ -99,7 +87,10 @@ These are proved of the function that does each job:
   status if that was changed. It can't overwrite a status that it didn't show, or move an item whose
   details have changed. That a volunteer's form stores what was entered is only tested.
 - Nobody has claimed, finished or read an item that's just been added.
-- A delete takes the item, all that's inside it and the claims on those, and nothing else.
+- A delete takes the item, all that's inside it and the claims and tonight's work on those, and
+  nothing else.
+- The skills that someone is said to lack are just those that their claimed tasks need and that they
+  don't have.
 - A split's parts take the task's place in its branch, keep its skills and add up to its minutes.
 - Each part of the split that's offered, with its reading, fits the time of whoever came closest.
   That's if it were all that they did, and they may still lack its skills.
@@ -112,26 +103,46 @@ button asks for the right change, that the change is passed to the right functio
 screen shows the answer are only tested.
 
 **A saved project is checked as it's read,** from the browser or a file. It's refused if its outline
-is malformed, if a claim has no task or no volunteer, or if it marks as done a task that's claimed
-or is yet to be added.
+is malformed, if a claim or tonight's work has no task or no volunteer, if tonight's work isn't
+finished, or if it marks as done a task that's claimed or is yet to be added.
 
-The rest is only tested:
+It's also refused if the outline's `next_id`, or the volunteers', is over
+**9,000,000,000,000,000,000**. Only a hand edit gets near that. It's proved that no change takes a
+project past it: the page says that it has run out of ids, rather than save what it couldn't open.
+
+The rest is tidied. Skills are treated as if they'd been typed. Where volunteers share a name, the
+first keeps it, and each later one gets the lowest number from 2 that makes a name nobody has. It's
+proved that tidying changes no task's status, and the names and skills are only tested.
+
+These are only tested:
 
 - **How good the cut is.** The search aims first to give everyone something to do, then to place the
   most work, then to need the least reading. It matches a search of every possibility on 159 small
   projects, but it can miss the best cut, above all of a large one. **Cut again** tries afresh.
-- **That proposals hold still** after a reload, a new title, or somebody else's **Claim**.
+- **That proposals hold still** after a reload, a new title, somebody else's **Claim**, or a task in
+  a bundle being done tonight by its volunteer.
 - **Where an item lands** when it's added, pasted or moved, and that the others stay in their
   branches.
-- **All that the page shows:** the colors, totals, bars and cards, and the questions before a
-  delete. So are reading pasted text, saving, files, **Take back**, and two tabs at once.
+- **All that the page shows:** the colors, totals, bars, cards and warnings, who is in a wrap-up,
+  and the questions before a delete. So are reading pasted text, saving, files, **Take back**, and
+  two tabs at once.
 
 ## Where the brief was silent
 
 - Knowing a branch skips that branch's reading alone, and not that of those around it or inside it.
-- A claim wins over time and skills, since it's the volunteer's own choice. If claimed work runs
-  over, the page says by how much and proposes nothing more.
-- Someone who is away keeps their claims, but gets no proposals and no card.
+- A claim wins over time and skills, since it's the volunteer's own choice. If done and claimed work
+  runs over, the page says by how much and proposes nothing more. A claim without the skill is
+  marked on its row, and the volunteer's entry and card name what's missing.
+- Someone who is away keeps their claims, but gets no proposals and no card. Nor is there a card for
+  someone with nothing left to do.
+- The totals of work, reading and reading spared include what's been done tonight, even by someone
+  who has left. "Tasks handed out" counts unfinished ones.
+- Only a wrap-up teaches reading. Reopening or deleting a task that was done tonight gives its time
+  back. Finished tasks in older saves are Done earlier.
+- A form that marks a task done and also changes what fits, such as its minutes, may move proposals.
+- People go on knowing a branch after its reading is rewritten, until it's unticked in their form.
+- Beyond twelve people the colors repeat, and names tell them apart.
+- A browser that's killed can lose the last minute of changes.
 - "Too large" means that the task and its reading, by themselves, are too long for everyone here who
   has the skills. If nobody has those, it means too long for everyone here.
 - Skills are compared in lower case, and two volunteers can't share a name, however its accents were
@@ -140,7 +151,10 @@ The rest is only tested:
 - In pasted text, a tag at the end of a line is a skill if it has a letter, so `#3d` is and `#12`
   isn't.
 - If an item or a volunteer changes while its form is open, the form can't save or delete it, and
-  asks to be opened again. A wrap-up keeps the ticks that still apply, and names the others.
+  asks to be opened again. A wrap-up keeps the ticks that still apply, and names the others. It also
+  names any work done tonight that it didn't list for that person, which waits for another wrap-up.
+- If a delete or a removal would end a claim that its question didn't count, the form says so and
+  does nothing. The next press asks afresh.
 - The branches and people that a form offers follow the project as it is now. So if another project
   takes its place, what's saved is the choice that the form then shows.
 - **Take back** is a change of its own, which Undo can reverse.
@@ -156,7 +170,7 @@ It's all in site/src, and each file's tests are beside it.
 | change, item_entry, conflict | The changes that the page can ask for, what each may touch, and why one is refused |
 | bundle, plan, leftovers, agenda | The rules for a cut and its cards, with their claims |
 | puzzle, search, evening | The search, which only makes offers to a plan, and what's saved |
-| totals, outline_text, wording, sample | Other plain functions |
+| tidy, totals, outline_text, wording, sample | Other plain functions |
 | desk | The page's state, its storage and Undo |
 | app, and the rest | The views |
 
