@@ -175,13 +175,10 @@ pub proof fn steps_are_in_order(
   }
 
   prove every branch in bundle.readings { not outline.rows[branch].is_task() }
-  prove every branch in bundle.readings { bundle.readings.count(other => other == branch) == 1 }
   prove bundle.tasks.all_distinct(at => at)
   prove bundle.readings.all_distinct(at => at)
-  prove (bundle.readings + bundle.tasks).all_distinct(at => at)
 
   listed = bundle.readings + bundle.tasks
-  sum_join(bundle.readings, bundle.tasks, at => outline.rows[at].item.minutes)
   if bundle.steps() returns steps {
     permutation_sum(steps, listed, at => outline.rows[at].item.minutes)
   }
