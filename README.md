@@ -68,7 +68,8 @@ opening or starting another. Those replace the whole project, and are only teste
   or a branch around it is deleted. So adding, pasting and moving lose nothing.
 - A form only edits or deletes an item, or sets its status, if its details are still as the form
   showed them. A wrap-up only finishes a task whose title and volunteer are still as it listed them,
-  and that's ticked or was done tonight by them. None of those then counts as tonight's.
+  and that's ticked or was done tonight by them. Nothing that's still as it listed it for someone
+  then counts as their work tonight.
 - Work that's done tonight is only reopened, or given to someone else, by a form that showed it as
   it is. Removing its volunteer leaves it Done earlier.
 - A volunteer only leaves the list, changes their name, time or skills, or forgets a branch by their
