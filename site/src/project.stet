@@ -208,6 +208,17 @@ pub fn Project.set_here(edit self, id: VolunteerId, is_here: Bool) {
 // Their claims end, and what they did tonight is left as done earlier.
 pub fn Project.remove_volunteer(edit self, id: VolunteerId) {
   claim every task, owner in old @owners { owner == id or @owners.get(task) == owner }
+  claim every task: ItemId {
+    was = old @progress(task)
+    @progress(task)
+      == if was == :claimed(id) {
+        :open
+      } else if was == :done_tonight(id) {
+        :done_earlier
+      } else {
+        was
+      }
+  }
 
   @owners.retain((_, owner) => owner != id)
   @doers.retain((_, doer) => doer != id)
