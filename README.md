@@ -35,6 +35,33 @@ Undo goes back up to 200 changes, until you reload or another tab makes one. The
 the browser, and **Project** saves it to a file. The browser asks before you leave a half-filled
 form.
 
+## What comes first
+
+A task's form has **Comes after**, for any other tasks in the outline. Its row names the unfinished
+ones. A task *waits for* each unfinished task that it comes after, and for all that those wait for.
+Finished work holds nothing up, and any task may be marked done at any time.
+
+- A loop is refused, even through finished tasks, and the message names the tasks in it.
+- In pasted text, a line `after: Title` under a task names one that it comes after. That exact title
+  is looked for among the pasted tasks, and then among the outline's. No match, several matches, a
+  loop, or such a line under a branch refuses the paste, with a line number.
+- Renaming and moving keep links. Deleting a task drops its links, and makes no new ones.
+- After a split, each part comes after the one before. The first takes over what the whole came
+  after, and whatever came after the whole comes after the last.
+- Links are saved and can be undone. Older saves have none. A save with a loop, or with a link to
+  anything but a task, is refused.
+- A task is proposed only if all that it waits for is in the same person's bundle.
+- When a task is done tonight by the person who had it, no proposal moves, and whatever can now be
+  proposed is added at once.
+- An open task that's left out and waits for something is "held up", in place of "no room". Left
+  over names the unfinished tasks that it comes directly after, and who has each. If it would fit
+  someone who has nothing to do, their entry says so.
+- A claim still wins. If it waits for something outside its owner's bundle, it's a *held-up claim*.
+  Its row is marked, and their entry and card name what's outside.
+- The next task on a card is the first in the outline that waits for nothing still to be listed.
+  Held-up claims go last, ordered the same way. Each reading comes just before the first task that
+  needs it, outermost first. The time bar follows the card.
+
 ## The rules
 
 These are proved of every plan, whatever the search suggests or a saved file holds:
