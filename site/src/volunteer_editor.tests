@@ -136,7 +136,7 @@ test "a form that was left open can't erase what a wrap-up has taught someone" {
   second = open_tab("/")
   second.click("Wrap up")
   second.click(role(:checkbox, "Zoom"))
-  second.click("Mark 1 done")
+  second.click("Finish the evening")
   first.type("Minutes they have", "90")
   first.click("Save")
 

@@ -20,7 +20,7 @@ data Checklist { key id: VolunteerId, volunteer: Volunteer, ticks: List<Tick> }
 // The lists are copied as the dialog opens, so that they don't shift while they're being ticked.
 var checklists = List<Checklist>()
 
-live finished_count = @checklists.sum(list => list.ticks.count(tick => tick.is_finished))
+live has_ticks = @checklists.any(list => list.ticks.any(tick => tick.is_finished))
 
 pub fn open() {
   outline = desk.project.outline
@@ -71,8 +71,8 @@ pub view WrapUpDialog() {
   if @checklists.is_empty() { return }
   <FormDialog
     title="Wrap up the evening"
-    accept="Mark {@finished_count} done"
-    is_changed={@finished_count > 0}
+    accept="Finish the evening"
+    is_changed={@has_ticks}
     on.accept={wrap_up()}
     on.close={@checklists.clear()}
   >

@@ -13,7 +13,7 @@ test "what was finished is done, its reading is known, and an unfinished claim s
   tab.click("Claim Ada's bundle")
   tab.click("Wrap up")
   for title in ["Zoom", "Poster"] { tab.click(role(:checkbox, title)) }
-  tab.click("Mark 2 done")
+  tab.click("Finish the evening")
 
   expect task_lines(tab)
     == ["Zoom: done", "Pins: claimed by Ada", "Clean: Bo", "Import: too large", "Poster: done"]
@@ -29,7 +29,7 @@ test "ticks that are canceled aren't kept" {
   tab.click(role(:checkbox, "Zoom"))
   tab.click("Cancel")
   tab.click("Wrap up")
-  tab.click("Mark 0 done")
+  tab.click("Finish the evening")
   expect tab.count(role(:dialog)) == 0 and tab.is_disabled("Undo")
 }
 
@@ -41,7 +41,7 @@ test "a list that was left open can't finish a task that someone else has claime
   click_row(second, "Zoom")
   second.type("Status", "Claimed by Bo")
   second.click("Save")
-  first.click("Mark 1 done")
+  first.click("Finish the evening")
   expect task_lines(first)[0] == "Zoom: claimed by Bo"
   expect first.has_text(css(".toasts"), "Not marked done: Zoom.")
 }
@@ -51,7 +51,7 @@ test "a list from another project doesn't finish the task that has its id here, 
   tab.click("Wrap up")
   tab.click(role(:checkbox, "Show shelter and bench icons"))
   tab.click("Take back")
-  tab.click("Mark 1 done")
+  tab.click("Finish the evening")
   expect task_lines(tab)[1] == "Pins: Ada"
   expect tab.has_text(css(".toasts"), "Not marked done: Show shelter and bench icons.")
 }
@@ -64,7 +64,7 @@ test "a wrap-up doesn't excuse anyone from reading that a bare heading is given 
   tab.click("Save")
   tab.click("Wrap up")
   tab.click(role(:checkbox, "Zoom"))
-  tab.click("Mark 1 done")
+  tab.click("Finish the evening")
 
   click_row(tab, "Map")
   tab.type("Minutes of reading", "20")
@@ -79,7 +79,7 @@ test "tasks that have one title can be told apart" {
   tab.click("Wrap up")
   expect tab.texts(css("dialog label")) == ["Map › Setup › Test it", "Data › Setup › Test it"]
   tab.click(role(:checkbox, "Data › Setup › Test it"))
-  tab.click("Mark 1 done")
+  tab.click("Finish the evening")
   expect task_lines(tab) == ["Test it: Ada", "Test it: done"]
 }
 
@@ -89,7 +89,7 @@ test "the claims of someone who has gone home can be recorded" {
   expect not tab.is_disabled("Wrap up")
   tab.click("Wrap up")
   tab.click(role(:checkbox, "Pins"))
-  tab.click("Mark 1 done")
+  tab.click("Finish the evening")
   expect task_lines(tab)[0] == "Pins: done"
 }
 
@@ -101,7 +101,7 @@ test "work done tonight is listed as done already, and accepting teaches it and 
   tab.click("Wrap up")
   expect tab.texts(css("dialog label")) == ["Pins · done already"]
   expect tab.count(css("dialog input:checked:disabled")) == 1
-  tab.click("Mark 0 done")
+  tab.click("Finish the evening")
 
   tab.click("Ana is here")
   expect task_lines(tab) == ["Pins: done", "Legend: Ana", "Search: Ana"]
@@ -131,7 +131,7 @@ test "a wrap-up lists whoever has any kind of work, here or not, and leaves no t
 
   tab.click("Wrap up")
   expect tab.texts(css("dialog label")) == listed
-  tab.click("Mark 0 done")
+  tab.click("Finish the evening")
   expect not tab.has_text(css(".figures"), "spent")
   expect (task_lines(tab)[0] == "Pins: claimed by Ana") == (pins == :claimed(ana))
   tab.click("Edit Ana")
@@ -145,7 +145,7 @@ test "a claim that's left unticked stays with someone who has gone home" {
   tab.click("Wrap up")
   expect tab.texts(css("dialog label")) == ["Pins", "Search · done already"]
   expect not tab.is_checked(role(:checkbox, "Pins"))
-  tab.click("Mark 0 done")
+  tab.click("Finish the evening")
   expect task_lines(tab) == ["Pins: claimed by Ana", "Legend: waiting", "Search: done"]
 }
 
@@ -155,7 +155,7 @@ test "a list that was left open doesn't finish or teach work that's no longer do
   set_status(first, "Pins", "Done tonight by Ana")
   first.click("Wrap up")
   set_status(open_tab("/"), "Pins", status)
-  first.click("Mark 0 done")
+  first.click("Finish the evening")
   expect task_lines(first)[0] == line
   first.click("Edit Ana")
   expect not first.is_checked("Knows Map")
@@ -167,7 +167,7 @@ test "work that's done while the list is open is wrapped up if it was listed, an
   first.click(role(:checkbox, "Clean"))
   second = open_tab("/")
   for title in ["Zoom", "Clean"] { set_status(second, title, "Done tonight by Ada") }
-  first.click("Mark 1 done")
+  first.click("Finish the evening")
   expect task_lines(first)[0] == "Zoom: done"
     and task_lines(first)[2] == "Clean: done tonight by Ada"
   expect first.has_text(css(".toasts"), "Still to wrap up: Clean.")
