@@ -77,7 +77,8 @@ const saved_file = [
   `{"id":5,"depth":0,"item":{"kind":"task","title":"Flyer","minutes":10,"skills":[],"notes":""}}`,
   `],"next_id":6},"volunteers":[[1,`,
   `{"name":"Ada","minutes":90,"skills":["css"],"knows":[1],"is_here":true,"color":0}`,
-  `]],"owners":[[2,1]],"finished":[4,5],"doers":[[5,1]],"next_id":2},"offers":[{"task":3,"to":1}]}`,
+  `]],"owners":[[2,1]],"finished":[4,5],"doers":[[5,1]],"links":[{"task":3,"after":2}],`,
+  `"next_id":2},"offers":[{"task":3,"to":1}]}`,
 ].join("")
 
 test "a saved file is read, cut and put on cards, and is saved again as it was" {
@@ -93,6 +94,12 @@ test "what's finished in an older save was done earlier" {
   older = saved_file.replace(`"doers":[[5,1]],`, "")
   expect json.try_decode<Evening>(saved_file)?.project.progress(ItemId(5)) == :done_tonight(ada)
   expect json.try_decode<Evening>(older)?.project.progress(ItemId(5)) == :done_earlier
+}
+
+test "an older save has no links" {
+  older = saved_file.replace(`"links":[{"task":3,"after":2}],`, "")
+  expect Evening.read(saved_file)?.project.links.all.size == 1
+  expect Evening.read(older)?.project.links.all.size == 0
 }
 
 test "however high its ids are, an evening that opens can be added to safely, and opens again" {

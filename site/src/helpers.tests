@@ -1,5 +1,6 @@
 // Projects for the rules' tests.
 import random
+import ./links { Link }
 import ./outline { Item, ItemId, Kind, Outline, Place }
 import ./plan { Plan }
 import ./project { Project }
@@ -64,6 +65,39 @@ pub fn map_night() -> Project {
   _ = add(edit project, map, :task, "Search", 60)
   _ = project.add_volunteer(Volunteer { name: "Ana", minutes: 90 })
   expect project.take_on(pins, ana)
+  project
+}
+
+pub const ben = VolunteerId(2)
+
+pub fn link(edit project: Project, task: Str, after: Str) {
+  added = Link { task: id_of(project.outline, task), after: id_of(project.outline, after) }
+  expect project.add_link(added) catch _ { false }
+}
+
+// Returns each link, as in "Print after Translate".
+pub fn link_names(project: Project) -> List<Text> {
+  names = project.links.all.map(it => {
+    [it.task, it.after].map(id => project.outline.item(id)?.title else "Gone").join(" after ")
+  })
+
+  names.sorted()
+}
+
+// 0  Flyer, 10 minutes of reading
+// 1    Print, 20 minutes, after Translate
+// 2    Translate, 25 minutes, needs spanish, after Design
+// 3    Design, 40 minutes, needs design
+pub fn flyer_night() -> Project {
+  var project = Project("Tuesday")
+  flyer = add(edit project, none, :branch, "Flyer", 10)
+  _ = add(edit project, flyer, :task, "Print", 20)
+  _ = add(edit project, flyer, :task, "Translate", 25, skills: ["spanish"])
+  _ = add(edit project, flyer, :task, "Design", 40, skills: ["design"])
+  link(edit project, "Translate", "Design")
+  link(edit project, "Print", "Translate")
+  _ = project.add_volunteer(Volunteer { name: "Ana", minutes: 120, skills: ["design"] })
+  _ = project.add_volunteer(Volunteer { name: "Ben", minutes: 60, skills: ["spanish"] })
   project
 }
 

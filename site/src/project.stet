@@ -1,6 +1,7 @@
 // All that an organizer has written down: the outline, the volunteers, and who has claimed what.
 import json { Json }
 import unicode
+import ./links { Link, Links, Loop }
 import ./outline {
   Item, ItemId, Outline, Place, Row, has_item, has_kept, has_task, is_ancestor, is_divided,
   is_within,
@@ -29,6 +30,7 @@ pub type Project {
   pub readonly finished: Set<ItemId> = Set(),
   // This has who did each of the finished tasks that were done tonight.
   pub readonly doers: Map<ItemId, VolunteerId> = Map(),
+  pub readonly links: Links = Links(),
   pub readonly next_id: Int = 1,
 }
   claim every id, _ in @volunteers { Int(id) < @next_id }
@@ -42,6 +44,14 @@ pub type Project {
   // allow(slow-guard): An evening has hundreds of tasks at most.
   claim every task, doer in @doers {
     @finished.has(task) and has_task(@outline.rows, task) and @volunteers.has(doer)
+  }
+  // allow(slow-guard): Links are written by hand, so there are hundreds of them at most.
+  claim every link in @links.all {
+    has_task(@outline.rows, link.task) and has_task(@outline.rows, link.after)
+  }
+  // Only these can make or drop a link, so renaming, moving and finishing keep them all.
+  claim every method except [add_link, drop_links_from, remove_item, split] {
+    identical(@links, old @links)
   }
   // Only these methods can end a claim, and each of them says which claims it leaves alone.
   claim every method except [
@@ -387,7 +397,25 @@ pub fn Project.update_item(edit self, id: ItemId, item: Item) -> Bool {
 // Returns false if the item or the place has gone, or if the place is inside the item.
 pub fn Project.move_item(edit self, id: ItemId, place: Place) -> Bool { @outline.move(id, place) }
 
-// Removes an item, all that's inside it, and the claims on those.
+// Returns false if either end isn't a task of the outline.
+pub fn Project.add_link(edit self, added: Link) -> Bool fails Loop {
+  claim if succeeds and result {
+    every link: Link {
+      @links.all.has(link) == (link == added or (old @links.all).has(link))
+    }
+  } else {
+    identical(self, old self)
+  }
+
+  if @outline.item(added.task)?.kind != :task { return false }
+  if @outline.item(added.after)?.kind != :task { return false }
+  @links.add(added)
+  true
+}
+
+pub fn Project.drop_links_from(edit self, task: ItemId) { @links.drop_from(task) }
+
+// Removes an item, all that's inside it, and the claims on those and their links.
 pub fn Project.remove_item(edit self, id: ItemId) {
   claim every at, row in old @outline.rows {
     if is_within(old @outline.rows, at, id) {
@@ -397,7 +425,15 @@ pub fn Project.remove_item(edit self, id: ItemId) {
     }
   }
 
+  claim every link: Link {
+    @links.all.has(link)
+      == ((old @links.all).has(link)
+        and has_task(@outline.rows, link.task)
+        and has_task(@outline.rows, link.after))
+  }
+
   @outline.remove(id)
+  @links.keep_among(Set.of(@outline.rows.map(row => row.id)))
   @owners.retain((task, _) => @outline.position(task) is not none)
   @doers.retain((task, _) => @outline.position(task) is not none)
 }
@@ -440,7 +476,8 @@ pub fn Project.skills(self) -> List<Text> {
   skills.into_list().sorted()
 }
 
-// Cuts an open task into parts of about the same length, which take its place in the outline.
+// Cuts an open task into parts of about the same length, which take its place in the outline and
+// among the links.
 pub fn Project.split(edit self, task: ItemId, count: Int) {
   claim every row in old @outline.rows { row.id == task or has_kept(@outline.rows, row) }
   claim every at, row in old @outline.rows {
@@ -457,6 +494,7 @@ pub fn Project.split(edit self, task: ItemId, count: Int) {
   whole = @outline.rows[at].item
   if whole.kind != :task or @progress(task) != :open or not 2 <= count <= whole.minutes { return }
   @outline.divide(at, parts_of(whole, count))
+  @links.divide(task, @outline.rows[at..at + count].map(row => row.id))
 }
 
 // Whether the task at `at` has given way to `count` tasks in the same branch, which add up to it.

@@ -1,4 +1,5 @@
 import json
+import ./helpers { flyer_night, id_of, link_names }
 
 // Has two volunteers, and one task in one branch.
 data Small { project: Project, branch: ItemId, task: ItemId, ada: VolunteerId, bo: VolunteerId }
@@ -150,4 +151,42 @@ test "a project is refused if tonight's work isn't a finished task, or is a stra
   expect json.try_decode<Project>(done)?.progress(ItemId(2)) == :done_tonight(VolunteerId(1))
   expect json.try_decode<Project>(done.replace("[1,2]", "[]")) is none
   expect json.try_decode<Project>(done.replace("[[2,1]]", each("[[1,1]]", "[[2,7]]"))) is none
+}
+
+test "renaming, moving and finishing a task keep its links" {
+  var project = flyer_night()
+  task = id_of(project.outline, "Translate")
+  expect project.update_item(task, Item { kind: :task, title: "Reword", minutes: 5 })
+  expect project.move_item(task, Place {})
+  project.finish(task)
+  expect link_names(project) == ["Print after Reword", "Reword after Design"]
+}
+
+test "a delete drops the links of what it takes, and makes no new ones" {
+  (title, left) =
+    each(("Translate", List<Text>()), ("Flyer", []), ("Print", ["Translate after Design"]))
+  var project = flyer_night()
+  project.remove_item(id_of(project.outline, title))
+  expect link_names(project) == left
+}
+
+test "a split's parts come one after another, where the whole did" {
+  var project = flyer_night()
+  project.split(id_of(project.outline, "Translate"), 3)
+  expect link_names(project) == [
+    "Print after Translate, part 3 of 3",
+    "Translate, part 1 of 3 after Design",
+    "Translate, part 2 of 3 after Translate, part 1 of 3",
+    "Translate, part 3 of 3 after Translate, part 2 of 3",
+  ]
+}
+
+test "a project's links read in any order, but not with a loop or a link to anything but a task" {
+  saved = json.encode(flyer_night())
+  expect json.try_decode<Project>(saved) == flyer_night()
+
+  // Flyer is 1, Print is 2, Translate is 3 and Design is 4.
+  (task, after) = (each(1..=5), each(1..=5))
+  edited = saved.replace(`"links":[`, `"links":[{"task":` + "{task},\"after\":{after}},")
+  expect (json.try_decode<Project>(edited) is not none) == (2 <= task < after <= 4)
 }
