@@ -1,13 +1,43 @@
 // Why a change was refused. The project can change under a form that's open, by another tab or by a
 // toast's Take back.
-pub table Conflict  | message: Str {
-  item_gone         | "This has been deleted since the form was opened."
-  item_changed      | "This has changed since the form was opened. Cancel, and open it again."
-  branch_gone       | "That branch has been moved or deleted. Choose another."
-  owner_gone        | "That volunteer has been removed. Choose another status."
-  volunteer_gone    | "They've been removed since the form was opened."
-  volunteer_changed | "They've changed since the form was opened. Cancel, and open it again."
-  claims_changed    | "That would also end a claim that you weren't asked about. Try again to see."
-  progress_changed  | "Its status has changed since the form was opened. Cancel, and open it again."
-  out_of_ids        | "This project has run out of ids, so that can't be added."
+import ./links { Loop }
+import ./outline { Outline }
+
+pub type Conflict =
+  | item_gone
+  | item_changed
+  | branch_gone
+  | owner_gone
+  | volunteer_gone
+  | volunteer_changed
+  | claims_changed
+  | progress_changed
+  | out_of_ids
+  | earlier_task_gone
+  // This has the loop in words, since some of its tasks may never be saved.
+  | makes_loop(Text)
+
+pub fn Conflict.message(self) -> Text {
+  match self {
+    :item_gone => "This has been deleted since the form was opened."
+    :item_changed => "This has changed since the form was opened. Cancel, and open it again."
+    :branch_gone => "That branch has been moved or deleted. Choose another."
+    :owner_gone => "That volunteer has been removed. Choose another status."
+    :volunteer_gone => "They've been removed since the form was opened."
+    :volunteer_changed => "They've changed since the form was opened. Cancel, and open it again."
+    :claims_changed => "That would also end a claim that you weren't asked about. Try again to see."
+    :progress_changed => "Its status has changed since the form was opened. Cancel, and open it again."
+    :out_of_ids => "This project has run out of ids, so that can't be added."
+    :earlier_task_gone => "A task that it comes after has been deleted. Take that one out."
+    :makes_loop(steps) => "That would make a loop: {steps}."
+  }
+}
+
+// Goes once round a loop, as in "Print comes after Fold, which comes after Print".
+pub fn loop_in_words(outline: Outline, ring: Loop) -> Text {
+  names = ring.tasks.map(id => {
+    outline.name_of(outline.position(id) else panic("a link is between tasks of the outline"))
+  })
+
+  "{names[0]} comes after {(names[1..] + names[..1]).join(", which comes after ")}"
 }

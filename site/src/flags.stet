@@ -89,7 +89,7 @@ view SplitButton(task: Size, attempt: Attempt) {
     class="small"
     aria-label="Split in {parts}: {desk.project.outline.name_of(task)}"
     on.click={_ = desk.revise(:split(row.id, parts)) catch conflict {
-      toasts.show(conflict.message)
+      toasts.show(conflict.message())
     }}
   >
     <Icon name={icons.scissors}/> "Split in {parts}"

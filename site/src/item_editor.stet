@@ -1,6 +1,7 @@
 // The dialog that adds or edits a task or a branch.
 import unicode
 import widgets/dialog
+import ./after_field { AfterField }
 import ./branch_select { BranchSelect }
 import ./desk
 import ./forms { FormDialog, SkillsField }
@@ -40,7 +41,7 @@ view ItemForm(seen: ItemEntry) {
 
     filled = ItemEntry { ..@entry, item: Item { ..@entry.item, title, minutes: @minutes else 0 } }
     desk.revise(:save(filled, seen)) catch conflict {
-      @problem = conflict.message
+      @problem = conflict.message()
       return
     }
 
@@ -66,7 +67,7 @@ view ItemForm(seen: ItemEntry) {
       :remove_item(id, seen.item, claims),
       notice: "Deleted {seen.item.title}",
     ) catch conflict {
-      @problem = conflict.message
+      @problem = conflict.message()
       return
     }
 
@@ -96,6 +97,7 @@ view ItemForm(seen: ItemEntry) {
     </div>
     if @is_task {
       <SkillsField label="Skills it needs" skills={edit @entry.item.skills}/>
+      <AfterField task={seen.id} after={edit @entry.after}/>
       <ProgressSelect progress={edit @entry.progress}/>
     }
     <label>

@@ -142,7 +142,7 @@ test "a form that was left open can't undo a claim made in another tab" {
   first.type("Title", "Pan")
   first.type("Status", "Claimed by Bo")
   first.click("Save")
-  expect first.texts(role(:alert)) == [Conflict.progress_changed.message]
+  expect first.texts(role(:alert)) == [Conflict.progress_changed.message()]
 
   first.type("Status", "Open")
   first.click("Save")
@@ -158,7 +158,7 @@ test "a form that was left open can't undo an edit made in another tab" {
   second.click("Save")
   first.type("Title", "Pan")
   first.click("Save")
-  expect first.texts(role(:alert)) == [Conflict.item_changed.message]
+  expect first.texts(role(:alert)) == [Conflict.item_changed.message()]
   expect second.texts(css(".task .minutes"))[0] == "20 min" and task_lines(second)[0] == "Zoom: Ada"
 }
 
@@ -185,7 +185,7 @@ test "a task can't be done tonight by someone who has been removed meanwhile" {
   second.click("Remove")
   expect first.texts(css("option:checked"))[1] == "Done tonight by someone who has gone"
   first.click("Save")
-  expect first.texts(role(:alert)) == [Conflict.owner_gone.message]
+  expect first.texts(role(:alert)) == [Conflict.owner_gone.message()]
 }
 
 test "the keys move a row above its sibling" {
@@ -202,7 +202,7 @@ test "Delete in a form from another project doesn't delete the item that has its
   tab.click("Take back")
   tab.click("Delete")
   expect outline_shape(tab) == "Atlas .Map ..Zoom ..Pins .Data ..Clean ..Import Poster"
-  expect tab.texts(role(:alert)) == [Conflict.item_changed.message]
+  expect tab.texts(role(:alert)) == [Conflict.item_changed.message()]
 }
 
 test "a form from another project doesn't move or finish the task that has its id here" {
@@ -214,7 +214,7 @@ test "a form from another project doesn't move or finish the task that has its i
   tab.click("Save")
   expect outline_shape(tab) == "Atlas .Map ..Zoom ..Pins .Data ..Clean ..Import Poster"
   expect task_lines(tab)[2] == "Clean: Bo"
-  expect tab.texts(role(:alert)) == [Conflict.item_changed.message]
+  expect tab.texts(role(:alert)) == [Conflict.item_changed.message()]
 }
 
 test "a form shows that its branch and its owner have gone, and is saved with others" {
@@ -248,7 +248,7 @@ test "Delete anyway doesn't end a claim that was made while its question was sho
   second.click("Claim Ana's bundle")
   first.click("Delete anyway")
   expect task_lines(second) == ["Pins: claimed by Ana", "Legend: claimed by Ana", "Search: no room"]
-  expect first.texts(role(:alert)) == [Conflict.claims_changed.message]
+  expect first.texts(role(:alert)) == [Conflict.claims_changed.message()]
 
   first.click("Delete")
   expect first.is_visible("This also ends 2 claims that volunteers have made.")
@@ -263,7 +263,7 @@ test "a delete that had nothing to ask doesn't end a claim that its tab hasn't h
   expect project.take_on(id_of(project.outline, "Zoom"), ada)
   tab.store(:local, "evening", json.encode(Evening(project)), is_heard: false)
   tab.click("Delete")
-  expect tab.texts(role(:alert)) == [Conflict.claims_changed.message]
+  expect tab.texts(role(:alert)) == [Conflict.claims_changed.message()]
   tab.click("Delete")
   expect tab.is_visible("This also ends 1 claim that volunteers have made.")
 }

@@ -1,10 +1,17 @@
 // What the form for a task or a branch holds, and how that's saved.
-import ./conflict { Conflict }
+import ./conflict { Conflict, loop_in_words }
+import ./links { Link }
 import ./outline { Item, ItemId, Kind, Place, has_item, has_kept }
 import ./project { Progress, Project, keeps_volunteer }
 
-// `id` is none for an item that's being added.
-pub data ItemEntry { id: ItemId? = none, item: Item, parent: ItemId?, progress: Progress = :open }
+// `id` is none for an item that's being added. `after` has the tasks that it comes directly after.
+pub data ItemEntry {
+  id: ItemId? = none,
+  item: Item,
+  parent: ItemId?,
+  progress: Progress = :open,
+  after: Set<ItemId> = Set(),
+}
 
 pub fn ItemEntry.blank(kind: Kind, parent: ItemId?) -> ItemEntry {
   ItemEntry { item: Item { kind, title: "", minutes: if kind == :task { 30 } else { 10 } }, parent }
@@ -17,6 +24,7 @@ pub fn ItemEntry.of(project: Project, id: ItemId) -> ItemEntry? {
     item: project.outline.rows[at].item,
     parent: project.outline.parent(at),
     progress: project.progress(id),
+    after: project.links.before(id),
   }
 }
 
@@ -59,9 +67,20 @@ pub fn ItemEntry.save(self, seen: ItemEntry, edit project: Project) fails Confli
 
   claim every id, _ in old project.volunteers { keeps_volunteer(old project, project, id) }
 
-  // A form that's still up to date, and that keeps its place and its status, is never refused.
+  // No other task's links change, and this one's only from those that the form showed.
+  claim every link: Link {
+    project.links.all.has(link) == (old project.links.all).has(link)
+      or may_relink(self, seen, old project, link.task)
+  }
+
+  // A form that's still up to date, and keeps its place, its status and its links, is never
+  // refused.
   claim if @id is some(id) and has_item(old project.outline.rows, id, seen.item) {
-    succeeds or @item.kind != seen.item.kind or @parent != seen.parent or @progress != seen.progress
+    succeeds
+      or @item.kind != seen.item.kind
+      or @parent != seen.parent
+      or @progress != seen.progress
+      or @after != seen.after
   }
 
   // What was entered is what's saved.
@@ -69,6 +88,7 @@ pub fn ItemEntry.save(self, seen: ItemEntry, edit project: Project) fails Confli
     id = @id else ItemId(old project.outline.next_id)
     has_item(project.outline.rows, id, @item)
       and (project.progress(id) == @progress or @progress == seen.progress)
+      and (comes_after_just(project, id, @after) or @after == seen.after)
   }
 
   if @id is some(known) { check_unchanged(project, known, seen.item) }
@@ -86,5 +106,40 @@ pub fn ItemEntry.save(self, seen: ItemEntry, edit project: Project) fails Confli
     if not changed.set_progress(id, seen.progress, @progress) { fail Conflict.progress_changed }
   }
 
+  if @after != seen.after { relink(edit changed, id, seen.after, @after) }
   project = changed
+}
+
+spec fn comes_after_just(project: Project, task: ItemId, tasks: Set<ItemId>) -> Bool {
+  every after: ItemId {
+    project.links.all.has(Link { task, after }) == tasks.has(after)
+  }
+}
+
+// Whether this is a form's own task, and the form showed what it comes after and altered that.
+pub spec fn may_relink(entry: ItemEntry, seen: ItemEntry, project: Project, task: ItemId) -> Bool {
+  task == (entry.id else ItemId(project.outline.next_id))
+    and entry.after != seen.after
+    and comes_after_just(project, task, seen.after)
+}
+
+fn relink(edit project: Project, task: ItemId, seen: Set<ItemId>, wanted: Set<ItemId>)
+    fails Conflict {
+  claim if succeeds {
+    comes_after_just(old project, task, seen) and comes_after_just(project, task, wanted)
+  }
+
+  claim every link: Link {
+    link.task == task or project.links.all.has(link) == (old project.links.all).has(link)
+  }
+
+  if project.links.before(task) != seen { fail Conflict.item_changed }
+  project.drop_links_from(task)
+  for after in wanted {
+    is_added = project.add_link(Link { task, after }) catch ring {
+      fail Conflict.makes_loop(loop_in_words(project.outline, ring))
+    }
+
+    if not is_added { fail Conflict.earlier_task_gone }
+  }
 }

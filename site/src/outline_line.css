@@ -12,6 +12,8 @@
 }
 
 .title { min-width: 0; overflow-wrap: anywhere }
+.words { display: grid; min-width: 0 }
+.after { color: var(--muted-foreground); font-size: 0.78rem; overflow-wrap: anywhere }
 .branch .title { font-weight: 650 }
 .held { background: var(--tint); box-shadow: inset 3px 0 var(--mark) }
 .dimmed { opacity: 0.35 }
@@ -50,7 +52,7 @@
 /* Where it's narrow, a task's title has a line to itself. */
 @container (width < 40rem) {
   .line { flex-wrap: wrap; gap: 0.1rem 0.5rem; padding-block: 0.3rem }
-  .task .title { flex-basis: 100% }
+  .words { flex-basis: 100% }
   .minutes { order: 1; margin: 0 }
   .skills { order: 2 }
   .who { flex: 0 1 auto; order: 3; width: auto; min-width: 0; margin-inline-start: auto; padding: 0 }

@@ -23,6 +23,7 @@ pub view Line(id: ItemId) {
 view TaskLine(at: Size, row: Row) {
   progress = desk.project.progress(row.id)
   holder = desk.plan.holder(at).map(id => copy desk.project.volunteers[id])
+  earlier = desk.project.unfinished_before(at).map(each => desk.project.outline.name_of(each))
   color: HtmlName = if holder is some(person) { color_class(person) } else { "" }
 
   <span
@@ -31,7 +32,10 @@ view TaskLine(at: Size, row: Row) {
     class.held={holder is not none}
     class.done={desk.project.finished.has(row.id)}
   >
-    <span class="title">{row.item.title}</span>
+    <span class="words">
+      <span class="title">{row.item.title}</span>
+      if not earlier.is_empty() { <span class="after">"after {earlier.join(" and ")}"</span> }
+    </span>
     <span class="skills">
       <Skills skills={row.item.skills}/>
       if holder is some(person) and not person.has_skills(row.item.skills) {

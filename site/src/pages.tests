@@ -1,6 +1,6 @@
 // What the page tests share.
 import json
-import test_tabs { BrowserTab, css, open_tab }
+import test_tabs { BrowserTab, css, open_tab, role }
 import ./evening { Evening }
 import ./helpers { night }
 import ./outline { ItemId }
@@ -85,4 +85,26 @@ pub fn open_example_over_two_people() -> BrowserTab {
   pick(tab, "Load the example")
   tab.click("Load it")
   tab
+}
+
+// Adds a task to "Comes after", in the form that's open.
+pub fn choose_earlier(tab: BrowserTab, name: Str) {
+  tab.type("Comes after", name)
+  tab.click(role(:option, name))
+}
+
+// Returns each row that names earlier tasks, as in "Print after Translate".
+pub fn linked_rows(tab: BrowserTab) -> List<Text> {
+  titles = tab.texts(css(".line:has(.after) .title"))
+  earlier = tab.texts(css(".line .after"))
+  List.filled_by(titles.size, at => "{titles[at]} {earlier[at]}")
+}
+
+pub fn add_task(tab: BrowserTab, branch: Str, title: Str, minutes: Int, skill: Str = "") {
+  tab.click("Add a task")
+  tab.type("Title", title)
+  tab.type("Minutes of work", "{minutes}")
+  tab.type("Inside", branch)
+  if not skill.is_empty() { tab.type("Skills it needs", skill) }
+  tab.click("Add")
 }

@@ -50,11 +50,11 @@ view PasteForm() {
     }
 
     is_added = desk.revise(:paste(entries, @parent)) catch conflict {
-      @problem = conflict.message
+      @problem = conflict.message()
       return
     }
 
-    if is_added { @is_open = false } else { @problem = Conflict.branch_gone.message }
+    if is_added { @is_open = false } else { @problem = Conflict.branch_gone.message() }
   }
 
   <FormDialog

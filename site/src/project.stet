@@ -415,6 +415,27 @@ pub fn Project.add_link(edit self, added: Link) -> Bool fails Loop {
 
 pub fn Project.drop_links_from(edit self, task: ItemId) { @links.drop_from(task) }
 
+// Whether the row at `at` comes directly after the one at `earlier`, and that isn't finished.
+pub spec fn is_right_behind(project: Project, at: Size, earlier: Size) -> Bool {
+  rows = project.outline.rows
+  at < rows.size
+    and earlier < rows.size
+    and project.links.all.has(Link { task: rows[at].id, after: rows[earlier].id })
+    and not project.finished.has(rows[earlier].id)
+}
+
+// Returns the positions of the unfinished tasks that a row comes directly after.
+pub fn Project.unfinished_before(self, at: Size) -> List<Size> {
+  require at < @outline.rows.size
+  claim every earlier: Size { result.has(earlier) == is_right_behind(self, at, earlier) }
+
+  linked = @links.before(@outline.rows[at].id)
+  if linked.is_empty() { return [] }
+  @outline.tasks().filter(earlier => {
+    linked.has(@outline.rows[earlier].id) and not @finished.has(@outline.rows[earlier].id)
+  })
+}
+
 // Removes an item, all that's inside it, and the claims on those and their links.
 pub fn Project.remove_item(edit self, id: ItemId) {
   claim every at, row in old @outline.rows {

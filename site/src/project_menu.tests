@@ -98,12 +98,12 @@ test "a project that reaches the last id says that it can't grow, and is still t
   saved = json.encode(Evening(two_people()))
   open_file(tab, saved.replace(`"next_id":9`, `"next_id":8999999999999999999`).bytes)
   tab.click("Split in 3: Import")
-  expect tab.has_text(css(".toasts"), Conflict.out_of_ids.message)
+  expect tab.has_text(css(".toasts"), Conflict.out_of_ids.message())
 
   tab.click("Paste an outline")
   tab.type("Outline as text", "Legend 20m\nScale 5m")
   tab.click("Add")
-  expect tab.texts(css("dialog .alert")) == [Conflict.out_of_ids.message]
+  expect tab.texts(css("dialog .alert")) == [Conflict.out_of_ids.message()]
   tab.type("Outline as text", "Legend 20m")
   tab.click("Add")
   tab.reload()

@@ -55,7 +55,7 @@ view VolunteerForm(id: VolunteerId?, seen: Volunteer) {
     }
 
     desk.revise(change) catch conflict {
-      @problem = conflict.message
+      @problem = conflict.message()
       return
     }
 
@@ -81,7 +81,7 @@ view VolunteerForm(id: VolunteerId?, seen: Volunteer) {
       :remove_volunteer(known, seen, claims),
       notice: "Removed {seen.name}",
     ) catch conflict {
-      @problem = conflict.message
+      @problem = conflict.message()
       return
     }
 

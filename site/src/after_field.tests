@@ -1,0 +1,131 @@
+import json
+import test_tabs { css, open_tab, role }
+import ./conflict { Conflict }
+import ./evening { Evening }
+import ./helpers { flyer_night }
+import ./pages {
+  add_task, choose_earlier, click_row, linked_rows, open_file, open_with, repeated_titles,
+  set_status, two_people,
+}
+
+with test_tabs
+
+const flyer_rows: List<Text> = ["Print after Translate", "Translate after Design"]
+
+test "a task comes after others from anywhere, its row names the unfinished ones, and Undo works" {
+  tab = open_with(two_people())
+  click_row(tab, "Zoom")
+  for name in ["Poster", "Clean"] { choose_earlier(tab, name) }
+  tab.click("Save")
+  expect linked_rows(tab) == ["Zoom after Clean and Poster"]
+
+  set_status(tab, "Clean", "Done earlier")
+  expect linked_rows(tab) == ["Zoom after Poster"]
+  click_row(tab, "Zoom")
+  tab.click("Remove: Poster")
+  expect tab.is_visible("Remove: Clean")
+  tab.click("Save")
+  expect linked_rows(tab).is_empty()
+  tab.click("Undo")
+  tab.reload()
+  expect linked_rows(tab) == ["Zoom after Poster"]
+}
+
+test "a new task can come after another, and two with one title are told apart" {
+  tab = open_with(repeated_titles())
+  tab.click("Add a task")
+  tab.type("Title", "Ship")
+  choose_earlier(tab, "Data › Setup › Test it")
+  tab.click("Add")
+  expect linked_rows(tab) == ["Ship after Data › Setup › Test it"]
+}
+
+test "only other tasks are offered, and a branch has no such field" {
+  tab = open_with(flyer_night())
+  click_row(tab, "Design")
+  tab.type("Comes after", "R")
+  expect tab.texts(css("[role=listbox] [role=option]")) == ["Print", "Translate"]
+  tab.type("Comes after", "e")
+  expect tab.texts(css("[role=listbox] [role=option]")) == ["Translate"]
+  tab.click("Title")
+  tab.click("Cancel")
+  click_row(tab, "Flyer")
+  expect not tab.is_visible("Comes after")
+}
+
+test "Enter picks the name that's been typed in full, and not a longer one" {
+  tab = open_with(flyer_night())
+  add_task(tab, "No branch", "Sign", 15)
+  click_row(tab, "Print")
+  tab.type("Comes after", "sign")
+  tab.press("enter")
+  tab.click("Save")
+  expect linked_rows(tab)[0] == "Print after Translate and Sign"
+}
+
+test "a loop is refused and named, even through a finished task" {
+  tab = open_with(flyer_night())
+  if each(false, true) { set_status(tab, "Translate", "Done earlier") }
+  before = tab.stored(:local, "evening")
+  click_row(tab, "Design")
+  choose_earlier(tab, "Print")
+  tab.click("Save")
+  expect tab.texts(role(:alert)) == [
+    "That would make a loop: Design comes after Print, which comes after Translate, which comes after Design.",
+  ]
+  expect tab.stored(:local, "evening") == before
+}
+
+test "a form that was left open can't close a loop with a link from another tab" {
+  first = open_with(flyer_night())
+  add_task(first, "Flyer", "Post", 15)
+  click_row(first, "Design")
+  choose_earlier(first, "Post")
+  second = open_tab("/")
+  click_row(second, "Post")
+  choose_earlier(second, "Design")
+  second.click("Save")
+  first.click("Save")
+  expect first.texts(role(:alert))
+    == ["That would make a loop: Design comes after Post, which comes after Design."]
+  expect linked_rows(second) == flyer_rows + ["Post after Design"]
+}
+
+test "a form that was left open can't undo a link made in another tab" {
+  first = open_with(two_people())
+  click_row(first, "Zoom")
+  second = open_tab("/")
+  click_row(second, "Zoom")
+  choose_earlier(second, "Clean")
+  second.click("Save")
+  first.type("Title", "Pan")
+  choose_earlier(first, "Poster")
+  first.click("Save")
+  expect first.texts(role(:alert)) == [Conflict.item_changed.message()]
+
+  first.click("Remove: Poster")
+  first.click("Save")
+  expect linked_rows(first) == ["Pan after Clean"]
+}
+
+test "a form shows that a task that it chose has gone, and is saved without it" {
+  first = open_with(two_people())
+  click_row(first, "Zoom")
+  for name in ["Poster", "Clean"] { choose_earlier(first, name) }
+  second = open_tab("/")
+  click_row(second, "Poster")
+  second.click("Delete")
+  first.click("Save")
+  expect first.texts(role(:alert)) == [Conflict.earlier_task_gone.message()]
+  first.click("Remove: A task that has gone")
+  first.click("Save")
+  expect linked_rows(first) == ["Zoom after Clean"]
+}
+
+test "a file with a loop, or in which a task comes after a branch, isn't opened" {
+  link = each(`{"task":4,"after":2},`, `{"task":2,"after":1},`)
+  tab = open_with(two_people())
+  open_file(tab, json.encode(Evening(flyer_night())).replace(`"links":[`, `"links":[` + link).bytes)
+  expect tab.has_text(role(:alert), "Nothing has changed.")
+  expect tab.texts(css("h3")) == ["Ada", "Bo"]
+}
