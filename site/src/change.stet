@@ -118,6 +118,7 @@ pub fn Change.apply(self, edit project: Project) fails Conflict {
   claim begins_no_other_claim(self, old project, project)
   claim if fails {
     self is :save(_, _)
+        | :paste(_, _)
         | :remove_item(_, _, _)
         | :update_volunteer(_, _, _)
         | :remove_volunteer(_, _, _)
@@ -140,7 +141,9 @@ pub fn Change.apply(self, edit project: Project) fails Conflict {
 
   match self {
     :rename(title) => project.title = title
-    :paste(entries, into) => _ = add_entries(edit project, entries, into)
+    :paste(entries, into) => _ = add_entries(edit project, entries, into) catch mistake {
+      fail Conflict.wrong_line(mistake)
+    }
     :move(id, place) => _ = project.move_item(id, place)
     :save(entry, seen) => entry.save(seen, edit project)
     :split(task, count) => project.split(task, count)

@@ -2,6 +2,7 @@
 // toast's Take back.
 import ./links { Loop }
 import ./outline { Outline }
+import ./outline_text { Mistake }
 
 pub type Conflict =
   | item_gone
@@ -16,6 +17,7 @@ pub type Conflict =
   | earlier_task_gone
   // This has the loop in words, since some of its tasks may never be saved.
   | makes_loop(Text)
+  | wrong_line(Mistake)
 
 pub fn Conflict.message(self) -> Text {
   match self {
@@ -30,6 +32,7 @@ pub fn Conflict.message(self) -> Text {
     :out_of_ids => "This project has run out of ids, so that can't be added."
     :earlier_task_gone => "A task that it comes after has been deleted. Take that one out."
     :makes_loop(steps) => "That would make a loop: {steps}."
+    :wrong_line(mistake) => "Nothing was added. {mistake.in_words()}"
   }
 }
 

@@ -3,17 +3,25 @@
 //     Stop map 20m
 //       > Read docs/map.md.
 //       - Fix the labels 45m #css
+//         after: Choose the font
 //
 // A line with others indented under it is a branch, and its time is its reading.
 import unicode
-import ./outline { Item, ItemId, Minutes, Place, has_item, max_minutes }
+import ./conflict { loop_in_words }
+import ./links { Link }
+import ./outline { Item, ItemId, Minutes, Place, Row, has_item, max_minutes }
 import ./project { Project, keeps_items, keeps_volunteer }
 import ./wording { tidy_skills }
 
 pub data Mistake { line_number: Int, message: Text }
 
+pub fn Mistake.in_words(self) -> Text { "Line {@line_number} {@message}." }
+
+// A line that names a task for another to come after.
+pub data Mention { line_number: Int, title: Text }
+
 // `parent` is the position of the entry that this one is indented under.
-pub data Entry { parent: Size?, item: Item }
+pub data Entry { parent: Size?, item: Item, after: List<Mention> }
 
 data Line {
   number: Int,
@@ -22,6 +30,7 @@ data Line {
   minutes: Int?,
   skills: List<Text>,
   notes: List<Text> = [],
+  after: List<Mention> = [],
 }
 
 table minutes_in(unit: Str) -> Int? {
@@ -40,7 +49,8 @@ pub fn read_entries(text: Str) -> List<Entry> {
     around.retain(above => lines[above].indent < line.indent)
     inherited = around.flat_map(above => copy lines[above].skills)
     is_branch = lines.get(at + 1) is some(next) and next.indent > line.indent
-    entries.push(Entry { parent: around.last(), item: item_of(line, is_branch, inherited) })
+    item = item_of(line, is_branch, inherited)
+    entries.push(Entry { parent: around.last(), item, after: line.after })
     around.push(at)
   }
 
@@ -49,26 +59,65 @@ pub fn read_entries(text: Str) -> List<Entry> {
 
 // Adds the entries at the end of a branch, or of the outline. Returns false, and adds nothing, if
 // that branch has gone.
-pub fn add_entries(edit project: Project, entries: [Entry], into: ItemId?) -> Bool {
+pub fn add_entries(edit project: Project, entries: [Entry], into: ItemId?) -> Bool fails Mistake {
+  claim if fails { identical(project, old project) }
   claim keeps_items(old project, project) and identical(project.owners, old project.owners)
   claim every id, _ in old project.volunteers { keeps_volunteer(old project, project, id) }
-  claim if result {
+  claim if succeeds and result {
     every entry in entries {
       any row in project.outline.rows { row.item == entry.item }
     } and project.outline.rows.size == old project.outline.rows.size + entries.size
   }
 
-  var ids = List<ItemId>()
-  for entry in entries {
-    invariant project.outline.next_id >= old project.outline.next_id
-    invariant every id, _ in old project.volunteers { keeps_volunteer(old project, project, id) }
-
-    parent = if entry.parent is some(at) { some(ids[at]) } else { into }
-    ids.push(project.add_item(entry.item, Place { parent }) else return false)
+  // No link is lost, and only the new tasks get any.
+  claim every link: Link {
+    project.links.all.has(link) == (old project.links.all).has(link)
+      or Int(link.task) >= old project.outline.next_id
   }
 
+  var changed = copy project, ids = List<ItemId>()
+  for entry in entries {
+    invariant changed.outline.next_id >= project.outline.next_id
+    invariant every id, _ in project.volunteers { keeps_volunteer(project, changed, id) }
+
+    parent = if entry.parent is some(at) { some(ids[at]) } else { into }
+    ids.push(changed.add_item(entry.item, Place { parent }) else return false)
+  }
+
+  pasted = changed.outline.rows.filter(row => Int(row.id) >= project.outline.next_id)
+  for at, entry in entries {
+    for mention in entry.after {
+      after = find_task(mention, pasted, project.outline.rows)
+      _ = changed.add_link(Link { task: ids[at], after }) catch ring {
+        fail mention.mistake("would make a loop: {loop_in_words(changed.outline, ring)}")
+      }
+    }
+  }
+
+  project = changed
   true
 }
+
+// A pasted task's title has had its spaces evened out, so the same is done to look for one.
+fn find_task(mention: Mention, pasted: [Row], others: [Row]) -> ItemId fails Mistake {
+  var found = tasks_titled(pasted, words_of(mention.title).join(" "))
+  if found.is_empty() { found = tasks_titled(others, mention.title) }
+  match found {
+    [only] => only
+    [] => fail mention.mistake("names “{mention.title}”, but no task has that title")
+    else => fail mention.mistake("names “{mention.title}”, but {found.size} tasks have that title")
+  }
+}
+
+fn tasks_titled(rows: [Row], title: Str) -> List<ItemId> {
+  rows.filter_map(row => if row.is_task() and row.item.title == title {
+    some(row.id)
+  } else {
+    none
+  })
+}
+
+fn Mention.mistake(self, message: Str) -> Mistake { Mistake { line_number: @line_number, message } }
 
 // A branch's skills are needed for every task inside it.
 fn item_of(line: Line, is_branch: Bool, inherited: [Text]) -> Item {
@@ -78,6 +127,10 @@ fn item_of(line: Line, is_branch: Bool, inherited: [Text]) -> Item {
     else fail Mistake { ..mistake, message: "is longer than {max_minutes} minutes" }
   if minutes == 0 and not is_branch {
     fail Mistake { ..mistake, message: "is a task, so end it with a time, such as 30m" }
+  }
+
+  if is_branch and line.after.first() is some(mention) {
+    fail mention.mistake("is under a branch, and only a task can come after another")
   }
 
   Item {
@@ -94,26 +147,36 @@ fn read_lines(text: Str) -> List<Line> {
   for at, raw in text.replace("\t", "    ").replace("\u{a0}", " ").lines() {
     content = raw.trim()
     if content.is_empty() { continue }
+    indent = raw.bytes.skip(0, ascii_set(" "))
     if content.strip_prefix(">") is some(note) {
       if lines.is_empty() {
         fail Mistake { line_number: at + 1, message: "is a note, but nothing comes before it" }
       }
 
       lines[lines.size - 1].notes.push(note.trim())
+    } else if without_bullet(content).strip_prefix("after:") is some(title) {
+      mention = Mention { line_number: at + 1, title: title.trim() }
+      above = lines.find_last_where(line => line.indent <= indent)
+        else fail mention.mistake("isn't under a task")
+      lines[above].after.push(mention)
     } else {
-      lines.push(read_line(content, at + 1, raw.bytes.skip(0, ascii_set(" "))))
+      lines.push(read_line(content, at + 1, indent))
     }
   }
 
   lines
 }
 
+fn words_of(text: Str) -> List<Text> { text.words().list().map(word => Text(word)) }
+
+fn without_bullet(content: Str) -> Str {
+  first = content.words().list().first() else return content
+  if first is "-" | "*" | "+" | "•" { content[first.size..].trim() } else { content }
+}
+
 // Times and skills are taken from the end of the line, so a title may mention "24h" or "#12".
 fn read_line(content: Str, number: Int, indent: Int) -> Line {
-  var words: List<Text> = content.words().list().map(word => Text(word))
-  if words.first() is some("-" | "*" | "+" | "•") { _ = words.remove(0) }
-
-  var skills = List<Text>()
+  var words = words_of(without_bullet(content)), skills = List<Text>()
   take_skills(edit words, edit skills)
   minutes = take_time(edit words)
   take_skills(edit words, edit skills)

@@ -1,3 +1,5 @@
+import ./helpers { flyer_night, link_names }
+
 fn only(line: Str) -> (Text, Int, List<Text>) {
   item = read_entries(line)[0].item
   (item.title, item.minutes, item.skills)
@@ -64,4 +66,50 @@ test "nothing is added to a branch that has gone" {
 test "any text is either read or refused" (text: Text) {
   entries = read_entries(text) catch _ { return }
   expect entries.all(entry => not entry.item.title.is_empty())
+}
+
+// Returns the links that a paste adds to the flyer's project, or why it's refused.
+fn pasted_links(text: Str) -> List<Text> {
+  var project = flyer_night()
+  _ = add_entries(edit project, read_entries(text), none) catch mistake {
+    expect project == flyer_night()
+    return [mistake.in_words()]
+  }
+
+  link_names(project).filter(name => not link_names(flyer_night()).has(name))
+}
+
+test pasted_links {
+  "A 5m\n  after: B\n  after: Print\n  after: B\nB 5m" => ["A after B", "A after Print"]
+  "A 5m\n> A note\nafter:B \nB 5m"                     => ["A after B"]
+  "- A 5m\n  - after: B  C\n- B  C 5m"                 => ["A after B C"]
+  "Print\n  A 5m\n    after: Print"                    => ["A after Print"]
+  "After: party 5m"                                    => []
+  "A 5m\n  after: print"                               => ["Line 2 names “print”, but no task has that title."]
+  "A 5m\n\n  after: Flyer"                             => ["Line 3 names “Flyer”, but no task has that title."]
+  "A 5m\n  after:"                                     => ["Line 2 names “”, but no task has that title."]
+  "B 5m\nB 5m\nA 5m\n  after: B"                       => ["Line 4 names “B”, but 2 tasks have that title."]
+  "Print 5m\n  after: Print"                           => ["Line 2 would make a loop: Print comes after Print."]
+  "A 5m\n after: B\nB 5m\n after: A"                   => ["Line 4 would make a loop: B comes after A, which comes after B."]
+  "after: Print\nA 5m"                                 => ["Line 1 isn't under a task."]
+}
+
+test "a line under a branch is refused, before or after what's inside it" {
+  (text, line_number) = each(
+    ("Site\n  after: Print\n  A 5m", 2),
+    ("Site 5m\nafter: Print\n  A 5m", 2),
+    ("Site 5m\n    A 5m\n  after: Print", 3),
+  )
+  expect pasted_links(text)
+    == ["Line {line_number} is under a branch, and only a task can come after another."]
+}
+
+test "a pasted task is found before one in the outline, and two in the outline are too many" {
+  var project = flyer_night()
+  expect add_entries(edit project, read_entries("Fold 5m\n  after: Print\nPrint 5m"), none)
+  expect project.unfinished_before(4) == [5]
+  expect add_entries(edit project, read_entries("Post 5m\n  after: Print"), none) fails Mistake {
+    line_number: 2,
+    ..,
+  }
 }

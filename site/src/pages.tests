@@ -26,6 +26,15 @@ pub fn repeated_titles() -> Project {
   project
 }
 
+pub const site_text = """
+  Site 15m
+    Publish 30m
+      after: Export
+    Tidy 35m
+  Data 5m
+    Export 10m
+  """
+
 pub fn open_with(project: Project) -> BrowserTab {
   tab = open_tab("/")
   tab.store(:local, "evening", json.encode(Evening(project)))
@@ -65,7 +74,7 @@ pub fn open_file(tab: BrowserTab, text: [u8]) {
 pub fn outline_shape(tab: BrowserTab) -> Text {
   titles = tab.texts(css(".line .title"))
   rows = titles.map(title => {
-    level = tab.attribute(css("[role=treeitem]", showing: title), "aria-level")?.to_int()
+    level = [1, 2, 3, 4].first_where(it => tab.texts(css("[aria-level='{it}'] .title")).has(title))
       else panic("a row has a level")
     ".".repeat(level - 1) + title
   })

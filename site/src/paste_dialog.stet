@@ -5,7 +5,8 @@ import ./conflict { Conflict }
 import ./desk
 import ./forms { FormDialog }
 import ./outline { ItemId }
-import ./outline_text { read_entries }
+import ./outline_text { Entry, add_entries, read_entries }
+import ./project { Project }
 import ./wording { hours }
 
 const example = """
@@ -13,17 +14,27 @@ const example = """
     > Read the README.
     Fix the search box 40m #javascript
     Check opening hours by phone 1h
+      after: Fix the search box
   """
 
 var is_open = false
 
 pub fn open() { @is_open = true }
 
-// Says what the text would add, or where it goes wrong.
-fn preview(text: Str) -> Text {
-  entries = read_entries(text) catch mistake {
-    return "Line {mistake.line_number} {mistake.message}."
+// Whether a link can be made depends on the project, so this tries it on a copy.
+fn try_out(text: Str, project: Project) -> List<Entry> {
+  entries = read_entries(text)
+  if entries.any(entry => not entry.after.is_empty()) {
+    var trial = copy project
+    _ = add_entries(edit trial, entries, none)
   }
+
+  entries
+}
+
+// Says what the text would add, or where it goes wrong.
+fn preview(text: Str, project: Project) -> Text {
+  entries = try_out(text, project) catch mistake { return mistake.in_words() }
 
   tasks = entries.filter(entry => entry.item.kind == :task)
   if tasks.is_empty() { return "There's nothing to add yet." }
@@ -45,7 +56,7 @@ view PasteForm() {
   fn add() {
     entries = read_entries(@text) catch _ { [] }
     if entries.is_empty() {
-      @problem = "Nothing was added. {preview(@text)}"
+      @problem = "Nothing was added. {preview(@text, desk.project)}"
       return
     }
 
@@ -68,6 +79,7 @@ view PasteForm() {
     <p class="muted">
       "End each line with a time, and any #skills. A line with others indented under it is a branch, "
       "and its time is its reading. A line that begins with > is a note. "
+      "Under a task, “after: Title” names one that it comes after. "
       "Tab indents, unless you press Escape first."
     </p>
     // Tab indents here, and Escape is how the keys get out, so it mustn't also close the dialog.
@@ -80,7 +92,7 @@ view PasteForm() {
         on.input={@problem = ""}
       />
       if @problem.is_empty() {
-        <p class="muted preview" role="status">{preview(@text)}</p>
+        <p class="muted preview" role="status">{preview(@text, desk.project)}</p>
       }
     </div>
     <BranchSelect parent={edit @parent}/>

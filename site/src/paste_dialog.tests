@@ -1,5 +1,5 @@
 import test_tabs { css, open_tab, role }
-import ./pages { click_row, open_with, outline_shape, two_people }
+import ./pages { click_row, linked_rows, open_with, outline_shape, site_text, two_people }
 import ./project { Project }
 
 with test_tabs
@@ -12,6 +12,7 @@ test "the example fills an empty outline, as one step to undo" {
   tab.click("Add")
   expect outline_shape(tab)
     == "Food pantry finder .Fix the search box .Check opening hours by phone"
+  expect linked_rows(tab) == ["Check opening hours by phone after Fix the search box"]
   tab.click("Undo")
   expect tab.count(css(".line")) == 0 and tab.count(css(".outline .empty")) == 1
 }
@@ -53,4 +54,15 @@ test "text for a branch that another tab has deleted is kept, and nothing is add
   first.click("Add")
   expect first.texts(role(:alert)) == ["That branch has been moved or deleted. Choose another."]
   expect first.value("Outline as text") == "Legend 20m" and outline_shape(second) == "Poster"
+}
+
+test "a title that no task has is pointed out as it's typed, and nothing is added" {
+  tab = open_with(Project("Blank"))
+  tab.click("Paste an outline")
+  tab.type("Outline as text", site_text.replace("after: Export", "after: Exports"))
+  problem = "Line 3 names “Exports”, but no task has that title."
+  expect tab.texts(css(".preview")) == [problem]
+  tab.click("Add")
+  expect tab.texts(role(:alert)) == ["Nothing was added. {problem}"]
+  expect tab.count(css(".line")) == 0
 }

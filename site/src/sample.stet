@@ -8,8 +8,9 @@ const sample_text: Str = embed "sample.txt"
 
 pub fn sample() -> Project {
   var project = Project("Tuesday civic tech night")
-  entries = read_entries(sample_text) catch _ { panic("the sample can't be read") }
-  _ = add_entries(edit project, entries, none)
+  _ = add_entries(edit project, read_entries(sample_text), none) catch _ {
+    panic("the sample can't be read")
+  }
 
   atlas = id_of(project, "Bus Stop Atlas")
   maya = project.add_volunteer(Volunteer {
