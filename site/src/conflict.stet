@@ -28,7 +28,8 @@ pub fn Conflict.message(self) -> Text {
     :volunteer_gone => "They've been removed since the form was opened."
     :volunteer_changed => "They've changed since the form was opened. Cancel, and open it again."
     :claims_changed => "That would also end a claim that you weren't asked about. Try again to see."
-    :progress_changed => "Its status has changed since the form was opened. Cancel, and open it again."
+    :progress_changed =>
+      "Its status has changed since the form was opened. Cancel, and open it again."
     :out_of_ids => "This project has run out of ids, so that can't be added."
     :earlier_task_gone => "A task that it comes after has been deleted. Take that one out."
     :makes_loop(steps) => "That would make a loop: {steps}."

@@ -188,6 +188,36 @@ pub fn random_evening(seed: Int, rows: Size = 10, people: Size = 3) -> Project {
   project
 }
 
+// Links some pairs of tasks that are picked at random.
+pub fn with_links(take project: Project, seed: Int) -> Project {
+  var rng = random.new(seed)
+  tasks = project.outline.tasks().map(at => project.outline.rows[at].id)
+  for _ in 0..rng.below(tasks.size + 1) + tasks.size / 3 {
+    added = Link { task: tasks[rng.below(tasks.size)], after: tasks[rng.below(tasks.size)] }
+    _ = project.add_link(added) catch _ { continue }
+  }
+
+  project
+}
+
+pub fn linked_project(seed: Int, rows: Size = 10, people: Size = 3) -> Project {
+  with_links(random_project(seed, rows: rows, people: people), seed)
+}
+
+// Walks along the links from a row, which is not how the page does it.
+pub fn plain_waits(project: Project, at: Size) -> Set<Size> {
+  var found = Set<Size>()
+  for other, row in project.outline.rows {
+    is_linked = project.links.all.has(Link { task: project.outline.rows[at].id, after: row.id })
+    if is_linked and not project.finished.has(row.id) {
+      found.add(other)
+      found.add_all(plain_waits(project, other))
+    }
+  }
+
+  found
+}
+
 // Times some tasks by walking up from each one, which is not how the page does it.
 pub fn plain_minutes(outline: Outline, volunteer: Volunteer, tasks: [Size]) -> Int {
   var visited = Set<Size>()

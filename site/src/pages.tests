@@ -73,10 +73,10 @@ pub fn open_file(tab: BrowserTab, text: [u8]) {
 // Returns the outline's rows, each after a dot for every branch that it's inside.
 pub fn outline_shape(tab: BrowserTab) -> Text {
   titles = tab.texts(css(".line .title"))
+  levels = [1, 2, 3].map(level => tab.texts(css("[aria-level='{level}'] .title")))
   rows = titles.map(title => {
-    level = [1, 2, 3, 4].first_where(it => tab.texts(css("[aria-level='{it}'] .title")).has(title))
-      else panic("a row has a level")
-    ".".repeat(level - 1) + title
+    depth = levels.find_where(it => it.has(title)) else panic("a row has a level")
+    ".".repeat(depth) + title
   })
 
   rows.join(" ")

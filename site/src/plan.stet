@@ -2,8 +2,9 @@
 // it turns down whatever would break a rule.
 import ./bundle { Bundle, is_timed, time_needed }
 import ./outline { ItemId }
-import ./project { Project, is_owner }
+import ./project { Project, is_owner, is_right_behind }
 import ./volunteer { VolunteerId }
+import ./waits { Waits }
 
 // A suggestion that a task should go to someone.
 pub data Offer { task: ItemId, to: VolunteerId }
@@ -11,9 +12,11 @@ pub data Offer { task: ItemId, to: VolunteerId }
 // A person's time is what they've `spent` on the tasks that they've done tonight, and their bundle.
 pub type Plan {
   pub readonly project: Project,
+  pub readonly waits: Waits,
   pub readonly spent: Map<VolunteerId, Bundle>,
   pub readonly bundles: Map<VolunteerId, Bundle>,
 }
+  claim @waits.is_true_of(@project)
   // Everyone has both, which together have each ancestor's reading once, unless they know it.
   claim every id, _ in @project.volunteers { @spent.has(id) and @bundles.has(id) }
   claim every id, done in @spent { is_spent(@project, id, done) }
@@ -42,6 +45,12 @@ pub type Plan {
     every task in bundle.tasks {
       is_owner(@project, id, task)
         or can_propose(@project, id, task, @spent[id].tasks + bundle.tasks)
+    }
+  }
+  // All that a proposal waits for is in the same bundle.
+  claim every id, bundle in @bundles {
+    every task in bundle.tasks {
+      is_owner(@project, id, task) or @waits.is_covered(task, bundle.tasks)
     }
   }
 
@@ -74,6 +83,7 @@ spec fn has_room(plan: Plan, id: VolunteerId, task: Size) -> Bool {
   (every _, other in plan.bundles { not other.tasks.has(task) })
     and plan.bundles.get(id) is some(bundle)
     and can_propose(plan.project, id, task, plan.spent[id].tasks + (bundle.tasks + [task]))
+    and plan.waits.is_covered(task, bundle.tasks)
 }
 
 // Begins with the claimed work, accepts each offer that fits, and then hands out whatever else
@@ -81,15 +91,19 @@ spec fn has_room(plan: Plan, id: VolunteerId, task: Size) -> Bool {
 pub fn Plan.new(project: Project, offers: [Offer]) -> Plan {
   claim identical(result.project, project)
 
-  // No task is left over while somebody has the time and the skills for it.
+  // No task is left over while somebody has the time and the skills for it, and all that it waits
+  // for.
   claim every task in 0..project.outline.rows.size {
     every id, _ in project.volunteers { not has_room(result, id, task) }
   }
 
   var plan = Plan.of_claims(project)
-  for offer in offers {
-    if project.outline.position(offer.task) is some(task) { _ = plan.accept(task, offer.to) }
-  }
+
+  // A task waits for more than any task that it waits for does, so this takes those first.
+  var placed =
+    offers.filter_map(offer => some((try project.outline.position(offer.task), offer.to)))
+  placed.sort_by(((task, _)) => plan.waits.sets[task].size)
+  for (task, to) in placed { _ = plan.accept(task, to) }
 
   while plan.accept_any() {}
   plan
@@ -121,7 +135,7 @@ fn Plan.of_claims(project: Project) -> Plan {
     bundles[id] = Bundle.of(project.outline, volunteer, project.claimed_by(id), done: done)
   }
 
-  Plan { project, spent, bundles }
+  Plan { project, waits: Waits.of(project), spent, bundles }
 }
 
 // Returns false if no task that's left fits anyone.
@@ -151,7 +165,7 @@ fn Plan.accept(edit self, task: Size, to: VolunteerId) -> Bool {
   volunteer = @project.volunteers.get(to) else return false
   if not row.is_task() or @project.progress(row.id) != :open { return false }
   if not volunteer.is_here or not volunteer.has_skills(row.item.skills) { return false }
-  if @holder(task) is not none { return false }
+  if not @waits.is_covered(task, @bundles[to].tasks) or @holder(task) is not none { return false }
 
   tasks = copy @bundles[to].tasks + [task]
   larger = Bundle.of(@project.outline, volunteer, tasks, done: @spent[to].tasks)
@@ -195,6 +209,13 @@ pub proof fn nobody_is_wronged(plan: Plan, id: VolunteerId) {
     person = plan.project.volunteers[id]
     time_needed(plan.project.outline.rows, person, done + plan.bundles[id].tasks) <= person.minutes
       or every task in plan.bundles[id].tasks { is_owner(plan.project, id, task) }
+  }
+
+  // Nobody is proposed a task that comes after unfinished work outside their bundle.
+  claim every task in plan.bundles[id].tasks {
+    is_owner(plan.project, id, task) or every earlier in 0..plan.project.outline.rows.size {
+      plan.bundles[id].tasks.has(earlier) or not is_right_behind(plan.project, task, earlier)
+    }
   }
 
   // Nobody is handed work that's finished, or that someone else has claimed.

@@ -1,4 +1,6 @@
-import ./helpers { ada, atlas, bo, id_of, night, plain_minutes, random_evening, titles }
+import ./helpers {
+  ada, ana, atlas, ben, bo, flyer_night, id_of, night, plain_minutes, random_evening, titles,
+}
 import ./volunteer { Volunteer }
 
 fn offer(title: Str, to: VolunteerId) -> Offer { Offer { task: id_of(atlas(), title), to } }
@@ -44,4 +46,16 @@ test "nobody is proposed more than fits beside what they've done tonight" (seed:
     tasks = project.done_by(id) + plan.bundles[id].tasks
     expect plain_minutes(project.outline, volunteer, tasks) <= volunteer.minutes
   }
+}
+
+test "an offer is turned down if it waits for work outside the bundle, even behind a claim" {
+  var project = flyer_night()
+  (print, translate) = (id_of(project.outline, "Print"), id_of(project.outline, "Translate"))
+  offers = [Offer { task: print, to: ben }, Offer { task: translate, to: ben }]
+  expect titles(Plan(project, offers), ana) == ["Design"]
+  expect titles(Plan(project, offers), ben).is_empty()
+  expect project.take_on(translate, ben)
+  expect titles(Plan(project, offers), ben) == ["Translate"]
+  project.finish(id_of(project.outline, "Design"))
+  expect titles(Plan(project, offers), ben) == ["Translate", "Print"]
 }

@@ -3,9 +3,11 @@ import ./bundle { Bundle }
 import ./outline { ItemId }
 import ./project { Project }
 import ./volunteer { Volunteer, VolunteerId }
+import ./waits { Waits }
 
-// An open task, with the positions of the branches around it.
-pub data Job { id: ItemId, minutes: Int, branches: List<Size> }
+// An open task, with the positions of the branches around it. `earlier` has all the jobs that it
+// waits for, each after those that it waits for in turn.
+pub data Job { id: ItemId, minutes: Int, branches: List<Size>, earlier: List<Size> }
 
 // Someone who is here tonight.
 pub data Seat {
@@ -17,39 +19,57 @@ pub data Seat {
   entered_branches: List<Size>,
   // This has the minutes of reading that each row of the outline would cost them.
   reading: List<Int>,
-  // These are the jobs that they have the skills for, and that aren't plainly too long.
+  // These are the jobs that they have the skills for, and that aren't plainly too long. All that
+  // these wait for is another of them, or is their own claim.
   jobs: List<Size>,
 }
 
-pub data Puzzle { jobs: List<Job>, seats: List<Seat> }
+pub data Puzzle { jobs: List<Job>, seats: List<Seat>, has_links: Bool }
 
 pub fn Puzzle.of(project: Project) -> Puzzle {
   outline = project.outline
   open = outline.tasks().filter(at => project.progress(outline.rows[at].id) == :open)
+  waits = Waits.of(project)
+  job_at = Map.of(List.filled_by(open.size, job => Size(job)), job => (open[job], job))
   jobs = open.map(at => Job {
     id: outline.rows[at].id,
     minutes: outline.rows[at].item.minutes,
     branches: outline.ancestors(at),
+    earlier: waits.sets[at]
+      .filter_map(other => copy job_at.get(other))
+      .sorted_by(job => (waits.sets[open[job]].size, job)),
   })
 
   var seats = List<Seat>()
   for id, volunteer in project.volunteers {
-    if volunteer.is_here { seats.push(seat_for(project, id, volunteer, open)) }
+    if volunteer.is_here { seats.push(seat_for(project, waits, id, volunteer, open)) }
   }
 
-  Puzzle { jobs, seats }
+  Puzzle { jobs, seats, has_links: not project.links.all.is_empty() }
 }
 
-fn seat_for(project: Project, id: VolunteerId, volunteer: Volunteer, open: [Size]) -> Seat {
+fn seat_for(
+  project: Project,
+  waits: Waits,
+  id: VolunteerId,
+  volunteer: Volunteer,
+  open: [Size],
+) -> Seat {
   outline = project.outline
   claimed = project.claimed_by(id)
   settled = Bundle.of(outline, volunteer, project.done_by(id) + claimed)
   spare_minutes = volunteer.minutes - settled.minutes()
 
+  var within_reach = List.filled(outline.rows.size, false)
+  for at in claimed { within_reach[at] = true }
+  for at in open {
+    item = outline.rows[at].item
+    within_reach[at] = item.minutes <= spare_minutes and volunteer.has_skills(item.skills)
+  }
+
   var jobs = List<Size>()
   for job, at in open {
-    item = outline.rows[at].item
-    if item.minutes <= spare_minutes and volunteer.has_skills(item.skills) { jobs.push(job) }
+    if within_reach[at] and waits.sets[at].all(other => within_reach[other]) { jobs.push(job) }
   }
 
   Seat {

@@ -59,8 +59,10 @@ fn improved(start: Deal, puzzle: Puzzle, edit rng: Rng) -> Deal {
 }
 
 // A small puzzle needs few rounds, and a large one gets few, so that it's still cut in a moment.
+// Jobs that have to move together make a better deal harder to hit on, so those call for more.
 fn rounds_for(puzzle: Puzzle) -> Int {
-  min(60 * puzzle.jobs.size * puzzle.seats.size, 100_000 / (puzzle.jobs.size + 20))
+  effort = if puzzle.has_links { 300 } else { 60 }
+  min(effort * puzzle.jobs.size * puzzle.seats.size, 100_000 / (puzzle.jobs.size + 20))
 }
 
 fn Hand.new(seat: Seat) -> Hand { Hand { branches: seat.entered_branches } }
@@ -90,9 +92,14 @@ fn Deal.of(puzzle: Puzzle, offers: [Offer]) -> Deal {
     holders: List.filled(puzzle.jobs.size, none),
   }
 
+  var placed = List<(Size, Size)>()
   for offer in offers {
     seat = puzzle.seats.find_where(it => it.id == offer.to) else continue
     job = puzzle.jobs.find_where(it => it.id == offer.task) else continue
+    placed.push((seat, job))
+  }
+
+  for (seat, job) in placed.sorted_by(((_, job)) => puzzle.jobs[job].earlier.size) {
     if puzzle.seats[seat].jobs.has(job) and deal.can_give(puzzle, seat, job) {
       deal.give(puzzle, seat, job)
     }
@@ -102,7 +109,9 @@ fn Deal.of(puzzle: Puzzle, offers: [Offer]) -> Deal {
 }
 
 fn Deal.can_give(self, puzzle: Puzzle, seat: Size, job: Size) -> Bool {
-  @holders[job] is none and @hands[seat].fits(puzzle.seats[seat], puzzle.jobs[job])
+  @holders[job] is none
+    and @hands[seat].fits(puzzle.seats[seat], puzzle.jobs[job])
+    and puzzle.jobs[job].earlier.all(other => @holders[other] == seat)
 }
 
 fn Deal.give(edit self, puzzle: Puzzle, seat: Size, job: Size) {
@@ -139,18 +148,35 @@ fn Deal.fill_all(edit self, puzzle: Puzzle, edit rng: Rng) {
   }
 }
 
-// Starts someone afresh on a job that's picked at random, and packs their bundle again, along with
-// that of whoever had the job, and one other.
+// Starts someone afresh on a job that's picked at random, after all that it waits for. Then it
+// packs their bundle again, along with those of whoever had these jobs, and one other.
 fn Deal.shake(edit self, puzzle: Puzzle, edit rng: Rng) {
   seat = Size(rng.below(puzzle.seats.size))
   job = rng.choice(puzzle.seats[seat].jobs) else return
 
   var shaken: List<Size> = [seat, @holders[job] else seat, Size(rng.below(puzzle.seats.size))]
+  for other in puzzle.jobs[job].earlier {
+    if @holders[other] is some(holder) and not shaken.has(holder) { shaken.push(holder) }
+  }
+
   for each in shaken { @empty(puzzle, each) }
-  if @can_give(puzzle, seat, job) { @give(puzzle, seat, job) }
+  for each in puzzle.jobs[job].earlier + [job] {
+    if @can_give(puzzle, seat, each) { @give(puzzle, seat, each) }
+  }
+
   rng.shuffle(edit shaken)
+  if puzzle.has_links and rng.chance(0.5) { @fill_by_turns(puzzle, shaken, edit rng) }
   for each in shaken {
     while @give_one(puzzle, each, edit rng) {}
+  }
+}
+
+// Someone who is packed first may take the start of every chain, and leave the others nothing. A
+// project with no links goes without this, so that it's cut as it always has been.
+fn Deal.fill_by_turns(edit self, puzzle: Puzzle, take seats: List<Size>, edit rng: Rng) {
+  while not seats.is_empty() {
+    turn = rng.below(seats.size)
+    if not @give_one(puzzle, seats[turn], edit rng) { _ = seats.remove(turn) }
   }
 }
 

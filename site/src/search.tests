@@ -1,7 +1,8 @@
 import ./helpers {
-  PersonSketch, RowSketch, ada, bo, id_of, night, plain_minutes, random_evening, random_project,
-  sketched, titles,
+  PersonSketch, RowSketch, ada, bo, id_of, link, linked_project, night, plain_minutes, plain_waits,
+  random_evening, random_project, sketched, titles, with_links,
 }
+import ./outline_text { add_entries, read_entries }
 import ./plan { Plan }
 import ./project { Project }
 import ./volunteer { Volunteer }
@@ -81,9 +82,21 @@ fn gain_of(project: Project, hands: [List<Size>]) -> (Int, Int, Int) {
   (busy, work, work - minutes)
 }
 
+// Whether each open task in a hand has all that it waits for there too.
+fn is_self_contained(project: Project, hand: [Size]) -> Bool {
+  hand.all(task => {
+    project.owners.has(project.outline.rows[task].id)
+      or plain_waits(project, task).all(other => hand.has(other))
+  })
+}
+
 // Tries every way to hand out the tasks that are left.
 fn best_gain(project: Project, hands: [List<Size>], left: [Size]) -> (Int, Int, Int) {
-  task = left.first() else return gain_of(project, hands)
+  task = left.first() else {
+    is_allowed = hands.all(hand => is_self_contained(project, hand))
+    return if is_allowed { gain_of(project, hands) } else { (-1, 0, 0) }
+  }
+
   var best = best_gain(project, hands, left[1..])
   for at, person in project.volunteers.values() {
     var more: List<List<Size>> = copy hands
@@ -100,18 +113,65 @@ fn best_gain(project: Project, hands: [List<Size>], left: [Size]) -> (Int, Int, 
   best
 }
 
+fn gets_best_cut(project: Project) -> Bool {
+  open =
+    project.outline.tasks().filter(at => project.progress(project.outline.rows[at].id) == :open)
+  claimed = project.volunteers.keys().map(id => project.claimed_by(id))
+  found = cut(project).bundles.values().map(bundle => bundle.tasks)
+  gain_of(project, found) == best_gain(project, claimed, open)
+}
+
 test "each of these small projects gets the best cut that there is" {
   // A greedier search got stuck on the first few of these.
   var misses = List<Int>()
   for seed in [224, 1021, 1296, 1475, 1634, 1782, 2075, 2183, 2342]
       + List.filled_by(150, n => Int(n)) {
-    project = random_project(seed, rows: 10, people: 3)
-    open =
-      project.outline.tasks().filter(at => project.progress(project.outline.rows[at].id) == :open)
-    claimed = project.volunteers.keys().map(id => project.claimed_by(id))
-    found = cut(project).bundles.values().map(bundle => bundle.tasks)
-    if gain_of(project, found) != best_gain(project, claimed, open) { misses.push(seed) }
+    if not gets_best_cut(random_project(seed, rows: 10, people: 3)) { misses.push(seed) }
   }
 
   expect misses == []
+}
+
+test "each of these small projects with links gets the best cut that there is" {
+  set_time_limit(120s)
+  expect List.filled_by(150, n => Int(n)).filter(seed => not gets_best_cut(linked_project(seed)))
+    == []
+}
+
+test "with links, a plan has just the search's offers, and each bundle is self-contained" (
+  seed: Int,
+) {
+  project = with_links(random_evening(seed, rows: 14), seed)
+  offers = search(Puzzle.of(project), [], 1)
+  plan = Plan(project, offers)
+  expect Set.of(project.volunteers.keys().flat_map(id => plan.proposals(id))) == Set.of(offers)
+  expect plan.bundles.all((_, bundle) => is_self_contained(project, bundle.tasks))
+}
+
+test "earlier offers are kept, though a task is offered before one that it waits for" {
+  var project = night(List.filled(2, Volunteer { name: "Twin", minutes: 100, skills: ["css"] }))
+  link(edit project, "Zoom", "Pins")
+  link(edit project, "Clean", "Poster")
+  first = search(Puzzle.of(project), [], 1)
+  swapped = first.map(offer => Offer { ..offer, to: if offer.to == ada { bo } else { ada } })
+  expect first.size == 4 and search(Puzzle.of(project), swapped, 1) == swapped
+}
+
+test "where one person has time for everything, each still gets a branch of their own" {
+  text = """
+    Map 10m
+      Zoom 10m
+      Pins 10m
+      Legend 10m
+        after: Pins
+    Data 10m
+      Clean 10m
+      Check 10m
+      Chart 10m
+        after: Check
+    """
+  var project = Project("Tuesday")
+  expect add_entries(edit project, read_entries(text), none)
+  for name in ["Ada", "Bo"] { _ = project.add_volunteer(Volunteer { name }) }
+  expect cut(project).bundles.values().map(bundle => bundle.minutes()) == [40, 40]
 }
