@@ -62,9 +62,34 @@ pub fn Evening.revise(edit self, change: Change) fails Conflict {
   if not has_ids_in_range(changed) { fail Conflict.out_of_ids }
 
   before = Puzzle.of(@as_planned(change))
+  after = Puzzle.of(changed)
+  if after != before {
+    @offers = search(after, @offers, usual_seed)
+  } else if frees_work(@project, changed) {
+    @offers = @topped_up(changed)
+  }
+
   @project = changed
-  after = Puzzle.of(@project)
-  if after != before { @offers = search(after, @offers, usual_seed) }
+}
+
+// Whether a task that another comes after has just been finished.
+fn frees_work(before: Project, after: Project) -> Bool {
+  after.links.all.any(
+    link => after.finished.has(link.after) and not before.finished.has(link.after)
+  )
+}
+
+// Returns the offers as they stand, and more for the work that a change has freed. Those have to be
+// saved too, or they could go to someone else when the next task is done.
+fn Evening.topped_up(self, changed: Project) -> List<Offer> {
+  plan = @plan()
+  standing = @project.volunteers.keys().flat_map(id => plan.proposals(id))
+
+  // The search leaves claims alone, so it's shown the proposals as claims.
+  var pinned = copy changed
+  for offer in standing { _ = pinned.take_on(offer.task, offer.to) }
+  taken_up = @offers.filter(offer => @project.progress(offer.task) != :open)
+  taken_up + standing + search(Puzzle.of(pinned), [], usual_seed)
 }
 
 // Doing a task from one's own bundle is what the cut expected, so it's no reason to search again.
@@ -109,5 +134,5 @@ pub fn Evening.take_up(edit self, offers: [Offer]) {
 pub fn Evening.cut_again(edit self, seed: Int) {
   offers = search(Puzzle.of(@project), [], seed)
   standing = @offers.filter(offer => @project.progress(offer.task) == :open)
-  if offers != standing { @offers = offers }
+  if Set.of(offers) != Set.of(standing) { @offers = offers }
 }

@@ -1,13 +1,13 @@
 import random
 import unicode
 import ./agenda { agenda, skipped }
-import ./helpers { ada, id_of, map_night, random_evening, random_project }
+import ./helpers { ada, ben, id_of, map_night, random_evening, random_project, with_links }
 import ./item_entry { ItemEntry }
 import ./leftovers { find_leftovers }
 import ./outline { Item, ItemId }
-import ./outline_text { read_entries }
+import ./outline_text { add_entries, read_entries }
 import ./sample { sample }
-import ./volunteer { Volunteer }
+import ./volunteer { Volunteer, VolunteerId }
 import ./wording { tidy_skills }
 
 fn hands(evening: Evening) -> List<List<Size>> {
@@ -38,6 +38,53 @@ test "doing the tasks of the bundles one by one moves nobody's others" {
       expect hands(evening) == left
     }
   }
+}
+
+fn finish_tonight(edit evening: Evening, at: Size, doer: VolunteerId) {
+  seen = form_for(evening.project, at)
+  evening.revise(:save(ItemEntry { ..seen, progress: :done_tonight(doer) }, seen))
+}
+
+test "with links, doing a task or claiming a bundle moves nothing, and what's freed is added" {
+  seed = each(0..40)
+  var evening = Evening(with_links(random_evening(seed, rows: 24, people: 5), seed))
+  var rng = random.new(seed)
+  loop {
+    var left = hands(evening)
+    at = rng.choice(left.flat_map(hand => copy hand)) else break
+    doer = evening.plan().holder(at) else panic("it's in a bundle")
+    if rng.chance(0.3) { evening.take_up(evening.plan().proposals(doer)) }
+    expect hands(evening) == left
+
+    finish_tonight(edit evening, at, doer)
+    for person, hand in hands(evening) {
+      expect left[person].all(task => task == at or hand.has(task))
+    }
+
+    // A plan hands out all that fits, so this shows that nothing is left for it to add.
+    plan = evening.plan()
+    expect plan.bundles.all((id, _) => plan.proposals(id).all(offer => evening.offers.has(offer)))
+  }
+}
+
+test "work that's freed goes first to someone who has nothing to do, and stays with them" {
+  var project = Project("Tuesday")
+  text = "Fold 30m #design\nWrite 30m #writing\nEdit 20m\n after: Write\nPost 10m\n after: Edit"
+  expect add_entries(edit project, read_entries(text), none)
+  _ = project.add_volunteer(Volunteer { name: "Ana", skills: ["design"] })
+  _ = project.add_volunteer(Volunteer { name: "Ben", minutes: 30, skills: ["writing"] })
+  cy = project.add_volunteer(Volunteer { name: "Cy" })
+  var evening = Evening(project)
+  expect hands(evening) == [[0], [1], []]
+
+  finish_tonight(edit evening, 1, ben)
+  expect hands(evening) == [[0], [], [2, 3]]
+  before = copy evening
+  evening.cut_again(7)
+  expect evening == before
+
+  finish_tonight(edit evening, 2, cy)
+  expect hands(evening) == [[0], [], [3]]
 }
 
 test "a form that finishes a task and corrects its minutes gets a new cut" {
