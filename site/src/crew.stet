@@ -3,6 +3,7 @@ import icons { Icon }
 import ./bundle { Bundle }
 import ./desk
 import ./flags { SkillWarning }
+import ./leftovers { is_kept_idle }
 import ./people { Initial, Skills, color_class }
 import ./time_bar { TimeBar }
 import ./volunteer { Volunteer, VolunteerId }
@@ -38,13 +39,21 @@ pub view CrewPanel() {
           spent={desk.plan.spent[id]}
           bundle={desk.plan.bundles[id]}
           lacked={desk.project.skills_lacked_by(id)}
+          is_held_up={is_kept_idle(desk.plan, desk.left_over, id)}
         />
       }
     </ul>
   </section>
 }
 
-view Member(id: VolunteerId, volunteer: Volunteer, spent: Bundle, bundle: Bundle, lacked: [Text]) {
+view Member(
+  id: VolunteerId,
+  volunteer: Volunteer,
+  spent: Bundle,
+  bundle: Bundle,
+  lacked: [Text],
+  is_held_up: Bool,
+) {
   <li
     class="member {color_class(volunteer)}"
     class.away={not volunteer.is_here}
@@ -81,7 +90,9 @@ view Member(id: VolunteerId, volunteer: Volunteer, spent: Bundle, bundle: Bundle
       />
     }
     <div class="bottom">
-      <p class="figures"><Figures volunteer={volunteer} spent={spent} bundle={bundle}/></p>
+      <p class="figures">
+        <Figures volunteer={volunteer} spent={spent} bundle={bundle} is_held_up={is_held_up}/>
+      </p>
       <ClaimButton id={id} name={volunteer.name}/>
     </div>
     if not lacked.is_empty() {
@@ -90,7 +101,7 @@ view Member(id: VolunteerId, volunteer: Volunteer, spent: Bundle, bundle: Bundle
   </li>
 }
 
-view Figures(volunteer: Volunteer, spent: Bundle, bundle: Bundle) {
+view Figures(volunteer: Volunteer, spent: Bundle, bundle: Bundle, is_held_up: Bool) {
   has_worked = not spent.tasks.is_empty()
   minutes = spent.minutes() + bundle.minutes()
   excess = minutes - volunteer.minutes
@@ -102,13 +113,18 @@ view Figures(volunteer: Volunteer, spent: Bundle, bundle: Bundle) {
       "Away, and keeps {bundle.tasks.size.with_noun("claimed task", "claimed tasks")}"
     }
   } else if bundle.tasks.is_empty() and not has_worked {
-    "Nothing that's left fits their skills and {volunteer.minutes} min"
+    if is_held_up {
+      "Nothing to do yet"
+    } else {
+      "Nothing that's left fits their skills and {volunteer.minutes} min"
+    }
   } else {
     <strong>"{minutes} of {volunteer.minutes} min"</strong>
     " · {spent.reading_minutes + bundle.reading_minutes} reading, "
     "{spent.work_minutes + bundle.work_minutes} work"
   }
   if has_worked { " · {spent.minutes()} min spent" }
+  if is_held_up { " · Work that would fit them is held up" }
   if volunteer.is_here and excess > 0 {
     work = if has_worked { "Tonight's work" } else { "Claimed work" }
     <strong class="danger over">" {work} runs {excess} min over"</strong>

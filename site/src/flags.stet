@@ -2,8 +2,9 @@
 import icons { Icon }
 import widgets/toasts
 import ./desk
-import ./leftovers { Attempt, Reason }
+import ./leftovers { Attempt, Leftover, Reason }
 import ./outline { Item }
+import ./plan { Plan }
 import ./project { Project }
 
 fn explain_skills(item: Item) -> Text {
@@ -19,11 +20,22 @@ pub fn explain_size(project: Project, item: Item, attempt: Attempt) -> Text {
   "{closest.name} comes closest, but would need {cost}, and has {attempt.available}.{skills}"
 }
 
+// Names some tasks that are waited for, as in "for Design, which Ana has".
+pub fn explain_wait(plan: Plan, tasks: [Size]) -> Text {
+  phrases = tasks.map(at => {
+    holder = plan.holder(at).map(id => copy plan.project.volunteers[id].name) else "nobody"
+    "for {plan.project.outline.name_of(at)}, which {holder} has"
+  })
+
+  phrases.join(", and ")
+}
+
 pub view Flag(reason: Reason) {
   match reason {
     :too_large(_) => <span class="flag danger"><Icon name={icons.flag}/>"too large"</span>
     :no_skills => <span class="flag warning"><Icon name={icons.user_search}/>"needs a skill"</span>
     :no_room => <span class="flag muted"><Icon name={icons.hourglass}/>"no room"</span>
+    :held_up => <span class="flag muted"><Icon name={icons.circle_pause}/>"held up"</span>
     :nobody_here => <span class="flag muted"><Icon name={icons.hourglass}/>"waiting"</span>
   }
 }
@@ -45,22 +57,16 @@ pub view LeftoversPanel() {
       for leftover in desk.left_over {
         :too_large(attempt) = leftover.reason else continue
         item = outline.rows[leftover.task].item
-        <Entry
-          reason={leftover.reason}
-          title={outline.name_of(leftover.task)}
-          detail={explain_size(desk.project, item, attempt)}
-        >
+        <TaskEntry leftover={leftover} detail={explain_size(desk.project, item, attempt)}>
           <SplitButton task={leftover.task} attempt={attempt}/>
-        </Entry>
+        </TaskEntry>
       }
       for leftover in desk.left_over {
         if leftover.reason != :no_skills { continue }
-        item = outline.rows[leftover.task].item
-        <Entry
-          reason={:no_skills}
-          title={outline.name_of(leftover.task)}
-          detail={explain_skills(item)}
-        />
+        <TaskEntry leftover={leftover} detail={explain_skills(outline.rows[leftover.task].item)}/>
+      }
+      for leftover in desk.left_over {
+        if leftover.reason == :held_up { <TaskEntry leftover={leftover}/> }
       }
       if crowded_out > 0 {
         <Entry
@@ -71,6 +77,19 @@ pub view LeftoversPanel() {
       }
     </ul>
   </section>
+}
+
+view TaskEntry(leftover: Leftover, detail: Str = "", children: view()) {
+  earlier = desk.project.unfinished_before(leftover.task)
+  wait: Text = if earlier.is_empty() { "" } else { "Waits {explain_wait(desk.plan, earlier)}." }
+
+  <Entry
+    reason={leftover.reason}
+    title={desk.project.outline.name_of(leftover.task)}
+    detail={"{detail} {wait}".trim()}
+  >
+    children()
+  </Entry>
 }
 
 view Entry(reason: Reason, title: Str, detail: Str, children: view()) {

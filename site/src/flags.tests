@@ -1,5 +1,5 @@
 import test_tabs { css }
-import ./helpers { ada, bo, id_of, map_night, night }
+import ./helpers { ada, bo, id_of, link, map_night, night }
 import ./outline { Place }
 import ./pages { click_row, open_with, task_lines, two_people }
 import ./project { Progress }
@@ -77,4 +77,15 @@ test "an entry names each missing skill once, for their own claims alone, even w
   expect tab.texts(css(".member .lacking"))
     == ["Lacks sql, maps for claimed work", "Lacks go for claimed work"]
   expect tab.count(css(".line .lacking")) == 3
+}
+
+test "a task that's left out for another reason also names all that it comes directly after" {
+  var project = two_people()
+  for title in ["Poster", "Zoom", "Clean"] { link(edit project, "Import", title) }
+  project.finish(id_of(project.outline, "Clean"))
+  expect project.take_on(id_of(project.outline, "Zoom"), ada)
+  expect open_with(project).texts(css(".leftovers p")) == [
+    "Ada comes closest, but would need 225 min with its reading, and has 100. "
+      + "Waits for Zoom, which Ada has, and for Poster, which Bo has.",
+  ]
 }

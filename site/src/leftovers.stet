@@ -2,7 +2,7 @@
 import ./bundle { Bundle, part_reads_the_same, time_needed }
 import ./outline { Row }
 import ./plan { Plan }
-import ./project { Project, is_split }
+import ./project { Project, is_right_behind, is_split }
 import ./volunteer { Volunteer, VolunteerId }
 
 // What a task would take someone if it were all that they did, and the time that they have.
@@ -11,6 +11,8 @@ pub data Attempt { by: VolunteerId, needed: Int, available: Int }
 pub type Reason =
   // Someone could do it, but their bundle has no room for it.
   | no_room
+  // Someone could do it, but it waits for other work.
+  | held_up
   // It's too long for everyone who has the skills. The attempt is the one that comes closest.
   | too_large(Attempt)
   // Someone would have the time, but nobody has all the skills.
@@ -37,8 +39,13 @@ spec fn is_right(reason: Reason, project: Project, task: Size) -> Bool {
     is_skilled(project, person, task) and has_time(project, person, task)
   }
 
+  is_waiting = any earlier in 0..project.outline.rows.size {
+    is_right_behind(project, task, earlier)
+  }
+
   match reason {
-    :no_room => anyone_able
+    :no_room => anyone_able and not is_waiting
+    :held_up => anyone_able and is_waiting
     :too_large(attempt) => anyone_here
       and not anyone_able
       and (anyone_skilled or not anyone_with_time)
@@ -82,11 +89,44 @@ fn reason_for(project: Project, task: Size) -> Reason {
   claim is_right(result, project, task)
 
   if closest_attempt(project, task, needs_skills: true) is some(skilled) {
-    return if skilled.needed <= skilled.available { :no_room } else { :too_large(skilled) }
+    if skilled.needed > skilled.available { return :too_large(skilled) }
+    return if project.unfinished_before(task).is_empty() { :no_room } else { :held_up }
   }
 
   anyone = closest_attempt(project, task, needs_skills: false) else return :nobody_here
   if anyone.needed <= anyone.available { :no_skills } else { :too_large(anyone) }
+}
+
+// Whether someone has nothing to do, though a task that's held up would fit their skills and the
+// time that they have left.
+pub fn is_kept_idle(plan: Plan, left_over: [Leftover], id: VolunteerId) -> Bool {
+  require plan.project.volunteers.has(id)
+  require every leftover in left_over { leftover.task < plan.project.outline.rows.size }
+  claim result
+    == (plan.bundles[id].tasks.is_empty() and any leftover in left_over {
+      leftover.reason == :held_up and would_fit(plan, id, leftover.task)
+    })
+
+  plan.bundles[id].tasks.is_empty()
+    and left_over.any(leftover => leftover.reason == :held_up and fits(plan, id, leftover.task))
+}
+
+spec fn would_fit(plan: Plan, id: VolunteerId, task: Size) -> Bool {
+  person = plan.project.volunteers[id]
+  is_skilled(plan.project, person, task)
+    and time_needed(plan.project.outline.rows, person, plan.spent[id].tasks + [task])
+      <= person.minutes
+}
+
+fn fits(plan: Plan, id: VolunteerId, task: Size) -> Bool {
+  require plan.project.volunteers.has(id) and task < plan.project.outline.rows.size
+  claim result == would_fit(plan, id, task)
+
+  (outline, person, spent) = (plan.project.outline, plan.project.volunteers[id], plan.spent[id])
+  person.is_here
+    and person.has_skills(outline.rows[task].item.skills)
+    and spent.minutes() + Bundle.of(outline, person, [task], done: spent.tasks).minutes()
+      <= person.minutes
 }
 
 spec fn is_candidate(project: Project, person: Volunteer, task: Size, needs_skills: Bool) -> Bool {

@@ -1,4 +1,4 @@
-import ./helpers { ada, bo, id_of, night, plain_minutes, random_project }
+import ./helpers { ada, ana, ben, bo, flyer_night, id_of, night, plain_minutes, random_project }
 
 fn reasons(project: Project) -> List<(Text, Reason)> {
   find_leftovers(Plan(project, [])).map(it => (project.outline.rows[it.task].item.title, it.reason))
@@ -69,4 +69,28 @@ test "whoever knows the background may come closer than someone with more time" 
   _ = project.add_volunteer(Volunteer { name: "Bo", knows: [id_of(project.outline, "Data")] })
   expect reasons(project)
     .has(("Import", :too_large(Attempt { by: bo, needed: 210, available: 120 })))
+}
+
+test "a task that waits is held up in place of no room, and the other reasons stand" {
+  var project = flyer_night()
+  expect reasons(project) == [("Print", :held_up), ("Translate", :held_up)]
+  expect project.update_volunteer(ben, Volunteer { name: "Ben", minutes: 34, skills: ["spanish"] })
+  expect reasons(project)[1].1 is :too_large(_)
+  project.set_here(ben, false)
+  expect reasons(project) == [("Print", :held_up), ("Translate", :no_skills)]
+  project.set_here(ana, false)
+  expect reasons(project).all(((_, reason)) => reason == :nobody_here)
+}
+
+test "someone is kept idle just if they're here with no bundle, and have time left for what's held up" {
+  var project = flyer_night()
+  (minutes, is_here) = (each(54, 55), each(true, false))
+  expect project.update_volunteer(ben, Volunteer { name: "Ben", minutes, skills: ["spanish"] })
+  project.set_here(ben, is_here)
+
+  // That takes him 30 minutes, and Translate would take 25 more.
+  expect project.set_progress(id_of(project.outline, "Print"), :open, :done_tonight(ben))
+  plan = Plan(project, [])
+  expect is_kept_idle(plan, find_leftovers(plan), ben) == (is_here and minutes == 55)
+  expect not is_kept_idle(plan, find_leftovers(plan), ana)
 }

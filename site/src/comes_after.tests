@@ -1,0 +1,76 @@
+// How the order of tasks shows across the page.
+import test_tabs { BrowserTab, css, open_tab }
+import ./helpers { flyer_night }
+import ./pages { click_row, linked_rows, open_file, open_with, pick, set_status, task_lines }
+
+with test_tabs
+
+fn expect_only_design_handed_out(tab: BrowserTab) {
+  expect task_lines(tab) == ["Print: held up", "Translate: held up", "Design: Ana"]
+  expect tab.texts(css(".figures")) == [
+    "50 of 120 min · 10 reading, 40 work",
+    "Nothing to do yet · Work that would fit them is held up",
+  ]
+  expect tab.texts(css(".leftovers strong")) == ["Print", "Translate"]
+  expect tab.texts(css(".leftovers p"))
+    == ["Waits for Translate, which nobody has.", "Waits for Design, which Ana has."]
+  tab.click("Handout cards")
+  expect tab.texts(css(".handout h2")) == ["Ana"]
+}
+
+type Return = stay | reload | from_file
+
+test "work that waits for somebody else's is held up, and is so after it's saved" {
+  var tab = open_with(flyer_night())
+  match each(Return.all) {
+    :stay => {}
+    :reload => tab.reload()
+    :from_file => {
+      pick(tab, "Save to a file")
+      file = tab.downloads()[0]
+      tab = open_tab("/", browser: "laptop")
+      open_file(tab, file.body)
+    }
+  }
+
+  expect_only_design_handed_out(tab)
+}
+
+test "work is handed out as what it waits for is done, and is held up again if that's reopened" {
+  tab = open_with(flyer_night())
+  set_status(tab, "Design", "Done tonight by Ana")
+  expect task_lines(tab)[..2] == ["Print: Ben", "Translate: Ben"]
+  expect tab.texts(css(".figures strong"))[1] == "55 of 60 min"
+  set_status(tab, "Translate", "Done tonight by Ben")
+  expect task_lines(tab)[0] == "Print: Ben"
+  tab.reload()
+  expect task_lines(tab)[0] == "Print: Ben"
+
+  for title in each(["Design", "Translate"], ["Translate", "Design"]) {
+    set_status(tab, title, "Open")
+  }
+
+  expect_only_design_handed_out(tab)
+}
+
+test "a split's parts hold each other up, a delete makes no new link, and Undo brings both back" {
+  tab = open_with(flyer_night())
+  click_row(tab, "Design")
+  tab.type("Minutes of work", "200")
+  tab.click("Save")
+  expect task_lines(tab)[1..] == ["Translate: held up", "Design: too large"]
+
+  tab.click("Split in 2: Design")
+  expect task_lines(tab)[2..] == ["Design, part 1 of 2: Ana", "Design, part 2 of 2: held up"]
+  expect tab.texts(css(".figures strong")) == ["110 of 120 min"]
+  after_split = linked_rows(tab)
+  expect after_split[1..]
+    == ["Translate after Design, part 2 of 2", "Design, part 2 of 2 after Design, part 1 of 2"]
+
+  click_row(tab, "Design, part 2 of 2")
+  tab.click("Delete")
+  expect linked_rows(tab) == ["Print after Translate"]
+  expect task_lines(tab)[..2] == ["Print: Ben", "Translate: Ben"]
+  tab.click("Undo")
+  expect linked_rows(tab) == after_split
+}
