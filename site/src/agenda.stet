@@ -1,5 +1,5 @@
-// A bundle as its volunteer will go through it, from the top of the outline down.
-import ./bundle { Bundle, has_yet_to_read, is_rising, is_timed, steps_are_in_order, time_needed }
+// A bundle as its volunteer will go through it.
+import ./bundle { Bundle, has_yet_to_read, time_needed }
 import ./outline { Item, Outline, Row, is_ancestor }
 import ./plan { Plan }
 import ./project { Project, is_owner }
@@ -47,15 +47,44 @@ pub fn agenda(plan: Plan, id: VolunteerId) -> List<Step> {
     }
   }
 
+  // No task comes before one that it waits for.
+  claim every later in 0..result.size {
+    every earlier in 0..later {
+      not plan.waits.sets[result[earlier].at].has(result[later].at)
+    }
+  }
+
+  // A reading comes just before something inside it, and so just before its first task.
+  claim every place in 0..result.size {
+    rows[result[place].at].is_task()
+      or (place + 1 < result.size and is_ancestor(rows, result[place].at, result[place + 1].at))
+  }
+
+  claim if task_order(plan, id) returns order {
+    result.map(step => step.at).filter(at => rows[at].is_task()) == order
+  }
+
   // The clock starts at the time spent, runs without a gap, and ends at the person's whole time.
   claim every place in 0..result.size { result[place].start == clock_after(spent, result, place) }
   claim clock_after(spent, result, result.size)
     == time_needed(rows, plan.project.volunteers[id], done + plan.bundles[id].tasks)
 
-  project = plan.project
-  positions =
-    rows_on_card(project.outline, project.volunteers[id], plan.spent[id].tasks, plan.bundles[id])
-  steps_at(project, positions, plan.spent[id].minutes())
+  positions = with_readings(plan.project.outline, task_order(plan, id), plan.bundles[id].readings)
+  steps_at(plan.project, positions, plan.spent[id].minutes())
+}
+
+// Held-up claims go last. Nothing else can wait for one, or it would be held up too.
+fn task_order(plan: Plan, id: VolunteerId) -> List<Size> {
+  require plan.bundles.has(id)
+  spec tasks = plan.bundles[id].tasks
+  spec count = tasks.count(task => plan.waits.is_covered(task, tasks))
+  claim is_permutation(result, tasks) and plan.waits.is_respected_by(result)
+  claim every place, task in result { plan.waits.is_covered(task, tasks) == (place < count) }
+  claim plan.waits.follows_outline(result[..count]) and plan.waits.follows_outline(result[count..])
+
+  bundle = plan.bundles[id].tasks
+  plan.waits.in_order(bundle.filter(task => plan.waits.is_covered(task, bundle)))
+    + plan.waits.in_order(bundle.filter(task => not plan.waits.is_covered(task, bundle)))
 }
 
 // This is when the first `count` steps are over.
@@ -63,34 +92,17 @@ spec fn clock_after(spent: Int, steps: [Step], count: Int) -> Int {
   if count == 0 { spent } else { steps[count - 1].start + steps[count - 1].item.minutes }
 }
 
-fn rows_on_card(
-  outline: Outline,
-  volunteer: Volunteer,
-  done: [Size],
-  bundle: Bundle,
-) -> List<Size> {
-  spec rows = outline.rows
-  proved require is_timed(bundle, outline.rows, volunteer, done)
-  proved require every task in bundle.tasks {
-    outline.rows[task].is_task() and bundle.tasks.count(other => other == task) == 1
+// Puts each reading just before the first task that needs it, outermost first.
+fn with_readings(outline: Outline, tasks: [Size], readings: [Size]) -> List<Size> {
+  var unread = readings.filter(at => outline.rows[at].item.has_reading()).sorted()
+  var listed = List<Size>()
+  for task in tasks {
+    listed += unread.filter(branch => branch < task < outline.end_of(branch))
+    unread.retain(branch => not branch < task < outline.end_of(branch))
+    listed.push(task)
   }
 
-  claim every at in result { at < rows.size }
-  claim every at in 0..rows.size {
-    result.has(at) == is_on_card(rows, volunteer, done, bundle.tasks, at)
-  }
-
-  claim is_rising(result)
-  claim result.sum(at => rows[at].item.minutes) == bundle.work_minutes + bundle.reading_minutes
-
-  proof steps_are_in_order(outline, volunteer, done, bundle)
-  steps = bundle.steps()
-  shown = steps.filter(at => outline.rows[at].is_task() or outline.rows[at].item.has_reading())
-  prove every at in 0..rows.size {
-    shown.has(at) == (steps.has(at) and (rows[at].is_task() or rows[at].item.has_reading()))
-  }
-
-  shown
+  listed
 }
 
 fn steps_at(project: Project, positions: [Size], spent: Int) -> List<Step> {

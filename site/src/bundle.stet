@@ -7,15 +7,6 @@ pub data Bundle { tasks: List<Size>, readings: List<Size>, work_minutes: Int, re
 
 pub fn Bundle.minutes(self) -> Int { @work_minutes + @reading_minutes }
 
-// Returns the reading and the tasks in the outline's order, so a branch comes before its tasks.
-pub fn Bundle.steps(self) -> List<Size> { (@readings + @tasks).sorted() }
-
-pub spec fn is_rising(positions: [Size]) -> Bool {
-  every later in 0..positions.size {
-    every earlier in 0..later { positions[earlier] < positions[later] }
-  }
-}
-
 // A branch has to be read if it's above any of the tasks, unless the volunteer knows it.
 pub spec fn must_read(rows: [Row], volunteer: Volunteer, tasks: [Size], branch: Int) -> Bool {
   (any task in tasks { is_ancestor(rows, branch, task) })
@@ -143,43 +134,4 @@ proof fn only_earlier_rows_count(
     == range_list(0, from).sum(branch => reading_due(rows, volunteer, [task], branch))
 
   if to > from { only_earlier_rows_count(rows, volunteer, task, from, to - 1) }
-}
-
-// A bundle's steps are its tasks and the branches that are still to read, once each, and take its
-// time.
-pub proof fn steps_are_in_order(
-  outline: Outline,
-  volunteer: Volunteer,
-  done: [Size],
-  bundle: Bundle,
-) {
-  require is_timed(bundle, outline.rows, volunteer, done)
-  require every task in bundle.tasks {
-    outline.rows[task].is_task() and bundle.tasks.count(other => other == task) == 1
-  }
-
-  claim if bundle.steps() returns steps {
-    is_rising(steps)
-      and (every at in steps { at < outline.rows.size })
-      and (every at in 0..outline.rows.size {
-        steps.has(at)
-          == (bundle.tasks.has(at)
-            or has_yet_to_read(outline.rows, volunteer, done, bundle.tasks, at))
-      })
-      and steps.sum(at => outline.rows[at].item.minutes)
-        == bundle.work_minutes + bundle.reading_minutes
-  }
-
-  prove every at in 0..outline.rows.size {
-    bundle.readings.has(at) == has_yet_to_read(outline.rows, volunteer, done, bundle.tasks, at)
-  }
-
-  prove every branch in bundle.readings { not outline.rows[branch].is_task() }
-  prove bundle.tasks.all_distinct(at => at)
-  prove bundle.readings.all_distinct(at => at)
-
-  listed = bundle.readings + bundle.tasks
-  if bundle.steps() returns steps {
-    permutation_sum(steps, listed, at => outline.rows[at].item.minutes)
-  }
 }

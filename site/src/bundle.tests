@@ -19,7 +19,7 @@ test "two tasks in a branch share its reading" {
 
 test "tasks in different branches share only what's above both" {
   expect bundle([5, 2]).minutes() == 10 + 20 + 30 + 15 + 25
-  expect bundle([5, 2]).steps() == [0, 1, 2, 4, 5]
+  expect bundle([5, 2]).readings == [0, 1, 4]
 }
 
 test "a task at the top needs no reading, though it follows a branch" {

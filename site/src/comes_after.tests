@@ -1,7 +1,11 @@
 // How the order of tasks shows across the page.
 import test_tabs { BrowserTab, css, open_tab }
 import ./helpers { flyer_night }
-import ./pages { click_row, linked_rows, open_file, open_with, pick, set_status, task_lines }
+import ./pages {
+  click_row, linked_rows, open_file, open_with, pick, set_minutes, set_status, site_text,
+  task_lines,
+}
+import ./project { Project }
 
 with test_tabs
 
@@ -73,4 +77,58 @@ test "a split's parts hold each other up, a delete makes no new link, and Undo b
   expect task_lines(tab)[..2] == ["Print: Ben", "Translate: Ben"]
   tab.click("Undo")
   expect linked_rows(tab) == after_split
+}
+
+// Returns the lines of the cards, as in "0:10 Design".
+fn card_lines(tab: BrowserTab) -> List<Text> {
+  tab.click("Handout cards")
+  (starts, titles) = (tab.texts(css(".start")), tab.texts(css("ol .what")))
+  tab.click("Plan")
+  List.filled_by(starts.size, at => "{starts[at]} {titles[at]}")
+}
+
+fn bar_pieces(tab: BrowserTab, color: Int, available: F64) -> List<F64> {
+  bar = tab.bounding_box(css(".color-{color} .bar"))
+  tab.bounding_boxes(css(".color-{color} .piece"))
+    .map(piece => (available * piece.width / bar.width).round())
+}
+
+test "one person can have a whole chain, in its order, and never a task without those before it" {
+  tab = open_with(flyer_night())
+  tab.click("Edit Ana")
+  tab.type("Skills they have", "spanish")
+  tab.click("Save")
+  expect tab.texts(css(".figures strong")) == ["95 of 120 min"]
+  expect card_lines(tab) == ["0:00 Read up on Flyer", "0:10 Design", "0:50 Translate", "1:15 Print"]
+  for screen in ["Handout cards", "Plan"] {
+    tab.click(screen)
+    expect bar_pieces(tab, 0, 120.0) == [10.0, 40.0, 25.0, 20.0]
+  }
+
+  set_minutes(tab, "Ana", 74)
+  expect task_lines(tab) == ["Print: held up", "Translate: held up", "Design: Ana"]
+}
+
+test "work that's been freed is on its card in order" {
+  tab = open_with(flyer_night())
+  set_status(tab, "Design", "Done tonight by Ana")
+  expect card_lines(tab) == ["0:00 Read up on Flyer", "0:10 Translate", "0:35 Print"]
+}
+
+test "a pasted link across branches is cut as one, with each reading just before its first task" {
+  tab = open_with(Project("Blank"))
+  tab.click("Paste an outline")
+  tab.type("Outline as text", site_text)
+  tab.click("Add")
+  tab.click("Add a volunteer")
+  tab.type("Name", "Cy")
+  tab.type("Minutes they have", "60")
+  tab.click("Add")
+  expect card_lines(tab)
+    == ["0:00 Read up on Data", "0:05 Export", "0:15 Read up on Site", "0:30 Publish"]
+  expect task_lines(tab)[1] == "Tidy: no room"
+
+  set_minutes(tab, "Cy", 95)
+  expect card_lines(tab)
+    == ["0:00 Read up on Site", "0:15 Tidy", "0:50 Read up on Data", "0:55 Export", "1:05 Publish"]
 }

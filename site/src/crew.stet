@@ -1,5 +1,6 @@
 // The volunteers, each with how their bundle fills their time.
 import icons { Icon }
+import ./agenda { Step, agenda }
 import ./bundle { Bundle }
 import ./desk
 import ./flags { SkillWarning }
@@ -38,6 +39,7 @@ pub view CrewPanel() {
           volunteer={volunteer}
           spent={desk.plan.spent[id]}
           bundle={desk.plan.bundles[id]}
+          steps={agenda(desk.plan, id)}
           lacked={desk.project.skills_lacked_by(id)}
           is_held_up={is_kept_idle(desk.plan, desk.left_over, id)}
         />
@@ -51,6 +53,7 @@ view Member(
   volunteer: Volunteer,
   spent: Bundle,
   bundle: Bundle,
+  steps: [Step],
   lacked: [Text],
   is_held_up: Bool,
 ) {
@@ -82,12 +85,7 @@ view Member(
       </label>
     </div>
     if volunteer.is_here {
-      <TimeBar
-        outline={desk.project.outline}
-        spent={spent.minutes()}
-        bundle={bundle}
-        available={volunteer.minutes}
-      />
+      <TimeBar spent={spent.minutes()} steps={steps} available={volunteer.minutes}/>
     }
     <div class="bottom">
       <p class="figures">

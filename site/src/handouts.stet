@@ -35,6 +35,7 @@ pub view Handouts() {
 view Card(id: VolunteerId) {
   volunteer = desk.project.volunteers.get(id) else return
   bundle = desk.plan.bundles[id]
+  steps = agenda(desk.plan, id)
   known = skipped(desk.plan, id).map(at => desk.project.outline.name_of(at))
   lacked = desk.project.skills_lacked_by(id)
   spent = desk.plan.spent[id].minutes()
@@ -46,17 +47,12 @@ view Card(id: VolunteerId) {
       <div><p class="occasion">{desk.project.title}</p><h2>{volunteer.name}</h2></div>
       <p class="total">"{minutes} of {volunteer.minutes} min"</p>
     </header>
-    <TimeBar
-      outline={desk.project.outline}
-      spent={spent}
-      bundle={bundle}
-      available={volunteer.minutes}
-    />
+    <TimeBar spent={spent} steps={steps} available={volunteer.minutes}/>
     if not lacked.is_empty() {
       <SkillWarning message="You lack {lacked.join(", ")} for work that you've claimed."/>
     }
     <ol>
-      for step in agenda(desk.plan, id) { <AgendaStep step={step}/> }
+      for step in steps { <AgendaStep step={step}/> }
     </ol>
     <footer>
       <p class="finish" class.danger={spare < 0}>

@@ -10,7 +10,7 @@ const most_initials = 4
 
 fn is_dimmed(at: Size) -> Bool {
   bundle = desk.plan.bundles.get(desk.spotlight else return false) else return false
-  not bundle.tasks.is_empty() and not bundle.steps().has(at)
+  not bundle.tasks.is_empty() and not bundle.tasks.has(at) and not bundle.readings.has(at)
 }
 
 pub view Line(id: ItemId) {

@@ -1,10 +1,9 @@
 // Someone's evening as a bar: the time that they've spent, and a piece for each thing that's left
-// to read or do.
-import ./bundle { Bundle }
-import ./outline { Outline }
+// to read or do, in the order of their card.
+import ./agenda { Step }
 
-pub view TimeBar(outline: Outline, spent: Int, bundle: Bundle, available: Int) {
-  minutes = spent + bundle.minutes()
+pub view TimeBar(spent: Int, steps: [Step], available: Int) {
+  minutes = spent + steps.sum(step => step.item.minutes)
   whole = F64(max(available, minutes))
 
   // The figures beside the bar say the same, so a screen reader can skip it.
@@ -16,8 +15,8 @@ pub view TimeBar(outline: Outline, spent: Int, bundle: Bundle, available: Int) {
         data-tip="Spent already, {spent} min"
       ></span>
     }
-    for at in bundle.steps() key at {
-      item = outline.rows[at].item
+    for step in steps {
+      item = step.item
       if item.minutes == 0 { continue }
       verb = if item.kind == :branch { "Read up on " } else { "" }
       <span

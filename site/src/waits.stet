@@ -51,3 +51,36 @@ pub fn Waits.is_covered(self, task: Size, tasks: [Size]) -> Bool {
 
   @sets[task].all(other => tasks.has(other))
 }
+
+// Says that no task is listed before one that it waits for.
+pub spec fn Waits.is_respected_by(self, listed: [Size]) -> Bool {
+  every later in 0..listed.size {
+    every earlier in 0..later { not @sets[listed[earlier]].has(listed[later]) }
+  }
+}
+
+// Says that a task is only passed over for one further down the outline while it waits for
+// something that's still to be listed.
+pub spec fn Waits.follows_outline(self, listed: [Size]) -> Bool {
+  every later in 0..listed.size {
+    every earlier in 0..later {
+      listed[earlier] <= listed[later] or any still in earlier..listed.size { @sets[listed[later]].has(listed[still]) }
+    }
+  }
+}
+
+// The next task is always the first in the outline that waits for nothing still to be listed.
+pub fn Waits.in_order(self, tasks: [Size]) -> List<Size> {
+  require every task in tasks { task < @sets.size }
+  claim is_permutation(result, tasks)
+  claim @is_respected_by(result) and @follows_outline(result)
+
+  var left = tasks.sorted(), listed = List<Size>()
+  while not left.is_empty() {
+    next = left.find_where(task => not @sets[task].any(other => left.has(other)))
+      else panic("only in a loop could every task wait for another")
+    listed.push(left.remove(next))
+  }
+
+  listed
+}
