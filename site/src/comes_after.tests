@@ -2,7 +2,7 @@
 import test_tabs { BrowserTab, css, open_tab }
 import ./helpers { flyer_night }
 import ./pages {
-  click_row, linked_rows, open_file, open_with, pick, set_minutes, set_status, site_text,
+  add_task, click_row, linked_rows, open_file, open_with, pick, set_minutes, set_status, site_text,
   task_lines,
 }
 import ./project { Project }
@@ -131,4 +131,42 @@ test "a pasted link across branches is cut as one, with each reading just before
   set_minutes(tab, "Cy", 95)
   expect card_lines(tab)
     == ["0:00 Read up on Site", "0:15 Tidy", "0:50 Read up on Data", "0:55 Export", "1:05 Publish"]
+}
+
+test "a held-up claim stays, is marked, goes last on its card, and holds up what comes after it" {
+  tab = open_with(flyer_night())
+  set_minutes(tab, "Ben", 120)
+  add_task(tab, "Flyer", "Post", 15, skill: "spanish")
+  set_status(tab, "Translate", "Claimed by Ben")
+  expect task_lines(tab)
+    == ["Print: held up", "Translate: claimed by Ben", "Design: Ana", "Post: Ben"]
+  expect tab.texts(css(".figures strong"))[1] == "50 of 120 min"
+  expect card_lines(tab)[2..] == ["0:00 Read up on Flyer", "0:10 Post", "0:25 Translate"]
+  expect tab.texts(css(".line:has(.held-up) .title")) == ["Translate"]
+  expect tab.texts(css(".member .held-up")) == ["Claimed work waits for Design, which Ana has"]
+  expect tab.texts(css(".leftovers p")) == ["Waits for Translate, which Ben has."]
+  tab.click("Handout cards")
+  expect tab.texts(css("li:has(.held-up) .what")) == ["Translate"]
+  expect tab.texts(css(".held-up")) == ["Waits for Design, which Ana has."]
+
+  tab.click("Plan")
+  set_status(tab, "Design", "Done earlier")
+  expect tab.count(css(".held-up")) == 0 and task_lines(tab)[0] == "Print: Ben"
+  tab.click("Handout cards")
+  expect tab.count(css(".held-up")) == 0 and tab.count(css(".handout")) == 1
+}
+
+test "a claim names all that it waits for outside its bundle, and nothing inside" {
+  tab = open_with(flyer_night())
+  set_status(tab, "Print", "Claimed by Ben")
+  expect tab.texts(css(".member .held-up"))
+    == ["Claimed work waits for Translate, which nobody has, and for Design, which Ana has"]
+
+  set_status(tab, "Translate", "Claimed by Ben")
+  expect tab.texts(css(".line:has(.held-up) .title")) == ["Print", "Translate"]
+  expect tab.texts(css(".member .held-up")) == ["Claimed work waits for Design, which Ana has"]
+  expect card_lines(tab)[3..] == ["0:10 Translate", "0:35 Print"]
+
+  set_status(tab, "Design", "Claimed by Ben")
+  expect tab.count(css(".held-up")) == 0
 }

@@ -3,7 +3,7 @@ import icons { Icon }
 import ./agenda { Step, agenda }
 import ./bundle { Bundle }
 import ./desk
-import ./flags { SkillWarning }
+import ./flags { SkillWarning, WaitWarning, explain_wait }
 import ./leftovers { is_kept_idle }
 import ./people { Initial, Skills, color_class }
 import ./time_bar { TimeBar }
@@ -41,6 +41,7 @@ pub view CrewPanel() {
           bundle={desk.plan.bundles[id]}
           steps={agenda(desk.plan, id)}
           lacked={desk.project.skills_lacked_by(id)}
+          awaited={explain_wait(desk.plan, desk.plan.waits_outside(id, desk.plan.bundles[id].tasks))}
           is_held_up={is_kept_idle(desk.plan, desk.left_over, id)}
         />
       }
@@ -55,6 +56,7 @@ view Member(
   bundle: Bundle,
   steps: [Step],
   lacked: [Text],
+  awaited: Str,
   is_held_up: Bool,
 ) {
   <li
@@ -96,6 +98,7 @@ view Member(
     if not lacked.is_empty() {
       <SkillWarning message="Lacks {lacked.join(", ")} for claimed work"/>
     }
+    if not awaited.is_empty() { <WaitWarning message="Claimed work waits {awaited}"/> }
   </li>
 }
 

@@ -6,8 +6,8 @@
   font-weight: 600;
   white-space: nowrap;
 }
-.lacking { white-space: normal }
-.lacking :global(svg) { flex: none }
+.lacking, .held-up { white-space: normal }
+.lacking :global(svg), .held-up :global(svg) { flex: none }
 
 .leftovers { margin: 0; padding: 0; list-style: none }
 

@@ -45,6 +45,11 @@ pub view SkillWarning(message: Str) {
   <span class="flag warning lacking"><Icon name={icons.triangle_alert}/>{message}</span>
 }
 
+// A claim may also wait for work that its owner doesn't have.
+pub view WaitWarning(message: Str) {
+  <span class="flag warning held-up"><Icon name={icons.circle_pause}/>{message}</span>
+}
+
 pub view LeftoversPanel() {
   if desk.left_over.all(it => it.reason == :nobody_here) { return }
 

@@ -2,7 +2,7 @@
 import icons { Icon }
 import ./agenda { Step, agenda, skipped }
 import ./desk
-import ./flags { SkillWarning, explain_size }
+import ./flags { SkillWarning, WaitWarning, explain_size, explain_wait }
 import ./people { color_class }
 import ./time_bar { TimeBar }
 import ./volunteer { VolunteerId }
@@ -52,7 +52,12 @@ view Card(id: VolunteerId) {
       <SkillWarning message="You lack {lacked.join(", ")} for work that you've claimed."/>
     }
     <ol>
-      for step in steps { <AgendaStep step={step}/> }
+      for step in steps {
+        <AgendaStep
+          step={step}
+          awaited={explain_wait(desk.plan, desk.plan.waits_outside(id, [step.at]))}
+        />
+      }
     </ol>
     <footer>
       <p class="finish" class.danger={spare < 0}>
@@ -72,7 +77,7 @@ view Card(id: VolunteerId) {
   </article>
 }
 
-view AgendaStep(step: Step) {
+view AgendaStep(step: Step, awaited: Str) {
   is_task = step.item.kind == :task
 
   <li class.reading={not is_task}>
@@ -87,6 +92,7 @@ view AgendaStep(step: Step) {
         }
       </p>
       if is_task and not step.path.is_empty() { <p class="where">{step.path.join(" › ")}</p> }
+      if not awaited.is_empty() { <WaitWarning message="Waits {awaited}."/> }
       if not step.item.notes.is_blank() { <p class="notes">{step.item.notes}</p> }
     </div>
     <span class="beside">

@@ -1,7 +1,7 @@
 // What one row of the outline says: its title, its time, and who has it.
 import icons { Icon }
 import ./desk
-import ./flags { Flag, SkillWarning }
+import ./flags { Flag, SkillWarning, WaitWarning }
 import ./outline { ItemId, Row }
 import ./people { Initial, Skills, color_class }
 
@@ -40,6 +40,9 @@ view TaskLine(at: Size, row: Row) {
       <Skills skills={row.item.skills}/>
       if holder is some(person) and not person.has_skills(row.item.skills) {
         <SkillWarning message="owner lacks a skill"/>
+      }
+      if desk.plan.holder(at) is some(id) and not desk.plan.waits_outside(id, [at]).is_empty() {
+        <WaitWarning message="claim is held up"/>
       }
     </span>
     <span class="minutes">"{row.item.minutes} min"</span>

@@ -186,6 +186,20 @@ pub fn Plan.holder(self, task: Size) -> VolunteerId? {
   none
 }
 
+// Returns all that some tasks wait for outside someone's bundle. If the tasks are theirs, this is
+// what holds up their claims.
+pub fn Plan.waits_outside(self, id: VolunteerId, tasks: [Size]) -> List<Size> {
+  require @bundles.has(id) and every task in tasks { task < @project.outline.rows.size }
+  claim every other: Size {
+    result.has(other)
+      == (not @bundles[id].tasks.has(other) and any task in tasks { @waits.sets[task].has(other) })
+  }
+
+  var awaited = Set<Size>()
+  for task in tasks { awaited.add_all(@waits.sets[task]) }
+  awaited.into_list().filter(other => not @bundles[id].tasks.has(other)).sorted()
+}
+
 // Returns the tasks in someone's bundle that they haven't claimed.
 pub fn Plan.proposals(self, to: VolunteerId) -> List<Offer> {
   claim every offer in result { offer.to == to }
