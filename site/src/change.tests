@@ -2,7 +2,9 @@ import json
 import random { Rng }
 import ./agenda { agenda }
 import ./evening { Evening }
-import ./helpers { ada, bo, id_of, night, plain_minutes, random_project }
+import ./helpers {
+  ada, bo, id_of, linked_project, night, plain_minutes, plain_waits, random_project,
+}
 import ./leftovers { find_leftovers }
 import ./outline { Item, Kind }
 import ./outline_text { read_entries }
@@ -39,7 +41,7 @@ fn random_change(project: Project, edit rng: Rng) -> Change {
 
   match rng.below(14) {
     0 => :paste(
-      read_entries("Calls 5m\n  Call 15m\nMail 20m") catch _ { panic("it reads") },
+      read_entries("Calls 5m\n  Call 15m\nMail 20m\n  after: Call") catch _ { panic("it reads") },
       parent,
     )
     1 => :move(item, Place { parent })
@@ -67,7 +69,8 @@ fn random_change(project: Project, edit rng: Rng) -> Change {
       progress = rng.choice([Progress.open, :claimed(person), :done_tonight(person), :done_earlier])
         else :open
       entered = Item { ..seen.item, minutes: rng.below(90) }
-      :save(ItemEntry { ..seen, item: entered, progress }, seen)
+      after = if rng.chance(0.5) { copy seen.after } else { Set.of([other]) }
+      :save(ItemEntry { ..seen, item: entered, progress, after }, seen)
     }
   }
 }
@@ -75,7 +78,7 @@ fn random_change(project: Project, edit rng: Rng) -> Change {
 // The proofs don't rule out a panic, or cover the saved text, and this tries both.
 test "after any changes, an evening reads back, and its cards take their time" (seed: Int) {
   var rng = random.new(seed)
-  var evening = Evening(random_project(seed, rows: 8))
+  var evening = Evening(each(random_project(seed, rows: 8), linked_project(seed, rows: 8)))
   for _ in 0..12 {
     if rng.chance(0.2) {
       evening.take_up(evening.plan().proposals(VolunteerId(1 + rng.below(4))))
@@ -92,6 +95,11 @@ test "after any changes, an evening reads back, and its cards take their time" (
       minutes =
         plain_minutes(plan.project.outline, volunteer, done + plan.bundles[id].tasks) - spent
       expect agenda(plan, id).sum(step => step.item.minutes) == minutes
+      for task in plan.bundles[id].tasks {
+        expect plan.project.claimed_by(id).has(task)
+          or plain_waits(plan.project, task).all(other => plan.bundles[id].tasks.has(other))
+      }
+
       tonight += spent + if volunteer.is_here { minutes } else { 0 }
     }
 

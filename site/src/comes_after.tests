@@ -1,5 +1,5 @@
 // How the order of tasks shows across the page.
-import test_tabs { BrowserTab, css, open_tab }
+import test_tabs { BrowserTab, css, open_tab, role }
 import ./helpers { flyer_night }
 import ./pages {
   add_task, click_row, linked_rows, open_file, open_with, pick, set_minutes, set_status, site_text,
@@ -169,4 +169,21 @@ test "a claim names all that it waits for outside its bundle, and nothing inside
 
   set_status(tab, "Design", "Claimed by Ben")
   expect tab.count(css(".held-up")) == 0
+}
+
+test "in the example, the translations wait for the flyer until it's wrapped up" {
+  tab = open_with(flyer_night())
+  pick(tab, "Load the example")
+  tab.click("Load it")
+  expect linked_rows(tab) == ["Spanish", "Somali"].map(language => {
+    "Translate the flyer into {language} after Design a flyer for shelters"
+  })
+
+  expect task_lines(tab).has("Translate the flyer into Spanish: held up")
+  expect task_lines(tab).has("Translate the flyer into Somali: needs a skill")
+
+  tab.click("Wrap up")
+  tab.click(role(:checkbox, "Design a flyer for shelters"))
+  tab.click("Finish the evening")
+  expect task_lines(tab).has("Translate the flyer into Spanish: Rosa")
 }

@@ -41,7 +41,10 @@ pub view CrewPanel() {
           bundle={desk.plan.bundles[id]}
           steps={agenda(desk.plan, id)}
           lacked={desk.project.skills_lacked_by(id)}
-          awaited={explain_wait(desk.plan, desk.plan.waits_outside(id, desk.plan.bundles[id].tasks))}
+          awaited={explain_wait(
+            desk.plan,
+            desk.plan.waits_outside(id, desk.plan.bundles[id].tasks),
+          )}
           is_held_up={is_kept_idle(desk.plan, desk.left_over, id)}
         />
       }

@@ -25,5 +25,7 @@ Bus Stop Atlas 10m
     Draft the rider survey 35m #writing
     Design a flyer for shelters 45m #design
     Translate the flyer into Spanish 25m #spanish
+      after: Design a flyer for shelters
     Translate the flyer into Somali 30m #somali
+      after: Design a flyer for shelters
     Write the note to city council 40m #writing

@@ -64,7 +64,8 @@ pub spec fn Waits.is_respected_by(self, listed: [Size]) -> Bool {
 pub spec fn Waits.follows_outline(self, listed: [Size]) -> Bool {
   every later in 0..listed.size {
     every earlier in 0..later {
-      listed[earlier] <= listed[later] or any still in earlier..listed.size { @sets[listed[later]].has(listed[still]) }
+      listed[earlier] <= listed[later]
+        or any still in earlier..listed.size { @sets[listed[later]].has(listed[still]) }
     }
   }
 }
