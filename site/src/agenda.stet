@@ -1,9 +1,10 @@
 // A bundle as its volunteer will go through it.
-import ./bundle { Bundle, has_yet_to_read, time_needed }
+import ./bundle { Bundle, has_yet_to_read, is_timed, time_needed }
 import ./outline { Item, Outline, Row, is_ancestor }
 import ./plan { Plan }
 import ./project { Project, is_owner }
 import ./volunteer { Volunteer, VolunteerId }
+import ./waits { Waits }
 
 // `start` counts minutes from when the volunteer sits down. `path` has the branches around the
 // item.
@@ -60,7 +61,7 @@ pub fn agenda(plan: Plan, id: VolunteerId) -> List<Step> {
       or (place + 1 < result.size and is_ancestor(rows, result[place].at, result[place + 1].at))
   }
 
-  claim if task_order(plan, id) returns order {
+  claim if task_order(plan.waits, plan.bundles[id].tasks) returns order {
     result.map(step => step.at).filter(at => rows[at].is_task()) == order
   }
 
@@ -69,22 +70,33 @@ pub fn agenda(plan: Plan, id: VolunteerId) -> List<Step> {
   claim clock_after(spent, result, result.size)
     == time_needed(rows, plan.project.volunteers[id], done + plan.bundles[id].tasks)
 
-  positions = with_readings(plan.project.outline, task_order(plan, id), plan.bundles[id].readings)
-  steps_at(plan.project, positions, plan.spent[id].minutes())
+  (project, bundle) = (plan.project, plan.bundles[id])
+  order = task_order(plan.waits, bundle.tasks)
+  positions =
+    rows_on_card(project.outline, project.volunteers[id], plan.spent[id].tasks, bundle, order)
+  proof readings_hold_nothing_up(project, plan.waits, positions, order)
+  steps_at(project, positions, plan.spent[id].minutes())
 }
 
 // Held-up claims go last. Nothing else can wait for one, or it would be held up too.
-fn task_order(plan: Plan, id: VolunteerId) -> List<Size> {
-  require plan.bundles.has(id)
-  spec tasks = plan.bundles[id].tasks
-  spec count = tasks.count(task => plan.waits.is_covered(task, tasks))
-  claim is_permutation(result, tasks) and plan.waits.is_respected_by(result)
-  claim every place, task in result { plan.waits.is_covered(task, tasks) == (place < count) }
-  claim plan.waits.follows_outline(result[..count]) and plan.waits.follows_outline(result[count..])
+fn task_order(waits: Waits, tasks: [Size]) -> List<Size> {
+  require every task in tasks { task < waits.sets.size }
+  spec count = tasks.count(task => waits.is_covered(task, tasks))
+  claim is_permutation(result, tasks) and waits.is_respected_by(result)
+  claim every place, task in result { waits.is_covered(task, tasks) == (place < count) }
+  claim waits.follows_outline(result[..count]) and waits.follows_outline(result[count..])
 
-  bundle = plan.bundles[id].tasks
-  plan.waits.in_order(bundle.filter(task => plan.waits.is_covered(task, bundle)))
-    + plan.waits.in_order(bundle.filter(task => not plan.waits.is_covered(task, bundle)))
+  free = waits.in_order(tasks.filter(task => waits.is_covered(task, tasks)))
+  held_up = waits.in_order(tasks.filter(task => not waits.is_covered(task, tasks)))
+  prove free.size == count
+  prove every task in free { tasks.has(task) and waits.is_covered(task, tasks) }
+  prove every task in held_up { tasks.has(task) and not waits.is_covered(task, tasks) }
+  prove every task in free {
+    every other in held_up { not waits.sets[task].has(other) }
+  }
+
+  prove (free + held_up)[..count] == free and (free + held_up)[count..] == held_up
+  free + held_up
 }
 
 // This is when the first `count` steps are over.
@@ -92,17 +104,150 @@ spec fn clock_after(spent: Int, steps: [Step], count: Int) -> Int {
   if count == 0 { spent } else { steps[count - 1].start + steps[count - 1].item.minutes }
 }
 
-// Puts each reading just before the first task that needs it, outermost first.
-fn with_readings(outline: Outline, tasks: [Size], readings: [Size]) -> List<Size> {
-  var unread = readings.filter(at => outline.rows[at].item.has_reading()).sorted()
-  var listed = List<Size>()
-  for task in tasks {
-    listed += unread.filter(branch => branch < task < outline.end_of(branch))
-    unread.retain(branch => not branch < task < outline.end_of(branch))
-    listed.push(task)
+// `order` has the bundle's tasks.
+fn rows_on_card(
+  outline: Outline,
+  volunteer: Volunteer,
+  done: [Size],
+  bundle: Bundle,
+  order: [Size],
+) -> List<Size> {
+  spec rows = outline.rows
+  proved require is_timed(bundle, outline.rows, volunteer, done)
+    and is_permutation(order, bundle.tasks)
+  proved require every task in bundle.tasks {
+    outline.rows[task].is_task() and bundle.tasks.count(other => other == task) == 1
   }
 
+  claim every at in result { at < rows.size }
+  claim every at in 0..rows.size {
+    result.has(at) == is_on_card(rows, volunteer, done, bundle.tasks, at)
+  }
+
+  claim has_readings_first(rows, result) and has_no_early_reading(rows, result)
+  claim result.filter(at => rows[at].is_task()) == order
+  claim result.sum(at => rows[at].item.minutes) == bundle.work_minutes + bundle.reading_minutes
+
+  prove every at in 0..rows.size {
+    bundle.readings.has(at) == has_yet_to_read(rows, volunteer, done, bundle.tasks, at)
+  }
+
+  prove bundle.tasks.all_distinct(at => at)
+  prove bundle.readings.all_distinct(at => at)
+  prove every at: Size { order.has(at) == bundle.tasks.has(at) }
+  proof permutation_sum(order, bundle.tasks, at => rows[at].item.minutes)
+
+  readings = bundle.readings.filter(at => outline.rows[at].item.has_reading())
+  prove every at in 0..rows.size {
+    readings.has(at) == (bundle.readings.has(at) and rows[at].item.has_reading())
+  }
+
+  prove readings.sum(at => rows[at].item.minutes) == bundle.reading_minutes
+  with_readings(outline, order, readings)
+}
+
+// Links are only between tasks, so a card is in order if its tasks are.
+proof fn readings_hold_nothing_up(project: Project, waits: Waits, listed: [Size], order: [Size]) {
+  spec rows = project.outline.rows
+
+  require waits.is_true_of(project) and every at in listed { at < project.outline.rows.size }
+  require listed.filter(at => project.outline.rows[at].is_task()) == order
+    and waits.is_respected_by(order)
+
+  claim waits.is_respected_by(listed)
+
+  prove every task in 0..rows.size {
+    every other in waits.sets[task] { rows[task].is_task() and rows[other].is_task() }
+  }
+}
+
+// Says that nothing is listed twice, and nothing comes before the reading that it needs.
+spec fn has_readings_first(rows: [Row], listed: [Size]) -> Bool {
+  every later in 0..listed.size {
+    every earlier in 0..later {
+      listed[earlier] != listed[later] and not is_ancestor(rows, listed[later], listed[earlier])
+    }
+  }
+}
+
+// Says that each reading comes just before something that's inside it.
+spec fn has_no_early_reading(rows: [Row], listed: [Size]) -> Bool {
+  every place in 0..listed.size {
+    rows[listed[place]].is_task()
+      or (place + 1 < listed.size and is_ancestor(rows, listed[place], listed[place + 1]))
+  }
+}
+
+// Puts each reading just before the first task that needs it, outermost first.
+fn with_readings(outline: Outline, tasks: [Size], readings: [Size]) -> List<Size> {
+  spec rows = outline.rows
+  proved require tasks.all_distinct(at => at) and readings.all_distinct(at => at)
+  proved require every task in tasks { task < outline.rows.size and outline.rows[task].is_task() }
+  proved require every branch in readings {
+    any task in tasks { is_ancestor(outline.rows, branch, task) }
+  }
+
+  claim every at in result { at < rows.size }
+  claim every at: Size { result.has(at) == (tasks.has(at) or readings.has(at)) }
+  claim has_readings_first(rows, result) and has_no_early_reading(rows, result)
+  claim result.filter(at => rows[at].is_task()) == tasks
+  claim result.sum(at => rows[at].item.minutes)
+    == tasks.sum(at => rows[at].item.minutes) + readings.sum(at => rows[at].item.minutes)
+
+  var unread = readings.sorted(), listed = List<Size>()
+  for done, task in tasks {
+    invariant every at in listed { at < rows.size }
+    invariant every branch in unread { readings.has(branch) and not listed.has(branch) }
+    invariant is_rising(unread)
+    invariant every at: Size {
+      (listed.has(at) or unread.has(at)) == (tasks[..done].has(at) or readings.has(at))
+    }
+
+    invariant every branch in unread {
+      every at in listed { not is_ancestor(rows, branch, at) }
+    }
+
+    invariant has_readings_first(rows, listed) and has_no_early_reading(rows, listed)
+    invariant listed.filter(at => rows[at].is_task()) == tasks[..done]
+    invariant listed.sum(at => rows[at].item.minutes) + unread.sum(at => rows[at].item.minutes)
+      == tasks[..done].sum(at => rows[at].item.minutes) + readings.sum(at => rows[at].item.minutes)
+
+    (due, rest) = split_due(outline, unread, task)
+    listed += due + [task]
+    unread = rest
+  }
+
+  prove unread.is_empty()
   listed
+}
+
+// Returns the readings that are above a task, and the others.
+fn split_due(outline: Outline, unread: [Size], task: Size) -> (List<Size>, List<Size>) {
+  spec rows = outline.rows
+  spec due = result.0
+  spec rest = result.1
+  proved require task < outline.rows.size and every branch in unread { branch < outline.rows.size }
+  proved require is_rising(unread)
+  claim is_rising(due) and is_rising(rest)
+  claim every at: Size {
+    due.has(at) == (unread.has(at) and is_ancestor(rows, at, task))
+  }
+
+  claim every at: Size {
+    rest.has(at) == (unread.has(at) and not is_ancestor(rows, at, task))
+  }
+
+  claim due.sum(at => rows[at].item.minutes) + rest.sum(at => rows[at].item.minutes)
+    == unread.sum(at => rows[at].item.minutes)
+
+  above = outline.ancestors(task)
+  (unread.filter(branch => above.has(branch)), unread.filter(branch => not above.has(branch)))
+}
+
+spec fn is_rising(positions: [Size]) -> Bool {
+  every later in 0..positions.size {
+    every earlier in 0..later { positions[earlier] < positions[later] }
+  }
 }
 
 fn steps_at(project: Project, positions: [Size], spent: Int) -> List<Step> {

@@ -1,9 +1,10 @@
 // The changes that the page can ask for, and what each one may do to the work that's there already.
 import ./conflict { Conflict }
-import ./item_entry { ItemEntry, check_unchanged }
+import ./item_entry { ItemEntry, check_unchanged, may_relink }
+import ./links { Link }
 import ./outline { Item, ItemId, Place, has_item, has_kept, has_task, is_within }
 import ./outline_text { Entry, add_entries }
-import ./project { Claims, Progress, Project, keeps_volunteer }
+import ./project { Claims, Progress, Project, is_about_split, keeps_volunteer }
 import ./volunteer { Volunteer, VolunteerId }
 
 // A line of a wrap-up's list. `title` and `name` are those of the task and the volunteer, as it
@@ -112,10 +113,26 @@ pub spec fn begins_no_other_claim(change: Change, before: Project, after: Projec
   }
 }
 
+// Says that a link only comes or goes by its task's own form, by a split of the task at one of its
+// ends, or with a task that's pasted or deleted.
+pub spec fn spares_other_links(change: Change, before: Project, after: Project) -> Bool {
+  every link: Link {
+    after.links.all.has(link) == before.links.all.has(link) or match change {
+      :save(entry, seen) => may_relink(entry, seen, before, link.task)
+      :split(task, _) => is_about_split(link, task, before.outline.next_id)
+      :paste(_, _) => Int(link.task) >= before.outline.next_id
+      :remove_item(_, _, _) =>
+        not has_task(after.outline.rows, link.task) or not has_task(after.outline.rows, link.after)
+      else => false
+    }
+  }
+}
+
 // Only what a form asks for can fail.
 pub fn Change.apply(self, edit project: Project) fails Conflict {
   claim spares_the_rest(self, old project, project)
   claim begins_no_other_claim(self, old project, project)
+  claim spares_other_links(self, old project, project)
   claim if fails {
     self is :save(_, _)
         | :paste(_, _)

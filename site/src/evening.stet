@@ -1,7 +1,7 @@
 // A project together with its latest proposals. Those are saved too, so that the bundles don't
 // change under people after a reload, or when somebody claims theirs.
 import json { Json }
-import ./change { Change, begins_no_other_claim, spares_the_rest }
+import ./change { Change, begins_no_other_claim, spares_other_links, spares_the_rest }
 import ./conflict { Conflict }
 import ./outline { has_task }
 import ./plan { Offer, Plan }
@@ -55,6 +55,7 @@ pub fn Evening.plan(self) -> Plan {
 pub fn Evening.revise(edit self, change: Change) fails Conflict {
   claim spares_the_rest(change, old @project, @project)
   claim begins_no_other_claim(change, old @project, @project)
+  claim spares_other_links(change, old @project, @project)
   claim if fails { identical(self, old self) }
 
   var changed = copy @project
@@ -113,6 +114,7 @@ pub fn Evening.take_up(edit self, offers: [Offer]) {
   claim identical(@project.volunteers, old @project.volunteers)
   claim identical(@project.finished, old @project.finished)
   claim identical(@project.doers, old @project.doers)
+  claim identical(@project.links, old @project.links)
   claim every task, owner in old @project.owners { @project.owners.get(task) == owner }
 
   // Nobody is given a claim that they weren't offered, and no offer that still stands is dropped.

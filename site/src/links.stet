@@ -120,20 +120,26 @@ pub fn Links.divide(edit self, whole: ItemId, parts: [ItemId]) {
     @all.has(link) == is_divided_link(old @all, whole, parts, link)
   }
 
-  var wanted = @all.map(link => Link {
+  moved = @all.map(link => Link {
     task: if link.task == whole { parts[0] } else { link.task },
     after: if link.after == whole { parts[parts.size - 1] } else { link.after },
   })
 
-  for at in 1..parts.size { wanted.push(Link { task: parts[at], after: parts[at - 1] }) }
-  self = Links.of(wanted) catch _ { panic("a chain of new tasks closes no loop") }
+  chain = List.filled_by(parts.size - 1, at => Link { task: parts[at + 1], after: parts[at] })
+  prove every link: Link { chain.has(link) == is_chained(parts, link) }
+
+  self = Links.of(moved + chain) catch _ { panic("a chain of new tasks closes no loop") }
 }
 
 pub spec fn is_divided_link(before: [Link], whole: ItemId, parts: [ItemId], link: Link) -> Bool {
   (before.has(link) and link.task != whole and link.after != whole)
     or (link.task == parts[0] and before.has(Link { task: whole, after: link.after }))
     or (link.after == parts[parts.size - 1] and before.has(Link { task: link.task, after: whole }))
-    or any at in 1..parts.size { link == Link { task: parts[at], after: parts[at - 1] } }
+    or is_chained(parts, link)
+}
+
+spec fn is_chained(parts: [ItemId], link: Link) -> Bool {
+  any at in 0..parts.size - 1 { link == Link { task: parts[at + 1], after: parts[at] } }
 }
 
 // No task comes after itself, directly or through others.
@@ -144,4 +150,28 @@ pub proof fn has_no_loop(links: Links, chain: [ItemId]) {
   }
 
   claim chain[0] != chain[chain.size - 1]
+
+  prove every first, link in links.all {
+    if link.task == chain[0] and link.after == chain[1] { chain[0] != chain[chain.size - 1] }
+  } by {
+    leads_up_the_list(links, chain, first)
+  }
+}
+
+proof fn leads_up_the_list(links: Links, chain: [ItemId], first: Size) {
+  require chain.size >= 2 and first < links.all.size
+  require links.all[first].task == chain[0] and links.all[first].after == chain[1]
+  require every at in 1..chain.size {
+    links.all.has(Link { task: chain[at - 1], after: chain[at] })
+  }
+
+  decreases chain.size
+  claim any last in 0..first + 1 { links.all[last].after == chain[chain.size - 1] }
+
+  if chain.size > 2 {
+    prove links.all.has(Link { task: chain[1], after: chain[2] })
+    if links.all.find(Link { task: chain[1], after: chain[2] }) is some(next) {
+      leads_up_the_list(links, chain[1..], next)
+    }
+  }
 }

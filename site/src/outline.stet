@@ -88,6 +88,8 @@ pub fn Outline.item(self, id: ItemId) -> Item? { @rows[try @position(id)].item }
 
 // Returns the positions of the tasks.
 pub fn Outline.tasks(self) -> List<Size> {
+  claim every at: Size { result.has(at) == (at < @rows.size and @rows[at].is_task()) }
+
   var found = List<Size>()
   for at, row in @rows {
     if row.is_task() { found.push(at) }

@@ -78,6 +78,7 @@ pub fn add_entries(edit project: Project, entries: [Entry], into: ItemId?) -> Bo
   var changed = copy project, ids = List<ItemId>()
   for entry in entries {
     invariant changed.outline.next_id >= project.outline.next_id
+    invariant every id in ids { Int(id) >= project.outline.next_id }
     invariant every id, _ in project.volunteers { keeps_volunteer(project, changed, id) }
 
     parent = if entry.parent is some(at) { some(ids[at]) } else { into }

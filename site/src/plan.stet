@@ -4,7 +4,7 @@ import ./bundle { Bundle, is_timed, time_needed }
 import ./outline { ItemId }
 import ./project { Project, is_owner, is_right_behind }
 import ./volunteer { VolunteerId }
-import ./waits { Waits }
+import ./waits { Waits, waits_for_those_right_before }
 
 // A suggestion that a task should go to someone.
 pub data Offer { task: ItemId, to: VolunteerId }
@@ -196,7 +196,14 @@ pub fn Plan.waits_outside(self, id: VolunteerId, tasks: [Size]) -> List<Size> {
   }
 
   var awaited = Set<Size>()
-  for task in tasks { awaited.add_all(@waits.sets[task]) }
+  for place, task in tasks {
+    invariant every other: Size {
+      awaited.has(other) == any earlier in tasks[..place] { @waits.sets[earlier].has(other) }
+    }
+
+    awaited.add_all(@waits.sets[task])
+  }
+
   awaited.into_list().filter(other => not @bundles[id].tasks.has(other)).sorted()
 }
 
@@ -237,4 +244,6 @@ pub proof fn nobody_is_wronged(plan: Plan, id: VolunteerId) {
     task_id = plan.project.outline.rows[task].id
     not plan.project.finished.has(task_id) and (plan.project.owners.get(task_id) else id) == id
   }
+
+  proof waits_for_those_right_before(plan.waits, plan.project)
 }

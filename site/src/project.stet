@@ -1,7 +1,7 @@
 // All that an organizer has written down: the outline, the volunteers, and who has claimed what.
 import json { Json }
 import unicode
-import ./links { Link, Links, Loop }
+import ./links { Link, Links, Loop, is_divided_link }
 import ./outline {
   Item, ItemId, Outline, Place, Row, has_item, has_kept, has_task, is_ancestor, is_divided,
   is_within,
@@ -504,11 +504,19 @@ pub fn Project.split(edit self, task: ItemId, count: Int) {
   claim every at, row in old @outline.rows {
     if row.id == task {
       if row.is_task() and old @progress(task) == :open and 2 <= count <= row.item.minutes {
-        is_split(old @outline.rows, @outline.rows, at, count)
+        is_split(old @outline.rows, @outline.rows, at, count) and every link: Link {
+          parts = @outline.rows[at..at + count].map(part => part.id)
+          @links.all.has(link) == is_divided_link(old @links.all, task, parts, link)
+        }
       } else {
         identical(self, old self)
       }
     }
+  }
+
+  claim every link: Link {
+    @links.all.has(link) == (old @links.all).has(link)
+      or is_about_split(link, task, old @outline.next_id)
   }
 
   at = @outline.position(task) else return
@@ -516,6 +524,14 @@ pub fn Project.split(edit self, task: ItemId, count: Int) {
   if whole.kind != :task or @progress(task) != :open or not 2 <= count <= whole.minutes { return }
   @outline.divide(at, parts_of(whole, count))
   @links.divide(task, @outline.rows[at..at + count].map(row => row.id))
+}
+
+// Whether a link has the task that's split, or one of its new parts, at either end.
+pub spec fn is_about_split(link: Link, whole: ItemId, next_id: Int) -> Bool {
+  link.task == whole
+    or link.after == whole
+    or Int(link.task) >= next_id
+    or Int(link.after) >= next_id
 }
 
 // Whether the task at `at` has given way to `count` tasks in the same branch, which add up to it.

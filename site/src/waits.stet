@@ -1,4 +1,5 @@
 // What each task waits for: each unfinished task that it comes after, and all that those wait for.
+import ./links { Link }
 import ./outline { ItemId, Outline }
 import ./project { Project, is_right_behind }
 
@@ -14,12 +15,26 @@ pub type Waits { pub readonly sets: List<Set<Size>> }
 
 // The rule above. Since links have no loop, just one Waits meets it.
 pub spec fn Waits.is_true_of(self, project: Project) -> Bool {
-  count = project.outline.rows.size
-  @sets.size == count and every task in 0..count {
-    every other in 0..count {
-      @sets[task].has(other) == any first in 0..count {
-        is_right_behind(project, task, first) and (first == other or @sets[first].has(other))
+  rows = project.outline.rows
+  count = rows.size
+  @sets.size == count
+    and (every task in 0..count {
+      every other in @sets[task] { rows[task].is_task() and rows[other].is_task() }
+    })
+    and every task in 0..count {
+      every other in 0..count {
+        @sets[task].has(other) == any first in 0..count {
+          is_right_behind(project, task, first) and (first == other or @sets[first].has(other))
+        }
       }
+    }
+}
+
+pub proof fn waits_for_those_right_before(waits: Waits, project: Project) {
+  require waits.is_true_of(project)
+  claim every task in 0..waits.sets.size {
+    every first in 0..waits.sets.size {
+      waits.sets[task].has(first) or not is_right_behind(project, task, first)
     }
   }
 }
@@ -29,15 +44,70 @@ pub fn Waits.of(project: Project) -> Waits {
 
   // A task's own links come before any link to it, so its set is whole before it's passed on.
   var sets = List.filled(project.outline.rows.size, Set<Size>())
-  for link in project.links.all {
+  spec rows = project.outline.rows
+  spec links = project.links.all
+  for done, link in project.links.all {
+    invariant sets.size == rows.size
+    invariant every task in 0..rows.size {
+      every other in sets[task] {
+        other < rows.size
+          and rows[task].is_task()
+          and rows[other].is_task()
+          and other != task
+          and any earlier in links[..done] { earlier.after == rows[other].id }
+      }
+    }
+
+    invariant every task in 0..rows.size {
+      every other in sets[task] {
+        every further in sets[other] { sets[task].has(further) }
+      }
+    }
+
+    invariant every task in 0..rows.size {
+      every first in 0..rows.size {
+        if links[..done].has(Link { task: rows[task].id, after: rows[first].id })
+            and not project.finished.has(rows[first].id) {
+          sets[task].has(first)
+        }
+      }
+    }
+
+    invariant every task in 0..rows.size {
+      every other in sets[task] {
+        any first in 0..rows.size {
+          is_right_behind(project, task, first) and (first == other or sets[first].has(other))
+        }
+      }
+    }
+
     if project.finished.has(link.after) { continue }
     (task, first) =
       (position_of(project.outline, link.task), position_of(project.outline, link.after))
-    sets[task].add(first)
-    sets[task].add_all(copy sets[first])
+    prove every other in 0..rows.size { not sets[other].has(task) }
+    prove is_right_behind(project, task, first)
+    pass_on(edit sets, first, task)
   }
 
   Waits { sets }
+}
+
+// Has a task wait for `first`, and for all that it waits for.
+fn pass_on(edit sets: List<Set<Size>>, first: Size, task: Size) {
+  require first < sets.size and task < sets.size and first != task
+  claim sets.size == old sets.size
+  claim every at in 0..sets.size {
+    every other: Size {
+      sets[at].has(other)
+        == ((old sets)[at].has(other)
+          or (at == task and (other == first or (old sets)[first].has(other))))
+    }
+  }
+
+  var grown = replace(edit sets[task], Set())
+  grown.add(first)
+  grown.add_all(sets[first])
+  sets[task] = grown
 }
 
 fn position_of(outline: Outline, task: ItemId) -> Size {
@@ -78,6 +148,26 @@ pub fn Waits.in_order(self, tasks: [Size]) -> List<Size> {
 
   var left = tasks.sorted(), listed = List<Size>()
   while not left.is_empty() {
+    invariant is_permutation(listed + left, tasks)
+    invariant every task in listed { task < @sets.size }
+    invariant every task in left { task < @sets.size }
+    invariant every later in 0..left.size {
+      every earlier in 0..later { left[earlier] <= left[later] }
+    }
+
+    invariant @is_respected_by(listed)
+    invariant every task in listed {
+      every other in left { not @sets[task].has(other) }
+    }
+
+    invariant every earlier in 0..listed.size {
+      every task: Size {
+        if task < listed[earlier] and (left.has(task) or listed[earlier..].has(task)) {
+          any other in @sets[task] { left.has(other) or listed[earlier..].has(other) }
+        }
+      }
+    }
+
     next = left.find_where(task => not @sets[task].any(other => left.has(other)))
       else panic("only in a loop could every task wait for another")
     listed.push(left.remove(next))
