@@ -132,33 +132,19 @@ fn rows_on_card(
     bundle.readings.has(at) == has_yet_to_read(rows, volunteer, done, bundle.tasks, at)
   }
 
-  prove bundle.tasks.all_distinct(at => at)
-  prove bundle.readings.all_distinct(at => at)
   prove every at: Size { order.has(at) == bundle.tasks.has(at) }
-  proof permutation_sum(order, bundle.tasks, at => rows[at].item.minutes)
 
   readings = bundle.readings.filter(at => outline.rows[at].item.has_reading())
-  prove every at in 0..rows.size {
-    readings.has(at) == (bundle.readings.has(at) and rows[at].item.has_reading())
-  }
-
-  prove readings.sum(at => rows[at].item.minutes) == bundle.reading_minutes
   with_readings(outline, order, readings)
 }
 
 // Links are only between tasks, so a card is in order if its tasks are.
 proof fn readings_hold_nothing_up(project: Project, waits: Waits, listed: [Size], order: [Size]) {
-  spec rows = project.outline.rows
-
   require waits.is_true_of(project) and every at in listed { at < project.outline.rows.size }
   require listed.filter(at => project.outline.rows[at].is_task()) == order
     and waits.is_respected_by(order)
 
   claim waits.is_respected_by(listed)
-
-  prove every task in 0..rows.size {
-    every other in waits.sets[task] { rows[task].is_task() and rows[other].is_task() }
-  }
 }
 
 // Says that nothing is listed twice, and nothing comes before the reading that it needs.
@@ -217,7 +203,6 @@ fn with_readings(outline: Outline, tasks: [Size], readings: [Size]) -> List<Size
     unread = rest
   }
 
-  prove unread.is_empty()
   listed
 }
 

@@ -125,6 +125,10 @@ pub spec fn may_relink(entry: ItemEntry, seen: ItemEntry, project: Project, task
 
 fn relink(edit project: Project, task: ItemId, seen: Set<ItemId>, wanted: Set<ItemId>)
     fails Conflict {
+  claim identical(project.outline, old project.outline)
+  claim identical(project.volunteers, old project.volunteers)
+  claim identical(project.owners, old project.owners)
+  claim every other: ItemId { project.progress(other) == (old project).progress(other) }
   claim if succeeds {
     comes_after_just(old project, task, seen) and comes_after_just(project, task, wanted)
   }

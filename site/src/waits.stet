@@ -85,7 +85,6 @@ pub fn Waits.of(project: Project) -> Waits {
     (task, first) =
       (position_of(project.outline, link.task), position_of(project.outline, link.after))
     prove every other in 0..rows.size { not sets[other].has(task) }
-    prove is_right_behind(project, task, first)
     pass_on(edit sets, first, task)
   }
 
