@@ -87,6 +87,17 @@ test "work that's freed goes first to someone who has nothing to do, and stays w
   expect hands(evening) == [[0], [], [3]]
 }
 
+test "a form that finishes a task and gives it the project's first link moves nothing" {
+  seed = each(0..20)
+  var evening = Evening(random_project(seed, rows: 30, people: 6))
+  offer = copy evening.offers[0]
+  seen = ItemEntry.of(evening.project, offer.task) else panic("the task is there")
+  after = Set.of([evening.offers[1].task])
+  before = copy evening.offers
+  evening.revise(:save(ItemEntry { ..seen, progress: :done_tonight(offer.to), after }, seen))
+  expect evening.offers == before
+}
+
 test "a form that finishes a task and corrects its minutes gets a new cut" {
   var evening = Evening(map_night())
   seen = form_for(evening.project, 1)
