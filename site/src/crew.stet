@@ -45,7 +45,7 @@ pub view CrewPanel() {
             desk.plan,
             desk.plan.waits_outside(id, desk.plan.bundles[id].tasks),
           )}
-          is_held_up={is_kept_idle(desk.plan, desk.left_over, id)}
+          is_waiting={is_kept_idle(desk.plan, desk.left_over, id)}
         />
       }
     </ul>
@@ -60,7 +60,7 @@ view Member(
   steps: [Step],
   lacked: [Text],
   awaited: Str,
-  is_held_up: Bool,
+  is_waiting: Bool,
 ) {
   <li
     class="member {color_class(volunteer)}"
@@ -94,7 +94,7 @@ view Member(
     }
     <div class="bottom">
       <p class="figures">
-        <Figures volunteer={volunteer} spent={spent} bundle={bundle} is_held_up={is_held_up}/>
+        <Figures volunteer={volunteer} spent={spent} bundle={bundle} is_waiting={is_waiting}/>
       </p>
       <ClaimButton id={id} name={volunteer.name}/>
     </div>
@@ -105,7 +105,7 @@ view Member(
   </li>
 }
 
-view Figures(volunteer: Volunteer, spent: Bundle, bundle: Bundle, is_held_up: Bool) {
+view Figures(volunteer: Volunteer, spent: Bundle, bundle: Bundle, is_waiting: Bool) {
   has_worked = not spent.tasks.is_empty()
   minutes = spent.minutes() + bundle.minutes()
   excess = minutes - volunteer.minutes
@@ -117,7 +117,7 @@ view Figures(volunteer: Volunteer, spent: Bundle, bundle: Bundle, is_held_up: Bo
       "Away, and keeps {bundle.tasks.size.with_noun("claimed task", "claimed tasks")}"
     }
   } else if bundle.tasks.is_empty() and not has_worked {
-    if is_held_up {
+    if is_waiting {
       "Nothing to do yet"
     } else {
       "Nothing that's left fits their skills and {volunteer.minutes} min"
@@ -128,7 +128,7 @@ view Figures(volunteer: Volunteer, spent: Bundle, bundle: Bundle, is_held_up: Bo
     "{spent.work_minutes + bundle.work_minutes} work"
   }
   if has_worked { " · {spent.minutes()} min spent" }
-  if is_held_up { " · Work that would fit them is held up" }
+  if is_waiting { " · Work that would fit them is held up" }
   if volunteer.is_here and excess > 0 {
     work = if has_worked { "Tonight's work" } else { "Claimed work" }
     <strong class="danger over">" {work} runs {excess} min over"</strong>
