@@ -20,6 +20,8 @@ It opens on an example. Choose **Start your own**, and then:
        Food pantry finder 15m
          > Read the README.
          Fix the search box 40m #javascript
+         Tell the pantries 15m
+           after: Fix the search box
 
 2. **Add whoever turns up,** with their minutes, their skills and the branches that they already
    know. The outline takes on their colors. A task that's too large for anyone is flagged, with an
@@ -71,19 +73,23 @@ These are proved of every plan, whatever the search suggests or a saved file hol
   of every branch above any of them, once each, apart from the branches that they know.
 - A task is only proposed to someone who is here and has all its skills, and only if all of that,
   claimed work included, then fits their time.
+- Nobody is proposed a task that waits for work outside their own bundle.
 - Finished work is never handed out. Work that's done tonight counts for just one person, who is on
   the list.
 - A claimed task is in its owner's bundle.
 - No open task is left out while it could be added to somebody's bundle.
 - Every open task that's left out has a reason, and that's the right one of: too large, needs a
-  skill, no room, or nobody here. "Too large" has whoever comes closest, and their true times.
-  It goes by their whole evening, whatever they've spent.
+  skill, held up, no room, or nobody here. "Too large" has whoever comes closest, and their true
+  times. It goes by their whole evening, whatever they've spent.
 
 These are proved of the agenda that each card is drawn from:
 
 - It lists each of the bundle's tasks and readings once, and nothing else. It leaves out the reading
   that was done tonight, and a branch that has neither minutes nor notes.
-- Each reading comes before the tasks that need it, and just the claimed tasks are marked so.
+- No task is listed before one that it waits for. Held-up claims go last, and otherwise the next
+  task is the first in the outline that waits for nothing still to be listed.
+- Each reading comes just before the first task that needs it, outermost first, and just the claimed
+  tasks are marked so.
 - Its clock starts at the time spent, runs without a gap, and ends at the person's whole time.
 - The reading that it says to skip is just what's above the tasks that are left, and that they know
   or have read tonight. That its names tell two branches with one title apart is only tested.
@@ -108,18 +114,28 @@ opening or starting another. Those replace the whole project, and are only teste
 - A claim only begins by a task's form, for the owner that's chosen there, or by **Claim**, which
   takes just what it was offered.
 - Every claim is on a task that exists, by someone who is on the list.
+- No task comes after itself, directly or through others, and every link is between two tasks that
+  exist. That a link is only refused for a real loop, and that the message names it, is only tested.
+- A link only comes or goes by its task's own form, if that showed the task's links as they are, or
+  with a task that's pasted, split or deleted. So renaming, moving and finishing keep them all.
 
 These are proved of the function that does each job:
 
 - A form that's refused changes nothing. An item's form that's saved stores its details, and its
-  status if that was changed. It can't overwrite a status that it didn't show, or move an item whose
-  details have changed. That a volunteer's form stores what was entered is only tested.
+  status and links if those were changed. It can't overwrite a status that it didn't show, or move
+  an item whose details have changed. That a volunteer's form stores what was entered is only
+  tested.
 - Nobody has claimed, finished or read an item that's just been added.
-- A delete takes the item, all that's inside it and the claims and tonight's work on those, and
-  nothing else.
+- A delete takes the item, all that's inside it and the claims, links and tonight's work on those,
+  and nothing else. It makes no link.
 - The skills that someone is said to lack are just those that their claimed tasks need and that they
   don't have.
+- What's said to hold up a claim is just what it waits for outside the bundle. The tasks that a row
+  or Left over names are just the unfinished ones that it comes directly after.
+- Someone is said to be kept waiting just if they're here with an empty bundle, and a held-up task
+  fits their skills and the time that they have left.
 - A split's parts take the task's place in its branch, keep its skills and add up to its minutes.
+  Their links are just as given above. That those close no loop is checked on every call.
 - Each part of the split that's offered, with its reading, fits the time of whoever came closest.
   That's if it were all that they did, and they may still lack its skills.
 - Finishing a task in a wrap-up teaches the finisher the branches above it that have minutes or
@@ -132,7 +148,8 @@ screen shows the answer are only tested.
 
 **A saved project is checked as it's read,** from the browser or a file. It's refused if its outline
 is malformed, if a claim or tonight's work has no task or no volunteer, if tonight's work isn't
-finished, or if it marks as done a task that's claimed or is yet to be added.
+finished, if it marks as done a task that's claimed or is yet to be added, or if its links have a
+loop or name anything but a task. They may be listed in any order.
 
 It's also refused if the outline's `next_id`, or the volunteers', is over
 **9,000,000,000,000,000,000**. Only a hand edit gets near that. It's proved that no change takes a
@@ -146,14 +163,16 @@ These are only tested:
 
 - **How good the cut is.** The search aims first to give everyone something to do, then to place the
   most work, then to need the least reading. It matches a search of every possibility on 159 small
-  projects, but it can miss the best cut, above all of a large one. **Cut again** tries afresh.
+  projects without links and 150 with them, but it can miss the best cut, above all of a large one.
+  It looks harder where a project has links. **Cut again** tries afresh.
 - **That proposals hold still** after a reload, a new title, somebody else's **Claim**, or a task in
-  a bundle being done tonight by its volunteer.
+  a bundle being done tonight by its volunteer, and that the work this frees goes first to whoever
+  has nothing to do.
 - **Where an item lands** when it's added, pasted or moved, and that the others stay in their
   branches.
 - **All that the page shows:** the colors, totals, bars, cards and warnings, who is in a wrap-up,
-  and the questions before a delete. So are reading pasted text, saving, files, **Take back**, and
-  two tabs at once.
+  and the questions before a delete. So are reading pasted text and finding the tasks that it
+  names, saving, files, **Take back**, and two tabs at once.
 
 ## Where the brief was silent
 
@@ -178,13 +197,20 @@ These are only tested:
 - Where two rows have one title, cards and lists name each by its branches too, as in "Map › Setup".
 - In pasted text, a tag at the end of a line is a skill if it has a letter, so `#3d` is and `#12`
   isn't.
+- An `after:` line is in lower case, and may have a bullet. It belongs to the nearest line above
+  that's indented no further than it is. A branch's title never matches, and a finished task's does.
+- Left over also names what a task waits for if it's too large or needs a skill.
+- A held-up claim takes its owner's time and counts as something to do. The search doesn't try to
+  give them what it waits for.
+- A form leaves a task's links alone unless its "Comes after" was changed. If it was, and they've
+  also changed elsewhere, it asks to be opened again.
 - If an item or a volunteer changes while its form is open, the form can't save or delete it, and
   asks to be opened again. A wrap-up keeps the ticks that still apply, and names the others. It also
   names any work done tonight that it didn't list for that person, which waits for another wrap-up.
 - If a delete or a removal would end a claim that its question didn't count, the form says so and
   does nothing. The next press asks afresh.
-- The branches and people that a form offers follow the project as it is now. So if another project
-  takes its place, what's saved is the choice that the form then shows.
+- The branches, tasks and people that a form offers follow the project as it is now. So if another
+  project takes its place, what's saved is the choice that the form then shows.
 - **Take back** is a change of its own, which Undo can reverse.
 - A task or a reading has at most 9,999 minutes, and a volunteer at most a day.
 
@@ -194,9 +220,9 @@ It's all in site/src, and each file's tests are beside it.
 
 | Files | What they do |
 |-|-|
-| outline, volunteer, project | What the organizer writes down, and the rules for changing it |
+| outline, links, volunteer, project | What the organizer writes down, and the rules for changing it |
 | change, item_entry, conflict | The changes that the page can ask for, what each may touch, and why one is refused |
-| bundle, plan, leftovers, agenda | The rules for a cut and its cards, with their claims |
+| waits, bundle, plan, leftovers, agenda | The rules for a cut and its cards, with their claims |
 | puzzle, search, evening | The search, which only makes offers to a plan, and what's saved |
 | tidy, totals, outline_text, wording, sample | Other plain functions |
 | desk | The page's state, its storage and Undo |
