@@ -106,6 +106,15 @@ pub fn ItemEntry.save(self, seen: ItemEntry, edit project: Project) fails Confli
     if not changed.set_progress(id, seen.progress, @progress) { fail Conflict.progress_changed }
   }
 
+  // These steps keep the proof quick.
+  prove every row in project.outline.rows { row.id != id or @id == id }
+  prove @id is none
+    or changed.progress(id) == project.progress(id)
+    or (project.progress(id) == seen.progress and changed.progress(id) == @progress)
+  prove every other: ItemId {
+    other == id or changed.progress(other) == project.progress(other)
+  }
+
   if @after != seen.after { relink(edit changed, id, seen.after, @after) }
   project = changed
 }
