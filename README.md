@@ -39,27 +39,36 @@ form.
 
 ## What comes first
 
-A task's form has **Comes after**, for any other tasks in the outline. Its row names the unfinished
-ones. A task *waits for* each unfinished task that it comes after, and for all that those wait for.
-Finished work holds nothing up, and any task may be marked done at any time.
+A task's form has **Comes after**, for any other tasks in the outline, and for branches. Coming after
+a branch means coming after every task that's now inside it, at any depth. So a task that's added,
+pasted or moved in counts, and one that's moved out doesn't. A branch comes after nothing itself.
 
-- A loop is refused, even through finished tasks, and the message names the tasks in it.
-- In pasted text, a line `after: Title` under a task names one that it comes after. That exact title
-  is looked for among the pasted tasks, and then among the outline's. No match, several matches, a
-  loop, or such a line under a branch refuses the paste, with a line number.
-- Renaming and moving keep links. Deleting a task drops its links, and makes no new ones.
+A task *waits for* each unfinished task that it comes after, and for all that those wait for.
+Finished work holds nothing up, and any task may be marked done at any time. A link adds no reading.
+
+- A task's row names the unfinished tasks that it comes after, as in "A, B and C". It names a branch
+  in place of its tasks, as in "Data (2 tasks left)", until none is left.
+- A name that's typed in full in **Comes after** is taken as picked, if just one choice has it.
+- A loop is refused, even through finished tasks, and the message names the tasks and branches in
+  it. So a task can't come after a branch that it's in, and a move that would close a loop is
+  refused too.
+- In pasted text, a line `after: Title` under a task names what it comes after. That exact title is
+  looked for among the pasted tasks, the outline's tasks, the pasted branches and the outline's
+  branches, in that order. No match, several matches in the first of those to have any, a loop, or
+  such a line under a branch refuses the paste, with a line number.
+- Renaming and moving keep links. Deleting a task or a branch drops its links, and makes no new ones.
 - After a split, each part comes after the one before. The first takes over what the whole came
   after, and whatever came after the whole comes after the last.
-- Links are saved and can be undone. Older saves have none. A save with a loop, or with a link to
-  anything but a task, is refused.
+- Links are saved and can be undone. Older saves have none. A save with a loop, or with a link that
+  doesn't go from a task to a task or a branch, is refused.
 - A task is proposed only if all that it waits for is in the same person's bundle.
 - When a task is done tonight by the person who had it, no proposal moves, and whatever can now be
   proposed is added at once.
 - An open task that's left out and waits for something is "held up", in place of "no room". Left
-  over names the unfinished tasks that it comes directly after, and who has each. If it would fit
-  someone who has nothing to do, their entry says so.
+  over names what its row does, and who has each task that it names. If it would fit someone who has
+  nothing to do, their entry says so.
 - A claim still wins. If it waits for something outside its owner's bundle, it's a *held-up claim*.
-  Its row is marked, and their entry and card name what's outside.
+  Its row is marked, and their entry and card name the tasks outside, and never a branch.
 - The next task on a card is the first in the outline that waits for nothing still to be listed.
   Held-up claims go last, ordered the same way. Each reading comes just before the first task that
   needs it, outermost first. The time bar follows the card.
@@ -164,7 +173,7 @@ These are only tested:
 - **How good the cut is.** The search aims first to give everyone something to do, then to place the
   most work, then to need the least reading. It matches a search of every possibility on 159 small
   projects without links and 150 with them, but it can miss the best cut, above all of a large one.
-  It looks harder where a project has links. **Cut again** tries afresh.
+  **Cut again** tries afresh.
 - **That proposals hold still** after a reload, a new title, somebody else's **Claim**, or a task in
   a bundle being done tonight by its volunteer, and that the work this frees goes first to whoever
   has nothing to do.
@@ -198,7 +207,7 @@ These are only tested:
 - In pasted text, a tag at the end of a line is a skill if it has a letter, so `#3d` is and `#12`
   isn't.
 - An `after:` line is in lower case, and may have a bullet. It belongs to the nearest line above
-  that's indented no further than it is. A branch's title never matches, and a finished task's does.
+  that's indented no further than it is. A finished task's title matches too.
 - Left over also names what a task waits for if it's too large or needs a skill.
 - A held-up claim takes its owner's time and counts as something to do. The search doesn't try to
   give them what it waits for.
