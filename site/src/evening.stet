@@ -64,7 +64,7 @@ pub fn Evening.revise(edit self, change: Change) fails Conflict {
 
   before = Puzzle.of(@as_planned(change))
   after = Puzzle.of(changed)
-  if after.jobs != before.jobs or after.seats != before.seats {
+  if after != before {
     @offers = search(after, @offers, usual_seed)
   } else if frees_work(@project, changed) {
     @offers = @topped_up(changed)

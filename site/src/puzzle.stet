@@ -24,7 +24,7 @@ pub data Seat {
   jobs: List<Size>,
 }
 
-pub data Puzzle { jobs: List<Job>, seats: List<Seat>, has_links: Bool }
+pub data Puzzle { jobs: List<Job>, seats: List<Seat> }
 
 pub fn Puzzle.of(project: Project) -> Puzzle {
   outline = project.outline
@@ -45,7 +45,7 @@ pub fn Puzzle.of(project: Project) -> Puzzle {
     if volunteer.is_here { seats.push(seat_for(project, waits, id, volunteer, open)) }
   }
 
-  Puzzle { jobs, seats, has_links: not project.links.all.is_empty() }
+  Puzzle { jobs, seats }
 }
 
 fn seat_for(

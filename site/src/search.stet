@@ -59,10 +59,8 @@ fn improved(start: Deal, puzzle: Puzzle, edit rng: Rng) -> Deal {
 }
 
 // A small puzzle needs few rounds, and a large one gets few, so that it's still cut in a moment.
-// Jobs that have to move together make a better deal harder to hit on, so those call for more.
 fn rounds_for(puzzle: Puzzle) -> Int {
-  effort = if puzzle.has_links { 300 } else { 60 }
-  min(effort * puzzle.jobs.size * puzzle.seats.size, 100_000 / (puzzle.jobs.size + 20))
+  min(300 * puzzle.jobs.size * puzzle.seats.size, 100_000 / (puzzle.jobs.size + 20))
 }
 
 fn Hand.new(seat: Seat) -> Hand { Hand { branches: seat.entered_branches } }
@@ -165,14 +163,14 @@ fn Deal.shake(edit self, puzzle: Puzzle, edit rng: Rng) {
   }
 
   rng.shuffle(edit shaken)
-  if puzzle.has_links and rng.chance(0.5) { @fill_by_turns(puzzle, shaken, edit rng) }
+  if rng.chance(0.5) { @fill_by_turns(puzzle, shaken, edit rng) }
   for each in shaken {
     while @give_one(puzzle, each, edit rng) {}
   }
 }
 
-// Someone who is packed first may take the start of every chain, and leave the others nothing. A
-// project with no links goes without this, so that it's cut as it always has been.
+// Someone who is packed first may take nearly everything, or the start of every chain, and leave
+// the others nothing.
 fn Deal.fill_by_turns(edit self, puzzle: Puzzle, take seats: List<Size>, edit rng: Rng) {
   while not seats.is_empty() {
     turn = rng.below(seats.size)

@@ -2,7 +2,7 @@ import ./helpers {
   PersonSketch, RowSketch, ada, bo, id_of, link, linked_project, night, plain_minutes, plain_waits,
   random_evening, random_project, sketched, titles, with_links,
 }
-import ./outline_text { add_entries, read_entries }
+import ./outline_text { Entry, add_entries, read_entries }
 import ./plan { Plan }
 import ./project { Project }
 import ./volunteer { Volunteer }
@@ -122,6 +122,8 @@ fn gets_best_cut(project: Project) -> Bool {
 }
 
 test "each of these small projects gets the best cut that there is" {
+  set_time_limit(120s)
+
   // A greedier search got stuck on the first few of these.
   var misses = List<Int>()
   for seed in [224, 1021, 1296, 1475, 1634, 1782, 2075, 2183, 2342]
@@ -170,8 +172,10 @@ test "where one person has time for everything, each still gets a branch of thei
       Chart 10m
         after: Check
     """
+  entries = read_entries(text)
+  unlinked = entries.map(entry => Entry { ..entry, after: [] })
   var project = Project("Tuesday")
-  expect add_entries(edit project, read_entries(text), none)
+  expect add_entries(edit project, each(entries, unlinked), none)
   for name in ["Ada", "Bo"] { _ = project.add_volunteer(Volunteer { name }) }
   expect cut(project).bundles.values().map(bundle => bundle.minutes()) == [40, 40]
 }
