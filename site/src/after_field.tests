@@ -31,6 +31,14 @@ test "a task comes after others from anywhere, its row names the unfinished ones
   expect linked_rows(tab) == ["Zoom after Poster"]
 }
 
+test "a row lists three names with a comma" {
+  tab = open_with(two_people())
+  click_row(tab, "Zoom")
+  for name in ["Poster", "Pins", "Clean"] { choose_earlier(tab, name) }
+  tab.click("Save")
+  expect linked_rows(tab) == ["Zoom after Pins, Clean and Poster"]
+}
+
 test "a new task can come after another, and two with one title are told apart" {
   tab = open_with(repeated_titles())
   tab.click("Add a task")

@@ -6,7 +6,7 @@ import ./flags { SkillWarning, WaitWarning, explain_size, explain_wait }
 import ./people { color_class }
 import ./time_bar { TimeBar }
 import ./volunteer { VolunteerId }
-import ./wording { hours, stopwatch }
+import ./wording { hours, listed, stopwatch }
 
 pub view Handouts() {
   live proposals = desk.recipients.flat_map(id => desk.plan.proposals(id))
@@ -71,7 +71,7 @@ view Card(id: VolunteerId) {
         "."
       </p>
       if not known.is_empty() {
-        <p class="known">"You can skip the reading for {known.join(" and ")}."</p>
+        <p class="known">"You can skip the reading for {listed(known)}."</p>
       }
     </footer>
   </article>

@@ -89,3 +89,12 @@ test "a card doesn't say both to read and to skip, where two branches have one t
   expect tab.texts(css(".known")) == ["You can skip the reading for Map › Setup."]
   expect tab.texts(css(".reading .what")) == ["Read up on Data › Setup"]
 }
+
+test "a card lists three readings to skip with a comma" {
+  var project = night([])
+  knows = ["Atlas", "Map", "Data"].map(title => id_of(project.outline, title))
+  _ = project.add_volunteer(Volunteer { name: "Ada", knows })
+  tab = open_with(project)
+  tab.click("Handout cards")
+  expect tab.texts(css(".known")) == ["You can skip the reading for Atlas, Map and Data."]
+}

@@ -4,6 +4,7 @@ import ./desk
 import ./flags { Flag, SkillWarning, WaitWarning }
 import ./outline { ItemId, Row }
 import ./people { Initial, Skills, color_class }
+import ./wording { listed }
 
 // This many fit beside a branch.
 const most_initials = 4
@@ -34,7 +35,7 @@ view TaskLine(at: Size, row: Row) {
   >
     <span class="words">
       <span class="title">{row.item.title}</span>
-      if not earlier.is_empty() { <span class="after">"after {earlier.join(" and ")}"</span> }
+      if not earlier.is_empty() { <span class="after">"after {listed(earlier)}"</span> }
     </span>
     <span class="skills">
       <Skills skills={row.item.skills}/>

@@ -1,4 +1,4 @@
-// How times and skills are written.
+// How times, names and skills are written.
 import unicode
 
 // Writes a long time in hours, as in "2 h 5 min".
@@ -13,6 +13,19 @@ expect [0, 59, 60, 125].map(hours) == ["0 min", "59 min", "1 h", "2 h 5 min"]
 pub fn stopwatch(minutes: Int) -> Text { "{minutes / 60}:{(minutes % 60).zero_pad(2)}" }
 
 expect [0, 5, 125].map(stopwatch) == ["0:00", "0:05", "2:05"]
+
+pub fn listed(names: [Text]) -> Text {
+  if names.size < 3 { return names.join(" and ") }
+  "{names[..names.size - 1].join(", ")} and {names[names.size - 1]}"
+}
+
+test listed {
+  []                   => ""
+  ["A"]                => "A"
+  ["A", "B"]           => "A and B"
+  ["A", "B", "C"]      => "A, B and C"
+  ["A", "B", "C", "D"] => "A, B, C and D"
+}
 
 // Skills are compared by their spelling, so "CSS", "#css" and " css " have to come out alike.
 // They're tidied again whenever a save is read, so a second pass must find nothing to do.
