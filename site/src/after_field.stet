@@ -4,14 +4,29 @@ import widgets/combobox { Option }
 import ./desk
 import ./outline { ItemId, Outline }
 
+// `name` is the title, after the branches around it if another row has the same one.
+pub data Choice { id: ItemId, title: Text, name: Text }
+
+fn Choice.at(outline: Outline, at: Size) -> Choice {
+  row = outline.rows[at]
+  Choice { id: row.id, title: row.item.title, name: outline.name_of(at) }
+}
+
+// `task` is none for one that's being added.
+pub fn choices_for(outline: Outline, task: ItemId?) -> List<Choice> {
+  outline.tasks().filter(at => task != outline.rows[at].id).map(at => Choice.at(outline, at))
+}
+
+fn Choice.option(self) -> Option { Option { value: "{Int(@id)}", label: @name } }
+
+fn Choice.is_named(self, key: Str) -> Bool { unicode.name_key(@name) == key }
+
 fn option_for(outline: Outline, id: ItemId) -> Option {
-  label: Text = if outline.position(id) is some(at) and outline.rows[at].is_task() {
-    outline.name_of(at)
-  } else {
-    "A task that has gone"
+  if outline.position(id) is some(at) and outline.rows[at].is_task() {
+    return Choice.at(outline, at).option()
   }
 
-  Option { value: "{Int(id)}", label }
+  Option { value: "{Int(id)}", label: "A task that has gone" }
 }
 
 fn id_from(option: Option) -> ItemId {
@@ -19,27 +34,35 @@ fn id_from(option: Option) -> ItemId {
 }
 
 // Enter picks the first option, so a name that's been typed in full comes before longer ones.
-fn matching(options: [Option], typed: Str) -> List<Option> {
+fn matching(choices: [Choice], typed: Str) -> List<Option> {
   wanted = unicode.name_key(typed)
-  options
-    .filter(option => unicode.name_key(option.label).contains(wanted))
-    .sorted_by(option => unicode.name_key(option.label) != wanted)
+  choices
+    .filter(choice => unicode.name_key(choice.name).contains(wanted))
+    .sorted_by(choice => not choice.is_named(wanted))
+    .map(choice => choice.option())
 }
 
-// `task` is none for one that's being added.
-pub view AfterField(task: ItemId?, edit after: Set<ItemId>) {
-  var typed = ""
-  live others = desk.project.outline.rows
-    .filter(row => row.is_task() and task != row.id)
-    .map(row => option_for(desk.project.outline, row.id))
+// Returns the one choice that has this name, or failing that, the one that has this title.
+pub fn typed_choice(choices: [Choice], typed: Str) -> ItemId? {
+  if typed.is_blank() { return none }
+  wanted = unicode.name_key(typed)
+  var found = choices.filter(choice => choice.is_named(wanted))
+  if found.is_empty() {
+    found = choices.filter(choice => unicode.name_key(choice.title) == wanted)
+  }
 
+  if found is [only] { only.id } else { none }
+}
+
+// `typed` is the text in the field, which hasn't been picked.
+pub view AfterField(choices: [Choice], edit after: Set<ItemId>, edit typed: Text) {
   <div class="field">
     <label for="after">"Comes after"</label>
     <combobox.MultiSelect
       id="after"
       placeholder="Find a task"
       no_options="No other task has that in its title"
-      options={matching(@others, @typed)}
+      options={matching(choices, @typed)}
       chosen={@after.map(id => option_for(desk.project.outline, id))}
       on.search={@typed = value}
       on.change={@after = Set.of(value.map(id_from))}

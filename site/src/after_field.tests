@@ -71,6 +71,62 @@ test "Enter picks the name that's been typed in full, and not a longer one" {
   expect linked_rows(tab)[0] == "Print after Translate and Sign"
 }
 
+test "a name that's typed in full is saved without being picked, even from another field" {
+  tab = open_with(two_people())
+  click_row(tab, "Zoom")
+  choose_earlier(tab, "Poster")
+  tab.type("Comes after", each("Clean", " clean "))
+  if each(false, true) { tab.click("Title") }
+  tab.click("Save")
+  expect linked_rows(tab) == ["Zoom after Clean and Poster"]
+}
+
+// Returns the linked rows after a task is added, with some text left in its "Comes after".
+fn rows_after_typing(text: Str) -> List<Text> {
+  tab = open_with(repeated_titles())
+  tab.click("Add a task")
+  tab.type("Title", "Ship")
+  tab.type("Comes after", text)
+  tab.click("Add")
+  expect tab.count(role(:dialog)) == 0
+  linked_rows(tab)
+}
+
+test "typed text isn't taken if it's part of a name, or the title of two choices" {
+  expect rows_after_typing(each("Data › Setup › Test", "Test it")).is_empty()
+  expect rows_after_typing("Data › Setup › Test it") == ["Ship after Data › Setup › Test it"]
+}
+
+test "a title is enough if just the form's own task shares it" {
+  choices = choices_for(repeated_titles().outline, ItemId(3))
+  expect typed_choice(choices, "Test it") == ItemId(6)
+}
+
+test "a name that was picked and then removed, or typed and then cleared, isn't saved" {
+  tab = open_with(two_people())
+  click_row(tab, "Zoom")
+  if each(false, true) {
+    choose_earlier(tab, "Clean")
+    tab.click("Remove: Clean")
+  } else {
+    for text in ["Clean", ""] { tab.type("Comes after", text) }
+  }
+
+  tab.click("Save")
+  expect tab.count(role(:dialog)) == 0 and linked_rows(tab).is_empty()
+}
+
+test "a typed name isn't thrown away without a question" {
+  tab = open_with(two_people())
+  click_row(tab, "Zoom")
+  tab.type("Comes after", "Clean")
+  tab.click("Title")
+  tab.press("escape")
+  tab.click("Keep editing")
+  tab.click("Save")
+  expect linked_rows(tab) == ["Zoom after Clean"]
+}
+
 test "a loop is refused and named, even through a finished task" {
   tab = open_with(flyer_night())
   if each(false, true) { set_status(tab, "Translate", "Done earlier") }

@@ -1,7 +1,7 @@
 // The dialog that adds or edits a task or a branch.
 import unicode
 import widgets/dialog
-import ./after_field { AfterField }
+import ./after_field { AfterField, choices_for, typed_choice }
 import ./branch_select { BranchSelect }
 import ./desk
 import ./forms { FormDialog, SkillsField }
@@ -23,7 +23,10 @@ pub view ItemEditor() {
 view ItemForm(seen: ItemEntry) {
   var entry = seen
   var minutes: Int? = Int(seen.item.minutes)
+  var typed_after = ""
   var problem = ""
+  live choices = choices_for(desk.project.outline, seen.id)
+  live unpicked = typed_choice(@choices, @typed_after)
   live is_task = seen.item.kind == :task
   live least_minutes = if @is_task { 1 } else { 0 }
 
@@ -39,7 +42,8 @@ view ItemForm(seen: ItemEntry) {
       return
     }
 
-    filled = ItemEntry { ..@entry, item: Item { ..@entry.item, title, minutes: @minutes else 0 } }
+    var filled = ItemEntry { ..@entry, item: Item { ..@entry.item, title, minutes: @minutes else 0 } }
+    if @unpicked is some(id) { filled.after.add(id) }
     desk.revise(:save(filled, seen)) catch conflict {
       @problem = conflict.message()
       return
@@ -77,7 +81,7 @@ view ItemForm(seen: ItemEntry) {
   <FormDialog
     title="{if seen.id is none { "New" } else { "Edit" }} {seen.item.kind.name}"
     accept={if seen.id is none { "Add" } else { "Save" }}
-    is_changed={@entry != seen or @minutes != Int(seen.item.minutes)}
+    is_changed={@entry != seen or @minutes != Int(seen.item.minutes) or @unpicked is not none}
     problem={@problem}
     on.accept={save()}
     on.close={@editing = none}
@@ -97,7 +101,7 @@ view ItemForm(seen: ItemEntry) {
     </div>
     if @is_task {
       <SkillsField label="Skills it needs" skills={edit @entry.item.skills}/>
-      <AfterField task={seen.id} after={edit @entry.after}/>
+      <AfterField choices={@choices} after={edit @entry.after} typed={edit @typed_after}/>
       <ProgressSelect progress={edit @entry.progress}/>
     }
     <label>
