@@ -186,7 +186,7 @@ test "a form shows that a task that it chose has gone, and is saved without it" 
   expect linked_rows(first) == ["Zoom after Clean"]
 }
 
-test "a file with a loop, or in which a task comes after a branch, isn't opened" {
+test "a file with a loop, or in which a task comes after its own branch, isn't opened" {
   link = each(`{"task":4,"after":2},`, `{"task":2,"after":1},`)
   tab = open_with(two_people())
   open_file(tab, json.encode(Evening(flyer_night())).replace(`"links":[`, `"links":[` + link).bytes)

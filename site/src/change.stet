@@ -1,8 +1,8 @@
 // The changes that the page can ask for, and what each one may do to the work that's there already.
-import ./conflict { Conflict }
+import ./conflict { Conflict, loop_in_words }
 import ./item_entry { ItemEntry, check_unchanged, may_relink }
 import ./links { Link }
-import ./outline { Item, ItemId, Place, has_item, has_kept, has_task, is_within }
+import ./outline { Item, ItemId, Place, has_item, has_kept, has_row, has_task, is_within }
 import ./outline_text { Entry, add_entries }
 import ./project { Claims, Progress, Project, is_about_split, keeps_volunteer }
 import ./volunteer { Volunteer, VolunteerId }
@@ -114,7 +114,7 @@ pub spec fn begins_no_other_claim(change: Change, before: Project, after: Projec
 }
 
 // Says that a link only comes or goes by its task's own form, by a split of the task at one of its
-// ends, or with a task that's pasted or deleted.
+// ends, or with an item that's pasted or deleted.
 pub spec fn spares_other_links(change: Change, before: Project, after: Project) -> Bool {
   every link: Link {
     after.links.all.has(link) == before.links.all.has(link) or match change {
@@ -122,13 +122,13 @@ pub spec fn spares_other_links(change: Change, before: Project, after: Project) 
       :split(task, _) => is_about_split(link, task, before.outline.next_id)
       :paste(_, _) => Int(link.task) >= before.outline.next_id
       :remove_item(_, _, _) =>
-        not has_task(after.outline.rows, link.task) or not has_task(after.outline.rows, link.after)
+        not has_task(after.outline.rows, link.task) or not has_row(after.outline.rows, link.after)
       else => false
     }
   }
 }
 
-// Only what a form asks for can fail.
+// Only a move, or what a form asks for, can fail.
 pub fn Change.apply(self, edit project: Project) fails Conflict {
   claim spares_the_rest(self, old project, project)
   claim begins_no_other_claim(self, old project, project)
@@ -136,6 +136,7 @@ pub fn Change.apply(self, edit project: Project) fails Conflict {
   claim if fails {
     self is :save(_, _)
         | :paste(_, _)
+        | :move(_, _)
         | :remove_item(_, _, _)
         | :update_volunteer(_, _, _)
         | :remove_volunteer(_, _, _)
@@ -161,7 +162,9 @@ pub fn Change.apply(self, edit project: Project) fails Conflict {
     :paste(entries, into) => _ = add_entries(edit project, entries, into) catch mistake {
       fail Conflict.wrong_line(mistake)
     }
-    :move(id, place) => _ = project.move_item(id, place)
+    :move(id, place) => _ = project.move_item(id, place) catch ring {
+      fail Conflict.makes_loop(loop_in_words(project.outline, ring))
+    }
     :save(entry, seen) => entry.save(seen, edit project)
     :split(task, count) => project.split(task, count)
     :remove_item(id, seen, counted) => {

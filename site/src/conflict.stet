@@ -37,11 +37,16 @@ pub fn Conflict.message(self) -> Text {
   }
 }
 
-// Goes once round a loop, as in "Print comes after Fold, which comes after Print".
+// Goes once round a loop, as in "Print comes after Flyer, which holds Print".
 pub fn loop_in_words(outline: Outline, ring: Loop) -> Text {
-  names = ring.tasks.map(id => {
-    outline.name_of(outline.position(id) else panic("a link is between tasks of the outline"))
+  positions = ring.items.map(id => {
+    outline.position(id) else panic("a link is between items of the outline")
   })
 
-  "{names[0]} comes after {(names[1..] + names[..1]).join(", which comes after ")}"
+  steps = List.filled_by(positions.size, step => {
+    verb = if outline.rows[positions[step]].is_task() { "comes after" } else { "holds" }
+    "{verb} {outline.name_of(positions[(step + 1) % positions.size])}"
+  })
+
+  "{outline.name_of(positions[0])} {steps.join(", which ")}"
 }

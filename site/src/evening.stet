@@ -73,11 +73,12 @@ pub fn Evening.revise(edit self, change: Change) fails Conflict {
   @project = changed
 }
 
-// Whether a task that another comes after has just been finished.
+// Whether a task has just been finished, and another comes after it or after a branch around it.
 fn frees_work(before: Project, after: Project) -> Bool {
-  after.links.all.any(
-    link => after.finished.has(link.after) and not before.finished.has(link.after)
-  )
+  after.finished.filter(task => not before.finished.has(task)).any(task => {
+    around = after.outline.with_branches(task)
+    after.links.all.any(link => around.has(link.after))
+  })
 }
 
 // Returns the offers as they stand, and more for the work that a change has freed. Those have to be

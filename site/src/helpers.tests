@@ -101,6 +101,25 @@ pub fn flyer_night() -> Project {
   project
 }
 
+// 0  Site, 15 minutes of reading
+// 1    Publish, 30 minutes, after Data
+// 2  Data, 5 minutes of reading
+// 3    Export, 10 minutes
+// 4    Checks, 5 minutes of reading
+// 5      Verify, 20 minutes, needs sql
+pub fn publish_night() -> Project {
+  var project = Project("Tuesday")
+  site = add(edit project, none, :branch, "Site", 15)
+  _ = add(edit project, site, :task, "Publish", 30)
+  data = add(edit project, none, :branch, "Data", 5)
+  _ = add(edit project, data, :task, "Export", 10)
+  checks = add(edit project, data, :branch, "Checks", 5)
+  _ = add(edit project, checks, :task, "Verify", 20, skills: ["sql"])
+  link(edit project, "Publish", "Data")
+  _ = project.add_volunteer(Volunteer { name: "Cy", minutes: 120, skills: ["sql"] })
+  project
+}
+
 pub fn titles(plan: Plan, id: VolunteerId) -> List<Text> {
   plan.bundles[id].tasks.map(at => plan.project.outline.rows[at].item.title)
 }
@@ -188,12 +207,19 @@ pub fn random_evening(seed: Int, rows: Size = 10, people: Size = 3) -> Project {
   project
 }
 
-// Links some pairs of tasks that are picked at random.
+// Has some tasks come after other tasks, or after branches, all picked at random.
 pub fn with_links(take project: Project, seed: Int) -> Project {
   var rng = random.new(seed)
   tasks = project.outline.tasks().map(at => project.outline.rows[at].id)
   for _ in 0..rng.below(tasks.size + 1) + tasks.size / 3 {
     added = Link { task: tasks[rng.below(tasks.size)], after: tasks[rng.below(tasks.size)] }
+    _ = project.add_link(added) catch _ { continue }
+  }
+
+  if tasks.is_empty() { return project }
+  for row in copy project.outline.rows {
+    if row.is_task() or rng.chance(0.3) { continue }
+    added = Link { task: tasks[rng.below(tasks.size)], after: row.id }
     _ = project.add_link(added) catch _ { continue }
   }
 
@@ -208,8 +234,14 @@ pub fn linked_project(seed: Int, rows: Size = 10, people: Size = 3) -> Project {
 pub fn plain_waits(project: Project, at: Size) -> Set<Size> {
   var found = Set<Size>()
   for other, row in project.outline.rows {
-    is_linked = project.links.all.has(Link { task: project.outline.rows[at].id, after: row.id })
-    if is_linked and not project.finished.has(row.id) {
+    is_linked = (project.outline.ancestors(other) + [other]).any(named => {
+      project.links.all.has(Link {
+        task: project.outline.rows[at].id,
+        after: project.outline.rows[named].id,
+      })
+    })
+
+    if is_linked and row.is_task() and not project.finished.has(row.id) {
       found.add(other)
       found.add_all(plain_waits(project, other))
     }

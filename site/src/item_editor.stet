@@ -42,7 +42,11 @@ view ItemForm(seen: ItemEntry) {
       return
     }
 
-    var filled = ItemEntry { ..@entry, item: Item { ..@entry.item, title, minutes: @minutes else 0 } }
+    var filled = ItemEntry {
+      ..@entry,
+      item: Item { ..@entry.item, title, minutes: @minutes else 0 },
+    }
+
     if @unpicked is some(id) { filled.after.add(id) }
     desk.revise(:save(filled, seen)) catch conflict {
       @problem = conflict.message()

@@ -4,7 +4,7 @@ import ./links { Link }
 import ./outline { Item, ItemId, Kind, Place, has_item, has_kept }
 import ./project { Progress, Project, keeps_volunteer }
 
-// `id` is none for an item that's being added. `after` has the tasks that it comes directly after.
+// `id` is none for an item that's being added. `after` has what it comes directly after.
 pub data ItemEntry {
   id: ItemId? = none,
   item: Item,
@@ -97,7 +97,18 @@ pub fn ItemEntry.save(self, seen: ItemEntry, edit project: Project) fails Confli
   place = Place { parent: @parent }
   id = @id else (changed.add_item(@item, place) else fail Conflict.branch_gone)
   if not changed.update_item(id, @item) { fail Conflict.item_changed }
-  if @parent != seen.parent and not changed.move_item(id, place) { fail Conflict.branch_gone }
+
+  // The old links go before the move, and the new ones come after it, or a loop that's only there
+  // halfway would refuse the form.
+  if @after != seen.after { relink(edit changed, id, seen.after, Set()) }
+  if @parent != seen.parent {
+    is_moved = changed.move_item(id, place) catch ring {
+      fail Conflict.makes_loop(loop_in_words(changed.outline, ring))
+    }
+
+    if not is_moved { fail Conflict.branch_gone }
+  }
+
   if @progress != seen.progress {
     if @progress.volunteer() is some(chosen) and not changed.volunteers.has(chosen) {
       fail Conflict.owner_gone
@@ -115,7 +126,7 @@ pub fn ItemEntry.save(self, seen: ItemEntry, edit project: Project) fails Confli
     other == id or changed.progress(other) == project.progress(other)
   }
 
-  if @after != seen.after { relink(edit changed, id, seen.after, @after) }
+  if @after != seen.after { relink(edit changed, id, Set(), @after) }
   project = changed
 }
 

@@ -1,4 +1,4 @@
-import ./helpers { ada, id_of, night }
+import ./helpers { ada, id_of, link_names, night, publish_night }
 import ./sample { sample }
 import ./volunteer { Volunteer }
 
@@ -46,4 +46,18 @@ test "a new task can be claimed as it's added" {
   entry = ItemEntry { ..blank, item: Item { ..blank.item, title: "Pan" }, progress: :claimed(ada) }
   entry.save(blank, edit project)
   expect form_for(project, "Pan") == ItemEntry { ..entry, id: id_of(project.outline, "Pan") }
+}
+
+test "a form that moves a task and changes its links is judged by where it ends up" {
+  var project = publish_night()
+  (site, data) = (id_of(project.outline, "Site"), id_of(project.outline, "Data"))
+  seen = form_for(project, "Publish")
+  expect ItemEntry { ..seen, parent: data }.save(seen, edit project) fails :makes_loop(
+    "Publish comes after Data, which holds Publish"
+  )
+  expect project == publish_night()
+
+  ItemEntry { ..seen, parent: data, after: Set.of([site]) }.save(seen, edit project)
+  expect link_names(project) == ["Publish after Site"]
+    and form_for(project, "Publish").parent == data
 }

@@ -1,44 +1,43 @@
-// Which tasks come after which. No value of Links has a loop.
+// Which tasks come after which tasks and branches. To come after a branch is to come after every
+// task inside it, so whether there's a loop depends on the outline too.
 import json { Json }
-import ./outline { ItemId }
+import ./outline { ItemId, Outline, Row, is_part_of }
 
+// `after` is a task or a branch.
 pub data Link { task: ItemId, after: ItemId }
 
 pub Link is Json
 
-// Each of these tasks would come after the next, and the last after the first.
-pub data Loop { tasks: List<ItemId> }
+// Each of these leads to the next, and the last to the first. A task would come after the next, and
+// a branch would hold it.
+pub data Loop { items: List<ItemId> }
 
 pub type Links { pub readonly all: List<Link> = [] }
-  // All of a task's own links are listed before any link to it. A loop couldn't be listed so.
-  claim every later in 0..@all.size {
-    every earlier in 0..later + 1 { @all[earlier].after != @all[later].task }
-  }
 
-// A save may list its links in any order.
-pub Links is StandIn {
-  fn stand_in(self) -> List<Link> { copy @all }
-
-  rejection = "must have no loop"
-
-  fn from_stand_in(take links: List<Link>) -> Links? {
-    Links.of(links) catch _ { return none }
+// Says that all of a task's own links are listed before any link to it, or to a branch around it. A
+// loop couldn't be listed so.
+pub spec fn is_in_order(links: [Link], rows: [Row]) -> Bool {
+  every later in 0..links.size {
+    every earlier in 0..later + 1 {
+      not is_part_of(rows, links[later].task, links[earlier].after)
+    }
   }
 }
 
 pub fn Links.new() -> Links { Links {} }
 
-pub fn Links.of(wanted: [Link]) -> Links fails Loop {
+pub fn Links.of(wanted: [Link], outline: Outline) -> Links fails Loop {
   claim if succeeds {
-    every link: Link { result.all.has(link) == wanted.has(link) }
+    is_in_order(result.all, outline.rows)
+      and every link: Link { result.all.has(link) == wanted.has(link) }
   }
 
   var links = Links()
-  for link in wanted { links.add(link) }
+  for link in wanted { links.add(link, outline) }
   links
 }
 
-// Returns the tasks that this one comes directly after.
+// Returns the tasks and the branches that a task comes directly after.
 pub fn Links.before(self, task: ItemId) -> Set<ItemId> {
   claim every after: ItemId { result.has(after) == @all.has(Link { task, after }) }
 
@@ -50,7 +49,9 @@ pub fn Links.before(self, task: ItemId) -> Set<ItemId> {
   found
 }
 
-pub fn Links.add(edit self, added: Link) fails Loop {
+pub fn Links.add(edit self, added: Link, outline: Outline) fails Loop {
+  proved require is_in_order(@all, outline.rows)
+  claim is_in_order(@all, outline.rows)
   claim if fails {
     identical(self, old self)
   } else {
@@ -60,38 +61,52 @@ pub fn Links.add(edit self, added: Link) fails Loop {
   if @all.has(added) { return }
 
   // This keeps a list that's already in order as it is, so a save reads back the same.
-  if added.task != added.after and not @all.any(link => link.after == added.task) {
+  around = outline.with_branches(added.task)
+  if not around.has(added.after) and not @all.any(link => around.has(link.after)) {
     @all.push(added)
     return
   }
 
-  upstream = @upstream_of(added.after)
-  if upstream.has(added.task) { fail @loop_closed_by(added, upstream) }
+  upstream = @upstream_of(added.after, outline)
+  if upstream.has(added.task) { fail @loop_closed_by(added, upstream, outline) }
   @all = @all.filter(link => upstream.has(link.task))
     + [added]
     + @all.filter(link => not upstream.has(link.task))
 }
 
-// Returns a task and all that it comes after, directly or through others.
-fn Links.upstream_of(self, task: ItemId) -> Set<ItemId> {
-  claim result.has(task)
-  claim every link in @all { result.has(link.after) or not result.has(link.task) }
+// Returns an item, all that's inside it, and all that those come after, directly or through others.
+fn Links.upstream_of(self, item: ItemId, outline: Outline) -> Set<ItemId> {
+  spec rows = outline.rows
+  proved require is_in_order(@all, outline.rows)
+  claim every inner: ItemId { result.has(inner) or not is_part_of(rows, inner, item) }
+  claim every link in @all {
+    if result.has(link.task) {
+      every inner: ItemId { result.has(inner) or not is_part_of(rows, inner, link.after) }
+    }
+  }
 
-  var found = Set.of([task])
+  var found = outline.with_contents(item)
   for link in reverse @all {
-    if found.has(link.task) { found.add(link.after) }
+    if found.has(link.task) { found.add_all(outline.with_contents(link.after)) }
   }
 
   found
 }
 
-fn Links.loop_closed_by(self, added: Link, upstream: Set<ItemId>) -> Loop {
-  var path: List<ItemId> = [added.task]
+// Walks back along the links from the task, until it's within what the task would come after.
+fn Links.loop_closed_by(self, added: Link, upstream: Set<ItemId>, outline: Outline) -> Loop {
+  var path: List<ItemId> = [added.task], around = outline.with_branches(added.task)
   for link in @all {
-    if link.after == path[path.size - 1] and upstream.has(link.task) { path.push(link.task) }
+    if around.has(added.after) { break }
+    if around.has(link.after) and upstream.has(link.task) {
+      if path.last() != link.after { path.push(link.after) }
+      path.push(link.task)
+      around = outline.with_branches(link.task)
+    }
   }
 
-  Loop { tasks: [added.task] + path[1..].reversed() }
+  if path.last() != added.after { path.push(added.after) }
+  Loop { items: [added.task] + path[1..].reversed() }
 }
 
 // Has a task come after nothing. Whatever came after it still does.
@@ -103,19 +118,20 @@ pub fn Links.drop_from(edit self, task: ItemId) {
   @all.retain(link => link.task != task)
 }
 
-// Keeps just the links that have one of these tasks at each end.
-pub fn Links.keep_among(edit self, tasks: Set<ItemId>) {
+// Keeps just the links that have one of these items at each end.
+pub fn Links.keep_among(edit self, items: Set<ItemId>) {
   claim every link: Link {
-    @all.has(link) == ((old @all).has(link) and tasks.has(link.task) and tasks.has(link.after))
+    @all.has(link) == ((old @all).has(link) and items.has(link.task) and items.has(link.after))
   }
 
-  @all.retain(link => tasks.has(link.task) and tasks.has(link.after))
+  @all.retain(link => items.has(link.task) and items.has(link.after))
 }
 
 // Puts a chain of new tasks in the place of one. The first takes over what it came after, and
-// whatever came after it comes after the last.
-pub fn Links.divide(edit self, whole: ItemId, parts: [ItemId]) {
+// whatever came after it comes after the last. The outline has the parts already.
+pub fn Links.divide(edit self, whole: ItemId, parts: [ItemId], outline: Outline) {
   require parts.size > 0
+  claim is_in_order(@all, outline.rows)
   claim every link: Link {
     @all.has(link) == is_divided_link(old @all, whole, parts, link)
   }
@@ -126,7 +142,7 @@ pub fn Links.divide(edit self, whole: ItemId, parts: [ItemId]) {
   })
 
   chain = List.filled_by(parts.size - 1, at => Link { task: parts[at + 1], after: parts[at] })
-  self = Links.of(moved + chain) catch _ { panic("a chain of new tasks closes no loop") }
+  self = Links.of(moved + chain, outline) catch _ { panic("a chain of new tasks closes no loop") }
 }
 
 pub spec fn is_divided_link(before: [Link], whole: ItemId, parts: [ItemId], link: Link) -> Bool {
@@ -140,34 +156,37 @@ spec fn is_chained(parts: [ItemId], link: Link) -> Bool {
   any at in 0..parts.size - 1 { link == Link { task: parts[at + 1], after: parts[at] } }
 }
 
-// No task comes after itself, directly or through others.
-pub proof fn has_no_loop(links: Links, chain: [ItemId]) {
-  require chain.size >= 2
-  require every at in 1..chain.size {
-    links.all.has(Link { task: chain[at - 1], after: chain[at] })
-  }
+// Whether a task comes directly after another, or after a branch around it.
+pub spec fn comes_after(links: [Link], rows: [Row], task: ItemId, earlier: ItemId) -> Bool {
+  any link in links { link.task == task and is_part_of(rows, earlier, link.after) }
+}
 
+// No task comes after itself, directly or through other tasks and branches.
+pub proof fn has_no_loop(links: [Link], rows: [Row], chain: [ItemId]) {
+  require is_in_order(links, rows) and chain.size >= 2
+  require every at in 1..chain.size { comes_after(links, rows, chain[at - 1], chain[at]) }
   claim chain[0] != chain[chain.size - 1]
 
-  prove every first, link in links.all {
-    if link.task == chain[0] and link.after == chain[1] { chain[0] != chain[chain.size - 1] }
+  prove every first, link in links {
+    if link.task == chain[0] and is_part_of(rows, chain[1], link.after) {
+      chain[0] != chain[chain.size - 1]
+    }
   } by {
-    leads_up_the_list(links, chain, first)
+    leads_up_the_list(links, rows, chain, first)
   }
 }
 
 // Each link of a chain is listed earlier than the one before it.
-proof fn leads_up_the_list(links: Links, chain: [ItemId], first: Size) {
-  require chain.size >= 2 and first < links.all.size
-  require links.all[first].task == chain[0] and links.all[first].after == chain[1]
-  require every at in 1..chain.size {
-    links.all.has(Link { task: chain[at - 1], after: chain[at] })
-  }
-
+proof fn leads_up_the_list(links: [Link], rows: [Row], chain: [ItemId], first: Size) {
+  require is_in_order(links, rows) and chain.size >= 2 and first < links.size
+  require links[first].task == chain[0] and is_part_of(rows, chain[1], links[first].after)
+  require every at in 1..chain.size { comes_after(links, rows, chain[at - 1], chain[at]) }
   decreases chain.size
-  claim any last in 0..first + 1 { links.all[last].after == chain[chain.size - 1] }
+  claim any last in 0..first + 1 { is_part_of(rows, chain[chain.size - 1], links[last].after) }
 
-  if chain.size > 2 and links.all.find(Link { task: chain[1], after: chain[2] }) is some(next) {
-    leads_up_the_list(links, chain[1..], next)
+  if chain.size > 2
+      and links.find_where(link => link.task == chain[1] and is_part_of(rows, chain[2], link.after))
+        is some(next) {
+    leads_up_the_list(links, rows, chain[1..], next)
   }
 }

@@ -66,6 +66,28 @@ pub spec fn is_within(rows: [Row], at: Int, id: ItemId) -> Bool {
   }
 }
 
+// Whether `inner` is the item `outer`, or is somewhere inside it.
+pub spec fn is_part_of(rows: [Row], inner: ItemId, outer: ItemId) -> Bool {
+  inner == outer or any above in 0..rows.size {
+    any below in 0..rows.size {
+      rows[above].id == outer and rows[below].id == inner and is_ancestor(rows, above, below)
+    }
+  }
+}
+
+// Says that no item that was there before is now inside a branch that it wasn't in.
+pub spec fn moves_nothing_in(before: [Row], after: [Row]) -> Bool {
+  every inner in before {
+    every outer in before {
+      is_part_of(before, inner.id, outer.id) or not is_part_of(after, inner.id, outer.id)
+    }
+  }
+}
+
+pub spec fn has_row(rows: [Row], id: ItemId) -> Bool {
+  any row in rows { row.id == id }
+}
+
 pub spec fn has_item(rows: [Row], id: ItemId, item: Item) -> Bool {
   any row in rows { row.id == id and row.item == item }
 }
@@ -85,6 +107,12 @@ pub fn Outline.position(self, id: ItemId) -> Size? {
 }
 
 pub fn Outline.item(self, id: ItemId) -> Item? { @rows[try @position(id)].item }
+
+pub fn Outline.is_task(self, id: ItemId) -> Bool {
+  claim result == has_task(@rows, id)
+
+  @position(id) is some(at) and @rows[at].is_task()
+}
 
 // Returns the positions of the tasks.
 pub fn Outline.tasks(self) -> List<Size> {
@@ -131,6 +159,22 @@ pub fn Outline.ancestors(self, at: Size) -> List<Size> {
   found.reversed()
 }
 
+// Returns an item, and all that's inside it.
+pub fn Outline.with_contents(self, id: ItemId) -> Set<ItemId> {
+  claim every inner: ItemId { result.has(inner) == is_part_of(@rows, inner, id) }
+
+  at = @position(id) else return Set.of([id])
+  Set.of(@rows[at..@end_of(at)].map(row => row.id))
+}
+
+// Returns an item, and the branches around it.
+pub fn Outline.with_branches(self, id: ItemId) -> Set<ItemId> {
+  claim every outer: ItemId { result.has(outer) == is_part_of(@rows, id, outer) }
+
+  at = @position(id) else return Set.of([id])
+  Set.of((@ancestors(at) + [at]).map(each => @rows[each].id))
+}
+
 pub fn Outline.parent(self, at: Size) -> ItemId? { @rows[try @ancestors(at).last()].id }
 
 // Returns what to call a row away from the outline, as on a card. That's its title, after the
@@ -164,6 +208,7 @@ fn Outline.locate(self, place: Place) -> (Size, Size)? {
 // Returns the new item's id, or none if its parent isn't a branch of this outline.
 pub fn Outline.add(edit self, item: Item, place: Place) -> ItemId? {
   claim every row in old @rows { has_kept(@rows, row) }
+  claim moves_nothing_in(old @rows, @rows)
   claim if result is some(added) {
     Int(added) == old @next_id and has_item(@rows, added, item) and @rows.size == old @rows.size + 1
   } else {
@@ -182,7 +227,7 @@ pub fn Outline.update(edit self, id: ItemId, item: Item) -> Bool {
   claim every row in old @rows { row.id == id or has_kept(@rows, row) }
   claim result == any row in old @rows { row.id == id and row.item.kind == item.kind }
   claim if result { has_item(@rows, id, item) } else { identical(self, old self) }
-  claim @rows.size == old @rows.size
+  claim @rows.size == old @rows.size and moves_nothing_in(old @rows, @rows)
 
   at = @position(id) else return false
   if @rows[at].item.kind != item.kind { return false }
@@ -194,6 +239,7 @@ pub fn Outline.update(edit self, id: ItemId, item: Item) -> Bool {
 pub fn Outline.remove(edit self, id: ItemId) {
   claim every at, row in old @rows { has_kept(@rows, row) == not is_within(old @rows, at, id) }
   claim every row in @rows { has_kept(old @rows, row) }
+  claim moves_nothing_in(old @rows, @rows)
 
   at = @position(id) else return
   @rows.remove_range(at, @end_of(at))

@@ -3,6 +3,7 @@ import icons { Icon }
 import extra/tree_view
 import extra/tree_view/movable
 import extra/viewers/trees
+import widgets/toasts
 import ./desk
 import ./item_editor
 import ./outline { ItemId, Kind, Outline, Place }
@@ -31,7 +32,7 @@ fn move_row(move: movable.Move) {
     before: move.before.map(id => id_from(id)),
   }
 
-  desk.revise(:move(id_from(move.id), place))
+  _ = desk.revise(:move(id_from(move.id), place)) catch conflict { toasts.show(conflict.message()) }
 }
 
 pub view OutlinePanel() {

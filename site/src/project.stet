@@ -1,9 +1,9 @@
 // All that an organizer has written down: the outline, the volunteers, and who has claimed what.
 import json { Json }
 import unicode
-import ./links { Link, Links, Loop, is_divided_link }
+import ./links { Link, Links, Loop, is_divided_link, is_in_order }
 import ./outline {
-  Item, ItemId, Outline, Place, Row, has_item, has_kept, has_task, is_ancestor, is_divided,
+  Item, ItemId, Outline, Place, Row, has_item, has_kept, has_row, has_task, is_ancestor, is_divided,
   is_within,
 }
 import ./volunteer { Color, Volunteer, VolunteerId, color_count }
@@ -37,20 +37,20 @@ pub type Project {
   // Claimed work belongs to someone on the list, and isn't finished yet.
   claim every task, owner in @owners { @volunteers.has(owner) and not @finished.has(task) }
   // A claim is on a task that exists, and no item is finished before it's been added.
-  // allow(slow-guard): A project is written by hand, so it has hundreds of tasks at most.
   claim every task, _ in @owners { has_task(@outline.rows, task) }
   claim every task in @finished { Int(task) < @outline.next_id }
   // Work that's done tonight is a finished task that exists, and counts for one person on the list.
-  // allow(slow-guard): An evening has hundreds of tasks at most.
   claim every task, doer in @doers {
     @finished.has(task) and has_task(@outline.rows, task) and @volunteers.has(doer)
   }
-  // allow(slow-guard): Links are written by hand, so there are hundreds of them at most.
+  // A link is from a task to a task or a branch, and there's no loop.
   claim every link in @links.all {
-    has_task(@outline.rows, link.task) and has_task(@outline.rows, link.after)
+    has_task(@outline.rows, link.task) and has_row(@outline.rows, link.after)
   }
-  // Only these can make or drop a link, so renaming, moving and finishing keep them all.
-  claim every method except [add_link, drop_links_from, remove_item, split] {
+  claim is_in_order(@links.all, @outline.rows)
+  // Only these can make or drop a link, so renaming and finishing keep them all. A move only sorts
+  // them, as it says.
+  claim every method except [add_link, drop_links_from, move_item, remove_item, split] {
     identical(@links, old @links)
   }
   // Only these methods can end a claim, and each of them says which claims it leaves alone.
@@ -76,7 +76,60 @@ pub type Project {
     }
   }
 
-pub Project is Json
+// A project as it's saved. Its links may be listed in any order.
+pub data SavedProject {
+  title: Text,
+  outline: Outline = Outline(),
+  volunteers: Map<VolunteerId, Volunteer> = Map(),
+  owners: Map<ItemId, VolunteerId> = Map(),
+  finished: Set<ItemId> = Set(),
+  doers: Map<ItemId, VolunteerId> = Map(),
+  links: List<Link> = [],
+  next_id: Int = 1,
+}
+
+pub SavedProject is Json
+
+fn SavedProject.holds_together(self) -> Bool {
+  @volunteers.all((id, _) => Int(id) < @next_id)
+    and @owners.all((task, owner) => {
+      @outline.is_task(task) and @volunteers.has(owner) and not @finished.has(task)
+    })
+    and @finished.all(task => Int(task) < @outline.next_id)
+    and @doers.all((task, doer) => {
+      @outline.is_task(task) and @volunteers.has(doer) and @finished.has(task)
+    })
+    and @links.all(
+      link => @outline.is_task(link.task) and @outline.position(link.after) is not none
+    )
+}
+
+pub Project is StandIn {
+  fn stand_in(self) -> SavedProject {
+    claim result.holds_together()
+
+    SavedProject {
+      title: @title,
+      outline: @outline,
+      volunteers: @volunteers,
+      owners: @owners,
+      finished: @finished,
+      doers: @doers,
+      links: @links.all,
+      next_id: @next_id,
+    }
+  }
+
+  rejection = "must have no loop, and name nothing that isn't there"
+
+  fn from_stand_in(take saved: SavedProject) -> Project? {
+    if not saved.holds_together() { return none }
+    SavedProject { title, outline, volunteers, owners, finished, doers, links: wanted, next_id } =
+      take saved
+    links = Links.of(wanted, outline) catch _ { return none }
+    Project { title, outline, volunteers, owners, finished, doers, links, next_id }
+  }
+}
 
 pub fn Project.new(title: Str) -> Project { Project { title } }
 
@@ -395,9 +448,18 @@ pub fn Project.update_item(edit self, id: ItemId, item: Item) -> Bool {
 }
 
 // Returns false if the item or the place has gone, or if the place is inside the item.
-pub fn Project.move_item(edit self, id: ItemId, place: Place) -> Bool { @outline.move(id, place) }
+pub fn Project.move_item(edit self, id: ItemId, place: Place) -> Bool fails Loop {
+  claim (succeeds and result) or identical(self, old self)
+  claim every link: Link { @links.all.has(link) == (old @links.all).has(link) }
 
-// Returns false if either end isn't a task of the outline.
+  var moved = copy @outline
+  if not moved.move(id, place) { return false }
+  @links = Links.of(@links.all, moved)
+  @outline = moved
+  true
+}
+
+// Returns false unless the link is from a task of the outline to one of its tasks or branches.
 pub fn Project.add_link(edit self, added: Link) -> Bool fails Loop {
   claim if succeeds and result {
     every link: Link {
@@ -407,33 +469,70 @@ pub fn Project.add_link(edit self, added: Link) -> Bool fails Loop {
     identical(self, old self)
   }
 
-  if @outline.item(added.task)?.kind != :task { return false }
-  if @outline.item(added.after)?.kind != :task { return false }
-  @links.add(added)
+  if not @outline.is_task(added.task) or @outline.position(added.after) is none { return false }
+  @links.add(added, @outline)
   true
 }
 
 pub fn Project.drop_links_from(edit self, task: ItemId) { @links.drop_from(task) }
 
-// Whether the row at `at` comes directly after the one at `earlier`, and that isn't finished.
-pub spec fn is_right_behind(project: Project, at: Size, earlier: Size) -> Bool {
+// Whether the row at `at` is an unfinished task, and is the one at `top` or is somewhere inside it.
+pub spec fn is_left_in(project: Project, at: Size, top: Size) -> Bool {
   rows = project.outline.rows
   at < rows.size
-    and earlier < rows.size
-    and project.links.all.has(Link { task: rows[at].id, after: rows[earlier].id })
-    and not project.finished.has(rows[earlier].id)
+    and (at == top or is_ancestor(rows, top, at))
+    and rows[at].is_task()
+    and not project.finished.has(rows[at].id)
 }
 
-// Returns the positions of the unfinished tasks that a row comes directly after.
+// Returns the positions of a branch's unfinished tasks, at any depth. A task has just itself.
+pub fn Project.left_in(self, top: Size) -> List<Size> {
+  require top < @outline.rows.size
+  claim every at: Size { result.has(at) == is_left_in(self, at, top) }
+  claim result.all_distinct(at => at)
+
+  var found = List<Size>()
+  for at in top..@outline.end_of(top) {
+    row = @outline.rows[at]
+    if row.is_task() and not @finished.has(row.id) { found.push(at) }
+  }
+
+  found
+}
+
+// Whether the row at `earlier` is an unfinished task, and the one at `at` comes directly after it
+// or after a branch around it.
+pub spec fn is_right_behind(project: Project, at: Size, earlier: Size) -> Bool {
+  any top in 0..project.outline.rows.size {
+    is_linked(project, at, top) and is_left_in(project, earlier, top)
+  }
+}
+
+pub spec fn is_linked(project: Project, at: Size, top: Size) -> Bool {
+  rows = project.outline.rows
+  at < rows.size
+    and top < rows.size
+    and project.links.all.has(Link { task: rows[at].id, after: rows[top].id })
+}
+
+// Returns the positions of what a row comes directly after, apart from the tasks that are finished
+// and the branches that have none left.
 pub fn Project.unfinished_before(self, at: Size) -> List<Size> {
   require at < @outline.rows.size
-  claim every earlier: Size { result.has(earlier) == is_right_behind(self, at, earlier) }
+  claim every top: Size {
+    result.has(top)
+      == (is_linked(self, at, top)
+        and any task in 0..@outline.rows.size { is_left_in(self, task, top) })
+  }
 
   linked = @links.before(@outline.rows[at].id)
   if linked.is_empty() { return [] }
-  @outline.tasks().filter(earlier => {
-    linked.has(@outline.rows[earlier].id) and not @finished.has(@outline.rows[earlier].id)
-  })
+  var found = List<Size>()
+  for top, row in @outline.rows {
+    if linked.has(row.id) and not @left_in(top).is_empty() { found.push(top) }
+  }
+
+  found
 }
 
 // Removes an item, all that's inside it, and the claims on those and their links.
@@ -450,7 +549,7 @@ pub fn Project.remove_item(edit self, id: ItemId) {
     @links.all.has(link)
       == ((old @links.all).has(link)
         and has_task(@outline.rows, link.task)
-        and has_task(@outline.rows, link.after))
+        and has_row(@outline.rows, link.after))
   }
 
   @outline.remove(id)
@@ -523,7 +622,7 @@ pub fn Project.split(edit self, task: ItemId, count: Int) {
   whole = @outline.rows[at].item
   if whole.kind != :task or @progress(task) != :open or not 2 <= count <= whole.minutes { return }
   @outline.divide(at, parts_of(whole, count))
-  @links.divide(task, @outline.rows[at..at + count].map(row => row.id))
+  @links.divide(task, @outline.rows[at..at + count].map(row => row.id), @outline)
 }
 
 // Whether a link has the task that's split, or one of its new parts, at either end.

@@ -1,5 +1,5 @@
 import json
-import ./helpers { flyer_night, id_of, link_names }
+import ./helpers { flyer_night, id_of, link, link_names, publish_night }
 
 // Has two volunteers, and one task in one branch.
 data Small { project: Project, branch: ItemId, task: ItemId, ada: VolunteerId, bo: VolunteerId }
@@ -181,7 +181,7 @@ test "a split's parts come one after another, where the whole did" {
   ]
 }
 
-test "a project's links read in any order, but not with a loop or a link to anything but a task" {
+test "a project's links read in any order, but not with a loop or a link to nothing" {
   saved = json.encode(flyer_night())
   expect json.try_decode<Project>(saved) == flyer_night()
 
@@ -189,4 +189,50 @@ test "a project's links read in any order, but not with a loop or a link to anyt
   (task, after) = (each(1..=5), each(1..=5))
   edited = saved.replace(`"links":[`, `"links":[{"task":` + "{task},\"after\":{after}},")
   expect (json.try_decode<Project>(edited) is not none) == (2 <= task < after <= 4)
+}
+
+test "links to branches read in any order, but not with a loop or from a branch" {
+  saved = json.encode(publish_night())
+  expect json.try_decode<Project>(saved) == publish_night()
+
+  // Site is 1, Publish is 2, Data is 3, Export is 4, Checks is 5 and Verify is 6.
+  (task, after) = (each(1..=7), each(1..=7))
+  text = `{"task":` + "{task},\"after\":{after}}"
+  listed = `{"task":2,"after":3}`
+  edited = saved.replace(listed, each("{text},{listed}", "{listed},{text}"))
+  expect (json.try_decode<Project>(edited) is not none)
+    == ((task, after) is (2, 3..=6) | (4, 5..=6) | (6, 4))
+}
+
+test "renaming, moving or emptying a branch keeps a link to it, and deleting it drops that" {
+  var project = publish_night()
+  data = id_of(project.outline, "Data")
+  expect project.update_item(data, Item { kind: :branch, title: "Tables", minutes: 5 })
+  expect project.move_item(data, Place { parent: id_of(project.outline, "Site") })
+  for title in ["Export", "Checks"] { project.remove_item(id_of(project.outline, title)) }
+  expect link_names(project) == ["Publish after Tables"]
+  project.remove_item(data)
+  expect link_names(project).is_empty()
+}
+
+test "a move that would close a loop is refused, even through a finished task" {
+  var project = publish_night()
+  if each(false, true) { project.finish(id_of(project.outline, "Publish")) }
+  before = copy project
+  moved = id_of(project.outline, each("Publish", "Site"))
+  place = Place { parent: id_of(project.outline, each("Data", "Checks")) }
+  expect project.move_item(moved, place) fails Loop { .. }
+  expect project == before
+}
+
+test "what comes after a branch still does after a task inside is split, and waits for each part" {
+  var project = publish_night()
+  link(edit project, "Verify", "Export")
+  project.split(id_of(project.outline, "Export"), 2)
+  expect link_names(project) == [
+    "Export, part 2 of 2 after Export, part 1 of 2",
+    "Publish after Data",
+    "Verify after Export, part 2 of 2",
+  ]
+  expect project.unfinished_before(1) == [2] and project.left_in(2) == [3, 4, 6]
 }

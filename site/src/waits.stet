@@ -1,5 +1,5 @@
-// What each task waits for: each unfinished task that it comes after, and all that those wait for.
-import ./links { Link }
+// What each task waits for: each unfinished task that it comes after, by itself or in a branch, and
+// all that those wait for.
 import ./outline { ItemId, Outline }
 import ./project { Project, is_right_behind }
 
@@ -42,75 +42,38 @@ pub proof fn waits_for_those_right_before(waits: Waits, project: Project) {
 pub fn Waits.of(project: Project) -> Waits {
   claim result.is_true_of(project)
 
-  // A task's own links come before any link to it, so its set is whole before it's passed on.
+  // A task's own links come before any link to it or its branches, so its set is whole before it's
+  // passed on. Many tasks may come after one branch, so what that entails is worked out once.
   var sets = List.filled(project.outline.rows.size, Set<Size>())
-  spec rows = project.outline.rows
-  spec links = project.links.all
-  for done, link in project.links.all {
-    invariant sets.size == rows.size
-    invariant every task in 0..rows.size {
-      every other in sets[task] {
-        other < rows.size
-          and rows[task].is_task()
-          and rows[other].is_task()
-          and other != task
-          and any earlier in links[..done] { earlier.after == rows[other].id }
-      }
-    }
-
-    invariant every task in 0..rows.size {
-      every other in sets[task] {
-        every further in sets[other] { sets[task].has(further) }
-      }
-    }
-
-    invariant every task in 0..rows.size {
-      every first in 0..rows.size {
-        if links[..done].has(Link { task: rows[task].id, after: rows[first].id })
-            and not project.finished.has(rows[first].id) {
-          sets[task].has(first)
-        }
-      }
-    }
-
-    invariant every task in 0..rows.size {
-      every other in sets[task] {
-        any first in 0..rows.size {
-          is_right_behind(project, task, first) and (first == other or sets[first].has(other))
-        }
-      }
-    }
-
-    if project.finished.has(link.after) { continue }
-    (task, first) =
+  var entailed = Map<Size, Set<Size>>()
+  for link in project.links.all {
+    (task, top) =
       (position_of(project.outline, link.task), position_of(project.outline, link.after))
-    prove every other in 0..rows.size { not sets[other].has(task) }
-    pass_on(edit sets, first, task)
+    if not entailed.has(top) { entailed[top] = with_waits(sets, project.left_in(top)) }
+    sets[task].add_all(entailed[top])
   }
 
   Waits { sets }
 }
 
-// Has a task wait for `first`, and for all that it waits for.
-fn pass_on(edit sets: List<Set<Size>>, first: Size, task: Size) {
-  require first < sets.size and task < sets.size and first != task
-  claim sets.size == old sets.size
-  claim every at in 0..sets.size {
-    every other: Size {
-      sets[at].has(other)
-        == ((old sets)[at].has(other)
-          or (at == task and (other == first or (old sets)[first].has(other))))
-    }
+// Returns some tasks, and all that they wait for.
+fn with_waits(sets: [Set<Size>], tasks: [Size]) -> Set<Size> {
+  require every task in tasks { task < sets.size }
+  claim every other: Size {
+    result.has(other) == any task in tasks { task == other or sets[task].has(other) }
   }
 
-  var grown = replace(edit sets[task], Set())
-  grown.add(first)
-  grown.add_all(sets[first])
-  sets[task] = grown
+  var found = Set<Size>()
+  for task in tasks {
+    found.add(task)
+    found.add_all(sets[task])
+  }
+
+  found
 }
 
-fn position_of(outline: Outline, task: ItemId) -> Size {
-  outline.position(task) else panic("a link is between tasks of the outline")
+fn position_of(outline: Outline, id: ItemId) -> Size {
+  outline.position(id) else panic("a link is between items of the outline")
 }
 
 // Whether all that a task waits for is among these tasks.
