@@ -1,32 +1,47 @@
-// The field that chooses the tasks that another comes after.
+// The field that chooses the tasks and the branches that a task comes after.
 import unicode
 import widgets/combobox { Option }
 import ./desk
 import ./outline { ItemId, Outline }
 
 // `name` is the title, after the branches around it if another row has the same one.
-pub data Choice { id: ItemId, title: Text, name: Text }
+pub data Choice { id: ItemId, title: Text, name: Text, is_branch: Bool }
 
 fn Choice.at(outline: Outline, at: Size) -> Choice {
   row = outline.rows[at]
-  Choice { id: row.id, title: row.item.title, name: outline.name_of(at) }
+  Choice {
+    id: row.id,
+    title: row.item.title,
+    name: outline.name_of(at),
+    is_branch: not row.is_task(),
+  }
 }
 
 // `task` is none for one that's being added.
 pub fn choices_for(outline: Outline, task: ItemId?) -> List<Choice> {
-  outline.tasks().filter(at => task != outline.rows[at].id).map(at => Choice.at(outline, at))
+  List
+    .filled_by(outline.rows.size, at => Choice.at(outline, at))
+    .filter(choice => task != choice.id)
 }
 
-fn Choice.option(self) -> Option { Option { value: "{Int(@id)}", label: @name } }
+fn Choice.label(self) -> Text {
+  if @is_branch { "{@name} (branch)" } else { @name }
+}
 
-fn Choice.is_named(self, key: Str) -> Bool { unicode.name_key(@name) == key }
+fn Choice.option(self) -> Option { Option { value: "{Int(@id)}", label: @label() } }
+
+fn Choice.is_named(self, key: Str) -> Bool {
+  unicode.name_key(@name) == key or unicode.name_key(@label()) == key
+}
+
+// A branch's mark only counts after its name, or "ran" would find every branch.
+fn Choice.is_found_by(self, key: Str) -> Bool {
+  unicode.name_key(@name).contains(key) or unicode.name_key(@label()).starts_with(key)
+}
 
 fn option_for(outline: Outline, id: ItemId) -> Option {
-  if outline.position(id) is some(at) and outline.rows[at].is_task() {
-    return Choice.at(outline, at).option()
-  }
-
-  Option { value: "{Int(id)}", label: "A task that has gone" }
+  if outline.position(id) is some(at) { return Choice.at(outline, at).option() }
+  Option { value: "{Int(id)}", label: "A task or branch that has gone" }
 }
 
 fn id_from(option: Option) -> ItemId {
@@ -37,7 +52,7 @@ fn id_from(option: Option) -> ItemId {
 fn matching(choices: [Choice], typed: Str) -> List<Option> {
   wanted = unicode.name_key(typed)
   choices
-    .filter(choice => unicode.name_key(choice.name).contains(wanted))
+    .filter(choice => choice.is_found_by(wanted))
     .sorted_by(choice => not choice.is_named(wanted))
     .map(choice => choice.option())
 }
@@ -60,8 +75,8 @@ pub view AfterField(choices: [Choice], edit after: Set<ItemId>, edit typed: Text
     <label for="after">"Comes after"</label>
     <combobox.MultiSelect
       id="after"
-      placeholder="Find a task"
-      no_options="No other task has that in its title"
+      placeholder="Find a task or a branch"
+      no_options="No other task or branch has that in its title"
       options={matching(choices, @typed)}
       chosen={@after.map(id => option_for(desk.project.outline, id))}
       on.search={@typed = value}

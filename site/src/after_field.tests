@@ -2,10 +2,10 @@ import json
 import test_tabs { css, open_tab, role }
 import ./conflict { Conflict }
 import ./evening { Evening }
-import ./helpers { flyer_night }
+import ./helpers { flyer_night, publish_night }
 import ./pages {
-  add_task, choose_earlier, click_row, linked_rows, open_file, open_with, repeated_titles,
-  set_status, two_people,
+  add_task, choose_earlier, click_row, linked_rows, open_file, open_with, outline_shape,
+  repeated_titles, set_status, two_people,
 }
 
 with test_tabs
@@ -48,12 +48,14 @@ test "a new task can come after another, and two with one title are told apart" 
   expect linked_rows(tab) == ["Ship after Data › Setup › Test it"]
 }
 
-test "only other tasks are offered, and a branch has no such field" {
+test "other tasks are offered, and branches marked as such, and a branch has no such field" {
   tab = open_with(flyer_night())
   click_row(tab, "Design")
   tab.type("Comes after", "R")
-  expect tab.texts(css("[role=listbox] [role=option]")) == ["Print", "Translate"]
+  expect tab.texts(css("[role=listbox] [role=option]")) == ["Flyer (branch)", "Print", "Translate"]
   tab.type("Comes after", "e")
+  expect tab.texts(css("[role=listbox] [role=option]")) == ["Flyer (branch)", "Translate"]
+  tab.type("Comes after", "ran")
   expect tab.texts(css("[role=listbox] [role=option]")) == ["Translate"]
   tab.click("Title")
   tab.click("Cancel")
@@ -140,6 +142,89 @@ test "a loop is refused and named, even through a finished task" {
   expect tab.stored(:local, "evening") == before
 }
 
+test "a branch is picked or typed like a task, and is named with its tasks that are left" {
+  tab = open_with(two_people())
+  click_row(tab, "Poster")
+  choose_earlier(tab, "Map (branch)")
+  tab.type("Comes after", each("Data", "Data (branch)"))
+  if each(false, true) { tab.press("enter") }
+  tab.click("Save")
+  expect linked_rows(tab) == ["Poster after Map (2 tasks left) and Data (2 tasks left)"]
+  expect tab.texts(css(".leftovers p")).last()
+    == "Waits for Map (2 tasks left), and for Data (2 tasks left)."
+
+  click_row(tab, "Poster")
+  tab.click("Remove: Map (branch)")
+  tab.click("Save")
+  expect linked_rows(tab) == ["Poster after Data (2 tasks left)"]
+  tab.click("Undo")
+  expect linked_rows(tab) == ["Poster after Map (2 tasks left) and Data (2 tasks left)"]
+}
+
+test "a typed name that a task and a branch share is taken for neither" {
+  task = Choice { id: ItemId(1), title: "Data", name: "Data", is_branch: false }
+  choices = [task, Choice { ..task, id: ItemId(2), is_branch: true }]
+  expect typed_choice(choices, "Data") is none
+  expect typed_choice(choices, "Data (branch)") == ItemId(2)
+}
+
+type Closer = own_branch | link | move | new_task
+
+test "a loop through a branch is refused and named, however a form closes it" {
+  tab = open_with(publish_night())
+  before = tab.stored(:local, "evening")
+  steps = match each(Closer.all) {
+    :own_branch => {
+      click_row(tab, "Publish")
+      choose_earlier(tab, "Site (branch)")
+      "Publish comes after Site, which holds Publish"
+    }
+    :link => {
+      click_row(tab, "Verify")
+      choose_earlier(tab, "Publish")
+      "Verify comes after Publish, which comes after Data, which holds Verify"
+    }
+    :move => {
+      click_row(tab, "Site")
+      tab.type("Inside", "\u{2003}Checks")
+      "Publish comes after Data, which holds Publish"
+    }
+    :new_task => {
+      tab.click("Add a task")
+      tab.type("Inside", "\u{2003}Checks")
+      tab.type("Title", "Map")
+      choose_earlier(tab, "Site (branch)")
+      "Map comes after Site, which holds Publish, which comes after Data, which holds Map"
+    }
+  }
+
+  tab.click(css("dialog .primary"))
+  expect tab.texts(role(:alert)) == ["That would make a loop: {steps}."]
+  expect tab.stored(:local, "evening") == before
+}
+
+test "a row that's dragged into a branch that it comes after stays put, and the page says why" {
+  tab = open_with(publish_night())
+  tab.drag(css(".title", text: "Publish"), css(".title", text: "Checks"))
+  expect tab.is_visible("That would make a loop: Publish comes after Data, which holds Publish.")
+  expect outline_shape(tab) == "Site .Publish Data .Export .Checks ..Verify"
+  expect tab.is_disabled("Undo")
+}
+
+test "a form that was left open can't close a loop with a move in another tab" {
+  first = open_with(two_people())
+  click_row(first, "Zoom")
+  choose_earlier(first, "Data (branch)")
+  second = open_tab("/")
+  click_row(second, "Map")
+  second.type("Inside", "\u{2003}Data")
+  second.click("Save")
+  first.click("Save")
+  expect first.texts(role(:alert))
+    == ["That would make a loop: Zoom comes after Data, which holds Zoom."]
+  expect linked_rows(second).is_empty()
+}
+
 test "a form that was left open can't close a loop with a link from another tab" {
   first = open_with(flyer_night())
   add_task(first, "Flyer", "Post", 15)
@@ -180,8 +265,8 @@ test "a form shows that a task that it chose has gone, and is saved without it" 
   click_row(second, "Poster")
   second.click("Delete")
   first.click("Save")
-  expect first.texts(role(:alert)) == [Conflict.earlier_task_gone.message()]
-  first.click("Remove: A task that has gone")
+  expect first.texts(role(:alert)) == [Conflict.earlier_item_gone.message()]
+  first.click("Remove: A task or branch that has gone")
   first.click("Save")
   expect linked_rows(first) == ["Zoom after Clean"]
 }

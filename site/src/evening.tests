@@ -1,7 +1,7 @@
 import random
 import unicode
 import ./agenda { agenda, skipped }
-import ./helpers { ada, ben, id_of, map_night, random_evening, random_project, with_links }
+import ./helpers { ada, ben, id_of, link, map_night, random_evening, random_project, with_links }
 import ./item_entry { ItemEntry }
 import ./leftovers { find_leftovers }
 import ./outline { Item, ItemId }
@@ -85,6 +85,19 @@ test "work that's freed goes first to someone who has nothing to do, and stays w
 
   finish_tonight(edit evening, 2, cy)
   expect hands(evening) == [[0], [], [3]]
+}
+
+test "work that's freed by the last task of a branch is added to the saved proposals" {
+  var project = Project("Tuesday")
+  expect add_entries(edit project, read_entries("Text\n  Write 30m #writing\nPost 10m"), none)
+  link(edit project, "Post", "Text")
+  _ = project.add_volunteer(Volunteer { name: "Ada", minutes: 30, skills: ["writing"] })
+  _ = project.add_volunteer(Volunteer { name: "Ben" })
+  var evening = Evening(project)
+  expect hands(evening) == [[1], []]
+
+  finish_tonight(edit evening, 1, ada)
+  expect evening.offers.has(Offer { task: id_of(project.outline, "Post"), to: ben })
 }
 
 test "a form that finishes a task and gives it the project's first link moves nothing" {

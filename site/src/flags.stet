@@ -20,11 +20,20 @@ pub fn explain_size(project: Project, item: Item, attempt: Attempt) -> Text {
   "{closest.name} comes closest, but would need {cost}, and has {attempt.available}.{skills}"
 }
 
-// Names some tasks that are waited for, as in "for Design, which Ana has".
-pub fn explain_wait(plan: Plan, tasks: [Size]) -> Text {
-  phrases = tasks.map(at => {
+// Names a task or a branch that's waited for, as in "Design" or "Data (2 tasks left)".
+pub fn awaited_name(project: Project, at: Size) -> Text {
+  name = project.outline.name_of(at)
+  if project.outline.rows[at].is_task() { return name }
+  "{name} ({project.left_in(at).size.with_noun("task", "tasks")} left)"
+}
+
+// Names what's waited for, and who has each task, as in "for Design, which Ana has".
+pub fn explain_wait(plan: Plan, awaited: [Size]) -> Text {
+  phrases = awaited.map(at => {
+    name = awaited_name(plan.project, at)
+    if not plan.project.outline.rows[at].is_task() { return "for {name}" }
     holder = plan.holder(at).map(id => copy plan.project.volunteers[id].name) else "nobody"
-    "for {plan.project.outline.name_of(at)}, which {holder} has"
+    "for {name}, which {holder} has"
   })
 
   phrases.join(", and ")

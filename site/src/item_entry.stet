@@ -164,6 +164,6 @@ fn relink(edit project: Project, task: ItemId, seen: Set<ItemId>, wanted: Set<It
       fail Conflict.makes_loop(loop_in_words(project.outline, ring))
     }
 
-    if not is_added { fail Conflict.earlier_task_gone }
+    if not is_added { fail Conflict.earlier_item_gone }
   }
 }

@@ -1,7 +1,7 @@
 // What one row of the outline says: its title, its time, and who has it.
 import icons { Icon }
 import ./desk
-import ./flags { Flag, SkillWarning, WaitWarning }
+import ./flags { Flag, SkillWarning, WaitWarning, awaited_name }
 import ./outline { ItemId, Row }
 import ./people { Initial, Skills, color_class }
 import ./wording { listed }
@@ -24,7 +24,7 @@ pub view Line(id: ItemId) {
 view TaskLine(at: Size, row: Row) {
   progress = desk.project.progress(row.id)
   holder = desk.plan.holder(at).map(id => copy desk.project.volunteers[id])
-  earlier = desk.project.unfinished_before(at).map(each => desk.project.outline.name_of(each))
+  earlier = desk.project.unfinished_before(at).map(each => awaited_name(desk.project, each))
   color: HtmlName = if holder is some(person) { color_class(person) } else { "" }
 
   <span

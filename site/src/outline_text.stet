@@ -9,7 +9,7 @@
 import unicode
 import ./conflict { loop_in_words }
 import ./links { Link }
-import ./outline { Item, ItemId, Minutes, Place, Row, has_item, max_minutes }
+import ./outline { Item, ItemId, Kind, Minutes, Place, Row, has_item, max_minutes }
 import ./project { Project, keeps_items, keeps_volunteer }
 import ./wording { tidy_skills }
 
@@ -17,7 +17,7 @@ pub data Mistake { line_number: Int, message: Text }
 
 pub fn Mistake.in_words(self) -> Text { "Line {@line_number} {@message}." }
 
-// A line that names a task for another to come after.
+// A line that names a task or a branch for a task to come after.
 pub data Mention { line_number: Int, title: Text }
 
 // `parent` is the position of the entry that this one is indented under.
@@ -88,7 +88,7 @@ pub fn add_entries(edit project: Project, entries: [Entry], into: ItemId?) -> Bo
   pasted = changed.outline.rows.filter(row => Int(row.id) >= project.outline.next_id)
   for at, entry in entries {
     for mention in entry.after {
-      after = find_task(mention, pasted, project.outline.rows)
+      after = find_item(mention, pasted, project.outline.rows)
       _ = changed.add_link(Link { task: ids[at], after }) catch ring {
         fail mention.mistake("would make a loop: {loop_in_words(changed.outline, ring)}")
       }
@@ -99,19 +99,22 @@ pub fn add_entries(edit project: Project, entries: [Entry], into: ItemId?) -> Bo
   true
 }
 
-// A pasted task's title has had its spaces evened out, so the same is done to look for one.
-fn find_task(mention: Mention, pasted: [Row], others: [Row]) -> ItemId fails Mistake {
-  var found = tasks_titled(pasted, words_of(mention.title).join(" "))
-  if found.is_empty() { found = tasks_titled(others, mention.title) }
-  match found {
-    [only] => only
-    [] => fail mention.mistake("names “{mention.title}”, but no task has that title")
-    else => fail mention.mistake("names “{mention.title}”, but {found.size} tasks have that title")
+// A pasted title has had its spaces evened out, so the same is done to look for one.
+fn find_item(mention: Mention, pasted: [Row], others: [Row]) -> ItemId fails Mistake {
+  for (kind, plural) in [(Kind.task, "tasks"), (Kind.branch, "branches")] {
+    var found = items_titled(pasted, kind, words_of(mention.title).join(" "))
+    if found.is_empty() { found = items_titled(others, kind, mention.title) }
+    if found is [only] { return only }
+    if not found.is_empty() {
+      fail mention.mistake("names “{mention.title}”, but {found.size} {plural} have that title")
+    }
   }
+
+  fail mention.mistake("names “{mention.title}”, but no task or branch has that title")
 }
 
-fn tasks_titled(rows: [Row], title: Str) -> List<ItemId> {
-  rows.filter_map(row => if row.is_task() and row.item.title == title {
+fn items_titled(rows: [Row], kind: Kind, title: Str) -> List<ItemId> {
+  rows.filter_map(row => if row.item.kind == kind and row.item.title == title {
     some(row.id)
   } else {
     none

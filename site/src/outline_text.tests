@@ -85,9 +85,13 @@ test pasted_links {
   "- A 5m\n  - after: B  C\n- B  C 5m"                 => ["A after B C"]
   "Print\n  A 5m\n    after: Print"                    => ["A after Print"]
   "After: party 5m"                                    => []
-  "A 5m\n  after: print"                               => ["Line 2 names “print”, but no task has that title."]
-  "A 5m\n\n  after: Flyer"                             => ["Line 3 names “Flyer”, but no task has that title."]
-  "A 5m\n  after:"                                     => ["Line 2 names “”, but no task has that title."]
+  "A 5m\n  after: print"                               => ["Line 2 names “print”, but no task or branch has that title."]
+  "A 5m\n\n  after: Flyers"                            => ["Line 3 names “Flyers”, but no task or branch has that title."]
+  "A 5m\n\n  after: Flyer"                             => ["A after Flyer"]
+  "A 5m\n  after: B  C\nB C\n  D 5m"                   => ["A after B C"]
+  "B\n C 5m\nB\n D 5m\nA 5m\n after: B"                => ["Line 6 names “B”, but 2 branches have that title."]
+  "B\n  A 5m\n    after: B"                            => ["Line 3 would make a loop: A comes after B, which holds A."]
+  "A 5m\n  after:"                                     => ["Line 2 names “”, but no task or branch has that title."]
   "B 5m\nB 5m\nA 5m\n  after: B"                       => ["Line 4 names “B”, but 2 tasks have that title."]
   "Print 5m\n  after: Print"                           => ["Line 2 would make a loop: Print comes after Print."]
   "A 5m\n after: B\nB 5m\n after: A"                   => ["Line 4 would make a loop: B comes after A, which comes after B."]
@@ -111,5 +115,22 @@ test "a pasted task is found before one in the outline, and two in the outline a
   expect add_entries(edit project, read_entries("Post 5m\n  after: Print"), none) fails Mistake {
     line_number: 2,
     ..,
+  }
+}
+
+test "a title is a pasted task's, or else a task's, a pasted branch's or a branch's" {
+  counts = List.filled_by(4, _ => each(0..=2))
+  (task, branch) = ("X 5m\n", "X\n  Y 5m\n")
+  var project = Project("Tuesday")
+  outline = task.repeat(counts[1]) + branch.repeat(counts[3])
+  expect add_entries(edit project, read_entries(outline), none)
+  at = project.outline.rows.size
+  entries = read_entries("A 5m\n after: X\n" + task.repeat(counts[0]) + branch.repeat(counts[2]))
+  first = counts.find_where(count => count > 0)
+  if first is some(group) and counts[group] == 1 {
+    expect add_entries(edit project, entries, none)
+    expect project.unfinished_before(at).map(it => Int(it)) == [[at + 1, 0, at + 1, 0][group]]
+  } else {
+    expect add_entries(edit project, entries, none) fails Mistake { line_number: 2, .. }
   }
 }

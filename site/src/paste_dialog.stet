@@ -21,20 +21,20 @@ var is_open = false
 
 pub fn open() { @is_open = true }
 
-// Whether a link can be made depends on the project, so this tries it on a copy.
-fn try_out(text: Str, project: Project) -> List<Entry> {
+// Whether a link can be made depends on the project and the branch, so this tries it on a copy.
+fn try_out(text: Str, project: Project, into: ItemId?) -> List<Entry> {
   entries = read_entries(text)
   if entries.any(entry => not entry.after.is_empty()) {
     var trial = copy project
-    _ = add_entries(edit trial, entries, none)
+    _ = add_entries(edit trial, entries, into)
   }
 
   entries
 }
 
 // Says what the text would add, or where it goes wrong.
-fn preview(text: Str, project: Project) -> Text {
-  entries = try_out(text, project) catch mistake { return mistake.in_words() }
+fn preview(text: Str, project: Project, into: ItemId?) -> Text {
+  entries = try_out(text, project, into) catch mistake { return mistake.in_words() }
 
   tasks = entries.filter(entry => entry.item.kind == :task)
   if tasks.is_empty() { return "There's nothing to add yet." }
@@ -56,7 +56,7 @@ view PasteForm() {
   fn add() {
     entries = read_entries(@text) catch _ { [] }
     if entries.is_empty() {
-      @problem = "Nothing was added. {preview(@text, desk.project)}"
+      @problem = "Nothing was added. {preview(@text, desk.project, @parent)}"
       return
     }
 
@@ -79,7 +79,7 @@ view PasteForm() {
     <p class="muted">
       "End each line with a time, and any #skills. A line with others indented under it is a branch, "
       "and its time is its reading. A line that begins with > is a note. "
-      "Under a task, “after: Title” names one that it comes after. "
+      "Under a task, “after: Title” names a task or a branch that it comes after. "
       "Tab indents, unless you press Escape first."
     </p>
     // Tab indents here, and Escape is how the keys get out, so it mustn't also close the dialog.
@@ -92,7 +92,7 @@ view PasteForm() {
         on.input={@problem = ""}
       />
       if @problem.is_empty() {
-        <p class="muted preview" role="status">{preview(@text, desk.project)}</p>
+        <p class="muted preview" role="status">{preview(@text, desk.project, @parent)}</p>
       }
     </div>
     <BranchSelect parent={edit @parent}/>

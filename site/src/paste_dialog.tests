@@ -1,4 +1,5 @@
 import test_tabs { css, open_tab, role }
+import ./helpers { publish_night }
 import ./pages { click_row, linked_rows, open_with, outline_shape, site_text, two_people }
 import ./project { Project }
 
@@ -60,9 +61,23 @@ test "a title that no task has is pointed out as it's typed, and nothing is adde
   tab = open_with(Project("Blank"))
   tab.click("Paste an outline")
   tab.type("Outline as text", site_text.replace("after: Export", "after: Exports"))
-  problem = "Line 3 names “Exports”, but no task has that title."
+  problem = "Line 3 names “Exports”, but no task or branch has that title."
   expect tab.texts(css(".preview")) == [problem]
   tab.click("Add")
   expect tab.texts(role(:alert)) == ["Nothing was added. {problem}"]
   expect tab.count(css(".line")) == 0
+}
+
+test "a loop that depends on the branch that's pasted into is pointed out, and nothing is added" {
+  tab = open_with(publish_night())
+  tab.click("Paste an outline")
+  tab.type("Outline as text", "Map 25m\n  after: Publish")
+  expect tab.texts(css(".preview")) == ["That's 0 branches and 1 task, with 25 min of work."]
+  tab.type("Inside", "Data")
+  problem =
+    "Line 2 would make a loop: Map comes after Publish, which comes after Data, which holds Map."
+  expect tab.texts(css(".preview")) == [problem]
+  tab.click("Add")
+  expect tab.texts(role(:alert)) == ["Nothing was added. {problem}"]
+  expect outline_shape(tab) == "Site .Publish Data .Export .Checks ..Verify"
 }
