@@ -40,10 +40,11 @@ fn random_change(project: Project, edit rng: Rng) -> Change {
   volunteer = Volunteer { name: "Someone", minutes: 30 + rng.below(120), knows: [item, other] }
 
   match rng.below(14) {
-    0 => :paste(
-      read_entries("Calls 5m\n  Call 15m\nMail 20m\n  after: Call") catch _ { panic("it reads") },
-      parent,
-    )
+    0 => {
+      title = if rng.chance(0.5) { "Call" } else { "Calls" }
+      text = "Calls 5m\n  Call 15m\nMail 20m\n  after: {title}"
+      :paste(read_entries(text) catch _ { panic("it reads") }, parent)
+    }
     1 => :move(item, Place { parent })
     2 => :split(item, rng.below(5))
     3 => :remove_item(

@@ -2,8 +2,8 @@
 import test_tabs { BrowserTab, css, open_tab, role }
 import ./helpers { flyer_night }
 import ./pages {
-  add_task, click_row, linked_rows, open_file, open_with, pick, set_minutes, set_status, site_text,
-  task_lines,
+  add_task, card_lines, click_row, linked_rows, open_file, open_with, pick, set_minutes, set_status,
+  site_text, task_lines,
 }
 import ./project { Project }
 
@@ -77,14 +77,6 @@ test "a split's parts hold each other up, a delete makes no new link, and Undo b
   expect task_lines(tab)[..2] == ["Print: Ben", "Translate: Ben"]
   tab.click("Undo")
   expect linked_rows(tab) == after_split
-}
-
-// Returns the lines of the cards, as in "0:10 Design".
-fn card_lines(tab: BrowserTab) -> List<Text> {
-  tab.click("Handout cards")
-  (starts, titles) = (tab.texts(css(".start")), tab.texts(css("ol .what")))
-  tab.click("Plan")
-  List.filled_by(starts.size, at => "{starts[at]} {titles[at]}")
 }
 
 fn bar_pieces(tab: BrowserTab, color: Int, available: F64) -> List<F64> {

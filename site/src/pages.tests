@@ -117,3 +117,11 @@ pub fn add_task(tab: BrowserTab, branch: Str, title: Str, minutes: Int, skill: S
   if not skill.is_empty() { tab.type("Skills it needs", skill) }
   tab.click("Add")
 }
+
+// Returns the lines of the cards, as in "0:10 Design".
+pub fn card_lines(tab: BrowserTab) -> List<Text> {
+  tab.click("Handout cards")
+  (starts, titles) = (tab.texts(css(".start")), tab.texts(css("ol .what")))
+  tab.click("Plan")
+  List.filled_by(starts.size, at => "{starts[at]} {titles[at]}")
+}
