@@ -31,7 +31,8 @@ pub fn Conflict.message(self) -> Text {
     :progress_changed =>
       "Its status has changed since the form was opened. Cancel, and open it again."
     :out_of_ids => "This project has run out of ids, so that can't be added."
-    :earlier_item_gone => "A task or branch that it comes after has been deleted. Take that one out."
+    :earlier_item_gone =>
+      "A task or branch that it comes after has been deleted. Take that one out."
     :makes_loop(steps) => "That would make a loop: {steps}."
     :wrong_line(mistake) => "Nothing was added. {mistake.in_words()}"
   }

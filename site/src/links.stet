@@ -85,9 +85,13 @@ fn Links.upstream_of(self, item: ItemId, outline: Outline) -> Set<ItemId> {
     }
   }
 
+  // Looking an item up takes a pass over the outline, so that's only done for a branch.
+  branches = outline.branch_ids()
   var found = outline.with_contents(item)
   for link in reverse @all {
-    if found.has(link.task) { found.add_all(outline.with_contents(link.after)) }
+    if not found.has(link.task) { continue }
+    found.add(link.after)
+    if branches.has(link.after) { found.add_all(outline.with_contents(link.after)) }
   }
 
   found

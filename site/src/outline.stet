@@ -126,6 +126,17 @@ pub fn Outline.tasks(self) -> List<Size> {
   found
 }
 
+pub fn Outline.branch_ids(self) -> Set<ItemId> {
+  claim every row in @rows { row.is_task() or result.has(row.id) }
+
+  var found = Set<ItemId>()
+  for row in @rows {
+    if not row.is_task() { found.add(row.id) }
+  }
+
+  found
+}
+
 // Returns the position that follows the row at `at` and everything inside it.
 pub fn Outline.end_of(self, at: Size) -> Size {
   require at < @rows.size
