@@ -1,10 +1,11 @@
 // A bundle as its volunteer will go through it.
 import ./bundle { Bundle, has_yet_to_read, is_timed, time_needed }
+import ./links { Link }
 import ./outline { Item, Outline, Row, is_ancestor }
 import ./plan { Plan }
-import ./project { Project, is_owner }
+import ./project { Project, is_left_in, is_linked, is_owner }
 import ./volunteer { Volunteer, VolunteerId }
-import ./waits { Waits }
+import ./waits { Waits, waits_for_those_right_before }
 
 // `start` counts minutes from when the volunteer sits down. `path` has the branches around the
 // item.
@@ -76,6 +77,43 @@ pub fn agenda(plan: Plan, id: VolunteerId) -> List<Step> {
     rows_on_card(project.outline, project.volunteers[id], plan.spent[id].tasks, bundle, order)
   proof readings_hold_nothing_up(project, plan.waits, positions, order)
   steps_at(project, positions, plan.spent[id].minutes())
+}
+
+// No card lists a task that comes after a branch before a task that's inside that branch.
+pub proof fn branch_comes_first(plan: Plan, id: VolunteerId) {
+  require plan.bundles.has(id)
+
+  spec rows = plan.project.outline.rows
+  claim if agenda(plan, id) returns card {
+    every later in 0..card.size {
+      every earlier in 0..later {
+        (task, inside) = (card[earlier].at, card[later].at)
+        every branch in 0..rows.size {
+          not (plan.project.links.all.has(Link { task: rows[task].id, after: rows[branch].id })
+            and is_ancestor(rows, branch, inside)
+            and rows[inside].is_task())
+        }
+      }
+    }
+  }
+
+  proof waits_for_those_right_before(plan.waits, plan.project)
+  if agenda(plan, id) returns card {
+    prove every step in card {
+      if rows[step.at].is_task() { plan.bundles[id].tasks.has(step.at) }
+    }
+
+    prove every task in plan.bundles[id].tasks { not plan.project.finished.has(rows[task].id) }
+    prove every task in 0..rows.size {
+      every branch in 0..rows.size {
+        every inside in plan.bundles[id].tasks {
+          if is_linked(plan.project, task, branch) and is_ancestor(rows, branch, inside) {
+            is_left_in(plan.project, inside, branch) and plan.waits.sets[task].has(inside)
+          }
+        }
+      }
+    }
+  }
 }
 
 // Held-up claims go last. Nothing else can wait for one, or it would be held up too.

@@ -135,6 +135,7 @@ pub fn Links.keep_among(edit self, items: Set<ItemId>) {
 // whatever came after it comes after the last. The outline has the parts already.
 pub fn Links.divide(edit self, whole: ItemId, parts: [ItemId], outline: Outline) {
   require parts.size > 0
+  proved require every link in @all { link.task != link.after }
   claim is_in_order(@all, outline.rows)
   claim every link: Link {
     @all.has(link) == is_divided_link(old @all, whole, parts, link)
@@ -146,6 +147,11 @@ pub fn Links.divide(edit self, whole: ItemId, parts: [ItemId], outline: Outline)
   })
 
   chain = List.filled_by(parts.size - 1, at => Link { task: parts[at + 1], after: parts[at] })
+  prove every link: Link { chain.has(link) == is_chained(parts, link) }
+  prove every link: Link {
+    (moved + chain).has(link) == is_divided_link(@all, whole, parts, link)
+  }
+
   self = Links.of(moved + chain, outline) catch _ { panic("a chain of new tasks closes no loop") }
 }
 

@@ -1,7 +1,8 @@
 // Who does what tonight. A search may suggest anything, but only this module can make a Plan, and
 // it turns down whatever would break a rule.
 import ./bundle { Bundle, is_timed, time_needed }
-import ./outline { ItemId }
+import ./links { Link }
+import ./outline { ItemId, is_ancestor }
 import ./project { Project, is_owner, is_right_behind }
 import ./volunteer { VolunteerId }
 import ./waits { Waits, waits_for_those_right_before }
@@ -236,6 +237,20 @@ pub proof fn nobody_is_wronged(plan: Plan, id: VolunteerId) {
   claim every task in plan.bundles[id].tasks {
     is_owner(plan.project, id, task) or every earlier in 0..plan.project.outline.rows.size {
       plan.bundles[id].tasks.has(earlier) or not is_right_behind(plan.project, task, earlier)
+    }
+  }
+
+  // Nobody is proposed a task that comes after a branch, unless they have all that's left in it.
+  claim every task in plan.bundles[id].tasks {
+    rows = plan.project.outline.rows
+    is_owner(plan.project, id, task) or every branch in 0..rows.size {
+      if plan.project.links.all.has(Link { task: rows[task].id, after: rows[branch].id }) {
+        every inside in 0..rows.size {
+          if is_ancestor(rows, branch, inside) and rows[inside].is_task() {
+            plan.project.finished.has(rows[inside].id) or plan.bundles[id].tasks.has(inside)
+          }
+        }
+      }
     }
   }
 
