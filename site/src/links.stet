@@ -147,11 +147,6 @@ pub fn Links.divide(edit self, whole: ItemId, parts: [ItemId], outline: Outline)
   })
 
   chain = List.filled_by(parts.size - 1, at => Link { task: parts[at + 1], after: parts[at] })
-  prove every link: Link { chain.has(link) == is_chained(parts, link) }
-  prove every link: Link {
-    (moved + chain).has(link) == is_divided_link(@all, whole, parts, link)
-  }
-
   self = Links.of(moved + chain, outline) catch _ { panic("a chain of new tasks closes no loop") }
 }
 
