@@ -39,9 +39,9 @@ form.
 
 ## What comes first
 
-A task's form has **Comes after**, for any other tasks in the outline, and for branches. Coming after
-a branch means coming after every task that's now inside it, at any depth. So a task that's added,
-pasted or moved in counts, and one that's moved out doesn't. A branch comes after nothing itself.
+A task's form has **Comes after**, for any other tasks in the outline, and for branches. Coming
+after a branch means coming after every task that's now inside it, at any depth. So a task that's
+added, pasted or moved in counts, and one that's moved out doesn't. A branch comes after nothing.
 
 A task *waits for* each unfinished task that it comes after, and for all that those wait for.
 Finished work holds nothing up, and any task may be marked done at any time. A link adds no reading.
@@ -56,7 +56,7 @@ Finished work holds nothing up, and any task may be marked done at any time. A l
   looked for among the pasted tasks, the outline's tasks, the pasted branches and the outline's
   branches, in that order. No match, several matches in the first of those to have any, a loop, or
   such a line under a branch refuses the paste, with a line number.
-- Renaming and moving keep links. Deleting a task or a branch drops its links, and makes no new ones.
+- Renaming and moving keep links. Deleting an item drops its links, and makes no new ones.
 - After a split, each part comes after the one before. The first takes over what the whole came
   after, and whatever came after the whole comes after the last.
 - Links are saved and can be undone. Older saves have none. A save with a loop, or with a link that
@@ -82,7 +82,8 @@ These are proved of every plan, whatever the search suggests or a saved file hol
   of every branch above any of them, once each, apart from the branches that they know.
 - A task is only proposed to someone who is here and has all its skills, and only if all of that,
   claimed work included, then fits their time.
-- Nobody is proposed a task that waits for work outside their own bundle.
+- Nobody is proposed a task that waits for work outside their own bundle. So a task that comes after
+  a branch is only proposed to someone who has every unfinished task that's now in it.
 - Finished work is never handed out. Work that's done tonight counts for just one person, who is on
   the list.
 - A claimed task is in its owner's bundle.
@@ -95,8 +96,9 @@ These are proved of the agenda that each card is drawn from:
 
 - It lists each of the bundle's tasks and readings once, and nothing else. It leaves out the reading
   that was done tonight, and a branch that has neither minutes nor notes.
-- No task is listed before one that it waits for. Held-up claims go last, and otherwise the next
-  task is the first in the outline that waits for nothing still to be listed.
+- No task is listed before one that it waits for, or before any task in a branch that it comes
+  after. Held-up claims go last, and otherwise the next task is the first in the outline that waits
+  for nothing still to be listed.
 - Each reading comes just before the first task that needs it, outermost first, and just the claimed
   tasks are marked so.
 - Its clock starts at the time spent, runs without a gap, and ends at the person's whole time.
@@ -123,24 +125,27 @@ opening or starting another. Those replace the whole project, and are only teste
 - A claim only begins by a task's form, for the owner that's chosen there, or by **Claim**, which
   takes just what it was offered.
 - Every claim is on a task that exists, by someone who is on the list.
-- No task comes after itself, directly or through others, and every link is between two tasks that
-  exist. That a link is only refused for a real loop, and that the message names it, is only tested.
+- No task comes after itself, directly or through other tasks and branches, and every link is from a
+  task that exists to a task or a branch that does. That a link or a move is only refused for a real
+  loop, and that the message names it, is only tested.
 - A link only comes or goes by its task's own form, if that showed the task's links as they are, or
-  with a task that's pasted, split or deleted. So renaming, moving and finishing keep them all.
+  with a task that's pasted, split or deleted, or a branch that's deleted. So renaming, moving and
+  finishing keep them all.
 
 These are proved of the function that does each job:
 
-- A form that's refused changes nothing. An item's form that's saved stores its details, and its
-  status and links if those were changed. It can't overwrite a status that it didn't show, or move
-  an item whose details have changed. That a volunteer's form stores what was entered is only
-  tested.
+- A form or a move that's refused changes nothing. An item's form that's saved stores its details,
+  and its status and links if those were changed. It can't overwrite a status that it didn't show,
+  or move an item whose details have changed. That a volunteer's form stores what was entered is
+  only tested.
 - Nobody has claimed, finished or read an item that's just been added.
 - A delete takes the item, all that's inside it and the claims, links and tonight's work on those,
   and nothing else. It makes no link.
 - The skills that someone is said to lack are just those that their claimed tasks need and that they
   don't have.
-- What's said to hold up a claim is just what it waits for outside the bundle. The tasks that a row
-  or Left over names are just the unfinished ones that it comes directly after.
+- What's said to hold up a claim is just what it waits for outside the bundle. A row or Left over
+  names just the unfinished tasks that it comes directly after, and the branches that it comes after
+  which have any. A branch's tasks left are just its unfinished ones, at any depth, once each.
 - Someone is said to be kept waiting just if they're here with an empty bundle, and a held-up task
   fits their skills and the time that they have left.
 - A split's parts take the task's place in its branch, keep its skills and add up to its minutes.
@@ -158,7 +163,7 @@ screen shows the answer are only tested.
 **A saved project is checked as it's read,** from the browser or a file. It's refused if its outline
 is malformed, if a claim or tonight's work has no task or no volunteer, if tonight's work isn't
 finished, if it marks as done a task that's claimed or is yet to be added, or if its links have a
-loop or name anything but a task. They may be listed in any order.
+loop or don't each go from a task to a task or a branch. They may be listed in any order.
 
 It's also refused if the outline's `next_id`, or the volunteers', is over
 **9,000,000,000,000,000,000**. Only a hand edit gets near that. It's proved that no change takes a
@@ -180,8 +185,8 @@ These are only tested:
 - **Where an item lands** when it's added, pasted or moved, and that the others stay in their
   branches.
 - **All that the page shows:** the colors, totals, bars, cards and warnings, who is in a wrap-up,
-  and the questions before a delete. So are reading pasted text and finding the tasks that it
-  names, saving, files, **Take back**, and two tabs at once.
+  and the questions before a delete. So are reading pasted text, finding what it or a typed name
+  refers to, saving, files, **Take back**, and two tabs at once.
 
 ## Where the brief was silent
 
@@ -208,6 +213,14 @@ These are only tested:
   isn't.
 - An `after:` line is in lower case, and may have a bullet. It belongs to the nearest line above
   that's indented no further than it is. A finished task's title matches too.
+- **Comes after** offers every branch, as "Data (branch)", even one that would make a loop. A form
+  that both moves a task and changes its links is judged by where it ends up.
+- A typed name may be in any case. It's a choice's whole name, such as "Map › Setup", or failing that
+  its title. Text that's the name of no choice, or of several, is left out when the form is saved.
+- A task that comes after both a branch and a task inside it keeps both links, and names both. Left
+  over doesn't say who has a branch's tasks.
+- A link to a branch stays while that's empty or finished, and holds the task up again if work is
+  added there or reopened.
 - Left over also names what a task waits for if it's too large or needs a skill.
 - A held-up claim takes its owner's time and counts as something to do. The search doesn't try to
   give them what it waits for.
