@@ -75,7 +75,16 @@ Finished work holds nothing up, and any task may be marked done at any time. A l
 
 ## The rules
 
-These are proved of every plan, whatever the search suggests or a saved file holds:
+The proofs stop short of the screen. That a button asks for the right change, that the change goes
+to the right function, and that the page shows the answer are only tested. Nor do the proofs rule
+out a panic.
+
+What someone has read and spent tonight is worked out from the outline as it is now, and the proofs
+go by that too. So moving a task that was done tonight, or changing the reading above it, changes
+their time spent. Their card and a wrap-up can then count a branch as read when it wasn't. See
+REVIEWS.md.
+
+These are proved of every cut, whatever the search suggests or a saved file holds:
 
 - No task is in two bundles, or twice in one.
 - A person's time is the tasks that they've done tonight and those in their bundle, plus the reading
@@ -88,82 +97,85 @@ These are proved of every plan, whatever the search suggests or a saved file hol
   the list.
 - A claimed task is in its owner's bundle.
 - No open task is left out while it could be added to somebody's bundle.
-- Every open task that's left out has a reason, and that's the right one of: too large, needs a
-  skill, held up, no room, or nobody here. "Too large" has whoever comes closest, and their true
-  times. It goes by their whole evening, whatever they've spent.
+- Every open task that's left out is given the right reason: too large, needs a skill, held up, no
+  room, or nobody here.
+- "Too large" names whoever comes closest, the time that they'd need and the time that they have.
+  That's their whole evening, whatever they've spent.
 
 These are proved of the agenda that each card is drawn from:
 
 - It lists each of the bundle's tasks and readings once, and nothing else. It leaves out the reading
   that was done tonight, and a branch that has neither minutes nor notes.
 - No task is listed before one that it waits for, or before any task in a branch that it comes
-  after. Held-up claims go last, and otherwise the next task is the first in the outline that waits
-  for nothing still to be listed.
-- Each reading comes just before the first task that needs it, outermost first, and just the claimed
-  tasks are marked so.
+  after.
+- Held-up claims go last. Otherwise, the next task is the first in the outline that waits for
+  nothing still to be listed.
+- Each reading comes just before the first task that needs it, outermost first.
+- The claimed tasks are marked as claimed, and no others are.
 - Its clock starts at the time spent, runs without a gap, and ends at the person's whole time.
-- The reading that it says to skip is just what's above the tasks that are left, and that they know
-  or have read tonight. That its names tell two branches with one title apart is only tested.
+- Of the reading above the tasks that are left, it says to skip just the branches that the person
+  knows or has done a task in tonight. Telling two branches with one title apart is only tested.
 
-These are proved of every change that the page makes to a project, apart from Undo, Redo and
-opening or starting another. Those replace the whole project, and are only tested.
+These are proved of every edit to a project. They don't cover Undo, Redo, **Take back**, opening a
+file, loading the example or starting a blank project. Those replace the whole project, and are only
+tested.
 
 - An item only changes or goes if its own form is saved, if it's an open task that's split, or if it
   or a branch around it is deleted. So adding, pasting and moving lose nothing.
 - A form only edits or deletes an item, or sets its status, if its details are still as the form
-  showed them. A wrap-up only finishes a task whose title and volunteer are still as it listed them,
-  and that's ticked or was done tonight by them. Nothing that's still as it listed it for someone
-  then counts as their work tonight.
+  showed them. A branch's details don't include what's inside it, so a delete also takes tasks that
+  were added while the form was open.
+- A wrap-up only finishes a task that's ticked, or that was done tonight by the person it's listed
+  under. It skips the task if that person or the task has since been renamed, or if someone else has
+  claimed or done it. It doesn't check who the task is now proposed to.
+- After a wrap-up, the work that it listed under someone no longer counts as their time spent,
+  unless they or the task had been renamed.
 - Work that's done tonight is only reopened, or given to someone else, by a form that showed it as
   it is. Removing its volunteer leaves it Done earlier.
-- A volunteer only leaves the list, changes their name, time or skills, or forgets a branch by their
-  own form, and only if that showed all of those as they are.
+- Only a volunteer's own form can remove them, change their name, time or skills, or untick a branch
+  that they know. It can't if any of those has changed since it was opened.
 - A claim only ends if it's released, if its task is deleted or its owner finishes it, if its owner
   is removed, or if a form that showed that claim sets another status.
 - Deleting an item or removing a volunteer only ends claims that were counted for its question. That
   the question shows their number is only tested.
-- A claim only begins by a task's form, for the owner that's chosen there, or by **Claim**, which
-  takes just what it was offered.
+- A claim only begins by a task's form, for the owner that's chosen there, or by **Claim**. That
+  **Claim** takes the proposals on the screen is only tested.
 - Every claim is on a task that exists, by someone who is on the list.
 - No task comes after itself, directly or through other tasks and branches, and every link is from a
   task that exists to a task or a branch that does. That a link or a move is only refused for a real
   loop, and that the message names it, is only tested.
-- A link only comes or goes by its task's own form, if that showed the task's links as they are, or
-  with a task that's pasted, split or deleted, or a branch that's deleted. So renaming, moving and
-  finishing keep them all.
+- A link is only made or dropped when its task's own form is saved, when a task is pasted or split,
+  or when either end is deleted. The form must have shown the task's links as they are. So renaming,
+  moving and finishing keep every link.
 
 These are proved of the function that does each job:
 
-- A form or a move that's refused changes nothing. An item's form that's saved stores its details,
-  and its status and links if those were changed. It can't overwrite a status that it didn't show,
-  or move an item whose details have changed. That a volunteer's form stores what was entered is
-  only tested.
+- A form or a move that's refused changes nothing.
+- An item's form that's saved stores its details, and its status and links if those were changed. It
+  can't overwrite a status that it didn't show, or move an item whose details have changed. That a
+  volunteer's form stores what was entered is only tested.
 - Nobody has claimed, finished or read an item that's just been added.
 - A delete takes the item, all that's inside it and the claims, links and tonight's work on those,
   and nothing else. It makes no link.
 - The skills that someone is said to lack are just those that their claimed tasks need and that they
   don't have.
-- What's said to hold up a claim is just what it waits for outside the bundle. A row or Left over
-  names just the unfinished tasks that it comes directly after, and the branches that it comes after
-  which have any. A branch's tasks left are just its unfinished ones, at any depth, once each.
-- Someone is said to be kept waiting just if they're here with an empty bundle, and a held-up task
-  fits their skills and the time that they have left.
+- What's said to hold up a claim is just what it waits for outside the bundle.
+- A task's row and Left over name just what it comes directly after, leaving out finished tasks and
+  branches with no task left. "2 tasks left" counts a branch's unfinished tasks, at any depth.
+- Someone's entry says that work for them is held up exactly when they're here with an empty bundle,
+  and a held-up task fits their skills and the time that they have left.
 - A split's parts take the task's place in its branch, keep its skills and add up to its minutes.
-  Their links are just as given above. That those close no loop is checked on every call.
-- Each part of the split that's offered, with its reading, fits the time of whoever came closest.
-  That's if it were all that they did, and they may still lack its skills.
+  They're linked as "What comes first" says. That this makes no loop is checked on every split.
+- Each part of the split that's offered, with its reading, would by itself fit the evening of
+  whoever came closest. They may still lack its skills.
 - Finishing a task in a wrap-up teaches the finisher the branches above it that have minutes or
   notes, and teaches nobody anything else. That the wrap-up passes on the right person is only
   tested.
 
-The proofs are about calls that return, and don't rule out a panic. They stop at the views: that a
-button asks for the right change, that the change is passed to the right function, and that the
-screen shows the answer are only tested.
-
 **A saved project is checked as it's read,** from the browser or a file. It's refused if its outline
 is malformed, if a claim or tonight's work has no task or no volunteer, if tonight's work isn't
 finished, if it marks as done a task that's claimed or is yet to be added, or if its links have a
-loop or don't each go from a task to a task or a branch. They may be listed in any order.
+loop or don't each go from a task to a task or a branch. Links may be listed in any order.
 
 It's also refused if the outline's `next_id`, or the volunteers', is over
 **9,000,000,000,000,000,000**. Only a hand edit gets near that. It's proved that no change takes a
@@ -185,8 +197,10 @@ These are only tested:
 - **Where an item lands** when it's added, pasted or moved, and that the others stay in their
   branches.
 - **All that the page shows:** the colors, totals, bars, cards and warnings, who is in a wrap-up,
-  and the questions before a delete. So are reading pasted text, finding what it or a typed name
-  refers to, saving, files, **Take back**, and two tabs at once.
+  and the questions before a delete.
+- **Pasting and typing:** reading pasted text, making a link for each `after:` line, and finding the
+  task or branch that a name refers to.
+- **Saving,** in the browser or to a file, and using two tabs at once.
 
 ## Where the brief was silent
 
