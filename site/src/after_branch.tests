@@ -1,8 +1,8 @@
 // How a task that comes after a whole branch shows across the page.
 import test_tabs { BrowserTab, css, open_tab, role }
 import ./pages {
-  add_task, card_lines, choose_earlier, click_row, linked_rows, open_file, open_with, pick,
-  set_status, task_lines,
+  add_task, add_volunteer, card_lines, choose_earlier, click_row, edit_row, linked_rows, open_file,
+  open_with, paste, pick, set_status, task_lines,
 }
 import ./project { Project }
 
@@ -21,31 +21,11 @@ const publish_text = """
 // This is how the list of branches writes it.
 const checks = "\u{2003}Checks"
 
-fn paste(tab: BrowserTab, text: Str) {
-  tab.click("Paste an outline")
-  tab.type("Outline as text", text)
-  tab.click("Add")
-}
-
-fn add_volunteer(tab: BrowserTab, name: Str, minutes: Int, skill: Str = "") {
-  tab.click("Add a volunteer")
-  tab.type("Name", name)
-  tab.type("Minutes they have", "{minutes}")
-  if not skill.is_empty() { tab.type("Skills they have", skill) }
-  tab.click("Add")
-}
-
 fn open_with_cy() -> BrowserTab {
   tab = open_with(Project("Blank"))
   paste(tab, publish_text)
   add_volunteer(tab, "Cy", 120, skill: "sql")
   tab
-}
-
-fn edit_row(tab: BrowserTab, title: Str, field: Str, value: Str) {
-  click_row(tab, title)
-  tab.type(field, value)
-  tab.click("Save")
 }
 
 fn times(tab: BrowserTab) -> List<Text> { tab.texts(css(".figures strong")) }

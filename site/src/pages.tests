@@ -125,3 +125,31 @@ pub fn card_lines(tab: BrowserTab) -> List<Text> {
   tab.click("Plan")
   List.filled_by(starts.size, at => "{starts[at]} {titles[at]}")
 }
+
+pub fn paste(tab: BrowserTab, text: Str) {
+  tab.click("Paste an outline")
+  tab.type("Outline as text", text)
+  tab.click("Add")
+}
+
+pub fn add_volunteer(tab: BrowserTab, name: Str, minutes: Int, skill: Str = "") {
+  tab.click("Add a volunteer")
+  tab.type("Name", name)
+  tab.type("Minutes they have", "{minutes}")
+  if not skill.is_empty() { tab.type("Skills they have", skill) }
+  tab.click("Add")
+}
+
+pub fn edit_row(tab: BrowserTab, title: Str, field: Str, value: Str) {
+  click_row(tab, title)
+  tab.type(field, value)
+  tab.click("Save")
+}
+
+// Starts a blank project, pastes an outline into it, and adds Ana.
+pub fn open_with_ana(text: Str, minutes: Int = 120, skill: Str = "") -> BrowserTab {
+  tab = open_with(Project("Blank"))
+  paste(tab, text)
+  add_volunteer(tab, "Ana", minutes, skill: skill)
+  tab
+}
