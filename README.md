@@ -37,6 +37,21 @@ Undo goes back up to 200 changes, until you reload or another tab makes one. The
 the browser, and **Project** saves it to a file. The browser asks before you leave a half-filled
 form.
 
+## What's been read tonight
+
+When a task is marked Done tonight, its volunteer has read each branch then above it that has
+minutes or notes, unless they knew it. Each branch counts once, at the minutes that it had when they
+first read it. Their time, their card, the totals and Wrap up all go by that.
+
+- It stays so when anything is moved, when a branch is edited or is deleted without the task, and
+  when what they know is changed. A heading that's given reading afterward hasn't been read.
+- Correcting the task's own minutes corrects their time. Reopening or deleting it gives its time
+  back, with any reading that only it needed. So does giving it any other status.
+- A wrap-up teaches just what was read for work that was done tonight. For a task that's ticked, it
+  teaches the branches that are now above it, and nothing if it's already Done earlier.
+- A form that both moves a task and marks it done is judged by where it ends up.
+- This is saved and can be undone. An older save opens with the times that it had.
+
 ## What comes first
 
 A task's form has **Comes after**, for any other tasks in the outline, and for branches. Coming
@@ -78,11 +93,6 @@ Finished work holds nothing up, and any task may be marked done at any time. A l
 The proofs stop short of the screen. That a button asks for the right change, that the change goes
 to the right function, and that the page shows the answer are only tested. Nor do the proofs rule
 out a panic.
-
-What someone has read and spent tonight is worked out from the outline as it is now, and the proofs
-go by that too. So moving a task that was done tonight, or changing the reading above it, changes
-their time spent. Their card and a wrap-up can then count a branch as read when it wasn't. See
-REVIEWS.md.
 
 These are proved of every cut, whatever the search suggests or a saved file holds:
 
@@ -175,7 +185,9 @@ These are proved of the function that does each job:
 **A saved project is checked as it's read,** from the browser or a file. It's refused if its outline
 is malformed, if a claim or tonight's work has no task or no volunteer, if tonight's work isn't
 finished, if it marks as done a task that's claimed or is yet to be added, or if its links have a
-loop or don't each go from a task to a task or a branch. Links may be listed in any order.
+loop or don't each go from a task to a task or a branch. Links may be listed in any order. It's
+refused if a reading isn't for a task that its reader has done tonight, is of a branch that's yet to
+be added, or took one person two lengths of time.
 
 It's also refused if the outline's `next_id`, or the volunteers', is over
 **9,000,000,000,000,000,000**. Only a hand edit gets near that. It's proved that no change takes a
@@ -256,9 +268,9 @@ It's all in site/src, and each file's tests are beside it.
 
 | Files | What they do |
 |-|-|
-| outline, links, volunteer, project | What the organizer writes down, and the rules for changing it |
+| outline, links, volunteer, reading, project | What the organizer writes down, and the rules for changing it |
 | change, item_entry, conflict | The changes that the page can ask for, what each may touch, and why one is refused |
-| waits, bundle, plan, leftovers, agenda | The rules for a cut and its cards, with their claims |
+| waits, spent, bundle, plan, leftovers, agenda | The rules for a cut and its cards, with their claims |
 | puzzle, search, evening | The search, which only makes offers to a plan, and what's saved |
 | tidy, totals, outline_text, wording, sample | Other plain functions |
 | desk | The page's state, its storage and Undo |

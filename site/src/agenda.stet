@@ -1,9 +1,10 @@
 // A bundle as its volunteer will go through it.
-import ./bundle { Bundle, has_yet_to_read, is_timed, time_needed }
+import ./bundle { Bundle, is_timed, must_read, time_needed }
 import ./links { Link }
 import ./outline { Item, Outline, Row, is_ancestor }
 import ./plan { Plan }
 import ./project { Project, is_left_in, is_linked, is_owner }
+import ./reading { BranchesRead }
 import ./volunteer { Volunteer, VolunteerId }
 import ./waits { Waits, waits_for_those_right_before }
 
@@ -15,24 +16,24 @@ pub data Step { key at: Size, start: Int, item: Item, path: List<Text>, is_claim
 spec fn is_on_card(
   rows: [Row],
   volunteer: Volunteer,
-  done: [Size],
+  read: BranchesRead,
   tasks: [Size],
   at: Size,
 ) -> Bool {
   tasks.has(at)
-    or (has_yet_to_read(rows, volunteer, done, tasks, at)
+    or (must_read(rows, volunteer, tasks, at, read)
       and (rows[at].item.minutes > 0 or not rows[at].item.notes.is_blank()))
 }
 
 pub fn agenda(plan: Plan, id: VolunteerId) -> List<Step> {
   require plan.bundles.has(id)
   spec rows = plan.project.outline.rows
-  spec done = plan.spent[id].tasks
+  spec read = plan.spent[id].read
   spec spent = plan.spent[id].work_minutes + plan.spent[id].reading_minutes
 
   claim every at in 0..rows.size {
     (any step in result { step.at == at })
-      == is_on_card(rows, plan.project.volunteers[id], done, plan.bundles[id].tasks, at)
+      == is_on_card(rows, plan.project.volunteers[id], read, plan.bundles[id].tasks, at)
   }
 
   claim every step in result {
@@ -69,12 +70,12 @@ pub fn agenda(plan: Plan, id: VolunteerId) -> List<Step> {
   // The clock starts at the time spent, runs without a gap, and ends at the person's whole time.
   claim every place in 0..result.size { result[place].start == clock_after(spent, result, place) }
   claim clock_after(spent, result, result.size)
-    == time_needed(rows, plan.project.volunteers[id], done + plan.bundles[id].tasks)
+    == spent + time_needed(rows, plan.project.volunteers[id], plan.bundles[id].tasks, read)
 
   (project, bundle) = (plan.project, plan.bundles[id])
   order = task_order(plan.waits, bundle.tasks)
   positions =
-    rows_on_card(project.outline, project.volunteers[id], plan.spent[id].tasks, bundle, order)
+    rows_on_card(project.outline, project.volunteers[id], plan.spent[id].read, bundle, order)
   proof readings_hold_nothing_up(project, plan.waits, positions, order)
   steps_at(project, positions, plan.spent[id].minutes())
 }
@@ -146,12 +147,12 @@ spec fn clock_after(spent: Int, steps: [Step], count: Int) -> Int {
 fn rows_on_card(
   outline: Outline,
   volunteer: Volunteer,
-  done: [Size],
+  read: BranchesRead,
   bundle: Bundle,
   order: [Size],
 ) -> List<Size> {
   spec rows = outline.rows
-  proved require is_timed(bundle, outline.rows, volunteer, done)
+  proved require is_timed(bundle, outline.rows, volunteer, read)
     and is_permutation(order, bundle.tasks)
   proved require every task in bundle.tasks {
     outline.rows[task].is_task() and bundle.tasks.count(other => other == task) == 1
@@ -159,7 +160,7 @@ fn rows_on_card(
 
   claim every at in result { at < rows.size }
   claim every at in 0..rows.size {
-    result.has(at) == is_on_card(rows, volunteer, done, bundle.tasks, at)
+    result.has(at) == is_on_card(rows, volunteer, read, bundle.tasks, at)
   }
 
   claim has_readings_first(rows, result) and has_no_early_reading(rows, result)
@@ -167,7 +168,7 @@ fn rows_on_card(
   claim result.sum(at => rows[at].item.minutes) == bundle.work_minutes + bundle.reading_minutes
 
   prove every at in 0..rows.size {
-    bundle.readings.has(at) == has_yet_to_read(rows, volunteer, done, bundle.tasks, at)
+    bundle.readings.has(at) == must_read(rows, volunteer, bundle.tasks, at, read)
   }
 
   prove every at: Size { order.has(at) == bundle.tasks.has(at) }
@@ -310,8 +311,9 @@ pub fn skipped(plan: Plan, id: VolunteerId) -> List<Size> {
   claim every at in result { at < rows.size }
   claim every at, row in rows {
     result.has(at)
-      == ((plan.project.volunteers[id].knows.has(row.id)
-          or any task in plan.spent[id].tasks { is_ancestor(rows, at, task) })
+      == ((plan.project.volunteers[id].knows.has(row.id) or any reading in plan.project.readings {
+        reading.is_read_by(id) and reading.branch == row.id
+      })
         and (row.item.minutes > 0 or not row.item.notes.is_blank())
         and any task in plan.bundles[id].tasks { is_ancestor(rows, at, task) })
   }
@@ -325,7 +327,7 @@ pub fn skipped(plan: Plan, id: VolunteerId) -> List<Size> {
 
   prove every at in 0..rows.size {
     bundle.readings.has(at)
-      == has_yet_to_read(rows, plan.project.volunteers[id], plan.spent[id].tasks, bundle.tasks, at)
+      == must_read(rows, plan.project.volunteers[id], bundle.tasks, at, plan.spent[id].read)
   }
 
   everything.filter(at => not bundle.readings.has(at) and outline.rows[at].item.has_reading())

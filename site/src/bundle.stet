@@ -1,5 +1,6 @@
 // What a set of tasks costs one person, once the reading is counted.
 import ./outline { Item, Outline, Row, is_ancestor, is_divided }
+import ./reading { BranchesRead }
 import ./volunteer { Volunteer }
 
 // `tasks` and `readings` are positions in the outline.
@@ -7,87 +8,95 @@ pub data Bundle { tasks: List<Size>, readings: List<Size>, work_minutes: Int, re
 
 pub fn Bundle.minutes(self) -> Int { @work_minutes + @reading_minutes }
 
-// A branch has to be read if it's above any of the tasks, unless the volunteer knows it.
-pub spec fn must_read(rows: [Row], volunteer: Volunteer, tasks: [Size], branch: Int) -> Bool {
-  (any task in tasks { is_ancestor(rows, branch, task) })
-    and not volunteer.knows.has(rows[branch].id)
-}
-
-// Whoever has done some tasks tonight has already read what those needed.
-pub spec fn has_yet_to_read(
+// A branch has to be read if it's above any of the tasks, unless the volunteer knows it or has
+// `read` it tonight.
+pub spec fn must_read(
   rows: [Row],
   volunteer: Volunteer,
-  done: [Size],
   tasks: [Size],
   branch: Int,
+  read: BranchesRead,
 ) -> Bool {
-  must_read(rows, volunteer, tasks, branch) and not must_read(rows, volunteer, done, branch)
+  (any task in tasks { is_ancestor(rows, branch, task) })
+    and not volunteer.knows.has(rows[branch].id)
+    and not read.has(rows[branch].id)
 }
 
-spec fn reading_due(rows: [Row], volunteer: Volunteer, tasks: [Size], branch: Int) -> Int {
-  if must_read(rows, volunteer, tasks, branch) { rows[branch].item.minutes } else { 0 }
+spec fn reading_due(
+  rows: [Row],
+  volunteer: Volunteer,
+  tasks: [Size],
+  branch: Int,
+  read: BranchesRead,
+) -> Int {
+  if must_read(rows, volunteer, tasks, branch, read) { rows[branch].item.minutes } else { 0 }
 }
 
 // The sum visits each row once, so no reading can count twice, however many tasks share it.
-pub spec fn time_needed(rows: [Row], volunteer: Volunteer, tasks: [Size]) -> Int {
+pub spec fn time_needed(
+  rows: [Row],
+  volunteer: Volunteer,
+  tasks: [Size],
+  read: BranchesRead,
+) -> Int {
   require every task in tasks { task < rows.size }
 
   tasks.sum(task => rows[task].item.minutes)
-    + range_list(0, rows.size).sum(branch => reading_due(rows, volunteer, tasks, branch))
+    + range_list(0, rows.size).sum(branch => reading_due(rows, volunteer, tasks, branch, read))
 }
 
-// Says that a bundle lists the right reading for its tasks, and takes just the time that it adds to
-// those that are `done`.
-pub spec fn is_timed(bundle: Bundle, rows: [Row], volunteer: Volunteer, done: [Size]) -> Bool {
+// This is what a task would take someone who had done nothing else tonight.
+pub spec fn time_alone(rows: [Row], volunteer: Volunteer, task: Size) -> Int {
+  require task < rows.size
+
+  time_needed(rows, volunteer, [task], Map())
+}
+
+// Says that a bundle lists the right reading for its tasks, and takes just their time and that.
+pub spec fn is_timed(
+  bundle: Bundle,
+  rows: [Row],
+  volunteer: Volunteer,
+  read: BranchesRead,
+) -> Bool {
   (every task in bundle.tasks { task < rows.size })
-    and (every task in done { task < rows.size })
     and (every branch in bundle.readings { branch < rows.size })
     and (every branch in 0..rows.size {
       bundle.readings.count(listed => listed == branch)
-        == if has_yet_to_read(rows, volunteer, done, bundle.tasks, branch) { 1 } else { 0 }
+        == if must_read(rows, volunteer, bundle.tasks, branch, read) { 1 } else { 0 }
     })
     and bundle.work_minutes == bundle.tasks.sum(task => rows[task].item.minutes)
     and bundle.reading_minutes == bundle.readings.sum(branch => rows[branch].item.minutes)
     and bundle.work_minutes + bundle.reading_minutes
-      == time_needed(rows, volunteer, done + bundle.tasks) - time_needed(rows, volunteer, done)
+      == time_needed(rows, volunteer, bundle.tasks, read)
 }
 
 pub fn Bundle.of(
   outline: Outline,
   volunteer: Volunteer,
   tasks: [Size],
-  done: [Size] = [],
+  read: BranchesRead = Map(),
 ) -> Bundle {
   spec rows = outline.rows
   require every task in tasks { task < outline.rows.size }
-  require every task in done { task < outline.rows.size }
   claim result.tasks == tasks
-  claim is_timed(result, rows, volunteer, done)
-  claim if done.is_empty() {
-    result.work_minutes + result.reading_minutes == time_needed(rows, volunteer, tasks)
-  }
+  claim is_timed(result, rows, volunteer, read)
 
   var readings = List<Size>(), reading_minutes = 0
   for at, row in outline.rows {
     invariant every branch in 0..outline.rows.size {
       readings.count(listed => listed == branch)
-        == if branch < at and has_yet_to_read(rows, volunteer, done, tasks, branch) { 1 } else { 0 }
+        == if branch < at and must_read(rows, volunteer, tasks, branch, read) { 1 } else { 0 }
     }
 
     invariant reading_minutes == readings.sum(branch => rows[branch].item.minutes)
-    invariant if done.is_empty() {
-      reading_minutes
-        == range_list(0, at).sum(branch => reading_due(rows, volunteer, tasks, branch))
-    }
-
     invariant reading_minutes
-      == range_list(0, at).sum(branch => reading_due(rows, volunteer, done + tasks, branch))
-        - range_list(0, at).sum(branch => reading_due(rows, volunteer, done, branch))
+      == range_list(0, at).sum(branch => reading_due(rows, volunteer, tasks, branch, read))
 
     end = outline.end_of(at)
     if tasks.any(task => at < task < end)
         and not volunteer.knows.has(row.id)
-        and not done.any(task => at < task < end) {
+        and not read.has(row.id) {
       readings.push(at)
       reading_minutes += row.item.minutes
     }
@@ -107,8 +116,8 @@ pub proof fn part_reads_the_same(
   volunteer: Volunteer,
 ) {
   require is_divided(before, after, whole, parts) and whole <= part < whole + parts.size
-  claim time_needed(after, volunteer, [part]) - after[part].item.minutes
-    == time_needed(before, volunteer, [whole]) - before[whole].item.minutes
+  claim time_alone(after, volunteer, part) - after[part].item.minutes
+    == time_alone(before, volunteer, whole) - before[whole].item.minutes
 
   prove every branch in whole..after.size { not is_ancestor(after, branch, part) }
 
@@ -116,8 +125,8 @@ pub proof fn part_reads_the_same(
   only_earlier_rows_count(after, volunteer, part, whole, after.size)
   sum_same(
     range_list(0, whole),
-    branch => reading_due(after, volunteer, [part], branch),
-    branch => reading_due(before, volunteer, [whole], branch),
+    branch => reading_due(after, volunteer, [part], branch, Map()),
+    branch => reading_due(before, volunteer, [whole], branch, Map()),
   )
 }
 
@@ -130,8 +139,8 @@ proof fn only_earlier_rows_count(
 ) {
   require from <= to <= rows.size
   require every branch in from..to { not is_ancestor(rows, branch, task) }
-  claim range_list(0, to).sum(branch => reading_due(rows, volunteer, [task], branch))
-    == range_list(0, from).sum(branch => reading_due(rows, volunteer, [task], branch))
+  claim range_list(0, to).sum(branch => reading_due(rows, volunteer, [task], branch, Map()))
+    == range_list(0, from).sum(branch => reading_due(rows, volunteer, [task], branch, Map()))
 
   if to > from { only_earlier_rows_count(rows, volunteer, task, from, to - 1) }
 }

@@ -1,11 +1,12 @@
 import ./helpers { atlas, id_of }
+import ./outline { Minutes }
 
-fn bundle(tasks: [Size], knows: [Str] = [], done: [Size] = []) -> Bundle {
+fn bundle(tasks: [Size], knows: [Str] = [], read: [Str] = []) -> Bundle {
   Bundle.of(
     atlas(),
     Volunteer { name: "Ada", knows: knows.map(title => id_of(atlas(), title)) },
     tasks,
-    done: done,
+    read: Map.of(read, title => (id_of(atlas(), title), Minutes(5))),
   )
 }
 
@@ -33,6 +34,6 @@ test "knowing a branch skips its reading, but not that above it or below it" {
 }
 
 test "a bundle leaves out the reading that was done for earlier tasks tonight" {
-  expect bundle([3, 5], done: [2])
+  expect bundle([3, 5], read: ["Atlas", "Map"])
     == Bundle { tasks: [3, 5], readings: [4], work_minutes: 65, reading_minutes: 15 }
 }

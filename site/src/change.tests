@@ -1,6 +1,7 @@
 import json
 import random { Rng }
 import ./agenda { agenda }
+import ./diary { Diary }
 import ./evening { Evening }
 import ./helpers {
   ada, bo, id_of, linked_project, night, plain_minutes, plain_waits, random_project,
@@ -80,21 +81,23 @@ fn random_change(project: Project, edit rng: Rng) -> Change {
 test "after any changes, an evening reads back, and its cards take their time" (seed: Int) {
   var rng = random.new(seed)
   var evening = Evening(each(random_project(seed, rows: 8), linked_project(seed, rows: 8)))
+  var diary = Diary(evening.project)
   for _ in 0..12 {
     if rng.chance(0.2) {
       evening.take_up(evening.plan().proposals(VolunteerId(1 + rng.below(4))))
     }
 
-    evening.revise(random_change(evening.project, edit rng)) catch _ { continue }
+    before = copy evening.project
+    evening.revise(random_change(before, edit rng)) catch _ { continue }
+    diary.watch(before, evening.project)
     expect json.try_decode<Evening>(json.encode(evening)) == evening
 
     plan = evening.plan()
     var tonight = 0
     for id, volunteer in plan.project.volunteers {
-      done = plan.project.done_by(id)
-      spent = plain_minutes(plan.project.outline, volunteer, done)
+      spent = diary.spent(plan.project, id)
       minutes =
-        plain_minutes(plan.project.outline, volunteer, done + plan.bundles[id].tasks) - spent
+        plain_minutes(plan.project.outline, diary.briefed(plan.project, id), plan.bundles[id].tasks)
       expect agenda(plan, id).sum(step => step.item.minutes) == minutes
       for task in plan.bundles[id].tasks {
         expect plan.project.claimed_by(id).has(task)

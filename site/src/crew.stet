@@ -6,6 +6,7 @@ import ./desk
 import ./flags { SkillWarning, WaitWarning, explain_wait }
 import ./leftovers { is_kept_idle }
 import ./people { Initial, Skills, color_class }
+import ./spent { Spent }
 import ./time_bar { TimeBar }
 import ./volunteer { Volunteer, VolunteerId }
 import ./volunteer_editor
@@ -55,7 +56,7 @@ pub view CrewPanel() {
 view Member(
   id: VolunteerId,
   volunteer: Volunteer,
-  spent: Bundle,
+  spent: Spent,
   bundle: Bundle,
   steps: [Step],
   lacked: [Text],
@@ -105,7 +106,7 @@ view Member(
   </li>
 }
 
-view Figures(volunteer: Volunteer, spent: Bundle, bundle: Bundle, is_waiting: Bool) {
+view Figures(volunteer: Volunteer, spent: Spent, bundle: Bundle, is_waiting: Bool) {
   has_worked = not spent.tasks.is_empty()
   minutes = spent.minutes() + bundle.minutes()
   excess = minutes - volunteer.minutes

@@ -148,7 +148,9 @@ const saved_file = [
   `{"id":5,"depth":0,"item":{"kind":"task","title":"Flyer","minutes":10,"skills":[],"notes":""}}`,
   `],"next_id":6},"volunteers":[[1,`,
   `{"name":"Ada","minutes":90,"skills":["css"],"knows":[1],"is_here":true,"color":0}`,
-  `]],"owners":[[2,1]],"finished":[4,5],"doers":[[5,1]],"links":[{"task":3,"after":2}],`,
+  `]],"owners":[[2,1]],"finished":[4,5],"doers":[[5,1]],`,
+  `"readings":[{"task":5,"by":1,"branch":1,"minutes":15,"was_known":true}],`,
+  `"links":[{"task":3,"after":2}],`,
   `"next_id":2},"offers":[{"task":3,"to":1}]}`,
 ].join("")
 
@@ -162,7 +164,8 @@ test "a saved file is read, cut and put on cards, and is saved again as it was" 
 }
 
 test "what's finished in an older save was done earlier" {
-  older = saved_file.replace(`"doers":[[5,1]],`, "")
+  readings = `"readings":[{"task":5,"by":1,"branch":1,"minutes":15,"was_known":true}],`
+  older = saved_file.replace(`"doers":[[5,1]],`, "").replace(readings, "")
   expect json.try_decode<Evening>(saved_file)?.project.progress(ItemId(5)) == :done_tonight(ada)
   expect json.try_decode<Evening>(older)?.project.progress(ItemId(5)) == :done_earlier
 }

@@ -1,5 +1,5 @@
 // Says why each open task that's in no bundle was left out.
-import ./bundle { Bundle, part_reads_the_same, time_needed }
+import ./bundle { Bundle, part_reads_the_same, time_alone, time_needed }
 import ./outline { Row }
 import ./plan { Plan }
 import ./project { Project, is_right_behind, is_split }
@@ -27,7 +27,7 @@ spec fn is_skilled(project: Project, person: Volunteer, task: Size) -> Bool {
 }
 
 spec fn has_time(project: Project, person: Volunteer, task: Size) -> Bool {
-  person.is_here and time_needed(project.outline.rows, person, [task]) <= person.minutes
+  person.is_here and time_alone(project.outline.rows, person, task) <= person.minutes
 }
 
 spec fn is_right(reason: Reason, project: Project, task: Size) -> Bool {
@@ -112,9 +112,11 @@ pub fn is_kept_idle(plan: Plan, left_over: [Leftover], id: VolunteerId) -> Bool 
 }
 
 spec fn would_fit(plan: Plan, id: VolunteerId, task: Size) -> Bool {
-  person = plan.project.volunteers[id]
+  (person, spent) = (plan.project.volunteers[id], plan.spent[id])
   is_skilled(plan.project, person, task)
-    and time_needed(plan.project.outline.rows, person, plan.spent[id].tasks + [task])
+    and spent.work_minutes
+        + spent.reading_minutes
+        + time_needed(plan.project.outline.rows, person, [task], spent.read)
       <= person.minutes
 }
 
@@ -125,7 +127,7 @@ fn fits(plan: Plan, id: VolunteerId, task: Size) -> Bool {
   (outline, person, spent) = (plan.project.outline, plan.project.volunteers[id], plan.spent[id])
   person.is_here
     and person.has_skills(outline.rows[task].item.skills)
-    and spent.minutes() + Bundle.of(outline, person, [task], done: spent.tasks).minutes()
+    and spent.minutes() + Bundle.of(outline, person, [task], read: spent.read).minutes()
       <= person.minutes
 }
 
@@ -141,12 +143,12 @@ spec fn has_right_figures(
 ) -> Bool {
   project.volunteers.get(attempt.by) is some(person)
     and is_candidate(project, person, task, needs_skills)
-    and attempt.needed == time_needed(project.outline.rows, person, [task])
+    and attempt.needed == time_alone(project.outline.rows, person, task)
     and attempt.available == person.minutes
 }
 
 spec fn overrun(project: Project, person: Volunteer, task: Size) -> Int {
-  time_needed(project.outline.rows, person, [task]) - person.minutes
+  time_alone(project.outline.rows, person, task) - person.minutes
 }
 
 spec fn is_closest(attempt: Attempt, project: Project, task: Size, needs_skills: Bool) -> Bool {
@@ -224,7 +226,7 @@ pub proof fn offered_split_fits(
   claim 2 <= count <= project.outline.rows[task].item.minutes
   claim if is_split(project.outline.rows, after, task, count) {
     every part in task..task + count {
-      time_needed(after, project.volunteers[attempt.by], [part])
+      time_alone(after, project.volunteers[attempt.by], part)
         <= project.volunteers[attempt.by].minutes
     }
   }
@@ -234,7 +236,7 @@ pub proof fn offered_split_fits(
     person = project.volunteers[attempt.by]
     parts = after[task..task + count].map(row => row.item)
     prove every part in task..task + count {
-      time_needed(after, person, [part]) <= person.minutes
+      time_alone(after, person, part) <= person.minutes
     } by {
       part_reads_the_same(rows, after, task, parts, part, person)
     }

@@ -4,6 +4,7 @@ import ./bundle { Bundle, is_timed, time_needed }
 import ./links { Link }
 import ./outline { ItemId, is_ancestor }
 import ./project { Project, is_owner, is_right_behind }
+import ./spent { Spent, is_spent }
 import ./volunteer { VolunteerId }
 import ./waits { Waits, waits_for_those_right_before }
 
@@ -14,16 +15,17 @@ pub data Offer { task: ItemId, to: VolunteerId }
 pub type Plan {
   pub readonly project: Project,
   pub readonly waits: Waits,
-  pub readonly spent: Map<VolunteerId, Bundle>,
+  pub readonly spent: Map<VolunteerId, Spent>,
   pub readonly bundles: Map<VolunteerId, Bundle>,
 }
   claim @waits.is_true_of(@project)
-  // Everyone has both, which together have each ancestor's reading once, unless they know it.
+  // Everyone has both. A bundle has each ancestor's reading once, unless it's known or has been
+  // read.
   claim every id, _ in @project.volunteers { @spent.has(id) and @bundles.has(id) }
   claim every id, done in @spent { is_spent(@project, id, done) }
   claim every id, bundle in @bundles {
     @project.volunteers.get(id) is some(volunteer)
-      and is_timed(bundle, @project.outline.rows, volunteer, @spent[id].tasks)
+      and is_timed(bundle, @project.outline.rows, volunteer, @spent[id].read)
   }
   // No task is in two bundles, or twice in one.
   claim every id, bundle in @bundles {
@@ -44,8 +46,7 @@ pub type Plan {
   // skills.
   claim every id, bundle in @bundles {
     every task in bundle.tasks {
-      is_owner(@project, id, task)
-        or can_propose(@project, id, task, @spent[id].tasks + bundle.tasks)
+      is_owner(@project, id, task) or can_propose(@project, id, task, @spent[id], bundle.tasks)
     }
   }
   // All that a proposal waits for is in the same bundle.
@@ -55,17 +56,14 @@ pub type Plan {
     }
   }
 
-// Says that `done` has just the tasks that someone has done tonight, and the time that those took.
-spec fn is_spent(project: Project, id: VolunteerId, done: Bundle) -> Bool {
-  rows = project.outline.rows
-  project.volunteers.get(id) is some(volunteer)
-    and done.tasks == project.done_by(id)
-    and is_timed(done, rows, volunteer, [])
-    and done.work_minutes + done.reading_minutes == time_needed(rows, volunteer, done.tasks)
-}
-
-// Whether a task may be proposed to someone, if all their work tonight would then be `tasks`.
-spec fn can_propose(project: Project, id: VolunteerId, task: Size, tasks: [Size]) -> Bool {
+// Whether a task may be proposed to someone, if their bundle would then be `tasks`.
+spec fn can_propose(
+  project: Project,
+  id: VolunteerId,
+  task: Size,
+  spent: Spent,
+  tasks: [Size],
+) -> Bool {
   rows = project.outline.rows
   row = rows.get(task) else return false
   volunteer = project.volunteers.get(id) else return false
@@ -76,14 +74,15 @@ spec fn can_propose(project: Project, id: VolunteerId, task: Size, tasks: [Size]
     and volunteer.is_here
     and (every skill in row.item.skills { volunteer.skills.has(skill) })
     and (every other in tasks { other < rows.size })
-    and time_needed(rows, volunteer, tasks) <= volunteer.minutes
+    and spent.work_minutes + spent.reading_minutes + time_needed(rows, volunteer, tasks, spent.read)
+      <= volunteer.minutes
 }
 
 // Whether a task is in nobody's bundle, though it could be added to this person's.
 spec fn has_room(plan: Plan, id: VolunteerId, task: Size) -> Bool {
   (every _, other in plan.bundles { not other.tasks.has(task) })
     and plan.bundles.get(id) is some(bundle)
-    and can_propose(plan.project, id, task, plan.spent[id].tasks + (bundle.tasks + [task]))
+    and can_propose(plan.project, id, task, plan.spent[id], bundle.tasks + [task])
     and plan.waits.is_covered(task, bundle.tasks)
 }
 
@@ -113,12 +112,12 @@ pub fn Plan.new(project: Project, offers: [Offer]) -> Plan {
 fn Plan.of_claims(project: Project) -> Plan {
   claim identical(result.project, project)
 
-  var spent = Map<VolunteerId, Bundle>(), bundles = Map<VolunteerId, Bundle>()
+  var spent = Map<VolunteerId, Spent>(), bundles = Map<VolunteerId, Bundle>()
   for id, volunteer in project.volunteers {
     invariant every owner, done in spent { is_spent(project, owner, done) }
     invariant every owner, bundle in bundles {
       spent.get(owner) is some(done)
-        and is_timed(bundle, project.outline.rows, project.volunteers[owner], done.tasks)
+        and is_timed(bundle, project.outline.rows, project.volunteers[owner], done.read)
     }
 
     invariant every owner, bundle in bundles {
@@ -131,9 +130,9 @@ fn Plan.of_claims(project: Project) -> Plan {
       }
     }
 
-    done = project.done_by(id)
-    spent[id] = Bundle.of(project.outline, volunteer, done)
-    bundles[id] = Bundle.of(project.outline, volunteer, project.claimed_by(id), done: done)
+    done = Spent.of(project, id)
+    bundles[id] = Bundle.of(project.outline, volunteer, project.claimed_by(id), read: done.read)
+    spent[id] = done
   }
 
   Plan { project, waits: Waits.of(project), spent, bundles }
@@ -169,7 +168,7 @@ fn Plan.accept(edit self, task: Size, to: VolunteerId) -> Bool {
   if not @waits.is_covered(task, @bundles[to].tasks) or @holder(task) is not none { return false }
 
   tasks = copy @bundles[to].tasks + [task]
-  larger = Bundle.of(@project.outline, volunteer, tasks, done: @spent[to].tasks)
+  larger = Bundle.of(@project.outline, volunteer, tasks, read: @spent[to].read)
   if @spent[to].minutes() + larger.minutes() > volunteer.minutes { return false }
   @bundles[to] = larger
   true
@@ -227,9 +226,10 @@ pub proof fn nobody_is_wronged(plan: Plan, id: VolunteerId) {
 
   // Nobody is kept past their time, counting what they've done tonight, unless every task that they
   // have left is one that they claimed.
-  claim if plan.project.done_by(id) returns done {
-    person = plan.project.volunteers[id]
-    time_needed(plan.project.outline.rows, person, done + plan.bundles[id].tasks) <= person.minutes
+  claim if plan.project.done_by(id) returns done and plan.project.read_by(id) returns read {
+    (rows, person) = (plan.project.outline.rows, plan.project.volunteers[id])
+    spent = done.sum(task => rows[task].item.minutes) + read.values().sum(minutes => Int(minutes))
+    spent + time_needed(rows, person, plan.bundles[id].tasks, read) <= person.minutes
       or every task in plan.bundles[id].tasks { is_owner(plan.project, id, task) }
   }
 

@@ -6,6 +6,9 @@ import ./outline {
   Item, ItemId, Outline, Place, Row, has_item, has_kept, has_row, has_task, is_ancestor, is_divided,
   is_within,
 }
+import ./reading {
+  BranchesRead, Reading, branches_read, have_one_time_each, is_reading_for, readings_for,
+}
 import ./volunteer { Color, Volunteer, VolunteerId, color_count }
 
 // Work that's done tonight takes its volunteer's time until the wrap-up. Earlier work is nobody's.
@@ -30,6 +33,7 @@ pub type Project {
   pub readonly finished: Set<ItemId> = Set(),
   // This has who did each of the finished tasks that were done tonight.
   pub readonly doers: Map<ItemId, VolunteerId> = Map(),
+  pub readonly readings: List<Reading> = [],
   pub readonly links: Links = Links(),
   pub readonly next_id: Int = 1,
 }
@@ -43,6 +47,12 @@ pub type Project {
   claim every task, doer in @doers {
     @finished.has(task) and has_task(@outline.rows, task) and @volunteers.has(doer)
   }
+  // A reading is for a task that its reader has done tonight. Its branch may have been deleted, but
+  // isn't one that's yet to be added.
+  claim every reading in @readings {
+    @doers.get(reading.task) == reading.by and Int(reading.branch) < @outline.next_id
+  }
+  claim have_one_time_each(@readings)
   // A link is from a task to a task or a branch, and there's no loop.
   claim every link in @links.all {
     has_task(@outline.rows, link.task) and has_row(@outline.rows, link.after)
@@ -76,7 +86,7 @@ pub type Project {
     }
   }
 
-// A project as it's saved. Its links may be listed in any order.
+// A project as it's saved. Its links may be listed in any order, and an older one has no readings.
 pub data SavedProject {
   title: Text,
   outline: Outline = Outline(),
@@ -84,6 +94,7 @@ pub data SavedProject {
   owners: Map<ItemId, VolunteerId> = Map(),
   finished: Set<ItemId> = Set(),
   doers: Map<ItemId, VolunteerId> = Map(),
+  readings: List<Reading>? = none,
   links: List<Link> = [],
   next_id: Int = 1,
 }
@@ -99,6 +110,10 @@ fn SavedProject.holds_together(self) -> Bool {
     and @doers.all((task, doer) => {
       @outline.is_task(task) and @volunteers.has(doer) and @finished.has(task)
     })
+    and (@readings else []).all(reading => {
+      @doers.get(reading.task) == reading.by and Int(reading.branch) < @outline.next_id
+    })
+    and have_one_time_each(@readings else [])
     and @links.all(
       link => @outline.is_task(link.task) and @outline.position(link.after) is not none
     )
@@ -115,6 +130,7 @@ pub Project is StandIn {
       owners: @owners,
       finished: @finished,
       doers: @doers,
+      readings: @readings,
       links: @links.all,
       next_id: @next_id,
     }
@@ -124,10 +140,28 @@ pub Project is StandIn {
 
   fn from_stand_in(take saved: SavedProject) -> Project? {
     if not saved.holds_together() { return none }
-    SavedProject { title, outline, volunteers, owners, finished, doers, links: wanted, next_id } =
-      take saved
+    SavedProject {
+      title,
+      outline,
+      volunteers,
+      owners,
+      finished,
+      doers,
+      readings,
+      links: wanted,
+      next_id,
+    } = take saved
+
     links = Links.of(wanted, outline) catch _ { return none }
-    Project { title, outline, volunteers, owners, finished, doers, links, next_id }
+    var project = Project { title, outline, volunteers, owners, finished, doers, links, next_id }
+    if take readings is some(recorded) {
+      project.readings = recorded
+    } else {
+      // An older save's times went by its outline as it stands.
+      for task, doer in copy project.doers { project.note_reading(task, doer) }
+    }
+
+    project
   }
 }
 
@@ -218,6 +252,16 @@ pub fn Project.done_by(self, doer: VolunteerId) -> List<Size> {
   tasks_of(@outline.rows, @doers, doer)
 }
 
+pub fn Project.read_by(self, reader: VolunteerId) -> BranchesRead {
+  branches_read(@readings, reader)
+}
+
+fn Project.note_reading(edit self, task: ItemId, doer: VolunteerId) {
+  proved require @doers.get(task) == doer
+
+  @readings += readings_for(@outline, task, doer, @volunteers[doer].knows, @read_by(doer))
+}
+
 fn tasks_of(rows: [Row], people: Map<ItemId, VolunteerId>, id: VolunteerId) -> List<Size> {
   claim every task in result { task < rows.size and result.count(it => it == task) == 1 }
   claim every at, row in rows {
@@ -285,6 +329,7 @@ pub fn Project.remove_volunteer(edit self, id: VolunteerId) {
 
   @owners.retain((_, owner) => owner != id)
   @doers.retain((_, doer) => doer != id)
+  @readings.retain(reading => reading.by != id)
   @volunteers.retain((other, _) => other != id)
 }
 
@@ -322,23 +367,26 @@ pub fn Project.finish(edit self, task: ItemId) {
   if @outline.item(task)?.kind != :task { return }
   @owners.retain((other, _) => other != task)
   _ = @doers.swap_remove(task)
+  @readings.retain(reading => reading.task != task)
   @finished.add(task)
 }
 
-// Whether a branch is above a task, and has something to read.
-spec fn is_reading_for(rows: [Row], branch: ItemId, task: ItemId) -> Bool {
-  any above in 0..rows.size {
-    any below in 0..rows.size {
-      rows[above].id == branch
-        and rows[below].id == task
-        and is_ancestor(rows, above, below)
-        and (rows[above].item.minutes > 0 or not rows[above].item.notes.is_blank())
+// Whether someone learns a branch by finishing a task. For work that they've done tonight, that's
+// just what they read then.
+pub spec fn is_taught(project: Project, task: ItemId, by: VolunteerId, branch: ItemId) -> Bool {
+  match project.progress(task) {
+    :done_tonight(_) => any reading in project.readings {
+      reading.task == task and reading.branch == branch and reading.is_read_by(by)
     }
+    :claimed(owner) => owner == by and is_reading_for(project.outline.rows, branch, task)
+    :open =>
+      has_task(project.outline.rows, task) and is_reading_for(project.outline.rows, branch, task)
+    :done_earlier => false
   }
 }
 
-// Records that someone did a task, and so now knows the reading around it. It does nothing if the
-// task is somebody else's.
+// Records that someone did a task, and so now knows what they read for it. It does nothing if the
+// task is somebody else's, or was done earlier.
 pub fn Project.finish_by(edit self, task: ItemId, by: VolunteerId) {
   claim identical(@outline, old @outline)
   claim every id, _ in old @volunteers { keeps_volunteer(old self, self, id) }
@@ -348,40 +396,40 @@ pub fn Project.finish_by(edit self, task: ItemId, by: VolunteerId) {
     @progress(other) == if is_theirs { :done_earlier } else { was }
   }
 
-  // Nobody is let off any reading but the finisher, and they only what the task called for.
+  // Nobody is let off any reading but the finisher, and they only what the task taught them.
   claim every id, volunteer in @volunteers {
     every branch in volunteer.knows {
       (old @volunteers)[id].knows.has(branch)
-        or (id == by and is_reading_for(@outline.rows, branch, task))
+        or (id == by and is_taught(old self, task, by, branch))
     }
   }
 
   // The finisher then knows all of that.
-  claim if @volunteers.get(by) is some(finisher)
-      and (old @progress(task).volunteer() else by) == by {
+  claim if @volunteers.get(by) is some(finisher) {
     every branch: ItemId {
-      if is_reading_for(@outline.rows, branch, task) { finisher.knows.has(branch) }
+      if is_taught(old self, task, by, branch) { finisher.knows.has(branch) }
     }
   }
 
-  at = @outline.position(task) else return
-  if @progress(task).volunteer() is some(other) and other != by { return }
+  progress = @progress(task)
+  if not @outline.is_task(task) or progress == :done_earlier { return }
+  if progress.volunteer() is some(other) and other != by { return }
+  taught = if progress is :done_tonight(_) {
+    @readings.filter(reading => reading.task == task and reading.is_read_by(by))
+  } else {
+    readings_for(@outline, task, by, [], BranchesRead())
+  }
+
   @finish(task)
-
   edit volunteer = @volunteers.get(by) else return
-  branches = @outline.ancestors(at)
-  for place, branch in branches {
-    invariant every above in branches[..place] {
-      not @outline.rows[above].item.has_reading() or volunteer.knows.has(@outline.rows[above].id)
-    }
-
-    row = @outline.rows[branch]
-    if row.item.has_reading() and not volunteer.knows.has(row.id) { volunteer.knows.push(row.id) }
+  for reading in taught {
+    if not volunteer.knows.has(reading.branch) { volunteer.knows.push(reading.branch) }
   }
 }
 
 pub fn Project.reopen(edit self, task: ItemId) {
   _ = @doers.swap_remove(task)
+  @readings.retain(reading => reading.task != task)
   _ = @finished.swap_remove(task)
 }
 
@@ -408,6 +456,7 @@ pub fn Project.set_progress(edit self, task: ItemId, seen: Progress, wanted: Pro
     :done_tonight(doer) => {
       @finish(task)
       @doers[task] = doer
+      @note_reading(task, doer)
     }
     :done_earlier => @finish(task)
   }
@@ -565,6 +614,7 @@ pub fn Project.remove_item(edit self, id: ItemId) {
   @links.keep_among(Set.of(@outline.rows.map(row => row.id)))
   @owners.retain((task, _) => @outline.position(task) is not none)
   @doers.retain((task, _) => @outline.position(task) is not none)
+  @readings.retain(reading => @doers.has(reading.task))
 }
 
 // Returns the claims that would end if this item were removed.

@@ -1,5 +1,8 @@
 import json
-import ./helpers { flyer_night, id_of, link, link_names, publish_night }
+import ./helpers {
+  flyer_night, id_of, link, link_names, plain_minutes, publish_night, random_evening,
+}
+import ./spent { Spent }
 
 // Has two volunteers, and one task in one branch.
 data Small { project: Project, branch: ItemId, task: ItemId, ada: VolunteerId, bo: VolunteerId }
@@ -151,6 +154,34 @@ test "a project is refused if tonight's work isn't a finished task, or is a stra
   expect json.try_decode<Project>(done)?.progress(ItemId(2)) == :done_tonight(VolunteerId(1))
   expect json.try_decode<Project>(done.replace("[1,2]", "[]")) is none
   expect json.try_decode<Project>(done.replace("[[2,1]]", each("[[1,1]]", "[[2,7]]"))) is none
+}
+
+test "a project is refused if a reading isn't for its reader's work, or took two lengths of time" {
+  var it = small()
+  expect it.project.set_progress(it.task, :open, :done_tonight(it.ada))
+  saved = json.encode(it.project)
+  reading = `{"task":2,"by":1,"branch":1,"minutes":20,"was_known":false}`
+  expect saved.contains(reading) and json.try_decode<Project>(saved) == it.project
+
+  (right, wrong) = each(
+    (`"task":2`, `"task":1`),
+    (`"by":1`, `"by":2`),
+    (`"branch":1`, `"branch":3`),
+    (reading, "{reading},{reading.replace("20", "25")}"),
+  )
+  expect json.try_decode<Project>(saved.replace(right, wrong)) is none
+}
+
+test "a save from before readings were kept opens with the times that it had" (seed: Int) {
+  project = random_evening(seed, rows: 14)
+  older = json.encode(SavedProject { ..project.stand_in(), readings: none })
+    .replace(`"readings":null,`, "")
+  expect not older.contains("readings")
+  opened = json.try_decode<Project>(older) else panic("it opens")
+  for id, volunteer in project.volunteers {
+    expect Spent.of(opened, id).minutes()
+      == plain_minutes(project.outline, volunteer, project.done_by(id))
+  }
 }
 
 test "renaming, moving and finishing a task keep its links" {

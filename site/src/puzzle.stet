@@ -2,6 +2,7 @@
 import ./bundle { Bundle }
 import ./outline { ItemId }
 import ./project { Project }
+import ./spent { Spent }
 import ./volunteer { Volunteer, VolunteerId }
 import ./waits { Waits }
 
@@ -57,8 +58,18 @@ fn seat_for(
 ) -> Seat {
   outline = project.outline
   claimed = project.claimed_by(id)
-  settled = Bundle.of(outline, volunteer, project.done_by(id) + claimed)
-  spare_minutes = volunteer.minutes - settled.minutes()
+  spent = Spent.of(project, id)
+  spare_minutes = volunteer.minutes
+    - spent.minutes()
+    - Bundle.of(outline, volunteer, claimed, read: spent.read).minutes()
+  reading = outline.rows.map(row => if volunteer.knows.has(row.id) or spent.read.has(row.id) {
+    0
+  } else {
+    Int(row.item.minutes)
+  })
+
+  // A task that's done may since have been put in a branch that they've yet to read.
+  visited = spent.tasks.flat_map(task => outline.ancestors(task)).filter(at => reading[at] == 0)
 
   var within_reach = List.filled(outline.rows.size, false)
   for at in claimed { within_reach[at] = true }
@@ -76,12 +87,8 @@ fn seat_for(
     id,
     spare_minutes,
     has_claims: not claimed.is_empty(),
-    entered_branches: settled.tasks.flat_map(task => outline.ancestors(task)),
-    reading: outline.rows.map(row => if volunteer.knows.has(row.id) {
-      0
-    } else {
-      Int(row.item.minutes)
-    }),
+    entered_branches: visited + claimed.flat_map(task => outline.ancestors(task)),
+    reading,
     jobs,
   }
 }

@@ -1,5 +1,5 @@
 // What someone has read tonight stays as it was, whatever is edited afterward.
-import test_tabs { BrowserTab, css, open_tab }
+import test_tabs { BrowserTab, css, open_tab, role }
 import ./pages {
   card_lines, click_row, edit_row, open_file, open_with_ana, pick, set_status, task_lines,
 }
@@ -118,4 +118,46 @@ test "reading that two tasks needed keeps its first minutes until neither is don
   click_row(tab, "Zoom")
   tab.click("Delete")
   expect figures(tab) == "75 of 120 min · 45 reading, 30 work"
+}
+
+test "a tick on a list that was left open doesn't teach the branch that a done task was moved to" {
+  first = open_with_ana(map_and_data)
+  first.click("Wrap up")
+  first.click(role(:checkbox, "Pins"))
+  second = open_tab("/")
+  set_status(second, "Pins", "Done tonight by Ana")
+  edit_row(second, "Pins", "Inside", "Data")
+  if each(false, true) {
+    second.click("Wrap up")
+    second.click("Finish the evening")
+  }
+
+  first.click("Finish the evening")
+  first.click("Edit Ana")
+  expect first.is_checked("Knows Map") and not first.is_checked("Knows Data")
+}
+
+// The page saved this before it kept what was read. Ana has done Pins, and knows Atlas.
+const older_save = [
+  `{"project":{"title":"Tuesday","outline":{"rows":[`,
+  `{"id":1,"depth":0,"item":{"kind":"branch","title":"Atlas","minutes":5,"skills":[],"notes":""}},`,
+  `{"id":2,"depth":1,"item":{"kind":"branch","title":"Map","minutes":20,"skills":[],"notes":""}},`,
+  `{"id":3,"depth":2,"item":{"kind":"task","title":"Pins","minutes":40,"skills":[],"notes":""}},`,
+  `{"id":4,"depth":2,"item":{"kind":"task","title":"Zoom","minutes":10,"skills":[],"notes":""}}`,
+  `],"next_id":5},"volunteers":[[1,`,
+  `{"name":"Ana","minutes":90,"skills":[],"knows":[1],"is_here":true,"color":0}`,
+  `]],"owners":[],"finished":[3],"doers":[[3,1]],"links":[],"next_id":2},`,
+  `"offers":[{"task":3,"to":1},{"task":4,"to":1}]}`,
+].join("")
+
+test "an older save opens with the times that it had, and keeps them through an edit" {
+  tab = open_tab("/")
+  tab.store(:local, "evening", older_save)
+  tab.reload()
+  expect figures(tab) == "70 of 90 min · 20 reading, 50 work · 60 min spent"
+  expect tab.texts(css(".totals dd")) == ["1 of 1", "50 min", "20 min", "30 min"]
+
+  edit_row(tab, "Pins", "Inside", "No branch")
+  tab.reload()
+  expect figures(tab) == "70 of 90 min · 20 reading, 50 work · 60 min spent"
 }

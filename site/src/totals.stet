@@ -1,7 +1,6 @@
 // The evening in a few figures. They count all that's been done tonight, and the bundles of the
 // people who are here.
 import ./bundle { Bundle }
-import ./outline { Outline }
 import ./plan { Plan }
 import ./volunteer { Volunteer }
 
@@ -21,20 +20,23 @@ pub fn Totals.of(plan: Plan) -> Totals {
       .count(at => not plan.project.finished.has(outline.rows[at].id)),
   }
 
+  newcomer = Volunteer { name: "" }
   for id, bundle in plan.bundles {
-    totals.add(outline, plan.spent[id])
+    spent = plan.spent[id]
+    background = plan.project.readings.filter(it => it.by == id).sum(it => it.minutes)
+    totals.add(spent.work_minutes, spent.reading_minutes, background)
     if not plan.project.volunteers[id].is_here { continue }
     totals.tasks_placed += bundle.tasks.size
-    totals.add(outline, bundle)
+    unshared = bundle.tasks.sum(task => Bundle.of(outline, newcomer, [task]).reading_minutes)
+    totals.add(bundle.work_minutes, bundle.reading_minutes, unshared)
   }
 
   totals
 }
 
-fn Totals.add(edit self, outline: Outline, bundle: Bundle) {
-  newcomer = Volunteer { name: "" }
-  unshared = bundle.tasks.sum(task => Bundle.of(outline, newcomer, [task]).reading_minutes)
-  @work_minutes += bundle.work_minutes
-  @reading_minutes += bundle.reading_minutes
-  @spared_minutes += unshared - bundle.reading_minutes
+// `unshared` is the reading that the same work would take a different newcomer for each task.
+fn Totals.add(edit self, work: Int, reading: Int, unshared: Int) {
+  @work_minutes += work
+  @reading_minutes += reading
+  @spared_minutes += unshared - reading
 }

@@ -1,0 +1,89 @@
+// What people have read tonight. It's written down as each task is marked done, since the outline
+// and what they know may both change afterward.
+import ./outline { ItemId, Minutes, Outline, Row, is_ancestor }
+import ./volunteer { VolunteerId }
+
+// A branch that was above a task, and had minutes or notes, when someone did that task. They read
+// it unless it `was_known`.
+pub data Reading {
+  task: ItemId,
+  by: VolunteerId,
+  branch: ItemId,
+  minutes: Minutes,
+  was_known: Bool,
+}
+
+// The branches that one person has read tonight, each with the minutes that it took them.
+pub type BranchesRead = Map<ItemId, Minutes>
+
+pub fn Reading.is_read_by(self, id: VolunteerId) -> Bool { @by == id and not @was_known }
+
+// Whether a branch is above a task, and has something to read.
+pub spec fn is_reading_for(rows: [Row], branch: ItemId, task: ItemId) -> Bool {
+  any above in 0..rows.size {
+    any below in 0..rows.size {
+      rows[above].id == branch
+        and rows[below].id == task
+        and is_ancestor(rows, above, below)
+        and (rows[above].item.minutes > 0 or not rows[above].item.notes.is_blank())
+    }
+  }
+}
+
+// Whether each branch took its reader one length of time, however many of their tasks needed it.
+pub fn have_one_time_each(readings: [Reading]) -> Bool {
+  readings.all(one => readings.all(other => {
+    one.was_known
+      or not other.is_read_by(one.by)
+      or one.branch != other.branch
+      or one.minutes == other.minutes
+  }))
+}
+
+pub fn branches_read(readings: [Reading], by: VolunteerId) -> BranchesRead {
+  claim every branch, minutes in result {
+    any reading in readings {
+      reading.is_read_by(by) and reading.branch == branch and reading.minutes == minutes
+    }
+  }
+
+  claim every reading in readings { result.has(reading.branch) or not reading.is_read_by(by) }
+
+  var found = BranchesRead()
+  for reading in readings {
+    if reading.is_read_by(by) { found[reading.branch] = reading.minutes }
+  }
+
+  found
+}
+
+// Returns the readings for a task that someone does now. A branch that they've read already keeps
+// the minutes that it took them.
+pub fn readings_for(
+  outline: Outline,
+  task: ItemId,
+  by: VolunteerId,
+  knows: [ItemId],
+  read: BranchesRead,
+) -> List<Reading> {
+  claim every branch: ItemId {
+    (any reading in result { reading.branch == branch })
+      == is_reading_for(outline.rows, branch, task)
+  }
+
+  claim every reading in result {
+    reading.task == task
+      and reading.by == by
+      and reading.was_known == knows.has(reading.branch)
+      and any row in outline.rows {
+        row.id == reading.branch and reading.minutes == (read.get(row.id) else row.item.minutes)
+      }
+  }
+
+  at = outline.position(task) else return []
+  outline.ancestors(at).filter(above => outline.rows[above].item.has_reading()).map(above => {
+    row = outline.rows[above]
+    minutes = read.get(row.id) else row.item.minutes
+    Reading { task, by, branch: row.id, minutes, was_known: knows.has(row.id) }
+  })
+}
