@@ -97,8 +97,9 @@ out a panic.
 These are proved of every cut, whatever the search suggests or a saved file holds:
 
 - No task is in two bundles, or twice in one.
-- A person's time is the tasks that they've done tonight and those in their bundle, plus the reading
-  of every branch above any of them, once each, apart from the branches that they know.
+- A person's time spent is the tasks that they've done tonight, and each branch that's recorded as
+  read for those, once, at its recorded minutes. Their bundle adds its tasks, and every branch above
+  any of them once, apart from those that they know or have read tonight.
 - A task is only proposed to someone who is here and has all its skills, and only if all of that,
   claimed work included, then fits their time.
 - Nobody is proposed a task that waits for work outside their own bundle. So a task that comes after
@@ -124,7 +125,7 @@ These are proved of the agenda that each card is drawn from:
 - The claimed tasks are marked as claimed, and no others are.
 - Its clock starts at the time spent, runs without a gap, and ends at the person's whole time.
 - Of the reading above the tasks that are left, it says to skip just the branches that the person
-  knows or has done a task in tonight. Telling two branches with one title apart is only tested.
+  knows or has read tonight. Telling two branches with one title apart is only tested.
 
 These are proved of every edit to a project. They don't cover Undo, Redo, **Take back**, opening a
 file, loading the example or starting a blank project. Those replace the whole project, and are only
@@ -142,6 +143,11 @@ tested.
   unless they or the task had been renamed.
 - Work that's done tonight is only reopened, or given to someone else, by a form that showed it as
   it is. Removing its volunteer leaves it Done earlier.
+- What's recorded as read for a task stays just as it is for as long as the task is done tonight by
+  the same person. Nothing is recorded for any other task.
+- Moving things, or editing a branch or what someone knows, never changes anyone's time spent.
+- A wrap-up teaches someone nothing but what the tasks listed under them do. For work that was done
+  tonight, that's only what they read for it.
 - Only a volunteer's own form can remove them, change their name, time or skills, or untick a branch
   that they know. It can't if any of those has changed since it was opened.
 - A claim only ends if it's released, if its task is deleted or its owner finishes it, if its owner
@@ -164,6 +170,9 @@ These are proved of the function that does each job:
 - An item's form that's saved stores its details, and its status and links if those were changed. It
   can't overwrite a status that it didn't show, or move an item whose details have changed. That a
   volunteer's form stores what was entered is only tested.
+- A form that marks a task Done tonight records just the branches then above it that have minutes or
+  notes. Each is read unless it's known, and has its minutes then, or those that it took them earlier
+  tonight.
 - Nobody has claimed, finished or read an item that's just been added.
 - A delete takes the item, all that's inside it and the claims, links and tonight's work on those,
   and nothing else. It makes no link.
@@ -178,9 +187,8 @@ These are proved of the function that does each job:
   They're linked as "What comes first" says. That this makes no loop is checked on every split.
 - Each part of the split that's offered, with its reading, would by itself fit the evening of
   whoever came closest. They may still lack its skills.
-- Finishing a task in a wrap-up teaches the finisher the branches above it that have minutes or
-  notes, and teaches nobody anything else. That the wrap-up passes on the right person is only
-  tested.
+- Finishing a task in a wrap-up teaches the finisher all that they read for it tonight. If it wasn't
+  finished yet, it teaches the branches above it that have minutes or notes.
 
 **A saved project is checked as it's read,** from the browser or a file. It's refused if its outline
 is malformed, if a claim or tonight's work has no task or no volunteer, if tonight's work isn't
@@ -212,7 +220,8 @@ These are only tested:
   and the questions before a delete.
 - **Pasting and typing:** reading pasted text, making a link for each `after:` line, and finding the
   task or branch that a name refers to.
-- **Saving,** in the browser or to a file, and using two tabs at once.
+- **Saving,** in the browser or to a file, that an older save keeps its times, and using two tabs at
+  once.
 
 ## Where the brief was silent
 
@@ -223,9 +232,9 @@ These are only tested:
 - Someone who is away keeps their claims, but gets no proposals and no card. Nor is there a card for
   someone with nothing left to do.
 - The totals of work, reading and reading spared include what's been done tonight, even by someone
-  who has left. "Tasks handed out" counts unfinished ones.
-- Only a wrap-up teaches reading. Reopening or deleting a task that was done tonight gives its time
-  back. Finished tasks in older saves are Done earlier.
+  who has left. The reading spared on such work goes by the branches that were above it then.
+  "Tasks handed out" counts unfinished ones.
+- Only a wrap-up teaches reading. Finished tasks in saves from before Done tonight are Done earlier.
 - A form that marks a task done and also changes what fits, such as its minutes, may move proposals.
 - People go on knowing a branch after its reading is rewritten, until it's unticked in their form.
 - Beyond twelve people the colors repeat, and names tell them apart.

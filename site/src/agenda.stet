@@ -330,5 +330,11 @@ pub fn skipped(plan: Plan, id: VolunteerId) -> List<Size> {
       == must_read(rows, plan.project.volunteers[id], bundle.tasks, at, plan.spent[id].read)
   }
 
+  prove every row in rows {
+    plan.spent[id].read.has(row.id) == any reading in plan.project.readings {
+      reading.is_read_by(id) and reading.branch == row.id
+    }
+  }
+
   everything.filter(at => not bundle.readings.has(at) and outline.rows[at].item.has_reading())
 }

@@ -4,7 +4,10 @@ import ./item_entry { ItemEntry, check_unchanged, may_relink }
 import ./links { Link }
 import ./outline { Item, ItemId, Place, has_item, has_kept, has_row, has_task, is_within }
 import ./outline_text { Entry, add_entries }
-import ./project { Claims, Progress, Project, is_about_split, keeps_volunteer }
+import ./project {
+  Claims, Progress, Project, is_about_split, is_taught, keeps_readings, keeps_volunteer,
+}
+import ./spent { has_same_work_done }
 import ./volunteer { Volunteer, VolunteerId }
 
 // A line of a wrap-up's list. `title` and `name` are those of the task and the volunteer, as it
@@ -128,11 +131,35 @@ pub spec fn spares_other_links(change: Change, before: Project, after: Project) 
   }
 }
 
+// Whether a change is a move, or an edit to a branch or to someone's details.
+spec fn is_beside_the_work(change: Change) -> Bool {
+  match change {
+    :move(_, _) | :update_volunteer(_, _, _) => true
+    :save(entry, seen) =>
+      entry.item.kind == :branch or (entry.item == seen.item and entry.progress == seen.progress)
+    else => false
+  }
+}
+
+// Says that nobody learns a branch unless a task that's listed under them teaches it.
+spec fn teaches_no_more(finishes: [Finish], before: Project, after: Project) -> Bool {
+  every id, volunteer in after.volunteers {
+    every branch in volunteer.knows {
+      before.volunteers[id].knows.has(branch) or any finish in finishes {
+        finish.by == id and is_taught(before, finish.task, id, branch)
+      }
+    }
+  }
+}
+
 // Only a move, or what a form asks for, can fail.
 pub fn Change.apply(self, edit project: Project) fails Conflict {
   claim spares_the_rest(self, old project, project)
   claim begins_no_other_claim(self, old project, project)
   claim spares_other_links(self, old project, project)
+  claim keeps_readings(old project, project)
+  claim if is_beside_the_work(self) { has_same_work_done(old project, project) }
+  claim if self is :wrap_up(finishes) { teaches_no_more(finishes, old project, project) }
   claim if fails {
     self is :save(_, _)
         | :paste(_, _)
@@ -203,6 +230,7 @@ fn check_counted(ending: Claims, counted: Claims) fails Conflict {
 
 fn finish_all(edit project: Project, finishes: [Finish]) {
   claim identical(project.outline, old project.outline)
+  claim keeps_readings(old project, project) and teaches_no_more(finishes, old project, project)
   claim every id, _ in old project.volunteers { keeps_volunteer(old project, project, id) }
   claim every task: ItemId {
     was = (old project).progress(task)
@@ -225,6 +253,16 @@ fn finish_all(edit project: Project, finishes: [Finish]) {
       project.progress(task)
         == if has_task(project.outline.rows, task) and is_listed { :done_earlier } else { was }
     }
+
+    invariant every task: ItemId {
+      every id: VolunteerId {
+        every branch: ItemId {
+          is_taught(old project, task, id, branch) or not is_taught(project, task, id, branch)
+        }
+      }
+    }
+
+    invariant teaches_no_more(finishes, old project, project)
 
     project.finish_by(finish.task, finish.by)
   }

@@ -2,7 +2,7 @@
 import ./conflict { Conflict, loop_in_words }
 import ./links { Link }
 import ./outline { Item, ItemId, Kind, Place, has_item, has_kept }
-import ./project { Progress, Project, keeps_volunteer }
+import ./project { Progress, Project, has_just_read, keeps_readings, keeps_volunteer }
 
 // `id` is none for an item that's being added. `after` has what it comes directly after.
 pub data ItemEntry {
@@ -66,6 +66,17 @@ pub fn ItemEntry.save(self, seen: ItemEntry, edit project: Project) fails Confli
   }
 
   claim every id, _ in old project.volunteers { keeps_volunteer(old project, project, id) }
+
+  // What's been read tonight only changes with a task's status.
+  claim keeps_readings(old project, project)
+  claim if @item.kind == :branch or @progress == seen.progress {
+    identical(project.doers, old project.doers)
+      and identical(project.readings, old project.readings)
+  }
+
+  claim if succeeds and @progress != seen.progress and @progress is :done_tonight(doer) {
+    has_just_read(old project, project, @id else ItemId(old project.outline.next_id), doer)
+  }
 
   // No other task's links change, and this one's only from those that the form showed.
   claim every link: Link {
@@ -148,6 +159,8 @@ fn relink(edit project: Project, task: ItemId, seen: Set<ItemId>, wanted: Set<It
   claim identical(project.outline, old project.outline)
   claim identical(project.volunteers, old project.volunteers)
   claim identical(project.owners, old project.owners)
+  claim identical(project.doers, old project.doers)
+    and identical(project.readings, old project.readings)
   claim every other: ItemId { project.progress(other) == (old project).progress(other) }
   claim if succeeds {
     comes_after_just(old project, task, seen) and comes_after_just(project, task, wanted)

@@ -226,7 +226,8 @@ pub proof fn nobody_is_wronged(plan: Plan, id: VolunteerId) {
 
   // Nobody is kept past their time, counting what they've done tonight, unless every task that they
   // have left is one that they claimed.
-  claim if plan.project.done_by(id) returns done and plan.project.read_by(id) returns read {
+  claim if plan.project.done_by(id) returns done {
+    read = plan.spent[id].read
     (rows, person) = (plan.project.outline.rows, plan.project.volunteers[id])
     spent = done.sum(task => rows[task].item.minutes) + read.values().sum(minutes => Int(minutes))
     spent + time_needed(rows, person, plan.bundles[id].tasks, read) <= person.minutes

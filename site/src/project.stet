@@ -8,6 +8,7 @@ import ./outline {
 }
 import ./reading {
   BranchesRead, Reading, branches_read, have_one_time_each, is_reading_for, readings_for,
+  times_agree,
 }
 import ./volunteer { Color, Volunteer, VolunteerId, color_count }
 
@@ -78,6 +79,13 @@ pub type Project {
   claim every method except [update_item, remove_item, split] {
     every row in old @outline.rows { has_kept(@outline.rows, row) }
   }
+  // What was read for a task stays just as it is for as long as the same person has done the task.
+  claim every method {
+    every reading: Reading {
+      @readings.has(reading) == (old @readings).has(reading)
+        or @doers.get(reading.task) != (old @doers).get(reading.task)
+    }
+  }
   // Only these can let someone off any reading.
   claim every method except [add_volunteer, update_volunteer, finish_by] {
     every id, volunteer in @volunteers {
@@ -113,10 +121,27 @@ fn SavedProject.holds_together(self) -> Bool {
     and (@readings else []).all(reading => {
       @doers.get(reading.task) == reading.by and Int(reading.branch) < @outline.next_id
     })
-    and have_one_time_each(@readings else [])
+    and times_agree(@readings else [])
     and @links.all(
       link => @outline.is_task(link.task) and @outline.position(link.after) is not none
     )
+}
+
+// An older save's times went by its outline as it stands, and by what people now know.
+fn SavedProject.implied_readings(self) -> List<Reading> {
+  proved require every _, doer in @doers { @volunteers.has(doer) }
+  claim every reading in result {
+    @doers.get(reading.task) == reading.by and any row in @outline.rows {
+      row.id == reading.branch and row.item.minutes == reading.minutes
+    }
+  }
+
+  var found = List<Reading>()
+  for task, doer in @doers {
+    found += readings_for(@outline, task, doer, @volunteers[doer].knows, BranchesRead())
+  }
+
+  found
 }
 
 pub Project is StandIn {
@@ -140,6 +165,7 @@ pub Project is StandIn {
 
   fn from_stand_in(take saved: SavedProject) -> Project? {
     if not saved.holds_together() { return none }
+    readings = copy saved.readings else saved.implied_readings()
     SavedProject {
       title,
       outline,
@@ -147,21 +173,13 @@ pub Project is StandIn {
       owners,
       finished,
       doers,
-      readings,
       links: wanted,
       next_id,
+      ..,
     } = take saved
 
     links = Links.of(wanted, outline) catch _ { return none }
-    var project = Project { title, outline, volunteers, owners, finished, doers, links, next_id }
-    if take readings is some(recorded) {
-      project.readings = recorded
-    } else {
-      // An older save's times went by its outline as it stands.
-      for task, doer in copy project.doers { project.note_reading(task, doer) }
-    }
-
-    project
+    Project { title, outline, volunteers, owners, finished, doers, readings, links, next_id }
   }
 }
 
@@ -190,6 +208,41 @@ pub spec fn is_doer(project: Project, id: VolunteerId, task: Int) -> Bool {
 
 pub spec fn keeps_items(before: Project, after: Project) -> Bool {
   every row in before.outline.rows { has_kept(after.outline.rows, row) }
+}
+
+pub spec fn keeps_readings(before: Project, after: Project) -> Bool {
+  every reading: Reading {
+    after.readings.has(reading) == before.readings.has(reading)
+      or after.doers.get(reading.task) != before.doers.get(reading.task)
+  }
+}
+
+// Says that the readings for a task are just the branches now above it that have minutes or notes.
+// Each was read unless it's known, and took the minutes that it has now, unless it was read
+// `before`.
+pub spec fn has_just_read(
+  before: Project,
+  after: Project,
+  task: ItemId,
+  doer: VolunteerId,
+) -> Bool {
+  (every branch: ItemId {
+    (any reading in after.readings { reading.task == task and reading.branch == branch })
+      == is_reading_for(after.outline.rows, branch, task)
+  })
+    and every reading in after.readings {
+      if reading.task == task {
+        reading.was_known == after.volunteers[doer].knows.has(reading.branch)
+          and ((any row in after.outline.rows {
+            row.id == reading.branch and row.item.minutes == reading.minutes
+          })
+            or any earlier in before.readings {
+              earlier.is_read_by(doer)
+                and earlier.branch == reading.branch
+                and earlier.minutes == reading.minutes
+            })
+      }
+    }
 }
 
 // Whether someone is still on the list with their name, time and skills, and has forgotten no
@@ -250,16 +303,6 @@ pub fn Project.done_by(self, doer: VolunteerId) -> List<Size> {
   claim every at in 0..@outline.rows.size { result.has(at) == is_doer(self, doer, at) }
 
   tasks_of(@outline.rows, @doers, doer)
-}
-
-pub fn Project.read_by(self, reader: VolunteerId) -> BranchesRead {
-  branches_read(@readings, reader)
-}
-
-fn Project.note_reading(edit self, task: ItemId, doer: VolunteerId) {
-  proved require @doers.get(task) == doer
-
-  @readings += readings_for(@outline, task, doer, @volunteers[doer].knows, @read_by(doer))
 }
 
 fn tasks_of(rows: [Row], people: Map<ItemId, VolunteerId>, id: VolunteerId) -> List<Size> {
@@ -358,6 +401,7 @@ pub fn Project.release(edit self, task: ItemId, owner: VolunteerId) {
 // Marks a task as done earlier. Does nothing if there's no such task.
 pub fn Project.finish(edit self, task: ItemId) {
   claim every other, owner in old @owners { other == task or @owners.get(other) == owner }
+  claim every other: ItemId { other == task or @progress(other) == old @progress(other) }
   claim if has_task(@outline.rows, task) {
     @progress(task) == :done_earlier
   } else {
@@ -396,6 +440,15 @@ pub fn Project.finish_by(edit self, task: ItemId, by: VolunteerId) {
     @progress(other) == if is_theirs { :done_earlier } else { was }
   }
 
+  // No task then teaches more than it would have.
+  claim every other: ItemId {
+    every id: VolunteerId {
+      every branch: ItemId {
+        is_taught(old self, other, id, branch) or not is_taught(self, other, id, branch)
+      }
+    }
+  }
+
   // Nobody is let off any reading but the finisher, and they only what the task taught them.
   claim every id, volunteer in @volunteers {
     every branch in volunteer.knows {
@@ -428,9 +481,28 @@ pub fn Project.finish_by(edit self, task: ItemId, by: VolunteerId) {
 }
 
 pub fn Project.reopen(edit self, task: ItemId) {
+  claim every other: ItemId { other == task or @progress(other) == old @progress(other) }
+
   _ = @doers.swap_remove(task)
   @readings.retain(reading => reading.task != task)
   _ = @finished.swap_remove(task)
+}
+
+fn Project.finish_tonight(edit self, task: ItemId, doer: VolunteerId) {
+  proved require @outline.is_task(task) and @volunteers.has(doer)
+  proved require not @owners.has(task) and not @finished.has(task)
+  claim identical(@outline, old @outline) and identical(@volunteers, old @volunteers)
+  claim identical(@owners, old @owners)
+  claim every other: ItemId {
+    @progress(other) == if other == task { :done_tonight(doer) } else { old @progress(other) }
+  }
+
+  claim has_just_read(old self, self, task, doer)
+
+  read = branches_read(@readings, doer)
+  @readings += readings_for(@outline, task, doer, @volunteers[doer].knows, read)
+  @finished.add(task)
+  @doers[task] = doer
 }
 
 // Changes a task from how someone saw it. Returns false, and leaves it, if it has changed or gone.
@@ -446,18 +518,19 @@ pub fn Project.set_progress(edit self, task: ItemId, seen: Progress, wanted: Pro
     identical(self, old self)
   }
 
+  claim if result and wanted != seen and wanted is :done_tonight(doer) {
+    has_just_read(old self, self, task, doer)
+  }
+
   if @outline.item(task)?.kind != :task or @progress(task) != seen { return false }
+  if wanted == seen { return true }
   if wanted.volunteer() is some(id) and not @volunteers.has(id) { return false }
   if seen is :claimed(owner) { @release(task, owner) }
   @reopen(task)
   match wanted {
     :open => {}
     :claimed(owner) => return @take_on(task, owner)
-    :done_tonight(doer) => {
-      @finish(task)
-      @doers[task] = doer
-      @note_reading(task, doer)
-    }
+    :done_tonight(doer) => @finish_tonight(task, doer)
     :done_earlier => @finish(task)
   }
 

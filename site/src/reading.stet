@@ -31,23 +31,51 @@ pub spec fn is_reading_for(rows: [Row], branch: ItemId, task: ItemId) -> Bool {
 }
 
 // Whether each branch took its reader one length of time, however many of their tasks needed it.
-pub fn have_one_time_each(readings: [Reading]) -> Bool {
-  readings.all(one => readings.all(other => {
-    one.was_known
-      or not other.is_read_by(one.by)
-      or one.branch != other.branch
-      or one.minutes == other.minutes
-  }))
+pub spec fn have_one_time_each(readings: [Reading]) -> Bool {
+  every one in readings {
+    every other in readings {
+      if not one.was_known and other.is_read_by(one.by) and one.branch == other.branch {
+        one.minutes == other.minutes
+      }
+    }
+  }
 }
 
-pub fn branches_read(readings: [Reading], by: VolunteerId) -> BranchesRead {
-  claim every branch, minutes in result {
-    any reading in readings {
-      reading.is_read_by(by) and reading.branch == branch and reading.minutes == minutes
+pub fn times_agree(readings: [Reading]) -> Bool {
+  claim result == have_one_time_each(readings)
+
+  var times = Map<(VolunteerId, ItemId), Minutes>()
+  for at, reading in readings {
+    invariant every earlier in readings[..at] {
+      earlier.was_known or times.get((earlier.by, earlier.branch)) == earlier.minutes
+    }
+
+    invariant every key, minutes in times {
+      any earlier in readings[..at] {
+        earlier.is_read_by(key.0) and earlier.branch == key.1 and earlier.minutes == minutes
+      }
+    }
+
+    if reading.was_known { continue }
+    if times.get_or_insert((reading.by, reading.branch), reading.minutes) != reading.minutes {
+      return false
     }
   }
 
-  claim every reading in readings { result.has(reading.branch) or not reading.is_read_by(by) }
+  true
+}
+
+// Says that `read` has just the branches that someone has read, with their minutes.
+pub spec fn is_all_read(read: BranchesRead, readings: [Reading], by: VolunteerId) -> Bool {
+  (every branch, minutes in read {
+    any reading in readings {
+      reading.is_read_by(by) and reading.branch == branch and reading.minutes == minutes
+    }
+  }) and every reading in readings { read.has(reading.branch) or not reading.is_read_by(by) }
+}
+
+pub fn branches_read(readings: [Reading], by: VolunteerId) -> BranchesRead {
+  claim is_all_read(result, readings, by)
 
   var found = BranchesRead()
   for reading in readings {

@@ -1,6 +1,7 @@
 // What one person has done tonight, and the time that it took them.
+import ./outline { ItemId, has_kept }
 import ./project { Project }
-import ./reading { BranchesRead }
+import ./reading { BranchesRead, branches_read, is_all_read }
 import ./volunteer { VolunteerId }
 
 // `tasks` are positions in the outline.
@@ -12,7 +13,7 @@ pub fn Spent.minutes(self) -> Int { @work_minutes + @reading_minutes }
 // was read.
 pub spec fn is_spent(project: Project, id: VolunteerId, spent: Spent) -> Bool {
   spent.tasks == project.done_by(id)
-    and identical(spent.read, project.read_by(id))
+    and is_all_read(spent.read, project.readings, id)
     and spent.work_minutes == spent.tasks.sum(task => project.outline.rows[task].item.minutes)
     and spent.reading_minutes == spent.read.values().sum(minutes => Int(minutes))
 }
@@ -20,8 +21,57 @@ pub spec fn is_spent(project: Project, id: VolunteerId, spent: Spent) -> Bool {
 pub fn Spent.of(project: Project, id: VolunteerId) -> Spent {
   claim is_spent(project, id, result)
 
-  (tasks, read) = (project.done_by(id), project.read_by(id))
+  (tasks, read) = (project.done_by(id), branches_read(project.readings, id))
   work_minutes = tasks.sum(task => project.outline.rows[task].item.minutes)
   reading_minutes = read.values().sum(minutes => Int(minutes))
   Spent { tasks, read, work_minutes, reading_minutes }
+}
+
+// Says that the same people have done the same tasks tonight, wherever those now are, and have read
+// the same for them.
+pub spec fn has_same_work_done(before: Project, after: Project) -> Bool {
+  identical(after.doers, before.doers)
+    and identical(after.readings, before.readings)
+    and every row in before.outline.rows {
+      has_kept(after.outline.rows, row) or not before.doers.has(row.id)
+    }
+}
+
+pub proof fn time_stays_spent(
+  before: Project,
+  after: Project,
+  id: VolunteerId,
+  was: Spent,
+  now: Spent,
+) {
+  require has_same_work_done(before, after)
+    and is_spent(before, id, was)
+    and is_spent(after, id, now)
+
+  claim now.work_minutes == was.work_minutes and now.reading_minutes == was.reading_minutes
+
+  prove now.read == was.read
+
+  permutation_of_equal_maps(now.read, was.read)
+  permutation_sum(now.read.values(), was.read.values(), minutes => Int(minutes))
+
+  (earlier, later) = (before.outline.rows, after.outline.rows)
+  these = was.tasks.map(at => (earlier[at].id, Int(earlier[at].item.minutes)))
+  those = now.tasks.map(at => (later[at].id, Int(later[at].item.minutes)))
+  prove was.tasks.all_distinct(at => at) and now.tasks.all_distinct(at => at)
+  prove these.all_distinct(it => it) and those.all_distinct(it => it)
+  prove every at in now.tasks {
+    any other in 0..earlier.size {
+      earlier[other].id == later[at].id
+        and earlier[other].item == later[at].item
+        and was.tasks.has(other)
+    }
+  }
+
+  prove every task in these { those.has(task) }
+  prove every task in those { these.has(task) }
+  prove every task in these { these.count_of(task) == 1 and those.count_of(task) == 1 }
+  prove every task: (ItemId, Int) { these.count_of(task) == those.count_of(task) }
+  prove is_permutation(these, those)
+  permutation_sum(these, those, it => it.1)
 }
