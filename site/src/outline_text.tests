@@ -134,3 +134,20 @@ test "a title is a pasted task's, or else a task's, a pasted branch's or a branc
     expect add_entries(edit project, entries, none) fails Mistake { line_number: 2, .. }
   }
 }
+
+test "a unit may have a period after it" {
+  entries = read_entries("Map 20 min.\n  Pins 1 hr. 30 min\n  Zoom 1 hour and 30 minutes")
+  expect entries.map(entry => (entry.item.title, Int(entry.item.minutes)))
+    == [("Map", 20), ("Pins", 90), ("Zoom", 90)]
+}
+
+test "a time that can only partly be read is refused, and so is a branch's that has no unit" {
+  text = each("Pins 1h + 30m", "Pins 1 hour, and 30 minutes", "Other 1:30\n  Pins 5m")
+  expect read_entries(text) fails Mistake { line_number: 1, .. }
+}
+
+test "anything else in a title stays there" {
+  entries = read_entries("Phase 2\n  Record a 5 min video 30m")
+  expect entries.map(entry => (entry.item.title, Int(entry.item.minutes)))
+    == [("Phase 2", 0), ("Record a 5 min video", 30)]
+}

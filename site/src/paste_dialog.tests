@@ -1,6 +1,6 @@
 import test_tabs { css, open_tab, role }
 import ./helpers { publish_night }
-import ./pages { click_row, linked_rows, open_with, outline_shape, site_text, two_people }
+import ./pages { click_row, linked_rows, open_with, outline_shape, paste, site_text, two_people }
 import ./project { Project }
 
 with test_tabs
@@ -80,4 +80,18 @@ test "a loop that depends on the branch that's pasted into is pointed out, and n
   tab.click("Add")
   expect tab.texts(role(:alert)) == ["Nothing was added. {problem}"]
   expect outline_shape(tab) == "Site .Publish Data .Export .Checks ..Verify"
+}
+
+test "a time that would be misread is pointed out, and nothing is added" {
+  tab = open_with(Project("Blank"))
+  paste(tab, "Map 20 min.\n  Pins 1h + 30m")
+  expect tab.texts(role(:alert)) == [
+    "Nothing was added. Line 2 would keep a time in its title, “Pins 1h +”. Give it one time, such as 1h 30m, or reword it.",
+  ]
+  expect tab.count(css(".line")) == 0
+
+  tab.type("Outline as text", "Map 20 min.\n  Pins 1 hr. 30 min")
+  tab.click("Add")
+  expect outline_shape(tab) == "Map .Pins"
+  expect tab.texts(css(".line .minutes")) == ["20 min of reading", "90 min"]
 }
