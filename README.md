@@ -37,6 +37,18 @@ Undo goes back up to 200 changes, until you reload or another tab makes one. The
 the browser, and **Project** saves it to a file. The browser asks before you leave a half-filled
 form.
 
+## Pasted text
+
+A line's time comes at its end, before or after its skills: `45m`, `1.5h`, `1 hr. 30 min` or `1 hour
+and 30 minutes`. A unit may have a period after it.
+
+- A paste is refused, with a line number, if a title would still end in a time with a unit, apart
+  from punctuation, signs such as "+", and "and". That refuses `Pins 1h + 30m`, and also `Stops
+  within 400m 30m`, which needs rewording. So is a line that has no time and ends like `1:30`.
+- Anything else stays in the title, and counts for no time. That's the number in `Phase 2`, and the
+  "5 min" in `Record a 5 min video 30m`. But it's also the "20" in a branch `Map 20`, and the days in
+  `Pins 2 days 3 hours`, and the page doesn't warn of those.
+
 ## What's been read tonight
 
 When a task is marked Done tonight, its volunteer has read each branch then above it that has

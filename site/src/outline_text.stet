@@ -133,6 +133,17 @@ fn item_of(line: Line, is_branch: Bool, inherited: [Text]) -> Item {
     fail Mistake { ..mistake, message: "is a task, so end it with a time, such as 30m" }
   }
 
+  if ends_in_time(line.title) {
+    fail Mistake {
+      ..mistake,
+      message: "would keep a time in its title, “{line.title}”. Give it one time, such as 1h 30m, or reword it",
+    }
+  }
+
+  if line.minutes is none and ends_like_clock(line.title) {
+    fail Mistake { ..mistake, message: "has a time with no unit, so write it like 1h 30m" }
+  }
+
   if is_branch and line.after.first() is some(mention) {
     fail mention.mistake("is under a branch, and only a task can come after another")
   }
@@ -178,7 +189,7 @@ fn without_bullet(content: Str) -> Str {
   if first is "-" | "*" | "+" | "•" { content[first.size..].trim() } else { content }
 }
 
-// Times and skills are taken from the end of the line, so a title may mention "24h" or "#12".
+// Times and skills are taken from the end of the line, so a title may have "24h" or "#12" in it.
 fn read_line(content: Str, number: Int, indent: Int) -> Line {
   var words = words_of(without_bullet(content)), skills = List<Text>()
   take_skills(edit words, edit skills)
@@ -231,9 +242,39 @@ fn read_amount(text: Str) -> (F64, Int, Str)? {
   number_end = text.bytes.skip(0, number_characters)
   after = text[number_end..].trim()
   unit_end = after.bytes.skip(0, letters)
+  rest = after[unit_end..]
   (
     try text[..number_end].to_float(),
     try minutes_in(after[..unit_end].lower_ascii()),
-    after[unit_end..].trim(),
+    (rest.strip_prefix(".") else rest).trim(),
   )
+}
+
+// Whether a title ends in a number and a unit. Letters just before the number make it part of a
+// name, such as "H2M", unless they follow another number, as in "1h30m".
+fn ends_in_time(title: Str) -> Bool {
+  (amount, unit) = unicode.split_suffix_where(without_joiners(title), unicode.is_letter)
+  (front, number) = unicode.split_suffix_where(unicode.trim(amount), c => c.is_digit())
+  (earlier, prefix) = unicode.split_suffix_where(front, c => c is 'a'..='z' | 'A'..='Z')
+  is_name = not prefix.is_empty() and earlier.trim().bytes is not [.., '0'..='9']
+  minutes_in(unit.lower_ascii()) is not none and not number.is_empty() and not is_name
+}
+
+// Whether a title ends like "1:30".
+fn ends_like_clock(title: Str) -> Bool {
+  without_joiners(title).bytes is [.., '0'..='9', ':', '0'..='9', '0'..='9']
+}
+
+// Takes any punctuation, signs such as "+", and "and" off the end of a title.
+fn without_joiners(title: Str) -> Str {
+  var rest = title
+  loop {
+    rest = unicode.split_suffix_where(rest, c => {
+      c.is_space() or (unicode.is_punctuation_or_symbol(c) and unicode.category(c) != :other_symbol)
+    }).0
+
+    (before, word) = unicode.split_suffix_where(rest, unicode.is_word_char)
+    if not word.equals_no_case_ascii("and") { return rest }
+    rest = before
+  }
 }

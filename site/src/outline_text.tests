@@ -10,7 +10,9 @@ expect only("Fix the labels 45m #CSS #maps") == ("Fix the labels", 45, ["css", "
 expect only("- Fix it #css (1 h 30 min)") == ("Fix it", 90, ["css"])
 expect only("* Close issue #12 1.5h") == ("Close issue #12", 90, [])
 expect only("Check route 9 20 minutes") == ("Check route 9", 20, [])
-expect only("Find stops within 400m 30m") == ("Find stops within 400m", 30, [])
+expect only("Find stops within 400m of home 30m") == ("Find stops within 400m of home", 30, [])
+expect only("Meet at 1:30 20m") == ("Meet at 1:30", 20, [])
+expect only("Scale 1:100\n  Zoom 30m") == ("Scale 1:100", 0, [])
 expect only("Señales 2H") == ("Señales", 120, [])
 expect only("Fix it 30m #css, #maps") == ("Fix it", 30, ["css", "maps"])
 expect only("Fix it 2 hours and 30 minutes") == ("Fix it", 150, [])
@@ -19,6 +21,8 @@ expect only("Map (20 min):\n  Zoom 30m") == ("Map", 20, [])
 
 expect read_entries("Map\n\n  Zoom") fails Mistake { line_number: 3, .. }
 expect read_entries("30m #css") fails Mistake { line_number: 1, message: "has no title" }
+expect read_entries("Find stops within 400m 30m") fails Mistake { line_number: 1, .. }
+expect read_entries("Map 1 h30m5m\n  Zoom 30m") fails Mistake { line_number: 1, .. }
 expect read_entries("> A note") fails Mistake { line_number: 1, .. }
 expect read_entries("Boil the sea 99999999999999999999h") fails Mistake { line_number: 1, .. }
 expect read_entries(" \n").is_empty()
