@@ -1,6 +1,8 @@
 import test_tabs { css, open_tab, role }
 import ./helpers { publish_night }
-import ./pages { click_row, linked_rows, open_with, outline_shape, paste, site_text, two_people }
+import ./pages {
+  click_row, linked_rows, open_with, open_with_ana, outline_shape, paste, site_text, two_people,
+}
 import ./project { Project }
 
 with test_tabs
@@ -94,4 +96,15 @@ test "a time that would be misread is pointed out, and nothing is added" {
   tab.click("Add")
   expect outline_shape(tab) == "Map .Pins"
   expect tab.texts(css(".line .minutes")) == ["20 min of reading", "90 min"]
+}
+
+test "lines that the box shows in one column are side by side, and one that's further in is nested" {
+  (indent, shape, time) = each(
+    (" \t", "Map .Pins .Zoom", "60 of 120 min · 20 reading, 40 work"),
+    ("  \t", "Map .Pins .Zoom", "60 of 120 min · 20 reading, 40 work"),
+    ("    ", "Map .Pins .Zoom", "60 of 120 min · 20 reading, 40 work"),
+    ("\t\t", "Map .Pins ..Zoom", "60 of 120 min · 50 reading, 10 work"),
+  )
+  tab = open_with_ana("Map 20m\n\tPins 30m\n{indent}Zoom 10m")
+  expect outline_shape(tab) == shape and tab.texts(css(".figures")) == [time]
 }
