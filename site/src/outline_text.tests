@@ -192,3 +192,36 @@ test "however a line's times are written, they're all counted or it's refused" (
     expect (entries[0].item.title, Int(entries[0].item.minutes)) == (title, amounts.sum(it => it.1))
   }
 }
+
+// Returns blanks that reach a column of the paste box, where a tab goes on to a multiple of four.
+fn random_indent(column: Int, edit rng: Rng) -> Text {
+  var indent = "", reached = 0
+  while reached < column {
+    stop = 4 * (reached / 4 + 1)
+    if stop <= column and rng.chance(0.5) {
+      indent.add("\t")
+      reached = stop
+    } else {
+      indent.add(one_of(edit rng, [" ", " ", " ", "\u{a0}", "\u{2003}"]))
+      reached += 1
+    }
+  }
+
+  indent
+}
+
+fn outcome(text: Str) -> (List<Entry>, Mistake?) {
+  (read_entries(text) catch mistake { return ([], mistake) }, none)
+}
+
+test "text is read by the columns that its lines start in, whatever blanks reach them" (seed: Int) {
+  var rng = random.new(seed), plain = "Top 5m", mixed = "Top 5m"
+  for number in 0..6 {
+    column = 2 * rng.below(5)
+    line = one_of(edit rng, ["Do {number} 5m", "- Do {number} 5m", "> Note {number}", "after: Top"])
+    plain.add("\n{" ".repeat(column)}{line}")
+    mixed.add("\n{random_indent(column, edit rng)}{line}")
+  }
+
+  expect outcome(mixed) == outcome(plain)
+}
