@@ -48,6 +48,9 @@ and 30 minutes`. A unit may have a period after it.
 - Anything else stays in the title, and counts for no time. That's the number in `Phase 2`, and the
   "5 min" in `Record a 5 min video 30m`. But it's also the "20" in a branch `Map 20`, and the days in
   `Pins 2 days 3 hours`, and the page doesn't warn of those.
+- A line's indent is the column where the box shows it starting, with a tab stop every four columns.
+  That decides what a task, a branch or an `after:` line is under. A note belongs to the last task
+  or branch before it, whatever its indent.
 
 ## What's been read tonight
 

@@ -39,6 +39,9 @@ table minutes_in(unit: Str) -> Int? {
   else                                      => none
 }
 
+// This is how far apart the paste box has its tab stops.
+const tab_size = 4
+
 const number_characters = ascii_set("0123456789.")
 const letters = ascii_set_where(c => c is 'a'..='z' | 'A'..='Z')
 
@@ -159,10 +162,11 @@ fn item_of(line: Line, is_branch: Bool, inherited: [Text]) -> Item {
 
 fn read_lines(text: Str) -> List<Line> {
   var lines = List<Line>()
-  for at, raw in text.replace("\t", "    ").replace("\u{a0}", " ").lines() {
-    content = raw.trim()
+  for at, raw in text.replace("\u{a0}", " ").lines() {
+    (blanks, rest) = unicode.split_prefix_where(raw, c => c.is_space())
+    content = rest.trim().replace("\t", "    ")
     if content.is_empty() { continue }
-    indent = raw.bytes.skip(0, ascii_set(" "))
+    indent = column_after(blanks)
     if content.strip_prefix(">") is some(note) {
       if lines.is_empty() {
         fail Mistake { line_number: at + 1, message: "is a note, but nothing comes before it" }
@@ -180,6 +184,16 @@ fn read_lines(text: Str) -> List<Line> {
   }
 
   lines
+}
+
+// Returns the column that some blanks reach in the paste box, where a tab goes on to the next stop.
+fn column_after(blanks: Str) -> Int {
+  var column = 0
+  for blank in blanks.chars {
+    column += if blank == '\t' { tab_size - column % tab_size } else { unicode.char_width(blank) }
+  }
+
+  column
 }
 
 fn words_of(text: Str) -> List<Text> { text.words().list().map(word => Text(word)) }
