@@ -4,8 +4,8 @@ import ./conflict { Conflict }
 import ./evening { Evening }
 import ./helpers { flyer_night, publish_night }
 import ./pages {
-  add_task, choose_earlier, click_row, linked_rows, open_file, open_with, outline_shape,
-  repeated_titles, set_status, two_people,
+  add_task, choose_earlier, click_row, linked_rows, open_file, open_with, open_with_ana,
+  outline_shape, repeated_titles, set_status, two_people,
 }
 
 with test_tabs
@@ -97,6 +97,24 @@ fn rows_after_typing(text: Str) -> List<Text> {
 test "typed text isn't taken if it's part of a name, or the title of two choices" {
   expect rows_after_typing(each("Data › Setup › Test", "Test it")).is_empty()
   expect rows_after_typing("Data › Setup › Test it") == ["Ship after Data › Setup › Test it"]
+}
+
+test "text that names nothing is quoted, and the form keeps what was entered until it's mended" {
+  tab = open_with_ana("Export 10m\nVerify 10m\nPublish 10m")
+  click_row(tab, "Publish")
+  tab.type("Minutes of work", "25")
+  for text in ["Verfy", "Export, Verify"] {
+    tab.type("Comes after", text)
+    tab.click("Save")
+    expect tab.texts(role(:alert))
+      == ["No other task or branch is called “{text}”. Correct that in Comes after, or clear it."]
+    expect tab.value("Comes after") == text and tab.texts(css(".line .minutes"))[2] == "10 min"
+  }
+
+  tab.type("Comes after", "verify")
+  tab.click("Save")
+  expect tab.texts(css(".line .minutes"))[2] == "25 min"
+  expect linked_rows(tab) == ["Publish after Verify"]
 }
 
 test "a title is enough if just the form's own task shares it" {
