@@ -1,5 +1,6 @@
 import json
 import test_tabs { css, open_tab, role }
+import unicode
 import ./conflict { Conflict }
 import ./evening { Evening }
 import ./helpers { flyer_night, publish_night }
@@ -115,6 +116,35 @@ test "text that names nothing is quoted, and the form keeps what was entered unt
   tab.click("Save")
   expect tab.texts(css(".line .minutes"))[2] == "25 min"
   expect linked_rows(tab) == ["Publish after Verify"]
+}
+
+test "whatever is left in the field is saved as a link or quoted back, unless it's blank" {
+  set_time_limit(4m)
+  tab = open_with(repeated_titles())
+  before = tab.stored(:local, "evening")
+  var texts: List<Text> = [" ", "\u{a0}\u{2003}", "Ship", "?"]
+  for name in ["Map", "Map (branch)", "Setup", "Data › Setup", "Test it", "Map › Setup › Test it"] {
+    texts += [name, " {unicode.upper(name)} ", name[..name.size - 1], "{name}, Data"]
+  }
+
+  for text in texts {
+    tab.click("Add a task")
+    tab.type("Title", "Ship")
+    tab.type("Comes after", text)
+    if text.size % 2 == 0 { tab.click("Title") }
+    tab.click("Add")
+    typed = unicode.trim(text)
+    if tab.count(role(:dialog)) == 0 {
+      expect linked_rows(tab).size == if typed.is_empty() { 0 } else { 1 }
+      tab.click("Undo")
+    } else {
+      expect not typed.is_empty() and tab.has_text(role(:alert), "“{typed}”")
+      expect tab.value("Title") == "Ship" and tab.value("Comes after") == text
+      tab.click("Cancel")
+    }
+
+    expect tab.stored(:local, "evening") == before
+  }
 }
 
 test "a title is enough if just the form's own task shares it" {
