@@ -78,7 +78,9 @@ Finished work holds nothing up, and any task may be marked done at any time. A l
 
 - A task's row names the unfinished tasks that it comes after, as in "A, B and C". It names a branch
   in place of its tasks, as in "Data (2 tasks left)", until none is left.
-- A name that's typed in full in **Comes after** is taken as picked, if just one choice has it.
+- A name that's typed in full in **Comes after** is taken as picked, if just one choice has it. If
+  the text that's left there names no choice, or several, the form quotes it and isn't saved. Spaces
+  alone don't count as text.
 - A loop is refused, even through finished tasks, and the message names the tasks and branches in
   it. So a task can't come after a branch that it's in, and a move that would close a loop is
   refused too.
@@ -266,7 +268,7 @@ These are only tested:
 - **Comes after** offers every branch, as "Data (branch)", even one that would make a loop. A form
   that both moves a task and changes its links is judged by where it ends up.
 - A typed name may be in any case. It's a choice's whole name, such as "Map › Setup", or failing that
-  its title. Text that's the name of no choice, or of several, is left out when the form is saved.
+  its title.
 - A task that comes after both a branch and a task inside it keeps both links, and names both. Left
   over doesn't say who has a branch's tasks.
 - A link to a branch stays while that's empty or finished, and holds the task up again if work is

@@ -57,16 +57,35 @@ fn matching(choices: [Choice], typed: Str) -> List<Option> {
     .map(choice => choice.option())
 }
 
-// Returns the one choice that has this name, or failing that, the one that has this title.
-pub fn typed_choice(choices: [Choice], typed: Str) -> ItemId? {
-  if typed.is_blank() { return none }
+// Returns the choices that have this name, or failing that, those that have this title.
+fn named_by(choices: [Choice], typed: Str) -> List<Choice> {
   wanted = unicode.name_key(typed)
-  var found = choices.filter(choice => choice.is_named(wanted))
-  if found.is_empty() {
-    found = choices.filter(choice => unicode.name_key(choice.title) == wanted)
-  }
+  found = choices.filter(choice => choice.is_named(wanted))
+  if not found.is_empty() { return found }
+  choices.filter(choice => unicode.name_key(choice.title) == wanted)
+}
 
-  if found is [only] { only.id } else { none }
+// Why some text can't be taken as picked.
+pub type Unclear = unknown(Text) | several(Text)
+
+pub fn Unclear.message(self) -> Text {
+  match self {
+    :unknown(text) =>
+      "No other task or branch is called “{text}”. Correct that in Comes after, or clear it."
+    :several(text) =>
+      "More than one task or branch is called “{text}”. Pick one from the list in Comes after."
+  }
+}
+
+// Returns the one choice that some text names, or none if it's blank.
+pub fn typed_choice(choices: [Choice], typed: Str) -> ItemId? fails Unclear {
+  text = unicode.trim(typed)
+  if text.is_empty() { return none }
+  match named_by(choices, text) {
+    [only] => only.id
+    [] => fail Unclear.unknown(text)
+    else => fail Unclear.several(text)
+  }
 }
 
 // `typed` is the text in the field, which hasn't been picked.

@@ -1,5 +1,5 @@
 import json
-import test_tabs { css, open_tab, role }
+import test_tabs { BrowserTab, css, open_tab, role }
 import unicode
 import ./conflict { Conflict }
 import ./evening { Evening }
@@ -84,20 +84,28 @@ test "a name that's typed in full is saved without being picked, even from anoth
   expect linked_rows(tab) == ["Zoom after Clean and Poster"]
 }
 
-// Returns the linked rows after a task is added, with some text left in its "Comes after".
-fn rows_after_typing(text: Str) -> List<Text> {
+// Adds a task, with some text left in its "Comes after".
+fn add_after_typing(text: Str) -> BrowserTab {
   tab = open_with(repeated_titles())
   tab.click("Add a task")
   tab.type("Title", "Ship")
   tab.type("Comes after", text)
   tab.click("Add")
-  expect tab.count(role(:dialog)) == 0
-  linked_rows(tab)
+  tab
 }
 
-test "typed text isn't taken if it's part of a name, or the title of two choices" {
-  expect rows_after_typing(each("Data › Setup › Test", "Test it")).is_empty()
-  expect rows_after_typing("Data › Setup › Test it") == ["Ship after Data › Setup › Test it"]
+test "typed text is refused if it's part of a name, or the title of two choices" {
+  (text, unclear) = each(
+    ("Data › Setup › Test", Unclear.unknown("Data › Setup › Test")),
+    ("Test it", Unclear.several("Test it")),
+  )
+  tab = add_after_typing(text)
+  expect tab.texts(role(:alert)) == [unclear.message()] and linked_rows(tab).is_empty()
+}
+
+test "a whole name is taken, though its title is shared" {
+  tab = add_after_typing("Data › Setup › Test it")
+  expect tab.count(role(:dialog)) == 0 and linked_rows(tab) == ["Ship after Data › Setup › Test it"]
 }
 
 test "text that names nothing is quoted, and the form keeps what was entered until it's mended" {
@@ -177,6 +185,16 @@ test "a typed name isn't thrown away without a question" {
   expect linked_rows(tab) == ["Zoom after Clean"]
 }
 
+test "a misspelt name isn't thrown away without a question either" {
+  tab = open_with(two_people())
+  click_row(tab, "Zoom")
+  tab.type("Comes after", "Claen")
+  tab.click("Title")
+  tab.press("escape")
+  tab.click("Keep editing")
+  expect tab.value("Comes after") == "Claen"
+}
+
 test "a loop is refused and named, even through a finished task" {
   tab = open_with(flyer_night())
   if each(false, true) { set_status(tab, "Translate", "Done earlier") }
@@ -212,7 +230,7 @@ test "a branch is picked or typed like a task, and is named with its tasks that 
 test "a typed name that a task and a branch share is taken for neither" {
   task = Choice { id: ItemId(1), title: "Data", name: "Data", is_branch: false }
   choices = [task, Choice { ..task, id: ItemId(2), is_branch: true }]
-  expect typed_choice(choices, "Data") is none
+  expect typed_choice(choices, "Data") fails :several(_)
   expect typed_choice(choices, "Data (branch)") == ItemId(2)
 }
 

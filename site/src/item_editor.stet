@@ -26,7 +26,6 @@ view ItemForm(seen: ItemEntry) {
   var typed_after = ""
   var problem = ""
   live choices = choices_for(desk.project.outline, seen.id)
-  live unpicked = typed_choice(@choices, @typed_after)
   live is_task = seen.item.kind == :task
   live least_minutes = if @is_task { 1 } else { 0 }
 
@@ -47,7 +46,12 @@ view ItemForm(seen: ItemEntry) {
       item: Item { ..@entry.item, title, minutes: @minutes else 0 },
     }
 
-    if @unpicked is some(id) { filled.after.add(id) }
+    unpicked = typed_choice(@choices, @typed_after) catch unclear {
+      @problem = unclear.message()
+      return
+    }
+
+    if unpicked is some(id) { filled.after.add(id) }
     desk.revise(:save(filled, seen)) catch conflict {
       @problem = conflict.message()
       return
@@ -85,7 +89,7 @@ view ItemForm(seen: ItemEntry) {
   <FormDialog
     title="{if seen.id is none { "New" } else { "Edit" }} {seen.item.kind.name}"
     accept={if seen.id is none { "Add" } else { "Save" }}
-    is_changed={@entry != seen or @minutes != Int(seen.item.minutes) or @unpicked is not none}
+    is_changed={@entry != seen or @minutes != Int(seen.item.minutes) or not unicode.trim(@typed_after).is_empty()}
     problem={@problem}
     on.accept={save()}
     on.close={@editing = none}
