@@ -81,6 +81,8 @@ Finished work holds nothing up, and any task may be marked done at any time. A l
 - A name that's typed in full in **Comes after** is taken as picked, if just one choice has it. If
   the text that's left there names no choice, or several, the form quotes it and isn't saved. Spaces
   alone don't count as text.
+- There and in the fields for skills, the full name of something that's already chosen adds nothing
+  and removes nothing. It heads the list as "already chosen", and a longer name can be picked below.
 - A loop is refused, even through finished tasks, and the message names the tasks and branches in
   it. So a task can't come after a branch that it's in, and a move that would close a loop is
   refused too.

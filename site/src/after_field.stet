@@ -2,6 +2,7 @@
 import unicode
 import widgets/combobox { Option }
 import ./desk
+import ./forms { ChipsField }
 import ./outline { ItemId, Outline }
 
 // `name` is the title, after the branches around it if another row has the same one.
@@ -44,8 +45,8 @@ fn option_for(outline: Outline, id: ItemId) -> Option {
   Option { value: "{Int(id)}", label: "A task or branch that has gone" }
 }
 
-fn id_from(option: Option) -> ItemId {
-  ItemId(option.value.to_int() else panic("an option's value is a number"))
+fn id_from(value: Str) -> ItemId {
+  ItemId(value.to_int() else panic("an option's value is a number"))
 }
 
 // Enter picks the first option, so a name that's been typed in full comes before longer ones.
@@ -92,12 +93,13 @@ pub fn typed_choice(choices: [Choice], typed: Str) -> ItemId? fails Unclear {
 pub view AfterField(choices: [Choice], edit after: Set<ItemId>, edit typed: Text) {
   <div class="field">
     <label for="after">"Comes after"</label>
-    <combobox.MultiSelect
+    <ChipsField
       id="after"
       placeholder="Find a task or a branch"
       no_options="No other task or branch has that in its title"
       options={matching(choices, @typed)}
       chosen={@after.map(id => option_for(desk.project.outline, id))}
+      named={named_by(choices, @typed).map(choice => choice.option().value)}
       on.search={@typed = value}
       on.change={@after = Set.of(value.map(id_from))}
     />

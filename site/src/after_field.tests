@@ -74,6 +74,15 @@ test "Enter picks the name that's been typed in full, and not a longer one" {
   expect linked_rows(tab)[0] == "Print after Translate and Sign"
 }
 
+test "part of a name isn't left in the field once its choice is picked" {
+  tab = open_with(two_people())
+  click_row(tab, "Zoom")
+  tab.type("Comes after", "Cle")
+  if each(false, true) { tab.press("enter") } else { tab.click(role(:option, "Clean")) }
+  tab.click("Save")
+  expect tab.count(role(:dialog)) == 0 and linked_rows(tab) == ["Zoom after Clean"]
+}
+
 test "a name that's typed in full is saved without being picked, even from another field" {
   tab = open_with(two_people())
   click_row(tab, "Zoom")

@@ -1,6 +1,6 @@
 // The parts that the page's dialogs share.
 import router
-import widgets/combobox { Option }
+import widgets/combobox { MultiSelect, Option }
 import widgets/dialog
 import ./desk
 import ./wording { tidy_skills }
@@ -50,6 +50,37 @@ pub view FormDialog(
   </dialog.Dialog>
 }
 
+// No value that's picked or typed begins with this.
+const repeat_mark = "\n"
+
+// A field that has a chip for each choice. `named` has the values that its text is the full name
+// of. Enter picks the first option, and a MultiSelect leaves what's chosen out of its list. So a
+// name that's chosen already gets an option of its own at the top, which changes nothing.
+pub view ChipsField(
+  chosen: [Option],
+  options: [Option],
+  named: [Text],
+  allows_custom: Bool = false,
+  no_options: Str? = none,
+  on.search: Text,
+  on.change: List<Text>,
+  ...MultiSelect,
+) {
+  live repeats = chosen
+    .filter(it => named.has(it.value))
+    .map(it => Option { value: "{repeat_mark}{it.value}", label: "{it.label} (already chosen)" })
+
+  <MultiSelect
+    chosen={chosen}
+    options={@repeats + options}
+    allows_custom={allows_custom}
+    no_options={no_options}
+    on.search={on.search(value)}
+    on.change={on.change(value.map(it => Text(it.value.strip_prefix(repeat_mark) else it.value)))}
+    ...
+  />
+}
+
 pub view SkillsField(label: Str, edit skills: List<Text>) {
   var typed = ""
   live wanted = tidy_skills([@typed]).first() else ""
@@ -61,14 +92,15 @@ pub view SkillsField(label: Str, edit skills: List<Text>) {
 
   <div class="field">
     <label for="skills">{label}</label>
-    <combobox.MultiSelect
+    <ChipsField
       id="skills"
       placeholder="Type a skill, then Enter"
       allows_custom={true}
       options={@options}
       chosen={options_of(@skills)}
+      named={[@wanted]}
       on.search={@typed = value}
-      on.change={@skills = tidy_skills(value.map(option => copy option.value))}
+      on.change={@skills = tidy_skills(value)}
     />
   </div>
 }

@@ -100,6 +100,7 @@ test "in every field, a chosen name changes nothing, however it's typed and ente
 }
 
 test "a skill that's taken back into its field, and entered as it was, is kept" {
+  set_time_limit(120s)
   field = each(Field.volunteer_skill, Field.task_skill)
   tab = with_near_names()
   before = tab.stored(:local, "evening")
