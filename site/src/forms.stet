@@ -72,7 +72,7 @@ pub view ChipsField(
 
   <MultiSelect
     chosen={chosen}
-    options={@repeats + options}
+    options={@repeats + copy options}
     allows_custom={allows_custom}
     no_options={no_options}
     on.search={on.search(value)}

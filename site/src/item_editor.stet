@@ -89,7 +89,11 @@ view ItemForm(seen: ItemEntry) {
   <FormDialog
     title="{if seen.id is none { "New" } else { "Edit" }} {seen.item.kind.name}"
     accept={if seen.id is none { "Add" } else { "Save" }}
-    is_changed={@entry != seen or @minutes != Int(seen.item.minutes) or not unicode.trim(@typed_after).is_empty()}
+    is_changed={
+      @entry != seen
+        or @minutes != Int(seen.item.minutes)
+        or not unicode.trim(@typed_after).is_empty()
+    }
     problem={@problem}
     on.accept={save()}
     on.close={@editing = none}

@@ -474,6 +474,10 @@ pub fn Project.finish_by(edit self, task: ItemId, by: VolunteerId) {
   }
 
   @finish(task)
+
+  // This step keeps the proof quick.
+  prove every reading in @readings { (old @readings).has(reading) }
+
   edit volunteer = @volunteers.get(by) else return
   for reading in taught {
     if not volunteer.knows.has(reading.branch) { volunteer.knows.push(reading.branch) }
@@ -688,6 +692,12 @@ pub fn Project.remove_item(edit self, id: ItemId) {
   @owners.retain((task, _) => @outline.position(task) is not none)
   @doers.retain((task, _) => @outline.position(task) is not none)
   @readings.retain(reading => @doers.has(reading.task))
+
+  // This step keeps the proof quick.
+  prove every row in @outline.rows {
+    @owners.get(row.id) == (old @owners).get(row.id)
+      and @doers.get(row.id) == (old @doers).get(row.id)
+  }
 }
 
 // Returns the claims that would end if this item were removed.
