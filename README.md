@@ -39,15 +39,16 @@ form.
 
 ## Pasted text
 
-A line's time comes at its end, before or after its skills: `45m`, `1.5h`, `1 hr. 30 min` or `1 hour
-and 30 minutes`. A unit may have a period after it.
+A line's time comes at its end, before or after its skills: `45m`, `1.5h`, `1 hr. 30 min` or
+`1 hour and 30 minutes`. A unit may have a period after it.
 
 - A paste is refused, with a line number, if a title would still end in a time with a unit, apart
-  from punctuation, signs such as "+", and "and". That refuses `Pins 1h + 30m`, and also `Stops
-  within 400m 30m`, which needs rewording. So is a line that has no time and ends like `1:30`.
+  from punctuation, signs such as "+", and "and". That refuses `Pins 1h + 30m`, and also
+  `Stops within 400m 30m`, which needs rewording. A line that has no time and ends like `1:30` is
+  refused too.
 - Anything else stays in the title, and counts for no time. That's the number in `Phase 2`, and the
-  "5 min" in `Record a 5 min video 30m`. But it's also the "20" in a branch `Map 20`, and the days in
-  `Pins 2 days 3 hours`, and the page doesn't warn of those.
+  "5 min" in `Record a 5 min video 30m`. But it's also the "20" in a branch `Map 20`, and the days
+  in `Pins 2 days 3 hours`, and the page doesn't warn of those.
 - A line's indent is the column where the box shows it starting, with a tab stop every four columns.
   That decides what a task, a branch or an `after:` line is under. A note belongs to the last task
   or branch before it, whatever its indent.
@@ -190,8 +191,8 @@ These are proved of the function that does each job:
   can't overwrite a status that it didn't show, or move an item whose details have changed. That a
   volunteer's form stores what was entered is only tested.
 - A form that marks a task Done tonight records just the branches then above it that have minutes or
-  notes. Each is read unless it's known, and has its minutes then, or those that it took them earlier
-  tonight.
+  notes. Each is read unless it's known, and has its minutes then, or those that it took them
+  earlier tonight.
 - Nobody has claimed, finished or read an item that's just been added.
 - A delete takes the item, all that's inside it and the claims, links and tonight's work on those,
   and nothing else. It makes no link.
@@ -237,8 +238,10 @@ These are only tested:
   branches.
 - **All that the page shows:** the colors, totals, bars, cards and warnings, who is in a wrap-up,
   and the questions before a delete.
-- **Pasting and typing:** reading pasted text, making a link for each `after:` line, and finding the
-  task or branch that a name refers to.
+- **Pasting and typing:** reading the times and indents in pasted text, making a link for each
+  `after:` line, finding the task or branch that a name refers to, refusing text that names none or
+  several, and that retyping a chosen name changes nothing. That the paste box has its tab stops
+  every four columns was only checked by eye.
 - **Saving,** in the browser or to a file, that an older save keeps its times, and using two tabs at
   once.
 

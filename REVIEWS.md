@@ -1,5 +1,8 @@
 # Reviews
 
+The four bugs below have since been fixed. So have two of the choices: typed text in "Comes after"
+is no longer lost, and ticking a branch no longer hands out time that's spent.
+
 ## 2027-01-09, of 0a98170
 
 All of this was tried on the built page, in Chromium.
