@@ -473,13 +473,18 @@ pub fn Project.finish_by(edit self, task: ItemId, by: VolunteerId) {
     readings_for(@outline, task, by, [], BranchesRead())
   }
 
-  @finish(task)
+  // These steps keep the proof quick.
+  prove every branch: ItemId {
+    is_taught(self, task, by, branch) == any reading in taught { reading.branch == branch }
+  }
 
-  // This step keeps the proof quick.
+  @finish(task)
   prove every reading in @readings { (old @readings).has(reading) }
 
   edit volunteer = @volunteers.get(by) else return
-  for reading in taught {
+  for at, reading in taught {
+    invariant every earlier in taught[..at] { volunteer.knows.has(earlier.branch) }
+
     if not volunteer.knows.has(reading.branch) { volunteer.knows.push(reading.branch) }
   }
 }
