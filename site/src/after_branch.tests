@@ -1,8 +1,8 @@
 // How a task that comes after a whole branch shows across the page.
-import test_tabs { BrowserTab, css, open_tab, role }
+import test_tabs { BrowserTab, css, role }
 import ./pages {
-  add_task, add_volunteer, card_lines, choose_earlier, click_row, edit_row, linked_rows, open_file,
-  open_with, paste, pick, set_status, task_lines,
+  Return, add_task, add_volunteer, card_lines, choose_earlier, click_row, come_back, edit_row,
+  linked_rows, open_with, paste, set_status, task_lines,
 }
 import ./project { Project }
 
@@ -46,14 +46,7 @@ fn expect_cy_has_everything(tab: BrowserTab) {
 
 test "a task is on its card after all of the branch, and is so after a reload or from a file" {
   tab = open_with_cy()
-  expect_cy_has_everything(tab)
-  tab.reload()
-  expect_cy_has_everything(tab)
-
-  pick(tab, "Save to a file")
-  laptop = open_tab("/", browser: "laptop")
-  open_file(laptop, tab.downloads()[0].body)
-  expect_cy_has_everything(laptop)
+  for way in Return.all { expect_cy_has_everything(come_back(tab, way)) }
 }
 
 test "a branch holds a task up, and is named, until none of its tasks is left" {

@@ -1,9 +1,9 @@
 // How the order of tasks shows across the page.
-import test_tabs { BrowserTab, css, open_tab, role }
+import test_tabs { BrowserTab, css, role }
 import ./helpers { flyer_night }
 import ./pages {
-  add_task, card_lines, click_row, linked_rows, open_file, open_with, pick, set_minutes, set_status,
-  site_text, task_lines,
+  Return, add_task, add_volunteer, bar_pieces, card_lines, click_row, come_back, edit_row,
+  linked_rows, open_with, paste, pick, set_minutes, set_status, site_text, task_lines,
 }
 import ./project { Project }
 
@@ -22,21 +22,8 @@ fn expect_only_design_handed_out(tab: BrowserTab) {
   expect tab.texts(css(".handout h2")) == ["Ana"]
 }
 
-type Return = stay | reload | from_file
-
 test "work that waits for somebody else's is held up, and is so after it's saved" {
-  var tab = open_with(flyer_night())
-  match each(Return.all) {
-    :stay => {}
-    :reload => tab.reload()
-    :from_file => {
-      pick(tab, "Save to a file")
-      file = tab.downloads()[0]
-      tab = open_tab("/", browser: "laptop")
-      open_file(tab, file.body)
-    }
-  }
-
+  tab = come_back(open_with(flyer_night()), each(Return.all))
   expect_only_design_handed_out(tab)
 }
 
@@ -59,9 +46,7 @@ test "work is handed out as what it waits for is done, and is held up again if t
 
 test "a split's parts hold each other up, a delete makes no new link, and Undo brings both back" {
   tab = open_with(flyer_night())
-  click_row(tab, "Design")
-  tab.type("Minutes of work", "200")
-  tab.click("Save")
+  edit_row(tab, "Design", "Minutes of work", "200")
   expect task_lines(tab)[1..] == ["Translate: held up", "Design: too large"]
 
   tab.click("Split in 2: Design")
@@ -77,12 +62,6 @@ test "a split's parts hold each other up, a delete makes no new link, and Undo b
   expect task_lines(tab)[..2] == ["Print: Ben", "Translate: Ben"]
   tab.click("Undo")
   expect linked_rows(tab) == after_split
-}
-
-fn bar_pieces(tab: BrowserTab, color: Int, available: F64) -> List<F64> {
-  bar = tab.bounding_box(css(".color-{color} .bar"))
-  tab.bounding_boxes(css(".color-{color} .piece"))
-    .map(piece => (available * piece.width / bar.width).round())
 }
 
 test "one person can have a whole chain, in its order, and never a task without those before it" {
@@ -109,13 +88,8 @@ test "work that's been freed is on its card in order" {
 
 test "a pasted link across branches is cut as one, with each reading just before its first task" {
   tab = open_with(Project("Blank"))
-  tab.click("Paste an outline")
-  tab.type("Outline as text", site_text)
-  tab.click("Add")
-  tab.click("Add a volunteer")
-  tab.type("Name", "Cy")
-  tab.type("Minutes they have", "60")
-  tab.click("Add")
+  paste(tab, site_text)
+  add_volunteer(tab, "Cy", 60)
   expect card_lines(tab)
     == ["0:00 Read up on Data", "0:05 Export", "0:15 Read up on Site", "0:30 Publish"]
   expect task_lines(tab)[1] == "Tidy: no room"

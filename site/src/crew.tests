@@ -1,6 +1,6 @@
 import test_tabs { css, open_tab }
 import ./helpers { ada, id_of, night }
-import ./pages { open_with, task_lines, two_people }
+import ./pages { bar_pieces, open_with, task_lines, two_people }
 
 with test_tabs
 
@@ -12,9 +12,7 @@ test "each volunteer's figures count their reading once" {
 
 test "the bar's pieces are as long as their minutes" {
   tab = open_with(two_people())
-  bar = tab.bounding_box(css(".color-1 .bar"))
-  pieces = tab.bounding_boxes(css(".color-1 .piece"))
-  expect pieces.map(piece => (88.0 * piece.width / bar.width).round()) == [10.0, 15.0, 25.0, 35.0]
+  expect bar_pieces(tab, 1, 88.0) == [10.0, 15.0, 25.0, 35.0]
   expect tab.count(css(".color-1 .piece.reading")) == 2
 }
 

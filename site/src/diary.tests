@@ -4,7 +4,7 @@ import random { Rng }
 import ./agenda { agenda, skipped }
 import ./change { Change, Finish }
 import ./evening { Evening }
-import ./helpers { random_project }
+import ./helpers { form_for, random_project }
 import ./item_entry { ItemEntry }
 import ./outline { Item, ItemId, Place }
 import ./plan { Plan }
@@ -65,7 +65,7 @@ fn random_edit(project: Project, edit rng: Rng) -> Change {
   branch = rng.choice(rows.filter(it => not it.is_task()).map(it => it.id))
   id = VolunteerId(1 + rng.below(2))
   person = project.volunteers[id]
-  seen = ItemEntry.of(project, row.id) else panic("the row is there")
+  seen = form_for(project, row.id)
 
   match rng.below(20) {
     0 => :remove_item(row.id, row.item, project.claims_within(row.id))

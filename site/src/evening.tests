@@ -1,7 +1,9 @@
 import random
 import unicode
 import ./agenda { agenda, skipped }
-import ./helpers { ada, ben, id_of, link, map_night, random_evening, random_project, with_links }
+import ./helpers {
+  ada, ben, form_for, id_of, link, map_night, random_evening, random_project, with_links,
+}
 import ./item_entry { ItemEntry }
 import ./leftovers { find_leftovers }
 import ./outline { Item, ItemId }
@@ -23,16 +25,12 @@ test "claiming bundles one by one never changes anyone's" {
   }
 }
 
-fn form_for(project: Project, at: Size) -> ItemEntry {
-  ItemEntry.of(project, project.outline.rows[at].id) else panic("the item is there")
-}
-
 test "doing the tasks of the bundles one by one moves nobody's others" {
   var evening = Evening(random_evening(each(0..20), rows: 30, people: 6))
   var left = hands(evening)
   for person, id in evening.project.volunteers.keys() {
     while left[person].pop() is some(at) {
-      seen = form_for(evening.project, at)
+      seen = form_for(evening.project, evening.project.outline.rows[at].id)
       item = Item { ..seen.item, notes: "It went well." }
       evening.revise(:save(ItemEntry { ..seen, item, progress: :done_tonight(id) }, seen))
       expect hands(evening) == left
@@ -41,7 +39,7 @@ test "doing the tasks of the bundles one by one moves nobody's others" {
 }
 
 fn finish_tonight(edit evening: Evening, at: Size, doer: VolunteerId) {
-  seen = form_for(evening.project, at)
+  seen = form_for(evening.project, evening.project.outline.rows[at].id)
   evening.revise(:save(ItemEntry { ..seen, progress: :done_tonight(doer) }, seen))
 }
 
@@ -104,7 +102,7 @@ test "a form that finishes a task and gives it the project's first link moves no
   seed = each(0..20)
   var evening = Evening(random_project(seed, rows: 30, people: 6))
   offer = copy evening.offers[0]
-  seen = ItemEntry.of(evening.project, offer.task) else panic("the task is there")
+  seen = form_for(evening.project, offer.task)
   after = Set.of([evening.offers[1].task])
   before = copy evening.offers
   evening.revise(:save(ItemEntry { ..seen, progress: :done_tonight(offer.to), after }, seen))
@@ -113,7 +111,7 @@ test "a form that finishes a task and gives it the project's first link moves no
 
 test "a form that finishes a task and corrects its minutes gets a new cut" {
   var evening = Evening(map_night())
-  seen = form_for(evening.project, 1)
+  seen = form_for(evening.project, id_of(evening.project.outline, "Pins"))
   item = Item { ..seen.item, minutes: 10 }
   evening.revise(:save(ItemEntry { ..seen, item, progress: :done_tonight(ada) }, seen))
   expect hands(evening) == [[3]]

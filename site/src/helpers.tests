@@ -1,5 +1,6 @@
 // Projects for the rules' tests.
 import random
+import ./item_entry { ItemEntry }
 import ./links { Link }
 import ./outline { Item, ItemId, Kind, Outline, Place }
 import ./plan { Plan }
@@ -43,6 +44,10 @@ pub fn atlas() -> Outline { atlas_project().outline }
 
 pub fn id_of(outline: Outline, title: Str) -> ItemId {
   outline.rows.first_where(row => row.item.title == title)?.id else panic("there's no {title}")
+}
+
+pub fn form_for(project: Project, id: ItemId) -> ItemEntry {
+  ItemEntry.of(project, id) else panic("the item is there")
 }
 
 pub const ada = VolunteerId(1)

@@ -1,13 +1,9 @@
-import ./helpers { ada, id_of, link_names, night, publish_night }
+import ./helpers { ada, atlas, form_for, id_of, link_names, night, publish_night }
 import ./sample { sample }
 import ./volunteer { Volunteer }
 
-fn form_for(project: Project, title: Str) -> ItemEntry {
-  ItemEntry.of(project, id_of(project.outline, title)) else panic("the item is there")
-}
-
 test "a form from another project doesn't touch the task or the branch that has its id here" {
-  seen = form_for(night([]), each("Zoom", "Pins"))
+  seen = form_for(night([]), id_of(atlas(), each("Zoom", "Pins")))
   var project = sample()
   renamed = ItemEntry { ..seen, item: Item { ..seen.item, title: "Pan" } }
   expect renamed.save(seen, edit project) fails :item_changed
@@ -15,14 +11,14 @@ test "a form from another project doesn't touch the task or the branch that has 
 }
 
 test "a branch isn't marked done by the form of a task that had its id" {
-  seen = form_for(night([]), "Zoom")
+  seen = form_for(night([]), id_of(atlas(), "Zoom"))
   var project = sample()
   expect ItemEntry { ..seen, progress: :done_earlier }.save(seen, edit project) fails :item_changed
 }
 
 test "a form isn't saved at all if its item or its new branch has been deleted" {
   var project = night([Volunteer { name: "Ada" }])
-  seen = form_for(project, "Zoom")
+  seen = form_for(project, id_of(project.outline, "Zoom"))
   data = id_of(project.outline, "Data")
   entry = ItemEntry {
     ..seen,
@@ -45,13 +41,15 @@ test "a new task can be claimed as it's added" {
   blank = ItemEntry.blank(:task, id_of(project.outline, "Map"))
   entry = ItemEntry { ..blank, item: Item { ..blank.item, title: "Pan" }, progress: :claimed(ada) }
   entry.save(blank, edit project)
-  expect form_for(project, "Pan") == ItemEntry { ..entry, id: id_of(project.outline, "Pan") }
+  id = id_of(project.outline, "Pan")
+  expect form_for(project, id) == ItemEntry { ..entry, id }
 }
 
 test "a form that moves a task and changes its links is judged by where it ends up" {
   var project = publish_night()
   (site, data) = (id_of(project.outline, "Site"), id_of(project.outline, "Data"))
-  seen = form_for(project, "Publish")
+  publish = id_of(project.outline, "Publish")
+  seen = form_for(project, publish)
   expect ItemEntry { ..seen, parent: data }.save(seen, edit project) fails :makes_loop(
     "Publish comes after Data, which holds Publish"
   )
@@ -59,5 +57,5 @@ test "a form that moves a task and changes its links is judged by where it ends 
 
   ItemEntry { ..seen, parent: data, after: Set.of([site]) }.save(seen, edit project)
   expect link_names(project) == ["Publish after Site"]
-    and form_for(project, "Publish").parent == data
+  expect form_for(project, publish).parent == data
 }

@@ -35,12 +35,15 @@ pub const site_text = """
     Export 10m
   """
 
-pub fn open_with(project: Project) -> BrowserTab {
+// Opens the page in a browser that has this text as its save.
+pub fn open_with_save(text: Str) -> BrowserTab {
   tab = open_tab("/")
-  tab.store(:local, "evening", json.encode(Evening(project)))
+  tab.store(:local, "evening", text)
   tab.reload()
   tab
 }
+
+pub fn open_with(project: Project) -> BrowserTab { open_with_save(json.encode(Evening(project))) }
 
 // Returns each task of the outline, and what's written beside it.
 pub fn task_lines(tab: BrowserTab) -> List<Text> {
@@ -64,10 +67,30 @@ pub fn set_minutes(tab: BrowserTab, name: Str, minutes: Int) {
 }
 
 // Opens some text as a saved project's file.
-pub fn open_file(tab: BrowserTab, text: [u8]) {
-  tab.add_file("saved.json", "application/json", text)
+pub fn open_file(tab: BrowserTab, text: [u8], name: Str = "saved.json") {
+  tab.add_file(name, "application/json", text)
   pick(tab, "Open a file…")
-  tab.drop_files(css(".drop-zone"), ["saved.json"])
+  tab.drop_files(css(".drop-zone"), [name])
+}
+
+// The ways to get back to a project. A file is opened in another browser.
+pub type Return = stay | reload | from_file
+
+// Returns the tab that then shows the project.
+pub fn come_back(tab: BrowserTab, way: Return) -> BrowserTab {
+  match way {
+    :stay => {}
+    :reload => tab.reload()
+    :from_file => {
+      pick(tab, "Save to a file")
+      file = tab.downloads()[0]
+      laptop = open_tab("/", browser: "laptop")
+      open_file(laptop, file.body, name: file.name)
+      return laptop
+    }
+  }
+
+  tab
 }
 
 // Returns the outline's rows, each after a dot for every branch that it's inside.
@@ -152,4 +175,11 @@ pub fn open_with_ana(text: Str, minutes: Int = 120, skill: Str = "") -> BrowserT
   paste(tab, text)
   add_volunteer(tab, "Ana", minutes, skill: skill)
   tab
+}
+
+// Measures the pieces of the bar that has this color, in minutes.
+pub fn bar_pieces(tab: BrowserTab, color: Int, available: F64) -> List<F64> {
+  bar = tab.bounding_box(css(".color-{color} .bar"))
+  tab.bounding_boxes(css(".color-{color} .piece"))
+    .map(piece => (available * piece.width / bar.width).round())
 }

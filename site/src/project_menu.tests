@@ -3,7 +3,7 @@ import ./conflict { Conflict }
 import ./helpers { ana, id_of, map_night }
 import ./outline { Item }
 import ./volunteer { Volunteer }
-import ./pages { open_file, open_with, pick, task_lines, two_people }
+import ./pages { come_back, open_file, open_with, open_with_save, pick, task_lines, two_people }
 
 with test_tabs
 
@@ -32,22 +32,14 @@ test "renaming keeps everything else" {
 test "a saved file brings the project, its claims and its proposals to another browser" {
   tab = open_with(two_people())
   tab.click("Claim Bo's bundle")
-  pick(tab, "Save to a file")
-  file = tab.downloads()[0]
-  expect file.name == "Tuesday.json"
-
-  other = open_tab("/", browser: "laptop")
-  other.add_file(file.name, "application/json", file.body)
-  pick(other, "Open a file…")
-  other.drop_files(css(".drop-zone"), [file.name])
+  other = come_back(tab, :from_file)
+  expect tab.downloads()[0].name == "Tuesday.json"
   expect other.texts(css("h1")) == ["Tuesday"] and task_lines(other) == task_lines(tab)
 }
 
 test "a file that isn't a project changes nothing" {
   tab = open_with(two_people())
-  tab.add_file("notes.json", "application/json", `{"title": "Hello"}`.bytes)
-  pick(tab, "Open a file…")
-  tab.drop_files(css(".drop-zone"), ["notes.json"])
+  open_file(tab, `{"title": "Hello"}`.bytes, name: "notes.json")
   expect tab.has_text(role(:alert), "notes.json isn't a project")
   tab.click("Cancel")
   expect tab.texts(css("h1")) == ["Tuesday"] and tab.is_disabled("Undo")
@@ -56,9 +48,7 @@ test "a file that isn't a project changes nothing" {
 test "a file that has a claim on a task that doesn't exist isn't opened" {
   tab = open_with(two_people())
   damaged = json.encode(desk.example).replace(`"owners":[`, `"owners":[[23,2],`)
-  tab.add_file("stray.json", "application/json", damaged.bytes)
-  pick(tab, "Open a file…")
-  tab.drop_files(css(".drop-zone"), ["stray.json"])
+  open_file(tab, damaged.bytes, name: "stray.json")
   expect tab.has_text(
     role(:alert),
     "stray.json isn't a project that this page saved, or it's damaged",
@@ -76,9 +66,7 @@ test "loading the example can be taken back" {
 }
 
 test "a damaged save is reported, and its text is kept" {
-  tab = open_tab("/")
-  tab.store(:local, "evening", "half a proj")
-  tab.reload()
+  tab = open_with_save("half a proj")
   expect tab.has_text(role(:alert), "can't be read")
   tab.click("Claim Dev's bundle")
   expect tab.stored(:local, "evening.unread") == "half a proj"

@@ -1,7 +1,8 @@
 // What someone has read tonight stays as it was, whatever is edited afterward.
 import test_tabs { BrowserTab, css, open_tab, role }
 import ./pages {
-  card_lines, click_row, edit_row, open_file, open_with_ana, pick, set_status, task_lines,
+  Return, card_lines, click_row, come_back, edit_row, open_with_ana, open_with_save, set_status,
+  task_lines,
 }
 
 with test_tabs
@@ -29,22 +30,10 @@ fn toggle_known(tab: BrowserTab, branch: Str) {
   tab.click("Save")
 }
 
-type Return = stay | reload | from_file
-
 test "a done task that's moved leaves its reading done, and its new branch unread" {
   var tab = with_pins_done(map_and_data)
   edit_row(tab, "Pins", "Inside", "Data")
-  match each(Return.all) {
-    :stay => {}
-    :reload => tab.reload()
-    :from_file => {
-      pick(tab, "Save to a file")
-      file = tab.downloads()[0]
-      tab = open_tab("/", browser: "laptop")
-      open_file(tab, file.body)
-    }
-  }
-
+  tab = come_back(tab, each(Return.all))
   expect figures(tab) == "95 of 120 min · 35 reading, 60 work · 50 min spent"
   expect tab.texts(css(".totals dd")) == ["2 of 2", "1 h", "35 min", "20 min"]
   expect card_lines(tab) == ["0:50 Zoom", "1:00 Read up on Data", "1:15 Clean"]
@@ -151,9 +140,7 @@ const older_save = [
 ].join("")
 
 test "an older save opens with the times that it had, and keeps them through an edit" {
-  tab = open_tab("/")
-  tab.store(:local, "evening", older_save)
-  tab.reload()
+  tab = open_with_save(older_save)
   expect figures(tab) == "70 of 90 min · 20 reading, 50 work · 60 min spent"
   expect tab.texts(css(".totals dd")) == ["1 of 1", "50 min", "20 min", "30 min"]
 

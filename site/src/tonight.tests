@@ -1,7 +1,10 @@
 // How work that's done partway through an evening shows across the page.
-import test_tabs { BrowserTab, css, open_tab }
+import test_tabs { BrowserTab, css }
 import ./helpers { map_night }
-import ./pages { click_row, open_file, open_with, pick, set_minutes, set_status, task_lines }
+import ./pages {
+  Return, bar_pieces, click_row, come_back, open_with, open_with_save, set_minutes, set_status,
+  task_lines,
+}
 
 with test_tabs
 
@@ -15,27 +18,12 @@ test "finishing a task doesn't give its time back" {
   expect task_lines(with_pins_done())[1..] == ["Legend: Ana", "Search: no room"]
 }
 
-type Return = stay | reload | from_file
-
 test "the time spent shows in the entry, the totals and the card, and is saved" {
-  var tab = with_pins_done()
-  match each(Return.all) {
-    :stay => {}
-    :reload => tab.reload()
-    :from_file => {
-      pick(tab, "Save to a file")
-      file = tab.downloads()[0]
-      tab = open_tab("/", browser: "laptop")
-      open_file(tab, file.body)
-    }
-  }
-
+  tab = come_back(with_pins_done(), each(Return.all))
   expect task_lines(tab) == ["Pins: done tonight by Ana", "Legend: Ana", "Search: no room"]
   expect tab.texts(css(".figures")) == ["90 of 90 min · 20 reading, 70 work · 60 min spent"]
   expect tab.texts(css(".totals dd")) == ["1 of 2", "1 h 10 min", "20 min", "20 min"]
-  bar = tab.bounding_box(css(".member .bar"))
-  expect tab.bounding_boxes(css(".piece")).map(piece => (90.0 * piece.width / bar.width).round())
-    == [60.0, 30.0]
+  expect bar_pieces(tab, 0, 90.0) == [60.0, 30.0]
 
   tab.click("Handout cards")
   expect tab.texts(css(".what")) == ["Legend"] and tab.texts(css(".start")) == ["1:00"]
@@ -114,9 +102,7 @@ const older_save = [
 ].join("")
 
 test "a task that's finished in an older save takes nobody's time" {
-  tab = open_tab("/")
-  tab.store(:local, "evening", older_save)
-  tab.reload()
+  tab = open_with_save(older_save)
   expect task_lines(tab) == ["Pins: done", "Legend: no room", "Search: Ana"]
   expect tab.texts(css(".figures")) == ["80 of 90 min · 20 reading, 60 work"]
   click_row(tab, "Pins")
