@@ -351,5 +351,5 @@ test "a file with a loop, or in which a task comes after its own branch, isn't o
   tab = open_with(two_people())
   open_file(tab, json.encode(Evening(flyer_night())).replace(`"links":[`, `"links":[` + link).bytes)
   expect tab.has_text(role(:alert), "Nothing has changed.")
-  expect tab.texts(css("h3")) == ["Ada", "Bo"]
+  expect outline_shape(tab) == "Atlas .Map ..Zoom ..Pins .Data ..Clean ..Import Poster"
 }

@@ -37,19 +37,19 @@ test "clicking and typing at random never breaks the page" {
 test "with the browser's storage full, a change still shows, and is reported as unsaved" {
   tab = open_with(two_people())
   tab.set_storage_full(true)
-  tab.click("Claim Ada's bundle")
-  expect tab.is_visible("Release Ada's bundle")
+  tab.click("Claim Ana's bundle")
+  expect tab.is_visible("Release Ana's bundle")
   expect tab.has_text(css("body"), "Your changes couldn't be saved on this device.")
   tab.click("Undo")
-  expect tab.is_visible("Claim Ada's bundle")
+  expect tab.is_visible("Claim Ana's bundle")
 }
 
 test "a double click on a button that claims, releases or splits does what one click does" {
   set_time_limit(4m)
   var project =
-    night([Volunteer { name: "Ada", minutes: 50 }, Volunteer { name: "Bo", minutes: 35 }])
+    night([Volunteer { name: "Ana", minutes: 50 }, Volunteer { name: "Bo", minutes: 35 }])
   expect project.take_on(id_of(project.outline, "Poster"), bo)
-  button = each("Claim Ada's bundle", "Release Bo's bundle", "Split in 2: Zoom", "Split in 2: Pins")
+  button = each("Claim Ana's bundle", "Release Bo's bundle", "Split in 2: Zoom", "Split in 2: Pins")
   (width, height) = each((1280, 800), (390, 300))
 
   var results = List<Text?>()

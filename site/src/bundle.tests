@@ -4,7 +4,7 @@ import ./outline { Minutes }
 fn bundle(tasks: [Size], knows: [Str] = [], read: [Str] = []) -> Bundle {
   Bundle.of(
     atlas(),
-    Volunteer { name: "Ada", knows: knows.map(title => id_of(atlas(), title)) },
+    Volunteer { name: "Ana", knows: knows.map(title => id_of(atlas(), title)) },
     tasks,
     read: Map.of(read, title => (id_of(atlas(), title), Minutes(5))),
   )

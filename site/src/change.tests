@@ -4,7 +4,7 @@ import ./agenda { agenda }
 import ./diary { Diary }
 import ./evening { Evening }
 import ./helpers {
-  ada, bo, id_of, linked_project, night, plain_minutes, plain_waits, random_project,
+  ana, bo, id_of, linked_project, night, plain_minutes, plain_waits, random_project,
 }
 import ./leftovers { find_leftovers }
 import ./outline { Item, Kind }
@@ -22,13 +22,13 @@ fn tick(project: Project, task: ItemId, by: VolunteerId, is_ticked: Bool = true)
 }
 
 test "a wrap-up finishes what's open or the finisher's own, and nobody else's" {
-  var project = night([Volunteer { name: "Ada" }, Volunteer { name: "Bo" }])
+  var project = night([Volunteer { name: "Ana" }, Volunteer { name: "Bo" }])
   tasks = ["Zoom", "Pins", "Clean", "Poster"].map(title => id_of(project.outline, title))
-  expect project.take_on(tasks[0], ada) and project.take_on(tasks[2], bo)
-  Change.wrap_up(tasks[..3].map(task => tick(project, task, ada))).apply(edit project)
+  expect project.take_on(tasks[0], ana) and project.take_on(tasks[2], bo)
+  Change.wrap_up(tasks[..3].map(task => tick(project, task, ana))).apply(edit project)
   expect tasks.map(task => project.progress(task))
     == [:done_earlier, :done_earlier, :claimed(bo), :open]
-  expect project.volunteers[ada].knows
+  expect project.volunteers[ana].knows
     == ["Atlas", "Map"].map(title => id_of(project.outline, title))
 }
 
@@ -115,24 +115,24 @@ test "after any changes, an evening reads back, and its cards take their time" (
 }
 
 test "a delete or a removal goes ahead just if its question counted each claim that it ends" {
-  var project = night([Volunteer { name: "Ada" }, Volunteer { name: "Bo" }])
+  var project = night([Volunteer { name: "Ana" }, Volunteer { name: "Bo" }])
   (map, zoom, pins) =
     (id_of(project.outline, "Map"), id_of(project.outline, "Zoom"), id_of(project.outline, "Pins"))
-  statuses = [Progress.open, :claimed(ada), :claimed(bo), :done_tonight(ada)]
+  statuses = [Progress.open, :claimed(ana), :claimed(bo), :done_tonight(ana)]
   for task in [zoom, pins] { expect project.set_progress(task, :open, each(statuses)) }
   asked = copy project.owners
   is_delete = each(true, false)
   change: Change = if is_delete {
     :remove_item(map, project.outline.rows[1].item, project.claims_within(map))
   } else {
-    :remove_volunteer(ada, project.volunteers[ada], project.claims_of(ada))
+    :remove_volunteer(ana, project.volunteers[ana], project.claims_of(ana))
   }
 
   for task in [zoom, pins] {
     expect project.set_progress(task, project.progress(task), each(statuses))
   }
 
-  if project.owners.any((task, owner) => (is_delete or owner == ada) and asked.get(task) != owner) {
+  if project.owners.any((task, owner) => (is_delete or owner == ana) and asked.get(task) != owner) {
     before = copy project
     expect change.apply(edit project) fails :claims_changed
     expect project == before

@@ -30,12 +30,12 @@ test "work that waits for somebody else's is held up, and is so after it's saved
 test "work is handed out as what it waits for is done, and is held up again if that's reopened" {
   tab = open_with(flyer_night())
   set_status(tab, "Design", "Done tonight by Ana")
-  expect task_lines(tab)[..2] == ["Print: Ben", "Translate: Ben"]
+  expect task_lines(tab)[..2] == ["Print: Bo", "Translate: Bo"]
   expect tab.texts(css(".figures strong"))[1] == "55 of 60 min"
-  set_status(tab, "Translate", "Done tonight by Ben")
-  expect task_lines(tab)[0] == "Print: Ben"
+  set_status(tab, "Translate", "Done tonight by Bo")
+  expect task_lines(tab)[0] == "Print: Bo"
   tab.reload()
-  expect task_lines(tab)[0] == "Print: Ben"
+  expect task_lines(tab)[0] == "Print: Bo"
 
   for title in each(["Design", "Translate"], ["Translate", "Design"]) {
     set_status(tab, title, "Open")
@@ -59,7 +59,7 @@ test "a split's parts hold each other up, a delete makes no new link, and Undo b
   click_row(tab, "Design, part 2 of 2")
   tab.click("Delete")
   expect linked_rows(tab) == ["Print after Translate"]
-  expect task_lines(tab)[..2] == ["Print: Ben", "Translate: Ben"]
+  expect task_lines(tab)[..2] == ["Print: Bo", "Translate: Bo"]
   tab.click("Undo")
   expect linked_rows(tab) == after_split
 }
@@ -101,39 +101,39 @@ test "a pasted link across branches is cut as one, with each reading just before
 
 test "a held-up claim stays, is marked, goes last on its card, and holds up what comes after it" {
   tab = open_with(flyer_night())
-  set_minutes(tab, "Ben", 120)
+  set_minutes(tab, "Bo", 120)
   add_task(tab, "Flyer", "Post", 15, skill: "spanish")
-  set_status(tab, "Translate", "Claimed by Ben")
+  set_status(tab, "Translate", "Claimed by Bo")
   expect task_lines(tab)
-    == ["Print: held up", "Translate: claimed by Ben", "Design: Ana", "Post: Ben"]
+    == ["Print: held up", "Translate: claimed by Bo", "Design: Ana", "Post: Bo"]
   expect tab.texts(css(".figures strong"))[1] == "50 of 120 min"
   expect card_lines(tab)[2..] == ["0:00 Read up on Flyer", "0:10 Post", "0:25 Translate"]
   expect tab.texts(css(".line:has(.held-up) .title")) == ["Translate"]
   expect tab.texts(css(".member .held-up")) == ["Claimed work waits for Design, which Ana has"]
-  expect tab.texts(css(".leftovers p")) == ["Waits for Translate, which Ben has."]
+  expect tab.texts(css(".leftovers p")) == ["Waits for Translate, which Bo has."]
   tab.click("Handout cards")
   expect tab.texts(css("li:has(.held-up) .what")) == ["Translate"]
   expect tab.texts(css(".held-up")) == ["Waits for Design, which Ana has."]
 
   tab.click("Plan")
   set_status(tab, "Design", "Done earlier")
-  expect tab.count(css(".held-up")) == 0 and task_lines(tab)[0] == "Print: Ben"
+  expect tab.count(css(".held-up")) == 0 and task_lines(tab)[0] == "Print: Bo"
   tab.click("Handout cards")
   expect tab.count(css(".held-up")) == 0 and tab.count(css(".handout")) == 1
 }
 
 test "a claim names all that it waits for outside its bundle, and nothing inside" {
   tab = open_with(flyer_night())
-  set_status(tab, "Print", "Claimed by Ben")
+  set_status(tab, "Print", "Claimed by Bo")
   expect tab.texts(css(".member .held-up"))
     == ["Claimed work waits for Translate, which nobody has, and for Design, which Ana has"]
 
-  set_status(tab, "Translate", "Claimed by Ben")
+  set_status(tab, "Translate", "Claimed by Bo")
   expect tab.texts(css(".line:has(.held-up) .title")) == ["Print", "Translate"]
   expect tab.texts(css(".member .held-up")) == ["Claimed work waits for Design, which Ana has"]
   expect card_lines(tab)[3..] == ["0:10 Translate", "0:35 Print"]
 
-  set_status(tab, "Design", "Claimed by Ben")
+  set_status(tab, "Design", "Claimed by Bo")
   expect tab.count(css(".held-up")) == 0
 }
 

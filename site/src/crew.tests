@@ -1,5 +1,5 @@
 import test_tabs { css, open_tab }
-import ./helpers { ada, id_of, night }
+import ./helpers { ana, id_of, night }
 import ./pages { bar_pieces, open_with, task_lines, two_people }
 
 with test_tabs
@@ -23,8 +23,8 @@ test "a claimed bundle stays with someone who goes away, until it's released" {
   tab.reload()
   expect tab.texts(css(".figures"))[1] == "Away, and keeps 2 claimed tasks"
   expect task_lines(tab) == [
-    "Zoom: Ada",
-    "Pins: Ada",
+    "Zoom: Ana",
+    "Pins: Ana",
     "Clean: claimed by Bo",
     "Import: too large",
     "Poster: claimed by Bo",
@@ -37,13 +37,13 @@ test "a claimed bundle stays with someone who goes away, until it's released" {
 
 test "releasing a bundle leaves everyone else's claims" {
   tab = open_with(two_people())
-  for button in ["Claim Ada's bundle", "Claim Bo's bundle", "Release Bo's bundle"] {
+  for button in ["Claim Ana's bundle", "Claim Bo's bundle", "Release Bo's bundle"] {
     tab.click(button)
   }
 
   expect task_lines(tab) == [
-    "Zoom: claimed by Ada",
-    "Pins: claimed by Ada",
+    "Zoom: claimed by Ana",
+    "Pins: claimed by Ana",
     "Clean: Bo",
     "Import: too large",
     "Poster: Bo",
@@ -61,7 +61,7 @@ test "a double click on Claim doesn't release what was claimed before" {
 
 test "claimed work that runs over is pointed out" {
   var project = two_people()
-  expect project.take_on(id_of(project.outline, "Import"), ada)
+  expect project.take_on(id_of(project.outline, "Import"), ana)
   tab = open_with(project)
   expect tab.texts(css(".over")) == ["Claimed work runs 125 min over"]
   bar = tab.bounding_box(css(".color-0 .bar"))
@@ -69,9 +69,9 @@ test "claimed work that runs over is pointed out" {
 }
 
 test "someone with nothing to do has nothing to claim" {
-  tab = open_with(night([Volunteer { name: "Ada", minutes: 20 }]))
+  tab = open_with(night([Volunteer { name: "Ana", minutes: 20 }]))
   expect tab.texts(css(".figures")) == ["Nothing that's left fits their skills and 20 min"]
-  expect not tab.is_visible("Claim Ada's bundle")
+  expect not tab.is_visible("Claim Ana's bundle")
 }
 
 test "pointing at a volunteer picks out their bundle" {
@@ -84,7 +84,7 @@ test "pointing at a volunteer picks out their bundle" {
 
 test "cutting again leaves claims alone, and says when nothing changed" {
   tab = open_with(two_people())
-  tab.click("Claim Ada's bundle")
+  tab.click("Claim Ana's bundle")
   before = task_lines(tab)
   tab.click("Cut again")
   expect task_lines(tab) == before
@@ -92,7 +92,7 @@ test "cutting again leaves claims alone, and says when nothing changed" {
 }
 
 test "cutting again finds another way, where there is one" {
-  tab = open_with(night(["Ada", "Bo", "Cy"].map(name => Volunteer { name, minutes: 60 })))
+  tab = open_with(night(["Ana", "Bo", "Cy"].map(name => Volunteer { name, minutes: 60 })))
   var cuts = Set<List<Text>>()
   for _ in 0..4 {
     tab.click("Cut again")

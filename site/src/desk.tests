@@ -10,7 +10,7 @@ type Move = claim_or_release | come_or_go | undo | redo
 fn make(tab: BrowserTab, move: Move) {
   match move {
     :claim_or_release => tab.click(css(".member.color-1 .bottom button"))
-    :come_or_go => tab.click("Ada is here")
+    :come_or_go => tab.click("Ana is here")
     :undo => tab.press("control+z")
     :redo => tab.press("control+shift+z")
   }

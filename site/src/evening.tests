@@ -2,7 +2,7 @@ import random
 import unicode
 import ./agenda { agenda, skipped }
 import ./helpers {
-  ada, ben, form_for, id_of, link, map_night, random_evening, random_project, with_links,
+  ana, bo, form_for, id_of, link, map_night, random_evening, random_project, with_links,
 }
 import ./item_entry { ItemEntry }
 import ./leftovers { find_leftovers }
@@ -70,12 +70,12 @@ test "work that's freed goes first to someone who has nothing to do, and stays w
   text = "Fold 30m #design\nWrite 30m #writing\nEdit 20m\n after: Write\nPost 10m\n after: Edit"
   expect add_entries(edit project, read_entries(text), none)
   _ = project.add_volunteer(Volunteer { name: "Ana", skills: ["design"] })
-  _ = project.add_volunteer(Volunteer { name: "Ben", minutes: 30, skills: ["writing"] })
+  _ = project.add_volunteer(Volunteer { name: "Bo", minutes: 30, skills: ["writing"] })
   cy = project.add_volunteer(Volunteer { name: "Cy" })
   var evening = Evening(project)
   expect hands(evening) == [[0], [1], []]
 
-  finish_tonight(edit evening, 1, ben)
+  finish_tonight(edit evening, 1, bo)
   expect hands(evening) == [[0], [], [2, 3]]
   before = copy evening
   evening.cut_again(7)
@@ -89,13 +89,13 @@ test "work that's freed by the last task of a branch is added to the saved propo
   var project = Project("Tuesday")
   expect add_entries(edit project, read_entries("Text\n  Write 30m #writing\nPost 10m"), none)
   link(edit project, "Post", "Text")
-  _ = project.add_volunteer(Volunteer { name: "Ada", minutes: 30, skills: ["writing"] })
-  _ = project.add_volunteer(Volunteer { name: "Ben" })
+  _ = project.add_volunteer(Volunteer { name: "Ana", minutes: 30, skills: ["writing"] })
+  _ = project.add_volunteer(Volunteer { name: "Bo" })
   var evening = Evening(project)
   expect hands(evening) == [[1], []]
 
-  finish_tonight(edit evening, 1, ada)
-  expect evening.offers.has(Offer { task: id_of(project.outline, "Post"), to: ben })
+  finish_tonight(edit evening, 1, ana)
+  expect evening.offers.has(Offer { task: id_of(project.outline, "Post"), to: bo })
 }
 
 test "a form that finishes a task and gives it the project's first link moves nothing" {
@@ -113,7 +113,7 @@ test "a form that finishes a task and corrects its minutes gets a new cut" {
   var evening = Evening(map_night())
   seen = form_for(evening.project, id_of(evening.project.outline, "Pins"))
   item = Item { ..seen.item, minutes: 10 }
-  evening.revise(:save(ItemEntry { ..seen, item, progress: :done_tonight(ada) }, seen))
+  evening.revise(:save(ItemEntry { ..seen, item, progress: :done_tonight(ana) }, seen))
   expect hands(evening) == [[3]]
 }
 
@@ -127,7 +127,8 @@ test "a new title changes no bundle" {
 
 test "a late arrival gets work, but none that's claimed" {
   var evening = Evening(sample())
-  evening.take_up(evening.plan().proposals(ada))
+  maya = evening.project.volunteers.keys()[0]
+  evening.take_up(evening.plan().proposals(maya))
   before = hands(evening)
   sam = Volunteer { name: "Sam", minutes: 600, skills: ["javascript", "css"] }
   evening.revise(:add_volunteer(sam))
@@ -145,7 +146,7 @@ const saved_file = [
   `{"id":4,"depth":0,"item":{"kind":"task","title":"Poster","minutes":35,"skills":[],"notes":""}},`,
   `{"id":5,"depth":0,"item":{"kind":"task","title":"Flyer","minutes":10,"skills":[],"notes":""}}`,
   `],"next_id":6},"volunteers":[[1,`,
-  `{"name":"Ada","minutes":90,"skills":["css"],"knows":[1],"is_here":true,"color":0}`,
+  `{"name":"Ana","minutes":90,"skills":["css"],"knows":[1],"is_here":true,"color":0}`,
   `]],"owners":[[2,1]],"finished":[4,5],"doers":[[5,1]],`,
   `"readings":[{"task":5,"by":1,"branch":1,"minutes":15,"was_known":true}],`,
   `"links":[{"task":3,"after":2}],`,
@@ -155,16 +156,16 @@ const saved_file = [
 test "a saved file is read, cut and put on cards, and is saved again as it was" {
   evening = json.try_decode<Evening>(saved_file) else panic("the file can be read")
   plan = evening.plan()
-  expect agenda(plan, ada).map(step => (step.item.title, step.is_claimed))
+  expect agenda(plan, ana).map(step => (step.item.title, step.is_claimed))
     == [("Zoom", true), ("Pins", false)]
-  expect skipped(plan, ada) == [0] and find_leftovers(plan).is_empty()
+  expect skipped(plan, ana) == [0] and find_leftovers(plan).is_empty()
   expect json.encode(evening) == saved_file
 }
 
 test "what's finished in an older save was done earlier" {
   readings = `"readings":[{"task":5,"by":1,"branch":1,"minutes":15,"was_known":true}],`
   older = saved_file.replace(`"doers":[[5,1]],`, "").replace(readings, "")
-  expect json.try_decode<Evening>(saved_file)?.project.progress(ItemId(5)) == :done_tonight(ada)
+  expect json.try_decode<Evening>(saved_file)?.project.progress(ItemId(5)) == :done_tonight(ana)
   expect json.try_decode<Evening>(older)?.project.progress(ItemId(5)) == :done_earlier
 }
 

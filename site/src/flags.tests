@@ -1,5 +1,5 @@
 import test_tabs { css }
-import ./helpers { ada, bo, id_of, link, map_night, night }
+import ./helpers { ana, bo, id_of, link, map_night, night }
 import ./outline { Place }
 import ./pages { click_row, open_with, task_lines, two_people }
 import ./project { Progress }
@@ -8,10 +8,10 @@ import ./volunteer { Volunteer }
 with test_tabs
 
 test "what's too large comes first, and each task has its reason" {
-  tab = open_with(night([Volunteer { name: "Ada", minutes: 70 }]))
+  tab = open_with(night([Volunteer { name: "Ana", minutes: 70 }]))
   expect tab.texts(css(".leftovers strong")) == ["Import", "Pins", "2 tasks for another night"]
   expect tab.texts(css(".leftovers p")) == [
-    "Ada comes closest, but would need 225 min with its reading, and has 70.",
+    "Ana comes closest, but would need 225 min with its reading, and has 70.",
     "Nobody here has this skill: css.",
     "Someone here could do that work, but their bundle has no room for it.",
   ]
@@ -25,7 +25,7 @@ test "splitting a task that's too large gives parts that someone could do" {
 }
 
 test "no split is offered when the reading alone fills the evening" {
-  tab = open_with(night([Volunteer { name: "Ada", minutes: 30 }]))
+  tab = open_with(night([Volunteer { name: "Ana", minutes: 30 }]))
   expect tab.texts(css(".leftovers button")) == ["Split in 2"]
   expect tab.is_visible("Split in 2: Poster")
   expect tab.texts(css(".leftovers p"))[1].ends_with("has 30. Nobody here has its skills, either.")
@@ -60,9 +60,9 @@ test "a claim without the skill is marked on its row, its entry and its card, un
 test "an entry names each missing skill once, for their own claims alone, even while they're away" {
   var project = two_people()
   tasks: List<(List<Text>, Progress)> = [
-    (["css", "sql"], :claimed(ada)),
-    (["sql", "maps"], :claimed(ada)),
-    (["art"], :done_tonight(ada)),
+    (["css", "sql"], :claimed(ana)),
+    (["sql", "maps"], :claimed(ana)),
+    (["art"], :done_tonight(ana)),
     (["go"], :claimed(bo)),
   ]
 
@@ -72,7 +72,7 @@ test "an entry names each missing skill once, for their own claims alone, even w
     expect project.set_progress(id, :open, progress)
   }
 
-  project.set_here(ada, false)
+  project.set_here(ana, false)
   tab = open_with(project)
   expect tab.texts(css(".member .lacking"))
     == ["Lacks sql, maps for claimed work", "Lacks go for claimed work"]
@@ -83,9 +83,9 @@ test "a task that's left out for another reason also names all that it comes dir
   var project = two_people()
   for title in ["Poster", "Zoom", "Clean"] { link(edit project, "Import", title) }
   project.finish(id_of(project.outline, "Clean"))
-  expect project.take_on(id_of(project.outline, "Zoom"), ada)
+  expect project.take_on(id_of(project.outline, "Zoom"), ana)
   expect open_with(project).texts(css(".leftovers p")) == [
-    "Ada comes closest, but would need 225 min with its reading, and has 100. "
-      + "Waits for Zoom, which Ada has, and for Poster, which Bo has.",
+    "Ana comes closest, but would need 225 min with its reading, and has 100. "
+      + "Waits for Zoom, which Ana has, and for Poster, which Bo has.",
   ]
 }

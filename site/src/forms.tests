@@ -1,7 +1,7 @@
 import json
 import test_tabs { BrowserTab, css, role }
 import ./evening { Evening }
-import ./helpers { ada, id_of }
+import ./helpers { ana, id_of }
 import ./pages { click_row, open_with, pick, two_people }
 import ./project { Project }
 import ./sample { sample }
@@ -13,7 +13,7 @@ type Form = task | branch | paste | volunteer | wrap_up | rename
 // Opens a form, and leaves it with something entered and something chosen in each select.
 fn half_filled(form: Form) -> BrowserTab {
   var project = two_people()
-  expect project.take_on(id_of(project.outline, "Clean"), ada)
+  expect project.take_on(id_of(project.outline, "Clean"), ana)
   tab = open_with(project)
   match form {
     :task | :branch => {

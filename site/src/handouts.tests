@@ -1,5 +1,5 @@
 import test_tabs { css }
-import ./helpers { ada, bo, id_of, night }
+import ./helpers { ana, bo, id_of, night }
 import ./pages { click_row, open_with, repeated_titles, two_people }
 import ./volunteer { Volunteer }
 
@@ -21,8 +21,8 @@ test "a card lists each reading once, before its tasks, with a running clock" {
 test "a card says what's known already, and when claimed work runs over" {
   var project = night([])
   knows = ["Atlas", "Map"].map(title => id_of(project.outline, title))
-  _ = project.add_volunteer(Volunteer { name: "Ada", knows })
-  expect project.take_on(id_of(project.outline, "Import"), ada)
+  _ = project.add_volunteer(Volunteer { name: "Ana", knows })
+  expect project.take_on(id_of(project.outline, "Import"), ana)
   tab = open_with(project)
   tab.click("Handout cards")
   expect tab.texts(css(".what")) == ["Read up on Data", "Import"]
@@ -52,8 +52,8 @@ test "all the cards are claimed at once" {
 
 test "someone who is away gets no card, and with no cards there's nothing to print" {
   var project = two_people()
-  expect project.take_on(id_of(project.outline, "Zoom"), ada)
-  for id in [ada, bo] { project.set_here(id, false) }
+  expect project.take_on(id_of(project.outline, "Zoom"), ana)
+  for id in [ana, bo] { project.set_here(id, false) }
   tab = open_with(project)
   tab.click("Handout cards")
   expect tab.count(css(".handout")) == 0 and tab.count(css(".empty")) == 1
@@ -65,7 +65,7 @@ test "a printout has the cards, and none of the controls" {
   tab.click("Print cards")
   expect tab.is_visible("Undo") and tab.is_visible("Claim all 4")
   tab.set_printing(true)
-  expect tab.texts(css("h2")) == ["Ada", "Bo", "Too large for anyone"]
+  expect tab.texts(css("h2")) == ["Ana", "Bo", "Too large for anyone"]
   expect tab.texts(css("button")).is_empty()
 }
 
@@ -93,7 +93,7 @@ test "a card doesn't say both to read and to skip, where two branches have one t
 test "a card lists three readings to skip with a comma" {
   var project = night([])
   knows = ["Atlas", "Map", "Data"].map(title => id_of(project.outline, title))
-  _ = project.add_volunteer(Volunteer { name: "Ada", knows })
+  _ = project.add_volunteer(Volunteer { name: "Ana", knows })
   tab = open_with(project)
   tab.click("Handout cards")
   expect tab.texts(css(".known")) == ["You can skip the reading for Atlas, Map and Data."]

@@ -50,7 +50,8 @@ pub fn form_for(project: Project, id: ItemId) -> ItemEntry {
   ItemEntry.of(project, id) else panic("the item is there")
 }
 
-pub const ada = VolunteerId(1)
+// These are a project's first two volunteers, whom the tests call Ana and Bo.
+pub const ana = VolunteerId(1)
 pub const bo = VolunteerId(2)
 
 pub fn night(people: [Volunteer]) -> Project {
@@ -58,8 +59,6 @@ pub fn night(people: [Volunteer]) -> Project {
   for person in people { _ = project.add_volunteer(person) }
   project
 }
-
-pub const ana = VolunteerId(1)
 
 // Map has 20 minutes of reading. Ana has 90 minutes, has claimed Pins, and has room for Legend.
 pub fn map_night() -> Project {
@@ -72,8 +71,6 @@ pub fn map_night() -> Project {
   expect project.take_on(pins, ana)
   project
 }
-
-pub const ben = VolunteerId(2)
 
 pub fn link(edit project: Project, task: Str, after: Str) {
   added = Link { task: id_of(project.outline, task), after: id_of(project.outline, after) }
@@ -102,7 +99,7 @@ pub fn flyer_night() -> Project {
   link(edit project, "Translate", "Design")
   link(edit project, "Print", "Translate")
   _ = project.add_volunteer(Volunteer { name: "Ana", minutes: 120, skills: ["design"] })
-  _ = project.add_volunteer(Volunteer { name: "Ben", minutes: 60, skills: ["spanish"] })
+  _ = project.add_volunteer(Volunteer { name: "Bo", minutes: 60, skills: ["spanish"] })
   project
 }
 

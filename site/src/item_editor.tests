@@ -2,7 +2,7 @@ import json
 import test_tabs { css, open_tab, role }
 import ./conflict { Conflict }
 import ./evening { Evening }
-import ./helpers { ada, id_of, map_night }
+import ./helpers { ana, id_of, map_night }
 import ./pages {
   click_row, open_example_over_two_people, open_with, outline_shape, set_status, task_lines,
   two_people,
@@ -20,7 +20,7 @@ test "a new task goes in its branch, and to someone who has its skill" {
   tab.click("Add")
   expect outline_shape(tab) == "Atlas .Map ..Zoom ..Pins ..Legend .Data ..Clean ..Import Poster"
   expect tab.texts(css(".line .skill")) == ["css", "css"]
-  expect tab.is_visible("Ada comes closest, but would need 530 min with its reading, and has 100.")
+  expect tab.is_visible("Ana comes closest, but would need 530 min with its reading, and has 100.")
 }
 
 test "less reading in a branch shortens every bundle inside it" {
@@ -92,19 +92,19 @@ test "a row that's dragged to another branch takes that branch's reading" {
 
 test "deleting claimed work asks first, and can be taken back" {
   tab = open_with(two_people())
-  tab.click("Claim Ada's bundle")
+  tab.click("Claim Ana's bundle")
   click_row(tab, "Map")
   tab.click("Delete")
   expect tab.is_visible("This also ends 2 claims that volunteers have made.")
   tab.click("Delete anyway")
   expect outline_shape(tab) == "Atlas .Data ..Clean ..Import Poster"
   tab.click("Take back")
-  expect task_lines(tab)[..2] == ["Zoom: claimed by Ada", "Pins: claimed by Ada"]
+  expect task_lines(tab)[..2] == ["Zoom: claimed by Ana", "Pins: claimed by Ana"]
 }
 
 test "declining to delete claimed work leaves it with its owner" {
   tab = open_with(two_people())
-  tab.click("Claim Ada's bundle")
+  tab.click("Claim Ana's bundle")
   before = task_lines(tab)
   click_row(tab, "Zoom")
   tab.click("Delete")
@@ -121,7 +121,7 @@ test "Take back doesn't undo a later change" {
   tab.click("Claim Bo's bundle")
   tab.click("Take back")
   expect task_lines(tab)
-    == ["Zoom: Ada", "Pins: Ada", "Clean: claimed by Bo", "Poster: claimed by Bo"]
+    == ["Zoom: Ana", "Pins: Ana", "Clean: claimed by Bo", "Poster: claimed by Bo"]
 }
 
 test "Take back brings back what was deleted, after later changes that cancel out" {
@@ -138,7 +138,7 @@ test "Take back brings back what was deleted, after later changes that cancel ou
 test "a form that was left open can't undo a claim made in another tab" {
   first = open_with(two_people())
   click_row(first, "Zoom")
-  open_tab("/").click("Claim Ada's bundle")
+  open_tab("/").click("Claim Ana's bundle")
   first.type("Title", "Pan")
   first.type("Status", "Claimed by Bo")
   first.click("Save")
@@ -146,7 +146,7 @@ test "a form that was left open can't undo a claim made in another tab" {
 
   first.type("Status", "Open")
   first.click("Save")
-  expect task_lines(first)[0] == "Pan: claimed by Ada"
+  expect task_lines(first)[0] == "Pan: claimed by Ana"
 }
 
 test "a form that was left open can't undo an edit made in another tab" {
@@ -159,17 +159,17 @@ test "a form that was left open can't undo an edit made in another tab" {
   first.type("Title", "Pan")
   first.click("Save")
   expect first.texts(role(:alert)) == [Conflict.item_changed.message()]
-  expect second.texts(css(".task .minutes"))[0] == "20 min" and task_lines(second)[0] == "Zoom: Ada"
+  expect second.texts(css(".task .minutes"))[0] == "20 min" and task_lines(second)[0] == "Zoom: Ana"
 }
 
 test "a task that's done leaves its bundle, and comes back when it's reopened" {
   tab = open_with(two_people())
   for (status, line) in [
     ("Done earlier", "Pins: done"),
-    ("Open", "Pins: Ada"),
-    ("Done tonight by Ada", "Pins: done tonight by Ada"),
+    ("Open", "Pins: Ana"),
+    ("Done tonight by Ana", "Pins: done tonight by Ana"),
     ("Done tonight by Bo", "Pins: done tonight by Bo"),
-    ("Open", "Pins: Ada"),
+    ("Open", "Pins: Ana"),
   ] {
     set_status(tab, "Pins", status)
     expect task_lines(tab)[1] == line
@@ -234,9 +234,9 @@ test "a form shows that its branch and its owner have gone, and is saved with ot
   first.type("Inside", "No branch")
   first.click("Add")
   expect first.texts(role(:alert)) == ["That volunteer has been removed. Choose another status."]
-  first.type("Status", "Claimed by Ada")
+  first.type("Status", "Claimed by Ana")
   first.click("Add")
-  expect task_lines(first).last() == "Legend: claimed by Ada"
+  expect task_lines(first).last() == "Legend: claimed by Ana"
 }
 
 test "Delete anyway doesn't end a claim that was made while its question was showing" {
@@ -260,7 +260,7 @@ test "a delete that had nothing to ask doesn't end a claim that its tab hasn't h
   var project = two_people()
   tab = open_with(project)
   click_row(tab, "Map")
-  expect project.take_on(id_of(project.outline, "Zoom"), ada)
+  expect project.take_on(id_of(project.outline, "Zoom"), ana)
   tab.store(:local, "evening", json.encode(Evening(project)), is_heard: false)
   tab.click("Delete")
   expect tab.texts(role(:alert)) == [Conflict.claims_changed.message()]

@@ -1,4 +1,4 @@
-import ./helpers { ada, atlas, form_for, id_of, link_names, night, publish_night }
+import ./helpers { ana, atlas, form_for, id_of, link_names, night, publish_night }
 import ./sample { sample }
 import ./volunteer { Volunteer }
 
@@ -17,14 +17,14 @@ test "a branch isn't marked done by the form of a task that had its id" {
 }
 
 test "a form isn't saved at all if its item or its new branch has been deleted" {
-  var project = night([Volunteer { name: "Ada" }])
+  var project = night([Volunteer { name: "Ana" }])
   seen = form_for(project, id_of(project.outline, "Zoom"))
   data = id_of(project.outline, "Data")
   entry = ItemEntry {
     ..seen,
     item: Item { ..seen.item, title: "Pan" },
     parent: data,
-    progress: :claimed(ada),
+    progress: :claimed(ana),
   }
 
   project.remove_item(data)
@@ -37,9 +37,9 @@ test "a form isn't saved at all if its item or its new branch has been deleted" 
 }
 
 test "a new task can be claimed as it's added" {
-  var project = night([Volunteer { name: "Ada" }])
+  var project = night([Volunteer { name: "Ana" }])
   blank = ItemEntry.blank(:task, id_of(project.outline, "Map"))
-  entry = ItemEntry { ..blank, item: Item { ..blank.item, title: "Pan" }, progress: :claimed(ada) }
+  entry = ItemEntry { ..blank, item: Item { ..blank.item, title: "Pan" }, progress: :claimed(ana) }
   entry.save(blank, edit project)
   id = id_of(project.outline, "Pan")
   expect form_for(project, id) == ItemEntry { ..entry, id }

@@ -1,5 +1,5 @@
 import test_tabs { css, open_tab, role, wait }
-import ./helpers { ada, id_of }
+import ./helpers { ana, id_of }
 import ./pages { open_with, task_lines, two_people }
 import ./project { Project }
 import ./volunteer { Volunteer }
@@ -15,8 +15,8 @@ test "the totals add up the bundles" {
 test "the totals leave out finished tasks, and the claims of someone who is away" {
   var project = two_people()
   project.finish(id_of(project.outline, "Zoom"))
-  expect project.take_on(id_of(project.outline, "Pins"), ada)
-  project.set_here(ada, false)
+  expect project.take_on(id_of(project.outline, "Pins"), ana)
+  project.set_here(ana, false)
   expect open_with(project).texts(css(".totals dd")) == ["2 of 4", "1 h", "25 min", "0 min"]
 }
 
@@ -24,7 +24,7 @@ test "a change is undone and redone, by the buttons or the keys" {
   tab = open_with(two_people())
   before = task_lines(tab)
   expect tab.is_disabled("Undo") and tab.is_disabled("Redo")
-  tab.click("Claim Ada's bundle")
+  tab.click("Claim Ana's bundle")
   after = task_lines(tab)
   expect after != before
 
@@ -40,18 +40,18 @@ test "a change is undone and redone, by the buttons or the keys" {
 test "Undo goes back 200 changes, and no further" {
   set_time_limit(4m)
   var project = Project("Blank")
-  _ = project.add_volunteer(Volunteer { name: "Ada" })
+  _ = project.add_volunteer(Volunteer { name: "Ana" })
   tab = open_with(project)
-  for _ in 0..201 { tab.click("Ada is here") }
+  for _ in 0..201 { tab.click("Ana is here") }
   for _ in 0..199 { tab.press("control+z") }
   tab.click("Undo")
-  expect tab.is_disabled("Undo") and not tab.is_checked("Ada is here")
+  expect tab.is_disabled("Undo") and not tab.is_checked("Ana is here")
 }
 
 test "two tabs see each other's claims, and neither can undo the other's" {
   first = open_with(two_people())
   second = open_tab("/")
-  first.click("Claim Ada's bundle")
+  first.click("Claim Ana's bundle")
   second.click("Claim Bo's bundle")
   expect task_lines(first).count(line => line.contains("claimed by")) == 4
   expect task_lines(second) == task_lines(first) and first.is_disabled("Undo")

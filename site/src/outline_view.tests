@@ -1,5 +1,5 @@
 import test_tabs { css, open_tab, role }
-import ./helpers { ada, id_of, night }
+import ./helpers { ana, id_of, night }
 import ./pages { open_with, task_lines, two_people }
 import ./outline_text { add_entries, read_entries }
 import ./volunteer { Volunteer }
@@ -16,7 +16,7 @@ test "the page opens on the sample, already cut" {
 test "each task has its time, and the name and color of its bundle" {
   tab = open_with(two_people())
   expect task_lines(tab)
-    == ["Zoom: Ada", "Pins: Ada", "Clean: Bo", "Import: too large", "Poster: Bo"]
+    == ["Zoom: Ana", "Pins: Ana", "Clean: Bo", "Import: too large", "Poster: Bo"]
   expect tab.texts(css(".task .minutes")) == ["30 min", "40 min", "25 min", "200 min", "35 min"]
   expect tab.texts(css(".line.color-0 .title")) == ["Zoom", "Pins"]
   expect tab.texts(css(".line.color-1 .title")) == ["Clean", "Poster"]
@@ -32,10 +32,10 @@ test "each branch shows its reading, and who does it" {
 
 test "claimed and finished tasks are marked" {
   var project = two_people()
-  expect project.take_on(id_of(project.outline, "Import"), ada)
+  expect project.take_on(id_of(project.outline, "Import"), ana)
   project.finish(id_of(project.outline, "Zoom"))
   expect task_lines(open_with(project))
-    == ["Zoom: done", "Pins: no room", "Clean: Bo", "Import: claimed by Ada", "Poster: Bo"]
+    == ["Zoom: done", "Pins: no room", "Clean: Bo", "Import: claimed by Ana", "Poster: Bo"]
 }
 
 test "a branch that many people read shows how many more there are" {
@@ -48,7 +48,7 @@ test "a branch that many people read shows how many more there are" {
 
 test "someone who is away isn't shown as reading, though they keep their claims" {
   tab = open_with(two_people())
-  tab.click("Claim Ada's bundle")
-  tab.click("Ada is here")
+  tab.click("Claim Ana's bundle")
+  tab.click("Ana is here")
   expect tab.texts(css(".branch .initial")) == ["B", "B"]
 }

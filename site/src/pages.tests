@@ -8,21 +8,21 @@ import ./outline_text { add_entries, read_entries }
 import ./project { Project }
 import ./volunteer { Volunteer }
 
-// In the best cut of this, Ada has Zoom and Pins, which take her 100 minutes with Atlas and Map.
+// In the best cut of this, Ana has Zoom and Pins, which take her 100 minutes with Atlas and Map.
 // Bo has Clean and Poster, which take him 85 with Atlas and Data. Import is too large for both.
 pub fn two_people() -> Project {
   night([
-    Volunteer { name: "Ada", minutes: 100, skills: ["css"] },
+    Volunteer { name: "Ana", minutes: 100, skills: ["css"] },
     Volunteer { name: "Bo", minutes: 88 },
   ])
 }
 
-// Ada has both tasks, and knows the first Setup but not the second.
+// Ana has both tasks, and knows the first Setup but not the second.
 pub fn repeated_titles() -> Project {
   var project = Project("Tuesday")
   text = "Map\n  Setup 10m\n    Test it 20m\nData\n  Setup 15m\n    Test it 25m"
   _ = add_entries(edit project, read_entries(text), none)
-  _ = project.add_volunteer(Volunteer { name: "Ada", knows: [ItemId(2)] })
+  _ = project.add_volunteer(Volunteer { name: "Ana", knows: [ItemId(2)] })
   project
 }
 

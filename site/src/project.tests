@@ -5,7 +5,7 @@ import ./helpers {
 import ./spent { Spent }
 
 // Has two volunteers, and one task in one branch.
-data Small { project: Project, branch: ItemId, task: ItemId, ada: VolunteerId, bo: VolunteerId }
+data Small { project: Project, branch: ItemId, task: ItemId, ana: VolunteerId, bo: VolunteerId }
 
 fn small() -> Small {
   var project = Project("Tuesday")
@@ -15,38 +15,38 @@ fn small() -> Small {
     Item { kind: :task, title: "Zoom", minutes: 30 },
     Place { parent: branch },
   ) else panic("the branch was just added")
-  ada = project.add_volunteer(Volunteer { name: "Ada" })
+  ana = project.add_volunteer(Volunteer { name: "Ana" })
   bo = project.add_volunteer(Volunteer { name: "Bo" })
-  Small { project, branch, task, ada, bo }
+  Small { project, branch, task, ana, bo }
 }
 
 test "nobody else can take or release a claimed task" {
   var it = small()
-  expect it.project.take_on(it.task, it.ada)
+  expect it.project.take_on(it.task, it.ana)
   expect not it.project.take_on(it.task, it.bo)
   it.project.release(it.task, it.bo)
-  expect it.project.progress(it.task) == :claimed(it.ada)
-  expect it.project.claimed_by(it.ada) == [1] and it.project.claimed_by(it.bo).is_empty()
+  expect it.project.progress(it.task) == :claimed(it.ana)
+  expect it.project.claimed_by(it.ana) == [1] and it.project.claimed_by(it.bo).is_empty()
 
-  it.project.release(it.task, it.ada)
+  it.project.release(it.task, it.ana)
   expect it.project.take_on(it.task, it.bo)
 }
 
 test "a branch or a finished task can't be claimed" {
   var it = small()
-  expect not it.project.take_on(it.branch, it.ada)
+  expect not it.project.take_on(it.branch, it.ana)
   it.project.finish(it.task)
-  expect it.project.progress(it.task) == :done_earlier and not it.project.take_on(it.task, it.ada)
+  expect it.project.progress(it.task) == :done_earlier and not it.project.take_on(it.task, it.ana)
   it.project.reopen(it.task)
-  expect it.project.take_on(it.task, it.ada)
+  expect it.project.take_on(it.task, it.ana)
 }
 
 test "someone who is removed gives up their claims and their color" {
   var it = small()
-  expect it.project.take_on(it.task, it.ada)
-  it.project.remove_volunteer(it.ada)
-  expect it.project.progress(it.task) == :open and not it.project.take_on(it.task, it.ada)
-  expect not it.project.update_volunteer(it.ada, Volunteer { name: "Ada" })
+  expect it.project.take_on(it.task, it.ana)
+  it.project.remove_volunteer(it.ana)
+  expect it.project.progress(it.task) == :open and not it.project.take_on(it.task, it.ana)
+  expect not it.project.update_volunteer(it.ana, Volunteer { name: "Ana" })
 
   _ = it.project.add_volunteer(Volunteer { name: "Cy" })
   expect it.project.volunteers.values().map(person => "{person.name} {person.color}")
@@ -71,7 +71,7 @@ test "a project is refused if it claims a branch, or claims or finishes a task t
 
 test "a project reads back after a finished task and a known branch have been deleted" {
   var it = small()
-  it.project.finish_by(it.task, it.ada)
+  it.project.finish_by(it.task, it.ana)
   it.project.remove_item(it.branch)
   saved = json.encode(it.project)
   expect saved.contains(`"knows":[1]`) and saved.contains(`"finished":[2]`)
@@ -81,10 +81,10 @@ test "a project reads back after a finished task and a known branch have been de
 test "nobody knows a new branch, though its id was saved as known" {
   var it = small()
   knows = [it.branch, ItemId(3)]
-  expect it.project.update_volunteer(it.ada, Volunteer { name: "Ada", knows })
+  expect it.project.update_volunteer(it.ana, Volunteer { name: "Ana", knows })
   expect it.project.add_item(Item { kind: :branch, title: "Data", minutes: 5 }, Place {})
     == ItemId(3)
-  expect it.project.volunteers[it.ada].knows == [it.branch]
+  expect it.project.volunteers[it.ana].knows == [it.branch]
 }
 
 test "a task's parts add up to it, and stay in its branch" {
@@ -101,18 +101,18 @@ test "a task's parts add up to it, and stay in its branch" {
 
 test "a claimed task isn't split from under its owner" {
   var it = small()
-  expect it.project.take_on(it.task, it.ada)
+  expect it.project.take_on(it.task, it.ana)
   it.project.split(it.task, 2)
-  expect it.project.outline.rows.size == 2 and it.project.claimed_by(it.ada) == [1]
+  expect it.project.outline.rows.size == 2 and it.project.claimed_by(it.ana) == [1]
 }
 
 test "a task only changes hands if it's still as it was seen" {
   var it = small()
-  expect it.project.set_progress(it.task, :open, :claimed(it.ada))
+  expect it.project.set_progress(it.task, :open, :claimed(it.ana))
   expect not it.project.set_progress(it.task, :open, :claimed(it.bo))
-  expect not it.project.set_progress(it.task, :claimed(it.ada), :claimed(VolunteerId(99)))
-  expect it.project.progress(it.task) == :claimed(it.ada)
-  expect it.project.set_progress(it.task, :claimed(it.ada), :claimed(it.bo))
+  expect not it.project.set_progress(it.task, :claimed(it.ana), :claimed(VolunteerId(99)))
+  expect it.project.progress(it.task) == :claimed(it.ana)
+  expect it.project.set_progress(it.task, :claimed(it.ana), :claimed(it.bo))
   expect it.project.claims_within(it.branch).keys() == [it.task]
   it.project.remove_item(it.branch)
   expect it.project.owners.is_empty()
@@ -120,22 +120,22 @@ test "a task only changes hands if it's still as it was seen" {
 
 test "finishing a task teaches its branches, but only its owner can finish it" {
   var it = small()
-  expect it.project.take_on(it.task, it.ada)
+  expect it.project.take_on(it.task, it.ana)
   it.project.finish_by(it.task, it.bo)
-  expect it.project.progress(it.task) == :claimed(it.ada)
-  it.project.finish_by(it.task, it.ada)
-  it.project.finish_by(it.task, it.ada)
+  expect it.project.progress(it.task) == :claimed(it.ana)
+  it.project.finish_by(it.task, it.ana)
+  it.project.finish_by(it.task, it.ana)
   expect it.project.progress(it.task) == :done_earlier
   expect it.project.volunteers.values().map(person => person.knows) == [[it.branch], []]
 }
 
 test "work that's done tonight is one person's, until it's reopened or deleted, or they're removed" {
   var it = small()
-  expect it.project.set_progress(it.task, :open, :done_tonight(it.ada))
-  expect it.project.set_progress(it.task, :done_tonight(it.ada), :done_tonight(it.bo))
-  it.project.finish_by(it.task, it.ada)
-  expect not it.project.take_on(it.task, it.ada)
-  expect it.project.done_by(it.ada).is_empty() and it.project.done_by(it.bo) == [1]
+  expect it.project.set_progress(it.task, :open, :done_tonight(it.ana))
+  expect it.project.set_progress(it.task, :done_tonight(it.ana), :done_tonight(it.bo))
+  it.project.finish_by(it.task, it.ana)
+  expect not it.project.take_on(it.task, it.ana)
+  expect it.project.done_by(it.ana).is_empty() and it.project.done_by(it.bo) == [1]
 
   var reopened = copy it.project, deleted = copy it.project, removed = copy it.project
   reopened.reopen(it.task)
@@ -158,7 +158,7 @@ test "a project is refused if tonight's work isn't a finished task, or is a stra
 
 test "a project is refused if a reading isn't for its reader's work, or took two lengths of time" {
   var it = small()
-  expect it.project.set_progress(it.task, :open, :done_tonight(it.ada))
+  expect it.project.set_progress(it.task, :open, :done_tonight(it.ana))
   saved = json.encode(it.project)
   reading = `{"task":2,"by":1,"branch":1,"minutes":20,"was_known":false}`
   expect saved.contains(reading) and json.try_decode<Project>(saved) == it.project

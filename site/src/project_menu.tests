@@ -77,7 +77,7 @@ test "a file whose ids leave no room to add items or volunteers isn't opened" {
   saved = json.encode(Evening(map_night()))
   next_id = each(`"next_id":5`, `"next_id":2`)
   open_file(tab, saved.replace(next_id, `"next_id":9223372036854775807`).bytes)
-  expect tab.texts(css("h3")) == ["Ada", "Bo"] and tab.is_disabled("Undo")
+  expect tab.texts(css("h3")) == ["Ana", "Bo"] and tab.is_disabled("Undo")
   expect tab.has_text(role(:alert), "Nothing has changed.")
 }
 

@@ -1,5 +1,5 @@
 import ./helpers {
-  PersonSketch, RowSketch, ada, bo, id_of, link, linked_project, night, plain_minutes, plain_waits,
+  PersonSketch, RowSketch, ana, bo, id_of, link, linked_project, night, plain_minutes, plain_waits,
   random_evening, random_project, sketched, titles, with_links,
 }
 import ./outline_text { Entry, add_entries, read_entries }
@@ -13,14 +13,14 @@ fn cut(project: Project, earlier: [Offer] = []) -> Plan {
 
 test "tasks that share their reading go to the same person" {
   plan = cut(night([
-    Volunteer { name: "Ada", minutes: 100, skills: ["css"] },
+    Volunteer { name: "Ana", minutes: 100, skills: ["css"] },
     Volunteer { name: "Bo", minutes: 120, skills: ["css"] },
   ]))
-  expect [titles(plan, ada), titles(plan, bo)].sorted() == [["Clean", "Poster"], ["Zoom", "Pins"]]
+  expect [titles(plan, ana), titles(plan, bo)].sorted() == [["Clean", "Poster"], ["Zoom", "Pins"]]
 }
 
 test "a branch goes to the person who already knows it" {
-  var project = night([Volunteer { name: "Ada", minutes: 60 }])
+  var project = night([Volunteer { name: "Ana", minutes: 60 }])
   _ = project.add_volunteer(Volunteer {
     name: "Bo",
     minutes: 60,
@@ -28,18 +28,18 @@ test "a branch goes to the person who already knows it" {
   })
 
   project.finish(id_of(project.outline, "Poster"))
-  expect titles(cut(project), ada) == ["Zoom"] and titles(cut(project), bo) == ["Clean"]
+  expect titles(cut(project), ana) == ["Zoom"] and titles(cut(project), bo) == ["Clean"]
 }
 
 test "nobody sits idle while someone else has all the work" {
-  plan = cut(night(List.filled(3, Volunteer { name: "Ada", minutes: 200 })))
+  plan = cut(night(List.filled(3, Volunteer { name: "Ana", minutes: 200 })))
   expect plan.bundles.values().map(bundle => bundle.tasks.size) == [1, 1, 1]
 }
 
 test "earlier offers are kept when others would be no better" {
   project = night(List.filled(2, Volunteer { name: "Twin", minutes: 100, skills: ["css"] }))
   first = search(Puzzle.of(project), [], 1)
-  swapped = first.map(offer => Offer { ..offer, to: if offer.to == ada { bo } else { ada } })
+  swapped = first.map(offer => Offer { ..offer, to: if offer.to == ana { bo } else { ana } })
   expect search(Puzzle.of(project), swapped, 1) == swapped
 }
 
@@ -155,7 +155,7 @@ test "earlier offers are kept, though a task is offered before one that it waits
   link(edit project, "Zoom", "Pins")
   link(edit project, "Clean", "Poster")
   first = search(Puzzle.of(project), [], 1)
-  swapped = first.map(offer => Offer { ..offer, to: if offer.to == ada { bo } else { ada } })
+  swapped = first.map(offer => Offer { ..offer, to: if offer.to == ana { bo } else { ana } })
   expect first.size == 4 and search(Puzzle.of(project), swapped, 1) == swapped
 }
 
@@ -176,6 +176,6 @@ test "where one person has time for everything, each still gets a branch of thei
   unlinked = entries.map(entry => Entry { ..entry, after: [] })
   var project = Project("Tuesday")
   expect add_entries(edit project, each(entries, unlinked), none)
-  for name in ["Ada", "Bo"] { _ = project.add_volunteer(Volunteer { name }) }
+  for name in ["Ana", "Bo"] { _ = project.add_volunteer(Volunteer { name }) }
   expect cut(project).bundles.values().map(bundle => bundle.minutes()) == [40, 40]
 }

@@ -6,7 +6,7 @@ with test_tabs
 
 test "a late arrival takes what nobody else could, and leaves claimed work alone" {
   tab = open_with(two_people())
-  tab.click("Claim Ada's bundle")
+  tab.click("Claim Ana's bundle")
   tab.click("Claim Bo's bundle")
   tab.click("Add a volunteer")
   tab.type("Name", "Cy")
@@ -19,16 +19,16 @@ test "a late arrival takes what nobody else could, and leaves claimed work alone
 
 test "without the skill, a task is no longer proposed" {
   tab = open_with(two_people())
-  tab.click("Edit Ada")
+  tab.click("Edit Ana")
   tab.click(css(".chip-remove"))
   tab.click("Save")
   expect task_lines(tab)[1] == "Pins: needs a skill"
 
-  tab.click("Edit Ada")
+  tab.click("Edit Ana")
   tab.type("Skills they have", "cs")
   tab.click(role(:option, "css"))
   tab.click("Save")
-  expect task_lines(tab)[1] == "Pins: Ada"
+  expect task_lines(tab)[1] == "Pins: Ana"
 }
 
 test "a missing name, a name that's taken and a wrong time are each refused" {
@@ -36,10 +36,10 @@ test "a missing name, a name that's taken and a wrong time are each refused" {
   tab.click("Add a volunteer")
   tab.click("Add")
   expect tab.texts(role(:alert)) == ["Give them a name."]
-  tab.type("Name", " ada ")
+  tab.type("Name", " ana ")
   tab.click("Add")
   expect tab.texts(role(:alert)) == ["That name is taken. Add an initial to tell them apart."]
-  tab.type("Name", "Ada L")
+  tab.type("Name", "Ana L")
   tab.type("Minutes they have", "0")
   tab.click("Add")
   expect tab.texts(role(:alert)) == ["The minutes have to be from 1 to 1440."]
@@ -48,8 +48,8 @@ test "a missing name, a name that's taken and a wrong time are each refused" {
 
 test "removing someone who has claims asks first" {
   tab = open_with(two_people())
-  tab.click("Claim Ada's bundle")
-  tab.click("Edit Ada")
+  tab.click("Claim Ana's bundle")
+  tab.click("Edit Ana")
   tab.click("Remove")
   tab.press("escape")
   expect tab.count(css(".member")) == 2
@@ -86,12 +86,12 @@ test "saving a form doesn't bring back someone who was removed meanwhile" {
   second.click("Remove")
   first.click("Save")
   expect first.texts(role(:alert)) == ["They've been removed since the form was opened."]
-  expect second.texts(css(".member h3")) == ["Ada"]
+  expect second.texts(css(".member h3")) == ["Ana"]
 }
 
 test "a branch's reading is skipped while it's ticked, and comes back when it isn't" {
   tab = open_with(two_people())
-  tab.click("Claim Ada's bundle")
+  tab.click("Claim Ana's bundle")
   tab.click("Claim Bo's bundle")
   for figures in ["70 of 88 min · 10 reading, 60 work", "85 of 88 min · 25 reading, 60 work"] {
     tab.click("Edit Bo")
@@ -132,7 +132,7 @@ const stale_message = "They've changed since the form was opened. Cancel, and op
 
 test "a form that was left open can't erase what a wrap-up has taught someone" {
   first = open_with(two_people())
-  first.click("Edit Ada")
+  first.click("Edit Ana")
   second = open_tab("/")
   second.click("Wrap up")
   second.click(role(:checkbox, "Zoom"))
@@ -140,7 +140,7 @@ test "a form that was left open can't erase what a wrap-up has taught someone" {
   first.type("Minutes they have", "90")
   first.click("Save")
 
-  second.click("Edit Ada")
+  second.click("Edit Ana")
   expect second.is_checked("Knows Map")
   expect first.texts(role(:alert)) == [stale_message]
 }
@@ -150,7 +150,7 @@ test "a form from another project doesn't overwrite or remove whoever has its id
   tab.click("Edit Dev")
   tab.click("Take back")
   tab.click(each("Save", "Remove"))
-  expect tab.texts(css(".member h3")) == ["Ada", "Bo"]
+  expect tab.texts(css(".member h3")) == ["Ana", "Bo"]
   expect tab.texts(role(:alert)) == [stale_message]
 }
 

@@ -10,13 +10,13 @@ with test_tabs
 
 test "what was finished is done, its reading is known, and an unfinished claim stays" {
   tab = open_with(two_people())
-  tab.click("Claim Ada's bundle")
+  tab.click("Claim Ana's bundle")
   tab.click("Wrap up")
   for title in ["Zoom", "Poster"] { tab.click(role(:checkbox, title)) }
   tab.click("Finish the evening")
 
   expect task_lines(tab)
-    == ["Zoom: done", "Pins: claimed by Ada", "Clean: Bo", "Import: too large", "Poster: done"]
+    == ["Zoom: done", "Pins: claimed by Ana", "Clean: Bo", "Import: too large", "Poster: done"]
 
   // Poster is in no branch, so it taught Bo nothing.
   expect tab.texts(css(".figures"))
@@ -52,13 +52,13 @@ test "a list from another project doesn't finish the task that has its id here, 
   tab.click(role(:checkbox, "Show shelter and bench icons"))
   tab.click("Take back")
   tab.click("Finish the evening")
-  expect task_lines(tab)[1] == "Pins: Ada"
+  expect task_lines(tab)[1] == "Pins: Ana"
   expect tab.has_text(css(".toasts"), "Not marked done: Show shelter and bench icons.")
 }
 
 test "a wrap-up doesn't excuse anyone from reading that a bare heading is given later" {
   tab = open_with(two_people())
-  tab.click("Claim Ada's bundle")
+  tab.click("Claim Ana's bundle")
   click_row(tab, "Map")
   tab.type("Minutes of reading", "0")
   tab.click("Save")
@@ -80,7 +80,7 @@ test "tasks that have one title can be told apart" {
   expect tab.texts(css("dialog label")) == ["Map › Setup › Test it", "Data › Setup › Test it"]
   tab.click(role(:checkbox, "Data › Setup › Test it"))
   tab.click("Finish the evening")
-  expect task_lines(tab) == ["Test it: Ada", "Test it: done"]
+  expect task_lines(tab) == ["Test it: Ana", "Test it: done"]
 }
 
 test "the claims of someone who has gone home can be recorded" {
@@ -166,10 +166,10 @@ test "work that's done while the list is open is wrapped up if it was listed, an
   first.click("Wrap up")
   first.click(role(:checkbox, "Clean"))
   second = open_tab("/")
-  for title in ["Zoom", "Clean"] { set_status(second, title, "Done tonight by Ada") }
+  for title in ["Zoom", "Clean"] { set_status(second, title, "Done tonight by Ana") }
   first.click("Finish the evening")
   expect task_lines(first)[0] == "Zoom: done"
-    and task_lines(first)[2] == "Clean: done tonight by Ada"
+    and task_lines(first)[2] == "Clean: done tonight by Ana"
   expect first.has_text(css(".toasts"), "Still to wrap up: Clean.")
   first.click("Edit Bo")
   expect not first.is_checked("Knows Data")
