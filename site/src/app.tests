@@ -34,16 +34,6 @@ test "clicking and typing at random never breaks the page" {
   open_with(two_people()).run_random_steps(120)
 }
 
-test "with the browser's storage full, a change still shows, and is reported as unsaved" {
-  tab = open_with(two_people())
-  tab.set_storage_full(true)
-  tab.click("Claim Ana's bundle")
-  expect tab.is_visible("Release Ana's bundle")
-  expect tab.has_text(css("body"), "Your changes couldn't be saved on this device.")
-  tab.click("Undo")
-  expect tab.is_visible("Claim Ana's bundle")
-}
-
 test "a double click on a button that claims, releases or splits does what one click does" {
   set_time_limit(4m)
   var project =

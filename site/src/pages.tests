@@ -35,6 +35,15 @@ pub const site_text = """
     Export 10m
   """
 
+pub const map_and_data = """
+  Map 20m
+    Pins 30m
+    Zoom 10m
+  Data 15m
+    > Never edit stops.csv by hand.
+    Clean 20m
+  """
+
 // Opens the page in a browser that has this text as its save.
 pub fn open_with_save(text: Str) -> BrowserTab {
   tab = open_tab("/")

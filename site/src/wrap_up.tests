@@ -2,8 +2,8 @@ import test_tabs { css, open_tab, role }
 import ./helpers { ana, id_of, map_night }
 import ./project { Progress }
 import ./pages {
-  click_row, open_example_over_two_people, open_with, repeated_titles, set_status, task_lines,
-  two_people,
+  click_row, edit_row, map_and_data, open_example_over_two_people, open_with, open_with_ana,
+  repeated_titles, set_status, task_lines, two_people,
 }
 
 with test_tabs
@@ -173,4 +173,21 @@ test "work that's done while the list is open is wrapped up if it was listed, an
   expect first.has_text(css(".toasts"), "Still to wrap up: Clean.")
   first.click("Edit Bo")
   expect not first.is_checked("Knows Data")
+}
+
+test "a tick on a list that was left open doesn't teach the branch that a done task was moved to" {
+  first = open_with_ana(map_and_data)
+  first.click("Wrap up")
+  first.click(role(:checkbox, "Pins"))
+  second = open_tab("/")
+  set_status(second, "Pins", "Done tonight by Ana")
+  edit_row(second, "Pins", "Inside", "Data")
+  if each(false, true) {
+    second.click("Wrap up")
+    second.click("Finish the evening")
+  }
+
+  first.click("Finish the evening")
+  first.click("Edit Ana")
+  expect first.is_checked("Knows Map") and not first.is_checked("Knows Data")
 }
