@@ -1,17 +1,13 @@
-import json
 import test_tabs { BrowserTab, css, open_tab, role }
 import unicode
 import ./conflict { Conflict }
-import ./evening { Evening }
-import ./helpers { flyer_night, publish_night }
+import ./helpers { flyer_night }
 import ./pages {
-  add_task, choose_earlier, click_row, linked_rows, open_file, open_with, open_with_ana,
-  outline_shape, repeated_titles, set_status, two_people,
+  add_task, choose_earlier, click_row, edit_row, linked_rows, open_with, open_with_ana,
+  open_with_cy, repeated_titles, set_status, two_people,
 }
 
 with test_tabs
-
-const flyer_rows: List<Text> = ["Print after Translate", "Translate after Design"]
 
 test "a task comes after others from anywhere, its row names the unfinished ones, and Undo works" {
   tab = open_with(two_people())
@@ -30,14 +26,6 @@ test "a task comes after others from anywhere, its row names the unfinished ones
   tab.click("Undo")
   tab.reload()
   expect linked_rows(tab) == ["Zoom after Poster"]
-}
-
-test "a row lists three names with a comma" {
-  tab = open_with(two_people())
-  click_row(tab, "Zoom")
-  for name in ["Poster", "Pins", "Clean"] { choose_earlier(tab, name) }
-  tab.click("Save")
-  expect linked_rows(tab) == ["Zoom after Pins, Clean and Poster"]
 }
 
 test "a new task can come after another, and two with one title are told apart" {
@@ -204,19 +192,6 @@ test "a misspelt name isn't thrown away without a question either" {
   expect tab.value("Comes after") == "Claen"
 }
 
-test "a loop is refused and named, even through a finished task" {
-  tab = open_with(flyer_night())
-  if each(false, true) { set_status(tab, "Translate", "Done earlier") }
-  before = tab.stored(:local, "evening")
-  click_row(tab, "Design")
-  choose_earlier(tab, "Print")
-  tab.click("Save")
-  expect tab.texts(role(:alert)) == [
-    "That would make a loop: Design comes after Print, which comes after Translate, which comes after Design.",
-  ]
-  expect tab.stored(:local, "evening") == before
-}
-
 test "a branch is picked or typed like a task, and is named with its tasks that are left" {
   tab = open_with(two_people())
   click_row(tab, "Poster")
@@ -241,78 +216,6 @@ test "a typed name that a task and a branch share is taken for neither" {
   choices = [task, Choice { ..task, id: ItemId(2), is_branch: true }]
   expect typed_choice(choices, "Data") fails :several(_)
   expect typed_choice(choices, "Data (branch)") == ItemId(2)
-}
-
-type Closer = own_branch | link | move | new_task
-
-test "a loop through a branch is refused and named, however a form closes it" {
-  tab = open_with(publish_night())
-  before = tab.stored(:local, "evening")
-  steps = match each(Closer.all) {
-    :own_branch => {
-      click_row(tab, "Publish")
-      choose_earlier(tab, "Site (branch)")
-      "Publish comes after Site, which holds Publish"
-    }
-    :link => {
-      click_row(tab, "Verify")
-      choose_earlier(tab, "Publish")
-      "Verify comes after Publish, which comes after Data, which holds Verify"
-    }
-    :move => {
-      click_row(tab, "Site")
-      tab.type("Inside", "\u{2003}Checks")
-      "Publish comes after Data, which holds Publish"
-    }
-    :new_task => {
-      tab.click("Add a task")
-      tab.type("Inside", "\u{2003}Checks")
-      tab.type("Title", "Map")
-      choose_earlier(tab, "Site (branch)")
-      "Map comes after Site, which holds Publish, which comes after Data, which holds Map"
-    }
-  }
-
-  tab.click(css("dialog .primary"))
-  expect tab.texts(role(:alert)) == ["That would make a loop: {steps}."]
-  expect tab.stored(:local, "evening") == before
-}
-
-test "a row that's dragged into a branch that it comes after stays put, and the page says why" {
-  tab = open_with(publish_night())
-  tab.drag(css(".title", text: "Publish"), css(".title", text: "Checks"))
-  expect tab.is_visible("That would make a loop: Publish comes after Data, which holds Publish.")
-  expect outline_shape(tab) == "Site .Publish Data .Export .Checks ..Verify"
-  expect tab.is_disabled("Undo")
-}
-
-test "a form that was left open can't close a loop with a move in another tab" {
-  first = open_with(two_people())
-  click_row(first, "Zoom")
-  choose_earlier(first, "Data (branch)")
-  second = open_tab("/")
-  click_row(second, "Map")
-  second.type("Inside", "\u{2003}Data")
-  second.click("Save")
-  first.click("Save")
-  expect first.texts(role(:alert))
-    == ["That would make a loop: Zoom comes after Data, which holds Zoom."]
-  expect linked_rows(second).is_empty()
-}
-
-test "a form that was left open can't close a loop with a link from another tab" {
-  first = open_with(flyer_night())
-  add_task(first, "Flyer", "Post", 15)
-  click_row(first, "Design")
-  choose_earlier(first, "Post")
-  second = open_tab("/")
-  click_row(second, "Post")
-  choose_earlier(second, "Design")
-  second.click("Save")
-  first.click("Save")
-  expect first.texts(role(:alert))
-    == ["That would make a loop: Design comes after Post, which comes after Design."]
-  expect linked_rows(second) == flyer_rows + ["Post after Design"]
 }
 
 test "a form that was left open can't undo a link made in another tab" {
@@ -346,10 +249,14 @@ test "a form shows that a task that it chose has gone, and is saved without it" 
   expect linked_rows(first) == ["Zoom after Clean"]
 }
 
-test "a file with a loop, or in which a task comes after its own branch, isn't opened" {
-  link = each(`{"task":4,"after":2},`, `{"task":2,"after":1},`)
-  tab = open_with(two_people())
-  open_file(tab, json.encode(Evening(flyer_night())).replace(`"links":[`, `"links":[` + link).bytes)
-  expect tab.has_text(role(:alert), "Nothing has changed.")
-  expect outline_shape(tab) == "Atlas .Map ..Zoom ..Pins .Data ..Clean ..Import Poster"
+test "a title that's typed and not picked is the row's third name" {
+  tab = open_with_cy()
+  tab.click("Add a task")
+  tab.type("Title", "Announce")
+  tab.type("Minutes of work", "10")
+  tab.type("Inside", "Site")
+  for name in ["Publish", "Export"] { choose_earlier(tab, name) }
+  tab.click("Add")
+  edit_row(tab, "Announce", "Comes after", "Verify")
+  expect linked_rows(tab)[1..] == ["Announce after Publish, Export and Verify"]
 }

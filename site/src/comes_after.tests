@@ -1,13 +1,20 @@
-// How the order of tasks shows across the page.
+// How a task that comes after other tasks, or after a branch, is cut and shown. The field that
+// makes such a link is in after_field.tests, and links that are refused are in loops.tests.
 import test_tabs { BrowserTab, css, role }
 import ./helpers { flyer_night }
 import ./pages {
-  Return, add_task, add_volunteer, bar_pieces, card_lines, click_row, come_back, edit_row,
-  linked_rows, open_with, paste, pick, set_minutes, set_status, site_text, task_lines,
+  Return, add_task, add_volunteer, bar_pieces, card_lines, choose_earlier, click_row, come_back,
+  edit_row, linked_rows, open_with, open_with_cy, paste, pick, set_minutes, set_status, site_text,
+  task_lines, two_people,
 }
 import ./project { Project }
 
 with test_tabs
+
+// This is how the list of branches writes it.
+const checks = "\u{2003}Checks"
+
+fn times(tab: BrowserTab) -> List<Text> { tab.texts(css(".figures strong")) }
 
 fn expect_only_design_handed_out(tab: BrowserTab) {
   expect task_lines(tab) == ["Print: held up", "Translate: held up", "Design: Ana"]
@@ -31,7 +38,7 @@ test "work is handed out as what it waits for is done, and is held up again if t
   tab = open_with(flyer_night())
   set_status(tab, "Design", "Done tonight by Ana")
   expect task_lines(tab)[..2] == ["Print: Bo", "Translate: Bo"]
-  expect tab.texts(css(".figures strong"))[1] == "55 of 60 min"
+  expect times(tab)[1] == "55 of 60 min"
   set_status(tab, "Translate", "Done tonight by Bo")
   expect task_lines(tab)[0] == "Print: Bo"
   tab.reload()
@@ -51,7 +58,7 @@ test "a split's parts hold each other up, a delete makes no new link, and Undo b
 
   tab.click("Split in 2: Design")
   expect task_lines(tab)[2..] == ["Design, part 1 of 2: Ana", "Design, part 2 of 2: held up"]
-  expect tab.texts(css(".figures strong")) == ["110 of 120 min"]
+  expect times(tab) == ["110 of 120 min"]
   after_split = linked_rows(tab)
   expect after_split[1..]
     == ["Translate after Design, part 2 of 2", "Design, part 2 of 2 after Design, part 1 of 2"]
@@ -69,7 +76,7 @@ test "one person can have a whole chain, in its order, and never a task without 
   tab.click("Edit Ana")
   tab.type("Skills they have", "spanish")
   tab.click("Save")
-  expect tab.texts(css(".figures strong")) == ["95 of 120 min"]
+  expect times(tab) == ["95 of 120 min"]
   expect card_lines(tab) == ["0:00 Read up on Flyer", "0:10 Design", "0:50 Translate", "1:15 Print"]
   for screen in ["Handout cards", "Plan"] {
     tab.click(screen)
@@ -106,7 +113,7 @@ test "a held-up claim stays, is marked, goes last on its card, and holds up what
   set_status(tab, "Translate", "Claimed by Bo")
   expect task_lines(tab)
     == ["Print: held up", "Translate: claimed by Bo", "Design: Ana", "Post: Bo"]
-  expect tab.texts(css(".figures strong"))[1] == "50 of 120 min"
+  expect times(tab)[1] == "50 of 120 min"
   expect card_lines(tab)[2..] == ["0:00 Read up on Flyer", "0:10 Post", "0:25 Translate"]
   expect tab.texts(css(".line:has(.held-up) .title")) == ["Translate"]
   expect tab.texts(css(".member .held-up")) == ["Claimed work waits for Design, which Ana has"]
@@ -137,6 +144,14 @@ test "a claim names all that it waits for outside its bundle, and nothing inside
   expect tab.count(css(".held-up")) == 0
 }
 
+test "a row lists three names with a comma" {
+  tab = open_with(two_people())
+  click_row(tab, "Zoom")
+  for name in ["Poster", "Pins", "Clean"] { choose_earlier(tab, name) }
+  tab.click("Save")
+  expect linked_rows(tab) == ["Zoom after Pins, Clean and Poster"]
+}
+
 test "in the example, the translations wait for the flyer until it's wrapped up" {
   tab = open_with(flyer_night())
   pick(tab, "Load the example")
@@ -152,4 +167,107 @@ test "in the example, the translations wait for the flyer until it's wrapped up"
   tab.click(role(:checkbox, "Design a flyer for shelters"))
   tab.click("Finish the evening")
   expect task_lines(tab).has("Translate the flyer into Spanish: Rosa")
+}
+
+fn expect_cy_has_everything(tab: BrowserTab) {
+  expect task_lines(tab) == ["Publish: Cy", "Export: Cy", "Verify: Cy"]
+  expect times(tab) == ["85 of 120 min"]
+  expect linked_rows(tab) == ["Publish after Data (2 tasks left)"]
+  expect card_lines(tab) == [
+    "0:00 Read up on Data",
+    "0:05 Export",
+    "0:15 Read up on Checks",
+    "0:20 Verify",
+    "0:40 Read up on Site",
+    "0:55 Publish",
+  ]
+}
+
+test "a task is on its card after all of the branch, and is so after a reload or from a file" {
+  tab = open_with_cy()
+  for way in Return.all { expect_cy_has_everything(come_back(tab, way)) }
+}
+
+test "a branch holds a task up, and is named, until none of its tasks is left" {
+  tab = open_with_cy()
+  tab.click("Edit Cy")
+  tab.click("Remove: sql")
+  tab.click("Save")
+  expect task_lines(tab) == ["Publish: held up", "Export: Cy", "Verify: needs a skill"]
+  expect times(tab) == ["15 of 120 min"]
+  expect tab.texts(css(".leftovers p"))[1..] == ["Waits for Data (2 tasks left)."]
+
+  set_status(tab, "Verify", "Done earlier")
+  expect task_lines(tab) == ["Publish: Cy", "Export: Cy", "Verify: done"]
+  expect times(tab) == ["60 of 120 min"]
+  expect linked_rows(tab) == ["Publish after Data (1 task left)"]
+
+  set_status(tab, "Export", "Done earlier")
+  expect task_lines(tab) == ["Publish: Cy", "Export: done", "Verify: done"]
+  expect times(tab) == ["45 of 120 min"] and linked_rows(tab).is_empty()
+}
+
+fn expect_map_holds_publish_up(tab: BrowserTab) {
+  expect task_lines(tab)[0] == "Publish: held up" and times(tab) == ["40 of 120 min"]
+  expect linked_rows(tab) == ["Publish after Data (3 tasks left)"]
+}
+
+test "a task that's added to the branch counts, until it's moved out" {
+  tab = open_with_cy()
+  add_task(tab, checks, "Map", 25, skill: "design")
+  expect_map_holds_publish_up(tab)
+  edit_row(tab, "Map", "Inside", "Site")
+  expect task_lines(tab)[0] == "Publish: Cy" and times(tab) == ["85 of 120 min"]
+  tab.click("Undo")
+  expect_map_holds_publish_up(tab)
+}
+
+test "a task that's pasted or dragged into the branch counts" {
+  tab = open_with_cy()
+  tab.click("Paste an outline")
+  tab.type("Outline as text", "Map 25m #design")
+  is_dragged = each(false, true)
+  if not is_dragged { tab.type("Inside", checks) }
+  tab.click("Add")
+  if is_dragged {
+    tab.drag(css(".title", text: "Map"), css(".title", text: "Checks"))
+  }
+
+  expect_map_holds_publish_up(tab)
+}
+
+test "a held-up claim names the branch's tasks, and adds none of its reading" {
+  tab = open_with_cy()
+  add_volunteer(tab, "Di", 45)
+  set_status(tab, "Publish", "Claimed by Di")
+  expect tab.texts(css(".line:has(.held-up) .title")) == ["Publish"]
+  expect times(tab) == ["40 of 120 min", "45 of 45 min"]
+  awaited = "for Export, which Cy has, and for Verify, which Cy has"
+  expect tab.texts(css(".member .held-up")) == ["Claimed work waits {awaited}"]
+  tab.click("Handout cards")
+  expect tab.texts(css(".held-up")) == ["Waits {awaited}."]
+}
+
+test "renaming the branch keeps the link, deleting it drops that, and Undo brings both back" {
+  tab = open_with_cy()
+  edit_row(tab, "Data", "Title", "Tables")
+  expect linked_rows(tab) == ["Publish after Tables (2 tasks left)"]
+  click_row(tab, "Tables")
+  tab.click("Delete")
+  expect linked_rows(tab).is_empty() and times(tab) == ["45 of 120 min"]
+  tab.click("Undo")
+  expect linked_rows(tab) == ["Publish after Tables (2 tasks left)"]
+  expect times(tab) == ["85 of 120 min"]
+}
+
+test "after a split, just the first part comes after the branch" {
+  tab = open_with_cy()
+  edit_row(tab, "Publish", "Minutes of work", "200")
+  tab.click("Split in 2: Publish")
+  expect linked_rows(tab) == [
+    "Publish, part 1 of 2 after Data (2 tasks left)",
+    "Publish, part 2 of 2 after Publish, part 1 of 2",
+  ]
+  expect task_lines(tab)[..2] == ["Publish, part 1 of 2: held up", "Publish, part 2 of 2: held up"]
+  expect times(tab) == ["40 of 120 min"]
 }

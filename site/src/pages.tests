@@ -44,6 +44,16 @@ pub const map_and_data = """
     Clean 20m
   """
 
+const publish_text = """
+  Site 15m
+    Publish 30m
+      after: Data
+  Data 5m
+    Export 10m
+    Checks 5m
+      Verify 20m #sql
+  """
+
 // Opens the page in a browser that has this text as its save.
 pub fn open_with_save(text: Str) -> BrowserTab {
   tab = open_tab("/")
@@ -191,4 +201,12 @@ pub fn bar_pieces(tab: BrowserTab, color: Int, available: F64) -> List<F64> {
   bar = tab.bounding_box(css(".color-{color} .bar"))
   tab.bounding_boxes(css(".color-{color} .piece"))
     .map(piece => (available * piece.width / bar.width).round())
+}
+
+// Starts a blank project, pastes `publish_text` into it, and adds Cy, who can do all of it.
+pub fn open_with_cy() -> BrowserTab {
+  tab = open_with(Project("Blank"))
+  paste(tab, publish_text)
+  add_volunteer(tab, "Cy", 120, skill: "sql")
+  tab
 }

@@ -1,7 +1,7 @@
 import test_tabs { css, open_tab, role }
-import ./helpers { publish_night }
 import ./pages {
-  click_row, linked_rows, open_with, open_with_ana, outline_shape, paste, site_text, two_people,
+  add_task, click_row, linked_rows, open_with, open_with_ana, open_with_cy, outline_shape, paste,
+  site_text, two_people,
 }
 import ./project { Project }
 
@@ -70,20 +70,6 @@ test "a title that no task has is pointed out as it's typed, and nothing is adde
   expect tab.count(css(".line")) == 0
 }
 
-test "a loop that depends on the branch that's pasted into is pointed out, and nothing is added" {
-  tab = open_with(publish_night())
-  tab.click("Paste an outline")
-  tab.type("Outline as text", "Map 25m\n  after: Publish")
-  expect tab.texts(css(".preview")) == ["That's 0 branches and 1 task, with 25 min of work."]
-  tab.type("Inside", "Data")
-  problem =
-    "Line 2 would make a loop: Map comes after Publish, which comes after Data, which holds Map."
-  expect tab.texts(css(".preview")) == [problem]
-  tab.click("Add")
-  expect tab.texts(role(:alert)) == ["Nothing was added. {problem}"]
-  expect outline_shape(tab) == "Site .Publish Data .Export .Checks ..Verify"
-}
-
 test "a time that would be misread is pointed out, and nothing is added" {
   tab = open_with(Project("Blank"))
   paste(tab, "Map 20 min.\n  Pins 1h + 30m")
@@ -107,4 +93,26 @@ test "lines that the box shows in one column are side by side, and one that's fu
   )
   tab = open_with_ana("Map 20m\n\tPins 30m\n{indent}Zoom 10m")
   expect outline_shape(tab) == shape and tab.texts(css(".figures")) == [time]
+}
+
+test "a pasted line names a branch, unless a task or a second branch has its title" {
+  announce = "Announce 10m\n  after: Checks"
+  tab = open_with_cy()
+  paste(tab, announce)
+  expect linked_rows(tab)[1..] == ["Announce after Checks (1 task left)"]
+  expect tab.texts(css(".figures strong")) == ["95 of 120 min"]
+
+  tab.click("Undo")
+  add_task(tab, "Site", "Checks", 5)
+  paste(tab, announce)
+  expect linked_rows(tab)[1..] == ["Announce after Site › Checks"]
+
+  for _ in 0..2 { tab.click("Undo") }
+  tab.click("Add a branch")
+  tab.type("Title", "Checks")
+  tab.type("Inside", "Site")
+  tab.click("Add")
+  paste(tab, announce)
+  expect tab.texts(role(:alert))
+    == ["Nothing was added. Line 2 names “Checks”, but 2 branches have that title."]
 }
