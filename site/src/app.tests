@@ -1,9 +1,43 @@
-import test_tabs { css, open_tab }
+import test_tabs { css, open_tab, role }
 import ./helpers { bo, id_of, night, random_project }
-import ./pages { click_row, open_with, two_people }
+import ./pages {
+  add_volunteer, card_lines, click_row, open_with, open_with_ana, set_status, task_lines,
+  two_people,
+}
 import ./volunteer { Volunteer }
 
 with test_tabs
+
+test "the evening that the README walks through goes as it says" {
+  text = """
+    Food pantry finder 15m
+      > Read the README.
+      Fix the search box 40m #javascript
+      Tell the pantries 15m
+        after: Fix the search box
+    """
+  tab = open_with_ana(text, minutes: 60, skill: "javascript")
+  add_volunteer(tab, "Bo", 30)
+  expect task_lines(tab) == ["Fix the search box: Ana", "Tell the pantries: held up"]
+  expect tab.texts(css(".figures strong")) == ["55 of 60 min"]
+  expect card_lines(tab) == ["0:00 Read up on Food pantry finder", "0:15 Fix the search box"]
+
+  if each(false, true) { tab.click("Claim Ana's bundle") }
+  set_status(tab, "Fix the search box", "Done tonight by Ana")
+  expect task_lines(tab)[1] == "Tell the pantries: Bo"
+  expect tab.texts(css(".figures strong")) == ["55 of 60 min", "30 of 30 min"]
+  expect card_lines(tab) == ["0:00 Read up on Food pantry finder", "0:15 Tell the pantries"]
+
+  tab.click("Wrap up")
+  tab.click(role(:checkbox, "Tell the pantries"))
+  tab.click("Finish the evening")
+  expect task_lines(tab) == ["Fix the search box: done", "Tell the pantries: done"]
+  for name in ["Ana", "Bo"] {
+    tab.click("Edit {name}")
+    expect tab.is_checked("Knows Food pantry finder")
+    tab.click("Cancel")
+  }
+}
 
 test "every screen fits a phone, and no title is squeezed" {
   tab = open_tab("/")

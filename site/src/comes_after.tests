@@ -4,8 +4,8 @@ import test_tabs { BrowserTab, css, role }
 import ./helpers { flyer_night }
 import ./pages {
   Return, add_task, add_volunteer, bar_pieces, card_lines, choose_earlier, click_row, come_back,
-  edit_row, linked_rows, open_with, open_with_cy, paste, pick, set_minutes, set_status, site_text,
-  task_lines, two_people,
+  edit_row, linked_rows, open_with, open_with_ana, open_with_cy, paste, pick, set_minutes,
+  set_status, site_text, task_lines, two_people,
 }
 import ./project { Project }
 
@@ -270,4 +270,17 @@ test "after a split, just the first part comes after the branch" {
   ]
   expect task_lines(tab)[..2] == ["Publish, part 1 of 2: held up", "Publish, part 2 of 2: held up"]
   expect times(tab) == ["40 of 120 min"]
+}
+
+test "a branch that's emptied holds nothing up, until a task is added to it" {
+  tab = open_with_ana("Data\n  Export 10m #sql #css\nPublish 30m\n  after: Data", skill: "sql")
+  expect tab.texts(css(".leftovers p"))[0] == "Nobody here has all of these skills: sql, css."
+  expect task_lines(tab) == ["Export: needs a skill", "Publish: held up"]
+
+  click_row(tab, "Export")
+  tab.click("Delete")
+  expect task_lines(tab) == ["Publish: Ana"]
+  add_task(tab, "Data", "Verify", 100)
+  expect task_lines(tab) == ["Verify: Ana", "Publish: held up"]
+  expect linked_rows(tab) == ["Publish after Data (1 task left)"]
 }

@@ -2,8 +2,8 @@
 import test_tabs { BrowserTab, css }
 import ./helpers { map_night }
 import ./pages {
-  Return, bar_pieces, card_lines, click_row, come_back, edit_row, map_and_data, open_with,
-  open_with_ana, set_minutes, set_status, task_lines,
+  Return, add_volunteer, bar_pieces, card_lines, click_row, come_back, edit_row, map_and_data,
+  open_with, open_with_ana, set_minutes, set_status, task_lines,
 }
 
 with test_tabs
@@ -174,4 +174,57 @@ test "reading that two tasks needed keeps its first minutes until neither is don
   click_row(tab, "Zoom")
   tab.click("Delete")
   expect figures(tab) == ["75 of 120 min · 45 reading, 30 work"]
+}
+
+test "each person reads a branch at their own first minutes, and a removal can be undone" {
+  tab = open_with_ana("Map 20m\n  Pins 30m\n  Zoom 10m")
+  add_volunteer(tab, "Bo", 120)
+  set_status(tab, "Pins", "Done tonight by Ana")
+  edit_row(tab, "Map", "Minutes of reading", "45")
+  set_status(tab, "Zoom", "Done tonight by Bo")
+  expect figures(tab) == [
+    "50 of 120 min · 20 reading, 30 work · 50 min spent",
+    "55 of 120 min · 45 reading, 10 work · 55 min spent",
+  ]
+
+  set_status(tab, "Pins", "Done tonight by Bo")
+  handed_over: List<Text> = [
+    "Nothing that's left fits their skills and 120 min",
+    "85 of 120 min · 45 reading, 40 work · 85 min spent",
+  ]
+  expect figures(tab) == handed_over
+
+  tab.click("Edit Bo")
+  tab.click("Remove")
+  expect task_lines(tab) == ["Pins: done", "Zoom: done"]
+  expect tab.texts(css(".totals dd"))[1..3] == ["0 min", "0 min"]
+  tab.click("Undo")
+  expect figures(tab) == handed_over
+}
+
+test "a form that moves a task and marks it done has its volunteer read the new branch" {
+  tab = open_with_ana(map_and_data)
+  click_row(tab, "Pins")
+  tab.type("Inside", "Data")
+  tab.type("Status", "Done tonight by Ana")
+  tab.click("Save")
+  expect figures(tab) == ["95 of 120 min · 35 reading, 60 work · 45 min spent"]
+  expect card_lines(tab) == ["0:45 Read up on Map", "1:05 Zoom", "1:15 Clean"]
+  tab.click("Handout cards")
+  expect tab.texts(css(".known")) == ["You can skip the reading for Data."]
+}
+
+test "a branch with a note and no time is read, then skipped, and known after a wrap-up" {
+  tab = open_with_ana("Keys\n  > Ask for the key.\n  Unlock 10m\n  Sweep 20m")
+  expect card_lines(tab) == ["0:00 Read up on Keys", "0:00 Unlock", "0:10 Sweep"]
+  set_status(tab, "Unlock", "Done tonight by Ana")
+  expect card_lines(tab) == ["0:10 Sweep"]
+  tab.click("Handout cards")
+  expect tab.texts(css(".known")) == ["You can skip the reading for Keys."]
+
+  tab.click("Wrap up")
+  tab.click("Finish the evening")
+  expect card_lines(tab) == ["0:00 Sweep"]
+  tab.click("Edit Ana")
+  expect tab.is_checked("Knows Keys")
 }

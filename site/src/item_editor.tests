@@ -7,6 +7,7 @@ import ./pages {
   click_row, open_example_over_two_people, open_with, outline_shape, set_status, task_lines,
   two_people,
 }
+import ./project { Project }
 
 with test_tabs
 
@@ -45,6 +46,21 @@ test "a blank title or a wrong time is refused, and nothing is added" {
 
   tab.click("Cancel")
   expect tab.is_disabled("Undo")
+}
+
+test "a branch has from 0 to 9999 minutes, and its field can't be left empty" {
+  tab = open_with(Project("Blank"))
+  tab.click("Add a branch")
+  tab.type("Title", "Map")
+  for minutes in ["10000", ""] {
+    tab.type("Minutes of reading", minutes)
+    tab.click("Add")
+    expect tab.texts(role(:alert)) == ["The minutes have to be from 0 to 9999."]
+  }
+
+  tab.type("Minutes of reading", "9999")
+  tab.click("Add")
+  expect tab.texts(css(".branch .minutes")) == ["9999 min of reading"]
 }
 
 test "Escape asks before it throws away a half-filled form" {

@@ -16,6 +16,7 @@ expect only("Scale 1:100\n  Zoom 30m") == ("Scale 1:100", 0, [])
 expect only("Señales 2H") == ("Señales", 120, [])
 expect only("Fix it 30m #css, #maps") == ("Fix it", 30, ["css", "maps"])
 expect only("Fix it 2 hours and 30 minutes") == ("Fix it", 150, [])
+expect only("Pins 166h 39m") == ("Pins", 9999, [])
 expect only("Models 20m #3d\n  Print one 30m") == ("Models", 20, [])
 expect only("Map (20 min):\n  Zoom 30m") == ("Map", 20, [])
 
@@ -155,6 +156,13 @@ test "anything else in a title stays there" {
   entries = read_entries("Phase 2\n  Record a 5 min video 30m")
   expect entries.map(entry => (entry.item.title, Int(entry.item.minutes)))
     == [("Phase 2", 0), ("Record a 5 min video", 30)]
+}
+
+test "a bare number and days stay in a title, and a note goes to the line before it at any indent" {
+  expect read_entries("Map 20\n  Pins 2 days 3 hours\n> Bring a pen.").map(it => copy it.item) == [
+    Item { kind: :branch, title: "Map 20", minutes: 0 },
+    Item { kind: :task, title: "Pins 2 days", minutes: 180, notes: "Bring a pen." },
+  ]
 }
 
 fn one_of(edit rng: Rng, choices: [Str]) -> Text { choices[rng.below(choices.size)] }

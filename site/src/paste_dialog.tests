@@ -37,6 +37,23 @@ test "a mistake names its line, and nothing is added until it's mended" {
     == "Atlas .Map ..Zoom ..Pins .Data ..Clean ..Import .Legend .Scale Poster"
 }
 
+test "each kind of mistake has its own message, and a line's comes before a link's" {
+  tab = open_with(Project("Blank"))
+  tab.click("Paste an outline")
+  for (text, problem) in [
+    ("Pins 166h 40m", "Line 1 is longer than 9999 minutes."),
+    ("Pins 1:30", "Line 1 is a task, so end it with a time, such as 30m."),
+    ("Other 1:30\n  Pins 5m", "Line 1 has a time with no unit, so write it like 1h 30m."),
+    ("> Hello\nPins 5m", "Line 1 is a note, but nothing comes before it."),
+    ("Zoom 5m\n  after: Nope\nPins", "Line 3 is a task, so end it with a time, such as 30m."),
+  ] {
+    tab.type("Outline as text", text)
+    tab.click("Add")
+    expect tab.texts(role(:alert)) == ["Nothing was added. {problem}"]
+    expect tab.count(css(".line")) == 0
+  }
+}
+
 test "Tab indents, so Escape and then Tab leave the text, and keep it" {
   tab = open_with(two_people())
   tab.click("Paste an outline")
@@ -47,16 +64,18 @@ test "Tab indents, so Escape and then Tab leave the text, and keep it" {
 }
 
 test "text for a branch that another tab has deleted is kept, and nothing is added" {
+  text = each("Legend 20m", "Legend 20m\n  after: Zoom")
   first = open_with(two_people())
   first.click("Paste an outline")
-  first.type("Outline as text", "Legend 20m")
+  first.type("Outline as text", text)
   first.type("Inside", "Atlas")
   second = open_tab("/")
   click_row(second, "Atlas")
   second.click("Delete")
+  expect first.texts(css(".preview")) == ["That's 0 branches and 1 task, with 20 min of work."]
   first.click("Add")
   expect first.texts(role(:alert)) == ["That branch has been moved or deleted. Choose another."]
-  expect first.value("Outline as text") == "Legend 20m" and outline_shape(second) == "Poster"
+  expect first.value("Outline as text") == text and outline_shape(second) == "Poster"
 }
 
 test "a title that no task has is pointed out as it's typed, and nothing is added" {

@@ -1,6 +1,9 @@
 import test_tabs { css, open_tab, role }
 import ./helpers { bo, id_of, map_night }
-import ./pages { click_row, open_example_over_two_people, open_with, task_lines, two_people }
+import ./pages {
+  add_volunteer, click_row, open_example_over_two_people, open_with, task_lines, two_people,
+}
+import ./project { Project }
 
 with test_tabs
 
@@ -44,6 +47,21 @@ test "a missing name, a name that's taken and a wrong time are each refused" {
   tab.click("Add")
   expect tab.texts(role(:alert)) == ["The minutes have to be from 1 to 1440."]
   expect tab.count(css(".member")) == 2
+}
+
+test "a volunteer has at most a day, and the thirteenth has the first one's color" {
+  set_time_limit(120s)
+  tab = open_with(Project("Blank"))
+  add_volunteer(tab, "Person 1", 1441)
+  expect tab.texts(role(:alert)) == ["The minutes have to be from 1 to 1440."]
+  tab.type("Minutes they have", "1440")
+  tab.click("Add")
+
+  for number in 2..=13 { add_volunteer(tab, "Person {number}", 60) }
+  expect tab.texts(css(".member.color-0 h3")) == ["Person 1", "Person 13"]
+  for color in 1..12 {
+    expect tab.texts(css(".member.color-{color} h3")) == ["Person {color + 1}"]
+  }
 }
 
 test "removing someone who has claims asks first" {
