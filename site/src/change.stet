@@ -211,7 +211,7 @@ pub fn Change.apply(self, edit project: Project) fails Conflict {
       project.remove_volunteer(id)
     }
     :release(tasks, owner) => for task in tasks { project.release(task, owner) }
-    :wrap_up(finishes) => finish_all(edit project, finishes)
+    :wrap_up(finishes) => wrap_up_all(edit project, finishes)
   }
 }
 
@@ -228,7 +228,7 @@ fn check_counted(ending: Claims, counted: Claims) fails Conflict {
   if ending.any((task, owner) => counted.get(task) != owner) { fail Conflict.claims_changed }
 }
 
-fn finish_all(edit project: Project, finishes: [Finish]) {
+fn wrap_up_all(edit project: Project, finishes: [Finish]) {
   claim identical(project.outline, old project.outline)
   claim keeps_readings(old project, project) and teaches_no_more(finishes, old project, project)
   claim every id, _ in old project.volunteers { keeps_volunteer(old project, project, id) }
@@ -264,7 +264,7 @@ fn finish_all(edit project: Project, finishes: [Finish]) {
 
     invariant teaches_no_more(finishes, old project, project)
 
-    project.finish_by(finish.task, finish.by)
+    project.wrap_up_task(finish.task, finish.by)
   }
 }
 

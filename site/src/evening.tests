@@ -38,7 +38,7 @@ test "doing the tasks of the bundles one by one moves nobody's others" {
   }
 }
 
-fn finish_tonight(edit evening: Evening, at: Size, doer: VolunteerId) {
+fn save_as_done_tonight(edit evening: Evening, at: Size, doer: VolunteerId) {
   seen = form_for(evening.project, evening.project.outline.rows[at].id)
   evening.revise(:save(ItemEntry { ..seen, progress: :done_tonight(doer) }, seen))
 }
@@ -54,7 +54,7 @@ test "with links, doing a task or claiming a bundle moves nothing, and what's fr
     if rng.chance(0.3) { evening.take_up(evening.plan().proposals(doer)) }
     expect hands(evening) == left
 
-    finish_tonight(edit evening, at, doer)
+    save_as_done_tonight(edit evening, at, doer)
     for person, hand in hands(evening) {
       expect left[person].all(task => task == at or hand.has(task))
     }
@@ -75,13 +75,13 @@ test "work that's freed goes first to someone who has nothing to do, and stays w
   var evening = Evening(project)
   expect hands(evening) == [[0], [1], []]
 
-  finish_tonight(edit evening, 1, bo)
+  save_as_done_tonight(edit evening, 1, bo)
   expect hands(evening) == [[0], [], [2, 3]]
   before = copy evening
   evening.cut_again(7)
   expect evening == before
 
-  finish_tonight(edit evening, 2, cy)
+  save_as_done_tonight(edit evening, 2, cy)
   expect hands(evening) == [[0], [], [3]]
 }
 
@@ -94,7 +94,7 @@ test "work that's freed by the last task of a branch is added to the saved propo
   var evening = Evening(project)
   expect hands(evening) == [[1], []]
 
-  finish_tonight(edit evening, 1, ana)
+  save_as_done_tonight(edit evening, 1, ana)
   expect evening.offers.has(Offer { task: id_of(project.outline, "Post"), to: bo })
 }
 

@@ -82,7 +82,7 @@ test "an entry names each missing skill once, for their own claims alone, even w
 test "a task that's left out for another reason also names all that it comes directly after" {
   var project = two_people()
   for title in ["Poster", "Zoom", "Clean"] { link(edit project, "Import", title) }
-  project.finish(id_of(project.outline, "Clean"))
+  project.mark_done_earlier(id_of(project.outline, "Clean"))
   expect project.take_on(id_of(project.outline, "Zoom"), ana)
   expect open_with(project).texts(css(".leftovers p")) == [
     "Ana comes closest, but would need 225 min with its reading, and has 100. "

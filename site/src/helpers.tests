@@ -166,7 +166,7 @@ pub fn sketched(rows: [RowSketch], people: [PersonSketch]) -> Project {
 
   for at, row in rows {
     if row.owner is some(owner) { _ = project.take_on(ids[at], VolunteerId(owner)) }
-    if row.is_done and row.tens == 0 { project.finish(ids[at]) }
+    if row.is_done and row.tens == 0 { project.mark_done_earlier(ids[at]) }
     if row.doer is some(doer) {
       _ = project.set_progress(ids[at], :open, :done_tonight(VolunteerId(doer)))
     }

@@ -31,7 +31,10 @@ test "a task is too large if only those without the skills have the time" {
 test "people who are away don't count, and claimed or finished tasks aren't left over" {
   var project = night([Volunteer { name: "Ana", minutes: 600, is_here: false }])
   expect project.take_on(id_of(project.outline, "Import"), ana)
-  for title in ["Zoom", "Pins", "Clean"] { project.finish(id_of(project.outline, title)) }
+  for title in ["Zoom", "Pins", "Clean"] {
+    project.mark_done_earlier(id_of(project.outline, title))
+  }
+
   expect reasons(project) == [("Poster", :nobody_here)]
 }
 

@@ -14,7 +14,7 @@ test "the totals add up the bundles" {
 
 test "the totals leave out finished tasks, and the claims of someone who is away" {
   var project = two_people()
-  project.finish(id_of(project.outline, "Zoom"))
+  project.mark_done_earlier(id_of(project.outline, "Zoom"))
   expect project.take_on(id_of(project.outline, "Pins"), ana)
   project.set_here(ana, false)
   expect open_with(project).texts(css(".totals dd")) == ["2 of 4", "1 h", "25 min", "0 min"]

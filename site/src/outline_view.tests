@@ -33,7 +33,7 @@ test "each branch shows its reading, and who does it" {
 test "claimed and finished tasks are marked" {
   var project = two_people()
   expect project.take_on(id_of(project.outline, "Import"), ana)
-  project.finish(id_of(project.outline, "Zoom"))
+  project.mark_done_earlier(id_of(project.outline, "Zoom"))
   expect task_lines(open_with(project))
     == ["Zoom: done", "Pins: no room", "Clean: Bo", "Import: claimed by Ana", "Poster: Bo"]
 }

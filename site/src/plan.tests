@@ -34,7 +34,7 @@ test "someone who is away keeps their claims, and is offered nothing" {
 
 test "a finished task is in no bundle" {
   var project = night([Volunteer { name: "Ana", minutes: 60 }])
-  project.finish(id_of(project.outline, "Zoom"))
+  project.mark_done_earlier(id_of(project.outline, "Zoom"))
   expect titles(Plan(project, [offer("Zoom", ana)]), ana) == ["Clean"]
 }
 
@@ -56,6 +56,6 @@ test "an offer is turned down if it waits for work outside the bundle, even behi
   expect titles(Plan(project, offers), bo).is_empty()
   expect project.take_on(translate, bo)
   expect titles(Plan(project, offers), bo) == ["Translate"]
-  project.finish(id_of(project.outline, "Design"))
+  project.mark_done_earlier(id_of(project.outline, "Design"))
   expect titles(Plan(project, offers), bo) == ["Translate", "Print"]
 }

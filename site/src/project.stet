@@ -67,8 +67,8 @@ pub type Project {
   // Only these methods can end a claim, and each of them says which claims it leaves alone.
   claim every method except [
     release,
-    finish,
-    finish_by,
+    mark_done_earlier,
+    wrap_up_task,
     set_progress,
     remove_item,
     remove_volunteer,
@@ -87,7 +87,7 @@ pub type Project {
     }
   }
   // Only these can let someone off any reading.
-  claim every method except [add_volunteer, update_volunteer, finish_by] {
+  claim every method except [add_volunteer, update_volunteer, wrap_up_task] {
     every id, volunteer in @volunteers {
       (old @volunteers).get(id) is some(was)
         and every branch in volunteer.knows { was.knows.has(branch) }
@@ -383,7 +383,7 @@ pub fn Project.take_on(edit self, task: ItemId, owner: VolunteerId) -> Bool {
   claim result
     == (has_task(@outline.rows, task) and @volunteers.has(owner) and old @progress(task) == :open)
 
-  if @outline.item(task)?.kind != :task or not @volunteers.has(owner) { return false }
+  if not @outline.is_task(task) or not @volunteers.has(owner) { return false }
   if @progress(task) != :open { return false }
   @owners[task] = owner
   true
@@ -398,8 +398,8 @@ pub fn Project.release(edit self, task: ItemId, owner: VolunteerId) {
   @owners.retain((other, holder) => other != task or holder != owner)
 }
 
-// Marks a task as done earlier. Does nothing if there's no such task.
-pub fn Project.finish(edit self, task: ItemId) {
+// The task then counts for nobody, and teaches nothing. Does nothing if there's no such task.
+pub fn Project.mark_done_earlier(edit self, task: ItemId) {
   claim every other, owner in old @owners { other == task or @owners.get(other) == owner }
   claim every other: ItemId { other == task or @progress(other) == old @progress(other) }
   claim if has_task(@outline.rows, task) {
@@ -408,7 +408,7 @@ pub fn Project.finish(edit self, task: ItemId) {
     identical(self, old self)
   }
 
-  if @outline.item(task)?.kind != :task { return }
+  if not @outline.is_task(task) { return }
   @owners.retain((other, _) => other != task)
   _ = @doers.swap_remove(task)
   @readings.retain(reading => reading.task != task)
@@ -429,9 +429,9 @@ pub spec fn is_taught(project: Project, task: ItemId, by: VolunteerId, branch: I
   }
 }
 
-// Records that someone did a task, and so now knows what they read for it. It does nothing if the
-// task is somebody else's, or was done earlier.
-pub fn Project.finish_by(edit self, task: ItemId, by: VolunteerId) {
+// Marks a task as done earlier, and has whoever did it know what they read for it. It does nothing
+// if the task is somebody else's, or was done earlier already.
+pub fn Project.wrap_up_task(edit self, task: ItemId, by: VolunteerId) {
   claim identical(@outline, old @outline)
   claim every id, _ in old @volunteers { keeps_volunteer(old self, self, id) }
   claim every other: ItemId {
@@ -478,7 +478,7 @@ pub fn Project.finish_by(edit self, task: ItemId, by: VolunteerId) {
     is_taught(self, task, by, branch) == any reading in taught { reading.branch == branch }
   }
 
-  @finish(task)
+  @mark_done_earlier(task)
   prove every reading in @readings { (old @readings).has(reading) }
 
   edit volunteer = @volunteers.get(by) else return
@@ -497,7 +497,8 @@ pub fn Project.reopen(edit self, task: ItemId) {
   _ = @finished.swap_remove(task)
 }
 
-fn Project.finish_tonight(edit self, task: ItemId, doer: VolunteerId) {
+// The task then takes this person's time, with the reading that it needs now.
+fn Project.mark_done_tonight(edit self, task: ItemId, doer: VolunteerId) {
   proved require @outline.is_task(task) and @volunteers.has(doer)
   proved require not @owners.has(task) and not @finished.has(task)
   claim identical(@outline, old @outline) and identical(@volunteers, old @volunteers)
@@ -531,7 +532,7 @@ pub fn Project.set_progress(edit self, task: ItemId, seen: Progress, wanted: Pro
     has_just_read(old self, self, task, doer)
   }
 
-  if @outline.item(task)?.kind != :task or @progress(task) != seen { return false }
+  if not @outline.is_task(task) or @progress(task) != seen { return false }
   if wanted == seen { return true }
   if wanted.volunteer() is some(id) and not @volunteers.has(id) { return false }
   if seen is :claimed(owner) { @release(task, owner) }
@@ -539,8 +540,8 @@ pub fn Project.set_progress(edit self, task: ItemId, seen: Progress, wanted: Pro
   match wanted {
     :open => {}
     :claimed(owner) => return @take_on(task, owner)
-    :done_tonight(doer) => @finish_tonight(task, doer)
-    :done_earlier => @finish(task)
+    :done_tonight(doer) => @mark_done_tonight(task, doer)
+    :done_earlier => @mark_done_earlier(task)
   }
 
   true

@@ -35,7 +35,7 @@ test "nobody else can take or release a claimed task" {
 test "a branch or a finished task can't be claimed" {
   var it = small()
   expect not it.project.take_on(it.branch, it.ana)
-  it.project.finish(it.task)
+  it.project.mark_done_earlier(it.task)
   expect it.project.progress(it.task) == :done_earlier and not it.project.take_on(it.task, it.ana)
   it.project.reopen(it.task)
   expect it.project.take_on(it.task, it.ana)
@@ -71,7 +71,7 @@ test "a project is refused if it claims a branch, or claims or finishes a task t
 
 test "a project reads back after a finished task and a known branch have been deleted" {
   var it = small()
-  it.project.finish_by(it.task, it.ana)
+  it.project.wrap_up_task(it.task, it.ana)
   it.project.remove_item(it.branch)
   saved = json.encode(it.project)
   expect saved.contains(`"knows":[1]`) and saved.contains(`"finished":[2]`)
@@ -121,10 +121,10 @@ test "a task only changes hands if it's still as it was seen" {
 test "finishing a task teaches its branches, but only its owner can finish it" {
   var it = small()
   expect it.project.take_on(it.task, it.ana)
-  it.project.finish_by(it.task, it.bo)
+  it.project.wrap_up_task(it.task, it.bo)
   expect it.project.progress(it.task) == :claimed(it.ana)
-  it.project.finish_by(it.task, it.ana)
-  it.project.finish_by(it.task, it.ana)
+  it.project.wrap_up_task(it.task, it.ana)
+  it.project.wrap_up_task(it.task, it.ana)
   expect it.project.progress(it.task) == :done_earlier
   expect it.project.volunteers.values().map(person => person.knows) == [[it.branch], []]
 }
@@ -133,7 +133,7 @@ test "work that's done tonight is one person's, until it's reopened or deleted, 
   var it = small()
   expect it.project.set_progress(it.task, :open, :done_tonight(it.ana))
   expect it.project.set_progress(it.task, :done_tonight(it.ana), :done_tonight(it.bo))
-  it.project.finish_by(it.task, it.ana)
+  it.project.wrap_up_task(it.task, it.ana)
   expect not it.project.take_on(it.task, it.ana)
   expect it.project.done_by(it.ana).is_empty() and it.project.done_by(it.bo) == [1]
 
@@ -189,7 +189,7 @@ test "renaming, moving and finishing a task keep its links" {
   task = id_of(project.outline, "Translate")
   expect project.update_item(task, Item { kind: :task, title: "Reword", minutes: 5 })
   expect project.move_item(task, Place {})
-  project.finish(task)
+  project.mark_done_earlier(task)
   expect link_names(project) == ["Print after Reword", "Reword after Design"]
 }
 
@@ -248,7 +248,7 @@ test "renaming, moving or emptying a branch keeps a link to it, and deleting it 
 
 test "a move that would close a loop is refused, even through a finished task" {
   var project = publish_night()
-  if each(false, true) { project.finish(id_of(project.outline, "Publish")) }
+  if each(false, true) { project.mark_done_earlier(id_of(project.outline, "Publish")) }
   before = copy project
   moved = id_of(project.outline, each("Publish", "Site"))
   place = Place { parent: id_of(project.outline, each("Data", "Checks")) }

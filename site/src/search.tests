@@ -27,7 +27,7 @@ test "a branch goes to the person who already knows it" {
     knows: [id_of(project.outline, "Data")],
   })
 
-  project.finish(id_of(project.outline, "Poster"))
+  project.mark_done_earlier(id_of(project.outline, "Poster"))
   expect titles(cut(project), ana) == ["Zoom"] and titles(cut(project), bo) == ["Clean"]
 }
 

@@ -5,7 +5,7 @@ import ./helpers { flyer_night, id_of, linked_project, plain_waits, publish_nigh
 test "a task waits through unfinished tasks, and not through finished ones" {
   var project = flyer_night()
   expect Waits.of(project).sets.map(set => set.keys().sorted()) == [[], [2, 3], [3], []]
-  project.finish(id_of(project.outline, "Translate"))
+  project.mark_done_earlier(id_of(project.outline, "Translate"))
   expect Waits.of(project).sets[1].is_empty()
 }
 
@@ -17,7 +17,7 @@ test "each task waits for what a walk along its links finds" (seed: Int) {
 test "a task waits for the unfinished tasks of a branch, at any depth" {
   var project = publish_night()
   expect Waits.of(project).sets[1] == Set.of([Size(3), 5])
-  project.finish(id_of(project.outline, "Export"))
+  project.mark_done_earlier(id_of(project.outline, "Export"))
   expect Waits.of(project).sets[1] == Set.of([Size(5)])
 }
 
