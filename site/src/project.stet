@@ -12,6 +12,8 @@ import ./reading {
 }
 import ./volunteer { Color, Volunteer, VolunteerId, color_count }
 
+part project/saved_form, project/volunteers
+
 // Work that's done tonight takes its volunteer's time until the wrap-up. Earlier work is nobody's.
 pub type Progress = open | claimed(VolunteerId) | done_tonight(VolunteerId) | done_earlier
 
@@ -94,95 +96,6 @@ pub type Project {
     }
   }
 
-// A project as it's saved. Its links may be listed in any order, and an older one has no readings.
-pub data SavedProject {
-  title: Text,
-  outline: Outline = Outline(),
-  volunteers: Map<VolunteerId, Volunteer> = Map(),
-  owners: Map<ItemId, VolunteerId> = Map(),
-  finished: Set<ItemId> = Set(),
-  doers: Map<ItemId, VolunteerId> = Map(),
-  readings: List<Reading>? = none,
-  links: List<Link> = [],
-  next_id: Int = 1,
-}
-
-pub SavedProject is Json
-
-fn SavedProject.holds_together(self) -> Bool {
-  @volunteers.all((id, _) => Int(id) < @next_id)
-    and @owners.all((task, owner) => {
-      @outline.is_task(task) and @volunteers.has(owner) and not @finished.has(task)
-    })
-    and @finished.all(task => Int(task) < @outline.next_id)
-    and @doers.all((task, doer) => {
-      @outline.is_task(task) and @volunteers.has(doer) and @finished.has(task)
-    })
-    and (@readings else []).all(reading => {
-      @doers.get(reading.task) == reading.by and Int(reading.branch) < @outline.next_id
-    })
-    and times_agree(@readings else [])
-    and @links.all(
-      link => @outline.is_task(link.task) and @outline.position(link.after) is not none
-    )
-}
-
-// An older save's times went by its outline as it stands, and by what people now know.
-fn SavedProject.implied_readings(self) -> List<Reading> {
-  proved require every _, doer in @doers { @volunteers.has(doer) }
-  claim every reading in result {
-    @doers.get(reading.task) == reading.by and any row in @outline.rows {
-      row.id == reading.branch and row.item.minutes == reading.minutes
-    }
-  }
-
-  var found = List<Reading>()
-  for task, doer in @doers {
-    found += readings_for(@outline, task, doer, @volunteers[doer].knows, BranchesRead())
-  }
-
-  found
-}
-
-pub Project is StandIn {
-  fn stand_in(self) -> SavedProject {
-    claim result.holds_together()
-
-    SavedProject {
-      title: @title,
-      outline: @outline,
-      volunteers: @volunteers,
-      owners: @owners,
-      finished: @finished,
-      doers: @doers,
-      readings: @readings,
-      links: @links.all,
-      next_id: @next_id,
-    }
-  }
-
-  rejection = "must have no loop, and name nothing that isn't there"
-
-  fn from_stand_in(take saved: SavedProject) -> Project? {
-    if not saved.holds_together() { return none }
-    readings = copy saved.readings else saved.implied_readings()
-    SavedProject {
-      title,
-      outline,
-      volunteers,
-      owners,
-      finished,
-      doers,
-      links: wanted,
-      next_id,
-      ..,
-    } = take saved
-
-    links = Links.of(wanted, outline) catch _ { return none }
-    Project { title, outline, volunteers, owners, finished, doers, readings, links, next_id }
-  }
-}
-
 pub fn Project.new(title: Str) -> Project { Project { title } }
 
 pub fn Project.progress(self, task: ItemId) -> Progress {
@@ -245,19 +158,6 @@ pub spec fn has_just_read(
     }
 }
 
-// Whether someone is still on the list with their name, time and skills, and has forgotten no
-// branch. An id that's yet to be given out isn't one.
-pub spec fn keeps_volunteer(before: Project, after: Project, id: VolunteerId) -> Bool {
-  before.volunteers.get(id) is some(was)
-    and after.volunteers.get(id) is some(now)
-    and now.name == was.name
-    and now.minutes == was.minutes
-    and now.skills == was.skills
-    and every branch in was.knows {
-      now.knows.has(branch) or Int(branch) >= before.outline.next_id
-    }
-}
-
 // Returns the positions of the tasks that someone has claimed.
 pub fn Project.claimed_by(self, owner: VolunteerId) -> List<Size> {
   claim every task in result {
@@ -267,31 +167,6 @@ pub fn Project.claimed_by(self, owner: VolunteerId) -> List<Size> {
   claim every at in 0..@outline.rows.size { result.has(at) == is_owner(self, owner, at) }
 
   tasks_of(@outline.rows, @owners, owner)
-}
-
-// Returns the skills that someone's claimed tasks need, and that they don't have.
-pub fn Project.skills_lacked_by(self, owner: VolunteerId) -> List<Text> {
-  require @volunteers.has(owner)
-  claim every skill in result {
-    not @volunteers[owner].skills.has(skill)
-      and any at, row in @outline.rows { is_owner(self, owner, at) and row.item.skills.has(skill) }
-  }
-
-  claim every at, row in @outline.rows {
-    if is_owner(self, owner, at) {
-      every skill in row.item.skills { @volunteers[owner].skills.has(skill) or result.has(skill) }
-    }
-  }
-
-  var lacked = List<Text>()
-  for row in @outline.rows {
-    if @owners.get(row.id) != owner { continue }
-    for skill in row.item.skills {
-      if not @volunteers[owner].skills.has(skill) and not lacked.has(skill) { lacked.push(skill) }
-    }
-  }
-
-  lacked
 }
 
 // Returns the positions of the tasks that someone has done tonight.
@@ -319,61 +194,6 @@ fn tasks_of(rows: [Row], people: Map<ItemId, VolunteerId>, id: VolunteerId) -> L
   }
 
   found
-}
-
-// The newcomer gets the color that the fewest people have.
-pub fn Project.add_volunteer(edit self, volunteer: Volunteer) -> VolunteerId {
-  var color: Color = 0
-  for other in 1..color_count {
-    if @wearing(other) < @wearing(color) { color = other }
-  }
-
-  id = VolunteerId(@next_id)
-  @next_id += 1
-  @volunteers[id] = Volunteer { ..volunteer, color }
-  id
-}
-
-fn Project.wearing(self, color: Int) -> Int {
-  @volunteers.count((_, volunteer) => volunteer.color == color)
-}
-
-// Keeps their color, and whether they're here. Returns false if they're no longer on the list.
-pub fn Project.update_volunteer(edit self, id: VolunteerId, volunteer: Volunteer) -> Bool {
-  edit kept = @volunteers.get(id) else return false
-  kept = Volunteer { ..volunteer, color: kept.color, is_here: kept.is_here }
-  true
-}
-
-// Cards are handed out by name, so two people can't share one.
-pub fn Project.has_namesake(self, name: Str, apart_from: VolunteerId?) -> Bool {
-  wanted = unicode.name_key(name)
-  @volunteers.any((id, other) => apart_from != id and unicode.name_key(other.name) == wanted)
-}
-
-pub fn Project.set_here(edit self, id: VolunteerId, is_here: Bool) {
-  if edit @volunteers.get(id) is some(volunteer) { volunteer.is_here = is_here }
-}
-
-// Their claims end, and what they did tonight is left as done earlier.
-pub fn Project.remove_volunteer(edit self, id: VolunteerId) {
-  claim every task, owner in old @owners { owner == id or @owners.get(task) == owner }
-  claim every task: ItemId {
-    was = old @progress(task)
-    @progress(task)
-      == if was == :claimed(id) {
-        :open
-      } else if was == :done_tonight(id) {
-        :done_earlier
-      } else {
-        was
-      }
-  }
-
-  @owners.retain((_, owner) => owner != id)
-  @doers.retain((_, doer) => doer != id)
-  @readings.retain(reading => reading.by != id)
-  @volunteers.retain((other, _) => other != id)
 }
 
 // Returns false if the task isn't open, or if it or the volunteer has gone. A claim may go beyond
@@ -717,16 +537,6 @@ pub fn Project.claims_within(self, id: ItemId) -> Claims {
   rows = @outline.rows[at..@outline.end_of(at)]
   var claims = copy @owners
   claims.retain((task, _) => rows.any(row => row.id == task))
-  claims
-}
-
-// Returns the claims that would end if this volunteer were removed.
-pub fn Project.claims_of(self, id: VolunteerId) -> Claims {
-  claim every task, owner in result { owner == id and @owners.get(task) == id }
-  claim every task, owner in @owners { result.has(task) == (owner == id) }
-
-  var claims = copy @owners
-  claims.retain((_, owner) => owner == id)
   claims
 }
 
