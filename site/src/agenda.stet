@@ -16,24 +16,24 @@ pub data Step { key at: Size, start: Int, item: Item, path: List<Text>, is_claim
 spec fn is_on_card(
   rows: [Row],
   volunteer: Volunteer,
-  read: BranchesRead,
+  already_read: BranchesRead,
   tasks: [Size],
   at: Size,
 ) -> Bool {
   tasks.has(at)
-    or (must_read(rows, volunteer, tasks, at, read)
+    or (must_read(rows, volunteer, tasks, at, already_read)
       and (rows[at].item.minutes > 0 or not rows[at].item.notes.is_blank()))
 }
 
 pub fn agenda(plan: Plan, id: VolunteerId) -> List<Step> {
   require plan.bundles.has(id)
   spec rows = plan.project.outline.rows
-  spec read = plan.spent[id].read
+  spec already_read = plan.spent[id].already_read
   spec spent = plan.spent[id].work_minutes + plan.spent[id].reading_minutes
 
   claim every at in 0..rows.size {
     (any step in result { step.at == at })
-      == is_on_card(rows, plan.project.volunteers[id], read, plan.bundles[id].tasks, at)
+      == is_on_card(rows, plan.project.volunteers[id], already_read, plan.bundles[id].tasks, at)
   }
 
   claim every step in result {
@@ -70,12 +70,17 @@ pub fn agenda(plan: Plan, id: VolunteerId) -> List<Step> {
   // The clock starts at the time spent, runs without a gap, and ends at the person's whole time.
   claim every place in 0..result.size { result[place].start == clock_after(spent, result, place) }
   claim clock_after(spent, result, result.size)
-    == spent + time_needed(rows, plan.project.volunteers[id], plan.bundles[id].tasks, read)
+    == spent + time_needed(rows, plan.project.volunteers[id], plan.bundles[id].tasks, already_read)
 
   (project, bundle) = (plan.project, plan.bundles[id])
   order = task_order(plan.waits, bundle.tasks)
-  positions =
-    rows_on_card(project.outline, project.volunteers[id], plan.spent[id].read, bundle, order)
+  positions = rows_on_card(
+    project.outline,
+    project.volunteers[id],
+    plan.spent[id].already_read,
+    bundle,
+    order,
+  )
   proof readings_hold_nothing_up(project, plan.waits, positions, order)
   steps_at(project, positions, plan.spent[id].minutes())
 }
@@ -147,12 +152,12 @@ spec fn clock_after(spent: Int, steps: [Step], count: Int) -> Int {
 fn rows_on_card(
   outline: Outline,
   volunteer: Volunteer,
-  read: BranchesRead,
+  already_read: BranchesRead,
   bundle: Bundle,
   order: [Size],
 ) -> List<Size> {
   spec rows = outline.rows
-  proved require is_timed(bundle, outline.rows, volunteer, read)
+  proved require is_timed(bundle, outline.rows, volunteer, already_read)
     and is_permutation(order, bundle.tasks)
   proved require every task in bundle.tasks {
     outline.rows[task].is_task() and bundle.tasks.count(other => other == task) == 1
@@ -160,7 +165,7 @@ fn rows_on_card(
 
   claim every at in result { at < rows.size }
   claim every at in 0..rows.size {
-    result.has(at) == is_on_card(rows, volunteer, read, bundle.tasks, at)
+    result.has(at) == is_on_card(rows, volunteer, already_read, bundle.tasks, at)
   }
 
   claim has_readings_first(rows, result) and has_no_early_reading(rows, result)
@@ -168,13 +173,13 @@ fn rows_on_card(
   claim result.sum(at => rows[at].item.minutes) == bundle.work_minutes + bundle.reading_minutes
 
   prove every at in 0..rows.size {
-    bundle.readings.has(at) == must_read(rows, volunteer, bundle.tasks, at, read)
+    bundle.to_read.has(at) == must_read(rows, volunteer, bundle.tasks, at, already_read)
   }
 
   prove every at: Size { order.has(at) == bundle.tasks.has(at) }
 
-  readings = bundle.readings.filter(at => outline.rows[at].item.has_reading())
-  with_readings(outline, order, readings)
+  to_read = bundle.to_read.filter(at => outline.rows[at].item.has_reading())
+  with_readings(outline, order, to_read)
 }
 
 // Links are only between tasks, so a card is in order if its tasks are.
@@ -204,28 +209,28 @@ spec fn has_no_early_reading(rows: [Row], listed: [Size]) -> Bool {
 }
 
 // Puts each reading just before the first task that needs it, outermost first.
-fn with_readings(outline: Outline, tasks: [Size], readings: [Size]) -> List<Size> {
+fn with_readings(outline: Outline, tasks: [Size], to_read: [Size]) -> List<Size> {
   spec rows = outline.rows
-  proved require tasks.all_distinct(at => at) and readings.all_distinct(at => at)
+  proved require tasks.all_distinct(at => at) and to_read.all_distinct(at => at)
   proved require every task in tasks { task < outline.rows.size and outline.rows[task].is_task() }
-  proved require every branch in readings {
+  proved require every branch in to_read {
     any task in tasks { is_ancestor(outline.rows, branch, task) }
   }
 
   claim every at in result { at < rows.size }
-  claim every at: Size { result.has(at) == (tasks.has(at) or readings.has(at)) }
+  claim every at: Size { result.has(at) == (tasks.has(at) or to_read.has(at)) }
   claim has_readings_first(rows, result) and has_no_early_reading(rows, result)
   claim result.filter(at => rows[at].is_task()) == tasks
   claim result.sum(at => rows[at].item.minutes)
-    == tasks.sum(at => rows[at].item.minutes) + readings.sum(at => rows[at].item.minutes)
+    == tasks.sum(at => rows[at].item.minutes) + to_read.sum(at => rows[at].item.minutes)
 
-  var unread = readings.sorted(), listed = List<Size>()
+  var unread = to_read.sorted(), listed = List<Size>()
   for done, task in tasks {
     invariant every at in listed { at < rows.size }
-    invariant every branch in unread { readings.has(branch) and not listed.has(branch) }
+    invariant every branch in unread { to_read.has(branch) and not listed.has(branch) }
     invariant is_rising(unread)
     invariant every at: Size {
-      (listed.has(at) or unread.has(at)) == (tasks[..done].has(at) or readings.has(at))
+      (listed.has(at) or unread.has(at)) == (tasks[..done].has(at) or to_read.has(at))
     }
 
     invariant every branch in unread {
@@ -235,7 +240,7 @@ fn with_readings(outline: Outline, tasks: [Size], readings: [Size]) -> List<Size
     invariant has_readings_first(rows, listed) and has_no_early_reading(rows, listed)
     invariant listed.filter(at => rows[at].is_task()) == tasks[..done]
     invariant listed.sum(at => rows[at].item.minutes) + unread.sum(at => rows[at].item.minutes)
-      == tasks[..done].sum(at => rows[at].item.minutes) + readings.sum(at => rows[at].item.minutes)
+      == tasks[..done].sum(at => rows[at].item.minutes) + to_read.sum(at => rows[at].item.minutes)
 
     (due, rest) = split_due(outline, unread, task)
     listed += due + [task]
@@ -320,21 +325,21 @@ pub fn skipped(plan: Plan, id: VolunteerId) -> List<Size> {
 
   outline = plan.project.outline
   bundle = plan.bundles[id]
-  everything = Bundle.of(outline, Volunteer { name: "" }, bundle.tasks).readings
+  everything = Bundle.of(outline, Volunteer { name: "" }, bundle.tasks).to_read
   prove every at in 0..rows.size {
     everything.has(at) == any task in bundle.tasks { is_ancestor(rows, at, task) }
   }
 
   prove every at in 0..rows.size {
-    bundle.readings.has(at)
-      == must_read(rows, plan.project.volunteers[id], bundle.tasks, at, plan.spent[id].read)
+    bundle.to_read.has(at)
+      == must_read(rows, plan.project.volunteers[id], bundle.tasks, at, plan.spent[id].already_read)
   }
 
   prove every row in rows {
-    plan.spent[id].read.has(row.id) == any reading in plan.project.readings {
+    plan.spent[id].already_read.has(row.id) == any reading in plan.project.readings {
       reading.is_read_by(id) and reading.branch == row.id
     }
   }
 
-  everything.filter(at => not bundle.readings.has(at) and outline.rows[at].item.has_reading())
+  everything.filter(at => not bundle.to_read.has(at) and outline.rows[at].item.has_reading())
 }

@@ -3,23 +3,23 @@ import ./outline { Item, Outline, Row, is_ancestor, is_divided }
 import ./reading { BranchesRead }
 import ./volunteer { Volunteer }
 
-// `tasks` and `readings` are positions in the outline.
-pub data Bundle { tasks: List<Size>, readings: List<Size>, work_minutes: Int, reading_minutes: Int }
+// `tasks` are positions in the outline, and so are the branches that are still `to_read` for them.
+pub data Bundle { tasks: List<Size>, to_read: List<Size>, work_minutes: Int, reading_minutes: Int }
 
 pub fn Bundle.minutes(self) -> Int { @work_minutes + @reading_minutes }
 
 // A branch has to be read if it's above any of the tasks, unless the volunteer knows it or has
-// `read` it tonight.
+// read it tonight.
 pub spec fn must_read(
   rows: [Row],
   volunteer: Volunteer,
   tasks: [Size],
   branch: Int,
-  read: BranchesRead,
+  already_read: BranchesRead,
 ) -> Bool {
   (any task in tasks { is_ancestor(rows, branch, task) })
     and not volunteer.knows.has(rows[branch].id)
-    and not read.has(rows[branch].id)
+    and not already_read.has(rows[branch].id)
 }
 
 spec fn reading_due(
@@ -27,9 +27,13 @@ spec fn reading_due(
   volunteer: Volunteer,
   tasks: [Size],
   branch: Int,
-  read: BranchesRead,
+  already_read: BranchesRead,
 ) -> Int {
-  if must_read(rows, volunteer, tasks, branch, read) { rows[branch].item.minutes } else { 0 }
+  if must_read(rows, volunteer, tasks, branch, already_read) {
+    rows[branch].item.minutes
+  } else {
+    0
+  }
 }
 
 // The sum visits each row once, so no reading can count twice, however many tasks share it.
@@ -37,12 +41,12 @@ pub spec fn time_needed(
   rows: [Row],
   volunteer: Volunteer,
   tasks: [Size],
-  read: BranchesRead,
+  already_read: BranchesRead,
 ) -> Int {
   require every task in tasks { task < rows.size }
 
-  tasks.sum(task => rows[task].item.minutes)
-    + range_list(0, rows.size).sum(branch => reading_due(rows, volunteer, tasks, branch, read))
+  tasks.sum(task => rows[task].item.minutes) + range_list(0, rows.size)
+    .sum(branch => reading_due(rows, volunteer, tasks, branch, already_read))
 }
 
 // This is what a task would take someone who had done nothing else tonight.
@@ -57,53 +61,57 @@ pub spec fn is_timed(
   bundle: Bundle,
   rows: [Row],
   volunteer: Volunteer,
-  read: BranchesRead,
+  already_read: BranchesRead,
 ) -> Bool {
   (every task in bundle.tasks { task < rows.size })
-    and (every branch in bundle.readings { branch < rows.size })
+    and (every branch in bundle.to_read { branch < rows.size })
     and (every branch in 0..rows.size {
-      bundle.readings.count(listed => listed == branch)
-        == if must_read(rows, volunteer, bundle.tasks, branch, read) { 1 } else { 0 }
+      bundle.to_read.count(listed => listed == branch)
+        == if must_read(rows, volunteer, bundle.tasks, branch, already_read) { 1 } else { 0 }
     })
     and bundle.work_minutes == bundle.tasks.sum(task => rows[task].item.minutes)
-    and bundle.reading_minutes == bundle.readings.sum(branch => rows[branch].item.minutes)
+    and bundle.reading_minutes == bundle.to_read.sum(branch => rows[branch].item.minutes)
     and bundle.work_minutes + bundle.reading_minutes
-      == time_needed(rows, volunteer, bundle.tasks, read)
+      == time_needed(rows, volunteer, bundle.tasks, already_read)
 }
 
 pub fn Bundle.of(
   outline: Outline,
   volunteer: Volunteer,
   tasks: [Size],
-  read: BranchesRead = Map(),
+  already_read: BranchesRead = Map(),
 ) -> Bundle {
   spec rows = outline.rows
   require every task in tasks { task < outline.rows.size }
   claim result.tasks == tasks
-  claim is_timed(result, rows, volunteer, read)
+  claim is_timed(result, rows, volunteer, already_read)
 
-  var readings = List<Size>(), reading_minutes = 0
+  var to_read = List<Size>(), reading_minutes = 0
   for at, row in outline.rows {
     invariant every branch in 0..outline.rows.size {
-      readings.count(listed => listed == branch)
-        == if branch < at and must_read(rows, volunteer, tasks, branch, read) { 1 } else { 0 }
+      to_read.count(listed => listed == branch)
+        == if branch < at and must_read(rows, volunteer, tasks, branch, already_read) {
+          1
+        } else {
+          0
+        }
     }
 
-    invariant reading_minutes == readings.sum(branch => rows[branch].item.minutes)
+    invariant reading_minutes == to_read.sum(branch => rows[branch].item.minutes)
     invariant reading_minutes
-      == range_list(0, at).sum(branch => reading_due(rows, volunteer, tasks, branch, read))
+      == range_list(0, at).sum(branch => reading_due(rows, volunteer, tasks, branch, already_read))
 
     end = outline.end_of(at)
     if tasks.any(task => at < task < end)
         and not volunteer.knows.has(row.id)
-        and not read.has(row.id) {
-      readings.push(at)
+        and not already_read.has(row.id) {
+      to_read.push(at)
       reading_minutes += row.item.minutes
     }
   }
 
   work_minutes = tasks.sum(task => outline.rows[task].item.minutes)
-  Bundle { tasks, readings, work_minutes, reading_minutes }
+  Bundle { tasks, to_read, work_minutes, reading_minutes }
 }
 
 // A part of a task needs the same reading as the whole did.

@@ -116,7 +116,7 @@ spec fn would_fit(plan: Plan, id: VolunteerId, task: Size) -> Bool {
   is_skilled(plan.project, person, task)
     and spent.work_minutes
         + spent.reading_minutes
-        + time_needed(plan.project.outline.rows, person, [task], spent.read)
+        + time_needed(plan.project.outline.rows, person, [task], spent.already_read)
       <= person.minutes
 }
 
@@ -127,7 +127,8 @@ fn fits(plan: Plan, id: VolunteerId, task: Size) -> Bool {
   (outline, person, spent) = (plan.project.outline, plan.project.volunteers[id], plan.spent[id])
   person.is_here
     and person.has_skills(outline.rows[task].item.skills)
-    and spent.minutes() + Bundle.of(outline, person, [task], read: spent.read).minutes()
+    and spent.minutes()
+        + Bundle.of(outline, person, [task], already_read: spent.already_read).minutes()
       <= person.minutes
 }
 

@@ -11,7 +11,7 @@ const most_initials = 4
 
 fn is_dimmed(at: Size) -> Bool {
   bundle = desk.plan.bundles.get(desk.spotlight else return false) else return false
-  not bundle.tasks.is_empty() and not bundle.tasks.has(at) and not bundle.readings.has(at)
+  not bundle.tasks.is_empty() and not bundle.tasks.has(at) and not bundle.to_read.has(at)
 }
 
 pub view Line(id: ItemId) {
@@ -88,7 +88,7 @@ view BranchLine(at: Size, row: Row) {
 }
 
 view Readers(branch: Size) {
-  ids = desk.recipients.filter(id => desk.plan.bundles[id].readings.has(branch))
+  ids = desk.recipients.filter(id => desk.plan.bundles[id].to_read.has(branch))
   shown = if ids.size > most_initials { most_initials - 1 } else { ids.size }
 
   for id in ids[..shown] {

@@ -25,7 +25,7 @@ pub type Plan {
   claim every id, done in @spent { is_spent(@project, id, done) }
   claim every id, bundle in @bundles {
     @project.volunteers.get(id) is some(volunteer)
-      and is_timed(bundle, @project.outline.rows, volunteer, @spent[id].read)
+      and is_timed(bundle, @project.outline.rows, volunteer, @spent[id].already_read)
   }
   // No task is in two bundles, or twice in one.
   claim every id, bundle in @bundles {
@@ -74,7 +74,9 @@ spec fn can_propose(
     and volunteer.is_here
     and (every skill in row.item.skills { volunteer.skills.has(skill) })
     and (every other in tasks { other < rows.size })
-    and spent.work_minutes + spent.reading_minutes + time_needed(rows, volunteer, tasks, spent.read)
+    and spent.work_minutes
+        + spent.reading_minutes
+        + time_needed(rows, volunteer, tasks, spent.already_read)
       <= volunteer.minutes
 }
 
@@ -117,7 +119,7 @@ fn Plan.of_claims(project: Project) -> Plan {
     invariant every owner, done in spent { is_spent(project, owner, done) }
     invariant every owner, bundle in bundles {
       spent.get(owner) is some(done)
-        and is_timed(bundle, project.outline.rows, project.volunteers[owner], done.read)
+        and is_timed(bundle, project.outline.rows, project.volunteers[owner], done.already_read)
     }
 
     invariant every owner, bundle in bundles {
@@ -131,7 +133,8 @@ fn Plan.of_claims(project: Project) -> Plan {
     }
 
     done = Spent.of(project, id)
-    bundles[id] = Bundle.of(project.outline, volunteer, project.claimed_by(id), read: done.read)
+    bundles[id] =
+      Bundle.of(project.outline, volunteer, project.claimed_by(id), already_read: done.already_read)
     spent[id] = done
   }
 
@@ -168,7 +171,7 @@ fn Plan.accept(edit self, task: Size, to: VolunteerId) -> Bool {
   if not @waits.is_covered(task, @bundles[to].tasks) or @holder(task) is not none { return false }
 
   tasks = copy @bundles[to].tasks + [task]
-  larger = Bundle.of(@project.outline, volunteer, tasks, read: @spent[to].read)
+  larger = Bundle.of(@project.outline, volunteer, tasks, already_read: @spent[to].already_read)
   if @spent[to].minutes() + larger.minutes() > volunteer.minutes { return false }
   @bundles[to] = larger
   true
@@ -227,10 +230,11 @@ pub proof fn nobody_is_wronged(plan: Plan, id: VolunteerId) {
   // Nobody is kept past their time, counting what they've done tonight, unless every task that they
   // have left is one that they claimed.
   claim if plan.project.done_by(id) returns done {
-    read = plan.spent[id].read
+    already_read = plan.spent[id].already_read
     (rows, person) = (plan.project.outline.rows, plan.project.volunteers[id])
-    spent = done.sum(task => rows[task].item.minutes) + read.values().sum(minutes => Int(minutes))
-    spent + time_needed(rows, person, plan.bundles[id].tasks, read) <= person.minutes
+    spent =
+      done.sum(task => rows[task].item.minutes) + already_read.values().sum(minutes => Int(minutes))
+    spent + time_needed(rows, person, plan.bundles[id].tasks, already_read) <= person.minutes
       or every task in plan.bundles[id].tasks { is_owner(plan.project, id, task) }
   }
 

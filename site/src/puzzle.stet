@@ -19,7 +19,7 @@ pub data Seat {
   // That work takes them into these branches, so the reading there is paid for.
   entered_branches: List<Size>,
   // This has the minutes of reading that each row of the outline would cost them.
-  reading: List<Int>,
+  minutes_to_read: List<Int>,
   // These are the jobs that they have the skills for, and that aren't plainly too long. All that
   // these wait for is another of them, or is their own claim.
   jobs: List<Size>,
@@ -61,15 +61,17 @@ fn seat_for(
   spent = Spent.of(project, id)
   spare_minutes = volunteer.minutes
     - spent.minutes()
-    - Bundle.of(outline, volunteer, claimed, read: spent.read).minutes()
-  reading = outline.rows.map(row => if volunteer.knows.has(row.id) or spent.read.has(row.id) {
-    0
-  } else {
-    Int(row.item.minutes)
-  })
+    - Bundle.of(outline, volunteer, claimed, already_read: spent.already_read).minutes()
+  minutes_to_read = outline.rows.map(
+    row => if volunteer.knows.has(row.id) or spent.already_read.has(row.id) {
+      0
+    } else {
+      Int(row.item.minutes)
+    }
+  )
 
   // A task that's done may since have been put in a branch that they've yet to read.
-  visited = spent.tasks.flat_map(task => outline.ancestors(task)).filter(at => reading[at] == 0)
+  visited = spent.tasks.flat_map(task => outline.ancestors(task)).filter(at => minutes_to_read[at] == 0)
 
   var within_reach = List.filled(outline.rows.size, false)
   for at in claimed { within_reach[at] = true }
@@ -88,7 +90,7 @@ fn seat_for(
     spare_minutes,
     has_claims: not claimed.is_empty(),
     entered_branches: visited + claimed.flat_map(task => outline.ancestors(task)),
-    reading,
+    minutes_to_read,
     jobs,
   }
 }

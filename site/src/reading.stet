@@ -65,13 +65,13 @@ pub fn times_agree(readings: [Reading]) -> Bool {
   true
 }
 
-// Says that `read` has just the branches that someone has read, with their minutes.
-pub spec fn is_all_read(read: BranchesRead, readings: [Reading], by: VolunteerId) -> Bool {
-  (every branch, minutes in read {
+// Says that `already_read` has just the branches that someone has read, with their minutes.
+pub spec fn is_all_read(already_read: BranchesRead, readings: [Reading], by: VolunteerId) -> Bool {
+  (every branch, minutes in already_read {
     any reading in readings {
       reading.is_read_by(by) and reading.branch == branch and reading.minutes == minutes
     }
-  }) and every reading in readings { read.has(reading.branch) or not reading.is_read_by(by) }
+  }) and every reading in readings { already_read.has(reading.branch) or not reading.is_read_by(by) }
 }
 
 pub fn branches_read(readings: [Reading], by: VolunteerId) -> BranchesRead {
@@ -92,7 +92,7 @@ pub fn readings_for(
   task: ItemId,
   by: VolunteerId,
   knows: [ItemId],
-  read: BranchesRead,
+  already_read: BranchesRead,
 ) -> List<Reading> {
   claim every branch: ItemId {
     (any reading in result { reading.branch == branch })
@@ -104,14 +104,14 @@ pub fn readings_for(
       and reading.by == by
       and reading.was_known == knows.has(reading.branch)
       and any row in outline.rows {
-        row.id == reading.branch and reading.minutes == (read.get(row.id) else row.item.minutes)
+        row.id == reading.branch and reading.minutes == (already_read.get(row.id) else row.item.minutes)
       }
   }
 
   at = outline.position(task) else return []
   outline.ancestors(at).filter(above => outline.rows[above].item.has_reading()).map(above => {
     row = outline.rows[above]
-    minutes = read.get(row.id) else row.item.minutes
+    minutes = already_read.get(row.id) else row.item.minutes
     Reading { task, by, branch: row.id, minutes, was_known: knows.has(row.id) }
   })
 }

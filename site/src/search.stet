@@ -12,7 +12,12 @@ const detour_minutes = 4
 const patience = 20
 
 // What one person has been given so far.
-data Hand { jobs: List<Size> = [], branches: List<Size> = [], work: Int = 0, reading: Int = 0 }
+data Hand {
+  jobs: List<Size> = [],
+  branches: List<Size> = [],
+  work_minutes: Int = 0,
+  reading_minutes: Int = 0,
+}
 
 // `hands` has an entry for each seat, and `holders` has the seat that each job has gone to.
 data Deal { hands: List<Hand>, holders: List<Size?> }
@@ -65,10 +70,12 @@ fn rounds_for(puzzle: Puzzle) -> Int {
 
 fn Hand.new(seat: Seat) -> Hand { Hand { branches: seat.entered_branches } }
 
-fn Hand.spare_minutes(self, seat: Seat) -> Int { seat.spare_minutes - @work - @reading }
+fn Hand.spare_minutes(self, seat: Seat) -> Int {
+  seat.spare_minutes - @work_minutes - @reading_minutes
+}
 
 fn Hand.extra_reading(self, seat: Seat, job: Job) -> Int {
-  job.branches.sum(branch => if @branches.has(branch) { 0 } else { seat.reading[branch] })
+  job.branches.sum(branch => if @branches.has(branch) { 0 } else { seat.minutes_to_read[branch] })
 }
 
 fn Hand.fits(self, seat: Seat, job: Job) -> Bool {
@@ -115,8 +122,8 @@ fn Deal.can_give(self, puzzle: Puzzle, seat: Size, job: Size) -> Bool {
 fn Deal.give(edit self, puzzle: Puzzle, seat: Size, job: Size) {
   @holders[job] = seat
   edit hand = @hands[seat]
-  hand.reading += hand.extra_reading(puzzle.seats[seat], puzzle.jobs[job])
-  hand.work += puzzle.jobs[job].minutes
+  hand.reading_minutes += hand.extra_reading(puzzle.seats[seat], puzzle.jobs[job])
+  hand.work_minutes += puzzle.jobs[job].minutes
   hand.jobs.push(job)
   for branch in puzzle.jobs[job].branches {
     if not hand.branches.has(branch) { hand.branches.push(branch) }
@@ -186,7 +193,7 @@ fn Deal.score(self, puzzle: Puzzle) -> Score {
   }
 
   Score {
-    gain: (busy, @hands.sum(hand => hand.work), -@hands.sum(hand => hand.reading)),
+    gain: (busy, @hands.sum(hand => hand.work_minutes), -@hands.sum(hand => hand.reading_minutes)),
     polish: (-@hands.sum(hand => hand.branches.size), -unevenness),
   }
 }

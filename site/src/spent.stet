@@ -5,7 +5,12 @@ import ./reading { BranchesRead, branches_read, is_all_read }
 import ./volunteer { VolunteerId }
 
 // `tasks` are positions in the outline.
-pub data Spent { tasks: List<Size>, read: BranchesRead, work_minutes: Int, reading_minutes: Int }
+pub data Spent {
+  tasks: List<Size>,
+  already_read: BranchesRead,
+  work_minutes: Int,
+  reading_minutes: Int,
+}
 
 pub fn Spent.minutes(self) -> Int { @work_minutes + @reading_minutes }
 
@@ -13,18 +18,18 @@ pub fn Spent.minutes(self) -> Int { @work_minutes + @reading_minutes }
 // was read.
 pub spec fn is_spent(project: Project, id: VolunteerId, spent: Spent) -> Bool {
   spent.tasks == project.done_by(id)
-    and is_all_read(spent.read, project.readings, id)
+    and is_all_read(spent.already_read, project.readings, id)
     and spent.work_minutes == spent.tasks.sum(task => project.outline.rows[task].item.minutes)
-    and spent.reading_minutes == spent.read.values().sum(minutes => Int(minutes))
+    and spent.reading_minutes == spent.already_read.values().sum(minutes => Int(minutes))
 }
 
 pub fn Spent.of(project: Project, id: VolunteerId) -> Spent {
   claim is_spent(project, id, result)
 
-  (tasks, read) = (project.done_by(id), branches_read(project.readings, id))
+  (tasks, already_read) = (project.done_by(id), branches_read(project.readings, id))
   work_minutes = tasks.sum(task => project.outline.rows[task].item.minutes)
-  reading_minutes = read.values().sum(minutes => Int(minutes))
-  Spent { tasks, read, work_minutes, reading_minutes }
+  reading_minutes = already_read.values().sum(minutes => Int(minutes))
+  Spent { tasks, already_read, work_minutes, reading_minutes }
 }
 
 // Says that the same people have done the same tasks tonight, wherever those now are, and have read
@@ -50,10 +55,10 @@ pub proof fn time_stays_spent(
 
   claim now.work_minutes == was.work_minutes and now.reading_minutes == was.reading_minutes
 
-  prove now.read == was.read
+  prove now.already_read == was.already_read
 
-  permutation_of_equal_maps(now.read, was.read)
-  permutation_sum(now.read.values(), was.read.values(), minutes => Int(minutes))
+  permutation_of_equal_maps(now.already_read, was.already_read)
+  permutation_sum(now.already_read.values(), was.already_read.values(), minutes => Int(minutes))
 
   (earlier, later) = (before.outline.rows, after.outline.rows)
   these = was.tasks.map(at => (earlier[at].id, Int(earlier[at].item.minutes)))

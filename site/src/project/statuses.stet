@@ -161,8 +161,8 @@ fn Project.mark_done_tonight(edit self, task: ItemId, doer: VolunteerId) {
 
   claim has_just_read(old self, self, task, doer)
 
-  read = branches_read(@readings, doer)
-  @readings += readings_for(@outline, task, doer, @volunteers[doer].knows, read)
+  already_read = branches_read(@readings, doer)
+  @readings += readings_for(@outline, task, doer, @volunteers[doer].knows, already_read)
   @finished.add(task)
   @doers[task] = doer
 }
