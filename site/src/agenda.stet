@@ -4,7 +4,7 @@ import ./links { Link }
 import ./outline { Item, Outline, Row, is_ancestor }
 import ./plan { Plan }
 import ./project { Project, is_left_in, is_linked, is_owner }
-import ./reading { BranchesRead }
+import ./visits { BranchesRead }
 import ./volunteer { Volunteer, VolunteerId }
 import ./waits { Waits, waits_for_those_right_before }
 
@@ -316,9 +316,8 @@ pub fn skipped(plan: Plan, id: VolunteerId) -> List<Size> {
   claim every at in result { at < rows.size }
   claim every at, row in rows {
     result.has(at)
-      == ((plan.project.volunteers[id].knows.has(row.id) or any reading in plan.project.readings {
-        reading.is_read_by(id) and reading.branch == row.id
-      })
+      == ((plan.project.volunteers[id].knows.has(row.id)
+          or any visit in plan.project.visits { visit.is_read_by(id) and visit.branch == row.id })
         and (row.item.minutes > 0 or not row.item.notes.is_blank())
         and any task in plan.bundles[id].tasks { is_ancestor(rows, at, task) })
   }
@@ -336,9 +335,8 @@ pub fn skipped(plan: Plan, id: VolunteerId) -> List<Size> {
   }
 
   prove every row in rows {
-    plan.spent[id].already_read.has(row.id) == any reading in plan.project.readings {
-      reading.is_read_by(id) and reading.branch == row.id
-    }
+    plan.spent[id].already_read.has(row.id)
+      == any visit in plan.project.visits { visit.is_read_by(id) and visit.branch == row.id }
   }
 
   everything.filter(at => not bundle.to_read.has(at) and outline.rows[at].item.has_reading())

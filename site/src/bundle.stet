@@ -1,6 +1,6 @@
 // What a set of tasks costs one person, once the reading is counted.
 import ./outline { Item, Outline, Row, is_ancestor, is_divided }
-import ./reading { BranchesRead }
+import ./visits { BranchesRead }
 import ./volunteer { Volunteer }
 
 // `tasks` are positions in the outline, and so are the branches that are still `to_read` for them.

@@ -5,7 +5,7 @@ import ./links { Link }
 import ./outline { Item, ItemId, Place, has_item, has_kept, has_row, has_task, is_within }
 import ./outline_text { Entry, add_entries }
 import ./project {
-  Claims, Progress, Project, is_about_split, is_taught, keeps_readings, keeps_volunteer,
+  Claims, Progress, Project, is_about_split, is_taught, keeps_visits, keeps_volunteer,
 }
 import ./spent { has_same_work_done }
 import ./volunteer { Volunteer, VolunteerId }
@@ -157,7 +157,7 @@ pub fn Change.apply(self, edit project: Project) fails Conflict {
   claim spares_the_rest(self, old project, project)
   claim begins_no_other_claim(self, old project, project)
   claim spares_other_links(self, old project, project)
-  claim keeps_readings(old project, project)
+  claim keeps_visits(old project, project)
   claim if is_beside_the_work(self) { has_same_work_done(old project, project) }
   claim if self is :wrap_up(finishes) { teaches_no_more(finishes, old project, project) }
   claim if fails {
@@ -230,7 +230,7 @@ fn check_counted(ending: Claims, counted: Claims) fails Conflict {
 
 fn wrap_up_all(edit project: Project, finishes: [Finish]) {
   claim identical(project.outline, old project.outline)
-  claim keeps_readings(old project, project) and teaches_no_more(finishes, old project, project)
+  claim keeps_visits(old project, project) and teaches_no_more(finishes, old project, project)
   claim every id, _ in old project.volunteers { keeps_volunteer(old project, project, id) }
   claim every task: ItemId {
     was = (old project).progress(task)

@@ -5,7 +5,7 @@ import ./change { Change, begins_no_other_claim, spares_other_links, spares_the_
 import ./conflict { Conflict }
 import ./outline { has_task }
 import ./plan { Offer, Plan }
-import ./project { Project, keeps_readings }
+import ./project { Project, keeps_visits }
 import ./puzzle { Puzzle }
 import ./search { search }
 import ./tidy { tidy }
@@ -56,7 +56,7 @@ pub fn Evening.revise(edit self, change: Change) fails Conflict {
   claim spares_the_rest(change, old @project, @project)
   claim begins_no_other_claim(change, old @project, @project)
   claim spares_other_links(change, old @project, @project)
-  claim keeps_readings(old @project, @project)
+  claim keeps_visits(old @project, @project)
   claim if fails { identical(self, old self) }
 
   var changed = copy @project
@@ -116,7 +116,7 @@ pub fn Evening.take_up(edit self, offers: [Offer]) {
   claim identical(@project.volunteers, old @project.volunteers)
   claim identical(@project.finished, old @project.finished)
   claim identical(@project.doers, old @project.doers)
-  claim identical(@project.readings, old @project.readings)
+  claim identical(@project.visits, old @project.visits)
   claim identical(@project.links, old @project.links)
   claim every task, owner in old @project.owners { @project.owners.get(task) == owner }
 

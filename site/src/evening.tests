@@ -163,8 +163,8 @@ test "a saved file is read, cut and put on cards, and is saved again as it was" 
 }
 
 test "what's finished in an older save was done earlier" {
-  readings = `"readings":[{"task":5,"by":1,"branch":1,"minutes":15,"was_known":true}],`
-  older = saved_file.replace(`"doers":[[5,1]],`, "").replace(readings, "")
+  visits = `"readings":[{"task":5,"by":1,"branch":1,"minutes":15,"was_known":true}],`
+  older = saved_file.replace(`"doers":[[5,1]],`, "").replace(visits, "")
   expect json.try_decode<Evening>(saved_file)?.project.progress(ItemId(5)) == :done_tonight(ana)
   expect json.try_decode<Evening>(older)?.project.progress(ItemId(5)) == :done_earlier
 }

@@ -2,7 +2,7 @@
 import ./conflict { Conflict, loop_in_words }
 import ./links { Link }
 import ./outline { Item, ItemId, Kind, Place, has_item, has_kept }
-import ./project { Progress, Project, has_just_read, keeps_readings, keeps_volunteer }
+import ./project { Progress, Project, has_just_read, keeps_visits, keeps_volunteer }
 
 // `id` is none for an item that's being added. `after` has what it comes directly after.
 pub data ItemEntry {
@@ -68,10 +68,9 @@ pub fn ItemEntry.save(self, seen: ItemEntry, edit project: Project) fails Confli
   claim every id, _ in old project.volunteers { keeps_volunteer(old project, project, id) }
 
   // What's been read tonight only changes with a task's status.
-  claim keeps_readings(old project, project)
+  claim keeps_visits(old project, project)
   claim if @item.kind == :branch or @progress == seen.progress {
-    identical(project.doers, old project.doers)
-      and identical(project.readings, old project.readings)
+    identical(project.doers, old project.doers) and identical(project.visits, old project.visits)
   }
 
   claim if succeeds and @progress != seen.progress and @progress is :done_tonight(doer) {
@@ -160,7 +159,7 @@ fn relink(edit project: Project, task: ItemId, seen: Set<ItemId>, wanted: Set<It
   claim identical(project.volunteers, old project.volunteers)
   claim identical(project.owners, old project.owners)
   claim identical(project.doers, old project.doers)
-    and identical(project.readings, old project.readings)
+    and identical(project.visits, old project.visits)
   claim every other: ItemId { project.progress(other) == (old project).progress(other) }
   claim if succeeds {
     comes_after_just(old project, task, seen) and comes_after_just(project, task, wanted)

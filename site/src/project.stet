@@ -8,9 +8,8 @@ import ./outline {
   Item, ItemId, Outline, Place, Row, has_item, has_kept, has_row, has_task, is_ancestor, is_divided,
   is_within,
 }
-import ./reading {
-  BranchesRead, Reading, branches_read, have_one_time_each, is_reading_for, readings_for,
-  times_agree,
+import ./visits {
+  BranchesRead, Visit, branches_read, have_one_time_each, is_reading_for, times_agree, visits_for,
 }
 import ./volunteer { Color, Volunteer, VolunteerId, color_count }
 
@@ -26,7 +25,7 @@ pub type Project {
   pub readonly finished: Set<ItemId> = Set(),
   // This has who did each of the finished tasks that were done tonight.
   pub readonly doers: Map<ItemId, VolunteerId> = Map(),
-  pub readonly readings: List<Reading> = [],
+  pub readonly visits: List<Visit> = [],
   pub readonly links: Links = Links(),
   pub readonly next_id: Int = 1,
 }
@@ -40,12 +39,12 @@ pub type Project {
   claim every task, doer in @doers {
     @finished.has(task) and has_task(@outline.rows, task) and @volunteers.has(doer)
   }
-  // A reading is for a task that its reader has done tonight. Its branch may have been deleted, but
-  // isn't one that's yet to be added.
-  claim every reading in @readings {
-    @doers.get(reading.task) == reading.by and Int(reading.branch) < @outline.next_id
+  // A visit is for a task that its volunteer has done tonight. Its branch may have been deleted,
+  // but isn't one that's yet to be added.
+  claim every visit in @visits {
+    @doers.get(visit.task) == visit.by and Int(visit.branch) < @outline.next_id
   }
-  claim have_one_time_each(@readings)
+  claim have_one_time_each(@visits)
   // A link is from a task to a task or a branch, and there's no loop.
   claim every link in @links.all {
     has_task(@outline.rows, link.task) and has_row(@outline.rows, link.after)
@@ -73,9 +72,9 @@ pub type Project {
   }
   // What was read for a task stays just as it is for as long as the same person has done the task.
   claim every method {
-    every reading: Reading {
-      @readings.has(reading) == (old @readings).has(reading)
-        or @doers.get(reading.task) != (old @doers).get(reading.task)
+    every visit: Visit {
+      @visits.has(visit) == (old @visits).has(visit)
+        or @doers.get(visit.task) != (old @doers).get(visit.task)
     }
   }
   // Only these can let someone off any reading.
@@ -88,10 +87,10 @@ pub type Project {
 
 pub fn Project.new(title: Str) -> Project { Project { title } }
 
-pub spec fn keeps_readings(before: Project, after: Project) -> Bool {
-  every reading: Reading {
-    after.readings.has(reading) == before.readings.has(reading)
-      or after.doers.get(reading.task) != before.doers.get(reading.task)
+pub spec fn keeps_visits(before: Project, after: Project) -> Bool {
+  every visit: Visit {
+    after.visits.has(visit) == before.visits.has(visit)
+      or after.doers.get(visit.task) != before.doers.get(visit.task)
   }
 }
 

@@ -71,7 +71,8 @@ fn seat_for(
   )
 
   // A task that's done may since have been put in a branch that they've yet to read.
-  visited = spent.tasks.flat_map(task => outline.ancestors(task)).filter(at => minutes_to_read[at] == 0)
+  visited =
+    spent.tasks.flat_map(task => outline.ancestors(task)).filter(at => minutes_to_read[at] == 0)
 
   var within_reach = List.filled(outline.rows.size, false)
   for at in claimed { within_reach[at] = true }

@@ -52,7 +52,7 @@ test "a task that's finished in an older save takes nobody's time" {
 }
 
 // The page saved this before it kept what was read. Ana has done Pins, and knows Atlas.
-const before_reading_was_kept = [
+const before_visits = [
   `{"project":{"title":"Tuesday","outline":{"rows":[`,
   `{"id":1,"depth":0,"item":{"kind":"branch","title":"Atlas","minutes":5,"skills":[],"notes":""}},`,
   `{"id":2,"depth":1,"item":{"kind":"branch","title":"Map","minutes":20,"skills":[],"notes":""}},`,
@@ -65,7 +65,7 @@ const before_reading_was_kept = [
 ].join("")
 
 test "an older save opens with the times that it had, and keeps them through an edit" {
-  tab = open_with_save(before_reading_was_kept)
+  tab = open_with_save(before_visits)
   expect tab.texts(css(".figures")) == ["70 of 90 min · 20 reading, 50 work · 60 min spent"]
   expect tab.texts(css(".totals dd")) == ["1 of 1", "50 min", "20 min", "30 min"]
 

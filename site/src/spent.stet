@@ -1,7 +1,7 @@
 // What one person has done tonight, and the time that it took them.
 import ./outline { ItemId, has_kept }
 import ./project { Project }
-import ./reading { BranchesRead, branches_read, is_all_read }
+import ./visits { BranchesRead, branches_read, is_all_read }
 import ./volunteer { VolunteerId }
 
 // `tasks` are positions in the outline.
@@ -18,7 +18,7 @@ pub fn Spent.minutes(self) -> Int { @work_minutes + @reading_minutes }
 // was read.
 pub spec fn is_spent(project: Project, id: VolunteerId, spent: Spent) -> Bool {
   spent.tasks == project.done_by(id)
-    and is_all_read(spent.already_read, project.readings, id)
+    and is_all_read(spent.already_read, project.visits, id)
     and spent.work_minutes == spent.tasks.sum(task => project.outline.rows[task].item.minutes)
     and spent.reading_minutes == spent.already_read.values().sum(minutes => Int(minutes))
 }
@@ -26,7 +26,7 @@ pub spec fn is_spent(project: Project, id: VolunteerId, spent: Spent) -> Bool {
 pub fn Spent.of(project: Project, id: VolunteerId) -> Spent {
   claim is_spent(project, id, result)
 
-  (tasks, already_read) = (project.done_by(id), branches_read(project.readings, id))
+  (tasks, already_read) = (project.done_by(id), branches_read(project.visits, id))
   work_minutes = tasks.sum(task => project.outline.rows[task].item.minutes)
   reading_minutes = already_read.values().sum(minutes => Int(minutes))
   Spent { tasks, already_read, work_minutes, reading_minutes }
@@ -36,7 +36,7 @@ pub fn Spent.of(project: Project, id: VolunteerId) -> Spent {
 // the same for them.
 pub spec fn has_same_work_done(before: Project, after: Project) -> Bool {
   identical(after.doers, before.doers)
-    and identical(after.readings, before.readings)
+    and identical(after.visits, before.visits)
     and every row in before.outline.rows {
       has_kept(after.outline.rows, row) or not before.doers.has(row.id)
     }

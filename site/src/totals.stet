@@ -23,7 +23,7 @@ pub fn Totals.of(plan: Plan) -> Totals {
   newcomer = Volunteer { name: "" }
   for id, bundle in plan.bundles {
     spent = plan.spent[id]
-    background = plan.project.readings.filter(it => it.by == id).sum(it => it.minutes)
+    background = plan.project.visits.filter(it => it.by == id).sum(it => it.minutes)
     totals.add(spent.work_minutes, spent.reading_minutes, background)
     if not plan.project.volunteers[id].is_here { continue }
     totals.tasks_placed += bundle.tasks.size
@@ -35,8 +35,8 @@ pub fn Totals.of(plan: Plan) -> Totals {
 }
 
 // `unshared` is the reading that the same work would take a different newcomer for each task.
-fn Totals.add(edit self, work: Int, reading: Int, unshared: Int) {
+fn Totals.add(edit self, work: Int, visit: Int, unshared: Int) {
   @work_minutes += work
-  @reading_minutes += reading
-  @spared_minutes += unshared - reading
+  @reading_minutes += visit
+  @spared_minutes += unshared - visit
 }

@@ -87,7 +87,7 @@ pub fn Project.remove_item(edit self, id: ItemId) {
   @links.keep_among(Set.of(@outline.rows.map(row => row.id)))
   @owners.retain((task, _) => @outline.position(task) is not none)
   @doers.retain((task, _) => @outline.position(task) is not none)
-  @readings.retain(reading => @doers.has(reading.task))
+  @visits.retain(visit => @doers.has(visit.task))
 
   // This step keeps the proof quick.
   prove every row in @outline.rows {

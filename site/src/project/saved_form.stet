@@ -1,7 +1,7 @@
 // How a project is saved, and how a save is checked and brought up to date as it's read.
 part of project
 
-// A project as it's saved. Its links may be listed in any order, and an older one has no readings.
+// A project as it's saved. Its links may be listed in any order, and an older one has no visits.
 pub data SavedProject {
   title: Text,
   outline: Outline = Outline(),
@@ -9,12 +9,12 @@ pub data SavedProject {
   owners: Map<ItemId, VolunteerId> = Map(),
   finished: Set<ItemId> = Set(),
   doers: Map<ItemId, VolunteerId> = Map(),
-  readings: List<Reading>? = none,
+  visits: List<Visit>? = none,
   links: List<Link> = [],
   next_id: Int = 1,
 }
 
-pub SavedProject is Json
+pub SavedProject is Json { visits as "readings" }
 
 fn SavedProject.holds_together(self) -> Bool {
   @volunteers.all((id, _) => Int(id) < @next_id)
@@ -25,27 +25,26 @@ fn SavedProject.holds_together(self) -> Bool {
     and @doers.all((task, doer) => {
       @outline.is_task(task) and @volunteers.has(doer) and @finished.has(task)
     })
-    and (@readings else []).all(reading => {
-      @doers.get(reading.task) == reading.by and Int(reading.branch) < @outline.next_id
+    and (@visits else []).all(visit => {
+      @doers.get(visit.task) == visit.by and Int(visit.branch) < @outline.next_id
     })
-    and times_agree(@readings else [])
+    and times_agree(@visits else [])
     and @links.all(
       link => @outline.is_task(link.task) and @outline.position(link.after) is not none
     )
 }
 
 // An older save's times went by its outline as it stands, and by what people now know.
-fn SavedProject.implied_readings(self) -> List<Reading> {
+fn SavedProject.implied_visits(self) -> List<Visit> {
   proved require every _, doer in @doers { @volunteers.has(doer) }
-  claim every reading in result {
-    @doers.get(reading.task) == reading.by and any row in @outline.rows {
-      row.id == reading.branch and row.item.minutes == reading.minutes
-    }
+  claim every visit in result {
+    @doers.get(visit.task) == visit.by
+      and any row in @outline.rows { row.id == visit.branch and row.item.minutes == visit.minutes }
   }
 
-  var found = List<Reading>()
+  var found = List<Visit>()
   for task, doer in @doers {
-    found += readings_for(@outline, task, doer, @volunteers[doer].knows, BranchesRead())
+    found += visits_for(@outline, task, doer, @volunteers[doer].knows, BranchesRead())
   }
 
   found
@@ -62,7 +61,7 @@ pub Project is StandIn {
       owners: @owners,
       finished: @finished,
       doers: @doers,
-      readings: @readings,
+      visits: @visits,
       links: @links.all,
       next_id: @next_id,
     }
@@ -72,7 +71,7 @@ pub Project is StandIn {
 
   fn from_stand_in(take saved: SavedProject) -> Project? {
     if not saved.holds_together() { return none }
-    readings = copy saved.readings else saved.implied_readings()
+    visits = copy saved.visits else saved.implied_visits()
     SavedProject {
       title,
       outline,
@@ -86,6 +85,6 @@ pub Project is StandIn {
     } = take saved
 
     links = Links.of(wanted, outline) catch _ { return none }
-    Project { title, outline, volunteers, owners, finished, doers, readings, links, next_id }
+    Project { title, outline, volunteers, owners, finished, doers, visits, links, next_id }
   }
 }

@@ -34,26 +34,26 @@ test "a project is refused if tonight's work isn't a finished task, or is a stra
   expect json.try_decode<Project>(done.replace("[[2,1]]", each("[[1,1]]", "[[2,7]]"))) is none
 }
 
-test "a project is refused if a reading isn't for its reader's work, or took two lengths of time" {
+test "a project is refused if a visit isn't for its volunteer's work, or took two lengths of time" {
   var it = small()
   expect it.project.set_progress(it.task, :open, :done_tonight(it.ana))
   saved = json.encode(it.project)
-  reading = `{"task":2,"by":1,"branch":1,"minutes":20,"was_known":false}`
-  expect saved.contains(reading) and json.try_decode<Project>(saved) == it.project
+  visit = `{"task":2,"by":1,"branch":1,"minutes":20,"was_known":false}`
+  expect saved.contains(visit) and json.try_decode<Project>(saved) == it.project
 
   (right, wrong) = each(
     (`"task":2`, `"task":1`),
     (`"by":1`, `"by":2`),
     (`"branch":1`, `"branch":3`),
-    (reading, "{reading},{reading.replace("20", "25")}"),
+    (visit, "{visit},{visit.replace("20", "25")}"),
   )
   expect json.try_decode<Project>(saved.replace(right, wrong)) is none
 }
 
-test "a save from before readings were kept opens with the times that it had" (seed: Int) {
+test "a save from before visits were kept opens with the times that it had" (seed: Int) {
   project = random_evening(seed, rows: 14)
-  older = json.encode(SavedProject { ..project.stand_in(), readings: none })
-    .replace(`"readings":null,`, "")
+  older =
+    json.encode(SavedProject { ..project.stand_in(), visits: none }).replace(`"readings":null,`, "")
   expect not older.contains("readings")
   opened = json.try_decode<Project>(older) else panic("it opens")
   for id, volunteer in project.volunteers {

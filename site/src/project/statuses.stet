@@ -100,7 +100,7 @@ pub fn Project.reopen(edit self, task: ItemId) {
   claim every other: ItemId { other == task or @progress(other) == old @progress(other) }
 
   _ = @doers.swap_remove(task)
-  @readings.retain(reading => reading.task != task)
+  @visits.retain(visit => visit.task != task)
   _ = @finished.swap_remove(task)
 }
 
@@ -117,11 +117,11 @@ pub fn Project.mark_done_earlier(edit self, task: ItemId) {
   if not @outline.is_task(task) { return }
   @owners.retain((other, _) => other != task)
   _ = @doers.swap_remove(task)
-  @readings.retain(reading => reading.task != task)
+  @visits.retain(visit => visit.task != task)
   @finished.add(task)
 }
 
-// Says that the readings for a task are just the branches now above it that have minutes or notes.
+// Says that the visits for a task are to just the branches now above it that have minutes or notes.
 // Each was read unless it's known, and took the minutes that it has now, unless it was read
 // `before`.
 pub spec fn has_just_read(
@@ -131,19 +131,19 @@ pub spec fn has_just_read(
   doer: VolunteerId,
 ) -> Bool {
   (every branch: ItemId {
-    (any reading in after.readings { reading.task == task and reading.branch == branch })
+    (any visit in after.visits { visit.task == task and visit.branch == branch })
       == is_reading_for(after.outline.rows, branch, task)
   })
-    and every reading in after.readings {
-      if reading.task == task {
-        reading.was_known == after.volunteers[doer].knows.has(reading.branch)
+    and every visit in after.visits {
+      if visit.task == task {
+        visit.was_known == after.volunteers[doer].knows.has(visit.branch)
           and ((any row in after.outline.rows {
-            row.id == reading.branch and row.item.minutes == reading.minutes
+            row.id == visit.branch and row.item.minutes == visit.minutes
           })
-            or any earlier in before.readings {
+            or any earlier in before.visits {
               earlier.is_read_by(doer)
-                and earlier.branch == reading.branch
-                and earlier.minutes == reading.minutes
+                and earlier.branch == visit.branch
+                and earlier.minutes == visit.minutes
             })
       }
     }
@@ -161,8 +161,8 @@ fn Project.mark_done_tonight(edit self, task: ItemId, doer: VolunteerId) {
 
   claim has_just_read(old self, self, task, doer)
 
-  already_read = branches_read(@readings, doer)
-  @readings += readings_for(@outline, task, doer, @volunteers[doer].knows, already_read)
+  already_read = branches_read(@visits, doer)
+  @visits += visits_for(@outline, task, doer, @volunteers[doer].knows, already_read)
   @finished.add(task)
   @doers[task] = doer
 }

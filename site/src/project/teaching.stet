@@ -5,8 +5,8 @@ part of project
 // just what they read then.
 pub spec fn is_taught(project: Project, task: ItemId, by: VolunteerId, branch: ItemId) -> Bool {
   match project.progress(task) {
-    :done_tonight(_) => any reading in project.readings {
-      reading.task == task and reading.branch == branch and reading.is_read_by(by)
+    :done_tonight(_) => any visit in project.visits {
+      visit.task == task and visit.branch == branch and visit.is_read_by(by)
     }
     :claimed(owner) => owner == by and is_reading_for(project.outline.rows, branch, task)
     :open =>
@@ -54,23 +54,23 @@ pub fn Project.wrap_up_task(edit self, task: ItemId, by: VolunteerId) {
   if not @outline.is_task(task) or progress == :done_earlier { return }
   if progress.volunteer() is some(other) and other != by { return }
   taught = if progress is :done_tonight(_) {
-    @readings.filter(reading => reading.task == task and reading.is_read_by(by))
+    @visits.filter(visit => visit.task == task and visit.is_read_by(by))
   } else {
-    readings_for(@outline, task, by, [], BranchesRead())
+    visits_for(@outline, task, by, [], BranchesRead())
   }
 
   // These steps keep the proof quick.
   prove every branch: ItemId {
-    is_taught(self, task, by, branch) == any reading in taught { reading.branch == branch }
+    is_taught(self, task, by, branch) == any visit in taught { visit.branch == branch }
   }
 
   @mark_done_earlier(task)
-  prove every reading in @readings { (old @readings).has(reading) }
+  prove every visit in @visits { (old @visits).has(visit) }
 
   edit volunteer = @volunteers.get(by) else return
-  for at, reading in taught {
+  for at, visit in taught {
     invariant every earlier in taught[..at] { volunteer.knows.has(earlier.branch) }
 
-    if not volunteer.knows.has(reading.branch) { volunteer.knows.push(reading.branch) }
+    if not volunteer.knows.has(visit.branch) { volunteer.knows.push(visit.branch) }
   }
 }

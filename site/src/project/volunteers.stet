@@ -65,7 +65,7 @@ pub fn Project.remove_volunteer(edit self, id: VolunteerId) {
 
   @owners.retain((_, owner) => owner != id)
   @doers.retain((_, doer) => doer != id)
-  @readings.retain(reading => reading.by != id)
+  @visits.retain(visit => visit.by != id)
   @volunteers.retain((other, _) => other != id)
 }
 

@@ -1,22 +1,16 @@
-// What people have read tonight. It's written down as each task is marked done, since the outline
-// and what they know may both change afterward.
+// The branches that people have been through tonight, and so what they've read. It's written down
+// as each task is marked done, since the outline and what they know may both change afterward.
 import ./outline { ItemId, Minutes, Outline, Row, is_ancestor }
 import ./volunteer { VolunteerId }
 
 // A branch that was above a task, and had minutes or notes, when someone did that task. They read
 // it unless it `was_known`.
-pub data Reading {
-  task: ItemId,
-  by: VolunteerId,
-  branch: ItemId,
-  minutes: Minutes,
-  was_known: Bool,
-}
+pub data Visit { task: ItemId, by: VolunteerId, branch: ItemId, minutes: Minutes, was_known: Bool }
 
 // The branches that one person has read tonight, each with the minutes that it took them.
 pub type BranchesRead = Map<ItemId, Minutes>
 
-pub fn Reading.is_read_by(self, id: VolunteerId) -> Bool { @by == id and not @was_known }
+pub fn Visit.is_read_by(self, id: VolunteerId) -> Bool { @by == id and not @was_known }
 
 // Whether a branch is above a task, and has something to read.
 pub spec fn is_reading_for(rows: [Row], branch: ItemId, task: ItemId) -> Bool {
@@ -31,9 +25,9 @@ pub spec fn is_reading_for(rows: [Row], branch: ItemId, task: ItemId) -> Bool {
 }
 
 // Whether each branch took its reader one length of time, however many of their tasks needed it.
-pub spec fn have_one_time_each(readings: [Reading]) -> Bool {
-  every one in readings {
-    every other in readings {
+pub spec fn have_one_time_each(visits: [Visit]) -> Bool {
+  every one in visits {
+    every other in visits {
       if not one.was_known and other.is_read_by(one.by) and one.branch == other.branch {
         one.minutes == other.minutes
       }
@@ -41,23 +35,23 @@ pub spec fn have_one_time_each(readings: [Reading]) -> Bool {
   }
 }
 
-pub fn times_agree(readings: [Reading]) -> Bool {
-  claim result == have_one_time_each(readings)
+pub fn times_agree(visits: [Visit]) -> Bool {
+  claim result == have_one_time_each(visits)
 
   var times = Map<(VolunteerId, ItemId), Minutes>()
-  for at, reading in readings {
-    invariant every earlier in readings[..at] {
+  for at, visit in visits {
+    invariant every earlier in visits[..at] {
       earlier.was_known or times.get((earlier.by, earlier.branch)) == earlier.minutes
     }
 
     invariant every key, minutes in times {
-      any earlier in readings[..at] {
+      any earlier in visits[..at] {
         earlier.is_read_by(key.0) and earlier.branch == key.1 and earlier.minutes == minutes
       }
     }
 
-    if reading.was_known { continue }
-    if times.get_or_insert((reading.by, reading.branch), reading.minutes) != reading.minutes {
+    if visit.was_known { continue }
+    if times.get_or_insert((visit.by, visit.branch), visit.minutes) != visit.minutes {
       return false
     }
   }
@@ -66,45 +60,44 @@ pub fn times_agree(readings: [Reading]) -> Bool {
 }
 
 // Says that `already_read` has just the branches that someone has read, with their minutes.
-pub spec fn is_all_read(already_read: BranchesRead, readings: [Reading], by: VolunteerId) -> Bool {
+pub spec fn is_all_read(already_read: BranchesRead, visits: [Visit], by: VolunteerId) -> Bool {
   (every branch, minutes in already_read {
-    any reading in readings {
-      reading.is_read_by(by) and reading.branch == branch and reading.minutes == minutes
+    any visit in visits {
+      visit.is_read_by(by) and visit.branch == branch and visit.minutes == minutes
     }
-  }) and every reading in readings { already_read.has(reading.branch) or not reading.is_read_by(by) }
+  }) and every visit in visits { already_read.has(visit.branch) or not visit.is_read_by(by) }
 }
 
-pub fn branches_read(readings: [Reading], by: VolunteerId) -> BranchesRead {
-  claim is_all_read(result, readings, by)
+pub fn branches_read(visits: [Visit], by: VolunteerId) -> BranchesRead {
+  claim is_all_read(result, visits, by)
 
   var found = BranchesRead()
-  for reading in readings {
-    if reading.is_read_by(by) { found[reading.branch] = reading.minutes }
+  for visit in visits {
+    if visit.is_read_by(by) { found[visit.branch] = visit.minutes }
   }
 
   found
 }
 
-// Returns the readings for a task that someone does now. A branch that they've read already keeps
+// Returns the visits for a task that someone does now. A branch that they've read already keeps
 // the minutes that it took them.
-pub fn readings_for(
+pub fn visits_for(
   outline: Outline,
   task: ItemId,
   by: VolunteerId,
   knows: [ItemId],
   already_read: BranchesRead,
-) -> List<Reading> {
+) -> List<Visit> {
   claim every branch: ItemId {
-    (any reading in result { reading.branch == branch })
-      == is_reading_for(outline.rows, branch, task)
+    (any visit in result { visit.branch == branch }) == is_reading_for(outline.rows, branch, task)
   }
 
-  claim every reading in result {
-    reading.task == task
-      and reading.by == by
-      and reading.was_known == knows.has(reading.branch)
+  claim every visit in result {
+    visit.task == task
+      and visit.by == by
+      and visit.was_known == knows.has(visit.branch)
       and any row in outline.rows {
-        row.id == reading.branch and reading.minutes == (already_read.get(row.id) else row.item.minutes)
+        row.id == visit.branch and visit.minutes == (already_read.get(row.id) else row.item.minutes)
       }
   }
 
@@ -112,6 +105,6 @@ pub fn readings_for(
   outline.ancestors(at).filter(above => outline.rows[above].item.has_reading()).map(above => {
     row = outline.rows[above]
     minutes = already_read.get(row.id) else row.item.minutes
-    Reading { task, by, branch: row.id, minutes, was_known: knows.has(row.id) }
+    Visit { task, by, branch: row.id, minutes, was_known: knows.has(row.id) }
   })
 }
