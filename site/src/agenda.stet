@@ -322,11 +322,11 @@ pub fn skipped(plan: Plan, id: VolunteerId) -> List<Size> {
         and any task in plan.bundles[id].tasks { is_ancestor(rows, at, task) })
   }
 
-  outline = plan.project.outline
   bundle = plan.bundles[id]
-  everything = Bundle.of(outline, Volunteer { name: "" }, bundle.tasks).to_read
+  background = Set.of(bundle.tasks.flat_map(task => plan.project.outline.background(task)))
   prove every at in 0..rows.size {
-    everything.has(at) == any task in bundle.tasks { is_ancestor(rows, at, task) }
+    background.has(at)
+      == (rows[at].item.has_reading() and any task in bundle.tasks { is_ancestor(rows, at, task) })
   }
 
   prove every at in 0..rows.size {
@@ -339,5 +339,5 @@ pub fn skipped(plan: Plan, id: VolunteerId) -> List<Size> {
       == any visit in plan.project.visits { visit.is_read_by(id) and visit.branch == row.id }
   }
 
-  everything.filter(at => not bundle.to_read.has(at) and outline.rows[at].item.has_reading())
+  background.into_list().filter(at => not bundle.to_read.has(at)).sorted()
 }

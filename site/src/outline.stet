@@ -170,6 +170,18 @@ pub fn Outline.ancestors(self, at: Size) -> List<Size> {
   found.reversed()
 }
 
+// Returns the positions of the branches around a row that have something to read, outermost first.
+pub fn Outline.background(self, at: Size) -> List<Size> {
+  require at < @rows.size
+  claim every above: Size {
+    result.has(above)
+      == (is_ancestor(@rows, above, at)
+        and (@rows[above].item.minutes > 0 or not @rows[above].item.notes.is_blank()))
+  }
+
+  @ancestors(at).filter(above => @rows[above].item.has_reading())
+}
+
 // Returns an item, and all that's inside it.
 pub fn Outline.with_contents(self, id: ItemId) -> Set<ItemId> {
   claim every inner: ItemId { result.has(inner) == is_part_of(@rows, inner, id) }

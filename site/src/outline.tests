@@ -26,6 +26,14 @@ expect sketch(small_outline()) == "Map .Pins ..color .zoom Data .clean"
 expect small_outline().ancestors(2) == [0, 1] and small_outline().ancestors(3) == [0]
 expect small_outline().ancestors(4).is_empty()
 
+test "a row's background leaves out a bare heading, but not a branch that has just a note" {
+  var outline = small_outline()
+  heading = Item { kind: :branch, title: "Map", minutes: 0 }
+  expect outline.update(id(outline, "Map"), heading) and outline.background(2) == [1]
+  expect outline.update(id(outline, "Map"), Item { ..heading, notes: "Ask first." })
+  expect outline.background(2) == [0, 1] and outline.background(0).is_empty()
+}
+
 test "an item goes before the sibling that's named, and never inside a task" {
   var outline = small_outline()
   place = Place { parent: id(outline, "Map"), before: id(outline, "zoom") }

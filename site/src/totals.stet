@@ -1,8 +1,6 @@
 // The evening in a few figures. They count all that's been done tonight, and the bundles of the
 // people who are here.
-import ./bundle { Bundle }
 import ./plan { Plan }
-import ./volunteer { Volunteer }
 
 pub data Totals {
   tasks_placed: Int = 0,
@@ -20,14 +18,14 @@ pub fn Totals.of(plan: Plan) -> Totals {
       .count(at => not plan.project.finished.has(outline.rows[at].id)),
   }
 
-  newcomer = Volunteer { name: "" }
   for id, bundle in plan.bundles {
     spent = plan.spent[id]
-    background = plan.project.visits.filter(it => it.by == id).sum(it => it.minutes)
-    totals.add(spent.work_minutes, spent.reading_minutes, background)
+    visited = plan.project.visits.filter(it => it.by == id).sum(it => it.minutes)
+    totals.add(spent.work_minutes, spent.reading_minutes, visited)
     if not plan.project.volunteers[id].is_here { continue }
     totals.tasks_placed += bundle.tasks.size
-    unshared = bundle.tasks.sum(task => Bundle.of(outline, newcomer, [task]).reading_minutes)
+    background = bundle.tasks.flat_map(task => outline.background(task))
+    unshared = background.sum(branch => outline.rows[branch].item.minutes)
     totals.add(bundle.work_minutes, bundle.reading_minutes, unshared)
   }
 

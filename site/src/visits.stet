@@ -102,7 +102,7 @@ pub fn visits_for(
   }
 
   at = outline.position(task) else return []
-  outline.ancestors(at).filter(above => outline.rows[above].item.has_reading()).map(above => {
+  outline.background(at).map(above => {
     row = outline.rows[above]
     minutes = already_read.get(row.id) else row.item.minutes
     Visit { task, by, branch: row.id, minutes, was_known: knows.has(row.id) }

@@ -53,24 +53,32 @@ pub fn Project.wrap_up_task(edit self, task: ItemId, by: VolunteerId) {
   progress = @progress(task)
   if not @outline.is_task(task) or progress == :done_earlier { return }
   if progress.volunteer() is some(other) and other != by { return }
-  taught = if progress is :done_tonight(_) {
-    @visits.filter(visit => visit.task == task and visit.is_read_by(by))
-  } else {
-    visits_for(@outline, task, by, [], BranchesRead())
-  }
-
-  // These steps keep the proof quick.
-  prove every branch: ItemId {
-    is_taught(self, task, by, branch) == any visit in taught { visit.branch == branch }
-  }
-
+  taught = @branches_taught(task, by)
   @mark_done_earlier(task)
+
+  // This step keeps the proof quick.
   prove every visit in @visits { (old @visits).has(visit) }
 
   edit volunteer = @volunteers.get(by) else return
-  for at, visit in taught {
-    invariant every earlier in taught[..at] { volunteer.knows.has(earlier.branch) }
+  for at, branch in taught {
+    invariant every earlier in taught[..at] { volunteer.knows.has(earlier) }
 
-    if not volunteer.knows.has(visit.branch) { volunteer.knows.push(visit.branch) }
+    if not volunteer.knows.has(branch) { volunteer.knows.push(branch) }
+  }
+}
+
+fn Project.branches_taught(self, task: ItemId, by: VolunteerId) -> List<ItemId> {
+  proved require has_task(@outline.rows, task) and (@progress(task).volunteer() else by) == by
+  claim every branch: ItemId { result.has(branch) == is_taught(self, task, by, branch) }
+
+  match @progress(task) {
+    :done_tonight(_) => @visits
+      .filter(visit => visit.task == task and visit.is_read_by(by))
+      .map(visit => visit.branch)
+    :open | :claimed(_) => {
+      at = @outline.position(task) else panic("the task is in the outline")
+      @outline.background(at).map(above => @outline.rows[above].id)
+    }
+    :done_earlier => []
   }
 }
