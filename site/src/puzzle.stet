@@ -1,6 +1,6 @@
 // A project boiled down to the numbers that the search needs.
 import ./bundle { Bundle }
-import ./outline { ItemId }
+import ./outline { ItemId, Outline, Row }
 import ./project { Project }
 import ./spent { Spent }
 import ./volunteer { Volunteer, VolunteerId }
@@ -16,8 +16,8 @@ pub data Seat {
   // This is the time that their done and claimed work leaves, which may be less than none.
   spare_minutes: Int,
   has_claims: Bool,
-  // That work takes them into these branches, so the reading there is paid for.
-  entered_branches: List<Size>,
+  // That work has them in these branches, so a job there costs no more reading and is no detour.
+  free_branches: List<Size>,
   // This has the minutes of reading that each row of the outline would cost them.
   minutes_to_read: List<Int>,
   // These are the jobs that they have the skills for, and that aren't plainly too long. All that
@@ -62,17 +62,6 @@ fn seat_for(
   spare_minutes = volunteer.minutes
     - spent.minutes()
     - Bundle.of(outline, volunteer, claimed, already_read: spent.already_read).minutes()
-  minutes_to_read = outline.rows.map(
-    row => if volunteer.knows.has(row.id) or spent.already_read.has(row.id) {
-      0
-    } else {
-      Int(row.item.minutes)
-    }
-  )
-
-  // A task that's done may since have been put in a branch that they've yet to read.
-  visited =
-    spent.tasks.flat_map(task => outline.ancestors(task)).filter(at => minutes_to_read[at] == 0)
 
   var within_reach = List.filled(outline.rows.size, false)
   for at in claimed { within_reach[at] = true }
@@ -90,8 +79,32 @@ fn seat_for(
     id,
     spare_minutes,
     has_claims: not claimed.is_empty(),
-    entered_branches: visited + claimed.flat_map(task => outline.ancestors(task)),
-    minutes_to_read,
+    free_branches: free_branches(outline, volunteer, spent, claimed),
+    minutes_to_read: outline.rows.map(row => if takes_time(row, volunteer, spent) {
+      Int(row.item.minutes)
+    } else {
+      0
+    }),
     jobs,
   }
+}
+
+// Whether someone would have to spend time on a branch's reading before working inside it.
+fn takes_time(branch: Row, volunteer: Volunteer, spent: Spent) -> Bool {
+  branch.item.minutes > 0
+    and not volunteer.knows.has(branch.id)
+    and not spent.already_read.has(branch.id)
+}
+
+// The reading above a claim is paid for with the claim. That above a done task may not be, since
+// the outline can be edited afterward.
+fn free_branches(
+  outline: Outline,
+  volunteer: Volunteer,
+  spent: Spent,
+  claimed: [Size],
+) -> List<Size> {
+  above_done = spent.tasks.flat_map(task => outline.ancestors(task))
+  above_claimed = claimed.flat_map(task => outline.ancestors(task))
+  above_done.filter(at => not takes_time(outline.rows[at], volunteer, spent)) + above_claimed
 }

@@ -68,7 +68,7 @@ fn rounds_for(puzzle: Puzzle) -> Int {
   min(300 * puzzle.jobs.size * puzzle.seats.size, 100_000 / (puzzle.jobs.size + 20))
 }
 
-fn Hand.new(seat: Seat) -> Hand { Hand { branches: seat.entered_branches } }
+fn Hand.new(seat: Seat) -> Hand { Hand { branches: seat.free_branches } }
 
 fn Hand.spare_minutes(self, seat: Seat) -> Int {
   seat.spare_minutes - @work_minutes - @reading_minutes
