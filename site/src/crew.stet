@@ -1,15 +1,14 @@
 // The volunteers, each with how their bundle fills their time.
 import icons { Icon }
 import ./agenda { Step, agenda }
-import ./bundle { Bundle }
 import ./desk
 import ./flags { SkillWarning, WaitWarning, explain_wait }
 import ./leftovers { is_kept_idle }
 import ./people { Initial, Skills, color_class }
-import ./spent { Spent }
 import ./time_bar { TimeBar }
 import ./volunteer { Volunteer, VolunteerId }
 import ./volunteer_editor
+import ./workload { Workload }
 
 pub view CrewPanel() {
   <section class="panel" aria-labelledby="crew-title">
@@ -38,8 +37,9 @@ pub view CrewPanel() {
         <Member
           id={id}
           volunteer={volunteer}
-          spent={desk.plan.spent[id]}
-          bundle={desk.plan.bundles[id]}
+          workload={Workload.of(desk.plan, id)}
+          task_count={desk.plan.bundles[id].tasks.size}
+          has_worked={not desk.plan.spent[id].tasks.is_empty()}
           steps={agenda(desk.plan, id)}
           lacked={desk.project.skills_lacked_by(id)}
           awaited={explain_wait(
@@ -56,8 +56,9 @@ pub view CrewPanel() {
 view Member(
   id: VolunteerId,
   volunteer: Volunteer,
-  spent: Spent,
-  bundle: Bundle,
+  workload: Workload,
+  task_count: Int,
+  has_worked: Bool,
   steps: [Step],
   lacked: [Text],
   awaited: Str,
@@ -91,11 +92,17 @@ view Member(
       </label>
     </div>
     if volunteer.is_here {
-      <TimeBar spent={spent.minutes()} steps={steps} available={volunteer.minutes}/>
+      <TimeBar workload={workload} steps={steps}/>
     }
     <div class="bottom">
       <p class="figures">
-        <Figures volunteer={volunteer} spent={spent} bundle={bundle} is_waiting={is_waiting}/>
+        <Figures
+          is_here={volunteer.is_here}
+          workload={workload}
+          task_count={task_count}
+          has_worked={has_worked}
+          is_waiting={is_waiting}
+        />
       </p>
       <ClaimButton id={id} name={volunteer.name}/>
     </div>
@@ -106,33 +113,35 @@ view Member(
   </li>
 }
 
-view Figures(volunteer: Volunteer, spent: Spent, bundle: Bundle, is_waiting: Bool) {
-  has_worked = not spent.tasks.is_empty()
-  minutes = spent.minutes() + bundle.minutes()
-  excess = minutes - volunteer.minutes
-
-  if not volunteer.is_here {
-    if bundle.tasks.is_empty() {
+// `task_count` is how many tasks are in their bundle.
+view Figures(
+  is_here: Bool,
+  workload: Workload,
+  task_count: Int,
+  has_worked: Bool,
+  is_waiting: Bool,
+) {
+  if not is_here {
+    if task_count == 0 {
       if has_worked { "Away" } else { "Away tonight" }
     } else {
-      "Away, and keeps {bundle.tasks.size.with_noun("claimed task", "claimed tasks")}"
+      "Away, and keeps {task_count.with_noun("claimed task", "claimed tasks")}"
     }
-  } else if bundle.tasks.is_empty() and not has_worked {
+  } else if task_count == 0 and not has_worked {
     if is_waiting {
       "Nothing to do yet"
     } else {
-      "Nothing that's left fits their skills and {volunteer.minutes} min"
+      "Nothing that's left fits their skills and {workload.available} min"
     }
   } else {
-    <strong>"{minutes} of {volunteer.minutes} min"</strong>
-    " · {spent.reading_minutes + bundle.reading_minutes} reading, "
-    "{spent.work_minutes + bundle.work_minutes} work"
+    <strong>{workload.in_words()}</strong>
+    " · {workload.reading_minutes} reading, {workload.work_minutes} work"
   }
-  if has_worked { " · {spent.minutes()} min spent" }
+  if has_worked { " · {workload.spent} min spent" }
   if is_waiting { " · Work that would fit them is held up" }
-  if volunteer.is_here and excess > 0 {
+  if is_here and workload.minutes_over() > 0 {
     work = if has_worked { "Tonight's work" } else { "Claimed work" }
-    <strong class="danger over">" {work} runs {excess} min over"</strong>
+    <strong class="danger over">" {work} runs {workload.minutes_over()} min over"</strong>
   }
 }
 

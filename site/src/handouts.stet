@@ -7,6 +7,7 @@ import ./people { color_class }
 import ./time_bar { TimeBar }
 import ./volunteer { VolunteerId }
 import ./wording { hours, listed, stopwatch }
+import ./workload { Workload }
 
 pub view Handouts() {
   live proposals = desk.recipients.flat_map(id => desk.plan.proposals(id))
@@ -34,20 +35,17 @@ pub view Handouts() {
 
 view Card(id: VolunteerId) {
   volunteer = desk.project.volunteers.get(id) else return
-  bundle = desk.plan.bundles[id]
   steps = agenda(desk.plan, id)
   known = skipped(desk.plan, id).map(at => desk.project.outline.name_of(at))
   lacked = desk.project.skills_lacked_by(id)
-  spent = desk.plan.spent[id].minutes()
-  minutes = spent + bundle.minutes()
-  spare = volunteer.minutes - minutes
+  workload = Workload.of(desk.plan, id)
 
   <article class="handout {color_class(volunteer)}" aria-label="{volunteer.name}'s card">
     <header>
       <div><p class="occasion">{desk.project.title}</p><h2>{volunteer.name}</h2></div>
-      <p class="total">"{minutes} of {volunteer.minutes} min"</p>
+      <p class="total">{workload.in_words()}</p>
     </header>
-    <TimeBar spent={spent} steps={steps} available={volunteer.minutes}/>
+    <TimeBar workload={workload} steps={steps}/>
     if not lacked.is_empty() {
       <SkillWarning message="You lack {lacked.join(", ")} for work that you've claimed."/>
     }
@@ -60,13 +58,13 @@ view Card(id: VolunteerId) {
       }
     </ol>
     <footer>
-      <p class="finish" class.danger={spare < 0}>
-        "That's {hours(minutes)} in all"
-        if spent > 0 { ", counting the {hours(spent)} that you've spent" }
-        if spare > 0 {
-          ", with {spare} min to spare"
-        } else if spare < 0 {
-          ", which is {-spare} min over your time"
+      <p class="finish" class.danger={workload.minutes_over() > 0}>
+        "That's {hours(workload.minutes())} in all"
+        if workload.spent > 0 { ", counting the {hours(workload.spent)} that you've spent" }
+        if workload.minutes_to_spare() > 0 {
+          ", with {workload.minutes_to_spare()} min to spare"
+        } else if workload.minutes_over() > 0 {
+          ", which is {workload.minutes_over()} min over your time"
         }
         "."
       </p>
