@@ -1,5 +1,5 @@
 // Projects for the rules' tests.
-import random
+import random { Rng }
 import ./item_entry { ItemEntry }
 import ./links { Link }
 import ./outline { Item, ItemId, Kind, Outline, Place }
@@ -125,6 +125,8 @@ pub fn publish_night() -> Project {
 pub fn titles(plan: Plan, id: VolunteerId) -> List<Text> {
   plan.bundles[id].tasks.map(at => plan.project.outline.rows[at].item.title)
 }
+
+pub fn one_of(edit rng: Rng, choices: [Str]) -> Text { choices[rng.below(choices.size)] }
 
 // The makings of a generated project. Its few skills and round times make for clashes and ties.
 pub type Small = Int where 0 <= it <= 6

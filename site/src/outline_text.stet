@@ -9,8 +9,9 @@
 import unicode
 import ./conflict { loop_in_words }
 import ./links { Link }
-import ./outline { Item, ItemId, Kind, Minutes, Place, Row, has_item, max_minutes }
+import ./outline { Item, ItemId, Kind, Place, Row, has_item, max_minutes }
 import ./project { Project, keeps_items, keeps_volunteer }
+import ./time_text { ends_in_time, ends_like_clock, take_time, without_separators }
 import ./wording { tidy_skills }
 
 pub data Mistake { line_number: Int, message: Text }
@@ -33,17 +34,8 @@ data Line {
   after: List<Mention> = [],
 }
 
-table minutes_in(unit: Str) -> Int? {
-  "m" or "min" or "mins" or "minute" or "minutes" => 1
-  "h" or "hr" or "hrs" or "hour" or "hours" => 60
-  else                                      => none
-}
-
 // This is how far apart the paste box has its tab stops.
 const tab_size = 4
-
-const number_characters = ascii_set("0123456789.")
-const letters = ascii_set_where(c => c is 'a'..='z' | 'A'..='Z')
 
 pub fn read_entries(text: Str) -> List<Entry> {
   lines = read_lines(text)
@@ -52,6 +44,7 @@ pub fn read_entries(text: Str) -> List<Entry> {
     around.retain(above => lines[above].indent < line.indent)
     inherited = around.flat_map(above => copy lines[above].skills)
     is_branch = lines.get(at + 1) is some(next) and next.indent > line.indent
+    check_line(line, is_branch)
     item = item_of(line, is_branch, inherited)
     entries.push(Entry { parent: around.last(), item, after: line.after })
     around.push(at)
@@ -126,35 +119,37 @@ fn items_titled(rows: [Row], kind: Kind, title: Str) -> List<ItemId> {
 
 fn Mention.mistake(self, message: Str) -> Mistake { Mistake { line_number: @line_number, message } }
 
-// A branch's skills are needed for every task inside it.
-fn item_of(line: Line, is_branch: Bool, inherited: [Text]) -> Item {
-  mistake = Mistake { line_number: line.number, message: "" }
-  if line.title.is_empty() { fail Mistake { ..mistake, message: "has no title" } }
-  minutes = Minutes.of(line.minutes else 0)
-    else fail Mistake { ..mistake, message: "is longer than {max_minutes} minutes" }
+fn check_line(line: Line, is_branch: Bool) fails Mistake {
+  minutes = line.minutes else 0
+  if line.title.is_empty() { fail line.mistake("has no title") }
+  if minutes > max_minutes { fail line.mistake("is longer than {max_minutes} minutes") }
   if minutes == 0 and not is_branch {
-    fail Mistake { ..mistake, message: "is a task, so end it with a time, such as 30m" }
+    fail line.mistake("is a task, so end it with a time, such as 30m")
   }
 
   if ends_in_time(line.title) {
-    fail Mistake {
-      ..mistake,
-      message: "would keep a time in its title, “{line.title}”. Give it one time, such as 1h 30m, or reword it",
-    }
+    fail line.mistake(
+      "would keep a time in its title, “{line.title}”. Give it one time, such as 1h 30m, or reword it"
+    )
   }
 
   if line.minutes is none and ends_like_clock(line.title) {
-    fail Mistake { ..mistake, message: "has a time with no unit, so write it like 1h 30m" }
+    fail line.mistake("has a time with no unit, so write it like 1h 30m")
   }
 
   if is_branch and line.after.first() is some(mention) {
     fail mention.mistake("is under a branch, and only a task can come after another")
   }
+}
 
+fn Line.mistake(self, message: Str) -> Mistake { Mistake { line_number: @number, message } }
+
+// A branch keeps no skills of its own. They're `inherited` by every task that's pasted inside it.
+fn item_of(line: Line, is_branch: Bool, inherited: [Text]) -> Item {
   Item {
     kind: if is_branch { :branch } else { :task },
     title: line.title,
-    minutes,
+    minutes: line.minutes else 0,
     skills: if is_branch { [] } else { tidy_skills(inherited + line.skills) },
     notes: line.notes.join("\n"),
   }
@@ -215,80 +210,7 @@ fn read_line(content: Str, number: Int, indent: Int) -> Line {
 fn take_skills(edit words: List<Text>, edit skills: List<Text>) {
   while words.last()?.strip_prefix("#") is some(skill)
       and skill.chars.any(c => unicode.is_letter(c)) {
-    skills.insert(0, unpunctuated(skill))
+    skills.insert(0, without_separators(skill))
     _ = words.pop()
-  }
-}
-
-// A time or a skill may be part of a list, or end a heading.
-fn unpunctuated(text: Str) -> Str {
-  unicode.split_suffix_where(text, c => c is ',' | ';' | ':').0
-}
-
-// A time has up to five words, as in "1 h and 30 min", and the longest that reads is taken.
-fn take_time(edit words: List<Text>) -> Int? {
-  for start in max(words.size - 5, 0)..words.size {
-    minutes = read_time(unpunctuated(words[start..].join(" "))) else continue
-    words.truncate(start)
-    return minutes
-  }
-
-  none
-}
-
-// Reads a time such as "45m", "(1.5h)" or "1h 30min". Only hours may come before minutes.
-fn read_time(text: Str) -> Int? {
-  bare = text.strip_prefix("(")?.strip_suffix(")") else text
-  (amount, unit, rest) = try read_amount(bare)
-  var total = amount * F64(unit)
-  if not rest.is_empty() {
-    joined = rest.strip_prefix(", ") else rest.strip_prefix("and ") else rest
-    (more, 1, "") = try read_amount(joined) else return none
-    if unit != 60 { return none }
-    total += more
-  }
-
-  total.round().to_int_clamped(0, max_minutes + 1)
-}
-
-// Returns the number that the text begins with, the minutes in its unit, and the text after those.
-fn read_amount(text: Str) -> (F64, Int, Str)? {
-  number_end = text.bytes.skip(0, number_characters)
-  after = text[number_end..].trim()
-  unit_end = after.bytes.skip(0, letters)
-  rest = after[unit_end..]
-  (
-    try text[..number_end].to_float(),
-    try minutes_in(after[..unit_end].lower_ascii()),
-    (rest.strip_prefix(".") else rest).trim(),
-  )
-}
-
-// Whether a title ends in a number and a unit. Letters just before the number make it part of a
-// name, such as "H2M", unless they follow another number, as in "1h30m".
-fn ends_in_time(title: Str) -> Bool {
-  (amount, unit) = unicode.split_suffix_where(without_joiners(title), unicode.is_letter)
-  (front, number) = unicode.split_suffix_where(unicode.trim(amount), c => c.is_digit())
-  (earlier, prefix) = unicode.split_suffix_where(front, c => c is 'a'..='z' | 'A'..='Z')
-  is_name = not prefix.is_empty() and earlier.trim().bytes is not [.., '0'..='9']
-  minutes_in(unit.lower_ascii()) is not none and not number.is_empty() and not is_name
-}
-
-// Whether a title ends like "1:30".
-fn ends_like_clock(title: Str) -> Bool {
-  without_joiners(title).bytes is [.., '0'..='9', ':', '0'..='9', '0'..='9']
-}
-
-// Takes any punctuation, signs such as "+", and "and" off the end of a title.
-fn without_joiners(title: Str) -> Str {
-  var rest = title
-  loop {
-    rest = unicode.split_suffix_where(rest, c => {
-      c.is_space() or (unicode.is_punctuation_or_symbol(c) and unicode.category(c) != :other_symbol)
-    }).0
-
-    (before, word) = unicode.split_suffix_where(rest, unicode.is_word_char)
-    if not word.equals_no_case_ascii("and") { return rest }
-    rest = before
   }
 }
