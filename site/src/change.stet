@@ -3,7 +3,8 @@ import ./conflict { Conflict, loop_in_words }
 import ./item_entry { ItemEntry, check_unchanged, may_relink }
 import ./links { Link }
 import ./outline { Item, ItemId, Place, has_item, has_kept, has_row, has_task, is_within }
-import ./outline_text { Entry, add_entries }
+import ./outline_text { PastedItem }
+import ./paste { add_pasted }
 import ./project {
   Claims, Progress, Project, is_about_split, is_taught, keeps_visits, keeps_volunteer,
 }
@@ -19,7 +20,7 @@ pub data Finish { task: ItemId, title: Text, by: VolunteerId, name: Text, is_tic
 // `counted` has the claims that its question said would end.
 pub type Change =
   | rename(Text)
-  | paste(entries: List<Entry>, into: ItemId?)
+  | paste(items: List<PastedItem>, into: ItemId?)
   | move(ItemId, Place)
   | save(entry: ItemEntry, seen: ItemEntry)
   | split(task: ItemId, count: Int)
@@ -186,9 +187,7 @@ pub fn Change.apply(self, edit project: Project) fails Conflict {
 
   match self {
     :rename(title) => project.title = title
-    :paste(entries, into) => _ = add_entries(edit project, entries, into) catch mistake {
-      fail Conflict.wrong_line(mistake)
-    }
+    :paste(items, into) => add_pasted(edit project, items, into)
     :move(id, place) => _ = project.move_item(id, place) catch ring {
       fail Conflict.makes_loop(loop_in_words(project.outline, ring))
     }

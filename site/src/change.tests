@@ -8,7 +8,7 @@ import ./helpers {
 }
 import ./leftovers { find_leftovers }
 import ./outline { Item, Kind }
-import ./outline_text { read_entries }
+import ./outline_text { read_outline }
 import ./totals { Totals }
 
 fn tick(project: Project, task: ItemId, by: VolunteerId, is_ticked: Bool = true) -> Finish {
@@ -44,7 +44,7 @@ fn random_change(project: Project, edit rng: Rng) -> Change {
     0 => {
       title = if rng.chance(0.5) { "Call" } else { "Calls" }
       text = "Calls 5m\n  Call 15m\nMail 20m\n  after: {title}"
-      :paste(read_entries(text) catch _ { panic("it reads") }, parent)
+      :paste(read_outline(text) catch _ { panic("it reads") }, parent)
     }
     1 => :move(item, Place { parent })
     2 => :split(item, rng.below(5))

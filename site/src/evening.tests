@@ -7,7 +7,8 @@ import ./helpers {
 import ./item_entry { ItemEntry }
 import ./leftovers { find_leftovers }
 import ./outline { Item, ItemId }
-import ./outline_text { add_entries, read_entries }
+import ./outline_text { read_outline }
+import ./paste { add_pasted }
 import ./sample { sample }
 import ./volunteer { Volunteer, VolunteerId }
 import ./wording { tidy_skills }
@@ -68,7 +69,7 @@ test "with links, doing a task or claiming a bundle moves nothing, and what's fr
 test "work that's freed goes first to someone who has nothing to do, and stays with them" {
   var project = Project("Tuesday")
   text = "Fold 30m #design\nWrite 30m #writing\nEdit 20m\n after: Write\nPost 10m\n after: Edit"
-  expect add_entries(edit project, read_entries(text), none)
+  add_pasted(edit project, read_outline(text), none)
   _ = project.add_volunteer(Volunteer { name: "Ana", skills: ["design"] })
   _ = project.add_volunteer(Volunteer { name: "Bo", minutes: 30, skills: ["writing"] })
   cy = project.add_volunteer(Volunteer { name: "Cy" })
@@ -87,7 +88,7 @@ test "work that's freed goes first to someone who has nothing to do, and stays w
 
 test "work that's freed by the last task of a branch is added to the saved proposals" {
   var project = Project("Tuesday")
-  expect add_entries(edit project, read_entries("Text\n  Write 30m #writing\nPost 10m"), none)
+  add_pasted(edit project, read_outline("Text\n  Write 30m #writing\nPost 10m"), none)
   link(edit project, "Post", "Text")
   _ = project.add_volunteer(Volunteer { name: "Ana", minutes: 30, skills: ["writing"] })
   _ = project.add_volunteer(Volunteer { name: "Bo" })
@@ -186,7 +187,7 @@ test "however high its ids are, an evening that opens can be added to safely, an
   blank = ItemEntry.blank(:task, none)
   change = each(
     Change.save(blank, blank),
-    :paste(read_entries("Calls 5m\n  Call 15m\nMail 20m"), none),
+    :paste(read_outline("Calls 5m\n  Call 15m\nMail 20m"), none),
     :split(ItemId(3), 3),
     :add_volunteer(Volunteer { name: "Bo" }),
   )

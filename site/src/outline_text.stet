@@ -7,10 +7,7 @@
 //
 // A line with others indented under it is a branch, and its time is its reading.
 import unicode
-import ./conflict { loop_in_words }
-import ./links { Link }
-import ./outline { Item, ItemId, Kind, Place, Row, has_item, max_minutes }
-import ./project { Project, keeps_items, keeps_volunteer }
+import ./outline { Item, max_minutes }
 import ./time_text { ends_in_time, ends_like_clock, take_time, without_separators }
 import ./wording { tidy_skills }
 
@@ -21,8 +18,12 @@ pub fn Mistake.in_words(self) -> Text { "Line {@line_number} {@message}." }
 // A line that names a task or a branch for a task to come after.
 pub data Mention { line_number: Int, title: Text }
 
-// `parent` is the position of the entry that this one is indented under.
-pub data Entry { parent: Size?, item: Item, after: List<Mention> }
+pub fn Mention.mistake(self, message: Str) -> Mistake {
+  Mistake { line_number: @line_number, message }
+}
+
+// `parent` is the position of the item that this one is indented under.
+pub data PastedItem { parent: Size?, item: Item, after: List<Mention> }
 
 data Line {
   number: Int,
@@ -37,87 +38,21 @@ data Line {
 // This is how far apart the paste box has its tab stops.
 const tab_size = 4
 
-pub fn read_entries(text: Str) -> List<Entry> {
+pub fn read_outline(text: Str) -> List<PastedItem> {
   lines = read_lines(text)
-  var entries = List<Entry>(), around = List<Size>()
+  var items = List<PastedItem>(), around = List<Size>()
   for at, line in lines {
     around.retain(above => lines[above].indent < line.indent)
     inherited = around.flat_map(above => copy lines[above].skills)
     is_branch = lines.get(at + 1) is some(next) and next.indent > line.indent
     check_line(line, is_branch)
     item = item_of(line, is_branch, inherited)
-    entries.push(Entry { parent: around.last(), item, after: line.after })
+    items.push(PastedItem { parent: around.last(), item, after: line.after })
     around.push(at)
   }
 
-  entries
+  items
 }
-
-// Adds the entries at the end of a branch, or of the outline. Returns false, and adds nothing, if
-// that branch has gone.
-pub fn add_entries(edit project: Project, entries: [Entry], into: ItemId?) -> Bool fails Mistake {
-  claim if fails { identical(project, old project) }
-  claim keeps_items(old project, project) and identical(project.owners, old project.owners)
-  claim every id, _ in old project.volunteers { keeps_volunteer(old project, project, id) }
-  claim if succeeds and result {
-    every entry in entries {
-      any row in project.outline.rows { row.item == entry.item }
-    } and project.outline.rows.size == old project.outline.rows.size + entries.size
-  }
-
-  // No link is lost, and only the new tasks get any.
-  claim every link: Link {
-    project.links.all.has(link) == (old project.links.all).has(link)
-      or Int(link.task) >= old project.outline.next_id
-  }
-
-  var changed = copy project, ids = List<ItemId>()
-  for entry in entries {
-    invariant changed.outline.next_id >= project.outline.next_id
-    invariant every id in ids { Int(id) >= project.outline.next_id }
-    invariant every id, _ in project.volunteers { keeps_volunteer(project, changed, id) }
-
-    parent = if entry.parent is some(at) { some(ids[at]) } else { into }
-    ids.push(changed.add_item(entry.item, Place { parent }) else return false)
-  }
-
-  pasted = changed.outline.rows.filter(row => Int(row.id) >= project.outline.next_id)
-  for at, entry in entries {
-    for mention in entry.after {
-      after = find_item(mention, pasted, project.outline.rows)
-      _ = changed.add_link(Link { task: ids[at], after }) catch ring {
-        fail mention.mistake("would make a loop: {loop_in_words(changed.outline, ring)}")
-      }
-    }
-  }
-
-  project = changed
-  true
-}
-
-// A pasted title has had its spaces evened out, so the same is done to look for one.
-fn find_item(mention: Mention, pasted: [Row], others: [Row]) -> ItemId fails Mistake {
-  for (kind, plural) in [(Kind.task, "tasks"), (Kind.branch, "branches")] {
-    var found = items_titled(pasted, kind, words_of(mention.title).join(" "))
-    if found.is_empty() { found = items_titled(others, kind, mention.title) }
-    if found is [only] { return only }
-    if not found.is_empty() {
-      fail mention.mistake("names “{mention.title}”, but {found.size} {plural} have that title")
-    }
-  }
-
-  fail mention.mistake("names “{mention.title}”, but no task or branch has that title")
-}
-
-fn items_titled(rows: [Row], kind: Kind, title: Str) -> List<ItemId> {
-  rows.filter_map(row => if row.item.kind == kind and row.item.title == title {
-    some(row.id)
-  } else {
-    none
-  })
-}
-
-fn Mention.mistake(self, message: Str) -> Mistake { Mistake { line_number: @line_number, message } }
 
 fn check_line(line: Line, is_branch: Bool) fails Mistake {
   minutes = line.minutes else 0
@@ -191,7 +126,7 @@ fn column_after(blanks: Str) -> Int {
   column
 }
 
-fn words_of(text: Str) -> List<Text> { text.words().list().map(word => Text(word)) }
+pub fn words_of(text: Str) -> List<Text> { text.words().list().map(word => Text(word)) }
 
 fn without_bullet(content: Str) -> Str {
   first = content.words().list().first() else return content

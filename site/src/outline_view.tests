@@ -1,7 +1,8 @@
 import test_tabs { css, open_tab, role }
 import ./helpers { ana, id_of, night }
 import ./pages { open_with, task_lines, two_people }
-import ./outline_text { add_entries, read_entries }
+import ./outline_text { read_outline }
+import ./paste { add_pasted }
 import ./volunteer { Volunteer }
 
 with test_tabs
@@ -40,7 +41,7 @@ test "claimed and finished tasks are marked" {
 
 test "a branch that many people read shows how many more there are" {
   var project = night(["A", "B", "C", "D", "E"].map(name => Volunteer { name, minutes: 20 }))
-  expect add_entries(edit project, read_entries("Calls 5m" + "\n  Call 15m".repeat(5)), none)
+  add_pasted(edit project, read_outline("Calls 5m" + "\n  Call 15m".repeat(5)), none)
   tab = open_with(project)
   expect tab.texts(css(".branch .initial")) == ["A", "B", "C"]
   expect tab.texts(css(".branch .state")) == ["+2"]

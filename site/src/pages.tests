@@ -4,7 +4,8 @@ import test_tabs { BrowserTab, css, open_tab, role }
 import ./evening { Evening }
 import ./helpers { night }
 import ./outline { ItemId }
-import ./outline_text { add_entries, read_entries }
+import ./outline_text { read_outline }
+import ./paste { add_pasted }
 import ./project { Project }
 import ./volunteer { Volunteer }
 
@@ -21,7 +22,7 @@ pub fn two_people() -> Project {
 pub fn repeated_titles() -> Project {
   var project = Project("Tuesday")
   text = "Map\n  Setup 10m\n    Test it 20m\nData\n  Setup 15m\n    Test it 25m"
-  _ = add_entries(edit project, read_entries(text), none)
+  add_pasted(edit project, read_outline(text), none)
   _ = project.add_volunteer(Volunteer { name: "Ana", knows: [ItemId(2)] })
   project
 }

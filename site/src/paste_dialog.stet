@@ -5,7 +5,8 @@ import ./conflict { Conflict }
 import ./desk
 import ./forms { FormDialog }
 import ./outline { ItemId }
-import ./outline_text { Entry, add_entries, read_entries }
+import ./outline_text { Mistake, PastedItem, read_outline }
+import ./paste { add_pasted }
 import ./project { Project }
 import ./wording { hours }
 
@@ -17,31 +18,35 @@ const example = """
       after: Fix the search box
   """
 
+const nothing_yet = "There's nothing to add yet."
+
 var is_open = false
 
 pub fn open() { @is_open = true }
 
-// Whether a link can be made depends on the project and the branch, so this tries it on a copy.
-fn try_out(text: Str, project: Project, into: ItemId?) -> List<Entry> {
-  entries = read_entries(text)
-  if entries.any(entry => not entry.after.is_empty()) {
-    var trial = copy project
-    _ = add_entries(edit trial, entries, into)
-  }
-
-  entries
-}
-
 // Says what the text would add, or where it goes wrong.
 fn preview(text: Str, project: Project, into: ItemId?) -> Text {
-  entries = try_out(text, project, into) catch mistake { return mistake.in_words() }
+  items = read_outline(text) catch mistake { return mistake.in_words() }
+  if wrong_link(items, project, into) is some(mistake) { return mistake.in_words() }
 
-  tasks = entries.filter(entry => entry.item.kind == :task)
-  if tasks.is_empty() { return "There's nothing to add yet." }
+  tasks = items.filter(it => it.item.kind == :task)
+  if tasks.is_empty() { return nothing_yet }
 
-  branches = (entries.size - tasks.size).with_noun("branch", "branches")
-  work = hours(tasks.sum(entry => entry.item.minutes))
+  branches = (items.size - tasks.size).with_noun("branch", "branches")
+  work = hours(tasks.sum(it => it.item.minutes))
   "That's {branches} and {tasks.size.with_noun("task", "tasks")}, with {work} of work."
+}
+
+// Whether a link can be made depends on the project and the branch, so this tries it on a copy. A
+// branch that has gone is no fault of the text, and the Inside field shows that.
+fn wrong_link(items: [PastedItem], project: Project, into: ItemId?) -> Mistake? {
+  if items.all(it => it.after.is_empty()) { return none }
+  var trial = copy project
+  add_pasted(edit trial, items, into) catch conflict {
+    if conflict is :wrong_line(mistake) { return mistake }
+  }
+
+  none
 }
 
 pub view PasteDialog() {
@@ -54,18 +59,22 @@ view PasteForm() {
   var problem = ""
 
   fn add() {
-    entries = read_entries(@text) catch _ { [] }
-    if entries.is_empty() {
-      @problem = "Nothing was added. {preview(@text, desk.project, @parent)}"
+    items = read_outline(@text) catch mistake {
+      @problem = Conflict.wrong_line(mistake).message()
       return
     }
 
-    is_added = desk.revise(:paste(entries, @parent)) catch conflict {
+    if items.is_empty() {
+      @problem = "Nothing was added. {nothing_yet}"
+      return
+    }
+
+    desk.revise(:paste(items, @parent)) catch conflict {
       @problem = conflict.message()
       return
     }
 
-    if is_added { @is_open = false } else { @problem = Conflict.branch_gone.message() }
+    @is_open = false
   }
 
   <FormDialog

@@ -1,6 +1,7 @@
 // The made-up project that the page opens with.
 import ./outline { ItemId }
-import ./outline_text { add_entries, read_entries }
+import ./outline_text { read_outline }
+import ./paste { add_pasted }
 import ./project { Project }
 import ./volunteer { Volunteer }
 
@@ -8,7 +9,7 @@ const sample_text: Str = embed "sample.txt"
 
 pub fn sample() -> Project {
   var project = Project("Tuesday civic tech night")
-  _ = add_entries(edit project, read_entries(sample_text), none) catch _ {
+  add_pasted(edit project, read_outline(sample_text), none) catch _ {
     panic("the sample can't be read")
   }
 

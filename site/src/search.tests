@@ -2,7 +2,8 @@ import ./helpers {
   PersonSketch, RowSketch, ana, bo, id_of, link, linked_project, night, plain_minutes, plain_waits,
   random_evening, random_project, sketched, titles, with_links,
 }
-import ./outline_text { Entry, add_entries, read_entries }
+import ./outline_text { PastedItem, read_outline }
+import ./paste { add_pasted }
 import ./plan { Plan }
 import ./project { Project }
 import ./volunteer { Volunteer }
@@ -172,10 +173,10 @@ test "where one person has time for everything, each still gets a branch of thei
       Chart 10m
         after: Check
     """
-  entries = read_entries(text)
-  unlinked = entries.map(entry => Entry { ..entry, after: [] })
+  items = read_outline(text)
+  unlinked = items.map(it => PastedItem { ..it, after: [] })
   var project = Project("Tuesday")
-  expect add_entries(edit project, each(entries, unlinked), none)
+  add_pasted(edit project, each(items, unlinked), none)
   for name in ["Ana", "Bo"] { _ = project.add_volunteer(Volunteer { name }) }
   expect cut(project).bundles.values().map(bundle => bundle.minutes()) == [40, 40]
 }

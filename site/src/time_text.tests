@@ -1,21 +1,21 @@
 import random { Rng }
 import ./helpers { one_of }
-import ./outline_text { Mistake, read_entries }
+import ./outline_text { Mistake, read_outline }
 
 test "a unit may have a period after it" {
-  entries = read_entries("Map 20 min.\n  Pins 1 hr. 30 min\n  Zoom 1 hour and 30 minutes")
-  expect entries.map(entry => (entry.item.title, Int(entry.item.minutes)))
+  items = read_outline("Map 20 min.\n  Pins 1 hr. 30 min\n  Zoom 1 hour and 30 minutes")
+  expect items.map(it => (it.item.title, Int(it.item.minutes)))
     == [("Map", 20), ("Pins", 90), ("Zoom", 90)]
 }
 
 test "a time that can only partly be read is refused, and so is a branch's that has no unit" {
   text = each("Pins 1h + 30m", "Pins 1 hour, and 30 minutes", "Other 1:30\n  Pins 5m")
-  expect read_entries(text) fails Mistake { line_number: 1, .. }
+  expect read_outline(text) fails Mistake { line_number: 1, .. }
 }
 
 test "anything else in a title stays there" {
-  entries = read_entries("Phase 2\n  Record a 5 min video 30m")
-  expect entries.map(entry => (entry.item.title, Int(entry.item.minutes)))
+  items = read_outline("Phase 2\n  Record a 5 min video 30m")
+  expect items.map(it => (it.item.title, Int(it.item.minutes)))
     == [("Phase 2", 0), ("Record a 5 min video", 30)]
 }
 
@@ -44,11 +44,11 @@ test "however a line's times are written, they're all counted or it's refused" (
     time: Text = if is_clock { "1:30" } else { amounts.map(it => copy it.0).join(joint) }
     text = "{title} {frame.replace("@", time)}{one_of(edit rng, ["", "\n  Zoom 5m"])}"
 
-    entries = read_entries(text) catch mistake {
+    items = read_outline(text) catch mistake {
       expect mistake.line_number == 1 and (is_clock or amounts.size > 1 or frame != "@")
       continue
     }
 
-    expect (entries[0].item.title, Int(entries[0].item.minutes)) == (title, amounts.sum(it => it.1))
+    expect (items[0].item.title, Int(items[0].item.minutes)) == (title, amounts.sum(it => it.1))
   }
 }
