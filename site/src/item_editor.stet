@@ -1,6 +1,5 @@
 // The dialog that adds or edits a task or a branch.
 import unicode
-import widgets/dialog
 import ./after_field { AfterField, choices_for, typed_choice }
 import ./branch_select { BranchSelect }
 import ./desk
@@ -8,6 +7,7 @@ import ./forms { FormDialog, SkillsField }
 import ./item_entry { ItemEntry }
 import ./outline { Item, ItemId, Kind, max_minutes }
 import ./project { Progress }
+import ./remove_button { RemoveButton }
 import ./volunteer { VolunteerId }
 
 var editing: ItemEntry? = none
@@ -60,32 +60,6 @@ view ItemForm(seen: ItemEntry) {
     @editing = none
   }
 
-  action delete(id: ItemId) {
-    skip if running
-
-    claims = desk.project.claims_within(id)
-    detail = "This also ends {claims.size.with_noun("claim", "claims")} that volunteers have made."
-    if not claims.is_empty()
-        and not await dialog.confirm(
-          "Delete {seen.item.title}?",
-          detail: detail,
-          accept: "Delete anyway",
-          is_destructive: true,
-        ) {
-      return
-    }
-
-    desk.revise(
-      :remove_item(id, seen.item, claims),
-      notice: "Deleted {seen.item.title}",
-    ) catch conflict {
-      @problem = conflict.message()
-      return
-    }
-
-    @editing = none
-  }
-
   <FormDialog
     title="{if seen.id is none { "New" } else { "Edit" }} {seen.item.kind.name}"
     accept={if seen.id is none { "Add" } else { "Save" }}
@@ -100,7 +74,11 @@ view ItemForm(seen: ItemEntry) {
   >
     view extra() {
       if seen.id is some(id) {
-        <button type="button" class="ghost danger" on.click={delete(id)}>"Delete"</button>
+        <RemoveButton
+          subject={:item(id, seen.item)}
+          problem={edit @problem}
+          on.removed={@editing = none}
+        />
       }
     }
     <label>"Title" <input autofocus value={edit @entry.item.title}/></label>

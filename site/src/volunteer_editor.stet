@@ -1,10 +1,10 @@
 // The dialog that adds or edits a volunteer.
 import unicode
-import widgets/dialog
 import ./change { Change }
 import ./desk
 import ./forms { FormDialog, SkillsField }
 import ./outline { ItemId }
+import ./remove_button { RemoveButton }
 import ./volunteer { Availability, Volunteer, VolunteerId, minutes_in_a_day }
 
 // `id` is none for someone who is being added.
@@ -62,32 +62,6 @@ view VolunteerForm(id: VolunteerId?, seen: Volunteer) {
     @editing = none
   }
 
-  action remove(known: VolunteerId) {
-    skip if running
-
-    claims = desk.project.claims_of(known)
-    if not claims.is_empty() {
-      detail = "That releases {claims.size.with_noun("claimed task", "claimed tasks")}. If they're only away tonight, switch off Here instead."
-      is_sure = await dialog.confirm(
-        "Remove {seen.name}?",
-        detail: detail,
-        accept: "Remove anyway",
-        is_destructive: true,
-      )
-      if not is_sure { return }
-    }
-
-    desk.revise(
-      :remove_volunteer(known, seen, claims),
-      notice: "Removed {seen.name}",
-    ) catch conflict {
-      @problem = conflict.message()
-      return
-    }
-
-    @editing = none
-  }
-
   <FormDialog
     title={if id is none { "New volunteer" } else { "Edit volunteer" }}
     accept={if id is none { "Add" } else { "Save" }}
@@ -98,7 +72,11 @@ view VolunteerForm(id: VolunteerId?, seen: Volunteer) {
   >
     view extra() {
       if id is some(known) {
-        <button type="button" class="ghost danger" on.click={remove(known)}>"Remove"</button>
+        <RemoveButton
+          subject={:volunteer(known, seen)}
+          problem={edit @problem}
+          on.removed={@editing = none}
+        />
       }
     }
     <div class="field-pair">
