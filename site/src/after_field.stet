@@ -29,7 +29,7 @@ fn Choice.label(self) -> Text {
   if @is_branch { "{@name} (branch)" } else { @name }
 }
 
-fn Choice.option(self) -> Option { Option { value: "{Int(@id)}", label: @label() } }
+fn Choice.option(self) -> Option { Option { value: @id.to_text(), label: @label() } }
 
 fn Choice.is_named(self, key: Str) -> Bool {
   unicode.name_key(@name) == key or unicode.name_key(@label()) == key
@@ -42,11 +42,7 @@ fn Choice.is_found_by(self, key: Str) -> Bool {
 
 fn option_for(outline: Outline, id: ItemId) -> Option {
   if outline.position(id) is some(at) { return Choice.at(outline, at).option() }
-  Option { value: "{Int(id)}", label: "A task or branch that has gone" }
-}
-
-fn id_from(value: Str) -> ItemId {
-  ItemId(value.to_int() else panic("an option's value is a number"))
+  Option { value: id.to_text(), label: "A task or branch that has gone" }
 }
 
 // Enter picks the first option, so a name that's been typed in full comes before longer ones.
@@ -101,7 +97,7 @@ pub view AfterField(choices: [Choice], edit after: Set<ItemId>, edit typed: Text
       chosen={@after.map(id => option_for(desk.project.outline, id))}
       named={named_by(choices, @typed).map(choice => choice.option().value)}
       on.search={@typed = value}
-      on.change={@after = Set.of(value.map(id_from))}
+      on.change={@after = Set.of(value.map(ItemId.from_text))}
     />
   </div>
 }

@@ -16,10 +16,10 @@ pub view BranchSelect(edit parent: ItemId?, moved: ItemId? = none) {
     <select value={edit @parent}>
       <option value="">"No branch"</option>
       if @parent is some(chosen) and not @homes.any(row => row.id == chosen) {
-        <option value="{Int(chosen)}" disabled>"A branch that has gone"</option>
+        <option value={chosen.to_text()} disabled>"A branch that has gone"</option>
       }
       for row in @homes {
-        <option value="{Int(row.id)}">"{"\u{2003}".repeat(row.depth)}{row.item.title}"</option>
+        <option value={row.id.to_text()}>"{"\u{2003}".repeat(row.depth)}{row.item.title}"</option>
       }
     </select>
   </label>

@@ -35,6 +35,13 @@ pub Outline is Json
 
 pub fn Outline.new() -> Outline { Outline {} }
 
+// The page's lists and trees identify their choices by text.
+pub fn ItemId.to_text(self) -> Text { "{Int(self)}" }
+
+pub fn ItemId.from_text(text: Str) -> ItemId {
+  ItemId(text.to_int() else panic("the text came from `to_text`"))
+}
+
 pub fn Row.is_task(self) -> Bool { @item.kind == :task }
 
 // Some branches are only headings.

@@ -22,6 +22,8 @@ fn small_outline() -> Outline {
   outline
 }
 
+expect ItemId.from_text(ItemId(12).to_text()) == ItemId(12)
+
 expect sketch(small_outline()) == "Map .Pins ..color .zoom Data .clean"
 expect small_outline().ancestors(2) == [0, 1] and small_outline().ancestors(3) == [0]
 expect small_outline().ancestors(4).is_empty()

@@ -15,24 +15,24 @@ fn tree_of(outline: Outline) -> trees.Tree {
   trees.from_records(
     records,
     ((row, _)) => trees.Item {
-      id: "{Int(row.id)}",
+      id: row.id.to_text(),
       label: row.item.title,
       is_branch: not row.is_task(),
       starts_open: true,
     },
-    ((_, parent)) => parent.map(id => "{Int(id)}"),
+    ((_, parent)) => parent.map(id => id.to_text()),
   )
 }
 
-fn id_from(text: Str) -> ItemId { ItemId(text.to_int() else panic("a row's id is a number")) }
-
 fn move_row(move: movable.Move) {
   place = Place {
-    parent: move.parent.map(id => id_from(id)),
-    before: move.before.map(id => id_from(id)),
+    parent: move.parent.map(id => ItemId.from_text(id)),
+    before: move.before.map(id => ItemId.from_text(id)),
   }
 
-  _ = desk.revise(:move(id_from(move.id), place)) catch conflict { toasts.show(conflict.message()) }
+  _ = desk.revise(:move(ItemId.from_text(move.id), place)) catch conflict {
+    toasts.show(conflict.message())
+  }
 }
 
 pub view OutlinePanel() {
@@ -67,18 +67,21 @@ pub view OutlinePanel() {
 
 view Rows() {
   live content = tree_of(desk.project.outline)
-  live tree =
-    tree_view.tree(@content, selects_branches: true, on.select: item_editor.open(id_from(value)))
+  live tree = tree_view.tree(
+    @content,
+    selects_branches: true,
+    on.select: item_editor.open(ItemId.from_text(value)),
+  )
 
   <movable.Movable tree={@tree} label="Outline" on.move={move_row(value)}>
-    view text(row) { <Line id={id_from(row.id)}/> }
+    view text(row) { <Line id={ItemId.from_text(row.id)}/> }
     view buttons(row) {
       if row.is_open is not none {
         <button
           class="small icon add"
           aria-label="Add a task to {row.label}"
           data-tip="Add a task here"
-          on.click={item_editor.open_new(:task, id_from(row.id))}
+          on.click={item_editor.open_new(:task, ItemId.from_text(row.id))}
         >
           <Icon name={icons.plus}/>
         </button>
