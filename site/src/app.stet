@@ -6,9 +6,9 @@ import widgets/toasts
 import widgets/tooltips
 import ./crew { CrewPanel }
 import ./desk
-import ./flags { LeftoversPanel }
 import ./handouts { Handouts }
 import ./item_editor { ItemEditor }
+import ./leftovers_panel { LeftoversPanel }
 import ./masthead { Masthead }
 import ./outline_view { OutlinePanel }
 import ./paste_dialog { PasteDialog }

@@ -2,7 +2,8 @@
 import icons { Icon }
 import ./agenda { Step, agenda }
 import ./desk
-import ./flags { SkillWarning, WaitWarning, explain_wait }
+import ./explanations { explain_wait }
+import ./flags { SkillWarning, WaitWarning }
 import ./leftovers { is_kept_idle }
 import ./people { Initial, Skills, color_class }
 import ./time_bar { TimeBar }

@@ -2,7 +2,8 @@
 import icons { Icon }
 import ./agenda { Step, agenda, skipped }
 import ./desk
-import ./flags { SkillWarning, WaitWarning, explain_size, explain_wait }
+import ./explanations { explain_size, explain_wait }
+import ./flags { SkillWarning, WaitWarning }
 import ./people { color_class }
 import ./time_bar { TimeBar }
 import ./volunteer { VolunteerId }

@@ -1,7 +1,8 @@
 // What one row of the outline says: its title, its time, and who has it.
 import icons { Icon }
 import ./desk
-import ./flags { Flag, SkillWarning, WaitWarning, awaited_name }
+import ./explanations { awaited_name }
+import ./flags { Flag, SkillWarning, WaitWarning }
 import ./outline { ItemId, Row }
 import ./people { Initial, Skills, color_class }
 import ./wording { listed }
