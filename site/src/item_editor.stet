@@ -7,7 +7,7 @@ import ./forms { FormDialog, SkillsField }
 import ./item_entry { ItemEntry }
 import ./outline { Item, ItemId, Kind, max_minutes }
 import ./project { Progress }
-import ./remove_button { RemoveButton }
+import ./remove_button { RemoveButton, Subject }
 import ./volunteer { VolunteerId }
 
 var editing: ItemEntry? = none
@@ -26,6 +26,7 @@ view ItemForm(seen: ItemEntry) {
   var typed_after = ""
   var problem = ""
   live choices = choices_for(desk.project.outline, seen.id)
+  live removable = seen.id.map(id => Subject.item(id, seen.item))
   live is_task = seen.item.kind == :task
   live least_minutes = if @is_task { 1 } else { 0 }
 
@@ -73,12 +74,8 @@ view ItemForm(seen: ItemEntry) {
     on.close={@editing = none}
   >
     view extra() {
-      if seen.id is some(id) {
-        <RemoveButton
-          subject={:item(id, seen.item)}
-          problem={edit @problem}
-          on.removed={@editing = none}
-        />
+      if @removable is some(subject) {
+        <RemoveButton subject={subject} problem={edit @problem} on.removed={@editing = none}/>
       }
     }
     <label>"Title" <input autofocus value={edit @entry.item.title}/></label>

@@ -4,7 +4,7 @@ import ./change { Change }
 import ./desk
 import ./forms { FormDialog, SkillsField }
 import ./outline { ItemId }
-import ./remove_button { RemoveButton }
+import ./remove_button { RemoveButton, Subject }
 import ./volunteer { Availability, Volunteer, VolunteerId, minutes_in_a_day }
 
 // `id` is none for someone who is being added.
@@ -28,6 +28,7 @@ view VolunteerForm(id: VolunteerId?, seen: Volunteer) {
   var entry = seen
   var minutes: Int? = Int(seen.minutes)
   var problem = ""
+  live removable = id.map(known => Subject.volunteer(known, seen))
 
   fn find_problem(name: Str) -> Text? {
     if name.is_empty() { return "Give them a name." }
@@ -71,12 +72,8 @@ view VolunteerForm(id: VolunteerId?, seen: Volunteer) {
     on.close={@editing = none}
   >
     view extra() {
-      if id is some(known) {
-        <RemoveButton
-          subject={:volunteer(known, seen)}
-          problem={edit @problem}
-          on.removed={@editing = none}
-        />
+      if @removable is some(subject) {
+        <RemoveButton subject={subject} problem={edit @problem} on.removed={@editing = none}/>
       }
     }
     <div class="field-pair">
