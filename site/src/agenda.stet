@@ -323,12 +323,6 @@ pub fn skipped(plan: Plan, id: VolunteerId) -> List<Size> {
   }
 
   bundle = plan.bundles[id]
-  background = Set.of(bundle.tasks.flat_map(task => plan.project.outline.background(task)))
-  prove every at in 0..rows.size {
-    background.has(at)
-      == (rows[at].item.has_reading() and any task in bundle.tasks { is_ancestor(rows, at, task) })
-  }
-
   prove every at in 0..rows.size {
     bundle.to_read.has(at)
       == must_read(rows, plan.project.volunteers[id], bundle.tasks, at, plan.spent[id].already_read)
@@ -339,5 +333,28 @@ pub fn skipped(plan: Plan, id: VolunteerId) -> List<Size> {
       == any visit in plan.project.visits { visit.is_read_by(id) and visit.branch == row.id }
   }
 
-  background.into_list().filter(at => not bundle.to_read.has(at)).sorted()
+  background_of_all(plan.project.outline, bundle.tasks).filter(at => not bundle.to_read.has(at))
+}
+
+// Returns the background of all these tasks, with each branch once, in the outline's order.
+fn background_of_all(outline: Outline, tasks: [Size]) -> List<Size> {
+  spec rows = outline.rows
+  proved require every task in tasks { task < outline.rows.size }
+  claim every at: Size {
+    result.has(at)
+      == any task in tasks { is_ancestor(rows, at, task) and rows[at].item.has_reading() }
+  }
+
+  var found = Set<Size>()
+  for done, task in tasks {
+    invariant every at: Size {
+      found.has(at) == any earlier in tasks[..done] {
+        is_ancestor(rows, at, earlier) and rows[at].item.has_reading()
+      }
+    }
+
+    found.add_all(Set.of(outline.background(task)))
+  }
+
+  found.into_list().sorted()
 }
