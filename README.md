@@ -70,7 +70,7 @@ wrong, nothing is added, and the message gives that line's number.
 
 - **A time** comes at the end of a line, before or after its skills, and a task must have one. Write
   it as `45m`, `1.5h`, `1 hr. 30 min` or `1 hour and 30 minutes`.
-- **A skill** is a tag at the end of a line that has a letter in it, so `#3d` is one and `#12` isn't.
+- **A skill** is a tag at the end of a line. It must have a letter, so `#3d` is one and `#12` isn't.
   A branch's tags go to the tasks that are pasted inside it.
 - **A note** begins with `>`. It belongs to the last task or branch before it, whatever its indent.
 - **A link** is a line `after: Title`, with `after:` in lower case, and it may have a bullet. It

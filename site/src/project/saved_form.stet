@@ -14,6 +14,7 @@ pub data SavedProject {
   next_id: Int = 1,
 }
 
+// Saves have always had the visits under this name.
 pub SavedProject is Json { visits as "readings" }
 
 fn SavedProject.holds_together(self) -> Bool {
